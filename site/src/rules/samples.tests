@@ -1,0 +1,29 @@
+// Small villages for the tests, whose gaps can be worked out in one's head.
+import ./geometry { Point }
+import ./village { Bridge, Island, Landmark, Post, Village }
+
+// A square that's four paces wide.
+pub fn square(landmark: Landmark = :mill) -> Island {
+  corners = [(200, -200), (200, 200), (-200, 200), (-200, -200)]
+  Island { landmark, shore: corners.map(((x, y)) => Point { x, y }) }
+}
+
+// These posts stand two and a half paces from the middle of a square.
+pub fn east_post(island: Size) -> Post {
+  Post { island, foot: Point { x: 200 }, tip: Point { x: 250 } }
+}
+
+pub fn west_post(island: Size) -> Post {
+  Post { island, foot: Point { x: -200 }, tip: Point { x: -250 } }
+}
+
+// Each bridge runs east from one square to another, and spans from three to five paces. So it fits
+// when their middles are from 800 to 1000 apart.
+pub fn squares(count: Size, links: [(Size, Size)]) -> Village {
+  Village {
+    islands: List.filled_by(count, index => square(Landmark.all[index])),
+    bridges: links.map(((from, to)) => {
+      Bridge { from: east_post(from), to: west_post(to), length: 5, slack: 2 }
+    }),
+  }
+}

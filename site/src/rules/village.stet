@@ -1,0 +1,35 @@
+// What the storm left: the islands' shapes, and the bridges that belong between them. Nothing here
+// changes during a game. Where the islands are is kept apart, as a list with a Pose for each.
+import ./geometry { Point }
+
+// Each island is known by what stands on it.
+pub table Landmark | title: Str {
+  mill             | "Mill"
+  beacon           | "Beacon"
+  orchard          | "Orchard"
+  chapel           | "Chapel"
+  market           | "Market"
+  pond             | "Pond"
+  keep             | "Keep"
+  pines            | "Pines"
+  barn             | "Barn"
+  stones           | "Stones"
+}
+
+// The shore goes once round the island's middle, clockwise, and its points are measured from there.
+pub data Island { landmark: Landmark, shore: List<Point> }
+
+// A post stands at the tip of a short jetty, whose foot is on the shore. So a bridge that leaves
+// seaward is clear of its own island, and one that doubles back is blocked like any other.
+pub data Post { island: Size, foot: Point, tip: Point }
+
+// A bridge spans any gap from `length - slack` paces up to `length`.
+pub data Bridge { from: Post, to: Post, length: Int, slack: Int }
+  where from.island != to.island and 0 <= slack < length
+
+pub data Village { islands: List<Island>, bridges: List<Bridge> }
+  where bridges.all(bridge => bridge.from.island < islands.size and bridge.to.island < islands.size)
+
+pub fn Bridge.touches(self, island: Int) -> Bool { @from.island == island or @to.island == island }
+
+pub fn Village.name_of(self, island: Int) -> Str { @islands[island].landmark.title }
