@@ -1,0 +1,76 @@
+// Finds the groups of islands that can still swing freely. A group can if it has no pin, and one
+// usable bridge at most ties it to the rest, since it could then go right round on that bridge.
+import ./survey { Survey }
+import ./village { Village }
+
+// A usable bridge, and the islands at its ends.
+pub data Link { bridge: Int, from: Int, to: Int }
+
+// `tether` is the one bridge that the group hangs by. Without one, the group is adrift.
+pub data Group { islands: List<Int>, tether: Int? }
+
+// Until most of the bridges fit nearly everything swings, so it wouldn't help to say so.
+pub fn do_most_fit(found: Survey) -> Bool { 2 * found.usable_count() > found.spans.size }
+
+pub fn usable_links(village: Village, found: Survey) -> List<Link> {
+  var links = List<Link>()
+  for i, bridge in village.bridges {
+    if found.spans[i].is_usable() {
+      links.push(Link { bridge: i, from: bridge.from.island, to: bridge.to.island })
+    }
+  }
+
+  links
+}
+
+// `pins` says of each island whether it's pinned.
+pub fn swinging_groups(links: [Link], pins: [Bool]) -> List<Group> {
+  held = if pins.has(true) { held_by(links, pins) } else { main_body(links, pins.size) }
+  loose_links = links.filter(link => not held[link.from] and not held[link.to])
+
+  var groups = List<Group>()
+  for island in 0..pins.size {
+    if held[island] or groups.any(group => group.islands.has(island)) { continue }
+    members = reached(loose_links, only(island, pins.size))
+    tether = links.first_where(link => members[link.from] != members[link.to])
+    groups.push(Group { islands: marked(members), tether: tether?.bridge })
+  }
+
+  groups
+}
+
+// With no pins, the others are said to swing about the largest group that holds itself together.
+fn main_body(links: [Link], island_count: Size) -> List<Bool> {
+  bodies = List.filled_by(island_count, island => held_by(links, only(island, island_count)))
+  bodies.max_by(body => (marked(body).size, marked(reached(links, body)).size)) else []
+}
+
+// The islands that stay tied to an anchor, whichever one bridge is taken away.
+fn held_by(links: [Link], anchors: [Bool]) -> List<Bool> {
+  var held = reached(links, anchors)
+  for cut in links {
+    still_tied = reached(links.filter(link => link.bridge != cut.bridge), anchors)
+    for i in 0..held.size { held[i] = held[i] and still_tied[i] }
+  }
+
+  held
+}
+
+// The islands that one can walk to from any of `starts`.
+fn reached(links: [Link], starts: [Bool]) -> List<Bool> {
+  var found: List<Bool> = starts
+  while links.first_where(link => found[link.from] != found[link.to]) is some(link) {
+    found[link.from] = true
+    found[link.to] = true
+  }
+
+  found
+}
+
+fn only(island: Int, island_count: Size) -> List<Bool> {
+  List.filled_by(island_count, other => other == island)
+}
+
+fn marked(marks: [Bool]) -> List<Int> {
+  List.filled_by(marks.size, i => Int(i)).filter(i => marks[i])
+}
