@@ -1,5 +1,5 @@
-// Exact geometry on a grid of whole numbers, with y pointing down. Nothing here rounds, so no
-// verdict depends on the browser's floating point.
+// Exact geometry on a grid of whole numbers, with y pointing down. No verdict depends on the
+// browser's floating point.
 
 pub data Point { x: Int = 0, y: Int = 0 }
 
@@ -11,6 +11,9 @@ pub fn line(from: Point, to: Point) -> Triangle { Triangle { a: from, b: to, c: 
 pub fn distance_squared(from: Point, to: Point) -> Int {
   (to.x - from.x) * (to.x - from.x) + (to.y - from.y) * (to.y - from.y)
 }
+
+// This is rounded down, so the judge compares squares instead.
+pub fn distance(from: Point, to: Point) -> Int { distance_squared(from, to).isqrt() }
 
 // The place (x / scale, y / scale), which may lie between the points of the grid.
 pub spec data Spot { x: Int, y: Int, scale: Int }

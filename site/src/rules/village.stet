@@ -1,6 +1,6 @@
 // What the storm left: the islands' shapes, and the bridges that belong between them. Nothing here
 // changes during a game. Where the islands are is kept apart, as a list with a Pose for each.
-import ./geometry { Point }
+import ./geometry { Point, distance }
 
 // Each island is known by what stands on it.
 pub table Landmark | title: Str {
@@ -18,6 +18,9 @@ pub table Landmark | title: Str {
 
 // The shore goes once round the island's middle, clockwise, and its points are measured from there.
 pub data Island { landmark: Landmark, shore: List<Point> }
+
+// How far the island's farthest headland is from its middle.
+pub fn Island.reach(self) -> Int { @shore.map(point => distance(Point {}, point)).max() else 0 }
 
 // A post stands at the tip of a short jetty, whose foot is on the shore. So a bridge that leaves
 // seaward is clear of its own island, and one that doubles back is blocked like any other.

@@ -1,0 +1,48 @@
+import ./geometry { Point, distance }
+import ./survey { survey }
+import ./village { Post }
+
+// The jetty's foot is a point of its own island's shore, and the post is just off it.
+fn is_on_its_shore(post: Post, puzzle: Puzzle) -> Bool {
+  puzzle.village.islands[post.island].shore.has(post.foot) and distance(post.foot, post.tip) < 75
+}
+
+// The judge cuts a rock into wedges, which only make up its outline if they all turn the same way.
+fn goes_clockwise(shore: [Point]) -> Bool {
+  for i, point in shore {
+    next = shore[(i + 1) % shore.size]
+    if point.x * next.y <= point.y * next.x { return false }
+  }
+
+  true
+}
+
+fn expect_sound(voyage: Voyage) {
+  puzzle = voyage.puzzle()
+  (islands, bridges) = (puzzle.village.islands, puzzle.village.bridges)
+  expect islands.size == voyage.chapter.islands and bridges.size == voyage.chapter.bridges
+  expect bridges.count(bridge => bridge.slack == 1) == voyage.chapter.tight
+  expect Set.of(islands.map(island => island.landmark)).size == islands.size
+  expect islands.all(island => goes_clockwise(island.shore))
+
+  posts = bridges.map(bridge => bridge.from) + bridges.map(bridge => bridge.to)
+  expect Set.of(posts).size == posts.size and posts.all(post => is_on_its_shore(post, puzzle))
+  expect survey(puzzle.village, puzzle.solution).is_won()
+}
+
+test "each chapter makes a sound village of the size that it promises, from many seeds" {
+  set_time_limit(120s)
+  chapter = each(Chapter.all)
+  for seed in [chapter.seed, seed_count - 1] { expect_sound(Voyage { chapter, seed }) }
+  for seed in 100..130 { expect_sound(Voyage { chapter, seed }) }
+}
+
+test "a seed always makes the same village, and another seed makes another" {
+  voyage = Chapter.larkrise.voyage()
+  expect voyage.puzzle() == voyage.puzzle()
+  expect voyage.puzzle() != Voyage { ..voyage, seed: 77 }.puzzle()
+}
+
+expect Chapter.windlass.voyage().title() == "Windlass"
+expect Voyage { chapter: :windlass, seed: 42 }.title() == "Windlass no. 42"
+expect Chapter.first_light.next() == some(:larkrise) and Chapter.high_haven.next() is none

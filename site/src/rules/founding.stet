@@ -1,0 +1,91 @@
+// Makes up a village from a seed. It lays the islands out as they were before the storm, and then
+// strings bridges where they fit. All of it is in whole numbers, so a seed gives the same village
+// in every browser.
+import random { Rng }
+import ./geometry { Point, distance, distance_squared }
+import ./pose { Pose, pace }
+import ./puzzle { Puzzle }
+import ./rigging
+import ./survey { survey }
+import ./swing
+import ./village { Island, Landmark, Village }
+
+// `tight_count` of the bridges have one pace of slack, and the others have two.
+pub data Recipe { island_count: Size, bridge_count: Size, tight_count: Size }
+
+const shore_points = 14
+const narrowest_channel = 4 * pace
+
+pub fn found(recipe: Recipe, seed: Int) -> Puzzle {
+  var rng = random.new(seed)
+  loop {
+    if attempt(recipe, edit rng) is some(puzzle) { return puzzle }
+  }
+}
+
+fn attempt(recipe: Recipe, edit rng: Rng) -> Puzzle? {
+  var islands = List<Island>(), poses = List<Pose>()
+  for landmark in rng.sample(Landmark.all, recipe.island_count) {
+    island = Island { landmark, shore: rough_shore(edit rng) }
+    poses.push(try berth(island, islands, poses, edit rng))
+    islands.push(island)
+  }
+
+  bridges = try rigging.rig(islands, poses, recipe.bridge_count, recipe.tight_count, edit rng)
+  puzzle = try Puzzle.of(Village { islands, bridges }, poses)
+  if is_firm(puzzle) { puzzle } else { none }
+}
+
+// Once a village is moored, no part of it should be left swinging.
+fn is_firm(puzzle: Puzzle) -> Bool {
+  links = swing.usable_links(puzzle.village, survey(puzzle.village, puzzle.solution))
+  swing.swinging_groups(links, List.filled(puzzle.solution.size, false)).is_empty()
+}
+
+// A circle that's stretched into an oval, pinched into three lobes, and then roughened.
+fn rough_shore(edit rng: Rng) -> List<Point> {
+  radius = rng.between(285, 345)
+  oval = Wave { height: rng.between(15, 55), crests: 2, phase: rng.below(360) }
+  lobes = Wave { height: rng.between(12, 38), crests: 3, phase: rng.below(360) }
+
+  var shore = List<Point>()
+  for i in 0..shore_points {
+    degrees = i * 360 / shore_points + rng.between(-5, 5)
+    extent = radius + oval.at(degrees) + lobes.at(degrees) + rng.between(-12, 12)
+    shore.push(Pose(0, 0, degrees).place(Point { x: extent }))
+  }
+
+  shore
+}
+
+type Wave { height: Int, crests: Int, phase: Int }
+
+fn Wave.at(self, degrees: Int) -> Int {
+  Pose(0, 0, degrees * @crests + @phase).place(Point { x: @height }).x
+}
+
+// Tries places beside the islands so far, and takes the most central. That keeps the village
+// compact, so that each island has several neighbors to be bridged to.
+fn berth(island: Island, others: [Island], poses: [Pose], edit rng: Rng) -> Pose? {
+  if others.is_empty() { return Pose {} }
+
+  var places = List<Point>()
+  for _ in 0..40 {
+    host = rng.below(others.size)
+    away = island.reach() + others[host].reach() + narrowest_channel + rng.below(2 * pace)
+    place = Pose(poses[host].x, poses[host].y, rng.below(360)).place(Point { x: away })
+    if has_room(island, place, others, poses) { places.push(place) }
+  }
+
+  best = try places.min_by(place => poses.sum(pose => distance_squared(pose.middle(), place)))
+  Pose(best.x, best.y)
+}
+
+fn has_room(island: Island, place: Point, others: [Island], poses: [Pose]) -> Bool {
+  for i, other in others {
+    needed = island.reach() + other.reach() + narrowest_channel
+    if distance(poses[i].middle(), place) < needed { return false }
+  }
+
+  true
+}
