@@ -44,14 +44,14 @@ fn is_firm(puzzle: Puzzle) -> Bool {
 
 // A circle that's stretched into an oval, pinched into three lobes, and then roughened.
 fn rough_shore(edit rng: Rng) -> List<Point> {
-  radius = rng.between(285, 345)
-  oval = Wave { height: rng.between(15, 55), crests: 2, phase: rng.below(360) }
-  lobes = Wave { height: rng.between(12, 38), crests: 3, phase: rng.below(360) }
+  radius = rng.between(310, 365)
+  oval = Wave { height: rng.between(10, 45), crests: 2, phase: rng.below(360) }
+  lobes = Wave { height: rng.between(20, 45), crests: 3, phase: rng.below(360) }
 
   var shore = List<Point>()
   for i in 0..shore_points {
     degrees = i * 360 / shore_points + rng.between(-5, 5)
-    extent = radius + oval.at(degrees) + lobes.at(degrees) + rng.between(-12, 12)
+    extent = radius + oval.at(degrees) + lobes.at(degrees) + rng.between(-22, 22)
     shore.push(Pose(0, 0, degrees).place(Point { x: extent }))
   }
 

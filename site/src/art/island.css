@@ -1,0 +1,28 @@
+.crag polygon {
+  --lit: light-dark(#c7a99a, #746a8c);
+  --shaded: light-dark(#574b70, #24203c);
+  --face: color-mix(in oklab, var(--lit) var(--light), var(--shaded));
+  fill: var(--face);
+  stroke: var(--face);
+  stroke-width: 4;
+  stroke-linejoin: round;
+}
+
+.crag .soil {
+  --lit: light-dark(#b07c4c, #6b5250);
+  --shaded: light-dark(#5f3f35, #2e222e);
+}
+
+.shore {
+  fill: color-mix(in oklab, var(--grass) 82%, #1d4a34);
+  stroke: color-mix(in oklab, var(--grass) 55%, #1d4a34);
+  stroke-width: 8;
+  stroke-linejoin: round;
+}
+
+.meadow {
+  fill: var(--grass);
+  stroke: var(--grass);
+  stroke-width: 24;
+  stroke-linejoin: round;
+}
