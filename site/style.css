@@ -5,6 +5,12 @@
 :root {
   --font-heading: "Iowan Old Style", "Palatino Linotype", Palatino, Georgia, "Liberation Serif", serif;
   --radius: 12px;
+
+  /* What state a bridge is in. White text can be read on each. */
+  --sound: #23804a;
+  --droop: #5b63a8;
+  --strain: #b85a00;
+  --trouble: #c2303a;
 }
 
 main {
@@ -17,4 +23,11 @@ main {
   position: relative;
   overflow: hidden;
   background: linear-gradient(#6fb6e6, #bfe0f0 60%, #ffe6c8);
+}
+
+/* Keeps its size on the screen when the sky is zoomed far out. */
+.legible { scale: var(--legible) }
+
+@media (prefers-reduced-motion: reduce) {
+  * { animation: none !important }
 }

@@ -9,3 +9,10 @@ test "every island is drawn inside the window" {
   expect boxes.all(it => it.x > 0.0 and it.x + it.width < 1280.0)
   expect boxes.all(it => it.y > 0.0 and it.y + it.height < 800.0)
 }
+
+test "each bridge has two posts with its letter" {
+  tab = open_tab("/")
+  letters = tab.texts(css(".post"))
+  expect letters[..6] == ["A", "A", "B", "B", "C", "C"]
+  expect letters.size == 2 * tab.count(css(".bridge"))
+}

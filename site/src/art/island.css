@@ -26,3 +26,5 @@
   stroke-width: 24;
   stroke-linejoin: round;
 }
+
+:global(.is-overlapping) .shore { fill: #e8736a; stroke: var(--trouble); stroke-width: 22 }

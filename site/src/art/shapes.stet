@@ -1,5 +1,5 @@
 // Small helpers for writing SVG.
-import ../rules/geometry { Point }
+import ../rules/geometry { Point, distance }
 
 pub fn points_text(points: [Point]) -> Text { points.map(it => "{it.x},{it.y}").join(" ") }
 
@@ -11,3 +11,32 @@ pub fn toward(from: Point, to: Point, percent: Int) -> Point {
 }
 
 pub fn lowered(point: Point, drop: Int) -> Point { Point { x: point.x, y: point.y + drop } }
+
+// A quadratic curve, which leans toward `bend`.
+pub data Curve { from: Point, bend: Point, to: Point }
+
+pub fn Curve.path(self) -> Text {
+  "M {@from.x} {@from.y} Q {@bend.x} {@bend.y} {@to.x} {@to.y}"
+}
+
+pub fn Curve.at(self, percent: Int) -> Point {
+  toward(toward(@from, @bend, percent), toward(@bend, @to, percent), percent)
+}
+
+// A curve that runs alongside, this far to the right.
+pub fn Curve.beside(self, offset: Int) -> Curve {
+  Curve {
+    from: stepped_aside(@from, @from, @bend, offset),
+    bend: stepped_aside(@bend, @from, @to, offset),
+    to: stepped_aside(@to, @bend, @to, offset),
+  }
+}
+
+// Moves a point at right angles to the way from `start` to `end`.
+fn stepped_aside(point: Point, start: Point, end: Point, offset: Int) -> Point {
+  length = max(distance(start, end), 1)
+  Point {
+    x: point.x + (start.y - end.y) * offset / length,
+    y: point.y + (end.x - start.x) * offset / length,
+  }
+}
