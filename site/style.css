@@ -22,7 +22,6 @@ main {
 .stage {
   position: relative;
   overflow: hidden;
-  background: linear-gradient(#6fb6e6, #bfe0f0 60%, #ffe6c8);
 }
 
 /* Keeps its size on the screen when the sky is zoomed far out. */

@@ -16,3 +16,8 @@ test "each bridge has two posts with its letter" {
   expect letters[..6] == ["A", "A", "B", "B", "C", "C"]
   expect letters.size == 2 * tab.count(css(".bridge"))
 }
+
+test "each island has a name of its own" {
+  names = open_tab("/").texts(css(".name"))
+  expect Set.of(names).size == 7
+}

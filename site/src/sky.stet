@@ -1,7 +1,7 @@
 // The sky, and everything that floats in it.
 import page
 import ./art/bridge { Jetty, LooseEnd, RopeBridge, Tag }
-import ./art/island { Crag, Grass }
+import ./art/island { Crag, Grass, Settlement }
 import ./state/camera
 import ./state/game
 
@@ -31,10 +31,14 @@ pub view Sky() {
         class="island turf-{game.village.islands[i].landmark.name}"
         class.is-overlapping={game.found.overlapping.has(i)}
       >
-        <Grass rock={rock}/>
+        <Grass rock={rock} pose={game.layout.poses[i]} posts={game.village.posts_on(i)}/>
       </g>
     }
     <Bridges/>
+    for i, island in game.village.islands key i {
+      <Settlement island={island} pose={game.layout.poses[i]} posts={game.village.posts_on(i)}/>
+    }
+    <Posts/>
     <Tags/>
   </svg>
 }
@@ -52,6 +56,9 @@ view Bridges() {
   for i, bridge in game.village.bridges key i {
     <RopeBridge index={i} bridge={bridge} span={game.found.spans[i]}/>
   }
+}
+
+view Posts() {
   for i, bridge in game.village.bridges key i {
     <Jetty index={i} post={bridge.from} pose={game.layout.poses[bridge.from.island]}/>
     <Jetty index={i} post={bridge.to} pose={game.layout.poses[bridge.to.island]}/>

@@ -28,3 +28,22 @@
 }
 
 :global(.is-overlapping) .shore { fill: #e8736a; stroke: var(--trouble); stroke-width: 22 }
+
+.lanes {
+  fill: none;
+  stroke: light-dark(#f3e6b8, #8d8a7c);
+  stroke-width: 40;
+  stroke-linecap: round;
+  opacity: 0.75;
+}
+
+.name {
+  font: 700 72px var(--font-heading);
+  fill: #fffaf0;
+  stroke: #2c3a34;
+  stroke-width: 16;
+  stroke-linejoin: round;
+  paint-order: stroke;
+  text-anchor: middle;
+  dominant-baseline: central;
+}

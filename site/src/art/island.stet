@@ -1,8 +1,11 @@
 // An island is seen from above and a little to the south. Its grass is exactly the rock that the
 // rules judge, and the crag that hangs under it is scenery.
 import ../rules/geometry { Point, distance }
+import ../rules/pose { Pose }
 import ../rules/rock { Rock }
-import ./shapes { lowered, points_text, toward }
+import ../rules/village { Island, Post }
+import ./landmarks { Building, Cottage, Tree }
+import ./shapes { lowered, moved_to, points_text, toward }
 
 // `light` is from 0 for a face that's turned away from the sun to 100 for one that's full in it.
 data Facet { corners: List<Point>, light: Int, is_soil: Bool = false }
@@ -58,7 +61,52 @@ fn faces_viewer(facet: Facet) -> Bool {
   (b.x - a.x) * (c.y - a.y) > (b.y - a.y) * (c.x - a.x)
 }
 
-pub view Grass(rock: Rock) {
+// A lane leads from the green in the middle to each jetty.
+pub view Grass(rock: Rock, pose: Pose, posts: [Post]) {
+  live ends = posts.map(post => pose.place(toward(Point {}, post.foot, 92)))
+
   <polygon class="shore" points={points_text(rock.shore)}/>
   <polygon class="meadow" points={points_text(rock.shore.map(it => toward(rock.middle, it, 86)))}/>
+  <path class="lanes" d={@ends.map(end => "M {pose.x} {pose.y} L {end.x} {end.y}").join(" ")}/>
+}
+
+type Fixture = landmark | cottage | tree
+data Plot { key id: Int, fixture: Fixture, at: Point }
+
+// Whatever stands on an island goes round with it, but stays upright.
+pub view Settlement(island: Island, pose: Pose, posts: [Post]) {
+  live placed = plots(island, posts).map(plot => Plot { ..plot, at: pose.place(plot.at) })
+
+  for plot in @placed.sorted_by(plot => plot.at.y) {
+    <g transform={moved_to(plot.at)}>
+      match plot.fixture {
+        :landmark => <Building landmark={island.landmark}/>
+        :cottage => <Cottage/>
+        :tree => <Tree/>
+      }
+    </g>
+  }
+  <g transform={moved_to(lowered(pose.middle(), 66))}>
+    <text class="name legible">{island.landmark.title}</text>
+  </g>
+}
+
+// Cottages and trees take turns round the shore, wherever they're clear of the lanes and each
+// other.
+fn plots(island: Island, posts: [Post]) -> List<Plot> {
+  var taken: List<Plot> = [Plot { id: 0, fixture: :landmark, at: Point {} }]
+  for corner in island.shore {
+    at = toward(Point {}, corner, 72)
+    if posts.any(post => post.foot == corner) or taken.any(it => distance(it.at, at) < 215) {
+      continue
+    }
+
+    taken.push(Plot {
+      id: taken.size,
+      fixture: if taken.size % 2 == 1 { :cottage } else { :tree },
+      at,
+    })
+  }
+
+  taken
 }

@@ -36,3 +36,8 @@ pub data Village { islands: List<Island>, bridges: List<Bridge> }
 pub fn Bridge.touches(self, island: Int) -> Bool { @from.island == island or @to.island == island }
 
 pub fn Village.name_of(self, island: Int) -> Str { @islands[island].landmark.title }
+
+pub fn Village.posts_on(self, island: Int) -> List<Post> {
+  posts = @bridges.map(bridge => bridge.from) + @bridges.map(bridge => bridge.to)
+  posts.filter(post => post.island == island)
+}
