@@ -5,7 +5,7 @@ with test_tabs
 test "every island is drawn inside the window" {
   tab = open_tab("/")
   boxes = tab.bounding_boxes(css(".shore"))
-  expect boxes.size == 7
+  expect boxes.size == 3
   expect boxes.all(it => it.x > 0.0 and it.x + it.width < 1280.0)
   expect boxes.all(it => it.y > 0.0 and it.y + it.height < 800.0)
 }
@@ -19,5 +19,5 @@ test "each bridge has two posts with its letter" {
 
 test "each island has a name of its own" {
   names = open_tab("/").texts(css(".name"))
-  expect Set.of(names).size == 7
+  expect Set.of(names).size == 3
 }

@@ -1,4 +1,5 @@
 #sky {
+  --pixel: calc(var(--zoom-out) * 1px);
   position: absolute;
   inset: 0;
   width: 100%;
@@ -8,6 +9,10 @@
   user-select: none;
   -webkit-user-select: none;
 }
+
+.scenery { pointer-events: none }
+.piece { cursor: grab }
+.is-holding, .is-holding .piece { cursor: grabbing }
 
 .island { --grass: color-mix(in oklab, var(--turf), light-dark(var(--turf), #0e2440) 48%) }
 .turf-mill { --turf: #d9cf6a }

@@ -1,12 +1,17 @@
-// The sky, and everything that floats in it.
+// The sky, and everything that floats in it, from the lowest layer to the highest.
 import page
 import ./art/bridge { Jetty, LooseEnd, RopeBridge, Tag }
+import ./art/handles { Band, Ring }
 import ./art/island { Crag, Grass, Settlement }
 import ./state/camera
 import ./state/game
+import ./state/hand
 
 // Below this scale, letters and words stop shrinking with the islands.
 const smallest_legible_scale = 0.17
+
+// The ring is this far beyond an island's farthest headland, which clears its posts.
+const ring_clearance = 170
 
 pub view Sky() {
   task follow_size {
@@ -20,27 +25,51 @@ pub view Sky() {
     viewBox={camera.view_box}
     role="group"
     aria-label="The sky"
-    style.--pixel="{1.0 / camera.scale}px"
+    class.is-holding={game.held is not none}
+    style.--zoom-out={1.0 / camera.scale}
     style.--legible={max(1.0, smallest_legible_scale / camera.scale)}
+    on.pointerdown={hand.press(event)}
+    on.pointermove={hand.move(event)}
+    on.pointerup={hand.lift(event)}
+    on.pointercancel={hand.cancel(event)}
+    on.wheel={hand.turn_wheel(event)}
   >
-    for i, rock in game.found.rocks key i { <Crag rock={rock}/> }
-    <LooseEnds/>
-    for i, rock in game.found.rocks key i {
-      <g
-        id="island-{i}"
-        class="island turf-{game.village.islands[i].landmark.name}"
-        class.is-overlapping={game.found.overlapping.has(i)}
-      >
-        <Grass rock={rock} pose={game.layout.poses[i]} posts={game.village.posts_on(i)}/>
-      </g>
-    }
-    <Bridges/>
-    for i, island in game.village.islands key i {
-      <Settlement island={island} pose={game.layout.poses[i]} posts={game.village.posts_on(i)}/>
-    }
+    <Crags/>
+    <g class="scenery"><Bands/><LooseEnds/></g>
+    <Islands/>
+    <g class="scenery"><Bridges/><Settlements/></g>
     <Posts/>
-    <Tags/>
+    <g class="scenery"><Tags/></g>
+    if game.selected is some(island) {
+      <Ring
+        pose={game.layout.poses[island]}
+        radius={game.village.islands[island].reach() + ring_clearance}
+        on.pointerdown={hand.aim_at(:ring(island))}
+      />
+    }
   </svg>
+}
+
+view Crags() {
+  for i, rock in game.found.rocks key i {
+    <g class="piece" on.pointerdown={hand.aim_at(:island(i))}><Crag rock={rock}/></g>
+  }
+}
+
+// A band is shown for each of the selected island's bridges that doesn't fit yet.
+view Bands() {
+  island = game.selected else return
+
+  for i, bridge in game.village.bridges key i {
+    span = game.found.spans[i]
+    if bridge.touches(island) and span.tension != :taut {
+      <Band
+        index={i}
+        bridge={bridge}
+        center={if bridge.from.island == island { span.to } else { span.from }}
+      />
+    }
+  }
 }
 
 view LooseEnds() {
@@ -52,16 +81,42 @@ view LooseEnds() {
   }
 }
 
+view Islands() {
+  for i, island in game.village.islands key i {
+    <g
+      id="island-{i}"
+      class="piece island turf-{island.landmark.name}"
+      class.is-overlapping={game.found.overlapping.has(i)}
+      on.pointerdown={hand.aim_at(:island(i))}
+    >
+      <Grass
+        rock={game.found.rocks[i]}
+        pose={game.layout.poses[i]}
+        posts={game.village.posts_on(i)}
+      />
+    </g>
+  }
+}
+
 view Bridges() {
   for i, bridge in game.village.bridges key i {
     <RopeBridge index={i} bridge={bridge} span={game.found.spans[i]}/>
   }
 }
 
+view Settlements() {
+  for i, island in game.village.islands key i {
+    <Settlement island={island} pose={game.layout.poses[i]} posts={game.village.posts_on(i)}/>
+  }
+}
+
 view Posts() {
   for i, bridge in game.village.bridges key i {
-    <Jetty index={i} post={bridge.from} pose={game.layout.poses[bridge.from.island]}/>
-    <Jetty index={i} post={bridge.to} pose={game.layout.poses[bridge.to.island]}/>
+    for end, post in [bridge.from, bridge.to] key end {
+      <g class="piece" on.pointerdown={hand.aim_at(:island(post.island))}>
+        <Jetty index={i} post={post} pose={game.layout.poses[post.island]}/>
+      </g>
+    }
   }
 }
 

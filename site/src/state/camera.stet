@@ -1,11 +1,16 @@
 // What part of the sky is on the screen.
-import extra/gestures { Placement }
-import ../rules/framing { bounds_of }
+import extra/gestures { Motion, Placement }
+import ../rules/framing { Bounds, bounds_of }
+import ../rules/geometry { Point }
 import ./game
 
+// This leaves room for the crags, the jetties and the buttons.
 const margin = 480
-const smallest_scale = 0.02
+
+const smallest_scale = 0.01
+const largest_scale = 0.8
 const largest_fitted_scale = 0.3
+const glide_milliseconds = 400.0
 
 // The size of the sky's element, in pixels.
 var width = 1000.0
@@ -13,18 +18,70 @@ var height = 700.0
 
 var placement = Placement { x: 500.0, y: 350.0, scale: 0.2 }
 
+// Once the player has chosen a view, it's left alone until they ask to see everything.
+var is_steered = false
+
 pub live scale = @placement.scale
+pub live can_zoom_in = @scale < largest_scale
 
 pub live view_box = {
   (left, top) = @placement.point_under(0.0, 0.0)
   "{left} {top} {@width / @scale} {@height / @scale}"
 }
 
+pub fn point_under(x: F64, y: F64) -> Point {
+  (across, down) = @placement.point_under(x, y)
+  Point { x: across.round().to_int_clamped(), y: down.round().to_int_clamped() }
+}
+
 pub fn resize(new_width: F64, new_height: F64) {
-  if new_width < 1.0 or new_height < 1.0 { return }
+  if new_width < 1.0 or new_height < 1.0 or (new_width, new_height) == (@width, @height) { return }
+  hold_still()
   @width = new_width
   @height = new_height
-  @placement = showing_all()
+  if not @is_steered { @placement = showing_all() }
+}
+
+pub fn follow(motion: Motion) {
+  hold_still()
+  @is_steered = true
+  @placement.follow(motion, smallest_scale, largest_scale)
+}
+
+// A factor of 0 shows the whole village.
+pub fn zoom(factor: F64) {
+  if factor == 0.0 { return show_all() }
+  follow(Motion { x: @width / 2.0, y: @height / 2.0, scale: factor })
+}
+
+pub fn show_all() {
+  @is_steered = false
+  glide_to(showing_all())
+}
+
+pub fn keep_all_in_view() {
+  (corner, opposite) = (point_under(0.0, 0.0), point_under(@width, @height))
+  visible = Bounds { left: corner.x, top: corner.y, right: opposite.x, bottom: opposite.y }
+  if not @is_steered and not visible.contains(bounds_of(game.found.rocks, 0)) { show_all() }
+}
+
+pub fn hold_still() { glide_to.stop() }
+
+action glide_to(goal: Placement) {
+  restart if running
+
+  start = @placement
+  began = await Window.next_frame()
+  var progress = 0.0
+  while progress < 1.0 {
+    progress = min((await Window.next_frame() - began) / glide_milliseconds, 1.0)
+    eased = progress * (2.0 - progress)
+    @placement = Placement {
+      x: start.x + (goal.x - start.x) * eased,
+      y: start.y + (goal.y - start.y) * eased,
+      scale: start.scale + (goal.scale - start.scale) * eased,
+    }
+  }
 }
 
 fn showing_all() -> Placement {

@@ -1,0 +1,17 @@
+.ring { cursor: alias; pointer-events: auto }
+.grip, .track, .band { fill: none }
+.grip { stroke: transparent; stroke-width: calc(20 * var(--pixel)) }
+
+.track {
+  stroke: #fffaf0;
+  stroke-width: calc(2.5 * var(--pixel));
+  opacity: 0.8;
+}
+
+.ring:hover .track { stroke-width: calc(5 * var(--pixel)) }
+
+.knob { scale: var(--zoom-out) }
+.knob circle { fill: #fffaf0; stroke: #2c3a3440; stroke-width: 1.5 }
+.knob path { fill: none; stroke: #2c3a34; stroke-width: 2; stroke-linecap: round; stroke-linejoin: round }
+
+.band { stroke: oklch(68% 0.19 var(--hue)); opacity: 0.26 }

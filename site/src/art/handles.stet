@@ -1,0 +1,34 @@
+// What's drawn around the selected island, to work it by.
+import ../rules/geometry { Point }
+import ../rules/pose { Pose, pace }
+import ../rules/village { Bridge }
+import ./bridge { hue }
+import ./shapes { moved_to }
+
+// Dragging any part of the ring spins the island.
+pub view Ring(pose: Pose, radius: Int, ...g) {
+  <g class="ring" transform="{moved_to(pose.middle())} rotate({pose.degrees})" ...>
+    <circle class="grip" r={radius}/>
+    <circle class="track" r={radius}/>
+    for side in [0, 180] {
+      <g transform="rotate({side}) translate({radius})">
+        <g class="knob">
+          <circle r="15"/>
+          <path d="M -1 -9 q 4 9 0 18 M -4 -4 l 3 -5 l 6 3 M -4 4 l 3 5 l 6 -3"/>
+        </g>
+      </g>
+    }
+  </g>
+}
+
+// The band that a post has to be in, for its bridge to reach the other post at `center`.
+pub view Band(index: Int, bridge: Bridge, center: Point) {
+  <circle
+    class="band"
+    cx={center.x}
+    cy={center.y}
+    r={bridge.length * pace - bridge.slack * pace / 2}
+    stroke-width={bridge.slack * pace}
+    style.--hue={hue(index)}
+  />
+}

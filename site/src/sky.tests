@@ -1,0 +1,107 @@
+import test_tabs { BrowserTab, css, open_tab, wait }
+import ./player {
+  carry, drop, grab, is_near, middle_of, point_at, pose_of, poses_of, shifted, sky, spin, tap,
+}
+import ./rules/chapters { Chapter }
+import ./rules/village { Village }
+
+with test_tabs
+
+fn first_village() -> Village { Chapter.first_light.voyage().puzzle().village }
+
+fn view_box(tab: BrowserTab) -> Text? { tab.attribute(sky(), "viewBox") }
+
+test "an island follows the pointer from where it was gripped, and the others stay" {
+  tab = open_tab("/")
+  before = poses_of(tab, first_village())
+  grip = shifted(before[0].middle(), 120, -60)
+  point_at(tab, grip)
+  tab.pointer_down()
+  point_at(tab, shifted(grip, -150, 200))
+  drop(tab)
+
+  after = poses_of(tab, first_village())
+  expect is_near(after[0].middle(), shifted(before[0].middle(), -150, 200))
+  expect after[0].degrees == before[0].degrees and after[1..] == before[1..]
+
+  point_at(tab, grip)
+  expect poses_of(tab, first_village()) == after
+}
+
+test "a tap selects an island without moving it, and a tap on the sky lets it go" {
+  tab = open_tab("/")
+  before = poses_of(tab, first_village())
+  tap(tab, 1)
+  expect tab.count(css(".ring")) == 1 and poses_of(tab, first_village()) == before
+  tab.point_at(css(".stage"), 5.0, 300.0)
+  tab.pointer_down()
+  tab.pointer_up()
+  expect tab.count(css(".ring")) == 0
+}
+
+test "the ring and the wheel spin an island where it is" {
+  tab = open_tab("/")
+  before = pose_of(tab, first_village(), 2)
+  tap(tab, 2)
+  spin(tab, 130)
+  spun = pose_of(tab, first_village(), 2)
+  expect spun.middle() == before.middle()
+  expect 129 <= (spun.degrees - before.degrees).floor_mod(360) <= 131
+
+  tab.scroll_by(css("#island-2"), 0.0, -100.0)
+  expect pose_of(tab, first_village(), 2).degrees == (spun.degrees - 5).floor_mod(360)
+}
+
+test "a touch that's interrupted, or joined by a second finger, puts its island back" {
+  tab = open_tab("/")
+  start = middle_of(tab, 0)
+  tab.finger_down(sky(), F64(start.x), F64(start.y))
+  tab.finger_move(sky(), F64(start.x), F64(start.y + 300))
+  expect is_near(middle_of(tab, 0), shifted(start, 0, 300))
+  if each(true, false) {
+    tab.cancel_touch()
+  } else {
+    other = middle_of(tab, 1)
+    tab.finger_down(sky(), F64(other.x), F64(other.y), finger: 2)
+    tab.finger_move(sky(), F64(other.x + 200), F64(other.y), finger: 2)
+    tab.finger_up(finger: 2)
+    tab.finger_up()
+    expect middle_of(tab, 1) == other
+  }
+
+  expect middle_of(tab, 0) == start
+  carry(tab, 0, shifted(start, 200, 0))
+  expect is_near(middle_of(tab, 0), shifted(start, 200, 0))
+}
+
+test "dragging the sky moves only the view, and a button brings the village back" {
+  tab = open_tab("/")
+  (framed, before) = (view_box(tab), poses_of(tab, first_village()))
+  tab.point_at(css(".stage"), 5.0, 300.0)
+  tab.pointer_down()
+  tab.point_at(css(".stage"), 600.0, 300.0)
+  drop(tab)
+  expect view_box(tab) != framed and poses_of(tab, first_village()) == before
+  tab.click("Show all")
+  wait(1s)
+  expect view_box(tab) == framed
+}
+
+test "an island that's dropped half out of the window is brought back into view" {
+  tab = open_tab("/")
+  grab(tab, 0)
+  tab.point_at(css(".stage"), 2.0, 300.0)
+  expect tab.bounding_box(css("#island-0")).x < 0.0
+  drop(tab)
+  expect tab.bounding_box(css("#island-0")).x > 0.0
+}
+
+test "islands are marked while they overlap" {
+  tab = open_tab("/")
+  start = middle_of(tab, 0)
+  grab(tab, 0)
+  point_at(tab, middle_of(tab, 2))
+  expect tab.count(css(".is-overlapping")) == 2 and tab.count(css("#island-1.is-overlapping")) == 0
+  point_at(tab, start)
+  expect tab.count(css(".is-overlapping")) == 0
+}

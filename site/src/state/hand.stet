@@ -1,0 +1,110 @@
+// Turns the pointer's presses and movements into moves of the islands and of the camera.
+import extra/gestures
+import ../rules/geometry { Point, distance }
+import ../rules/pose { Pose }
+import ./camera
+import ./game
+
+pub type Target = sky | island(Int) | ring(Int)
+
+// Each keeps where the island was gripped, so that it doesn't jump to the pointer.
+type Grip = carrying(offset: Point) | spinning(offset_degrees: Int)
+type Drag { pointer: Int, grip: Grip }
+
+var target = Target.sky
+var drag: Drag? = none
+
+// This tells taps from drags for every pointer, and makes pans and pinches of those on the sky.
+var pointers = gestures.Pointers.new()
+
+// A piece calls this as a press passes through it, on its way up to the sky's own handler.
+pub fn aim_at(piece: Target) { @target = piece }
+
+pub fn press(event: PointerEvent) {
+  pressed = replace(edit @target, :sky)
+  if event.button != 0 { return }
+
+  // A second finger makes a pinch, which shouldn't leave the first one's island moved.
+  if @pointers.count() > 0 { let_go() }
+  @pointers.press(event)
+  if @pointers.count() > 1 { return }
+
+  point = camera.point_under(event.x, event.y)
+  match pressed {
+    :sky => {}
+    :island(island) => {
+      pose = game.layout.poses[island]
+      grab(island, event.id, :carrying(Point { x: pose.x - point.x, y: pose.y - point.y }))
+    }
+    :ring(island) => {
+      pose = game.layout.poses[island]
+      grab(island, event.id, :spinning(pose.degrees - bearing(pose.middle(), point)))
+    }
+  }
+}
+
+fn grab(island: Int, pointer: Int, grip: Grip) {
+  camera.hold_still()
+  game.pick_up(island)
+  @drag = Drag { pointer, grip }
+}
+
+pub fn move(event: PointerEvent) {
+  motion = @pointers.move(event) else return
+  current = @drag else return camera.follow(motion)
+  pose = game.layout.poses[game.held else return]
+  point = camera.point_under(event.x, event.y)
+  game.steer(match current.grip {
+    :carrying(offset) => Pose(point.x + offset.x, point.y + offset.y, pose.degrees)
+    :spinning(offset) => Pose(pose.x, pose.y, bearing(pose.middle(), point) + offset)
+  })
+}
+
+pub fn lift(event: PointerEvent) {
+  is_tap = @pointers.lift(event)
+  if @drag?.pointer == event.id {
+    @drag = none
+    game.put_down()
+    camera.keep_all_in_view()
+  } else if is_tap {
+    game.select(none)
+  }
+}
+
+pub fn cancel(event: PointerEvent) {
+  @pointers.cancel(event)
+  if @drag?.pointer == event.id { let_go() }
+}
+
+fn let_go() {
+  @drag = none
+  game.put_back()
+}
+
+// The wheel spins the island that's held or under the pointer, and otherwise it zooms.
+pub fn turn_wheel(event: PointerEvent) {
+  event.prevent_default()
+  island = game.held else island_near(camera.point_under(event.x, event.y))
+  if island is none or event.ctrl or event.meta {
+    return camera.follow(gestures.wheel(event, always_zooms: true))
+  }
+
+  // A mouse's notch is about 100 pixels, and a trackpad sends many small steps.
+  game.select(island)
+  game.nudge(degrees: ((event.dy.abs() / 20.0).ceil() * event.dy.sign()).to_int_clamped(-15, 15))
+}
+
+// This goes by a circle, so that an island can't spin out from under the pointer.
+fn island_near(point: Point) -> Int? {
+  var nearest: (Int, Int)? = none
+  for i, island in game.village.islands {
+    away = distance(game.layout.poses[i].middle(), point)
+    if away <= (nearest?.0 else island.reach()) { nearest = (away, i) }
+  }
+
+  nearest?.1
+}
+
+fn bearing(from: Point, to: Point) -> Int {
+  F64(to.y - from.y).atan2(F64(to.x - from.x)).to_degrees().round().to_int_clamped(-180, 180)
+}
