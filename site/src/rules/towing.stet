@@ -1,0 +1,107 @@
+// When an island is moved, the bridges that fitted as it was picked up tow the unpinned islands
+// along, and those swing as they come. Against a pin, a bridge strains and then snaps.
+//
+// This only proposes poses. The layout keeps the pins, and the survey gives the verdict.
+import math { pi, tau }
+import ./layout { Layout }
+import ./pose { Pose, pace }
+import ./survey { Survey, stretch }
+import ./vector { Vector }
+import ./village { Bridge, Post, Village }
+
+// Ties aim this far inside their slack, since a pose is then rounded to whole degrees.
+const rounding_margin = 12.0
+
+// A move is made in steps this short, so that a quick drag tows as well as a slow one.
+const step_length = 15.0
+const passes_per_step = 12
+const passes_to_settle = 80
+
+// An island turns as though all of its weight were this far from its middle.
+const turning_radius = 330.0
+
+// `is_stirred` is false until a tie has pulled on it, so that distant islands lie perfectly still.
+type Body { middle: Vector, radians: F64, is_fixed: Bool, is_stirred: Bool }
+
+pub type Tow { held: Int, bodies: List<Body>, ties: List<Bridge> }
+
+pub fn Tow.new(village: Village, layout: Layout, found: Survey, held: Int) -> Tow {
+  bodies = List.filled_by(layout.poses.size, i => Body {
+    middle: Vector.from(layout.poses[i].middle()),
+    radians: F64(layout.poses[i].degrees).to_radians(),
+    is_fixed: i == held or layout.pins[i],
+    is_stirred: i == held,
+  })
+
+  var ties = List<Bridge>()
+  for i, bridge in village.bridges {
+    if found.spans[i].is_usable() { ties.push(bridge) }
+  }
+
+  Tow { held, bodies, ties }
+}
+
+// Takes the held island to `goal`, and returns where all of them end up.
+pub fn Tow.lead_to(edit self, goal: Pose) -> List<Pose> {
+  shift = Vector.from(goal.middle()) - @bodies[@held].middle
+  turn = (F64(goal.degrees).to_radians() - @bodies[@held].radians + pi).floor_mod(tau) - pi
+  steps = ((shift.length() + turn.abs() * turning_radius) / step_length).to_int_clamped() + 1
+  for _ in 0..steps {
+    @bodies[@held].middle += shift / F64(steps)
+    @bodies[@held].radians += turn / F64(steps)
+    tighten_all(edit @bodies, @ties, passes_per_step)
+  }
+
+  // If not every tie can hold, it's the held island's that give way, and not the player's other
+  // work.
+  tighten_all(edit @bodies, @ties, passes_to_settle)
+  tighten_all(edit @bodies, @ties.filter(tie => not tie.touches(@held)), passes_to_settle)
+  @bodies.map(body => body.pose())
+}
+
+fn tighten_all(edit bodies: [Body], ties: [Bridge], passes: Int) {
+  for _ in 0..passes {
+    for tie in ties { tighten(edit bodies, tie) }
+  }
+}
+
+// Moves the tie's two islands just enough to bring its gap within its slack.
+fn tighten(edit bodies: [Body], tie: Bridge) {
+  (from, to) = (bodies[tie.from.island], bodies[tie.to.island])
+  if not from.is_stirred and not to.is_stirred { return }
+
+  (from_arm, to_arm) = (from.arm_to(tie.from), to.arm_to(tie.to))
+  between = (to.middle + to_arm) - (from.middle + from_arm)
+  gap = between.length()
+  shortest = F64((tie.length - tie.slack) * pace) + rounding_margin
+  longest = F64(tie.length * pace) - rounding_margin
+  excess = gap - gap.clamp(shortest, longest)
+  if excess.abs() < 0.01 or excess.abs() > F64(stretch) { return }
+
+  direction = between / gap
+  give = from.give(from_arm, direction) + to.give(to_arm, direction)
+  if give == 0.0 { return }
+  pull = direction * (excess / give)
+  bodies[tie.from.island].tug(from_arm, pull)
+  bodies[tie.to.island].tug(to_arm, -pull)
+}
+
+fn Body.arm_to(self, post: Post) -> Vector { Vector.from(post.tip).turned(@radians) }
+
+// How far a post moves under a unit of pull, by sliding and by turning.
+fn Body.give(self, arm: Vector, direction: Vector) -> F64 {
+  if @is_fixed { 0.0 } else { 1.0 + (arm.cross(direction) / turning_radius).powi(2) }
+}
+
+fn Body.tug(edit self, arm: Vector, pull: Vector) {
+  if @is_fixed { return }
+  @middle += pull
+  @radians += arm.cross(pull) / turning_radius.powi(2)
+  @is_stirred = true
+}
+
+fn Body.pose(self) -> Pose {
+  Pose(whole(@middle.x), whole(@middle.y), whole(@radians.to_degrees()))
+}
+
+fn whole(number: F64) -> Int { number.round().to_int_clamped() }
