@@ -24,6 +24,8 @@ main {
   overflow: hidden;
 }
 
+.toasts { --toasts-inset: 1rem auto auto 1rem }
+
 /* Keeps its size on the screen when the sky is zoomed far out. */
 .legible { scale: var(--legible) }
 

@@ -78,3 +78,21 @@ pub fn spin(tab: BrowserTab, degrees: Int) {
   point_at(tab, Pose(ring[0], ring[1], ring[2] + degrees).place(knob))
   drop(tab)
 }
+
+// Spins an island and carries it to a pose, and then lets go of it.
+pub fn place(tab: BrowserTab, village: Village, island: Int, goal: Pose) {
+  tap(tab, island)
+  spin(tab, goal.degrees - pose_of(tab, village, island).degrees)
+  carry(tab, island, goal.middle())
+}
+
+pub fn pin(tab: BrowserTab, island: Int) {
+  tap(tab, island)
+  tab.click("Pin")
+}
+
+// The state that a bridge is drawn in, such as "fits".
+pub fn drawn_state(tab: BrowserTab, bridge: Int) -> Text {
+  classes = tab.attribute(css("#bridge-{bridge}"), "class") else ""
+  classes.words().list().filter_map(word => word.strip_prefix("is-")).join(" ")
+}

@@ -1,7 +1,7 @@
 // The sky, and everything that floats in it, from the lowest layer to the highest.
 import page
 import ./art/bridge { Jetty, LooseEnd, RopeBridge, Tag }
-import ./art/handles { Band, Ring }
+import ./art/handles { Band, Pin, Ring }
 import ./art/island { Crag, Grass, Settlement }
 import ./state/camera
 import ./state/game
@@ -39,8 +39,8 @@ pub view Sky() {
     <Islands/>
     <g class="scenery"><Bridges/><Settlements/></g>
     <Posts/>
-    <g class="scenery"><Tags/></g>
-    if game.selected is some(island) {
+    <g class="scenery"><Pins/><Tags/></g>
+    if game.selected is some(island) and not game.layout.pins[island] {
       <Ring
         pose={game.layout.poses[island]}
         radius={game.village.islands[island].reach() + ring_clearance}
@@ -86,6 +86,7 @@ view Islands() {
     <g
       id="island-{i}"
       class="piece island turf-{island.landmark.name}"
+      class.is-selected={game.selected == i}
       class.is-overlapping={game.found.overlapping.has(i)}
       on.pointerdown={hand.aim_at(:island(i))}
     >
@@ -117,6 +118,12 @@ view Posts() {
         <Jetty index={i} post={post} pose={game.layout.poses[post.island]}/>
       </g>
     }
+  }
+}
+
+view Pins() {
+  for i, pose in game.layout.poses key i {
+    if game.layout.pins[i] { <Pin at={pose.middle()}/> }
   }
 }
 

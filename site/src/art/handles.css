@@ -15,3 +15,13 @@
 .knob path { fill: none; stroke: #2c3a34; stroke-width: 2; stroke-linecap: round; stroke-linejoin: round }
 
 .band { stroke: oklch(68% 0.19 var(--hue)); opacity: 0.26 }
+
+.pin-shadow { fill: #1d2440; opacity: 0.35 }
+.pin-body { animation: stick 180ms ease-in }
+.pin-body path { stroke: #3d4256; stroke-width: 18; stroke-linecap: round }
+.pin-body circle { fill: #f2a81d; stroke: #7d4a06; stroke-width: 9 }
+.pin-body .glint { fill: #fff6d8; stroke: none }
+
+@keyframes stick {
+  from { translate: 50px -160px; opacity: 0 }
+}

@@ -32,3 +32,17 @@ pub view Band(index: Int, bridge: Bridge, center: Point) {
     style.--hue={hue(index)}
   />
 }
+
+// It's stuck in beside the island's name.
+pub view Pin(at: Point) {
+  <g class="pin" transform="translate({at.x + 150} {at.y + 10})">
+    <g class="legible">
+      <ellipse class="pin-shadow" rx="30" ry="12"/>
+      <g class="pin-body">
+        <path d="M 0 0 L 48 -150"/>
+        <circle cx="58" cy="-182" r="58"/>
+        <circle class="glint" cx="38" cy="-202" r="16"/>
+      </g>
+    </g>
+  </g>
+}

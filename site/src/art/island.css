@@ -27,6 +27,7 @@
   stroke-linejoin: round;
 }
 
+:global(.is-selected) .shore { stroke: #fffaf0; stroke-width: 18 }
 :global(.is-overlapping) .shore { fill: #e8736a; stroke: var(--trouble); stroke-width: 22 }
 
 .lanes {

@@ -1,12 +1,14 @@
 // The game that's being played. Only this file can change it.
+import widgets/toasts
 import ../rules/chapters { Chapter }
 import ../rules/layout { Layout }
 import ../rules/pose { Pose }
 import ../rules/storm
 import ../rules/survey { survey }
+import ../rules/towing { Tow }
 
 // A move that has begun and isn't over yet, such as a drag.
-type Move { island: Int, before: Layout }
+type Move { island: Int, before: Layout, tow: Tow }
 
 pub var voyage = Chapter.first_light.voyage()
 pub var puzzle = @voyage.puzzle()
@@ -32,14 +34,25 @@ pub fn select(island: Int?) {
 pub fn pick_up(island: Int) {
   if @move is not none { return }
   @selected = island
-  @move = Move { island, before: @layout }
+  @move = Move { island, before: @layout, tow: Tow(@village, @layout, @found, island) }
 }
 
 pub fn steer(pose: Pose) {
   island = @held else return
-  var proposed = copy @layout.poses
-  proposed[island] = pose
-  @layout.move_to(proposed)
+  if @layout.pins[island] { return explain_pin(island) }
+  if edit @move is some(move) { @layout.move_to(move.tow.lead_to(pose)) }
+}
+
+// A drag tries to move the island many times a second, and it's enough to be told once.
+action explain_pin(island: Int) {
+  skip if running for island
+
+  toasts.show("{@village.name_of(island)} is pinned. Unpin it to move it.", duration: 3s)
+  await sleep(3s)
+}
+
+pub fn toggle_pin() {
+  if @move is none and @selected is some(island) { @layout.toggle_pin(island) }
 }
 
 pub fn put_down() { @move = none }

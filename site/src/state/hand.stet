@@ -16,6 +16,7 @@ var drag: Drag? = none
 
 // This tells taps from drags for every pointer, and makes pans and pinches of those on the sky.
 var pointers = gestures.Pointers.new()
+var taps = gestures.Taps.new()
 
 // A piece calls this as a press passes through it, on its way up to the sky's own handler.
 pub fn aim_at(piece: Target) { @target = piece }
@@ -65,6 +66,7 @@ pub fn lift(event: PointerEvent) {
   if @drag?.pointer == event.id {
     @drag = none
     game.put_down()
+    if is_tap and @taps.is_double(event) { game.toggle_pin() }
     camera.keep_all_in_view()
   } else if is_tap {
     game.select(none)

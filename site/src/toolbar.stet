@@ -1,0 +1,41 @@
+// The buttons for the selected island, at the foot of the sky.
+import icons { Icon }
+import ./state/game
+
+const degrees_a_press = 10
+
+pub view Toolbar() {
+  island = game.selected else return
+  is_pinned = game.layout.pins[island]
+
+  <div class="toolbar" role="group" aria-label="The selected island">
+    <strong>{game.village.name_of(island)}</strong>
+    <button
+      class="ghost icon"
+      aria-label="Spin left"
+      data-tip="Spin left"
+      disabled={is_pinned}
+      on.click={game.nudge(degrees: -degrees_a_press)}
+    >
+      <Icon name={icons.rotate_ccw}/>
+    </button>
+    <button
+      class="ghost icon"
+      aria-label="Spin right"
+      data-tip="Spin right"
+      disabled={is_pinned}
+      on.click={game.nudge(degrees: degrees_a_press)}
+    >
+      <Icon name={icons.rotate_cw}/>
+    </button>
+    <button class="pin-button" on.click={game.toggle_pin()}>
+      if is_pinned {
+        <Icon name={icons.pin_off}/>
+        "Unpin"
+      } else {
+        <Icon name={icons.pin}/>
+        "Pin"
+      }
+    </button>
+  </div>
+}
