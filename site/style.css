@@ -5,6 +5,7 @@
 :root {
   --font-heading: "Iowan Old Style", "Palatino Linotype", Palatino, Georgia, "Liberation Serif", serif;
   --radius: 12px;
+  --background: light-dark(#fffaf0, #1c1c28);
 
   /* What state a bridge is in. White text can be read on each. */
   --sound: #23804a;
@@ -15,16 +16,24 @@
 
 main {
   display: grid;
+  grid-template:
+    "masthead masthead" auto
+    "stage ledger" minmax(0, 1fr) / minmax(0, 1fr) min(21.5rem, 42vw);
   height: 100dvh;
   overflow: hidden;
 }
 
+@media (max-width: 760px) and (orientation: portrait) {
+  main { grid-template: "masthead" auto "stage" minmax(0, 1fr) "ledger" 24dvh / minmax(0, 1fr) }
+}
+
 .stage {
+  grid-area: stage;
   position: relative;
   overflow: hidden;
 }
 
-.toasts { --toasts-inset: 1rem auto auto 1rem }
+.toasts { --toasts-inset: 4.25rem auto auto 0.75rem }
 
 /* Keeps its size on the screen when the sky is zoomed far out. */
 .legible { scale: var(--legible) }

@@ -2,6 +2,8 @@ import extra/zoomable/buttons
 import widgets/toasts
 import widgets/tooltips
 import ./art/weather { Weather }
+import ./ledger { Ledger }
+import ./masthead { Masthead }
 import ./sky { Sky }
 import ./state/camera
 import ./state/game
@@ -9,17 +11,23 @@ import ./toolbar { Toolbar }
 
 view Page() {
   <main>
-    <div class="stage">
-      <Weather calm={100 * game.found.usable_count() / game.found.spans.size}/>
-      <Sky/>
-      <Toolbar/>
-      <buttons.Buttons
-        can_zoom_in={camera.can_zoom_in}
-        can_zoom_out={true}
-        on.zoom={camera.zoom(value)}
-      />
-    </div>
+    <Masthead/>
+    <Stage/>
+    <Ledger/>
     <toasts.ToastList/>
     <tooltips.Tooltips/>
   </main>
+}
+
+view Stage() {
+  <div class="stage">
+    <Weather calm={100 * game.found.usable_count() / game.found.spans.size}/>
+    <Sky/>
+    <Toolbar/>
+    <buttons.Buttons
+      can_zoom_in={camera.can_zoom_in}
+      can_zoom_out={true}
+      on.zoom={camera.zoom(value)}
+    />
+  </div>
 }

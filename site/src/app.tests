@@ -2,11 +2,11 @@ import test_tabs { css, open_tab }
 
 with test_tabs
 
-test "every island is drawn inside the window" {
+test "every island is drawn inside the sky" {
   tab = open_tab("/")
   boxes = tab.bounding_boxes(css(".shore"))
   expect boxes.size == 3
-  expect boxes.all(it => it.x > 0.0 and it.x + it.width < 1280.0)
+  expect boxes.all(it => it.x > 0.0 and it.x + it.width < tab.bounding_box(css(".stage")).width)
   expect boxes.all(it => it.y > 0.0 and it.y + it.height < 800.0)
 }
 

@@ -1,8 +1,8 @@
-// What the page says about one bridge.
+// What the page says about the bridges and the islands.
 import ./geometry { distance, distance_squared }
 import ./pose { pace }
-import ./survey { Span }
-import ./village { Bridge }
+import ./survey { Span, Survey }
+import ./village { Bridge, Village }
 
 pub table Condition | word: Str {
   fits              | "fits"
@@ -40,4 +40,28 @@ pub fn gap_text(span: Span) -> Text {
   }
 
   "{tenths / 10}.{tenths % 10}"
+}
+
+// Where a gap falls on its gauge, from 0 to 100. The bridge's range is the middle third.
+pub fn gauge_percent(bridge: Bridge, span: Span) -> Int {
+  width = bridge.slack * pace
+  start = bridge.length * pace - 2 * width
+  (100 * (distance(span.from, span.to) - start) / (3 * width)).clamp(0, 100)
+}
+
+// As in "Mill, Pond and Keep".
+pub fn names_text(village: Village, islands: [Int]) -> Text {
+  names = islands.map(island => village.name_of(island))
+  last = names.last() else return ""
+  if names.size == 1 { last } else { "{names[..names.size - 1].join(", ")} and {last}" }
+}
+
+// A bridge's state, and the culprits if it's blocked.
+pub fn condition_text(village: Village, span: Span) -> Text {
+  state = condition(span)
+  if state == :blocked { "crosses {names_text(village, span.blockers)}" } else { state.word }
+}
+
+pub fn progress_text(found: Survey) -> Text {
+  "{found.usable_count()} of {found.spans.size} bridges fit"
 }

@@ -23,3 +23,17 @@ test "rock is mentioned before a droop, but not for a bridge that has snapped" {
 }
 
 expect letter(0) == "A" and letter(17) == "R"
+
+test "a gauge's middle third is the bridge's range" {
+  bridge = squares(2, [(0, 1)]).bridges[0]
+  marks = [550, 800, 900, 1000, 1100, 5000].map(x => gauge_percent(bridge, span_to(x)))
+  expect marks == [0, 33, 50, 66, 83, 100]
+}
+
+test "islands are listed as in a sentence" {
+  village = squares(3, [])
+  expect names_text(village, [1]) == "Beacon"
+  expect names_text(village, [0, 2]) == "Mill and Orchard"
+  expect names_text(village, [0, 1, 2]) == "Mill, Beacon and Orchard"
+  expect condition_text(village, span_to(500, 0, 180)) == "crosses Beacon"
+}

@@ -1,0 +1,61 @@
+// The panel beside the sky, which says how each bridge stands.
+import ./art/bridge { hue }
+import ./rules/reading {
+  condition, condition_text, gap_text, gauge_percent, letter, names_text, progress_text, range_text,
+}
+import ./rules/survey { Span }
+import ./rules/village { Bridge }
+import ./state/game
+
+pub view Ledger() {
+  <aside aria-label="Progress">
+    <div class="summary" role="status">
+      <h2>{progress_text(game.found)}</h2>
+      <div class="pips" aria-hidden="true">
+        for i in 0..game.found.spans.size {
+          <span class.is-lit={i < game.found.usable_count()}></span>
+        }
+      </div>
+      <Advice/>
+    </div>
+    <ul aria-label="Bridges" tabindex="0">
+      for i, bridge in game.village.bridges key i {
+        <Entry index={i} bridge={bridge} span={game.found.spans[i]}/>
+      }
+    </ul>
+  </aside>
+}
+
+view Advice() {
+  if not game.found.overlapping.is_empty() {
+    <p class="advice danger">
+      "{names_text(game.village, game.found.overlapping)} overlap. Pull them apart."
+    </p>
+  } else if game.found.usable_count() == 0 {
+    <p class="advice">
+      "Drag and spin the islands until posts with the same letter face each other, a bridge's length apart."
+    </p>
+  } else {
+    <p class="advice">
+      "A bridge that fits will tow its islands along. Pin an island to hold it still."
+    </p>
+  }
+}
+
+view Entry(index: Int, bridge: Bridge, span: Span) {
+  <li
+    class="entry is-{condition(span).name}"
+    class.is-selected={game.selected is some(island) and bridge.touches(island)}
+    style.--hue={hue(index)}
+  >
+    <span class="letter">{letter(index)}</span>
+    <span class="ends">
+      "{game.village.name_of(bridge.from.island)} to {game.village.name_of(bridge.to.island)}"
+    </span>
+    <span class="state">{condition_text(game.village, span)}</span>
+    <span class="gauge" aria-hidden="true">
+      <span class="needle" style.left="{gauge_percent(bridge, span)}%"></span>
+    </span>
+    <span class="figures">"{gap_text(span)} paces, needs {range_text(bridge)}"</span>
+  </li>
+}

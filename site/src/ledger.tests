@@ -1,0 +1,47 @@
+import test_tabs { css, open_tab }
+import ./player { carry, middle_of, numbers_in, place, tap }
+import ./rules/chapters { Chapter }
+import ./rules/pose { Pose }
+
+with test_tabs
+
+test "the list names each bridge's islands and its range, and nothing fits at first" {
+  tab = open_tab("/")
+  expect tab.texts(css("aside h2")) == ["0 of 3 bridges fit"]
+  expect tab.texts(css(".letter")) == ["A", "B", "C"]
+  expect tab.texts(css(".ends")) == ["Pines to Keep", "Pond to Keep", "Pines to Pond"]
+  expect tab.texts(css(".state")) == ["snapped", "snapped", "snapped"]
+  ranges = tab.texts(css(".figures")).map(text => Text(text.cut_last(' ').1 else ""))
+  expect ranges == ["3–5", "4–6", "3–5"]
+}
+
+test "each gap in the list is the length of the line that's drawn between its posts" {
+  tab = open_tab("/")
+  for i, figures in tab.texts(css(".figures")) {
+    ends = numbers_in(tab, "#bridge-{i} .thread", "d")
+    drawn = F64(ends[2] - ends[0]).hypot(F64(ends[3] - ends[1])) / 100.0
+    listed = figures.cut(' ').0.to_float() else panic("the figures begin with the gap")
+    expect drawn <= listed < drawn + 0.1
+  }
+}
+
+test "a bridge that's brought within its slack is counted" {
+  tab = open_tab("/")
+  village = Chapter.first_light.voyage().puzzle().village
+  place(tab, village, 0, Pose(-900, -540))
+  place(tab, village, 1, Pose(255, -600))
+  expect tab.texts(css("aside h2")) == ["1 of 3 bridges fit"] and tab.count(css(".is-lit")) == 1
+  expect tab.texts(css(".state"))[2] == "fits"
+}
+
+test "the selected island's bridges stand out" {
+  tab = open_tab("/")
+  tap(tab, 2)
+  expect tab.texts(css("li.is-selected .letter")) == ["A", "B"]
+}
+
+test "islands that overlap are named" {
+  tab = open_tab("/")
+  carry(tab, 0, middle_of(tab, 2))
+  expect tab.texts(css(".advice")) == ["Pines and Keep overlap. Pull them apart."]
+}
