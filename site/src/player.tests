@@ -1,10 +1,25 @@
 // Helpers that read the sky and work it as a player does, by what's drawn and by the pointer.
-import test_tabs { BrowserTab, css, wait }
+import json
+import test_tabs { BrowserTab, css, open_blank_tab, wait }
 import ./art/shapes { points_text }
+import ./rules/chapters { Voyage }
+import ./rules/layout { Layout }
+import ./rules/logbook { Logbook, SavedGame }
 import ./rules/geometry { Point, distance }
 import ./rules/pose { Pose }
 import ./rules/rock { Rock }
 import ./rules/village { Village }
+
+// Opens the page in the middle of a game, as though it had been left like this.
+pub fn resume(voyage: Voyage, poses: List<Pose>) -> BrowserTab {
+  tab = open_blank_tab()
+  tab.store(:local, "logbook", json.encode(Logbook {
+    games: [SavedGame { voyage, layout: Layout(poses) }],
+  }))
+
+  tab.visit("/")
+  tab
+}
 
 pub fn sky() -> Text { css("#sky") }
 

@@ -1,4 +1,5 @@
 // The villages that the page offers, from the gentlest to the hardest.
+import json { Json }
 import ./founding { Recipe }
 import ./puzzle { Puzzle }
 
@@ -18,6 +19,14 @@ pub type Seed = Int where 0 <= it < seed_count
 
 // Names one village. With a seed other than the chapter's own, it's another of the same size.
 pub data Voyage { chapter: Chapter, seed: Seed }
+pub Voyage is Json
+
+// Reads the two parts of an address. Without a seed, it's the chapter's own village.
+pub fn Voyage.parse(name: Str, seed_text: Str?) -> Voyage? {
+  chapter = try Chapter.from_name(name)
+  digits = seed_text else return chapter.voyage()
+  Voyage { chapter, seed: try Seed.of(try digits.to_int()) }
+}
 
 pub fn Chapter.voyage(self) -> Voyage { Voyage { chapter: self, seed: @seed } }
 pub fn Chapter.number(self) -> Int { Int(self) + 1 }

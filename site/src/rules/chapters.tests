@@ -46,3 +46,10 @@ test "a seed always makes the same village, and another seed makes another" {
 expect Chapter.windlass.voyage().title() == "Windlass"
 expect Voyage { chapter: :windlass, seed: 42 }.title() == "Windlass no. 42"
 expect Chapter.first_light.next() == some(:larkrise) and Chapter.high_haven.next() is none
+
+test "an address has to name a chapter, and any seed has to be in range" {
+  expect Voyage.parse("windlass", none) == Chapter.windlass.voyage()
+  expect Voyage.parse("windlass", "42") == Voyage { chapter: :windlass, seed: 42 }
+  expect Voyage.parse("atlantis", "42") is none
+  expect Voyage.parse("windlass", each("-1", "1000000", "six", "")) is none
+}

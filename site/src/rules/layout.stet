@@ -1,8 +1,11 @@
 // Where the islands are, and which are pinned. This is all that a player can change.
+import json { Json }
 import ./pose { Pose }
 
 pub type Layout { pub readonly poses: List<Pose>, pub readonly pins: List<Bool> }
   claim @pins.size == @poses.size
+
+pub Layout is Json
 
 pub fn Layout.new(poses: List<Pose>) -> Layout {
   claim result.poses == poses and not result.pins.has(true)

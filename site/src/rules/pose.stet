@@ -1,4 +1,5 @@
 // Where an island floats, and which way it faces.
+import json { Json }
 import ./geometry { Point }
 
 // Bridges are measured in paces, and everything else in hundredths of a pace.
@@ -12,6 +13,7 @@ pub type Degrees = Int where 0 <= it < 360
 
 // The island's middle is at (x, y), and it's turned clockwise.
 pub data Pose { x: Coordinate = 0, y: Coordinate = 0, degrees: Degrees = 0 }
+pub Pose is Json
 
 // The nearest pose that's in the sky.
 pub fn Pose.new(x: Int, y: Int, degrees: Int = 0) -> Pose {

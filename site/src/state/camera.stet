@@ -59,6 +59,12 @@ pub fn show_all() {
   glide_to(showing_all())
 }
 
+pub fn show_all_at_once() {
+  hold_still()
+  @is_steered = false
+  @placement = showing_all()
+}
+
 pub fn keep_all_in_view() {
   (corner, opposite) = (point_under(0.0, 0.0), point_under(@width, @height))
   visible = Bounds { left: corner.x, top: corner.y, right: opposite.x, bottom: opposite.y }

@@ -1,18 +1,21 @@
 // The game that's being played. Only this file can change it.
+import router
 import widgets/toasts
-import ../rules/chapters { Chapter }
+import ../rules/chapters { Chapter, Voyage }
 import ../rules/layout { Layout }
+import ../rules/logbook { SavedGame }
 import ../rules/pose { Pose }
 import ../rules/storm
 import ../rules/survey { survey }
 import ../rules/towing { Tow }
+import ./saves
 
 // A move that has begun and isn't over yet, such as a drag.
 type Move { island: Int, before: Layout, tow: Tow }
 
-pub var voyage = Chapter.first_light.voyage()
+pub var voyage = opening_voyage()
 pub var puzzle = @voyage.puzzle()
-pub var layout = storm.scatter(@puzzle.village, @voyage.seed, window_shape())
+pub var layout = saved_layout()
 pub var selected: Int? = none
 
 var move: Move? = none
@@ -21,10 +24,32 @@ pub live village = @puzzle.village
 pub live found = survey(@village, @layout.poses)
 pub live held = @move?.island
 
-fn window_shape() -> storm.Shape {
-  (width, height) = Window.size()
-  if width >= height { :wide } else { :tall }
+// The village that the address names, or else the one that was played last.
+fn opening_voyage() -> Voyage {
+  if Voyage.parse(router.query("village") else "", router.query("seed")) is some(named) {
+    return named
+  }
+
+  saves.logbook.games.last()?.voyage else Chapter.first_light.voyage()
 }
+
+pub fn open(destination: Voyage) {
+  put_back()
+  @selected = none
+  @voyage = destination
+  @puzzle = destination.puzzle()
+  @layout = saved_layout()
+  save()
+}
+
+fn saved_layout() -> Layout { saves.logbook.game_for(@voyage)?.layout else scattered() }
+
+fn scattered() -> Layout {
+  (width, height) = Window.size()
+  storm.scatter(@puzzle.village, @voyage.seed, if width >= height { :wide } else { :tall })
+}
+
+fn save() { saves.keep(SavedGame { voyage: @voyage, layout: @layout }) }
 
 // While an island is held, it stays the selected one.
 pub fn select(island: Int?) {
@@ -52,10 +77,15 @@ action explain_pin(island: Int) {
 }
 
 pub fn toggle_pin() {
-  if @move is none and @selected is some(island) { @layout.toggle_pin(island) }
+  island = @selected else return
+  if @move is not none { return }
+  @layout.toggle_pin(island)
+  save()
 }
 
-pub fn put_down() { @move = none }
+pub fn put_down() {
+  if @move.take() is some(move) and move.before != @layout { save() }
+}
 
 // Gives up the move, and puts everything back as it was.
 pub fn put_back() {

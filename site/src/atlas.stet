@@ -1,0 +1,53 @@
+// The dialog in which to choose a village.
+import icons { Icon }
+import widgets/dialog
+import ./rules/chapters { Chapter }
+import ./state/game
+import ./state/travel
+
+pub view Atlas(on.close) {
+  <dialog.Dialog class="atlas" aria-label="Villages" on.close={on.close()}>
+    <header>
+      <h2>"Villages"</h2>
+      <button class="ghost icon" aria-label="Close" on.click={on.close()}>
+        <Icon name={icons.x}/>
+      </button>
+    </header>
+    <ol>
+      for chapter in Chapter.all {
+        <li><Destination chapter={chapter} on.leave={on.close()}/></li>
+      }
+    </ol>
+    <p class="muted">
+      "The dice make up a new village of the same size. Its address will take a friend to it."
+    </p>
+  </dialog.Dialog>
+}
+
+view Destination(chapter: Chapter, on.leave) {
+  <button
+    class="plain destination"
+    aria-label={chapter.title}
+    aria-current={if game.voyage.chapter == chapter { "true" } else { "false" }}
+    on.click={
+      travel.go_to(chapter.voyage())
+      on.leave()
+    }
+  >
+    <span class="ordinal">{chapter.number()}</span>
+    <span>
+      <strong>{chapter.title}</strong>
+      <small>"{chapter.islands} islands, {chapter.bridges} bridges"</small>
+    </span>
+  </button>
+  <button
+    class="ghost icon"
+    aria-label="Another like {chapter.title}"
+    on.click={
+      travel.go_to_another(chapter)
+      on.leave()
+    }
+  >
+    <Icon name={icons.dices}/>
+  </button>
+}

@@ -1,0 +1,58 @@
+import test_tabs { BrowserTab, css, open_blank_tab, open_tab }
+import ./player { carry, middle_of, pin, poses_of, shifted }
+import ./rules/chapters { Chapter }
+
+with test_tabs
+
+fn choose(tab: BrowserTab, label: Str) {
+  tab.click(css("#village"))
+  tab.click(css("dialog button[aria-label=\"{label}\"]"))
+}
+
+fn shown_title(tab: BrowserTab) -> Text { tab.texts(css("#village")).join("") }
+
+test "each village has the islands and the bridges that its entry promises" {
+  set_time_limit(120s)
+  tab = open_tab("/")
+  tab.click(css("#village"))
+  promises = tab.texts(css("dialog small"))
+  tab.press("escape")
+  for i, chapter in Chapter.all {
+    choose(tab, chapter.title)
+    expect shown_title(tab) == chapter.title and tab.count(css("dialog")) == 0
+    expect promises[i] == "{tab.count(css(".island"))} islands, {tab.count(css(".bridge"))} bridges"
+  }
+}
+
+test "a game is as it was left, after a reload or a visit to another village" {
+  tab = open_tab("/")
+  village = Chapter.thistledown.voyage().puzzle().village
+  choose(tab, "Thistledown")
+  carry(tab, 4, shifted(middle_of(tab, 4), 200, 100))
+  pin(tab, 4)
+  left = poses_of(tab, village)
+
+  choose(tab, "First Light")
+  expect tab.count(css(".pin")) == 0 and tab.count(css(".toolbar")) == 0
+  choose(tab, "Thistledown")
+  expect poses_of(tab, village) == left
+  tab.visit("/")
+  expect poses_of(tab, village) == left and tab.count(css(".pin")) == 1
+}
+
+test "a made-up village's address opens the same one in another browser" {
+  tab = open_tab("/")
+  choose(tab, "Another like Larkrise")
+  friend = open_tab(tab.address(), browser: "friend")
+  expect shown_title(tab).starts_with("Larkrise no. ") and shown_title(friend) == shown_title(tab)
+  expect friend.texts(css(".entry")) == tab.texts(css(".entry"))
+}
+
+test "a bad address or a damaged logbook opens the first village" {
+  tab = open_blank_tab()
+  layout = `"layout":{"poses":[{"x":1,"y":1,"degrees":0}],"pins":[false]}`
+  too_few = `{"games":[{"voyage":{"chapter":"first_light","seed":1},` + layout + "}]}"
+  tab.store(:local, "logbook", each("not JSON", too_few))
+  tab.visit("/?village=atlantis&seed=-4")
+  expect shown_title(tab) == "First Light" and tab.count(css(".island")) == 3
+}

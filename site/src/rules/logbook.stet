@@ -1,0 +1,25 @@
+// What the browser keeps between visits.
+import json { Json }
+import ./chapters { Voyage }
+import ./layout { Layout }
+
+// Only this many games are kept, so that the logbook stays small.
+const most_games = 40
+
+pub data SavedGame { voyage: Voyage, layout: Layout }
+pub SavedGame is Json
+
+// The game that was played last is at the end.
+pub data Logbook { games: List<SavedGame> = [] }
+pub Logbook is Json
+
+// A saved game may have been edited by hand, so one with the wrong number of islands is ignored.
+pub fn Logbook.game_for(self, voyage: Voyage) -> SavedGame? {
+  @games.last_where(it => it.voyage == voyage and it.layout.poses.size == voyage.chapter.islands)
+}
+
+pub fn Logbook.keep(edit self, game: SavedGame) {
+  @games.retain(other => other.voyage != game.voyage)
+  @games.push(game)
+  if @games.size > most_games { @games.remove_range(0, @games.size - most_games) }
+}
