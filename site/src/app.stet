@@ -1,4 +1,5 @@
 import extra/zoomable/buttons
+import widgets/dialog
 import widgets/toasts
 import widgets/tooltips
 import ./art/weather { Weather }
@@ -14,6 +15,7 @@ view Page() {
     <Masthead/>
     <Stage/>
     <Ledger/>
+    <dialog.ConfirmDialog/>
     <toasts.ToastList/>
     <tooltips.Tooltips/>
   </main>

@@ -8,3 +8,4 @@ header {
 }
 
 h1 { margin: 0 1rem 0 0.4rem; font-size: 1.3rem; white-space: nowrap }
+.tools { display: flex; gap: 0.15rem; margin-left: auto }

@@ -2,6 +2,8 @@
 import icons { Icon }
 import ./atlas { Atlas }
 import ./state/game
+import ./state/travel
+import ./tool { Tool }
 
 pub view Masthead() {
   var is_choosing = false
@@ -13,6 +15,11 @@ pub view Masthead() {
       <Icon name={icons.map}/>
       <span>{game.voyage.title()}</span>
     </button>
+    <div class="tools">
+      <Tool label="Undo" icon={icons.undo_2} disabled={not game.can_undo} on.click={game.undo()}/>
+      <Tool label="Redo" icon={icons.redo_2} disabled={not game.can_redo} on.click={game.redo()}/>
+      <Tool label="Start over" icon={icons.tornado} on.click={travel.start_over()}/>
+    </div>
   </header>
   if @is_choosing { <Atlas on.close={@is_choosing = false}/> }
 }

@@ -1,6 +1,7 @@
 // The buttons for the selected island, at the foot of the sky.
 import icons { Icon }
 import ./state/game
+import ./tool { Tool }
 
 const degrees_a_press = 10
 
@@ -10,24 +11,18 @@ pub view Toolbar() {
 
   <div class="toolbar" role="group" aria-label="The selected island">
     <strong>{game.village.name_of(island)}</strong>
-    <button
-      class="ghost icon"
-      aria-label="Spin left"
-      data-tip="Spin left"
+    <Tool
+      label="Spin left"
+      icon={icons.rotate_ccw}
       disabled={is_pinned}
       on.click={game.nudge(degrees: -degrees_a_press)}
-    >
-      <Icon name={icons.rotate_ccw}/>
-    </button>
-    <button
-      class="ghost icon"
-      aria-label="Spin right"
-      data-tip="Spin right"
+    />
+    <Tool
+      label="Spin right"
+      icon={icons.rotate_cw}
       disabled={is_pinned}
       on.click={game.nudge(degrees: degrees_a_press)}
-    >
-      <Icon name={icons.rotate_cw}/>
-    </button>
+    />
     <button class="pin-button" on.click={game.toggle_pin()}>
       if is_pinned {
         <Icon name={icons.pin_off}/>

@@ -1,5 +1,6 @@
 // The game that's being played. Only this file can change it.
 import router
+import extra/undo { History }
 import widgets/toasts
 import ../rules/chapters { Chapter, Voyage }
 import ../rules/layout { Layout }
@@ -19,10 +20,16 @@ pub var layout = saved_layout()
 pub var selected: Int? = none
 
 var move: Move? = none
+var history = History<Layout>.new()
+
+// The island that the latest step nudged, if that's all that it did.
+var last_nudged: Int? = none
 
 pub live village = @puzzle.village
 pub live found = survey(@village, @layout.poses)
 pub live held = @move?.island
+pub live can_undo = @history.can_undo()
+pub live can_redo = @history.can_redo()
 
 // The village that the address names, or else the one that was played last.
 fn opening_voyage() -> Voyage {
@@ -34,12 +41,19 @@ fn opening_voyage() -> Voyage {
 }
 
 pub fn open(destination: Voyage) {
-  put_back()
-  @selected = none
   @voyage = destination
   @puzzle = destination.puzzle()
-  @layout = saved_layout()
-  save()
+  begin(saved_layout())
+}
+
+pub fn start_over() { begin(scattered()) }
+
+fn begin(start: Layout) {
+  @move = none
+  @selected = none
+  @layout = start
+  @history.clear()
+  settle()
 }
 
 fn saved_layout() -> Layout { saves.logbook.game_for(@voyage)?.layout else scattered() }
@@ -49,7 +63,11 @@ fn scattered() -> Layout {
   storm.scatter(@puzzle.village, @voyage.seed, if width >= height { :wide } else { :tall })
 }
 
-fn save() { saves.keep(SavedGame { voyage: @voyage, layout: @layout }) }
+// Every change to the layout ends here, once it's over.
+fn settle() {
+  @last_nudged = none
+  saves.keep(SavedGame { voyage: @voyage, layout: @layout })
+}
 
 // While an island is held, it stays the selected one.
 pub fn select(island: Int?) {
@@ -79,12 +97,15 @@ action explain_pin(island: Int) {
 pub fn toggle_pin() {
   island = @selected else return
   if @move is not none { return }
-  @layout.toggle_pin(island)
-  save()
+  @history.change(edit @layout, it => it.toggle_pin(island))
+  settle()
 }
 
 pub fn put_down() {
-  if @move.take() is some(move) and move.before != @layout { save() }
+  before = @move.take()?.before else return
+  if before == @layout { return }
+  @history.record(before)
+  settle()
 }
 
 // Gives up the move, and puts everything back as it was.
@@ -92,12 +113,29 @@ pub fn put_back() {
   if @move.take() is some(move) { @layout = move.before }
 }
 
-// Shifts or spins the selected island a little. During a drag, that's part of the same move.
+// Shifts or spins the selected island a little. A run of nudges to one island is one step to undo,
+// and during a drag they're part of that move.
 pub fn nudge(dx: Int = 0, dy: Int = 0, degrees: Int = 0) {
   island = @selected else return
-  is_own_move = @move is none
-  pick_up(island)
   pose = @layout.poses[island]
-  steer(Pose(pose.x + dx, pose.y + dy, pose.degrees + degrees))
-  if is_own_move { put_down() }
+  goal = Pose(pose.x + dx, pose.y + dy, pose.degrees + degrees)
+  if @move is not none { return steer(goal) }
+
+  pick_up(island)
+  steer(goal)
+  before = @move.take()?.before else return
+  if before == @layout { return }
+  if @last_nudged != island { @history.record(before) }
+  settle()
+  @last_nudged = island
+}
+
+// In the middle of a drag, it's the drag that's undone.
+pub fn undo() {
+  if @move is not none { return put_back() }
+  if @history.undo(edit @layout) { settle() }
+}
+
+pub fn redo() {
+  if @move is none and @history.redo(edit @layout) { settle() }
 }

@@ -1,5 +1,6 @@
 // Going from one village to another. The address names the village, so it can be sent to a friend.
 import router
+import widgets/dialog
 import ../rules/chapters { Chapter, Voyage, seed_count }
 import ./camera
 import ./game
@@ -11,3 +12,13 @@ pub fn go_to(voyage: Voyage) {
 }
 
 pub fn go_to_another(chapter: Chapter) { go_to(Voyage { chapter, seed: Random.below(seed_count) }) }
+
+pub action start_over() {
+  skip if running
+
+  detail = "The islands go back to where the storm left them. This can't be undone."
+  if await dialog.confirm("Start this village over?", detail: detail, accept: "Scatter them") {
+    game.start_over()
+    camera.show_all_at_once()
+  }
+}

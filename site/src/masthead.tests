@@ -1,0 +1,66 @@
+import test_tabs { BrowserTab, css, open_tab }
+import ./player { carry, middle_of, pin, poses_of, resume, shifted, tap }
+import ./rules/chapters { Chapter }
+import ./rules/pose { Pose }
+
+with test_tabs
+
+fn poses(tab: BrowserTab) -> List<Pose> {
+  poses_of(tab, Chapter.first_light.voyage().puzzle().village)
+}
+
+test "one Undo takes back a whole drag with all that it towed, and Redo repeats it" {
+  start: List<Pose> = [Pose(0, 0), Pose(1155, -61), Pose(0, 1500)]
+  tab = resume(Chapter.first_light.voyage(), start)
+  tap(tab, 1)
+  expect tab.is_disabled("Undo") and tab.is_disabled("Redo")
+  carry(tab, 1, shifted(middle_of(tab, 1), 500, 0))
+  moved = poses(tab)
+  expect moved[0] != start[0]
+
+  tab.click("Undo")
+  expect poses(tab) == start and tab.is_disabled("Undo")
+  tab.click("Redo")
+  expect poses(tab) == moved and tab.is_disabled("Redo")
+  tab.click("Undo")
+  tab.reload()
+  expect poses(tab) == start
+}
+
+test "a run of spins is one step, and so is a pin" {
+  tab = open_tab("/")
+  start = poses(tab)
+  tap(tab, 0)
+  for _ in 0..3 { tab.click("Spin left") }
+  spun = poses(tab)
+  tab.click("Pin")
+  tab.click("Undo")
+  expect tab.count(css(".pin")) == 0 and poses(tab) == spun
+
+  tab.click("Spin left")
+  tab.click("Undo")
+  expect poses(tab) == spun
+  tab.click("Undo")
+  expect poses(tab) == start and tab.is_disabled("Undo")
+}
+
+test "Undo doesn't reach into the last village" {
+  tab = open_tab("/")
+  pin(tab, 0)
+  tab.click(css("#village"))
+  tab.click("Larkrise")
+  expect tab.is_disabled("Undo")
+}
+
+test "starting over asks first, and then brings back the storm's layout" {
+  tab = open_tab("/")
+  start = poses(tab)
+  carry(tab, 0, shifted(middle_of(tab, 0), 300, 0))
+  pin(tab, 0)
+  tab.click("Start over")
+  tab.click("Cancel")
+  expect poses(tab) != start
+  tab.click("Start over")
+  tab.click("Scatter them")
+  expect poses(tab) == start and tab.count(css(".pin")) == 0 and tab.is_disabled("Undo")
+}
