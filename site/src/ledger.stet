@@ -2,6 +2,7 @@
 import ./art/bridge { hue }
 import ./rules/reading {
   condition, condition_text, gap_text, gauge_percent, letter, names_text, progress_text, range_text,
+  swing_text,
 }
 import ./rules/survey { Span }
 import ./rules/village { Bridge }
@@ -31,6 +32,10 @@ view Advice() {
     <p class="advice danger">
       "{names_text(game.village, game.found.overlapping)} overlap. Pull them apart."
     </p>
+  } else if not game.swinging.is_empty() {
+    <p class="advice">{game.swinging.map(group => swing_text(game.village, group)).join(" ")}</p>
+  } else if game.is_nearly_moored {
+    <p class="advice">"Nothing can swing freely now. Ease the last bridges into place."</p>
   } else if game.found.usable_count() == 0 {
     <p class="advice">
       "Drag and spin the islands until posts with the same letter face each other, a bridge's length apart."

@@ -1,5 +1,5 @@
 import test_tabs { css, open_tab }
-import ./player { carry, middle_of, numbers_in, place, tap }
+import ./player { carry, middle_of, numbers_in, pin, place, resume, tap }
 import ./rules/chapters { Chapter }
 import ./rules/pose { Pose }
 
@@ -44,4 +44,38 @@ test "islands that overlap are named" {
   tab = open_tab("/")
   carry(tab, 0, middle_of(tab, 2))
   expect tab.texts(css(".advice")) == ["Pines and Keep overlap. Pull them apart."]
+}
+
+test "once most bridges fit, the page shows what can still swing, and pins change that" {
+  // Keep hangs from Pines by A, and Pond by C, but B doesn't reach between them.
+  tab = resume(Chapter.first_light.voyage(), [Pose(0, 0), Pose(1155, 180), Pose(486, -1053)])
+  expect tab.texts(css(".advice"))
+    == ["Pond can swing freely on bridge C. Keep can swing freely on bridge A."]
+  expect tab.texts(css(".sway-tag")) == ["swings on C", "swings on A"]
+
+  pin(tab, 2)
+  expect tab.texts(css(".advice")) == ["Pines and Pond can swing freely on bridge A."]
+  shores = [0, 1].map(i => tab.attribute(css("#island-{i} .shore"), "points"))
+  expect [1, 2].map(n => tab.attribute(css(".halo polygon:nth-of-type({n})"), "points")) == shores
+  expect numbers_in(tab, ".arc", "transform")[..2] == [253, -784]  // This is A's post on Keep.
+
+  pin(tab, 1)
+  expect tab.has_text(css(".advice"), "Nothing can swing freely now.")
+    and tab.count(css(".halo")) == 0
+}
+
+test "nothing is said about swinging while most bridges don't fit" {
+  tab = resume(Chapter.first_light.voyage(), [Pose(0, 0), Pose(1155, -61), Pose(0, 1500)])
+  expect tab.texts(css("aside h2")) == ["1 of 3 bridges fit"]
+  expect tab.count(css(".halo")) == 0 and tab.count(css(".sway-tag")) == 0
+}
+
+test "a bridge that doesn't fit says what's wrong, in the list and in the sky" {
+  (pond, listed, tag) = each([
+    (Pose(950, -42), "droops", "droops"),
+    (Pose(1280, -42), "strains", "strains"),
+    (Pose(540, -310, 180), "crosses Pond", "crosses rock"),
+  ])
+  tab = resume(Chapter.first_light.voyage(), [Pose(0, 0), pond, Pose(-2500, 0)])
+  expect tab.texts(css(".state"))[2] == listed and tab.texts(css(".pill")) == [tag]
 }

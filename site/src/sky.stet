@@ -3,6 +3,7 @@ import page
 import ./art/bridge { Jetty, LooseEnd, RopeBridge, Tag }
 import ./art/handles { Band, Pin, Ring }
 import ./art/island { Crag, Grass, Settlement }
+import ./art/sway { Halo, SwayTag }
 import ./state/camera
 import ./state/game
 import ./state/hand
@@ -34,6 +35,7 @@ pub view Sky() {
     on.pointercancel={hand.cancel(event)}
     on.wheel={hand.turn_wheel(event)}
   >
+    <g class="scenery"><Halos/></g>
     <Crags/>
     <g class="scenery"><Bands/><LooseEnds/></g>
     <Islands/>
@@ -48,6 +50,12 @@ pub view Sky() {
       />
     }
   </svg>
+}
+
+view Halos() {
+  for group in game.swinging key group.islands[0] {
+    <Halo group={group} village={game.village} found={game.found}/>
+  }
 }
 
 view Crags() {
@@ -129,4 +137,5 @@ view Pins() {
 
 view Tags() {
   for i, bridge in game.village.bridges key i { <Tag bridge={bridge} span={game.found.spans[i]}/> }
+  for group in game.swinging key group.islands[0] { <SwayTag group={group} found={game.found}/> }
 }

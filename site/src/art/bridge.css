@@ -43,9 +43,8 @@ text {
   dominant-baseline: central;
 }
 
-.tag { animation: none }
-.tag text { font-size: 52px }
-.tag rect { stroke: #fff8e8; stroke-width: 8 }
-.tag.is-drooping rect { fill: var(--droop) }
-.tag.is-straining rect { fill: var(--strain) }
-.tag.is-blocked rect { fill: var(--trouble) }
+.pill text { font-size: 52px }
+.pill rect { fill: var(--pill); stroke: #fff8e8; stroke-width: 8 }
+.tag-drooping { --pill: var(--droop) }
+.tag-straining { --pill: var(--strain) }
+.tag-blocked { --pill: var(--trouble) }

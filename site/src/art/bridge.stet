@@ -80,12 +80,17 @@ pub view Tag(bridge: Bridge, span: Span) {
   live state = condition(span)
 
   if @state != :snapped and @state != :fits {
-    width = 56 + 29 * @state.word.size
-    <g class="tag is-{@state.name}" transform={moved_to(deck(bridge, span).at(50))}>
-      <g class="legible">
-        <rect x={-width / 2} y="-42" width={width} height="84" rx="42"/>
-        <text>{@state.word}</text>
-      </g>
-    </g>
+    <Pill class="tag-{@state.name}" at={deck(bridge, span).at(50)} words={@state.word}/>
   }
+}
+
+pub view Pill(at: Point, words: Str, ...g) {
+  live width = 56 + 29 * words.size
+
+  <g class="pill" transform={moved_to(at)} ...>
+    <g class="legible">
+      <rect x={-@width / 2} y="-42" width={@width} height="84" rx="42"/>
+      <text>{words}</text>
+    </g>
+  </g>
 }

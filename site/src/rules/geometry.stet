@@ -15,6 +15,12 @@ pub fn distance_squared(from: Point, to: Point) -> Int {
 // This is rounded down, so the judge compares squares instead.
 pub fn distance(from: Point, to: Point) -> Int { distance_squared(from, to).isqrt() }
 
+// The direction from one point to another, in degrees clockwise from the east. It's for the pointer
+// and the drawings, and plays no part in a verdict.
+pub fn bearing(from: Point, to: Point) -> Int {
+  F64(to.y - from.y).atan2(F64(to.x - from.x)).to_degrees().round().to_int_clamped(-180, 180)
+}
+
 // The place (x / scale, y / scale), which may lie between the points of the grid.
 pub spec data Spot { x: Int, y: Int, scale: Int }
 

@@ -2,6 +2,7 @@
 import ./geometry { distance, distance_squared }
 import ./pose { pace }
 import ./survey { Span, Survey }
+import ./swing { Group }
 import ./village { Bridge, Village }
 
 pub table Condition | word: Str {
@@ -64,4 +65,13 @@ pub fn condition_text(village: Village, span: Span) -> Text {
 
 pub fn progress_text(found: Survey) -> Text {
   "{found.usable_count()} of {found.spans.size} bridges fit"
+}
+
+pub fn swing_text(village: Village, group: Group) -> Text {
+  names = names_text(village, group.islands)
+  if group.tether is some(tether) {
+    return "{names} can swing freely on bridge {letter(tether)}."
+  }
+
+  if group.islands.size == 1 { "{names} is adrift." } else { "{names} are adrift." }
 }

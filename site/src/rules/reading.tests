@@ -37,3 +37,12 @@ test "islands are listed as in a sentence" {
   expect names_text(village, [0, 1, 2]) == "Mill, Beacon and Orchard"
   expect condition_text(village, span_to(500, 0, 180)) == "crosses Beacon"
 }
+
+test "a group either swings on a bridge or is adrift" {
+  say = each([
+    (Group { islands: [0, 2], tether: 1 }, "Mill and Orchard can swing freely on bridge B."),
+    (Group { islands: [0, 2], tether: none }, "Mill and Orchard are adrift."),
+    (Group { islands: [1], tether: none }, "Beacon is adrift."),
+  ])
+  expect swing_text(squares(3, []), say.0) == say.1
+}

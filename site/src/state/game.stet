@@ -8,6 +8,7 @@ import ../rules/logbook { SavedGame }
 import ../rules/pose { Pose }
 import ../rules/storm
 import ../rules/survey { survey }
+import ../rules/swing { Group }
 import ../rules/towing { Tow }
 import ./saves
 
@@ -27,6 +28,14 @@ var last_nudged: Int? = none
 
 pub live village = @puzzle.village
 pub live found = survey(@village, @layout.poses)
+pub live is_nearly_moored = swing.do_most_fit(@found) and not @found.is_won()
+
+pub live swinging: List<Group> = if @is_nearly_moored {
+  swing.swinging_groups(swing.usable_links(@village, @found), @layout.pins)
+} else {
+  []
+}
+
 pub live held = @move?.island
 pub live can_undo = @history.can_undo()
 pub live can_redo = @history.can_redo()

@@ -1,6 +1,6 @@
 // Turns the pointer's presses and movements into moves of the islands and of the camera.
 import extra/gestures
-import ../rules/geometry { Point, distance }
+import ../rules/geometry { Point, bearing, distance }
 import ../rules/pose { Pose }
 import ./camera
 import ./game
@@ -105,8 +105,4 @@ fn island_near(point: Point) -> Int? {
   }
 
   nearest?.1
-}
-
-fn bearing(from: Point, to: Point) -> Int {
-  F64(to.y - from.y).atan2(F64(to.x - from.x)).to_degrees().round().to_int_clamped(-180, 180)
 }

@@ -1,0 +1,24 @@
+.halo {
+  fill: #ffe27a;
+  stroke: #ffe27a;
+  stroke-width: 210;
+  stroke-linejoin: round;
+  opacity: 0.55;
+  animation: breathe 1.4s ease-in-out infinite alternate;
+}
+
+@keyframes breathe {
+  to { opacity: 0.3 }
+}
+
+.arc path {
+  fill: none;
+  stroke: light-dark(#8a5c00, #ffe27a);
+  stroke-width: 18;
+  stroke-dasharray: 34 36;
+  stroke-linecap: round;
+  stroke-linejoin: round;
+}
+
+.arc .arrow { stroke-dasharray: none }
+.sway-tag { --pill: #8a5c00 }

@@ -1,0 +1,62 @@
+// Marks a group of islands that can still swing.
+import ../rules/geometry { Point, bearing, distance }
+import ../rules/pose { Pose }
+import ../rules/reading { letter }
+import ../rules/survey { Survey }
+import ../rules/swing { Group }
+import ../rules/village { Village }
+import ./bridge { Pill }
+import ./shapes { lowered, points_text }
+
+// The arrows reach this far to each side of the middle of the island that swings.
+const arrow_reach = 700
+
+// One glow runs round all of the group's islands, and along the bridges between them.
+pub view Halo(group: Group, village: Village, found: Survey) {
+  <g class="halo">
+    for island in group.islands { <polygon points={points_text(found.rocks[island].shore)}/> }
+    for i, bridge in village.bridges key i {
+      span = found.spans[i]
+      if span.is_usable()
+          and group.islands.has(bridge.from.island)
+          and group.islands.has(bridge.to.island) {
+        <polyline points={points_text([span.from, span.to])}/>
+      }
+    }
+  </g>
+  if group.tether is some(tether) {
+    (bridge, span) = (village.bridges[tether], found.spans[tether])
+    if group.islands.has(bridge.from.island) {
+      <Arc pivot={span.to} through={found.rocks[bridge.from.island].middle}/>
+    } else {
+      <Arc pivot={span.from} through={found.rocks[bridge.to.island].middle}/>
+    }
+  }
+}
+
+// The way that an island would go, around the post at the other end of its bridge.
+view Arc(pivot: Point, through: Point) {
+  live radius = max(distance(pivot, through), arrow_reach)
+  live spread = arrow_reach * 57 / @radius
+  live end = Pose(0, 0, @spread).place(Point { x: @radius })
+
+  <g class="arc" transform="translate({pivot.x} {pivot.y}) rotate({bearing(pivot, through)})">
+    <path d="M {@end.x} {-@end.y} A {@radius} {@radius} 0 0 1 {@end.x} {@end.y}"/>
+    for side in [1, -1] {
+      <path
+        class="arrow"
+        transform="scale(1 {side}) rotate({@spread})"
+        d="M {@radius - 50} -50 l 50 60 l 50 -60"
+      />
+    }
+  </g>
+}
+
+// It hangs under the group's lowest island.
+pub view SwayTag(group: Group, found: Survey) {
+  middles = group.islands.map(island => found.rocks[island].middle)
+  lowest = middles.max_by(middle => middle.y) else return
+  words = if group.tether is some(tether) { "swings on {letter(tether)}" } else { "adrift" }
+
+  <Pill class="sway-tag" at={lowered(lowest, 540)} words={words}/>
+}
