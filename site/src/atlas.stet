@@ -3,6 +3,7 @@ import icons { Icon }
 import widgets/dialog
 import ./rules/chapters { Chapter }
 import ./state/game
+import ./state/saves
 import ./state/travel
 
 pub view Atlas(on.close) {
@@ -25,8 +26,10 @@ pub view Atlas(on.close) {
 }
 
 view Destination(chapter: Chapter, on.leave) {
+  live honor = saves.logbook.honor_of(chapter)
+
   <button
-    class="plain destination"
+    class="plain destination is-{@honor.name}"
     aria-label={chapter.title}
     aria-current={if game.voyage.chapter == chapter { "true" } else { "false" }}
     on.click={
@@ -39,6 +42,7 @@ view Destination(chapter: Chapter, on.leave) {
       <strong>{chapter.title}</strong>
       <small>"{chapter.islands} islands, {chapter.bridges} bridges"</small>
     </span>
+    if @honor != :unfinished { <span class="badge success end">"Moored"</span> }
   </button>
   <button
     class="ghost icon"

@@ -5,10 +5,12 @@ aside {
 }
 
 .summary { display: grid; gap: 0.6rem; padding: 1rem 1.1rem 0.8rem }
-h2 { margin: 0; font-size: 1.45rem }
+h2 { margin: 0; font: 700 1.45rem var(--font-heading) }
 
 /* The advice keeps its height, so that the list doesn't jump about during a drag. */
-.advice { min-height: 4.5em; margin: 0; font-size: 0.92rem; line-height: 1.5 }
+.advice { min-height: 4.5em }
+.advice, .verdict { margin: 0; font-size: 0.92rem; line-height: 1.5 }
+.row { --gap: 0.5rem }
 
 .pips { display: flex; gap: 3px }
 .pips span { flex: 1; height: 8px; border-radius: 4px; background: var(--border); transition: background 0.3s }
@@ -74,5 +76,6 @@ ul { margin: 0; padding: 0 0.5rem 0.8rem; list-style: none; outline-offset: -2px
   aside { border-top: 1px solid var(--border); border-left: 0 }
   .summary { gap: 0.4rem; padding-block: 0.6rem 0.3rem }
   h2 { font-size: 1.15rem }
-  .advice { min-height: 3em; font-size: 0.85rem }
+  .advice { min-height: 3em }
+  .advice, .verdict { font-size: 0.85rem }
 }

@@ -7,11 +7,18 @@ import ./rules/reading {
 import ./rules/survey { Span }
 import ./rules/village { Bridge }
 import ./state/game
+import ./state/travel
 
 pub view Ledger() {
   <aside aria-label="Progress">
     <div class="summary" role="status">
-      <h2>{progress_text(game.found)}</h2>
+      <h2>
+        if game.is_moored {
+          "{game.voyage.title()} is moored!"
+        } else {
+          {progress_text(game.found)}
+        }
+      </h2>
       <div class="pips" aria-hidden="true">
         for i in 0..game.found.spans.size {
           <span class.is-lit={i < game.found.usable_count()}></span>
@@ -28,7 +35,11 @@ pub view Ledger() {
 }
 
 view Advice() {
-  if not game.found.overlapping.is_empty() {
+  if game.is_moored {
+    <Onward/>
+  } else if game.found.is_won() {
+    <p class="advice">"That's it. Let go!"</p>
+  } else if not game.found.overlapping.is_empty() {
     <p class="advice danger">
       "{names_text(game.village, game.found.overlapping)} overlap. Pull them apart."
     </p>
@@ -45,6 +56,16 @@ view Advice() {
       "A bridge that fits will tow its islands along. Pin an island to hold it still."
     </p>
   }
+}
+
+view Onward() {
+  <p class="verdict">"Every bridge fits, and the whole village is out walking."</p>
+  <div class="row">
+    if game.voyage.chapter.next() is some(next) {
+      <button class="primary" on.click={travel.go_to(next.voyage())}>"On to {next.title}"</button>
+    }
+    <button on.click={travel.go_to_another(game.voyage.chapter)}>"Another this size"</button>
+  </div>
 }
 
 view Entry(index: Int, bridge: Bridge, span: Span) {

@@ -1,6 +1,7 @@
 // The sky, and everything that floats in it, from the lowest layer to the highest.
 import page
 import ./art/bridge { Jetty, LooseEnd, RopeBridge, Tag }
+import ./art/crowd { Crowd }
 import ./art/handles { Band, Pin, Ring }
 import ./art/island { Crag, Grass, Settlement }
 import ./art/sway { Halo, SwayTag }
@@ -21,11 +22,19 @@ pub view Sky() {
     })
   }
 
+  task admire {
+    run while game.is_moored
+
+    game.select(none)
+    camera.show_all()
+  }
+
   <svg
     id="sky"
     viewBox={camera.view_box}
     role="group"
     aria-label="The sky"
+    class.is-won={game.is_moored}
     class.is-holding={game.held is not none}
     style.--zoom-out={1.0 / camera.scale}
     style.--legible={max(1.0, smallest_legible_scale / camera.scale)}
@@ -41,7 +50,11 @@ pub view Sky() {
     <Islands/>
     <g class="scenery"><Bridges/><Settlements/></g>
     <Posts/>
-    <g class="scenery"><Pins/><Tags/></g>
+    <g class="scenery">
+      <Pins/>
+      <Tags/>
+      if game.is_moored { <Crowd village={game.village} found={game.found}/> }
+    </g>
     if game.selected is some(island) and not game.layout.pins[island] {
       <Ring
         pose={game.layout.poses[island]}
@@ -104,6 +117,12 @@ view Islands() {
         posts={game.village.posts_on(i)}
       />
     </g>
+  }
+
+  // The selected island is drawn again, on top of any that it overlaps. Moving its element there
+  // instead would lose the keyboard's focus.
+  if game.selected is some(island) and game.found.overlapping.has(island) {
+    <use class="piece" href="#island-{island}" on.pointerdown={hand.aim_at(:island(island))}/>
   }
 }
 

@@ -105,3 +105,11 @@ test "islands are marked while they overlap" {
   point_at(tab, start)
   expect tab.count(css(".is-overlapping")) == 0
 }
+
+test "an island that's dropped on another is the one that's picked up again" {
+  tab = open_tab("/")
+  (start, under) = (middle_of(tab, 0), middle_of(tab, 2))
+  carry(tab, 0, under)
+  carry(tab, 0, start)
+  expect is_near(middle_of(tab, 0), start) and middle_of(tab, 2) == under
+}

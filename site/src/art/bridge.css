@@ -48,3 +48,7 @@ text {
 .tag-drooping { --pill: var(--droop) }
 .tag-straining { --pill: var(--strain) }
 .tag-blocked { --pill: var(--trouble) }
+
+/* In a moored village the letters have done their job, and the posts are lit as lanterns. */
+:global(.is-won) .post circle { r: 22px; fill: #ffd158; stroke: #ffe9a366; stroke-width: 30 }
+:global(.is-won) .post text { opacity: 0 }

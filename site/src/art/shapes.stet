@@ -5,9 +5,9 @@ pub fn points_text(points: [Point]) -> Text { points.map(it => "{it.x},{it.y}").
 
 pub fn moved_to(point: Point) -> Text { "translate({point.x} {point.y})" }
 
-// The point that's `percent` of the way from one to the other.
-pub fn toward(from: Point, to: Point, percent: Int) -> Point {
-  Point { x: from.x + (to.x - from.x) * percent / 100, y: from.y + (to.y - from.y) * percent / 100 }
+// The point that's `part` of the way from one to the other, which is usually a percentage.
+pub fn toward(from: Point, to: Point, part: Int, out_of: Int = 100) -> Point {
+  Point { x: from.x + (to.x - from.x) * part / out_of, y: from.y + (to.y - from.y) * part / out_of }
 }
 
 pub fn lowered(point: Point, drop: Int) -> Point { Point { x: point.x, y: point.y + drop } }

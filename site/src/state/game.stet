@@ -13,7 +13,7 @@ import ../rules/towing { Tow }
 import ./saves
 
 // A move that has begun and isn't over yet, such as a drag.
-type Move { island: Int, before: Layout, tow: Tow }
+type Move { island: Int, before: Layout, was_won: Bool, tow: Tow }
 
 pub var voyage = opening_voyage()
 pub var puzzle = @voyage.puzzle()
@@ -28,6 +28,10 @@ var last_nudged: Int? = none
 
 pub live village = @puzzle.village
 pub live found = survey(@village, @layout.poses)
+
+// A win counts once the island is put down, and not while it's only being carried past.
+pub live is_moored = @found.is_won() and (@move?.was_won else true)
+
 pub live is_nearly_moored = swing.do_most_fit(@found) and not @found.is_won()
 
 pub live swinging: List<Group> = if @is_nearly_moored {
@@ -76,6 +80,7 @@ fn scattered() -> Layout {
 fn settle() {
   @last_nudged = none
   saves.keep(SavedGame { voyage: @voyage, layout: @layout })
+  if @found.is_won() { saves.honor(@voyage.chapter, :moored) }
 }
 
 // While an island is held, it stays the selected one.
@@ -86,7 +91,12 @@ pub fn select(island: Int?) {
 pub fn pick_up(island: Int) {
   if @move is not none { return }
   @selected = island
-  @move = Move { island, before: @layout, tow: Tow(@village, @layout, @found, island) }
+  @move = Move {
+    island,
+    before: @layout,
+    was_won: @found.is_won(),
+    tow: Tow(@village, @layout, @found, island),
+  }
 }
 
 pub fn steer(pose: Pose) {

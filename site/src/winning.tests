@@ -1,0 +1,88 @@
+import test_tabs { BrowserTab, css, open_tab, wait }
+import ./player { carry, drop, grab, numbers_in, pin, place, point_at, resume }
+import ./rules/chapters { Chapter }
+import ./rules/geometry { Point, distance }
+import ./rules/pose { Pose }
+
+with test_tabs
+
+// Where Keep belongs, when Pines and Pond are as `nearly_won` has them.
+const keep_home = Point { x: 486, y: -1053 }
+
+fn nearly_won() -> BrowserTab {
+  resume(Chapter.first_light.voyage(), [Pose(0, 0), Pose(1155, -61), Pose(486, -1700)])
+}
+
+fn heading(tab: BrowserTab) -> Text { tab.texts(css("aside h2")).join("") }
+
+test "the first village can be won by hand, in a layout that isn't the one it was made from" {
+  tab = open_tab("/")
+  village = Chapter.first_light.voyage().puzzle().village
+  carry(tab, 2, Point { x: 900, y: -900 })
+  place(tab, village, 0, Pose(-500, -500, 95))
+  pin(tab, 0)
+  place(tab, village, 1, Pose(-470, 690, 85))
+  pin(tab, 1)
+  place(tab, village, 2, Pose(560, 20, 90))
+  expect heading(tab) == "First Light is moored!"
+
+  tab.click("On to Larkrise")
+  expect heading(tab) == "0 of 5 bridges fit" and tab.count(css(".walker")) == 0
+  tab.reload()
+  tab.click(css("#village"))
+  expect tab.texts(css(".destination:has(.badge) strong")) == ["First Light"]
+}
+
+test "a win counts when the island is put down, and not as it's carried past" {
+  tab = nearly_won()
+  grab(tab, 2)
+  point_at(tab, keep_home)
+  expect heading(tab) == "3 of 3 bridges fit" and tab.is_visible("That's it. Let go!")
+  point_at(tab, Point { x: 486, y: -1600 })
+  drop(tab)
+  tab.click(css("#village"))
+  expect heading(tab) == "1 of 3 bridges fit" and tab.count(css(".badge")) == 0
+}
+
+test "the village fills with people, who go home if it comes unmoored" {
+  tab = nearly_won()
+  tab.set_frame_rate(10)
+  carry(tab, 2, keep_home)
+  early = tab.count(css(".walker"))
+  wait(5s)
+  expect 0 < early < 15 and tab.count(css(".walker")) == 15
+  tab.click("Undo")
+  expect tab.count(css(".walker")) == 0 and heading(tab) == "1 of 3 bridges fit"
+}
+
+test "a walker crosses on the bridge, from one post to the other" {
+  tab = nearly_won()
+  tab.set_frame_rate(10)
+  carry(tab, 2, keep_home)
+  ends = numbers_in(tab, "#bridge-0 .planks", "d")
+  (from, to) = (Point { x: ends[0], y: ends[1] }, Point { x: ends[4], y: ends[5] })
+
+  var trail = List<Point>()
+  for _ in 0..20 {
+    at = numbers_in(tab, ".walker:first-child", "transform")
+    trail.push(Point { x: at[0], y: at[1] })
+    wait(400ms)
+  }
+
+  on = trail.find_where(at => distance(at, from) < 25)
+    else panic("the walker missed the first post")
+  off = trail.find_where(at => distance(at, to) < 25)
+    else panic("the walker missed the second post")
+  expect on < off
+  expect trail[on + 1..off].all(
+    at => distance(from, at) + distance(at, to) < distance(from, to) + 15
+  )
+}
+
+test "the last village offers another of its size, and nothing further" {
+  voyage = Chapter.high_haven.voyage()
+  tab = resume(voyage, voyage.puzzle().solution)
+  expect tab.texts(css("aside button")) == ["Another this size"]
+  tab.click("Another this size")
+  expect heading(tab) == "0 of 18 bridges fit"
+}
