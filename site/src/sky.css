@@ -14,7 +14,7 @@
 .piece { cursor: grab }
 .is-holding, .is-holding .piece { cursor: grabbing }
 
-.island { --grass: color-mix(in oklab, var(--turf), light-dark(var(--turf), #0e2440) 48%) }
+.ground { --grass: color-mix(in oklab, var(--turf), light-dark(var(--turf), #0e2440) 48%) }
 .turf-mill { --turf: #d9cf6a }
 .turf-beacon { --turf: #8fcf9a }
 .turf-orchard { --turf: #a3d46c }

@@ -103,27 +103,30 @@ view LooseEnds() {
 }
 
 view Islands() {
-  for i, island in game.village.islands key i {
-    <g
-      id="island-{i}"
-      class="piece island turf-{island.landmark.name}"
-      class.is-selected={game.selected == i}
-      class.is-overlapping={game.found.overlapping.has(i)}
-      on.pointerdown={hand.aim_at(:island(i))}
-    >
-      <Grass
-        rock={game.found.rocks[i]}
-        pose={game.layout.poses[i]}
-        posts={game.village.posts_on(i)}
-      />
-    </g>
+  for i in 0..game.village.islands.size {
+    <g id="island-{i}" class="island"><Ground index={i}/></g>
   }
 
   // The selected island is drawn again, on top of any that it overlaps. Moving its element there
   // instead would lose the keyboard's focus.
   if game.selected is some(island) and game.found.overlapping.has(island) {
-    <use class="piece" href="#island-{island}" on.pointerdown={hand.aim_at(:island(island))}/>
+    <Ground index={island}/>
   }
+}
+
+view Ground(index: Int) {
+  <g
+    class="piece ground turf-{game.village.islands[index].landmark.name}"
+    class.is-selected={game.selected == index}
+    class.is-overlapping={game.found.overlapping.has(index)}
+    on.pointerdown={hand.aim_at(:island(index))}
+  >
+    <Grass
+      rock={game.found.rocks[index]}
+      pose={game.layout.poses[index]}
+      posts={game.village.posts_on(index)}
+    />
+  </g>
 }
 
 view Bridges() {

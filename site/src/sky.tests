@@ -101,9 +101,10 @@ test "islands are marked while they overlap" {
   start = middle_of(tab, 0)
   grab(tab, 0)
   point_at(tab, middle_of(tab, 2))
-  expect tab.count(css(".is-overlapping")) == 2 and tab.count(css("#island-1.is-overlapping")) == 0
+  expect tab.count(css(".island .is-overlapping")) == 2
+    and tab.count(css("#island-1 .is-overlapping")) == 0
   point_at(tab, start)
-  expect tab.count(css(".is-overlapping")) == 0
+  expect tab.count(css(".island .is-overlapping")) == 0
 }
 
 test "an island that's dropped on another is the one that's picked up again" {
