@@ -24,6 +24,10 @@ pub fn Layout.move_to(edit self, proposed: [Pose]) {
   @poses = List.filled_by(proposed.size, i => if @pins[i] { @poses[i] } else { proposed[i] })
 }
 
+pub fn Layout.place_alone(edit self, island: Int, pose: Pose) {
+  @move_to(List.filled_by(@poses.size, i => if i == island { pose } else { @poses[i] }))
+}
+
 pub fn Layout.toggle_pin(edit self, island: Int) {
   require 0 <= island < @pins.size
   claim @poses == old @poses
