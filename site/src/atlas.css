@@ -45,5 +45,5 @@ li:has([aria-current="true"]) { border-color: var(--primary); box-shadow: 0 0 0 
 
 strong { display: block; font: 700 1.1rem var(--font-heading) }
 small { color: var(--muted-foreground) }
-.is-moored .ordinal { background: var(--sound); color: white }
+.is-moored .ordinal, .is-unaided .ordinal { background: var(--sound); color: white }
 .badge { margin-left: auto }

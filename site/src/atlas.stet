@@ -42,7 +42,11 @@ view Destination(chapter: Chapter, on.leave) {
       <strong>{chapter.title}</strong>
       <small>"{chapter.islands} islands, {chapter.bridges} bridges"</small>
     </span>
-    if @honor != :unfinished { <span class="badge success end">"Moored"</span> }
+    match @honor {
+      :unfinished => {}
+      :moored => <span class="badge success">"Moored"</span>
+      :unaided => <span class="badge warning">"★ No hints"</span>
+    }
   </button>
   <button
     class="ghost icon"

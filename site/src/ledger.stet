@@ -59,7 +59,10 @@ view Advice() {
 }
 
 view Onward() {
-  <p class="verdict">"Every bridge fits, and the whole village is out walking."</p>
+  <p class="verdict">
+    "Every bridge fits, and the whole village is out walking."
+    if not game.is_aided { " You did it without a hint." }
+  </p>
   <div class="row">
     if game.voyage.chapter.next() is some(next) {
       <button class="primary" on.click={travel.go_to(next.voyage())}>"On to {next.title}"</button>

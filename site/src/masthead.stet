@@ -16,6 +16,15 @@ pub view Masthead() {
       <span>{game.voyage.title()}</span>
     </button>
     <div class="tools">
+      <button
+        class="hint"
+        disabled={game.is_moored}
+        data-tip="A fair wind blows one island into place"
+        on.click={travel.take_hint()}
+      >
+        <Icon name={icons.wind}/>
+        <span>"Hint"</span>
+      </button>
       <Tool label="Undo" icon={icons.undo_2} disabled={not game.can_undo} on.click={game.undo()}/>
       <Tool label="Redo" icon={icons.redo_2} disabled={not game.can_redo} on.click={game.redo()}/>
       <Tool label="Start over" icon={icons.tornado} on.click={travel.start_over()}/>

@@ -1,4 +1,4 @@
-import test_tabs { BrowserTab, css, open_tab }
+import test_tabs { BrowserTab, css, open_tab, wait }
 import ./player { carry, middle_of, pin, poses_of, resume, shifted, tap }
 import ./rules/chapters { Chapter }
 import ./rules/pose { Pose }
@@ -62,5 +62,6 @@ test "starting over asks first, and then brings back the storm's layout" {
   expect poses(tab) != start
   tab.click("Start over")
   tab.click("Scatter them")
+  wait(1s)
   expect poses(tab) == start and tab.count(css(".pin")) == 0 and tab.is_disabled("Undo")
 }

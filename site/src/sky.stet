@@ -57,7 +57,7 @@ pub view Sky() {
     </g>
     if game.selected is some(island) and not game.layout.pins[island] {
       <Ring
-        pose={game.layout.poses[island]}
+        pose={game.poses[island]}
         radius={game.village.islands[island].reach() + ring_clearance}
         on.pointerdown={hand.aim_at(:ring(island))}
       />
@@ -96,8 +96,8 @@ view Bands() {
 view LooseEnds() {
   for i, bridge in game.village.bridges key i {
     if game.found.spans[i].tension == :snapped {
-      <LooseEnd post={bridge.from} pose={game.layout.poses[bridge.from.island]}/>
-      <LooseEnd post={bridge.to} pose={game.layout.poses[bridge.to.island]}/>
+      <LooseEnd post={bridge.from} pose={game.poses[bridge.from.island]}/>
+      <LooseEnd post={bridge.to} pose={game.poses[bridge.to.island]}/>
     }
   }
 }
@@ -123,7 +123,7 @@ view Ground(index: Int) {
   >
     <Grass
       rock={game.found.rocks[index]}
-      pose={game.layout.poses[index]}
+      pose={game.poses[index]}
       posts={game.village.posts_on(index)}
     />
   </g>
@@ -137,7 +137,7 @@ view Bridges() {
 
 view Settlements() {
   for i, island in game.village.islands key i {
-    <Settlement island={island} pose={game.layout.poses[i]} posts={game.village.posts_on(i)}/>
+    <Settlement island={island} pose={game.poses[i]} posts={game.village.posts_on(i)}/>
   }
 }
 
@@ -145,14 +145,14 @@ view Posts() {
   for i, bridge in game.village.bridges key i {
     for end, post in [bridge.from, bridge.to] key end {
       <g class="piece" on.pointerdown={hand.aim_at(:island(post.island))}>
-        <Jetty index={i} post={post} pose={game.layout.poses[post.island]}/>
+        <Jetty index={i} post={post} pose={game.poses[post.island]}/>
       </g>
     }
   }
 }
 
 view Pins() {
-  for i, pose in game.layout.poses key i {
+  for i, pose in game.poses key i {
     if game.layout.pins[i] { <Pin at={pose.middle()}/> }
   }
 }

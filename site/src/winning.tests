@@ -31,6 +31,7 @@ test "the first village can be won by hand, in a layout that isn't the one it wa
   tab.reload()
   tab.click(css("#village"))
   expect tab.texts(css(".destination:has(.badge) strong")) == ["First Light"]
+  expect tab.texts(css(".badge")) == ["★ No hints"]
 }
 
 test "a win counts when the island is put down, and not as it's carried past" {

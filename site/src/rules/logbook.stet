@@ -6,11 +6,12 @@ import ./layout { Layout }
 // Only this many games are kept, so that the logbook stays small.
 const most_games = 40
 
-pub data SavedGame { voyage: Voyage, layout: Layout }
+// `is_aided` is true once a hint has been asked for, even if it was then undone.
+pub data SavedGame { voyage: Voyage, layout: Layout, is_aided: Bool = false }
 pub SavedGame is Json
 
 // How well a chapter has gone so far, from worst to best.
-pub type Honor = unfinished | moored
+pub type Honor = unfinished | moored | unaided
 pub Honor is Json
 
 // The game that was played last is at the end.

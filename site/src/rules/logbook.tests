@@ -22,3 +22,9 @@ test "a saved game with the wrong number of islands isn't offered" {
   voyage = Voyage { chapter: :larkrise, seed: 1 }
   expect Logbook { games: [SavedGame { ..game_at(1, 0), voyage }] }.game_for(voyage) is none
 }
+
+test "a later win with hints doesn't take away a win without" {
+  var logbook = Logbook {}
+  for honor in [Honor.moored, :unaided, :moored] { logbook.award(:larkrise, honor) }
+  expect logbook.honor_of(:larkrise) == :unaided and logbook.honor_of(:windlass) == :unfinished
+}

@@ -27,7 +27,9 @@ pub fn Pose.new(x: Int, y: Int, degrees: Int = 0) -> Pose {
 pub fn Pose.middle(self) -> Point { Point { x: @x, y: @y } }
 
 // The shorter way round to face as `other` does, which is negative if it's counterclockwise.
-pub fn Pose.turn_to(self, other: Pose) -> Int { (other.degrees - @degrees + 180).floor_mod(360) - 180 }
+pub fn Pose.turn_to(self, other: Pose) -> Int {
+  (other.degrees - @degrees + 180).floor_mod(360) - 180
+}
 
 // The sines are worked out by the build, so that every browser turns a point to the same place.
 const sine_scale = 16_384

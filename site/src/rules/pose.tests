@@ -6,7 +6,9 @@ expect Pose(1000, 50, 0).place(Point { x: 300, y: 20 }) == Point { x: 1300, y: 7
 expect Pose(1000, 50, 90).place(Point { x: 300, y: 20 }) == Point { x: 980, y: 350 }
 expect Pose(0, 0, 30).place(Point { x: 200, y: 0 }) == Point { x: 173, y: 100 }
 expect Pose(99_999, -99_999, -90) == Pose { x: sky_edge, y: -sky_edge, degrees: 270 }
-expect Pose(0, 0, 350).turn_to(Pose(0, 0, 20)) == 30 and Pose(0, 0, 20).turn_to(Pose(0, 0, 350)) == -30
+
+expect Pose(0, 0, 350).turn_to(Pose(0, 0, 20)) == 30
+  and Pose(0, 0, 20).turn_to(Pose(0, 0, 350)) == -30
 
 test "however an island is turned, two points on it stay as far apart to within 0.015 paces" (
   pose: Pose,

@@ -2,14 +2,18 @@
 import extra/gestures { Motion, Placement }
 import ../rules/framing { Bounds, bounds_of }
 import ../rules/geometry { Point }
+import ../rules/rock { Rock }
 import ./game
 
 // This leaves room for the crags, the jetties and the buttons.
 const margin = 480
 
+// The view only widens by itself when an island comes this close to its edge.
+const least_margin = 200
+
 const smallest_scale = 0.01
 const largest_scale = 0.8
-const largest_fitted_scale = 0.3
+const largest_fitted_scale = 0.24
 const glide_milliseconds = 400.0
 
 // The size of the sky's element, in pixels.
@@ -68,7 +72,7 @@ pub fn show_all_at_once() {
 pub fn keep_all_in_view() {
   (corner, opposite) = (point_under(0.0, 0.0), point_under(@width, @height))
   visible = Bounds { left: corner.x, top: corner.y, right: opposite.x, bottom: opposite.y }
-  if not @is_steered and not visible.contains(bounds_of(game.found.rocks, 0)) { show_all() }
+  if not @is_steered and not visible.contains(village_bounds(least_margin)) { show_all() }
 }
 
 pub fn hold_still() { glide_to.stop() }
@@ -91,7 +95,7 @@ action glide_to(goal: Placement) {
 }
 
 fn showing_all() -> Placement {
-  bounds = bounds_of(game.found.rocks, margin)
+  bounds = village_bounds(margin)
   fitted = bounds.scale_to_fit(@width, @height).clamp(smallest_scale, largest_fitted_scale)
   middle = bounds.middle()
   Placement {
@@ -99,4 +103,10 @@ fn showing_all() -> Placement {
     y: @height / 2.0 - F64(middle.y) * fitted,
     scale: fitted,
   }
+}
+
+// This goes by where the islands will land, if they're in flight.
+fn village_bounds(spare: Int) -> Bounds {
+  poses = game.layout.poses
+  bounds_of(List.filled_by(poses.size, i => Rock(game.village.islands[i], poses[i])), spare)
 }

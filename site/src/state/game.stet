@@ -3,6 +3,7 @@ import router
 import extra/undo { History }
 import widgets/toasts
 import ../rules/chapters { Chapter, Voyage }
+import ../rules/hint { hint }
 import ../rules/layout { Layout }
 import ../rules/logbook { SavedGame }
 import ../rules/pose { Pose }
@@ -10,6 +11,7 @@ import ../rules/storm
 import ../rules/survey { survey }
 import ../rules/swing { Group }
 import ../rules/towing { Tow }
+import ./flight
 import ./saves
 
 // A move that has begun and isn't over yet, such as a drag.
@@ -18,6 +20,7 @@ type Move { island: Int, before: Layout, was_won: Bool, tow: Tow }
 pub var voyage = opening_voyage()
 pub var puzzle = @voyage.puzzle()
 pub var layout = saved_layout()
+pub var is_aided = was_aided()
 pub var selected: Int? = none
 
 var move: Move? = none
@@ -27,10 +30,13 @@ var history = History<Layout>.new()
 var last_nudged: Int? = none
 
 pub live village = @puzzle.village
-pub live found = survey(@village, @layout.poses)
+
+// What's drawn, which is the layout unless it's in flight.
+pub live poses = flight.drawn(@layout.poses)
+pub live found = survey(@village, @poses)
 
 // A win counts once the island is put down, and not while it's only being carried past.
-pub live is_moored = @found.is_won() and (@move?.was_won else true)
+pub live is_moored = @found.is_won() and flight.is_over and (@move?.was_won else true)
 
 pub live is_nearly_moored = swing.do_most_fit(@found) and not @found.is_won()
 
@@ -56,10 +62,16 @@ fn opening_voyage() -> Voyage {
 pub fn open(destination: Voyage) {
   @voyage = destination
   @puzzle = destination.puzzle()
+  @is_aided = was_aided()
   begin(saved_layout())
 }
 
-pub fn start_over() { begin(scattered()) }
+pub fn start_over() {
+  before = copy @layout.poses
+  @is_aided = false
+  begin(scattered())
+  flight.take_off(before)
+}
 
 fn begin(start: Layout) {
   @move = none
@@ -71,6 +83,8 @@ fn begin(start: Layout) {
 
 fn saved_layout() -> Layout { saves.logbook.game_for(@voyage)?.layout else scattered() }
 
+fn was_aided() -> Bool { saves.logbook.game_for(@voyage)?.is_aided else false }
+
 fn scattered() -> Layout {
   (width, height) = Window.size()
   storm.scatter(@puzzle.village, @voyage.seed, if width >= height { :wide } else { :tall })
@@ -78,9 +92,12 @@ fn scattered() -> Layout {
 
 // Every change to the layout ends here, once it's over.
 fn settle() {
+  flight.land()
   @last_nudged = none
-  saves.keep(SavedGame { voyage: @voyage, layout: @layout })
-  if @found.is_won() { saves.honor(@voyage.chapter, :moored) }
+  saves.keep(SavedGame { voyage: @voyage, layout: @layout, is_aided: @is_aided })
+  if @found.is_won() {
+    saves.honor(@voyage.chapter, if @is_aided { :moored } else { :unaided })
+  }
 }
 
 // While an island is held, it stays the selected one.
@@ -90,6 +107,7 @@ pub fn select(island: Int?) {
 
 pub fn pick_up(island: Int) {
   if @move is not none { return }
+  flight.land()
   @selected = island
   @move = Move {
     island,
@@ -147,6 +165,22 @@ pub fn nudge(dx: Int = 0, dy: Int = 0, degrees: Int = 0) {
   if @last_nudged != island { @history.record(before) }
   settle()
   @last_nudged = island
+}
+
+// Blows one island to where it could go, or else points out a pin that's in the way.
+pub fn take_hint() {
+  if @move is not none { return }
+  advice = hint(@puzzle, @layout) else return
+  before = copy @layout.poses
+  @is_aided = true
+  @selected = advice.island
+  @history.change(edit @layout, it => it.place_alone(advice.island, advice.to))
+  settle()
+  if @layout.pins[advice.island] {
+    toasts.show("The wind would move {@village.name_of(advice.island)}. Unpin it, and ask again.")
+  } else {
+    flight.take_off(before)
+  }
 }
 
 // In the middle of a drag, it's the drag that's undone.

@@ -1,10 +1,11 @@
-// Going from one village to another. The address names the village, so it can be sent to a friend.
+// The changes to the game that the camera has to follow.
 import router
 import widgets/dialog
 import ../rules/chapters { Chapter, Voyage, seed_count }
 import ./camera
 import ./game
 
+// The address names the village, so that it can be sent to a friend.
 pub fn go_to(voyage: Voyage) {
   game.open(voyage)
   camera.show_all_at_once()
@@ -19,6 +20,11 @@ pub action start_over() {
   detail = "The islands go back to where the storm left them. This can't be undone."
   if await dialog.confirm("Start this village over?", detail: detail, accept: "Scatter them") {
     game.start_over()
-    camera.show_all_at_once()
+    camera.show_all()
   }
+}
+
+pub fn take_hint() {
+  game.take_hint()
+  camera.keep_all_in_view()
 }

@@ -1,0 +1,63 @@
+import test_tabs { BrowserTab, css, open_tab, wait }
+import ./player { carry, middle_of, pin, poses_of, resume }
+import ./rules/chapters { Chapter }
+import ./rules/geometry { Point }
+import ./rules/pose { Pose }
+
+with test_tabs
+
+fn poses(tab: BrowserTab) -> List<Pose> {
+  poses_of(tab, Chapter.first_light.voyage().puzzle().village)
+}
+
+fn with_keep_astray() -> BrowserTab {
+  resume(Chapter.first_light.voyage(), [Pose(0, 0), Pose(1155, -61), Pose(486, -1700)])
+}
+
+test "hints moor a village, even when they're asked for faster than the wind blows" {
+  tab = open_tab("/?village=thistledown")
+  tab.set_frame_rate(10)
+  for _ in 0..4 { tab.click("Hint") }
+  wait(1s)
+  expect tab.is_visible("Thistledown is moored!") and tab.is_disabled("Hint")
+  tab.click(css("#village"))
+  expect tab.texts(css(".badge")) == ["Moored"]
+}
+
+test "a hint moves one island, and it's remembered after an Undo and a reload" {
+  tab = with_keep_astray()
+  tab.click("Hint")
+  wait(1s)
+  expect poses(tab) == [Pose(0, 0), Pose(1155, -61), Pose(486, -1053)]
+  tab.click("Undo")
+  tab.reload()
+  carry(tab, 2, Point { x: 486, y: -1053 })
+  expect tab.texts(css(".verdict")) == ["Every bridge fits, and the whole village is out walking."]
+}
+
+test "a hint leaves a pinned island where it is, and says so" {
+  tab = with_keep_astray()
+  pin(tab, 2)
+  before = poses(tab)
+  tab.click("Hint")
+  wait(1s)
+  expect poses(tab) == before
+  expect tab.has_text(css(".toast"), "The wind would move Keep. Unpin it, and ask again.")
+  tab.click("Undo")
+  expect tab.count(css(".pin")) == 0
+}
+
+test "a flight is cut short by an Undo, or by leaving for another village" {
+  tab = with_keep_astray()
+  tab.click("Hint")
+  wait(300ms)
+  expect -1700 < middle_of(tab, 2).y < -1053
+  tab.click("Undo")
+  expect middle_of(tab, 2).y == -1700
+
+  tab.click("Hint")
+  tab.click(css("#village"))
+  tab.click("Windlass")
+  wait(1s)
+  expect tab.is_visible("0 of 11 bridges fit")
+}
