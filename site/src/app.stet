@@ -3,15 +3,17 @@ import widgets/dialog
 import widgets/toasts
 import widgets/tooltips
 import ./art/weather { Weather }
+import ./help { Coach }
 import ./ledger { Ledger }
 import ./masthead { Masthead }
 import ./sky { Sky }
 import ./state/camera
 import ./state/game
+import ./state/keys
 import ./toolbar { Toolbar }
 
 view Page() {
-  <main>
+  <main on.keydown={keys.press(event)}>
     <Masthead/>
     <Stage/>
     <Ledger/>
@@ -25,6 +27,7 @@ view Stage() {
   <div class="stage">
     <Weather calm={100 * game.found.usable_count() / game.found.spans.size}/>
     <Sky/>
+    <Coach/>
     <Toolbar/>
     <buttons.Buttons
       can_zoom_in={camera.can_zoom_in}

@@ -1,7 +1,3 @@
-.atlas { width: min(44rem, 100vw - 1.5rem); max-width: none }
-header { display: flex; align-items: center; justify-content: space-between }
-h2 { margin: 0; font: 700 1.5rem var(--font-heading) }
-
 ol {
   display: grid;
   grid-template-columns: repeat(auto-fit, minmax(min(17rem, 100%), 1fr));

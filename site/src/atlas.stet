@@ -1,19 +1,13 @@
 // The dialog in which to choose a village.
 import icons { Icon }
-import widgets/dialog
 import ./rules/chapters { Chapter }
+import ./sheet { Sheet }
 import ./state/game
 import ./state/saves
 import ./state/travel
 
 pub view Atlas(on.close) {
-  <dialog.Dialog class="atlas" aria-label="Villages" on.close={on.close()}>
-    <header>
-      <h2>"Villages"</h2>
-      <button class="ghost icon" aria-label="Close" on.click={on.close()}>
-        <Icon name={icons.x}/>
-      </button>
-    </header>
+  <Sheet title="Villages" on.close={on.close()}>
     <ol>
       for chapter in Chapter.all {
         <li><Destination chapter={chapter} on.leave={on.close()}/></li>
@@ -22,7 +16,7 @@ pub view Atlas(on.close) {
     <p class="muted">
       "The dice make up a new village of the same size. Its address will take a friend to it."
     </p>
-  </dialog.Dialog>
+  </Sheet>
 }
 
 view Destination(chapter: Chapter, on.leave) {

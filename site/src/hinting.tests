@@ -11,7 +11,9 @@ fn poses(tab: BrowserTab) -> List<Pose> {
 }
 
 fn with_keep_astray() -> BrowserTab {
-  resume(Chapter.first_light.voyage(), [Pose(0, 0), Pose(1155, -61), Pose(486, -1700)])
+  tab = resume(Chapter.first_light.voyage(), [Pose(0, 0), Pose(1155, -61), Pose(486, -1700)])
+  tab.set_frame_rate(10)
+  tab
 }
 
 test "hints moor a village, even when they're asked for faster than the wind blows" {

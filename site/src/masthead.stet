@@ -1,12 +1,14 @@
 // The bar along the top.
 import icons { Icon }
 import ./atlas { Atlas }
+import ./help { Help }
 import ./state/game
 import ./state/travel
 import ./tool { Tool }
 
 pub view Masthead() {
   var is_choosing = false
+  var is_reading_help = false
 
   <header>
     <img src="/icon.svg" alt="" width="30" height="30"/>
@@ -25,10 +27,16 @@ pub view Masthead() {
         <Icon name={icons.wind}/>
         <span>"Hint"</span>
       </button>
-      <Tool label="Undo" icon={icons.undo_2} disabled={not game.can_undo} on.click={game.undo()}/>
-      <Tool label="Redo" icon={icons.redo_2} disabled={not game.can_redo} on.click={game.redo()}/>
+      <Tool label="Undo" icon={icons.undo_2} disabled={not game.can_undo} on.click={travel.undo()}/>
+      <Tool label="Redo" icon={icons.redo_2} disabled={not game.can_redo} on.click={travel.redo()}/>
       <Tool label="Start over" icon={icons.tornado} on.click={travel.start_over()}/>
+      <Tool
+        label="How to play"
+        icon={icons.circle_question_mark}
+        on.click={@is_reading_help = true}
+      />
     </div>
   </header>
   if @is_choosing { <Atlas on.close={@is_choosing = false}/> }
+  if @is_reading_help { <Help on.close={@is_reading_help = false}/> }
 }

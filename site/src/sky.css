@@ -14,6 +14,9 @@
 .piece { cursor: grab }
 .is-holding, .is-holding .piece { cursor: grabbing }
 
+/* The selected island already stands out by its pale shore. */
+.island:has(.is-selected), .island:not(:focus-visible) { outline: none }
+
 .ground { --grass: color-mix(in oklab, var(--turf), light-dark(var(--turf), #0e2440) 48%) }
 .turf-mill { --turf: #d9cf6a }
 .turf-beacon { --turf: #8fcf9a }

@@ -104,7 +104,20 @@ view LooseEnds() {
 
 view Islands() {
   for i in 0..game.village.islands.size {
-    <g id="island-{i}" class="island"><Ground index={i}/></g>
+    <g
+      id="island-{i}"
+      class="island"
+      role="button"
+      tabindex="0"
+      aria-label="Pin {game.village.name_of(i)}"
+      aria-pressed={game.layout.pins[i]}
+      aria-description="The arrow keys move this island, and Q and E spin it."
+      on.focus={game.select(i)}
+      on.keydown.enter={pin(i)}
+      on.keydown.space.prevent={pin(i)}
+    >
+      <Ground index={i}/>
+    </g>
   }
 
   // The selected island is drawn again, on top of any that it overlaps. Moving its element there
@@ -112,6 +125,11 @@ view Islands() {
   if game.selected is some(island) and game.found.overlapping.has(island) {
     <Ground index={island}/>
   }
+}
+
+fn pin(island: Int) {
+  game.select(island)
+  game.toggle_pin()
 }
 
 view Ground(index: Int) {

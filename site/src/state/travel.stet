@@ -28,3 +28,13 @@ pub fn take_hint() {
   game.take_hint()
   camera.keep_all_in_view()
 }
+
+pub fn undo() {
+  game.undo()
+  camera.keep_all_in_view()
+}
+
+pub fn redo() {
+  game.redo()
+  camera.keep_all_in_view()
+}

@@ -1,0 +1,70 @@
+// How to play, and the two lines of coaching that a newcomer sees in the sky.
+import widgets/shortcuts
+import ./sheet { Sheet }
+import ./state/game
+import ./state/keys
+import ./state/saves
+
+pub view Help(on.close) {
+  <Sheet title="How to play" on.close={on.close()}>
+    <p>
+      "A storm has scattered the village, but its bridges survived. Each belongs between the two "
+      "posts that have its letter. Any layout wins if every bridge fits and no islands overlap."
+    </p>
+    <div class="topics">
+      <section>
+        <h3>"Bridges"</h3>
+        <ul>
+          <li>
+            "One that needs 4–6 paces " <b>"fits"</b> " any gap in that range, if no island lies "
+            "across it. Its own islands count too."
+          </li>
+          <li>
+            "With less it "
+            <b>"droops"</b>
+            ", and with more it "
+            <b>"strains"</b>
+            " and then snaps. Bring it back, and it's as good as new."
+          </li>
+          <li>
+            "The colored " <b>"bands"</b> " show where the selected island's posts have to go."
+          </li>
+        </ul>
+        <h3>"Islands"</h3>
+        <ul>
+          <li>
+            <b>"Drag"</b> " one to move it. " <b>"Spin"</b> " it by its ring, or with the wheel."
+          </li>
+          <li>
+            "Bridges that fit will tow other islands along. Double-click one to "
+            <b>"pin"</b>
+            " it still."
+          </li>
+          <li>
+            "Once most bridges fit, groups that can "
+            <b>"swing freely"</b>
+            " glow. They have no pin, "
+            "and hang by one bridge or none."
+          </li>
+        </ul>
+      </section>
+      <section>
+        <h3>"Keys"</h3>
+        <p>"Tab picks an island and the arrows move it, a whole pace with Shift."</p>
+        <shortcuts.Sheet commands={keys.commands}/>
+      </section>
+    </div>
+  </Sheet>
+}
+
+pub view Coach() {
+  if not saves.logbook.honors.is_empty() or game.found.usable_count() > 0 { return }
+
+  <p class="coach">
+    if game.selected is none {
+      "A storm has scattered the village. Drag an island to begin."
+    } else {
+      "Drag the ring to spin it. Bring each post into the band of its color."
+    }
+  </p>
+}

@@ -1,0 +1,74 @@
+import test_tabs { BrowserTab, css, open_tab, wait }
+import ./player { drop, grab, middle_of, point_at, pose_of, resume, shifted, tap }
+import ./rules/chapters { Chapter }
+import ./rules/pose { Pose }
+
+with test_tabs
+
+fn pose(tab: BrowserTab, island: Int) -> Pose {
+  pose_of(tab, Chapter.first_light.voyage().puzzle().village, island)
+}
+
+test "the keys do what the help says" {
+  tab = open_tab("/")
+  start = pose(tab, 1)
+  tab.focus("Pin Pines")
+  for key in ["tab", "left", "shift+up", "shift+e", "q"] { tab.press(key) }
+  moved = Pose(start.x - 20, start.y - 100, start.degrees + 12)
+  expect pose(tab, 1) == moved
+
+  tab.press("p")
+  tab.press("right")
+  expect pose(tab, 1) == moved and tab.attribute("Pin Pond", "aria-pressed") == "true"
+  tab.press("enter")
+  expect tab.attribute("Pin Pond", "aria-pressed") == "false"
+
+  for _ in 0..3 { tab.press("ctrl+z") }
+  expect pose(tab, 1) == start
+  tab.press("ctrl+shift+z")
+  tab.press("escape")
+  tab.press("down")
+  expect pose(tab, 1) == moved and tab.count(css(".ring")) == 0
+}
+
+test "a village can be won by the keyboard alone" {
+  tab = resume(Chapter.first_light.voyage(), [Pose(0, 0), Pose(1155, -61), Pose(486, -1553)])
+  tab.set_frame_rate(10)
+  tab.focus("Pin Keep")
+  for _ in 0..5 { tab.press("shift+down") }
+  expect tab.is_visible("First Light is moored!")
+}
+
+test "Escape or Undo gives up a drag, along with any spin during it" {
+  tab = open_tab("/")
+  start = pose(tab, 0)
+  grab(tab, 0)
+  tab.press("e")
+  point_at(tab, shifted(start.middle(), 300, 100))
+  expect pose(tab, 0).degrees == (start.degrees + 3) % 360 and middle_of(tab, 0) != start.middle()
+  tab.press(each("escape", "ctrl+z"))
+  point_at(tab, shifted(start.middle(), 400, 100))
+  drop(tab)
+  expect pose(tab, 0) == start and tab.is_disabled("Undo")
+}
+
+test "keys don't reach the islands while the help is open" {
+  tab = open_tab("/")
+  start = pose(tab, 0)
+  tap(tab, 0)
+  tab.click("How to play")
+  expect tab.has_text(css("dialog"), "Any layout wins")
+  tab.press("e")
+  tab.click("Close")
+  expect pose(tab, 0) == start
+}
+
+test "a newcomer is coached until a bridge fits" {
+  tab = open_tab("/")
+  expect tab.has_text(css(".coach"), "Drag an island to begin.")
+  tap(tab, 0)
+  expect tab.has_text(css(".coach"), "Drag the ring to spin it.")
+  tab.press("h")
+  wait(1s)
+  expect tab.count(css(".coach")) == 0
+}

@@ -1,0 +1,3 @@
+.wide-sheet { width: min(46rem, 100vw - 1.5rem); max-width: none }
+header { display: flex; align-items: center; justify-content: space-between }
+h2 { margin: 0; font: 700 1.5rem var(--font-heading) }

@@ -1,0 +1,56 @@
+// The keyboard.
+import widgets/shortcuts { Command }
+import ../rules/pose { pace }
+import ./camera
+import ./game
+import ./travel
+
+pub type Deed = spin(Int) | pin | let_go | hint | undo | redo
+
+pub const commands: List<Command<Deed>> = [
+  Command { id: :spin(-3), label: "Spin left", keys: "q" },
+  Command { id: :spin(3), label: "Spin right", keys: "e" },
+  Command { id: :spin(-15), label: "Spin left further", keys: "shift+q" },
+  Command { id: :spin(15), label: "Spin right further", keys: "shift+e" },
+  Command { id: :pin, label: "Pin or unpin", keys: "p" },
+  Command { id: :let_go, label: "Let go, or give up a drag", keys: "escape" },
+  Command { id: :hint, label: "Hint", keys: "h" },
+  Command { id: :undo, label: "Undo", keys: "mod+z" },
+  Command { id: :redo, label: "Redo", keys: "mod+shift+z" },
+]
+
+var listener = shortcuts.Listener()
+
+pub fn press(event: KeyEvent) {
+  if arrow(event) is some((right, down)) and game.selected is not none {
+    event.prevent_default()
+    step = if event.shift { pace } else { pace / 5 }
+    game.nudge(dx: right * step, dy: down * step)
+    if game.held is none { camera.keep_all_in_view() }
+  } else if @listener.press(event, commands) is some(deed) {
+    perform(deed)
+  }
+}
+
+// With Alt or Command, an arrow belongs to the browser.
+fn arrow(event: KeyEvent) -> (Int, Int)? {
+  if event.alt or event.ctrl or event.meta { return none }
+  match event.key {
+    "ArrowLeft" => (-1, 0)
+    "ArrowRight" => (1, 0)
+    "ArrowUp" => (0, -1)
+    "ArrowDown" => (0, 1)
+    else => none
+  }
+}
+
+fn perform(deed: Deed) {
+  match deed {
+    :spin(degrees) => game.nudge(degrees: degrees)
+    :pin => game.toggle_pin()
+    :let_go => if game.held is none { game.select(none) } else { game.put_back() }
+    :hint => travel.take_hint()
+    :undo => travel.undo()
+    :redo => travel.redo()
+  }
+}
