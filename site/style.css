@@ -6,6 +6,10 @@
   --font-heading: "Iowan Old Style", "Palatino Linotype", Palatino, Georgia, "Liberation Serif", serif;
   --radius: 12px;
   --background: light-dark(#fffaf0, #1c1c28);
+  --popover: var(--background);
+  --secondary: light-dark(#f1e8d6, #2f2f42);
+  --muted: var(--secondary);
+  --border: light-dark(#e6dcc8, #38384c);
 
   /* What state a bridge is in. White text can be read on each. */
   --sound: #23804a;
@@ -30,7 +34,7 @@ main {
 .stage {
   grid-area: stage;
   position: relative;
-  overflow: hidden;
+  overflow: clip;
 }
 
 .toasts { --toasts-inset: 4.25rem auto auto 0.75rem }

@@ -1,4 +1,5 @@
-import test_tabs { css, open_tab }
+import test_tabs { css, open_blank_tab, open_tab }
+import ./player { tap }
 
 with test_tabs
 
@@ -20,4 +21,18 @@ test "each bridge has two posts with its letter" {
 test "each island has a name of its own" {
   names = open_tab("/").texts(css(".name"))
   expect Set.of(names).size == 3
+}
+
+test "on a phone, held either way, nothing is cut off and the buttons cover no island" {
+  (width, height) = each([(360, 740), (740, 360)])
+  tab = open_blank_tab()
+  tab.add_touch_screen()
+  tab.resize(width, height)
+  tab.visit("/?village=high_haven&seed=123456")
+  tap(tab, 0)
+  expect not tab.overflows_horizontally(css("html, header, aside"))
+
+  toolbar = tab.bounding_box(css(".toolbar"))
+  expect not toolbar.overlaps(tab.bounding_box("Zoom in"))
+  expect tab.bounding_boxes(css(".shore")).all(shore => not shore.overlaps(toolbar))
 }

@@ -18,3 +18,7 @@ section p { margin: 0 0 0.6rem }
   text-wrap: balance;
   pointer-events: none;
 }
+
+@media (max-width: 520px) {
+  .coach { inset: 0.3rem 0.3rem auto; padding: 0.2rem 0.6rem; font-size: 0.75rem }
+}

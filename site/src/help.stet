@@ -64,7 +64,7 @@ pub view Coach() {
     if game.selected is none {
       "A storm has scattered the village. Drag an island to begin."
     } else {
-      "Drag the ring to spin it. Bring each post into the band of its color."
+      "Drag the ring to spin it. Aim each post at its colored band."
     }
   </p>
 }

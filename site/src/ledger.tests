@@ -10,7 +10,7 @@ test "the list names each bridge's islands and its range, and nothing fits at fi
   expect tab.texts(css("aside h2")) == ["0 of 3 bridges fit"]
   expect tab.texts(css(".letter")) == ["A", "B", "C"]
   expect tab.texts(css(".ends")) == ["Pines to Keep", "Pond to Keep", "Pines to Pond"]
-  expect tab.texts(css(".state")) == ["snapped", "snapped", "snapped"]
+  expect tab.texts(css(".state")) == ["too far", "too far", "too far"]
   ranges = tab.texts(css(".figures")).map(text => Text(text.cut_last(' ').1 else ""))
   expect ranges == ["3–5", "4–6", "3–5"]
 }

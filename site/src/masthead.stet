@@ -20,6 +20,7 @@ pub view Masthead() {
     <div class="tools">
       <button
         class="hint"
+        aria-label="Hint"
         disabled={game.is_moored}
         data-tip="A fair wind blows one island into place"
         on.click={travel.take_hint()}
@@ -29,7 +30,7 @@ pub view Masthead() {
       </button>
       <Tool label="Undo" icon={icons.undo_2} disabled={not game.can_undo} on.click={travel.undo()}/>
       <Tool label="Redo" icon={icons.redo_2} disabled={not game.can_redo} on.click={travel.redo()}/>
-      <Tool label="Start over" icon={icons.tornado} on.click={travel.start_over()}/>
+      <Tool label="Start over" icon={icons.cloud_lightning} on.click={travel.start_over()}/>
       <Tool
         label="How to play"
         icon={icons.circle_question_mark}

@@ -12,9 +12,6 @@ import ./state/hand
 // Below this scale, letters and words stop shrinking with the islands.
 const smallest_legible_scale = 0.17
 
-// The ring is this far beyond an island's farthest headland, which clears its posts.
-const ring_clearance = 170
-
 pub view Sky() {
   task follow_size {
     await page.watch_rect("#sky", found => {
@@ -58,11 +55,16 @@ pub view Sky() {
     if game.selected is some(island) and not game.layout.pins[island] {
       <Ring
         pose={game.poses[island]}
-        radius={game.village.islands[island].reach() + ring_clearance}
+        radius={ring_radius(island)}
         on.pointerdown={hand.aim_at(:ring(island))}
       />
     }
   </svg>
+}
+
+// The ring's knobs keep their size on the screen, and have to clear the posts at any scale.
+fn ring_radius(island: Int) -> Int {
+  game.village.islands[island].reach() + 70 + (25.0 / camera.scale).to_int_clamped()
 }
 
 view Halos() {

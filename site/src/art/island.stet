@@ -97,7 +97,8 @@ fn plots(island: Island, posts: [Post]) -> List<Plot> {
   var taken: List<Plot> = [Plot { id: 0, fixture: :landmark, at: Point {} }]
   for corner in island.shore {
     at = toward(Point {}, corner, 72)
-    if posts.any(post => post.foot == corner) or taken.any(it => distance(it.at, at) < 215) {
+    if posts.any(post => distance(post.foot, at) < 170)
+        or taken.any(it => distance(it.at, at) < 215) {
       continue
     }
 

@@ -1,14 +1,10 @@
 .halo {
   fill: #ffe27a;
   stroke: #ffe27a;
-  stroke-width: 210;
+  stroke-width: 230;
   stroke-linejoin: round;
-  opacity: 0.55;
-  animation: breathe 1.4s ease-in-out infinite alternate;
-}
-
-@keyframes breathe {
-  to { opacity: 0.3 }
+  opacity: 0.8;
+  filter: blur(45px);
 }
 
 .arc path {

@@ -9,7 +9,7 @@ pub table Condition | word: Str {
   fits              | "fits"
   drooping          | "droops"
   straining         | "strains"
-  snapped           | "snapped"
+  snapped           | "too far"
   blocked           | "crosses rock"
 }
 

@@ -5,8 +5,11 @@ import ../rules/geometry { Point }
 import ../rules/rock { Rock }
 import ./game
 
-// This leaves room for the crags, the jetties and the buttons.
-const margin = 480
+// This leaves room for the crags and the jetties.
+const margin = 440
+
+// The buttons cover this many pixels at the foot of the sky.
+const buttons_height = 50.0
 
 // The view only widens by itself when an island comes this close to its edge.
 const least_margin = 200
@@ -24,6 +27,8 @@ var placement = Placement { x: 500.0, y: 350.0, scale: 0.2 }
 
 // Once the player has chosen a view, it's left alone until they ask to see everything.
 var is_steered = false
+
+live clear_height = @height - buttons_height
 
 pub live scale = @placement.scale
 pub live can_zoom_in = @scale < largest_scale
@@ -70,7 +75,7 @@ pub fn show_all_at_once() {
 }
 
 pub fn keep_all_in_view() {
-  (corner, opposite) = (point_under(0.0, 0.0), point_under(@width, @height))
+  (corner, opposite) = (point_under(0.0, 0.0), point_under(@width, @clear_height))
   visible = Bounds { left: corner.x, top: corner.y, right: opposite.x, bottom: opposite.y }
   if not @is_steered and not visible.contains(village_bounds(least_margin)) { show_all() }
 }
@@ -82,9 +87,9 @@ action glide_to(goal: Placement) {
 
   start = @placement
   began = await Window.next_frame()
-  var progress = 0.0
-  while progress < 1.0 {
-    progress = min((await Window.next_frame() - began) / glide_milliseconds, 1.0)
+  loop {
+    progress = (await Window.next_frame() - began) / glide_milliseconds
+    if progress >= 1.0 { break }
     eased = progress * (2.0 - progress)
     @placement = Placement {
       x: start.x + (goal.x - start.x) * eased,
@@ -92,15 +97,17 @@ action glide_to(goal: Placement) {
       scale: start.scale + (goal.scale - start.scale) * eased,
     }
   }
+
+  @placement = goal
 }
 
 fn showing_all() -> Placement {
   bounds = village_bounds(margin)
-  fitted = bounds.scale_to_fit(@width, @height).clamp(smallest_scale, largest_fitted_scale)
+  fitted = bounds.scale_to_fit(@width, @clear_height).clamp(smallest_scale, largest_fitted_scale)
   middle = bounds.middle()
   Placement {
     x: @width / 2.0 - F64(middle.x) * fitted,
-    y: @height / 2.0 - F64(middle.y) * fitted,
+    y: @clear_height / 2.0 - F64(middle.y) * fitted,
     scale: fitted,
   }
 }
