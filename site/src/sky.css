@@ -11,8 +11,13 @@
 }
 
 .scenery { pointer-events: none }
-.piece { cursor: grab }
-.is-holding, .is-holding .piece { cursor: grabbing }
+.part { cursor: grab }
+.is-holding, .is-holding .part { cursor: grabbing }
+.is-drifting { animation: bob ease-in-out infinite alternate }
+
+@keyframes bob {
+  to { translate: 0 20px }
+}
 
 /* The selected island already stands out by its pale shore. */
 .island:has(.is-selected), .island:not(:focus-visible) { outline: none }

@@ -67,6 +67,19 @@ fn ring_radius(island: Int) -> Int {
   game.village.islands[island].reach() + 70 + (25.0 / camera.scale).to_int_clamped()
 }
 
+// An island is drawn in several layers, and each of its parts goes in one of these. So any part can
+// be gripped, and they all bob together while nothing holds the island.
+view Part(island: Int, children: view()) {
+  <g
+    class="part"
+    class.is-drifting={game.drifting.has(island)}
+    style.animation-duration="{2300 + island * 170}ms"
+    on.pointerdown={hand.aim_at(:island(island))}
+  >
+    children()
+  </g>
+}
+
 view Halos() {
   for group in game.swinging key group.islands[0] {
     <Halo group={group} village={game.village} found={game.found}/>
@@ -75,7 +88,7 @@ view Halos() {
 
 view Crags() {
   for i, rock in game.found.rocks key i {
-    <g class="piece" on.pointerdown={hand.aim_at(:island(i))}><Crag rock={rock}/></g>
+    <Part island={i}><Crag rock={rock}/></Part>
   }
 }
 
@@ -98,8 +111,9 @@ view Bands() {
 view LooseEnds() {
   for i, bridge in game.village.bridges key i {
     if game.found.spans[i].tension == :snapped {
-      <LooseEnd post={bridge.from} pose={game.poses[bridge.from.island]}/>
-      <LooseEnd post={bridge.to} pose={game.poses[bridge.to.island]}/>
+      for end, post in [bridge.from, bridge.to] key end {
+        <Part island={post.island}><LooseEnd post={post} pose={game.poses[post.island]}/></Part>
+      }
     }
   }
 }
@@ -118,14 +132,14 @@ view Islands() {
       on.keydown.enter={pin(i)}
       on.keydown.space.prevent={pin(i)}
     >
-      <Ground index={i}/>
+      <Part island={i}><Ground index={i}/></Part>
     </g>
   }
 
   // The selected island is drawn again, on top of any that it overlaps. Moving its element there
   // instead would lose the keyboard's focus.
   if game.selected is some(island) and game.found.overlapping.has(island) {
-    <Ground index={island}/>
+    <Part island={island}><Ground index={island}/></Part>
   }
 }
 
@@ -136,10 +150,9 @@ fn pin(island: Int) {
 
 view Ground(index: Int) {
   <g
-    class="piece ground turf-{game.village.islands[index].landmark.name}"
+    class="ground turf-{game.village.islands[index].landmark.name}"
     class.is-selected={game.selected == index}
     class.is-overlapping={game.found.overlapping.has(index)}
-    on.pointerdown={hand.aim_at(:island(index))}
   >
     <Grass
       rock={game.found.rocks[index]}
@@ -157,16 +170,18 @@ view Bridges() {
 
 view Settlements() {
   for i, island in game.village.islands key i {
-    <Settlement island={island} pose={game.poses[i]} posts={game.village.posts_on(i)}/>
+    <Part island={i}>
+      <Settlement island={island} pose={game.poses[i]} posts={game.village.posts_on(i)}/>
+    </Part>
   }
 }
 
 view Posts() {
   for i, bridge in game.village.bridges key i {
     for end, post in [bridge.from, bridge.to] key end {
-      <g class="piece" on.pointerdown={hand.aim_at(:island(post.island))}>
+      <Part island={post.island}>
         <Jetty index={i} post={post} pose={game.poses[post.island]}/>
-      </g>
+      </Part>
     }
   }
 }

@@ -1,8 +1,10 @@
 import test_tabs { BrowserTab, css, open_tab, wait }
 import ./player {
-  carry, drop, grab, is_near, middle_of, point_at, pose_of, poses_of, shifted, sky, spin, tap,
+  carry, drop, grab, is_near, middle_of, point_at, pose_of, poses_of, resume, shifted, sky, spin,
+  tap,
 }
 import ./rules/chapters { Chapter }
+import ./rules/pose { Pose }
 import ./rules/village { Village }
 
 with test_tabs
@@ -113,4 +115,11 @@ test "an island that's dropped on another is the one that's picked up again" {
   carry(tab, 0, under)
   carry(tab, 0, start)
   expect is_near(middle_of(tab, 0), start) and middle_of(tab, 2) == under
+}
+
+test "only an island that nothing holds bobs in the wind" {
+  tab = resume(Chapter.first_light.voyage(), [Pose(0, 0), Pose(950, -42), Pose(0, 1500)])
+  expect tab.texts(css(".is-drifting .name")) == ["Keep"]
+  tap(tab, 2)
+  expect tab.count(css(".is-drifting")) == 0
 }

@@ -23,6 +23,18 @@ pub fn usable_links(village: Village, found: Survey) -> List<Link> {
   links
 }
 
+// The islands whose bridges have all snapped.
+pub fn untied(village: Village, found: Survey) -> List<Int> {
+  var is_untied = List.filled(village.islands.size, true)
+  for i, bridge in village.bridges {
+    if found.spans[i].tension == :snapped { continue }
+    is_untied[bridge.from.island] = false
+    is_untied[bridge.to.island] = false
+  }
+
+  marked(is_untied)
+}
+
 // `pins` says of each island whether it's pinned.
 pub fn swinging_groups(links: [Link], pins: [Bool]) -> List<Group> {
   held = if pins.has(true) { held_by(links, pins) } else { main_body(links, pins.size) }

@@ -9,7 +9,7 @@ import ../rules/logbook { SavedGame }
 import ../rules/pose { Pose }
 import ../rules/storm
 import ../rules/survey { survey }
-import ../rules/swing { Group }
+import ../rules/swing { Group, untied }
 import ../rules/towing { Tow }
 import ./flight
 import ./saves
@@ -45,6 +45,9 @@ pub live swinging: List<Group> = if @is_nearly_moored {
 } else {
   []
 }
+
+// The islands that nothing holds at all: no pin, no bridge and not the player.
+pub live drifting = untied(@village, @found).filter(i => not @layout.pins[i] and @selected != i)
 
 pub live held = @move?.island
 pub live can_undo = @history.can_undo()
