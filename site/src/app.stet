@@ -10,7 +10,10 @@ import ./sky { Sky }
 import ./state/camera
 import ./state/game
 import ./state/keys
+import ./state/speaker { Speaker, WebAudio }
 import ./toolbar { Toolbar }
+
+with Speaker = WebAudio {}
 
 view Page() {
   <main on.keydown={keys.press(event)}>

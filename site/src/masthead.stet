@@ -2,6 +2,7 @@
 import icons { Icon }
 import ./atlas { Atlas }
 import ./help { Help }
+import ./state/chimes
 import ./state/game
 import ./state/travel
 import ./tool { Tool }
@@ -29,8 +30,19 @@ pub view Masthead() {
         <span>"Hint"</span>
       </button>
       <Tool label="Undo" icon={icons.undo_2} disabled={not game.can_undo} on.click={travel.undo()}/>
-      <Tool label="Redo" icon={icons.redo_2} disabled={not game.can_redo} on.click={travel.redo()}/>
+      <Tool
+        class="wide-only"
+        label="Redo"
+        icon={icons.redo_2}
+        disabled={not game.can_redo}
+        on.click={travel.redo()}
+      />
       <Tool label="Start over" icon={icons.cloud_lightning} on.click={travel.start_over()}/>
+      <Tool
+        label={if chimes.is_muted { "Turn sound on" } else { "Turn sound off" }}
+        icon={if chimes.is_muted { icons.volume_x } else { icons.volume_2 }}
+        on.click={chimes.toggle_mute()}
+      />
       <Tool
         label="How to play"
         icon={icons.circle_question_mark}
