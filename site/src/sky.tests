@@ -123,3 +123,14 @@ test "only an island that nothing holds bobs in the wind" {
   tap(tab, 2)
   expect tab.count(css(".is-drifting")) == 0
 }
+
+test "a drag is given up if the window loses the focus, since its end may never be heard" {
+  tab = open_tab("/")
+  start = middle_of(tab, 0)
+  grab(tab, 0)
+  point_at(tab, shifted(start, 300, 0))
+  tab.hide()
+  tab.show()
+  point_at(tab, shifted(start, 500, 0))
+  expect middle_of(tab, 0) == start
+}

@@ -87,3 +87,17 @@ test "the last village offers another of its size, and nothing further" {
   tab.click("Another this size")
   expect heading(tab) == "0 of 18 bridges fit"
 }
+
+test "a moored village that's pulled apart and put back in one drag waits for the drop again" {
+  tab = nearly_won()
+  tab.set_frame_rate(10)
+  pin(tab, 0)
+  carry(tab, 2, keep_home)
+  grab(tab, 2)
+  expect heading(tab) == "First Light is moored!"
+  point_at(tab, Point { x: 900, y: -1300 })
+  point_at(tab, keep_home)
+  expect heading(tab) == "3 of 3 bridges fit"
+  drop(tab)
+  expect heading(tab) == "First Light is moored!"
+}

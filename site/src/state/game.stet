@@ -15,7 +15,7 @@ import ./flight
 import ./saves
 
 // A move that has begun and isn't over yet, such as a drag.
-type Move { island: Int, before: Layout, was_won: Bool, tow: Tow }
+type Move { island: Int, before: Layout, has_stayed_won: Bool, tow: Tow }
 
 pub var voyage = opening_voyage()
 pub var puzzle = @voyage.puzzle()
@@ -36,7 +36,7 @@ pub live poses = flight.drawn(@layout.poses)
 pub live found = survey(@village, @poses)
 
 // A win counts once the island is put down, and not while it's only being carried past.
-pub live is_moored = @found.is_won() and flight.is_over and (@move?.was_won else true)
+pub live is_moored = @found.is_won() and flight.is_over and (@move?.has_stayed_won else true)
 
 pub live is_nearly_moored = swing.do_most_fit(@found) and not @found.is_won()
 
@@ -115,7 +115,7 @@ pub fn pick_up(island: Int) {
   @move = Move {
     island,
     before: @layout,
-    was_won: @found.is_won(),
+    has_stayed_won: @found.is_won(),
     tow: Tow(@village, @layout, @found, island),
   }
 }
@@ -124,6 +124,7 @@ pub fn steer(pose: Pose) {
   island = @held else return
   if @layout.pins[island] { return explain_pin(island) }
   if edit @move is some(move) { @layout.move_to(move.tow.lead_to(pose)) }
+  if not @found.is_won() and edit @move is some(move) { move.has_stayed_won = false }
 }
 
 // A drag tries to move the island many times a second, and it's enough to be told once.

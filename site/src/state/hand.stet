@@ -23,7 +23,9 @@ pub fn aim_at(piece: Target) { @target = piece }
 
 pub fn press(event: PointerEvent) {
   pressed = replace(edit @target, :sky)
-  if event.button != 0 { return }
+
+  // On a Mac, a click with Control opens a menu, which swallows the release.
+  if event.button != 0 or event.ctrl { return }
 
   // A second finger makes a pinch, which shouldn't leave the first one's island moved.
   if @pointers.count() > 0 { let_go() }
@@ -76,6 +78,15 @@ pub fn lift(event: PointerEvent) {
 pub fn cancel(event: PointerEvent) {
   @pointers.cancel(event)
   if @drag?.pointer == event.id { let_go() }
+}
+
+// A button that's released in another window may never be reported.
+task let_go_on_leaving {
+  loop {
+    await Window.wait_for(["blur", "visibilitychange"])
+    @pointers = gestures.Pointers.new()
+    let_go()
+  }
 }
 
 fn let_go() {
