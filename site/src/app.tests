@@ -36,3 +36,11 @@ test "on a phone, held either way, nothing is cut off and the buttons cover no i
   expect not toolbar.overlaps(tab.bounding_box("Zoom in"))
   expect tab.bounding_boxes(css(".shore")).all(shore => not shore.overlaps(toolbar))
 }
+
+test "clicking, typing and reloading at random breaks nothing" {
+  set_time_limit(120s)
+  tab = open_tab("/")
+  tab.set_frame_rate(5)
+  tab.run_random_steps(60)
+  expect tab.count(css(".island")) >= 3
+}

@@ -56,3 +56,23 @@ test "a bad address or a damaged logbook opens the first village" {
   tab.visit("/?village=atlantis&seed=-4")
   expect shown_title(tab) == "First Light" and tab.count(css(".island")) == 3
 }
+
+test "two tabs that play different villages keep both games" {
+  first = open_tab("/?village=larkrise")
+  second = open_tab("/?village=thistledown")
+  pin(first, 0)
+  pin(second, 0)
+  pin(first, 1)
+  first.reload()
+  second.reload()
+  expect first.count(css(".pin")) == 2 and second.count(css(".pin")) == 1
+}
+
+test "the game goes on when the browser has no room to save it" {
+  tab = open_tab("/")
+  tab.set_storage_full(true)
+  pin(tab, 0)
+  expect tab.count(css(".pin")) == 1
+  tab.press("ctrl+z")
+  expect tab.count(css(".pin")) == 0
+}

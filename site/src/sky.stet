@@ -46,7 +46,7 @@ pub view Sky() {
     <g class="scenery"><Bands/><LooseEnds/></g>
     <Islands/>
     <g class="scenery"><Bridges/><Settlements/></g>
-    <Posts/>
+    <g class="posts"><Posts/></g>
     <g class="scenery">
       <Pins/>
       <Tags/>
