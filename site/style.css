@@ -7,7 +7,7 @@
   --radius: 12px;
   --background: light-dark(#fffaf0, #1c1c28);
   --popover: var(--background);
-  --secondary: light-dark(#f1e8d6, #2f2f42);
+  --secondary: light-dark(#f1e8d6, #2a2a3b);
   --muted: var(--secondary);
   --border: light-dark(#e6dcc8, #38384c);
 
