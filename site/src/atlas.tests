@@ -20,6 +20,8 @@ test "each village has the islands and the bridges that its entry promises" {
   for i, chapter in Chapter.all {
     choose(tab, chapter.title)
     expect shown_title(tab) == chapter.title and tab.count(css("dialog")) == 0
+    stage = tab.bounding_box(css(".stage"))
+    expect tab.bounding_boxes(css(".shore")).all(it => 0.0 < it.x and it.x + it.width < stage.width)
     expect promises[i] == "{tab.count(css(".island"))} islands, {tab.count(css(".bridge"))} bridges"
   }
 }

@@ -1,7 +1,7 @@
 // These read back the drawings that a player aims by. In First Light, bridge C needs 3 to 5 paces,
 // and its posts are at (396, -176) on Pines and (-330, -134) on Pond.
 import test_tabs { BrowserTab, css, open_tab, wait }
-import ./player { numbers_in, resume, tap }
+import ./player { numbers_in, pin, resume, tap }
 import ./rules/chapters { Chapter }
 import ./rules/geometry { Point, distance }
 import ./rules/pose { Pose }
@@ -73,4 +73,12 @@ test "in a large village, every bridge that's listed as fitting is drawn within 
     shortest = bridges[i].length - bridges[i].slack
     expect shortest * 100 <= distance(ends[0], ends[1]) <= bridges[i].length * 100
   }
+}
+
+test "a snapped bridge hangs from both of its posts, and a pin is stuck in its own island" {
+  tab = with_gap(700)
+  starts = [5, 6].map(n => numbers_in(tab, ".scenery > :nth-child({n}) .loose-end .planks", "d"))
+  expect starts[0][..2] == [396, -176] and starts[1][..2] == [1096, -176]
+  pin(tab, 2)
+  expect numbers_in(tab, ".pin", "transform") == [150, 1810]
 }

@@ -1,7 +1,9 @@
+import json
 import test_tabs { BrowserTab, css, open_tab, wait }
 import ./player { carry, middle_of, pin, poses_of, resume }
 import ./rules/chapters { Chapter }
 import ./rules/geometry { Point }
+import ./rules/logbook { Logbook }
 import ./rules/pose { Pose }
 
 with test_tabs
@@ -62,4 +64,26 @@ test "a flight is cut short by an Undo, or by leaving for another village" {
   tab.click("Windlass")
   wait(1s)
   expect tab.is_visible("0 of 11 bridges fit")
+}
+
+test "a hint counts against its own game, and not another village's or a fresh start's" {
+  tab = with_keep_astray()
+  tab.click(css("#village"))
+  tab.click("Larkrise")
+  tab.click("Hint")
+  tab.click(css("#village"))
+  tab.click("First Light")
+  carry(tab, 2, Point { x: 486, y: -1053 })
+  expect tab.has_text(css(".verdict"), "You did it without a hint.")
+
+  tab.click("On to Larkrise")
+  expect is_saved_as_aided(tab)
+  tab.click("Start over")
+  tab.click("Scatter them")
+  expect not is_saved_as_aided(tab)
+}
+
+fn is_saved_as_aided(tab: BrowserTab) -> Bool {
+  logbook = json.decode<Logbook>(tab.stored(:local, "logbook") else "")
+  logbook.games[logbook.games.size - 1].is_aided
 }

@@ -53,6 +53,9 @@ test "once most bridges fit, the page shows what can still swing, and pins chang
     == ["Pond can swing freely on bridge C. Keep can swing freely on bridge A."]
   expect tab.texts(css(".sway-tag")) == ["swings on C", "swings on A"]
 
+  // C's post on Pines.
+  expect numbers_in(tab, ".arc:nth-child(2)", "transform")[..2] == [396, -176]
+
   pin(tab, 2)
   expect tab.texts(css(".advice")) == ["Pines and Pond can swing freely on bridge A."]
   shores = [0, 1].map(i => tab.attribute(css("#island-{i} .shore"), "points"))

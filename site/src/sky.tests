@@ -134,3 +134,15 @@ test "a drag is given up if the window loses the focus, since its end may never 
   point_at(tab, shifted(start, 500, 0))
   expect middle_of(tab, 0) == start
 }
+
+test "over open sky the wheel zooms, and a view that the player chose outlasts a move" {
+  tab = open_tab("/")
+  (framed, before) = (view_box(tab), poses_of(tab, first_village()))
+  tap(tab, 2)
+  tab.scroll_by(sky(), 0.0, -200.0)
+  zoomed = view_box(tab)
+  expect zoomed != framed and poses_of(tab, first_village()) == before
+  tab.press("shift+down")
+  wait(1s)
+  expect view_box(tab) == zoomed
+}

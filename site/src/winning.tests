@@ -101,3 +101,21 @@ test "a moored village that's pulled apart and put back in one drag waits for th
   drop(tab)
   expect heading(tab) == "First Light is moored!"
 }
+
+test "a win brings the whole village into view, with people on every bridge" {
+  tab = nearly_won()
+  tab.set_frame_rate(10)
+  carry(tab, 2, Point { x: 486, y: -1400 })
+  tab.click("Zoom out")
+  small = tab.bounding_box(css("#island-0")).width
+  carry(tab, 2, keep_home)
+  expect tab.bounding_box(css("#island-0")).width > 1.5 * small
+
+  wait(4s)
+  spots = List.filled_by(15, i => numbers_in(tab, ".walker:nth-child({i + 1})", "transform"))
+  for bridge in 0..3 {
+    curve = numbers_in(tab, "#bridge-{bridge} .planks", "d")
+    middle = Point { x: curve[2], y: curve[3] }
+    expect spots.any(at => distance(Point { x: at[0], y: at[1] }, middle) < 150)
+  }
+}
