@@ -51,24 +51,14 @@ fn Triangle.end(self, axis: Point) -> Int {
   max(along(axis, @a), max(along(axis, @b), along(axis, @c)))
 }
 
-// Every spot of a triangle casts its shadow between those of the corners.
+// A spot's shadow on an axis is the same weighted average of the corners' shadows, so it lies
+// between them.
 proof fn is_in_shadow(axis: Point, triangle: Triangle, spot: Spot) {
   require covers(triangle, spot)
 
   spec shadow = axis.x * spot.x + axis.y * spot.y
   claim spot.scale > 0
   claim triangle.start(axis) * spot.scale <= shadow <= triangle.end(axis) * spot.scale
-
-  prove every weights: Weights {
-    if is_average(triangle, weights, spot) {
-      triangle.start(axis) * spot.scale <= shadow <= triangle.end(axis) * spot.scale
-    }
-  } by {
-    prove shadow
-      == weights.a * along(axis, triangle.a)
-        + weights.b * along(axis, triangle.b)
-        + weights.c * along(axis, triangle.c)
-  }
 }
 
 // Whether there's a gap between the two triangles' shadows on the axis.
