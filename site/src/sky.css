@@ -19,8 +19,8 @@
   to { translate: 0 20px }
 }
 
-/* The selected island already stands out by its pale shore. */
-.island:has(.is-selected), .island:not(:focus-visible) { outline: none }
+/* The focus is shown by the island's own shore, in art/island.css. */
+.island { outline: none }
 
 .ground { --grass: color-mix(in oklab, var(--turf), light-dark(var(--turf), #0e2440) 48%) }
 .turf-mill { --turf: #d9cf6a }

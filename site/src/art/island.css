@@ -27,6 +27,7 @@
   stroke-linejoin: round;
 }
 
+:global(.island:focus-visible :not(.is-selected)) > .shore { stroke: #fffaf0; stroke-width: 14; stroke-dasharray: 40 30 }
 :global(.is-selected) .shore { stroke: #fffaf0; stroke-width: 18 }
 :global(.is-overlapping) .shore { fill: #e8736a; stroke: var(--trouble); stroke-width: 22 }
 
