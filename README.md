@@ -35,7 +35,7 @@ Where the brief was silent:
 
 ## What's proved
 
-`stet prove` shows these for every input, of calls that return. The judge works in whole numbers, at a hundred to a pace.
+`stet prove` shows these for every input, of calls that return. The judge works in whole numbers, at a hundred to a pace. The claims take as given how a post or a shore is placed when its island is moved and turned, which is only tested.
 
 - Each bridge is measured between its own two posts. It's called usable just when that gap is within its slack and the test for rock finds none. A layout wins just when all are usable and the test for overlap finds none. Nothing else counts, such as matching the layout that the village was made from.
 - Those two tests never miss. No spot of a usable bridge's straight line is on any island, and in a layout that wins, no spot is on two islands. Here an island is the triangles from its middle to each stretch of its shore, and a spot is any point with rational coordinates.
