@@ -78,3 +78,27 @@ test "the game goes on when the browser has no room to save it" {
   tab.press("ctrl+z")
   expect tab.count(css(".pin")) == 0
 }
+
+// This text was saved by the first version that was published. Unlike the recorded villages in
+// founding.tests, it's read by the page's own JavaScript.
+test "a game that an earlier version saved is still moored, with the same gaps, hint and award" {
+  poses = [
+    `{"x":1099,"y":581,"degrees":300}`,
+    `{"x":321,"y":1508,"degrees":300}`,
+    `{"x":1586,"y":1708,"degrees":300}`,
+    `{"x":2462,"y":862,"degrees":300}`,
+  ]
+  layout = `"layout":{"poses":[` + poses.join(",") + `],"pins":[false,false,false,false]}`
+  game = `{"voyage":{"chapter":"larkrise","seed":4242},` + layout + `,"is_aided":true}`
+  tab = open_blank_tab()
+  tab.store(:local, "logbook", `{"games":[` + game + `],"honors":[["larkrise","moored"]]}`)
+  tab.visit("/")
+
+  expect tab.texts(css("aside h2")) == ["Larkrise no. 4242 is moored!"]
+  expect tab.texts(css(".figures")).map(text => Text(text.cut(' ').0))
+    == ["5.2", "5.5", "3.7", "4.7", "6.4"]
+  expect tab.texts(css(".verdict")) == ["Every bridge fits, and the whole village is out walking."]
+  tab.click(css("#village"))
+  expect tab.texts(css(".destination:has(.badge) strong")) == ["Larkrise"]
+  expect tab.texts(css(".badge")) == ["Moored"]
+}

@@ -22,6 +22,7 @@ fn expect_sound(voyage: Voyage) {
   (islands, bridges) = (puzzle.village.islands, puzzle.village.bridges)
   expect islands.size == voyage.chapter.islands and bridges.size == voyage.chapter.bridges
   expect bridges.count(bridge => bridge.slack == 1) == voyage.chapter.tight
+  expect bridges.all(bridge => bridge.slack == 1 or bridge.slack == 2)
   expect Set.of(islands.map(island => island.landmark)).size == islands.size
   expect islands.all(island => goes_clockwise(island.shore))
 
