@@ -69,3 +69,91 @@ test "the groups have just the islands that can swing, each with its only tie" (
     expect ties.size <= 1 and ties.first()?.bridge == group.tether
   }
 }
+
+fn size_of(set: Int) -> Int { List.filled_by(6, i => Int(i)).count(i => is_in(set, i)) }
+
+// Whether at least two of a set's own bridges cross every way of splitting it in two.
+fn holds_together(set: Int, links: [Link]) -> Bool {
+  own = links.filter(link => is_in(set, link.from) and is_in(set, link.to))
+  for part in 1..set {
+    if part & set != part { continue }
+    if own.count(link => is_in(part, link.from) != is_in(part, link.to)) < 2 { return false }
+  }
+
+  true
+}
+
+// What's left still is the pins or, if there are none, a largest set that holds itself together.
+fn expect_right_groups(links: [Link], pins: [Bool]) {
+  groups = swinging_groups(links, pins)
+  is_still = List.filled_by(pins.size, i => not groups.any(group => group.islands.has(i)))
+  if not pins.has(true) {
+    still = marked(is_still).sum(island => 1 << island)
+    firm = List.filled_by(1 << pins.size, set => Int(set)).filter(set => holds_together(set, links))
+    expect firm.has(still) and size_of(still) == firm.map(size_of).max()
+  }
+
+  anchors: [Bool] = if pins.has(true) { pins } else { is_still }
+  for island in 0..pins.size {
+    expected = if can_swing(island, links, anchors) { 1 } else { 0 }
+    expect groups.count(group => group.islands.has(island)) == expected
+  }
+
+  for group in groups {
+    ties = links.filter(link => group.islands.has(link.from) != group.islands.has(link.to))
+    expect ties.size <= 1 and ties.first()?.bridge == group.tether
+
+    // A group isn't two that have nothing to do with each other, nor a piece of a larger one.
+    members = group.islands.sum(island => 1 << island)
+    for part in 1..members {
+      if part & members != part { continue }
+      rest = members - part
+      expect links.any(link => is_in(part, link.from) and is_in(rest, link.to))
+        or links.any(link => is_in(rest, link.from) and is_in(part, link.to))
+    }
+
+    expect ties.all(tie => is_still[tie.from] or is_still[tie.to])
+  }
+}
+
+// The bridges that `code` stands for, with a digit for how many join each pair of islands.
+fn links_numbered(code: Int, island_count: Int, most_per_pair: Int) -> List<Link> {
+  var pairs = List<(Int, Int)>(), digits = code
+  for from in 0..island_count {
+    for to in from + 1..island_count {
+      for _ in 0..digits % (most_per_pair + 1) { pairs.push((from, to)) }
+      digits /= most_per_pair + 1
+    }
+  }
+
+  links_of(pairs)
+}
+
+test "the groups are right for four islands, with any pins and up to two bridges for each pair" {
+  set_time_limit(120s)
+  pinned = each(0..16)
+  for code in 0..3.pow(6) {
+    expect_right_groups(links_numbered(code, 4, 2), List.filled_by(4, i => is_in(pinned, i)))
+  }
+}
+
+test "with no pins, the groups are right for every way of bridging five islands" {
+  set_time_limit(120s)
+  for code in 0..2.pow(10) {
+    expect_right_groups(links_numbered(code, 5, 1), List.filled(5, false))
+  }
+}
+
+test "the groups are right for six islands, with no pins and then with any" (
+  pairs: List<(Sixth, Sixth)>,
+  pins: [Bool; 6],
+) {
+  links = links_of(pairs.filter(((from, to)) => from != to).map(((a, b)) => (Int(a), Int(b))))
+  expect_right_groups(links, no_pins)
+  expect_right_groups(links, pins)
+}
+
+test "with no pins, a ring stays still though a chain beside it has more islands" {
+  links = links_of([(0, 1), (1, 2), (2, 3), (4, 5), (5, 4)])
+  expect swinging_groups(links, no_pins) == [Group { islands: [0, 1, 2, 3], tether: none }]
+}
