@@ -8,6 +8,19 @@ pub data Triangle { a: Point, b: Point, c: Point }
 
 pub fn line(from: Point, to: Point) -> Triangle { Triangle { a: from, b: to, c: to } }
 
+pub spec fn square(number: Int) -> Int { number * number }
+
+pub proof fn squares_keep_order(a: Int, b: Int) {
+  require a >= 0 and b >= 0
+  claim (square(a) <= square(b)) == (a <= b) and (square(b) <= square(a)) == (b <= a)
+}
+
+// The square of the distance, for claims, whose numbers have no limit.
+pub spec fn squared_gap(from: Point, to: Point) -> Int {
+  (dx, dy) = (to.x - from.x, to.y - from.y)
+  dx * dx + dy * dy
+}
+
 pub fn distance_squared(from: Point, to: Point) -> Int {
   (to.x - from.x) * (to.x - from.x) + (to.y - from.y) * (to.y - from.y)
 }

@@ -1,7 +1,7 @@
 // What the page says about the bridges and the islands.
-import ./geometry { distance, distance_squared }
+import ./geometry { distance, distance_squared, square, squared_gap, squares_keep_order }
 import ./pose { pace }
-import ./survey { Span, Survey }
+import ./survey { Span, Survey, is_right_tension, is_within_slack }
 import ./swing { Group }
 import ./village { Bridge, Village }
 
@@ -31,16 +31,47 @@ pub fn letter(bridge: Int) -> Text { "{Char(u8('A') + u8(bridge))}" }
 
 pub fn range_text(bridge: Bridge) -> Text { "{bridge.length - bridge.slack}–{bridge.length}" }
 
-// The gap in paces, to one decimal place. It's rounded down, unless the bridge is too short, so
-// that the figure is within the bridge's range just when the gap is.
+// The gap in paces, to one decimal place.
 pub fn gap_text(span: Span) -> Text {
+  claim result.cut('.') is (paces, some(tenth))
+    and paces.to_int() == gap_tenths(span) / 10
+    and tenth.to_int() == gap_tenths(span) % 10
+
+  tenths = gap_tenths(span)
+  "{tenths / 10}.{tenths % 10}"
+}
+
+// It's rounded down, unless the bridge is too short, so that the figure is within the bridge's
+// range just when the gap is.
+fn gap_tenths(span: Span) -> Int {
+  spec gap = squared_gap(span.from, span.to)
+  claim result >= 0
+  claim if span.tension is :drooping | :taut {
+    square(10 * result) <= gap < square(10 * result + 10)
+  } else {
+    result > 0 and square(10 * result - 10) < gap <= square(10 * result)
+  }
+
   tenth = pace / 10
-  tenths = match span.tension {
+  match span.tension {
     :drooping | :taut => distance(span.from, span.to) / tenth
     :straining | :snapped => (distance_squared(span.from, span.to) - 1).isqrt() / tenth + 1
   }
+}
 
-  "{tenths / 10}.{tenths % 10}"
+// The figure is in the bridge's range just when the gap is. `survey` claims what this requires, of
+// every span that it returns.
+pub proof fn gap_reads_true(bridge: Bridge, span: Span, tenths: Int) {
+  require is_right_tension(bridge, span.from, span.to, span.tension) and tenths == gap_tenths(span)
+  claim (10 * (bridge.length - bridge.slack) <= tenths <= 10 * bridge.length)
+    == is_within_slack(bridge, span.from, span.to)
+
+  spec (shortest, longest) = ((bridge.length - bridge.slack) * pace, bridge.length * pace)
+  squares_keep_order(10 * tenths, shortest)
+  squares_keep_order(10 * tenths, longest)
+  squares_keep_order(10 * tenths + 10, shortest)
+  squares_keep_order(shortest, longest)
+  squares_keep_order(longest, longest + pace)
 }
 
 // Where a gap falls on its gauge, from 0 to 100. The bridge's range is the middle third.

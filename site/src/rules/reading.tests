@@ -15,6 +15,25 @@ test "a gap that's just out of range never reads as though it were in range" {
   expect gap_text(span_to(1000, 1)) == "5.1"
 }
 
+test "the figures that are printed agree with the word, for every gap near either end of a range" {
+  (length, slack) = (each(4..=10), each(1, 2))
+  plain = squares(2, [(0, 1)])
+  village = Village { ..plain, bridges: [Bridge { ..plain.bridges[0], length, slack }] }
+  (least, most) = range_text(village.bridges[0]).cut_text("–")
+  expect least.to_int() == length - slack and most?.to_int() == length
+
+  for end in [length - slack, length] {
+    for x in -15..=15 {
+      for y in 0..=40 {
+        span = survey(village, [Pose(0, 0), Pose(500 + 100 * end + x, y)]).spans[0]
+        figure = gap_text(span).to_float() else panic("the figure is a number")
+        expect (F64(length - slack) <= figure <= F64(length)) == (condition(span) == :fits)
+        expect (figure < F64(length - slack)) == (condition(span) == :drooping)
+      }
+    }
+  }
+}
+
 test "rock is mentioned before a droop, but not for a bridge that has snapped" {
   words = [700, 900, 1050, 1200].map(x => condition(span_to(x)))
   expect words == [:drooping, :fits, :straining, :snapped]

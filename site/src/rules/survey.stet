@@ -1,5 +1,5 @@
 // The judge. It measures a layout, and says which bridges are usable and whether the game is won.
-import ./geometry { Point, Spot, covers, distance_squared, line }
+import ./geometry { Point, Spot, covers, distance_squared, line, squared_gap }
 import ./pose { Pose, pace }
 import ./rock { Rock, is_on_rock }
 import ./village { Bridge, Village }
@@ -33,11 +33,24 @@ spec fn end_of(bridge: Bridge, poses: [Pose]) -> Point {
   poses[bridge.to.island].place(bridge.to.tip)
 }
 
-spec fn is_within_slack(bridge: Bridge, from: Point, to: Point) -> Bool {
+pub spec fn is_within_slack(bridge: Bridge, from: Point, to: Point) -> Bool {
   shortest = (bridge.length - bridge.slack) * pace
   longest = bridge.length * pace
   (dx, dy) = (to.x - from.x, to.y - from.y)
   shortest * shortest <= dx * dx + dy * dy <= longest * longest
+}
+
+// A bridge that doesn't fit droops if its posts are too near, and strains or snaps if they're too
+// far apart.
+pub spec fn is_right_tension(bridge: Bridge, from: Point, to: Point, tension: Tension) -> Bool {
+  (shortest, longest) = ((bridge.length - bridge.slack) * pace, bridge.length * pace)
+  gap_squared = squared_gap(from, to)
+  match tension {
+    :drooping => gap_squared < shortest * shortest
+    :taut => is_within_slack(bridge, from, to)
+    :straining => longest * longest < gap_squared <= (longest + pace) * (longest + pace)
+    :snapped => gap_squared > (longest + pace) * (longest + pace)
+  }
 }
 
 spec fn is_usable(bridge: Bridge, poses: [Pose], rocks: [Rock]) -> Bool {
@@ -72,6 +85,10 @@ pub fn survey(village: Village, poses: [Pose]) -> Survey {
       and result.spans[i].is_usable() == is_usable(bridge, poses, result.rocks)
   }
 
+  claim every i, span in result.spans {
+    is_right_tension(village.bridges[i], span.from, span.to, span.tension)
+  }
+
   claim result.is_won()
     == ((every bridge in village.bridges { is_usable(bridge, poses, result.rocks) })
       and are_all_apart(result.rocks))
@@ -96,6 +113,7 @@ fn hang(bridge: Bridge, poses: [Pose], rocks: [Rock]) -> Span {
   require bridge.from.island < poses.size and bridge.to.island < poses.size
   claim result.from == start_of(bridge, poses) and result.to == end_of(bridge, poses)
   claim result.is_usable() == is_usable(bridge, poses, rocks)
+  claim is_right_tension(bridge, result.from, result.to, result.tension)
   claim if result.is_usable() {
     every rock in rocks { not runs_into(rock, result.from, result.to) }
   }
@@ -107,6 +125,7 @@ fn hang(bridge: Bridge, poses: [Pose], rocks: [Rock]) -> Span {
 
 fn tension(bridge: Bridge, from: Point, to: Point) -> Tension {
   claim (result == :taut) == is_within_slack(bridge, from, to)
+  claim is_right_tension(bridge, from, to, result)
 
   gap_squared = distance_squared(from, to)
   if gap_squared < squared((bridge.length - bridge.slack) * pace) { return :drooping }
