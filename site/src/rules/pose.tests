@@ -20,3 +20,13 @@ test "however an island is turned, two points on it stay as far apart to within 
   after = F64(distance_squared(pose.place(from), pose.place(to))).sqrt()
   expect (after - before).abs() <= 1.5
 }
+
+test "the build's check of the headings refuses a table that's mirrored, late or a little out" {
+  expect follows_the_circle(headings)
+  expect not follows_the_circle(headings.map(it => Heading { cosine: it.cosine, sine: -it.sine }))
+  expect not follows_the_circle(headings[1..] + headings[..1])
+
+  var dented = copy headings
+  dented[180] = Heading { cosine: headings[180].cosine, sine: 1 }
+  expect not follows_the_circle(dented)
+}
