@@ -1,5 +1,6 @@
 // Exact geometry on a grid of whole numbers, with y pointing down. No verdict depends on the
 // browser's floating point.
+part lemmas/meeting
 
 pub data Point { x: Int = 0, y: Int = 0 }
 
@@ -54,6 +55,20 @@ pub spec fn covers(triangle: Triangle, spot: Spot) -> Bool {
   any weights: Weights { is_average(triangle, weights, spot) }
 }
 
+pub spec fn share_a_spot(first: Triangle, second: Triangle) -> Bool {
+  any spot: Spot { covers(first, spot) and covers(second, spot) }
+}
+
+// Twice the area between three points. It's negative if they go counterclockwise.
+pub spec fn area(a: Point, b: Point, c: Point) -> Int {
+  (b.x - a.x) * (c.y - a.y) - (b.y - a.y) * (c.x - a.x)
+}
+
+pub spec fn is_clockwise(it: Triangle) -> Bool { area(it.a, it.b, it.c) > 0 }
+
+// The shapes that the judge compares with a wedge of rock.
+pub spec fn is_wedge_or_line(it: Triangle) -> Bool { is_clockwise(it) or it.b == it.c }
+
 fn along(axis: Point, point: Point) -> Int { axis.x * point.x + axis.y * point.y }
 
 fn Triangle.start(self, axis: Point) -> Int {
@@ -95,6 +110,8 @@ fn are_split(axis: Point, first: Triangle, second: Triangle) -> Bool {
 fn across(from: Point, to: Point) -> Point { Point { x: from.y - to.y, y: to.x - from.x } }
 
 fn has_splitting_edge(first: Triangle, second: Triangle) -> Bool {
+  claim if is_wedge_or_line(first) and not result { reaches_every_edge(second, first) }
+
   are_split(across(first.a, first.b), first, second)
     or are_split(across(first.b, first.c), first, second)
     or are_split(across(first.c, first.a), first, second)
@@ -107,5 +124,10 @@ pub fn are_apart(first: Triangle, second: Triangle) -> Bool {
     every spot: Spot { not (covers(first, spot) and covers(second, spot)) }
   }
 
+  claim if is_clockwise(first) and is_wedge_or_line(second) and not result {
+    share_a_spot(first, second)
+  }
+
+  proof unsplit_shapes_meet(first, second)
   has_splitting_edge(first, second) or has_splitting_edge(second, first)
 }
