@@ -60,3 +60,17 @@ test "an old address opens the village that it always did, with or without a see
 fn addressed(name: Str, seed: Str?) -> Voyage {
   Voyage.parse(name, seed) else panic("an old address no longer names a village")
 }
+
+// Making an island checks its shore, and would panic at one that the judge's proofs don't cover.
+test "any shore goes just once round its middle, well within the limits on an island" (seed: Int) {
+  var rng = random.new(seed)
+  shore = Island { landmark: :mill, shore: rough_shore(edit rng) }.shore
+  var laps = 0
+  for i, point in shore {
+    next = shore[(i + 1) % shore.size]
+    expect point.x * next.y - point.y * next.x > 9000 and distance(Point {}, point) < 5 * pace
+    if point.y < 0 and next.y >= 0 { laps += 1 }
+  }
+
+  expect laps == 1
+}

@@ -1,7 +1,7 @@
 // The judge. It measures a layout, and says which bridges are usable and whether the game is won.
-import ./geometry { Point, Spot, covers, distance_squared, line, squared_gap }
+import ./geometry { Point, distance_squared, squared_gap }
 import ./pose { Pose, pace }
-import ./rock { Rock, is_on_rock }
+import ./rock { Rock, runs_into, share_ground }
 import ./village { Bridge, Village }
 
 // A bridge that's up to this much too short still holds, though nobody can cross it.
@@ -55,24 +55,22 @@ pub spec fn is_right_tension(bridge: Bridge, from: Point, to: Point, tension: Te
 
 spec fn is_usable(bridge: Bridge, poses: [Pose], rocks: [Rock]) -> Bool {
   (from, to) = (start_of(bridge, poses), end_of(bridge, poses))
-  is_within_slack(bridge, from, to) and every rock in rocks { not rock.lies_across(from, to) }
+  is_within_slack(bridge, from, to) and every rock in rocks { not runs_into(rock, from, to) }
+}
+
+spec fn is_on_another(rocks: [Rock], island: Int) -> Bool {
+  0 <= island < rocks.size
+    and any other, rock in rocks { other != island and share_ground(rocks[island], rock) }
 }
 
 spec fn are_all_apart(rocks: [Rock]) -> Bool {
-  every i in 0..rocks.size {
-    every j in 0..rocks.size { i == j or not rocks[i].overlaps(rocks[j]) }
+  every i, rock in rocks {
+    every j, other in rocks { i == j or not share_ground(rock, other) }
   }
 }
 
-// The harm that a wrong verdict would do, said without the judge's own tests: somebody who crosses
-// a bridge walks into rock, or one spot belongs to two islands.
-
-spec fn runs_into(rock: Rock, from: Point, to: Point) -> Bool {
-  any spot: Spot { is_on_rock(rock, spot) and covers(line(from, to), spot) }
-}
-
-spec fn share_ground(rock: Rock, other: Rock) -> Bool {
-  any spot: Spot { is_on_rock(rock, spot) and is_on_rock(other, spot) }
+spec fn names_the_blockers(span: Span, rocks: [Rock]) -> Bool {
+  every i, rock in rocks { span.blockers.has(i) == runs_into(rock, span.from, span.to) }
 }
 
 pub fn survey(village: Village, poses: [Pose]) -> Survey {
@@ -92,6 +90,13 @@ pub fn survey(village: Village, poses: [Pose]) -> Survey {
   claim result.is_won()
     == ((every bridge in village.bridges { is_usable(bridge, poses, result.rocks) })
       and are_all_apart(result.rocks))
+
+  // The page names the culprits, and marks them.
+  claim every span in result.spans { names_the_blockers(span, result.rocks) }
+  claim every i in 0..poses.size { result.overlapping.has(i) == is_on_another(result.rocks, i) }
+
+  // The harm that a wrong verdict would do: somebody who crosses a bridge walks into rock, or one
+  // spot belongs to two islands.
   claim every span in result.spans {
     if span.is_usable() {
       every rock in result.rocks { not runs_into(rock, span.from, span.to) }
@@ -114,9 +119,7 @@ fn hang(bridge: Bridge, poses: [Pose], rocks: [Rock]) -> Span {
   claim result.from == start_of(bridge, poses) and result.to == end_of(bridge, poses)
   claim result.is_usable() == is_usable(bridge, poses, rocks)
   claim is_right_tension(bridge, result.from, result.to, result.tension)
-  claim if result.is_usable() {
-    every rock in rocks { not runs_into(rock, result.from, result.to) }
-  }
+  claim names_the_blockers(result, rocks)
 
   from = poses[bridge.from.island].place(bridge.from.tip)
   to = poses[bridge.to.island].place(bridge.to.tip)
@@ -136,10 +139,8 @@ fn tension(bridge: Bridge, from: Point, to: Point) -> Tension {
 fn squared(distance: Int) -> Int { distance * distance }
 
 fn find_blockers(rocks: [Rock], from: Point, to: Point) -> List<Int> {
-  claim result.is_empty() == every rock in rocks { not rock.lies_across(from, to) }
-  claim if result.is_empty() {
-    every rock in rocks { not runs_into(rock, from, to) }
-  }
+  claim result.is_empty() == every rock in rocks { not runs_into(rock, from, to) }
+  claim every i, rock in rocks { result.has(i) == runs_into(rock, from, to) }
 
   var blockers = List<Int>()
   for i, rock in rocks {
@@ -151,11 +152,7 @@ fn find_blockers(rocks: [Rock], from: Point, to: Point) -> List<Int> {
 
 fn find_overlapping(rocks: [Rock]) -> List<Int> {
   claim result.is_empty() == are_all_apart(rocks)
-  claim if result.is_empty() {
-    every i, rock in rocks {
-      every j, other in rocks { i == j or not share_ground(rock, other) }
-    }
-  }
+  claim every i in 0..rocks.size { result.has(i) == is_on_another(rocks, i) }
 
   var overlapping = List<Int>()
   for i in 0..rocks.size {
@@ -167,10 +164,7 @@ fn find_overlapping(rocks: [Rock]) -> List<Int> {
 
 fn overlaps_another(rocks: [Rock], island: Int) -> Bool {
   require 0 <= island < rocks.size
-  claim result
-    == any other in 0..rocks.size { other != island and rocks[island].overlaps(rocks[other]) }
-  claim result
-    or every other, rock in rocks { other == island or not share_ground(rocks[island], rock) }
+  claim result == is_on_another(rocks, island)
 
   for other, rock in rocks {
     if other != island and rocks[island].overlaps(rock) { return true }

@@ -1,6 +1,7 @@
 // What the storm left: the islands' shapes, and the bridges that belong between them. Nothing here
 // changes during a game. Where the islands are is kept apart, as a list with a Pose for each.
 import ./geometry { Point, distance }
+import ./pose { is_broad }
 
 // Each island is known by what stands on it.
 pub table Landmark | title: Str {
@@ -17,7 +18,9 @@ pub table Landmark | title: Str {
 }
 
 // The shore goes once round the island's middle, clockwise, and its points are measured from there.
+// The judge relies on each stretch being broad enough to stay clockwise when it's turned.
 pub data Island { landmark: Landmark, shore: List<Point> }
+  where every i in 0..shore.size { is_broad(shore[i], shore[(i + 1) % shore.size]) }
 
 // How far the island's farthest headland is from its middle.
 pub fn Island.reach(self) -> Int { @shore.map(point => distance(Point {}, point)).max() else 0 }
