@@ -1,0 +1,242 @@
+// A game in progress. Its fields can only be changed here, so its claims cover every drag, key,
+// button and hint, including any that's added later.
+import extra/undo { History }
+import ./chapters { Voyage }
+import ./hint { Hint, hint }
+import ./layout { Layout }
+import ./logbook { Logbook }
+import ./pose { Pose }
+import ./puzzle { Puzzle }
+import ./storm { Shape }
+import ./survey { Survey, survey }
+import ./towing { Tow }
+
+// A move that has begun and isn't over yet, such as a drag.
+type Move { island: Int, before: Layout, has_stayed_won: Bool, tow: Tow }
+
+pub type Play {
+  pub readonly voyage: Voyage,
+  pub readonly puzzle: Puzzle,
+  pub readonly layout: Layout,
+  pub readonly found: Survey,
+  pub readonly is_aided: Bool,
+  move: Move? = none,
+  history: History<Layout> = History.new(),
+
+  // The island that the latest step nudged, if that's all that it did.
+  last_nudged: Int? = none,
+}
+  // The verdict is never out of date.
+  claim @layout.poses.size == @puzzle.village.islands.size
+  claim @found == survey(@puzzle.village, @layout.poses)
+
+  // Nothing changes an island's shape, or a bridge's posts, length or slack.
+  claim every method { @voyage == old @voyage and @puzzle == old @puzzle }
+
+  // Only going back to another layout can shift a pinned island, or pull a pin unasked.
+  claim every pub method except [undo, redo, start_over] { holds_pinned(old @layout, @layout) }
+  claim every pub method except [undo, redo, start_over, toggle_pin] {
+    @layout.pins == old @layout.pins
+  }
+  claim if @move is some(move) {
+    move.before.pins == @layout.pins and holds_pinned(move.before, @layout)
+  }
+
+  // Only a hint goes on the record, and only starting over clears it.
+  claim every method except [take_hint, start_over] { @is_aided == old @is_aided }
+
+  // A village doesn't become moored while an island is being carried.
+  claim if @move is some(move) and move.has_stayed_won { @found.is_won() }
+  claim every pub method {
+    if old @held() is not none and @held() is not none and @is_moored() { old @is_moored() }
+  }
+
+spec fn holds_pinned(before: Layout, after: Layout) -> Bool {
+  after.poses.size == before.poses.size and every i, is_pinned in before.pins {
+    if is_pinned { after.poses[i] == before.poses[i] }
+  }
+}
+
+// Takes up the saved game, or else begins with a storm.
+pub fn Play.new(voyage: Voyage, logbook: Logbook, shape: Shape) -> Play {
+  claim result.voyage == voyage and result.puzzle == voyage.puzzle() and result.held() is none
+  claim match logbook.game_for(voyage) {
+    some(saved) => result.layout == saved.layout and result.is_aided == saved.is_aided
+    none => not result.found.is_won() and not result.is_aided
+  }
+
+  puzzle = voyage.puzzle()
+  saved = logbook.game_for(voyage)
+  layout = saved?.layout else storm.scatter(puzzle.village, voyage.seed, shape)
+  found = survey(puzzle.village, layout.poses)
+  Play { voyage, puzzle, layout, found, is_aided: saved?.is_aided else false }
+}
+
+pub fn Play.held(self) -> Int? { @move?.island }
+pub fn Play.can_undo(self) -> Bool { @history.can_undo() }
+pub fn Play.can_redo(self) -> Bool { @history.can_redo() }
+
+// A win counts once the island is put down, and not while it's only being carried past.
+pub fn Play.is_moored(self) -> Bool {
+  claim if result { survey(@puzzle.village, @layout.poses).is_won() }
+  claim if @held() is none { result == survey(@puzzle.village, @layout.poses).is_won() }
+
+  @found.is_won() and (@move?.has_stayed_won else true)
+}
+
+fn Play.lay_out(edit self, take layout: Layout) {
+  proved require if @move is some(move) {
+    move.before.pins == layout.pins and holds_pinned(move.before, layout)
+  }
+
+  @found = survey(@puzzle.village, layout.poses)
+  @layout = layout
+  if not @found.is_won() and edit @move is some(move) { move.has_stayed_won = false }
+}
+
+// Makes a change that Undo will take back by itself.
+fn Play.step_to(edit self, take layout: Layout) {
+  proved require @move is none
+
+  if layout != @layout { @history.record(@layout) }
+  @last_nudged = none
+  @lay_out(layout)
+}
+
+// Nothing that a hint did is left, even to undo or redo.
+pub fn Play.start_over(edit self, shape: Shape) {
+  claim @layout == storm.scatter(@puzzle.village, @voyage.seed, shape) and not @found.is_won()
+  claim not @is_aided and not @can_undo() and not @can_redo() and @held() is none
+
+  @move = none
+  @last_nudged = none
+  @is_aided = false
+  @lay_out(storm.scatter(@puzzle.village, @voyage.seed, shape))
+  @history.clear()
+}
+
+pub fn Play.pick_up(edit self, island: Int) {
+  claim @layout == old @layout and @held() == (old @held() else island)
+
+  if @move is not none { return }
+  @move = Move {
+    island,
+    before: @layout,
+    has_stayed_won: @found.is_won(),
+    tow: Tow(@puzzle.village, @layout, @found, island),
+  }
+}
+
+// A pinned island doesn't move, and so tows nothing either.
+pub fn Play.steer(edit self, goal: Pose) {
+  claim @held() == old @held()
+  claim if @held() is none or @held() is some(island) and @layout.pins[island] {
+    @layout == old @layout
+  }
+
+  var layout = copy @layout
+  if edit @move is some(move) and not layout.pins[move.island] {
+    layout.move_to(move.tow.lead_to(goal))
+  } else {
+    return
+  }
+
+  @lay_out(layout)
+}
+
+// Returns whether the move changed anything.
+pub fn Play.put_down(edit self) -> Bool {
+  claim @layout == old @layout and @held() is none
+
+  before = @move.take()?.before else return false
+  if before == @layout { return false }
+  @history.record(before)
+  @last_nudged = none
+  true
+}
+
+// Gives up the move, and puts everything back as it was.
+pub fn Play.put_back(edit self) {
+  claim @held() is none
+
+  if @move.take() is some(move) { @lay_out(move.before) }
+}
+
+// Shifts or spins an island a little, and returns whether that made a step. A run of nudges to one
+// island is one step to undo, and during a drag they're part of that move.
+pub fn Play.nudge(edit self, island: Int, dx: Int, dy: Int, degrees: Int) -> Bool {
+  claim @held() == old @held()
+
+  pose = @layout.poses[island]
+  goal = Pose(pose.x + dx, pose.y + dy, pose.degrees + degrees)
+  if @move is not none {
+    if @held() == island { @steer(goal) }
+    return false
+  }
+
+  @pick_up(island)
+  @steer(goal)
+  before = @move.take()?.before else return false
+  if before == @layout { return false }
+  if @last_nudged != island { @history.record(before) }
+  @last_nudged = island
+  true
+}
+
+// Returns false, and does nothing, during a move.
+pub fn Play.toggle_pin(edit self, island: Int) -> Bool {
+  claim result == (old @held() is none) and @layout.poses == old @layout.poses
+  claim every i, is_pinned in @layout.pins {
+    (is_pinned != old @layout.pins[i]) == (result and i == island)
+  }
+
+  if @move is not none { return false }
+  var layout = copy @layout
+  layout.toggle_pin(island)
+  @step_to(layout)
+  true
+}
+
+// Blows one island to where it could go, unless it's pinned. Either way, the player has been
+// helped.
+pub fn Play.take_hint(edit self) -> Hint? {
+  claim (result is none) == (old @held() is not none or old @found.is_won())
+  claim @is_aided == (old @is_aided or result is not none)
+  claim every i, pose in @layout.poses {
+    if result is some(advice) and advice.island == i and not @layout.pins[i] {
+      pose == advice.to
+    } else {
+      pose == old @layout.poses[i]
+    }
+  }
+
+  if @move is not none { return none }
+  advice = try hint(@puzzle, @layout)
+  @is_aided = true
+  var layout = copy @layout
+  layout.place_alone(advice.island, advice.to)
+  @step_to(layout)
+  advice
+}
+
+// Returns whether it took back a step. In the middle of a drag, it's the drag that's undone.
+pub fn Play.undo(edit self) -> Bool {
+  if @move is not none {
+    @put_back()
+    return false
+  }
+
+  var layout = copy @layout
+  if not @history.undo(edit layout) { return false }
+  @last_nudged = none
+  @lay_out(layout)
+  true
+}
+
+pub fn Play.redo(edit self) -> Bool {
+  var layout = copy @layout
+  if @move is not none or not @history.redo(edit layout) { return false }
+  @last_nudged = none
+  @lay_out(layout)
+  true
+}
