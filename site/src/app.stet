@@ -6,6 +6,8 @@ import ./art/weather { Weather }
 import ./help { Coach }
 import ./ledger { Ledger }
 import ./masthead { Masthead }
+import ./rules/hint
+import ./rules/play { Play }
 import ./sky { Sky }
 import ./state/camera
 import ./state/game
@@ -14,6 +16,9 @@ import ./state/speaker { Speaker, WebAudio }
 import ./toolbar { Toolbar }
 
 with Speaker = WebAudio {}
+
+// No handler can get a hint without its going on the game's record.
+claim never uses hint.hint except [Play.take_hint]
 
 view Page() {
   <main on.keydown={keys.press(event)}>

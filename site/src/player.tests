@@ -4,7 +4,7 @@ import test_tabs { BrowserTab, css, open_blank_tab, wait }
 import ./art/shapes { points_text }
 import ./rules/chapters { Voyage }
 import ./rules/layout { Layout }
-import ./rules/logbook { Logbook, SavedGame }
+import ./rules/logbook { SavedGame }
 import ./rules/geometry { Point, distance }
 import ./rules/pose { Pose }
 import ./rules/rock { Rock }
@@ -13,10 +13,8 @@ import ./rules/village { Village }
 // Opens the page in the middle of a game, as though it had been left like this.
 pub fn resume(voyage: Voyage, poses: List<Pose>) -> BrowserTab {
   tab = open_blank_tab()
-  tab.store(:local, "logbook", json.encode(Logbook {
-    games: [SavedGame { voyage, layout: Layout(poses) }],
-  }))
-
+  game = json.encode(SavedGame { voyage, layout: Layout(poses) })
+  tab.store(:local, "logbook", `{"games":[` + game + "]}")
   tab.visit("/")
   tab
 }

@@ -39,6 +39,9 @@ pub fn Voyage.title(self) -> Text {
 }
 
 pub fn Voyage.puzzle(self) -> Puzzle {
+  claim result.village.islands.size == @chapter.islands
+  claim result.village.bridges.size == @chapter.bridges
+
   recipe = Recipe {
     island_count: @chapter.islands,
     bridge_count: @chapter.bridges,

@@ -16,7 +16,16 @@ pub data Recipe { island_count: Size, bridge_count: Size, tight_count: Size }
 const shore_points = 14
 const narrowest_channel = 4 * pace
 
+// There can't be more islands than there are landmarks to name them by.
+pub spec fn follows(village: Village, recipe: Recipe) -> Bool {
+  village.islands.size == min(recipe.island_count, Landmark.all.size)
+    and village.bridges.size == recipe.bridge_count
+    and every bridge in village.bridges { bridge.slack == 1 or bridge.slack == 2 }
+}
+
 pub fn found(recipe: Recipe, seed: Int) -> Puzzle {
+  claim follows(result.village, recipe)
+
   var rng = random.new(seed)
   loop {
     if attempt(recipe, edit rng) is some(puzzle) { return puzzle }
@@ -24,6 +33,8 @@ pub fn found(recipe: Recipe, seed: Int) -> Puzzle {
 }
 
 fn attempt(recipe: Recipe, edit rng: Rng) -> Puzzle? {
+  claim if result is some(puzzle) { follows(puzzle.village, recipe) }
+
   var islands = List<Island>(), poses = List<Pose>()
   for landmark in rng.sample(Landmark.all, recipe.island_count) {
     island = Island { landmark, shore: rough_shore(edit rng) }

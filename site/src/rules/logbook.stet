@@ -2,6 +2,8 @@
 import json { Json }
 import ./chapters { Chapter, Voyage }
 import ./layout { Layout }
+import ./play { Play }
+import ./survey { survey }
 
 // Only this many games are kept, so that the logbook stays small.
 const most_games = 40
@@ -14,16 +16,64 @@ pub SavedGame is Json
 pub type Honor = unfinished | moored | unaided
 pub Honor is Json
 
-// The game that was played last is at the end.
-pub data Logbook { games: List<SavedGame> = [], honors: Map<Chapter, Honor> = Map() }
+// The game that was played last is at the end. Other files can only change this by `record`, so
+// nothing is awarded or forgotten in any other way.
+pub type Logbook {
+  pub readonly games: List<SavedGame> = [],
+  pub readonly honors: Map<Chapter, Honor> = Map(),
+}
+  claim every method except [record, award] { identical(@honors, old @honors) }
+
 pub Logbook is Json
+
+pub fn Logbook.new() -> Logbook {
+  claim result.games.is_empty() and result.honors.is_empty()
+
+  Logbook {}
+}
 
 // A saved game may have been edited by hand, so one with the wrong number of islands is ignored.
 pub fn Logbook.game_for(self, voyage: Voyage) -> SavedGame? {
+  claim if result is some(game) { game.voyage == voyage and @games.has(game) }
+
   @games.last_where(it => it.voyage == voyage and it.layout.poses.size == voyage.chapter.islands)
 }
 
-pub fn Logbook.keep(edit self, game: SavedGame) {
+// Saves the game as it stands, with any award that it has earned.
+pub fn Logbook.record(edit self, play: Play) {
+  spec has_won = play.held() is none and survey(play.puzzle.village, play.layout.poses).is_won()
+  spec own = play.voyage.chapter
+  claim if has_won {
+    @honor_of(own)
+      == if play.is_aided and old @honor_of(own) != :unaided { :moored } else { :unaided }
+  }
+
+  // No award comes without a win at that size, no star with a hint, and none is ever lowered.
+  claim every chapter: Chapter {
+    if @honor_of(chapter) != old @honor_of(chapter) {
+      chapter == own
+        and has_won
+        and (@honor_of(chapter) != :unaided or not play.is_aided)
+        and Int(@honor_of(chapter)) > Int(old @honor_of(chapter))
+    }
+  }
+
+  claim @game_for(play.voyage) is some(game)
+    and game.layout == play.layout
+    and game.is_aided == play.is_aided
+  claim @games.size <= 40
+
+  @keep(SavedGame { voyage: play.voyage, layout: play.layout, is_aided: play.is_aided })
+  if play.held() is none and play.is_moored() {
+    @award(play.voyage.chapter, if play.is_aided { :moored } else { :unaided })
+  }
+}
+
+fn Logbook.keep(edit self, game: SavedGame) {
+  // The other villages' games stay in order, and only the longest unplayed make way.
+  spec others = old @games.filter(other => other.voyage != game.voyage)
+  claim @games == others[max(0, others.size - 39)..] + [game]
+
   @games.retain(other => other.voyage != game.voyage)
   @games.push(game)
   if @games.size > most_games { @games.remove_range(0, @games.size - most_games) }
@@ -31,7 +81,7 @@ pub fn Logbook.keep(edit self, game: SavedGame) {
 
 pub fn Logbook.honor_of(self, chapter: Chapter) -> Honor { @honors.get(chapter) else :unfinished }
 
-pub fn Logbook.award(edit self, chapter: Chapter, honor: Honor) {
+fn Logbook.award(edit self, chapter: Chapter, honor: Honor) {
   claim Int(@honor_of(chapter)) >= Int(honor)
   claim every other: Chapter { Int(@honor_of(other)) >= Int(old @honor_of(other)) }
 

@@ -26,8 +26,9 @@ pub type Play {
   // The island that the latest step nudged, if that's all that it did.
   last_nudged: Int? = none,
 }
+  claim @layout.poses.size == @puzzle.village.islands.size == @voyage.chapter.islands
+
   // The verdict is never out of date.
-  claim @layout.poses.size == @puzzle.village.islands.size
   claim @found == survey(@puzzle.village, @layout.poses)
 
   // Nothing changes an island's shape, or a bridge's posts, length or slack.

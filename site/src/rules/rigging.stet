@@ -18,6 +18,10 @@ pub fn rig(
   tight_count: Size,
   edit rng: Rng,
 ) -> List<Bridge>? {
+  claim if result is some(bridges) {
+    bridges.size == count and every bridge in bridges { bridge.slack == 1 or bridge.slack == 2 }
+  }
+
   var routes = all_routes(islands, poses)
   rng.shuffle(edit routes)
   obstacles = List.filled_by(islands.size, i => Rock(swollen(islands[i]), poses[i]))

@@ -3,7 +3,6 @@
 import router
 import widgets/toasts
 import ../rules/chapters { Chapter, Voyage }
-import ../rules/logbook { SavedGame }
 import ../rules/play { Play }
 import ../rules/pose { Pose }
 import ../rules/storm { Shape }
@@ -72,10 +71,7 @@ pub fn start_over() {
 // Every change to the layout ends here, once it's over.
 fn settle() {
   flight.land()
-  saves.keep(SavedGame { voyage: @voyage, layout: @layout, is_aided: @is_aided })
-  if @found.is_won() {
-    saves.honor(@voyage.chapter, if @is_aided { :moored } else { :unaided })
-  }
+  saves.record(@current)
 }
 
 // While an island is held, it stays the selected one.

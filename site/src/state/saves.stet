@@ -1,12 +1,10 @@
 // The logbook, as it's kept in the browser.
 import storage
-import ../rules/chapters { Chapter }
-import ../rules/logbook { Honor, Logbook, SavedGame }
+import ../rules/logbook { Logbook }
+import ../rules/play { Play }
 
-live slot = storage.slot("logbook", Logbook {})
+live slot = storage.slot("logbook", Logbook())
 
 pub live logbook = @slot.value
 
-pub fn keep(game: SavedGame) { @slot.change(it => it.keep(game)) }
-
-pub fn honor(chapter: Chapter, earned: Honor) { @slot.change(it => it.award(chapter, earned)) }
+pub fn record(play: Play) { @slot.change(it => it.record(play)) }
