@@ -1,0 +1,176 @@
+import json
+import ./chapters { Chapter }
+import ./logbook { Honor }
+import ./umpire { wins }
+
+type Fourth = Int where 0 <= it < 4
+type Near = Int where -400 <= it <= 400
+
+// `carry_home` takes the held island to where it would be in the solution, so that games get won.
+type Deed =
+  | pick_up(Fourth)
+  | carry(Near, Near, Near)
+  | carry_home
+  | put_down
+  | put_back
+  | nudge(Fourth, Near)
+  | pin(Fourth)
+  | hint
+  | undo
+  | redo
+  | start_over
+  | reload
+
+// A plain account of a game, from the README. It takes the islands' new places from the real one.
+type Account {
+  past: List<Layout> = [],
+  future: List<Layout> = [],
+  settled: Layout,
+  held: Int? = none,
+  has_stayed_won: Bool = false,
+  nudging: Int? = none,
+  is_aided: Bool = false,
+  honor: Honor = :unfinished,
+}
+
+fn Account.step_to(edit self, layout: Layout, nudged: Int? = none) {
+  if layout == @settled { return }
+  if nudged is none or nudged != @nudging { @past.push(@settled) }
+  @future.clear()
+  @settled = layout
+  @nudging = nudged
+}
+
+// Does the deed as the page would, and returns whether the page would then save the game.
+fn perform(edit play: Play, deed: Deed, logbook: Logbook) -> Bool {
+  match deed {
+    :pick_up(island) => play.pick_up(island)
+    :carry(dx, dy, turn) => {
+      pose = play.layout.poses[play.held() else 0]
+      play.steer(Pose(pose.x + dx, pose.y + dy, pose.degrees + turn / 8))
+    }
+    :carry_home => play.steer(play.puzzle.solution[play.held() else 0])
+    :put_down => return play.put_down()
+    :put_back => play.put_back()
+    :nudge(island, by_how_much) => return play.nudge(island, by_how_much, 0, by_how_much / 40)
+    :pin(island) => return play.toggle_pin(island)
+    :hint => return play.take_hint() is not none
+    :undo => return play.undo()
+    :redo => return play.redo()
+    :start_over => play.start_over(:wide)
+    :reload => play = Play(play.voyage, json.decode<Logbook>(json.encode(logbook)), :wide)
+  }
+
+  deed == :start_over
+}
+
+fn Account.follow(edit self, deed: Deed, was_won: Bool, now: Layout) {
+  match deed {
+    :start_over => self = Account { settled: now, honor: @honor }
+    :reload => self = Account { settled: @settled, is_aided: @is_aided, honor: @honor }
+    :put_down if @held is not none => {
+      @held = none
+      @step_to(now)
+    }
+    :put_back | :undo if @held is not none => @held = none
+    _ if @held is not none => {}
+    :pick_up(island) => {
+      @held = island
+      @has_stayed_won = was_won
+    }
+    :nudge(island, _) => @step_to(now, nudged: island)
+    :pin(_) => @step_to(now)
+    :hint => if not was_won {
+      @is_aided = true
+      @nudging = none
+      @step_to(now)
+    }
+    :undo => if @past.pop() is some(earlier) {
+      @future.push(replace(edit @settled, earlier))
+      @nudging = none
+    }
+    :redo => if @future.pop() is some(later) {
+      @past.push(replace(edit @settled, later))
+      @nudging = none
+    }
+    :carry(..) | :carry_home | :put_down | :put_back => {}
+  }
+}
+
+// Larkrise, with one island a short way from where it belongs.
+fn nearly_won() -> Play {
+  voyage = Chapter.larkrise.voyage()
+  var poses = copy voyage.puzzle().solution
+  poses[3] = Pose(poses[3].x + 250, poses[3].y + 250)
+  var play = Play(voyage, Logbook(), :wide)
+  play.lay_out(Layout(poses))
+  play
+}
+
+// Returns the award that the game ends with.
+fn expect_faithful(deeds: [Deed]) -> Honor {
+  var play = nearly_won(), logbook = Logbook()
+  var account = Account { settled: play.layout }
+  (voyage, village) = (copy play.voyage, copy play.puzzle.village)
+  logbook.record(play)
+
+  for deed in deeds {
+    before = copy play.layout
+    if perform(edit play, deed, logbook) { logbook.record(play) }
+    account.follow(deed, wins(village, before.poses), play.layout)
+
+    is_won = wins(village, play.layout.poses)
+    account.has_stayed_won = account.has_stayed_won and is_won
+    if is_won and account.held is none and account.honor != :unaided {
+      account.honor = if account.is_aided { :moored } else { :unaided }
+    }
+
+    expect play.held() == account.held and play.is_aided == account.is_aided
+    expect account.held is not none or play.layout == account.settled
+    expect play.can_undo() == not account.past.is_empty()
+    expect play.can_redo() == not account.future.is_empty()
+    expect play.is_moored() == (is_won and (account.held is none or account.has_stayed_won))
+    expect logbook.honor_of(voyage.chapter) == account.honor
+    expect logbook.game_for(voyage)?.layout == account.settled
+
+    // Not even Undo or Redo shifts an island while its pin is in.
+    for i, is_pinned in before.pins {
+      if is_pinned and deed != :start_over { expect play.layout.poses[i] == before.poses[i] }
+    }
+  }
+
+  account.honor
+}
+
+test "any run of moves agrees with a plain account of the game" (deeds: List<Deed>) {
+  set_time_limit(120s)
+  _ = expect_faithful(deeds)
+  _ = expect_faithful([Deed.pick_up(3), :carry_home] + deeds)
+}
+
+test "only a win that's put down earns an award, and only one with no hint behind it a star" {
+  by_hand: List<Deed> = [:pick_up(3), :carry_home, :put_down]
+  expect expect_faithful(by_hand) == :unaided
+  expect expect_faithful([:pick_up(3), :carry_home, :put_back]) == :unfinished
+  expect expect_faithful([:pick_up(3), :carry_home, :reload]) == :unfinished
+  expect expect_faithful([Deed.pin(3)] + by_hand) == :unfinished
+  expect expect_faithful([Deed.hint, :undo, :reload] + by_hand) == :moored
+  expect expect_faithful([Deed.pin(3), :hint, :pin(3)] + by_hand) == :moored
+  expect expect_faithful(by_hand + [:undo, :hint, :start_over]) == :unaided
+}
+
+test "a drag or a nudge takes an unpinned island exactly where it's asked to" (
+  island: Fourth,
+  goal: Pose,
+  shift: [Near; 3],
+) {
+  set_time_limit(120s)
+  var play = nearly_won()
+  start = copy play.layout.poses[island]
+  _ = play.nudge(island, shift[0], shift[1], shift[2])
+  expect play.layout.poses[island]
+    == Pose(start.x + shift[0], start.y + shift[1], start.degrees + shift[2])
+  play.pick_up(island)
+  play.steer(goal)
+  expect play.layout.poses[island] == goal
+}
