@@ -24,8 +24,14 @@ const turning_radius = 330.0
 type Body { middle: Vector, radians: F64, is_fixed: Bool, is_stirred: Bool }
 
 pub type Tow { held: Int, bodies: List<Body>, ties: List<Bridge> }
+  claim every method { @held == old @held and @ties == old @ties }
 
 pub fn Tow.new(village: Village, layout: Layout, found: Survey, held: Int) -> Tow {
+  claim every tie: Bridge {
+    result.ties.has(tie)
+      == any i, bridge in village.bridges { bridge == tie and found.spans[i].is_usable() }
+  }
+
   bodies = List.filled_by(layout.poses.size, i => Body {
     middle: Vector.from(layout.poses[i].middle()),
     radians: F64(layout.poses[i].degrees).to_radians(),

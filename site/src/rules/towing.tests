@@ -55,3 +55,29 @@ test "a whole village can be towed by any island, and every gap stays within its
     expect survey(puzzle.village, poses).spans.all(span => span.tension == :taut)
   }
 }
+
+// The layout would put a pinned island back, but its neighbors would have been towed as if it
+// moved.
+test "in a real village, towing itself leaves the pinned islands and all that lies behind them" (
+  pins: [Bool; 6],
+  goal: Pose,
+) {
+  set_time_limit(120s)
+  puzzle = Chapter.kites_rest.voyage().puzzle()
+  var layout = Layout(puzzle.solution)
+  for i in 1..6 {
+    if pins[i] { layout.toggle_pin(i) }
+  }
+
+  var is_towable = List.filled_by(6, i => i == 0)
+  for _ in 0..6 {
+    for bridge in puzzle.village.bridges {
+      (from, to) = (bridge.from.island, bridge.to.island)
+      if is_towable[from] and not layout.pins[to] { is_towable[to] = true }
+      if is_towable[to] and not layout.pins[from] { is_towable[from] = true }
+    }
+  }
+
+  poses = towed(puzzle.village, layout, 0, Pose(goal.x / 8, goal.y / 8, goal.degrees))
+  for i, pose in poses { expect is_towable[i] or pose == layout.poses[i] }
+}
