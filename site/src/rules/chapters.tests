@@ -1,4 +1,5 @@
 import ./geometry { Point, distance }
+import ./storm
 import ./survey { survey }
 import ./village { Post }
 
@@ -53,4 +54,14 @@ test "an address has to name a chapter, and any seed has to be in range" {
   expect Voyage.parse("windlass", "42") == Voyage { chapter: :windlass, seed: 42 }
   expect Voyage.parse("atlantis", "42") is none
   expect Voyage.parse("windlass", each("-1", "1000000", "six", "")) is none
+}
+
+test "any address makes a sound village, which the storm can scatter on either screen" (
+  voyage: Voyage,
+  shape: storm.Shape,
+) {
+  set_time_limit(120s)
+  expect_sound(voyage)
+  village = voyage.puzzle().village
+  expect survey(village, storm.scatter(village, voyage.seed, shape).poses).usable_count() == 0
 }

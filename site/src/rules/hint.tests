@@ -47,3 +47,16 @@ test "a hint keeps the player's work, and picks the one island that's astray, ev
     and advice.island == 5
     and is_near(advice.to, built[5])
 }
+
+test "hints win a made-up village of any size from any layout, with a hint at most for each island" (
+  voyage: Voyage,
+  poses: [Pose; 10],
+  shrink: u8,
+) {
+  set_time_limit(120s)
+
+  // A larger `shrink` heaps the islands together.
+  heaped = poses.map(it => Pose(it.x / (Int(shrink) + 1), it.y / (Int(shrink) + 1), it.degrees))
+  count = voyage.chapter.islands
+  expect hints_to_win(voyage.puzzle(), Layout(heaped[..count])) <= count
+}

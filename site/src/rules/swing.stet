@@ -11,7 +11,8 @@ pub data Group { islands: List<Int>, tether: Int? }
 
 // Until most of the bridges fit nearly everything swings, so it wouldn't help to say so.
 pub fn do_most_fit(found: Survey) -> Bool {
-  claim result == (found.spans.count(it => it.is_usable()) > found.spans.count(it => not it.is_usable()))
+  claim result
+    == (found.spans.count(it => it.is_usable()) > found.spans.count(it => not it.is_usable()))
 
   2 * found.usable_count() > found.spans.size
 }
@@ -19,7 +20,8 @@ pub fn do_most_fit(found: Survey) -> Bool {
 pub fn usable_links(village: Village, found: Survey) -> List<Link> {
   claim every link: Link {
     result.has(link) == any i, bridge in village.bridges {
-      found.spans[i].is_usable() and link == Link { bridge: i, from: bridge.from.island, to: bridge.to.island }
+      found.spans[i].is_usable()
+        and link == Link { bridge: i, from: bridge.from.island, to: bridge.to.island }
     }
   }
 
