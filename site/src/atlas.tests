@@ -124,3 +124,13 @@ test "a game that an earlier version saved is still moored, with the same gaps, 
   expect tab.texts(css(".destination:has(.badge) strong")) == ["Larkrise"]
   expect tab.texts(css(".badge")) == ["Moored"]
 }
+
+test "each size shows its own award, and no other's" {
+  chapter = each(Chapter.all)
+  tab = open_blank_tab()
+  tab.store(:local, "logbook", `{"honors":[["` + chapter.name + `","unaided"]]}`)
+  tab.visit("/")
+  tab.click(css("#village"))
+  expect tab.texts(css(".destination:has(.badge) strong")) == [chapter.title]
+  expect tab.texts(css(".badge")) == ["★ No hints"]
+}

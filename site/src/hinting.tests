@@ -1,6 +1,6 @@
 import json
 import test_tabs { BrowserTab, css, open_tab, wait }
-import ./player { carry, middle_of, pin, poses_of, resume }
+import ./player { carry, grab, middle_of, pin, poses_of, resume }
 import ./rules/chapters { Chapter }
 import ./rules/geometry { Point }
 import ./rules/logbook { Logbook }
@@ -86,4 +86,20 @@ test "a hint counts against its own game, and not another village's or a fresh s
 fn is_saved_as_aided(tab: BrowserTab) -> Bool {
   logbook = json.decode<Logbook>(tab.stored(:local, "logbook") else "")
   logbook.games[logbook.games.size - 1].is_aided
+}
+
+test "after a hint that wins, the crowd waits until the island has landed" {
+  tab = with_keep_astray()
+  tab.click("Hint")
+  wait(300ms)
+  expect tab.count(css(".crowd")) == 0 and not tab.is_visible("First Light is moored!")
+  wait(1s)
+  expect tab.count(css(".crowd")) == 1 and tab.is_visible("First Light is moored!")
+}
+
+test "picking an island up ends a flight, so that what's drawn is what's being moved" {
+  tab = with_keep_astray()
+  tab.click("Hint")
+  grab(tab, 0)
+  expect middle_of(tab, 2).y == -1053
 }

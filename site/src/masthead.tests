@@ -65,3 +65,22 @@ test "starting over asks first, and then brings back the storm's layout" {
   wait(1s)
   expect poses(tab) == start and tab.count(css(".pin")) == 0 and tab.is_disabled("Undo")
 }
+
+test "a move that's redone is saved" {
+  tab = open_tab("/")
+  tab.focus("Pin Keep")
+  for key in ["p", "ctrl+z", "ctrl+shift+z"] { tab.press(key) }
+  tab.reload()
+  expect tab.count(css(".pin")) == 1
+}
+
+test "on starting over, the islands are seen on their way back" {
+  tab = open_tab("/")
+  start = middle_of(tab, 0)
+  tab.focus("Pin Pines")
+  for _ in 0..3 { tab.press("shift+left") }
+  tab.click("Start over")
+  tab.click("Scatter them")
+  wait(300ms)
+  expect start.x - 300 < middle_of(tab, 0).x < start.x
+}

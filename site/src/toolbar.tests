@@ -67,3 +67,19 @@ test "a bridge that fits tows a free island, but strains and snaps against a pin
     expect drawn_state(tab, 2) == state and middle_of(tab, 0) == towed
   }
 }
+
+test "a key that would move a pinned island says why it doesn't" {
+  tab = open_tab("/")
+  tab.focus("Pin Keep")
+  tab.press("p")
+  expect tab.count(css(".toast")) == 0
+  tab.press("left")
+  expect tab.count(css(".toast"), showing: "Keep is pinned") == 1
+}
+
+test "the island in hand stays selected, even if the focus moves on" {
+  tab = open_tab("/")
+  grab(tab, 0)
+  tab.focus("Pin Keep")
+  expect tab.texts(css(".toolbar strong")) == ["Pines"]
+}

@@ -174,3 +174,24 @@ test "a drag or a nudge takes an unpinned island exactly where it's asked to" (
   play.steer(goal)
   expect play.layout.poses[island] == goal
 }
+
+// Generated runs seldom do two things to one island with just one other thing between them.
+test "every run of three moves is undone and redone a step at a time" {
+  set_time_limit(120s)
+  moves: List<List<Deed>> = [
+    [:nudge(3, 40)],
+    [:nudge(2, 40)],
+    [:pick_up(3), :carry(50, 0, 0), :put_down],
+    [:pick_up(3), :carry(50, 0, 0), :put_back],
+    [:pin(3)],
+    [:hint],
+    [:undo],
+    [:undo, :redo],
+  ]
+  first = each(moves)
+  for second in moves {
+    for third in moves {
+      _ = expect_faithful(first + second + third + [:undo, :undo, :undo, :redo, :redo, :redo])
+    }
+  }
+}
