@@ -82,5 +82,5 @@ test "on starting over, the islands are seen on their way back" {
   tab.click("Start over")
   tab.click("Scatter them")
   wait(300ms)
-  expect start.x - 300 < middle_of(tab, 0).x < start.x
+  expect start.x - 300 < poses(tab)[0].x < start.x
 }
