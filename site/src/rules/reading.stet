@@ -1,5 +1,5 @@
 // What the page says about the bridges and the islands.
-import ./geometry { distance, distance_squared, square, squared_gap, squares_keep_order }
+import ./geometry { distance, distance_squared, square, squared_gap }
 import ./pose { pace }
 import ./survey { Span, Survey, is_right_tension, is_within_slack }
 import ./swing { Group }
@@ -65,13 +65,6 @@ pub proof fn gap_reads_true(bridge: Bridge, span: Span, tenths: Int) {
   require is_right_tension(bridge, span.from, span.to, span.tension) and tenths == gap_tenths(span)
   claim (10 * (bridge.length - bridge.slack) <= tenths <= 10 * bridge.length)
     == is_within_slack(bridge, span.from, span.to)
-
-  spec (shortest, longest) = ((bridge.length - bridge.slack) * pace, bridge.length * pace)
-  squares_keep_order(10 * tenths, shortest)
-  squares_keep_order(10 * tenths, longest)
-  squares_keep_order(10 * tenths + 10, shortest)
-  squares_keep_order(shortest, longest)
-  squares_keep_order(longest, longest + pace)
 }
 
 // Where a gap falls on its gauge, from 0 to 100. The bridge's range is the middle third.

@@ -56,7 +56,6 @@ proof fn crosses(edge: Depths, inside: Weights, outside: Weights, other: Depths)
   claim if depth(other, inside) == 0 and depth(other, outside) == 0 { depth(other, at) == 0 }
 
   spec (near, far) = (-depth(edge, outside), depth(edge, inside))
-  prove total(at) == near * total(inside) + far * total(outside)
   prove depth(other, at) == near * depth(other, inside) + far * depth(other, outside)
 }
 
@@ -78,15 +77,7 @@ proof fn same_depth(first: Triangle, second: Triangle, at: Weights, from: Point,
   spec (edge, other) = (depths(from, to, first), depths(from, to, second))
   spec (a, b) = (weights_of(second.a, first), weights_of(second.b, first))
   spec c = weights_of(second.c, first)
-  same_point_depth(first, second.a, from, to)
-  same_point_depth(first, second.b, from, to)
-  same_point_depth(first, second.c, from, to)
   mixes_depths(edge, other, size, a, b, c, at, own)
-}
-
-proof fn same_point_depth(shape: Triangle, point: Point, from: Point, to: Point) {
-  claim depth(depths(from, to, shape), weights_of(point, shape))
-    == area(shape.a, shape.b, shape.c) * area(from, to, point)
 }
 
 // What holds at each of three corners holds at any weighted average of them.
@@ -107,8 +98,6 @@ proof fn mixes_depths(
   require own.b == a.b * at.a + b.b * at.b + c.b * at.c
   require own.c == a.c * at.a + b.c * at.b + c.c * at.c
   claim depth(edge, own) == size * depth(other, at)
-
-  prove depth(edge, own) == depth(edge, a) * at.a + depth(edge, b) * at.b + depth(edge, c) * at.c
 }
 
 // Two places pass behind corner c, one on each side of it. An edge that has both inside it, and c
@@ -119,11 +108,8 @@ proof fn shut_out(edge: Depths, beyond_a: Weights, beyond_b: Weights) {
   require edge.c < 0
   claim not is_reached(edge)
 
-  prove depth(edge, beyond_a) == total(beyond_a) * edge.c + beyond_a.a * (edge.a - edge.c)
-  prove edge.a < edge.c
-  prove depth(edge, beyond_b)
-    == total(beyond_b) * edge.c + beyond_b.a * (edge.a - edge.c) + beyond_b.b * (edge.b - edge.c)
-  prove edge.b < edge.c
+  // Going away from a makes a place deeper than c, so a is shallower than c. Then so is b.
+  prove edge.a < edge.c and edge.b < edge.c
 }
 
 // So if the second shape passes behind the first's corner c, its edges all have that corner inside.
@@ -177,7 +163,6 @@ proof fn reaches_angle(first: Triangle, second: Triangle) {
   claim is_inside(in_angle(first, second), left, right)
 
   spec start = corner_inside(left)
-  prove is_mix(start) and depth(left, start) >= 0
   if depth(right, start) >= 0 { return }
   spec end = crossing(right, corner_inside(right), start)
   crosses(right, corner_inside(right), start, left)
@@ -189,7 +174,6 @@ proof fn reaches_angle(first: Triangle, second: Triangle) {
   has_corner_inside(first, second, start, end, second.c, second.a)
   spec corner = weights_of(first.c, second)
   prove depth(left, corner) == 0 and depth(right, corner) == 0
-  prove total(corner) == area(second.a, second.b, second.c)
 
   // A line can't both pass behind the corner and run through it.
   if second.b == second.c {
@@ -238,10 +222,6 @@ proof fn inside_some_edge(ab: Depths, bc: Depths, ca: Depths, at: Weights) {
     and ab.c + bc.c + ca.c > 0
     and is_mix(at)
   claim depth(ab, at) + depth(bc, at) + depth(ca, at) >= 0
-
-  mul_nonnegative(ab.a + bc.a + ca.a, at.a)
-  mul_nonnegative(ab.b + bc.b + ca.b, at.b)
-  mul_nonnegative(ab.c + bc.c + ca.c, at.c)
 }
 
 proof fn is_shared(first: Triangle, second: Triangle, at: Weights) {
@@ -262,7 +242,6 @@ proof fn is_shared(first: Triangle, second: Triangle, at: Weights) {
   prove total(other) == size * total(at) and total(own) == total(other)
   prove is_average(second, other, spot)
   prove is_average(first, own, spot)
-  prove covers(first, spot) and covers(second, spot)
 }
 
 proof fn unsplit_shapes_meet(first: Triangle, second: Triangle) {
@@ -275,7 +254,7 @@ proof fn unsplit_shapes_meet(first: Triangle, second: Triangle) {
   spec ending_in_b = Triangle { a: first.c, b: first.a, c: first.b }
   reaches_angle(ending_in_a, second)
   reaches_angle(ending_in_b, second)
-  reaches_angle(first, second)
+  reaches_angle(first, second)  // And likewise at c.
 
   spec (at_a, at_b) = (in_angle(ending_in_a, second), in_angle(ending_in_b, second))
   spec at_c = in_angle(first, second)

@@ -28,7 +28,6 @@ proof fn triangle_inequality(a: Arrow, b: Arrow, most_a: Int, most_b: Int) {
   spec dot = a.x * b.x + a.y * b.y
   prove square(dot) + square(cross(a, b)) == squared_length(a) * squared_length(b)
   product_grows(squared_length(a), squared_length(b), square(most_a), square(most_b))
-  prove square(dot) <= square(most_a * most_b)
   if dot >= 0 { squares_keep_order(dot, most_a * most_b) }
 }
 
@@ -43,18 +42,17 @@ proof fn rounding_keeps_length(heading: Heading, before: Arrow, after: Arrow, wi
   claim if squared_length(before) <= square(within) { squared_length(after) <= square(within + 2) }
   claim if squared_length(after) <= square(within) { squared_length(before) <= square(within + 2) }
 
-  spec most_slip = sine_scale * 3 / 2
+  // Turning scales every length alike, and by very nearly `sine_scale`.
   prove squared_length(exact) == squared_scale(heading) * squared_length(before)
-  prove squared_length(slip) <= square(most_slip)
+
+  spec most_slip = sine_scale * 3 / 2
   if squared_length(before) <= square(within) {
     triangle_inequality(exact, slip, within * (sine_scale + 1), most_slip)
-    squares_keep_order(within * (sine_scale + 1) + most_slip, (within + 2) * sine_scale)
   }
 
   if squared_length(after) <= square(within) {
     spec back = Arrow { x: -slip.x, y: -slip.y }
     triangle_inequality(enlarged(after), back, within * sine_scale, most_slip)
-    squares_keep_order(within * sine_scale + most_slip, (within + 2) * (sine_scale - 1))
   }
 }
 
@@ -81,7 +79,6 @@ proof fn rounding_keeps_order(heading: Heading, from: Arrow, to: Arrow, start: A
   claim cross(start, end) > 0
 
   prove cross(a, b) == squared_scale(heading) * cross(from, to)
-  prove cross(a, b) >= square(sine_scale - 1) * 5000
   rounded_product(a.x, b.y, start.x, end.y)
-  rounded_product(a.y, b.x, start.y, end.x)
+  rounded_product(a.y, b.x, start.y, end.x)  // The second term.
 }
