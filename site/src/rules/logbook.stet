@@ -61,7 +61,10 @@ pub fn Logbook.record(edit self, play: Play) {
   claim @game_for(play.voyage) is some(game)
     and game.layout == play.layout
     and game.is_aided == play.is_aided
-  claim @games.size <= 40
+
+  // The other villages' games stay in order, and only the longest unplayed make way.
+  spec others = old @games.filter(other => other.voyage != play.voyage)
+  claim 1 <= @games.size <= 40 and @games[..@games.size - 1] == others[max(0, others.size - 39)..]
 
   @keep(SavedGame { voyage: play.voyage, layout: play.layout, is_aided: play.is_aided })
   if play.held() is none and play.is_moored() {
@@ -70,10 +73,6 @@ pub fn Logbook.record(edit self, play: Play) {
 }
 
 fn Logbook.keep(edit self, game: SavedGame) {
-  // The other villages' games stay in order, and only the longest unplayed make way.
-  spec others = old @games.filter(other => other.voyage != game.voyage)
-  claim @games == others[max(0, others.size - 39)..] + [game]
-
   @games.retain(other => other.voyage != game.voyage)
   @games.push(game)
   if @games.size > most_games { @games.remove_range(0, @games.size - most_games) }

@@ -9,7 +9,7 @@ import ./pose { Pose }
 import ./puzzle { Puzzle }
 import ./storm { Shape }
 import ./survey { Survey, survey }
-import ./towing { Tow }
+import ./towing { Tow, is_tied_as_found }
 
 // A move that has begun and isn't over yet, such as a drag.
 type Move { island: Int, before: Layout, has_stayed_won: Bool, tow: Tow }
@@ -41,6 +41,12 @@ pub type Play {
   }
   claim if @move is some(move) {
     move.before.pins == @layout.pins and holds_pinned(move.before, @layout)
+  }
+
+  // The bridges that tow are those that were usable when the island was picked up.
+  claim if @move is some(move) {
+    move.before.poses.size == @layout.poses.size
+      and is_tied_as_found(move.tow, @puzzle.village, survey(@puzzle.village, move.before.poses))
   }
 
   // Only a hint goes on the record, and only starting over clears it.

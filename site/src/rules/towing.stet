@@ -26,11 +26,17 @@ type Body { middle: Vector, radians: F64, is_fixed: Bool, is_stirred: Bool }
 pub type Tow { held: Int, bodies: List<Body>, ties: List<Bridge> }
   claim every method { @held == old @held and @ties == old @ties }
 
-pub fn Tow.new(village: Village, layout: Layout, found: Survey, held: Int) -> Tow {
-  claim every tie: Bridge {
-    result.ties.has(tie)
-      == any i, bridge in village.bridges { bridge == tie and found.spans[i].is_usable() }
+// Whether the ties are just the bridges that were found usable.
+pub spec fn is_tied_as_found(tow: Tow, village: Village, found: Survey) -> Bool {
+  every tie: Bridge {
+    tow.ties.has(tie) == any i, bridge in village.bridges {
+      bridge == tie and i < found.spans.size and found.spans[i].is_usable()
+    }
   }
+}
+
+pub fn Tow.new(village: Village, layout: Layout, found: Survey, held: Int) -> Tow {
+  claim is_tied_as_found(result, village, found)
 
   bodies = List.filled_by(layout.poses.size, i => Body {
     middle: Vector.from(layout.poses[i].middle()),
