@@ -31,37 +31,58 @@ Where the brief was silent:
 - Only the bridges that fitted when an island was picked up will tow. A pinned island is never dragged, towed or blown by a hint.
 - "Most bridges" is more than half. A group "can swing freely" if it has no pin, and one usable bridge at most ties it to the rest. With no pins at all, the largest group that holds itself together counts as still.
 - A win counts when the island is put down. Islands stay within 120 paces of the middle of the sky, each way.
-- The browser keeps the last 40 games, and a hint stays on a game's record until it's started over. If two tabs play the same village, the later move is the one that's kept.
+- The browser keeps the last 40 games, and a hint stays on a game's record until it's started over. If two tabs play the same village, the later move is the one that's kept, along with whether its own tab had a hint.
 
 ## What's proved
 
-`stet prove` shows these for every input, of calls that return. The judge works in whole numbers, at a hundred to a pace. The claims take as given how a post or a shore is placed when its island is moved and turned, which is only tested.
+`stet prove` shows these for every input, of calls that return. None of them says what's drawn.
 
-- Each bridge is measured between its own two posts. It's called usable just when that gap is within its slack and the test for rock finds none. A layout wins just when all are usable and the test for overlap finds none. Nothing else counts, such as matching the layout that the village was made from.
-- Those two tests never miss. No spot of a usable bridge's straight line is on any island, and in a layout that wins, no spot is on two islands. Here an island is the triangles from its middle to each stretch of its shore, and a spot is any point with rational coordinates.
-- Whatever towing or a hint proposes, the function that applies it leaves pinned islands where they are. Undo and Start over replace the whole layout, pins included.
-- The storm's layout is never already a win, and a new award never lowers an earlier one.
+**The verdict.** The judge works in whole numbers, at a hundred to a pace. Here an island is the triangles from its middle to each stretch of its shore, and a spot is any point with rational coordinates.
 
-Every village can be won, because that's checked each time one is made: it's only offered with a layout that passes the judge.
+- Each bridge is measured between its own two posts. It's usable just when that gap is within its slack and no spot of its straight line is on an island. A layout wins just when all are usable and no spot is on two islands. So the judge neither misses rock nor raises a false alarm, and nothing else counts, such as matching the layout that the village was made from.
+- The judge finds just the islands that block each bridge, and just those that overlap. Whether a bridge droops, strains or snaps goes by its gap alone.
+- A post or a shore is turned about its island's middle, carried with it, and rounded to the grid. That never mirrors an island, or changes a distance by 0.03 paces, for points within ten paces of its middle. The build checks the table of sines by a second method.
+- A gap's figure is within its bridge's range just when the gap is. How the range itself is printed is only tested.
+
+**The game in progress.** Every drag, key, button and hint is a method of the type `Play`. The rules about what a move leaves alone are claims on that type, so they also cover any move that's added later. Opening a village replaces the whole game.
+
+- No move changes an island's shape, or a bridge's posts, length or slack. The verdict is always that of the layout as it stands.
+- No drag, nudge, tow or hint shifts a pinned island or pulls a pin. This leaves out Undo, Redo and Start over, which replace the whole layout.
+- Only the bridges that are usable when an island is picked up are tied on for towing.
+- A village is moored only in a layout that wins, and always is in one once nothing's held. It never becomes moored in the middle of a drag.
+- A hint moves one island at most. It goes on the game's record, and the page has no other way to ask for one. Only Start over clears that record, and it leaves nothing to undo or redo.
+- Saving a game that's won and put down earns its size an award, which is the star if it had no hint. Saving earns nothing otherwise, and never lowers an award.
+- The game that's saved is the one that's taken up again, with its pins and its hint. The logbook keeps the 40 latest. Writing it to the browser and reading it back is only tested.
+- A village has as many islands and bridges as its entry promises, each with a slack of 1 or 2. The storm's layout is never already a win.
+
+## What's checked as it runs
+
+- Every village can be won, because it's only offered with a layout that passes the judge.
+- Each shore goes clockwise, by a margin that the proof of no false alarms relies on. That's checked whenever an island is made.
 
 ## What's only tested
 
-- That the tests for rock and overlap raise no false alarms, which is compared with a second method. Also that an island's triangles make up the outline that's drawn, and that turning it keeps its shape, to within 0.015 paces.
-- That making and scattering a village finishes, for 32 seeds and 10 storms of each size.
-- Which groups can swing, compared with trying every set of six islands.
-- Towing, and that hints lead to a win.
-- All that the page shows and does. Page tests read back the shores, bridges, bands, figures and crowd, and cover the pointer, touch, keys, interrupted drags, saving, two tabs and a phone's screen. They check when a bell rings, but nobody has listened to it.
+- That an island's triangles make up the outline that's drawn. A second judge, which goes by outlines alone, has to agree with the first on real villages, from wins to heaps, and within a hair of touching.
+- That a seed makes the same village as in the first version, for 13 seeds of each size, and that a game which that version saved still opens.
+- That making and scattering a village finishes, for fixed and generated seeds of each size.
+- Which groups can swing, compared with trying every set of islands. That covers every way of bridging four islands, with up to two bridges a pair and any pins, and five with one a pair and no pins. For six, the bridges and pins are generated.
+- That a drag takes its island where it's asked to, where towing leaves the others, and that hints lead to a win.
+- Undo and Redo, which are compared with a plain account of the game. That includes their never shifting an island while its pin is in.
+- All that the page shows and does, including that it saves after each move, and shows the crowd just when the village is moored. Page tests read back the shores, bridges, bands, figures and crowd, and cover the pointer, touch, keys, interrupted drags, saving, two tabs and a phone's screen. One plays at random, with the second judge looking on. They check when a bell rings, but nobody has listened to it.
+
+Nothing stops someone from editing the logbook by hand, to give themselves a star.
 
 ## The code
 
 | In site/src | What it has |
 |-|-|
-| rules/ | Plain functions, with no page in them. survey.stet is the judge, and rests on rock.stet and geometry.stet. founding.stet makes villages, and towing.stet, swing.stet and hint.stet help to play them |
-| state/ | The game in progress, the pointer, the keys, the camera and the saves |
+| rules/ | Plain functions, with no page in them. survey.stet is the judge, and rests on rock.stet and geometry.stet. founding.stet makes villages. play.stet is the game in progress, with help from towing.stet, swing.stet and hint.stet |
+| rules/lemmas/ | The longer proofs, about rounding and about triangles that meet |
+| state/ | The current game, the pointer, the keys, the camera and the saves |
 | art/ | The SVG drawings, which read no game state but what they're given |
 | the rest | The page's parts, from app.stet down, and their tests |
 
-A saved game names its village by a seed. So a change to founding.stet or rigging.stet changes the islands under saved games and shared addresses.
+A saved game names its village by a seed. So a change to founding.stet or rigging.stet changes the islands under saved games and shared addresses, and so could a new version of Stet's random numbers. founding.tests fails if that happens to the seeds that it has recorded.
 
 The page uses Stet's look, icons, dialogs, toasts, tooltips, shortcuts, extra/undo, extra/gestures and the buttons of extra/zoomable. It leaves these:
 
