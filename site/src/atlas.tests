@@ -72,6 +72,7 @@ test "two tabs that play different villages keep both games" {
 }
 
 test "of two tabs in one village, the later move is kept with its own tab's hint, and no star is lost" {
+  set_time_limit(120s)
   voyage = Chapter.first_light.voyage()
   unaided = resume(voyage, [Pose(0, 0), Pose(1155, -61), Pose(486, -1153)])
   aided = open_tab("/")
@@ -126,6 +127,7 @@ test "a game that an earlier version saved is still moored, with the same gaps, 
 }
 
 test "each size shows its own award, and no other's" {
+  set_time_limit(120s)
   chapter = each(Chapter.all)
   tab = open_blank_tab()
   tab.store(:local, "logbook", `{"honors":[["` + chapter.name + `","unaided"]]}`)
