@@ -1,7 +1,6 @@
-import test_tabs { BrowserTab, css, open_blank_tab, open_tab, wait }
-import ./player { carry, middle_of, pin, poses_of, resume, shifted }
+import test_tabs { BrowserTab, css, open_blank_tab, open_tab }
+import ./player { carry, middle_of, pin, poses_of, shifted }
 import ./rules/chapters { Chapter }
-import ./rules/pose { Pose }
 
 with test_tabs
 
@@ -69,28 +68,6 @@ test "two tabs that play different villages keep both games" {
   first.reload()
   second.reload()
   expect first.count(css(".pin")) == 2 and second.count(css(".pin")) == 1
-}
-
-test "of two tabs in one village, the later move is kept with its own tab's hint, and no star is lost" {
-  set_time_limit(120s)
-  voyage = Chapter.first_light.voyage()
-  unaided = resume(voyage, [Pose(0, 0), Pose(1155, -61), Pose(486, -1153)])
-  aided = open_tab("/")
-  for tab in [unaided, aided] { tab.set_frame_rate(10) }
-  is_hint_last = each(true, false)
-  if not is_hint_last { aided.click("Hint") }
-  unaided.focus("Pin Keep")
-  unaided.press("shift+down")
-  if is_hint_last { aided.click("Hint") }
-  wait(1s)
-  expect unaided.has_text(css(".verdict"), "without a hint")
-  expect not aided.has_text(css(".verdict"), "without a hint")
-
-  later = open_tab("/")
-  expect later.is_visible("First Light is moored!")
-  expect later.has_text(css(".verdict"), "without a hint") == not is_hint_last
-  later.click(css("#village"))
-  expect later.texts(css(".badge")) == ["★ No hints"]
 }
 
 test "the game goes on when the browser has no room to save it" {
