@@ -1,4 +1,5 @@
 // One village, open in two tabs of one browser.
+import random
 import test_tabs { BrowserTab, css, open_tab, wait }
 import ./player { poses_of, resume }
 import ./rules/chapters { Chapter }
@@ -38,4 +39,43 @@ test "a hint in one tab costs the star in the other" {
     == ["Every bridge fits, and the whole village is out walking."]
   watching.click(css("#village"))
   expect watching.texts(css(".badge")) == ["Moored"]
+}
+
+fn perform(tab: BrowserTab, island: Int, deed: Str) {
+  if deed == "Start over" {
+    tab.click("Start over")
+    tab.click("Scatter them")
+  } else {
+    // After a win, an island is only selected again when the focus comes back to it.
+    tab.focus("How to play")
+    tab.press_in(css("#island-{island}"), deed)
+  }
+
+  wait(2s)
+}
+
+// The two have a browser each, and the test carries the logbook across. That way it can also be
+// written unheard, as it is while a tab is frozen.
+test "two tabs that take turns, awake or frozen in between, play the game that one tab would" {
+  set_time_limit(180s)
+  deeds: List<Text> = ["shift+down", "shift+left", "e", "p", "p", "h", "h", "Start over"]
+  alone = open_tab("/", browser: "alone")
+  tabs = [open_tab("/", browser: "left"), open_tab("/", browser: "right")]
+  for tab in [alone, tabs[0], tabs[1]] { tab.set_frame_rate(2) }
+
+  var rng = random.new(each(1, 2))
+  for _ in 0..16 {
+    (turn, island, deed) = (rng.below(2), rng.below(3), deeds[rng.below(deeds.size)])
+    (playing, other) = (tabs[turn], tabs[1 - turn])
+    is_frozen = rng.below(2) == 0
+    if is_frozen { other.hide() }
+    for tab in [alone, playing] { perform(tab, island, deed) }
+    other.store(:local, "logbook", playing.stored(:local, "logbook"), is_heard: not is_frozen)
+    if is_frozen { other.show() }
+
+    expect playing.stored(:local, "logbook") == alone.stored(:local, "logbook")
+    for tab in tabs {
+      expect poses(tab) == poses(alone) and tab.count(css(".pin")) == alone.count(css(".pin"))
+    }
+  }
 }
