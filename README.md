@@ -31,7 +31,8 @@ Where the brief was silent:
 - Only the bridges that fitted when an island was picked up will tow. A pinned island is never dragged, towed or blown by a hint.
 - "Most bridges" is more than half. A group "can swing freely" if it has no pin, and one usable bridge at most ties it to the rest. With no pins at all, the largest group that holds itself together counts as still.
 - A win counts when the island is put down. Islands stay within 120 paces of the middle of the sky, each way.
-- The browser keeps the last 40 games, and a hint stays on a game's record until it's started over. If two tabs play the same village, the later move is the one that's kept, along with whether its own tab had a hint.
+- The browser keeps the last 40 games, and a hint stays on a game's record until it's started over.
+- Two tabs in the same village play one game. Each follows the other's moves and hints, and can't undo past them.
 
 ## What's proved
 
@@ -68,7 +69,7 @@ Where the brief was silent:
 - Which groups can swing, compared with trying every set of islands. That covers every way of bridging four islands, with up to two bridges a pair and any pins, and five with one a pair and no pins. For six, the bridges and pins are generated.
 - That a drag takes its island where it's asked to, where towing leaves the others, and that hints lead to a win.
 - Undo and Redo, which are compared with a plain account of the game. That includes their never shifting an island while its pin is in.
-- All that the page shows and does, including that it saves after each move, and shows the crowd just when the village is moored. Page tests read back the shores, bridges, bands, figures and crowd, and cover the pointer, touch, keys, interrupted drags, saving, two tabs and a phone's screen. One plays at random, with the second judge looking on. They check when a bell rings, but nobody has listened to it.
+- All that the page shows and does, including that it saves after each move, and shows the crowd just when the village is moored. Page tests read back the shores, bridges, bands, figures and crowd, and cover the pointer, touch, keys, interrupted drags, saving, two tabs and a phone's screen. One plays at random, with the second judge looking on, and another compares two tabs that take turns with one that plays alone. They check when a bell rings, but nobody has listened to it.
 
 Nothing stops someone from editing the logbook by hand, to give themselves a star.
 

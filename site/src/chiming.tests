@@ -1,4 +1,4 @@
-import test_tabs { BrowserTab, css, wait }
+import test_tabs { BrowserTab, css, open_tab, wait }
 import ./player { drop, grab, point_at, resume }
 import ./rules/chapters { Chapter }
 import ./rules/geometry { Point }
@@ -42,4 +42,13 @@ test "the sound stays off once it's turned off" {
   wait(1s)
   expect tab.is_visible("First Light is moored!") and Speaker.ring.calls.size == 0
   expect tab.is_visible("Turn sound on")
+}
+
+test "a win rings in the tab that it's won in, and not in another that follows it" {
+  tab = with_keep_astray()
+  follower = open_tab("/")
+  grab(tab, 2)
+  point_at(tab, Point { x: 486, y: -1053 })
+  drop(tab)
+  expect follower.is_visible("First Light is moored!") and Speaker.ring.calls.size == 8
 }

@@ -1,7 +1,7 @@
 // One village, open in two tabs of one browser.
 import random
 import test_tabs { BrowserTab, css, open_tab, wait }
-import ./player { poses_of, resume }
+import ./player { drop, grab, is_near, middle_of, point_at, poses_of, resume, shifted }
 import ./rules/chapters { Chapter }
 import ./rules/pose { Pose }
 
@@ -78,4 +78,42 @@ test "two tabs that take turns, awake or frozen in between, play the game that o
       expect poses(tab) == poses(alone) and tab.count(css(".pin")) == alone.count(css(".pin"))
     }
   }
+}
+
+test "Undo doesn't reach back past the other tab's move" {
+  (first, second) = two_tabs()
+  first.press_in("Pin Pines", "p")
+  expect first.is_enabled("Undo")
+  second.press_in("Pin Pond", "p")
+  expect first.is_disabled("Undo") and first.count(css(".pin")) == 2
+}
+
+test "a save in another village leaves this tab's drag and its Undo alone" {
+  here = open_tab("/?village=first_light")
+  elsewhere = open_tab("/?village=larkrise")
+  here.press_in("Pin Pines", "p")
+  goal = shifted(middle_of(here, 2), 200, 0)
+  grab(here, 2)
+  point_at(here, goal)
+  elsewhere.press_in(css("#island-0"), "p")
+  drop(here)
+  expect is_near(middle_of(here, 2), goal)
+  for _ in 0..2 { here.click("Undo") }
+  expect here.count(css(".pin")) == 0
+}
+
+test "moves that there was no room to save aren't given up for an older save" {
+  tab = open_tab("/")
+  tab.press_in("Pin Pines", "p")
+  tab.set_storage_full(true)
+  tab.press_in("Pin Pond", "p")
+  if each(true, false) {
+    tab.hide()
+    tab.show()
+  } else {
+    tab.set_storage_full(false)
+    open_tab("/?village=larkrise").press_in(css("#island-0"), "p")
+  }
+
+  expect tab.count(css(".pin")) == 2
 }

@@ -80,6 +80,7 @@ pub fn Play.new(voyage: Voyage, logbook: Logbook, shape: Shape) -> Play {
 }
 
 pub fn Play.held(self) -> Int? { @move?.island }
+pub fn Play.layout_at_rest(self) -> Layout { @move?.before else @layout }
 pub fn Play.can_undo(self) -> Bool { @history.can_undo() }
 pub fn Play.can_redo(self) -> Bool { @history.can_redo() }
 

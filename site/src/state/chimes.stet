@@ -13,16 +13,16 @@ pub live is_muted = @mute.value
 
 pub fn toggle_mute() { @mute.set(not @is_muted) }
 
-// How things stood at the last look, so that merely opening a village rings nothing.
-var last_voyage = game.voyage
+// How things stood at the last look, so that merely taking up a game rings nothing.
+var last_sitting = game.sitting
 var last_count = game.found.usable_count()
 var was_moored = game.is_moored
 
 task listen {
-  restart on game.voyage, game.found.usable_count(), game.is_moored
+  restart on game.sitting, game.found.usable_count(), game.is_moored
 
   count = game.found.usable_count()
-  if game.voyage == @last_voyage and not @is_muted {
+  if game.sitting == @last_sitting and not @is_muted {
     if game.is_moored and not @was_moored {
       for i, note in peal { Speaker.ring(note, 0.13 * F64(i)) }
     } else if count > @last_count {
@@ -30,7 +30,7 @@ task listen {
     }
   }
 
-  @last_voyage = game.voyage
+  @last_sitting = game.sitting
   @last_count = count
   @was_moored = game.is_moored
 }

@@ -14,6 +14,9 @@ import ./saves
 var current = Play(opening_voyage(), saves.logbook, screen_shape())
 pub var selected: Int? = none
 
+// How many times a game has been taken up. What changes along with this wasn't the player's doing.
+pub var sitting = 0
+
 pub live voyage = @current.voyage
 pub live village = @current.puzzle.village
 pub live layout = @current.layout
@@ -54,10 +57,25 @@ fn screen_shape() -> Shape {
   if width >= height { :wide } else { :tall }
 }
 
-pub fn open(destination: Voyage) {
+fn take_up(destination: Voyage) {
+  flight.land()
   @current = Play(destination, saves.logbook, screen_shape())
+  @sitting += 1
+}
+
+pub fn open(destination: Voyage) {
+  take_up(destination)
   @selected = none
   settle()
+}
+
+// Follows another tab that has played on in this village, and returns whether one had. That leaves
+// nothing to undo, since Undo would erase the other's work.
+pub fn catch_up() -> Bool {
+  saved = saves.logbook.game_for(@voyage) else return false
+  if saved.layout == @current.layout_at_rest() and saved.is_aided == @is_aided { return false }
+  take_up(@voyage)
+  true
 }
 
 pub fn start_over() {

@@ -14,6 +14,10 @@ pub fn go_to(voyage: Voyage) {
 
 pub fn go_to_another(chapter: Chapter) { go_to(Voyage { chapter, seed: Random.below(seed_count) }) }
 
+pub fn catch_up() {
+  if game.catch_up() { camera.keep_all_in_view() }
+}
+
 pub action start_over() {
   skip if running
 
