@@ -113,3 +113,13 @@ test "each size shows its own award, and no other's" {
   expect tab.texts(css(".destination:has(.badge) strong")) == [chapter.title]
   expect tab.texts(css(".badge")) == ["★ No hints"]
 }
+
+test "rolling the dice, however often, doesn't throw away a game that's under way" {
+  set_time_limit(180s)
+  tab = open_tab("/?village=larkrise")
+  tab.set_frame_rate(2)
+  tab.press_in(css("#island-0"), "p")
+  for _ in 0..40 { choose(tab, "Another like First Light") }
+  choose(tab, "Larkrise")
+  expect tab.count(css(".pin")) == 1
+}
