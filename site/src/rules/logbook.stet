@@ -3,6 +3,7 @@ import json { Json }
 import ./chapters { Chapter, Voyage }
 import ./layout { Layout }
 import ./play { Play }
+import ./storm { Shape }
 import ./survey { survey }
 
 // Only this many games are kept, so that the logbook stays small.
@@ -65,6 +66,15 @@ pub fn Logbook.record(edit self, play: Play) {
   // The other villages' games stay in order, and only the longest unplayed make way.
   spec others = old @games.filter(other => other.voyage != play.voyage)
   claim 1 <= @games.size <= 40 and @games[..@games.size - 1] == others[max(0, others.size - 39)..]
+
+  // Looking at a village, which leaves it as the storm did, never costs the player another game.
+  spec is_only_seen = not play.is_aided and any shape: Shape {
+    play.layout == storm.scatter(play.puzzle.village, play.voyage.seed, shape)
+  }
+
+  claim if is_only_seen and old @games.size <= 40 {
+    every game in others { @games.has(game) }
+  }
 
   @keep(SavedGame { voyage: play.voyage, layout: play.layout, is_aided: play.is_aided })
   if play.held() is none and play.is_moored() {

@@ -27,6 +27,7 @@ pub type Play {
   last_nudged: Int? = none,
 }
   claim @layout.poses.size == @puzzle.village.islands.size == @voyage.chapter.islands
+  claim not @puzzle.village.bridges.is_empty()
 
   // The verdict is never out of date.
   claim @found == survey(@puzzle.village, @layout.poses)
