@@ -31,7 +31,7 @@ Where the brief was silent:
 - Only the bridges that fitted when an island was picked up will tow. A pinned island is never dragged, towed or blown by a hint.
 - "Most bridges" is more than half. A group "can swing freely" if it has no pin, and one usable bridge at most ties it to the rest. With no pins at all, the largest group that holds itself together counts as still.
 - A win counts when the island is put down. Islands stay within 120 paces of the middle of the sky, each way.
-- The browser keeps the last 40 games, and a hint stays on a game's record until it's started over.
+- The browser keeps the last 40 games. A village that has only been looked at isn't one of them. A hint stays on a game's record until it's started over.
 - Two tabs in the same village play one game. Each follows the other's moves and hints, and can't undo past them.
 
 ## What's proved
@@ -53,7 +53,7 @@ Where the brief was silent:
 - A village is moored only in a layout that wins, and always is in one once nothing's held. It never becomes moored in the middle of a drag.
 - A hint moves one island at most. It goes on the game's record, and the page has no other way to ask for one. Only Start over clears that record, and it leaves nothing to undo or redo.
 - Saving a game that's won and put down earns its size an award, which is the star if it had no hint. Saving earns nothing otherwise, and never lowers an award.
-- The game that's saved is the one that's taken up again, with its pins and its hint. The logbook keeps the 40 latest. Writing it to the browser and reading it back is only tested.
+- The game that's saved is the one that's taken up again, with its pins and its hint. The logbook keeps the 40 latest, and looking at a village never pushes one out. Writing it to the browser and reading it back is only tested.
 - A village has as many islands and bridges as its entry promises, each with a slack of 1 or 2. The storm's layout is never already a win.
 
 ## What's checked as it runs

@@ -40,7 +40,8 @@ pub fn Logbook.game_for(self, voyage: Voyage) -> SavedGame? {
   @games.last_where(it => it.voyage == voyage and it.layout.poses.size == voyage.chapter.islands)
 }
 
-// Saves the game as it stands, with any award that it has earned.
+// Saves the game as it stands, with any award that it has earned. A village only gets a place once
+// it has been played in.
 pub fn Logbook.record(edit self, play: Play) {
   spec has_won = play.held() is none and survey(play.puzzle.village, play.layout.poses).is_won()
   spec own = play.voyage.chapter
@@ -59,23 +60,29 @@ pub fn Logbook.record(edit self, play: Play) {
     }
   }
 
-  claim @game_for(play.voyage) is some(game)
-    and game.layout == play.layout
-    and game.is_aided == play.is_aided
-
-  // The other villages' games stay in order, and only the longest unplayed make way.
-  spec others = old @games.filter(other => other.voyage != play.voyage)
-  claim 1 <= @games.size <= 40 and @games[..@games.size - 1] == others[max(0, others.size - 39)..]
-
-  // Looking at a village, which leaves it as the storm did, never costs the player another game.
   spec is_only_seen = not play.is_aided and any shape: Shape {
     play.layout == storm.scatter(play.puzzle.village, play.voyage.seed, shape)
   }
 
+  spec others = old @games.filter(other => other.voyage != play.voyage)
+
+  // The other villages' games stay in order, and only the longest unplayed make way.
+  claim if is_only_seen and old @game_for(play.voyage) is none {
+    @games == old @games
+  } else {
+    @game_for(play.voyage) is some(game)
+      and game.layout == play.layout
+      and game.is_aided == play.is_aided
+      and 1 <= @games.size <= 40
+      and @games[..@games.size - 1] == others[max(0, others.size - 39)..]
+  }
+
+  // Looking at a village, which leaves it as the storm did, never costs the player another game.
   claim if is_only_seen and old @games.size <= 40 {
     every game in others { @games.has(game) }
   }
 
+  if @game_for(play.voyage) is none and play.is_untouched() { return }
   @keep(SavedGame { voyage: play.voyage, layout: play.layout, is_aided: play.is_aided })
   if play.held() is none and play.is_moored() {
     @award(play.voyage.chapter, if play.is_aided { :moored } else { :unaided })

@@ -85,6 +85,12 @@ pub fn Play.layout_at_rest(self) -> Layout { @move?.before else @layout }
 pub fn Play.can_undo(self) -> Bool { @history.can_undo() }
 pub fn Play.can_redo(self) -> Bool { @history.can_redo() }
 
+// Whether the village is as the storm left it, on a screen of either shape.
+pub fn Play.is_untouched(self) -> Bool {
+  not @is_aided
+    and Shape.all.any(shape => @layout == storm.scatter(@puzzle.village, @voyage.seed, shape))
+}
+
 // A win counts once the island is put down, and not while it's only being carried past.
 pub fn Play.is_moored(self) -> Bool {
   claim if result { survey(@puzzle.village, @layout.poses).is_won() }
