@@ -123,3 +123,13 @@ test "rolling the dice, however often, doesn't throw away a game that's under wa
   choose(tab, "Larkrise")
   expect tab.count(css(".pin")) == 1
 }
+
+test "a game in a made-up village can be found again after a look at another" {
+  tab = open_tab("/")
+  choose(tab, "Another like Larkrise")
+  title = shown_title(tab)
+  tab.press_in(css("#island-0"), "p")
+  choose(tab, "Larkrise")
+  choose(tab, title)
+  expect shown_title(tab) == title and tab.count(css(".pin")) == 1
+}
