@@ -1,6 +1,11 @@
+import json
+import random
 import test_tabs { BrowserTab, css, open_blank_tab, open_tab }
 import ./player { carry, middle_of, pin, poses_of, shifted }
-import ./rules/chapters { Chapter }
+import ./rules/chapters { Chapter, Voyage, seed_count }
+import ./rules/logbook { SavedGame }
+import ./rules/layout { Layout }
+import ./rules/pose { Pose }
 
 with test_tabs
 
@@ -132,4 +137,35 @@ test "a game in a made-up village can be found again after a look at another" {
   choose(tab, "Larkrise")
   choose(tab, title)
   expect shown_title(tab) == title and tab.count(css(".pin")) == 1
+}
+
+test "every game in a full logbook can be taken up from the list, even on a phone" {
+  set_time_limit(180s)
+  var rng = random.new(1)
+  var voyages = Chapter.all.map(chapter => chapter.voyage())
+  for _ in 0..32 {
+    voyages.push(Voyage { chapter: Chapter.all[rng.below(8)], seed: rng.below(seed_count) })
+  }
+
+  // Each game is known by how far east its islands are.
+  var games = List<SavedGame>()
+  for i, voyage in voyages {
+    poses = List.filled_by(voyage.chapter.islands, island => Pose(i, 1000 * island))
+    games.push(SavedGame { voyage, layout: Layout(poses) })
+  }
+
+  tab = open_blank_tab()
+  tab.resize(360, 740)
+  tab.store(:local, "logbook", `{"games":` + json.encode(games) + "}")
+  tab.visit("/")
+  tab.set_frame_rate(2)
+  rng.shuffle(edit games)
+  for saved in games {
+    choose(tab, saved.voyage.title())
+    expect shown_title(tab) == saved.voyage.title()
+    expect middle_of(tab, 0) == saved.layout.poses[0].middle()
+  }
+
+  tab.click(css("#village"))
+  expect not tab.overflows_horizontally(css("html, dialog"))
 }
