@@ -43,3 +43,6 @@ strong { display: block; font: 700 1.1rem var(--font-heading) }
 small { color: var(--muted-foreground) }
 .is-moored .ordinal, .is-unaided .ordinal { background: var(--sound); color: white }
 .badge { margin-left: auto }
+
+h3 { margin: 1rem 0 0.6rem; font-size: 1.1rem }
+.row { --gap: 0.5rem }

@@ -16,7 +16,30 @@ pub view Atlas(on.close) {
     <p class="muted">
       "The dice make up a new village of the same size. Its address will take a friend to it."
     </p>
+    <MadeUp on.leave={on.close()}/>
   </Sheet>
+}
+
+// The made-up villages that have a saved game, with the latest first.
+view MadeUp(on.leave) {
+  voyages = saves.logbook.games.reversed().map(it => it.voyage).filter(it => not it.is_original())
+
+  if voyages.is_empty() { return }
+
+  <h3>"Made-up villages that you've played"</h3>
+  <div class="row">
+    for i, voyage in voyages key i {
+      <button
+        aria-label={voyage.title()}
+        on.click={
+          travel.go_to(voyage)
+          on.leave()
+        }
+      >
+        {voyage.title()}
+      </button>
+    }
+  </div>
 }
 
 view Destination(chapter: Chapter, on.leave) {
