@@ -55,6 +55,14 @@ test "a made-up village's address opens the same one in another browser" {
   expect friend.texts(css(".entry")) == tab.texts(css(".entry"))
 }
 
+test "a village that's taken up on a later visit has its address too" {
+  tab = open_tab("/?village=larkrise&seed=4242")
+  tab.press_in(css("#island-0"), "p")
+  tab.visit("/")
+  expect shown_title(tab) == "Larkrise no. 4242"
+  expect shown_title(open_tab(tab.address(), browser: "friend")) == "Larkrise no. 4242"
+}
+
 test "a bad address or a damaged logbook opens the first village" {
   tab = open_blank_tab()
   layout = `"layout":{"poses":[{"x":1,"y":1,"degrees":0}],"pins":[false]}`
