@@ -1,7 +1,7 @@
 import json
 import random
 import test_tabs { BrowserTab, css, open_blank_tab, open_tab }
-import ./player { carry, middle_of, pin, poses_of, shifted }
+import ./player { carry, middle_of, pin, poses_of, resume, shifted }
 import ./rules/chapters { Chapter, Voyage, seed_count }
 import ./rules/logbook { SavedGame }
 import ./rules/layout { Layout }
@@ -61,6 +61,28 @@ test "a village that's taken up on a later visit has its address too" {
   tab.visit("/")
   expect shown_title(tab) == "Larkrise no. 4242"
   expect shown_title(open_tab(tab.address(), browser: "friend")) == "Larkrise no. 4242"
+}
+
+test "however a village is reached, its address opens it for a friend and after a reload" {
+  set_time_limit(180s)
+  voyage = Voyage { chapter: :larkrise, seed: 4242 }
+  tab = resume(voyage, voyage.puzzle().solution)
+  tab.set_frame_rate(2)
+  match each(0..7) {
+    0 => {}
+    1 => tab.visit("/?village=atlantis")
+    2 => tab.visit("/?village=windlass&seed=1000000")
+    3 => tab.visit("/?village=windlass")
+    4 => tab.click("On to Thistledown")
+    5 => tab.click("Another this size")
+    else => choose(tab, "First Light")
+  }
+
+  title = shown_title(tab)
+  expect shown_title(open_tab(tab.address(), browser: "friend")) == title
+  open_tab("/?village=kites_rest").press_in(css("#island-0"), "p")
+  tab.reload()
+  expect shown_title(tab) == title
 }
 
 test "a bad address or a damaged logbook opens the first village" {
