@@ -6,10 +6,15 @@ import ./camera
 import ./game
 
 // The address names the village, so that it can be sent to a friend.
+task name_the_village {
+  restart on game.voyage
+
+  router.replace("?village={game.voyage.chapter.name}&seed={game.voyage.seed}")
+}
+
 pub fn go_to(voyage: Voyage) {
   game.open(voyage)
   camera.show_all_at_once()
-  router.replace("?village={voyage.chapter.name}&seed={voyage.seed}")
 }
 
 pub fn go_to_another(chapter: Chapter) { go_to(Voyage { chapter, seed: Random.below(seed_count) }) }
