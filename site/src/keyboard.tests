@@ -1,5 +1,5 @@
 // What a mouse can look at, a keyboard has to be able to look at too.
-import test_tabs { BrowserTab, css, open_tab, wait }
+import test_tabs { BrowserTab, becomes_true, css, open_tab }
 import ./player { middle_of }
 
 with test_tabs
@@ -22,4 +22,23 @@ test "the down arrow in the list of bridges doesn't move the island that Tab pas
   tab_on_to(tab, bridge_list())
   tab.press("down")
   expect middle_of(tab, 9) == start
+}
+
+test "on any screen, the keys scroll the list from end to end, and leave the game alone" {
+  set_time_limit(180s)
+  (width, height) = each([(1280, 800), (360, 740), (740, 360)])
+  tab = open_tab("/?village=high_haven")
+  tab.resize(width, height)
+  tab_on_to(tab, bridge_list())
+  panel = tab.bounding_box(css("aside"))
+
+  for key in ["left", "right", "shift+left", "shift+right", "shift+up", "shift+down"] {
+    tab.press(key)
+  }
+
+  for (key, row) in [("down", ".entry:last-child"), ("up", ".entry:first-child")] {
+    for _ in 0..40 { tab.press(key) }
+    expect becomes_true(5s, () => tab.bounding_box(css(row)).overlaps(panel))
+    expect tab.is_disabled("Undo")
+  }
 }
