@@ -7,6 +7,7 @@ import ./rules/reading {
 import ./rules/survey { Span }
 import ./rules/village { Bridge }
 import ./state/game
+import ./state/keys
 import ./state/travel
 
 pub view Ledger() {
@@ -26,7 +27,7 @@ pub view Ledger() {
       </div>
       <Advice/>
     </div>
-    <ul aria-label="Bridges" tabindex="0">
+    <ul aria-label="Bridges" tabindex="0" on.keydown={keys.leave_arrows(event)}>
       for i, bridge in game.village.bridges key i {
         <Entry index={i} bridge={bridge} span={game.found.spans[i]}/>
       }

@@ -32,6 +32,11 @@ pub fn press(event: KeyEvent) {
   }
 }
 
+// For a part of the page that the arrows should scroll, even though an island is selected.
+pub fn leave_arrows(event: KeyEvent) {
+  if arrow(event) is not none { event.stop_propagation() }
+}
+
 // With Alt or Command, an arrow belongs to the browser.
 fn arrow(event: KeyEvent) -> (Int, Int)? {
   if event.alt or event.ctrl or event.meta { return none }
