@@ -1,5 +1,5 @@
 // What a mouse can look at, a keyboard has to be able to look at too.
-import test_tabs { BrowserTab, becomes_true, css, open_tab }
+import test_tabs { BrowserTab, becomes_true, css, open_tab, wait }
 import ./player { middle_of }
 
 with test_tabs
@@ -41,4 +41,21 @@ test "on any screen, the keys scroll the list from end to end, and leave the gam
     expect becomes_true(5s, () => tab.bounding_box(css(row)).overlaps(panel))
     expect tab.is_disabled("Undo")
   }
+}
+
+fn is_in_view(tab: BrowserTab, island: Int) -> Bool {
+  (shore, stage) =
+    (tab.bounding_box(css("#island-{island} .shore")), tab.bounding_box(css(".stage")))
+  (x, y) = (shore.x + shore.width / 2.0 - stage.x, shore.y + shore.height / 2.0 - stage.y)
+  0.0 < x < stage.width and 0.0 < y < stage.height
+}
+
+test "after zooming in, Tab brings the island that it picks into view" {
+  set_time_limit(120s)
+  tab = open_tab("/?village=high_haven")
+  for _ in 0..2 { tab.press_in("Zoom in", "enter") }
+  expect not is_in_view(tab, 0)
+  tab.press_in("How to play", "tab")
+  wait(1s)
+  expect tab.is_focused(css("#island-0")) and is_in_view(tab, 0)
 }
