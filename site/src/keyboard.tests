@@ -1,6 +1,8 @@
 // What a mouse can look at, a keyboard has to be able to look at too.
+import random
 import test_tabs { BrowserTab, becomes_true, css, open_tab, wait }
 import ./player { middle_of }
+import ./rules/chapters { Chapter }
 
 with test_tabs
 
@@ -58,4 +60,31 @@ test "after zooming in, Tab brings the island that it picks into view" {
   tab.press_in("How to play", "tab")
   wait(1s)
   expect tab.is_focused(css("#island-0")) and is_in_view(tab, 0)
+}
+
+test "at any zoom, the island that a key picks, moves, pins or asks about is in view" {
+  set_time_limit(180s)
+  (width, height, zooms) = each([(1280, 800, 0), (1280, 800, 3), (360, 740, 2), (740, 360, 5)])
+  village = Chapter.windlass.voyage().puzzle().village
+  names = village.islands.map(island => Text(island.landmark.title))
+  tab = open_tab("/?village=windlass")
+  tab.resize(width, height)
+  tab.set_frame_rate(2)
+
+  var rng = random.new(zooms)
+  keys: List<Text> = ["tab", "shift+tab", "shift+left", "shift+down", "e", "p", "h"]
+  for key in keys + keys {
+    // The zoom buttons go by the middle of the view, and may leave the island outside it.
+    tab.click("Show all")
+    wait(2s)
+    tab.focus(css("#island-{rng.between(1, 5)}"))
+    for _ in 0..zooms {
+      if tab.is_enabled("Zoom in") { tab.fire_event("Zoom in", "click") }
+    }
+
+    for _ in 0..if key is "shift+left" | "shift+down" { 6 } else { 1 } { tab.press(key) }
+    wait(2s)
+    selected = names.find_where(name => tab.count(css(".toolbar strong", text: name)) == 1)
+    expect selected is some(island) and is_in_view(tab, island)
+  }
 }
