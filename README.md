@@ -12,7 +12,7 @@ It's written in Stet, whose pages are experimental. It has only been tried in Ch
 
 - **Drag** an island to move it, and **spin** it by its ring or with the wheel. Colored bands show where its posts have to go.
 - Bridges that fit **tow** other islands along. Double-click an island to **pin** it, and its bridges strain and snap instead.
-- Drag the sky to pan, and pinch or scroll to zoom. With a keyboard, Tab picks an island, the arrows move it, Q and E spin it, and P pins it.
+- Drag the sky to pan, and pinch or scroll to zoom. With a keyboard, Tab picks an island, the arrows move it, Q and E spin it, and P pins it. A zoomed view goes to that island if it's out of sight.
 - There are eight villages, of three to ten islands, and dice that make up more. Those that you've played in are listed under the eight. A village's address opens the same one for a friend.
 - **Hint** blows one island into place. The list of villages stars each size that's been won without one.
 

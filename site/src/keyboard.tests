@@ -1,8 +1,7 @@
 // What a mouse can look at, a keyboard has to be able to look at too.
 import random
 import test_tabs { BrowserTab, becomes_true, css, open_tab, wait }
-import ./player { middle_of }
-import ./rules/chapters { Chapter }
+import ./player { middle_of, sky }
 
 with test_tabs
 
@@ -46,10 +45,11 @@ test "on any screen, the keys scroll the list from end to end, and leave the gam
 }
 
 fn is_in_view(tab: BrowserTab, island: Int) -> Bool {
-  (shore, stage) =
-    (tab.bounding_box(css("#island-{island} .shore")), tab.bounding_box(css(".stage")))
-  (x, y) = (shore.x + shore.width / 2.0 - stage.x, shore.y + shore.height / 2.0 - stage.y)
-  0.0 < x < stage.width and 0.0 < y < stage.height
+  view_box = tab.attribute(sky(), "viewBox") else ""
+  [left, top, width, height] =
+    view_box.words().list().filter_map(it => it.to_float()) else panic("a viewBox has four numbers")
+  middle = middle_of(tab, island)
+  left <= F64(middle.x) <= left + width and top <= F64(middle.y) <= top + height
 }
 
 test "after zooming in, Tab brings the island that it picks into view" {
@@ -65,8 +65,6 @@ test "after zooming in, Tab brings the island that it picks into view" {
 test "at any zoom, the island that a key picks, moves, pins or asks about is in view" {
   set_time_limit(180s)
   (width, height, zooms) = each([(1280, 800, 0), (1280, 800, 3), (360, 740, 2), (740, 360, 5)])
-  village = Chapter.windlass.voyage().puzzle().village
-  names = village.islands.map(island => Text(island.landmark.title))
   tab = open_tab("/?village=windlass")
   tab.resize(width, height)
   tab.set_frame_rate(2)
@@ -84,7 +82,7 @@ test "at any zoom, the island that a key picks, moves, pins or asks about is in 
 
     for _ in 0..if key is "shift+left" | "shift+down" { 6 } else { 1 } { tab.press(key) }
     wait(2s)
-    selected = names.find_where(name => tab.count(css(".toolbar strong", text: name)) == 1)
+    selected = List.filled_by(7, i => tab.count(css("#island-{i} .is-selected"))).find(1)
     expect selected is some(island) and is_in_view(tab, island)
   }
 }

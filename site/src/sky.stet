@@ -8,6 +8,7 @@ import ./art/sway { Halo, SwayTag }
 import ./state/camera
 import ./state/game
 import ./state/hand
+import ./state/keys
 
 // Below this scale, letters and words stop shrinking with the islands.
 const smallest_legible_scale = 0.17
@@ -129,6 +130,7 @@ view Islands() {
       aria-pressed={game.layout.pins[i]}
       aria-description="The arrow keys move this island, and Q and E spin it."
       on.focus={game.select(i)}
+      on.keyup={if event.key == "Tab" { camera.keep_selected_in_view() }}
       on.keydown.enter={pin(i)}
       on.keydown.space.prevent={pin(i)}
     >
@@ -145,7 +147,7 @@ view Islands() {
 
 fn pin(island: Int) {
   game.select(island)
-  game.toggle_pin()
+  keys.toggle_pin()
 }
 
 view Ground(index: Int) {

@@ -25,7 +25,7 @@ var height = 700.0
 
 var placement = Placement { x: 500.0, y: 350.0, scale: 0.2 }
 
-// Once the player has chosen a view, it's left alone until they ask to see everything.
+// Once the player has chosen a view, its zoom is left alone until they ask to see everything.
 var is_steered = false
 
 live clear_height = @height - buttons_height
@@ -75,9 +75,22 @@ pub fn show_all_at_once() {
 }
 
 pub fn keep_all_in_view() {
+  if not @is_steered and not visible().contains(village_bounds(least_margin)) { show_all() }
+}
+
+// Keys can't pan the sky. So if the island that they're working on is outside a view that the
+// player chose, the view is centered on it.
+pub fn keep_selected_in_view() {
+  if game.held is not none { return }
+  if not @is_steered { return keep_all_in_view() }
+  middle = game.layout.poses[game.selected else return].middle()
+  spot = Bounds { left: middle.x, top: middle.y, right: middle.x, bottom: middle.y }
+  if not visible().contains(spot) { @placement = centered_on(middle, @scale) }
+}
+
+fn visible() -> Bounds {
   (corner, opposite) = (point_under(0.0, 0.0), point_under(@width, @clear_height))
-  visible = Bounds { left: corner.x, top: corner.y, right: opposite.x, bottom: opposite.y }
-  if not @is_steered and not visible.contains(village_bounds(least_margin)) { show_all() }
+  Bounds { left: corner.x, top: corner.y, right: opposite.x, bottom: opposite.y }
 }
 
 pub fn hold_still() { glide_to.stop() }
@@ -104,11 +117,14 @@ action glide_to(goal: Placement) {
 fn showing_all() -> Placement {
   bounds = village_bounds(margin)
   fitted = bounds.scale_to_fit(@width, @clear_height).clamp(smallest_scale, largest_fitted_scale)
-  middle = bounds.middle()
+  centered_on(bounds.middle(), fitted)
+}
+
+fn centered_on(point: Point, new_scale: F64) -> Placement {
   Placement {
-    x: @width / 2.0 - F64(middle.x) * fitted,
-    y: @clear_height / 2.0 - F64(middle.y) * fitted,
-    scale: fitted,
+    x: @width / 2.0 - F64(point.x) * new_scale,
+    y: @clear_height / 2.0 - F64(point.y) * new_scale,
+    scale: new_scale,
   }
 }
 

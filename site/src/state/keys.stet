@@ -25,8 +25,7 @@ pub fn press(event: KeyEvent) {
   if arrow(event) is some((right, down)) and game.selected is not none {
     event.prevent_default()
     step = if event.shift { pace } else { pace / 5 }
-    game.nudge(dx: right * step, dy: down * step)
-    if game.held is none { camera.keep_all_in_view() }
+    nudge(dx: right * step, dy: down * step)
   } else if @listener.press(event, commands) is some(deed) {
     perform(deed)
   }
@@ -51,11 +50,21 @@ fn arrow(event: KeyEvent) -> (Int, Int)? {
 
 fn perform(deed: Deed) {
   match deed {
-    :spin(degrees) => game.nudge(degrees: degrees)
-    :pin => game.toggle_pin()
+    :spin(degrees) => nudge(degrees: degrees)
+    :pin => toggle_pin()
     :let_go => if game.held is none { game.select(none) } else { game.put_back() }
     :hint => travel.take_hint()
     :undo => travel.undo()
     :redo => travel.redo()
   }
+}
+
+fn nudge(dx: Int = 0, dy: Int = 0, degrees: Int = 0) {
+  game.nudge(dx: dx, dy: dy, degrees: degrees)
+  camera.keep_selected_in_view()
+}
+
+pub fn toggle_pin() {
+  game.toggle_pin()
+  camera.keep_selected_in_view()
 }

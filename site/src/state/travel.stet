@@ -35,7 +35,7 @@ pub action start_over() {
 
 pub fn take_hint() {
   game.take_hint()
-  camera.keep_all_in_view()
+  camera.keep_selected_in_view()
 }
 
 pub fn undo() {
