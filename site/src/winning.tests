@@ -119,3 +119,16 @@ test "a win brings the whole village into view, with people on every bridge" {
     expect spots.any(at => distance(Point { x: at[0], y: at[1] }, middle) < 150)
   }
 }
+
+test "Undo brings back a village that was moored by nudges, and then spoiled by the wheel" {
+  tab = nearly_won()
+  tab.set_frame_rate(10)
+  tab.focus("Pin Keep")
+  for _ in 0..7 { tab.press("shift+down") }
+  wait(1s)
+  expect heading(tab) == "First Light is moored!"
+  for _ in 0..8 { tab.scroll_by(css("#island-2"), 0.0, -300.0) }
+  expect heading(tab) != "First Light is moored!"
+  tab.click("Undo")
+  expect heading(tab) == "First Light is moored!"
+}
