@@ -195,3 +195,25 @@ test "every run of three moves is undone and redone a step at a time" {
     }
   }
 }
+
+test "Undo can get back to every layout that the village was moored in" (
+  nudges: List<Near>,
+  deeds: List<Deed>,
+) {
+  set_time_limit(120s)
+  var play = nearly_won(), moorings = List<Layout>()
+  _ = play.nudge(3, -250, -250, 0)
+  expect play.is_moored()
+
+  // The others go back on purpose.
+  onward = deeds.filter(deed => deed is not (:undo | :redo | :start_over | :reload))
+  for deed in nudges.map(it => Deed.nudge(3, it)) + onward {
+    if play.held() is none and play.is_moored() { moorings.push(play.layout) }
+    _ = perform(edit play, deed, Logbook())
+  }
+
+  play.put_back()
+  var reached: List<Layout> = [play.layout]
+  while play.undo() { reached.push(play.layout) }
+  expect moorings.all(layout => reached.has(layout))
+}
