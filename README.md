@@ -30,6 +30,7 @@ Where the brief was silent:
 - Touching counts as overlapping, or as lying across. A bridge's own islands can block it, but another bridge can't. An island is its grass, and the crag that hangs under it is scenery.
 - Only the bridges that fitted when an island was picked up will tow. A pinned island is never dragged, towed or blown by a hint.
 - "Most bridges" is more than half. A group "can swing freely" if it has no pin, and one usable bridge at most ties it to the rest. With no pins at all, the largest group that holds itself together counts as still.
+- A run of nudges to one island is one step to undo. A win ends the run, so that Undo can get back to it.
 - A win counts when the island is put down. Islands stay within 120 paces of the middle of the sky, each way.
 - The browser keeps the last 40 games. A village that has only been looked at isn't one of them. A hint stays on a game's record until it's started over.
 - Two tabs in the same village play one game. Each follows the other's moves and hints, and can't undo past them.

@@ -23,7 +23,7 @@ pub type Play {
   move: Move? = none,
   history: History<Layout> = History.new(),
 
-  // The island that the latest step nudged, if that's all that it did.
+  // The island whose next nudge would be part of the latest step.
   last_nudged: Int? = none,
 }
   claim @layout.poses.size == @puzzle.village.islands.size == @voyage.chapter.islands
@@ -178,7 +178,7 @@ pub fn Play.put_back(edit self) {
 }
 
 // Shifts or spins an island a little, and returns whether that made a step. A run of nudges to one
-// island is one step to undo, and during a drag they're part of that move.
+// island is one step to undo, which a win ends. During a drag they're part of that move.
 pub fn Play.nudge(edit self, island: Int, dx: Int, dy: Int, degrees: Int) -> Bool {
   claim @held() == old @held()
 
@@ -194,7 +194,7 @@ pub fn Play.nudge(edit self, island: Int, dx: Int, dy: Int, degrees: Int) -> Boo
   before = @move.take()?.before else return false
   if before == @layout { return false }
   if @last_nudged != island { @history.record(before) }
-  @last_nudged = island
+  @last_nudged = if @found.is_won() { none } else { island }
   true
 }
 

@@ -78,7 +78,10 @@ fn Account.follow(edit self, deed: Deed, was_won: Bool, now: Layout) {
       @held = island
       @has_stayed_won = was_won
     }
-    :nudge(island, _) => @step_to(now, nudged: island)
+    :nudge(island, _) => {
+      if was_won { @nudging = none }
+      @step_to(now, nudged: island)
+    }
     :pin(_) => @step_to(now)
     :hint => if not was_won {
       @is_aided = true
