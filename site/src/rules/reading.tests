@@ -65,3 +65,10 @@ test "a group either swings on a bridge or is adrift" {
   ])
   expect swing_text(squares(3, []), say.0) == say.1
 }
+
+// The gauge is green from 33.3% to 66.7%.
+test "a needle is on the green for a gap that just fits, and off it for one that just doesn't" {
+  bridge = squares(2, [(0, 1)]).bridges[0]
+  expect span_to(800).is_usable() and gauge_percent(bridge, span_to(800)) >= 34
+  expect not span_to(1000, 1).is_usable() and gauge_percent(bridge, span_to(1000, 1)) >= 67
+}
