@@ -69,6 +69,10 @@ pub proof fn gap_reads_true(bridge: Bridge, span: Span, tenths: Int) {
 
 // Where a gap falls on its gauge, from 0 to 100. The bridge's range is the middle third.
 pub fn gauge_percent(bridge: Bridge, span: Span) -> Int {
+  claim 0 <= result <= 100
+  claim (3 * result < 100) == (span.tension == :drooping)
+  claim (100 < 3 * result < 200) == (span.tension == :taut)
+
   width = bridge.slack * pace
   start = bridge.length * pace - 2 * width
   (100 * (distance(span.from, span.to) - start) / (3 * width)).clamp(0, 100)
