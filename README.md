@@ -44,7 +44,7 @@ Where the brief was silent:
 - Each bridge is measured between its own two posts. It's usable just when that gap is within its slack and no spot of its straight line is on an island. A layout wins just when all are usable and no spot is on two islands. So the judge neither misses rock nor raises a false alarm, and nothing else counts, such as matching the layout that the village was made from.
 - The judge finds just the islands that block each bridge, and just those that overlap. Whether a bridge droops, strains or snaps goes by its gap alone.
 - A post or a shore is turned about its island's middle, carried with it, and rounded to the grid. That never mirrors an island, or changes a distance by 0.03 paces, for points within ten paces of its middle. The build checks the table of sines by a second method.
-- A gap's figure is within its bridge's range just when the gap is. How the range itself is printed is only tested.
+- A gap's figure is within its bridge's range just when the gap is, and so is its needle in the middle third of its gauge. How the range itself is printed is only tested.
 
 **The game in progress.** Every drag, key, button and hint is a method of the type `Play`. The rules about what a move leaves alone are claims on that type, so they also cover any move that's added later. Opening a village replaces the whole game.
 

@@ -75,7 +75,14 @@ pub fn gauge_percent(bridge: Bridge, span: Span) -> Int {
 
   width = bridge.slack * pace
   start = bridge.length * pace - 2 * width
-  (100 * (distance(span.from, span.to) - start) / (3 * width)).clamp(0, 100)
+  percent = 100 * (distance(span.from, span.to) - start) / (3 * width)
+
+  // Rounding mustn't take the needle over either end of the range.
+  match span.tension {
+    :drooping => percent.clamp(0, 33)
+    :taut => percent.clamp(34, 66)
+    :straining | :snapped => percent.clamp(67, 100)
+  }
 }
 
 // As in "Mill, Pond and Keep".

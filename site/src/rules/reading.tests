@@ -46,7 +46,7 @@ expect letter(0) == "A" and letter(17) == "R"
 test "a gauge's middle third is the bridge's range" {
   bridge = squares(2, [(0, 1)]).bridges[0]
   marks = [550, 800, 900, 1000, 1100, 5000].map(x => gauge_percent(bridge, span_to(x)))
-  expect marks == [0, 33, 50, 66, 83, 100]
+  expect marks == [0, 34, 50, 66, 83, 100]
 }
 
 test "islands are listed as in a sentence" {
