@@ -1,5 +1,5 @@
 import json
-import test_tabs { BrowserTab, css, open_tab, wait }
+import test_tabs { BrowserTab, becomes_true, css, open_tab, wait }
 import ./player { carry, grab, middle_of, pin, poses_of, resume }
 import ./rules/chapters { Chapter }
 import ./rules/geometry { Point }
@@ -102,4 +102,11 @@ test "picking an island up ends a flight, so that what's drawn is what's being m
   tab.click("Hint")
   grab(tab, 0)
   expect middle_of(tab, 2).y == -1053
+}
+
+test "while a hint's island is landing, the player isn't told to let go of it" {
+  tab = with_keep_astray()
+  tab.click("Hint")
+  expect becomes_true(1s, () => tab.is_visible("3 of 3 bridges fit"))
+  expect not tab.has_text(css("aside"), "Let go!")
 }
