@@ -132,3 +132,24 @@ test "Undo brings back a village that was moored by nudges, and then spoiled by 
   tab.click("Undo")
   expect heading(tab) == "First Light is moored!"
 }
+
+test "however a win comes or goes, the page says to let go only while an island is held" {
+  set_time_limit(120s)
+  tab = nearly_won()
+  tab.set_frame_rate(20)
+  always(
+    () => not tab.has_text(css("aside"), "Let go!") or tab.count(css(".is-holding")) == 1,
+    () => {
+      match each(0..3) {
+        0 => carry(tab, 2, keep_home)
+        1 => for _ in 0..7 { tab.press_in("Pin Keep", "shift+down") }
+        else => tab.click("Hint")
+      }
+
+      wait(1s)
+      expect heading(tab) == "First Light is moored!"
+      for label in ["Undo", "Redo", "Start over", "Scatter them"] { tab.click(label) }
+      wait(1s)
+    },
+  )
+}
