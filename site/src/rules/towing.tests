@@ -81,3 +81,13 @@ test "in a real village, towing itself leaves the pinned islands and all that li
   poses = towed(puzzle.village, layout, 0, Pose(goal.x / 8, goal.y / 8, goal.degrees))
   for i, pose in poses { expect is_towable[i] or pose == layout.poses[i] }
 }
+
+test "a hard pull against a pin doesn't snap a bridge between two other islands" {
+  puzzle = Chapter.thistledown.voyage().puzzle()
+  var layout = Layout(puzzle.solution)
+  layout.toggle_pin(4)
+  start = puzzle.solution[1]
+  poses = towed(puzzle.village, layout, 1, Pose(start.x - 776, start.y + 794))
+  expect not puzzle.village.bridges[6].touches(1) and not puzzle.village.bridges[6].touches(4)
+  expect survey(puzzle.village, poses).spans[6].tension == :taut
+}
