@@ -1,4 +1,5 @@
-import ./chapters { Chapter }
+import random
+import ./chapters { Chapter, Voyage, seed_count }
 import ./samples { squares }
 import ./survey { Tension, survey }
 
@@ -90,4 +91,31 @@ test "a hard pull against a pin doesn't snap a bridge between two other islands"
   poses = towed(puzzle.village, layout, 1, Pose(start.x - 776, start.y + 794))
   expect not puzzle.village.bridges[6].touches(1) and not puzzle.village.bridges[6].touches(4)
   expect survey(puzzle.village, poses).spans[6].tension == :taut
+}
+
+test "among any pins, drags and spins only take the held island's own bridges out of range" {
+  set_time_limit(120s)
+  chapter = each(Chapter.all)
+  var rng = random.new(chapter.seed)
+  for _ in 0..6 {
+    puzzle = Voyage { chapter, seed: rng.below(seed_count) }.puzzle()
+    var layout = Layout(puzzle.solution)
+    for _ in 0..rng.below(4) { layout.toggle_pin(rng.below(chapter.islands)) }
+
+    for held in 0..chapter.islands {
+      if layout.pins[held] { continue }
+      before = survey(puzzle.village, layout.poses)
+      var tow = Tow(puzzle.village, layout, before, held)
+      for turn in [0, rng.below(360)] {
+        pose = copy layout.poses[held]
+        (dx, dy) = (rng.between(-900, 900), rng.between(-900, 900))
+        layout.move_to(tow.lead_to(Pose(pose.x + dx, pose.y + dy, pose.degrees + turn)))
+        for i, span in survey(puzzle.village, layout.poses).spans {
+          if before.spans[i].is_usable() and not puzzle.village.bridges[i].touches(held) {
+            expect span.tension == :taut
+          }
+        }
+      }
+    }
+  }
 }
