@@ -11,7 +11,7 @@ It's written in Stet, whose pages are experimental. It has only been tried in Ch
 ## Playing
 
 - **Drag** an island to move it, and **spin** it by its ring or with the wheel. Colored bands show where its posts have to go.
-- Bridges that fit **tow** other islands along. Double-click an island to **pin** it, and its bridges strain and snap instead.
+- Bridges that fit **tow** other islands along. Double-click an island to **pin** it. Pull against a pin, and the bridges of the island in your hand strain and snap.
 - Drag the sky to pan, and pinch or scroll to zoom. With a keyboard, Tab picks an island, the arrows move it, Q and E spin it, and P pins it. A zoomed view goes to that island if it's out of sight.
 - There are eight villages, of three to ten islands, and dice that make up more. Those that you've played in are listed under the eight. A village's address opens the same one for a friend.
 - **Hint** blows one island into place. The list of villages stars each size that's been won without one.
@@ -68,7 +68,7 @@ Where the brief was silent:
 - That a seed makes the same village as in the first version, for 13 seeds of each size, and that a game which that version saved still opens.
 - That making and scattering a village finishes, for fixed and generated seeds of each size.
 - Which groups can swing, compared with trying every set of islands. That covers every way of bridging four islands, with up to two bridges a pair and any pins, and five with one a pair and no pins. For six, the bridges and pins are generated.
-- That a drag takes its island where it's asked to, where towing leaves the others, and that hints lead to a win.
+- That a drag takes its island where it's asked to, where towing leaves the others, and that hints lead to a win. Towing keeps the other islands' bridges in range, unless it pushes them against the edge of the sky. It can still swing rock across one.
 - Undo and Redo, which are compared with a plain account of the game. That includes their never shifting an island while its pin is in.
 - All that the page shows and does, including that it saves after each move, and shows the crowd just when the village is moored. Page tests read back the shores, bridges, bands, figures and crowd, and cover the pointer, touch, keys, interrupted drags, saving, two tabs and a phone's screen. One plays at random, with the second judge looking on, and another compares two tabs that take turns with one that plays alone. They check when a bell rings, but nobody has listened to it.
 

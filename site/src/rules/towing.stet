@@ -1,5 +1,6 @@
 // When an island is moved, the bridges that fitted as it was picked up tow the unpinned islands
-// along, and those swing as they come. Against a pin, a bridge strains and then snaps.
+// along, and those swing as they come. Against a pin, the held island's bridges strain and then
+// snap.
 //
 // This only proposes poses. The layout keeps the pins, and the survey gives the verdict.
 import math { pi, tau }
@@ -15,7 +16,7 @@ const rounding_margin = 12.0
 // A move is made in steps this short, so that a quick drag tows as well as a slow one.
 const step_length = 15.0
 const passes_per_step = 12
-const passes_to_settle = 80
+const passes_to_settle = 400
 
 // An island turns as though all of its weight were this far from its middle.
 const turning_radius = 330.0
@@ -61,24 +62,24 @@ pub fn Tow.lead_to(edit self, goal: Pose) -> List<Pose> {
   for _ in 0..steps {
     @bodies[@held].middle += shift / F64(steps)
     @bodies[@held].radians += turn / F64(steps)
-    tighten_all(edit @bodies, @ties, passes_per_step)
+    tighten_all(edit @bodies, @ties, @held, passes_per_step)
   }
 
   // If not every tie can hold, it's the held island's that give way, and not the player's other
   // work.
-  tighten_all(edit @bodies, @ties, passes_to_settle)
-  tighten_all(edit @bodies, @ties.filter(tie => not tie.touches(@held)), passes_to_settle)
+  tighten_all(edit @bodies, @ties, @held, passes_to_settle)
+  tighten_all(edit @bodies, @ties.filter(tie => not tie.touches(@held)), @held, passes_to_settle)
   @bodies.map(body => body.pose())
 }
 
-fn tighten_all(edit bodies: [Body], ties: [Bridge], passes: Int) {
+fn tighten_all(edit bodies: [Body], ties: [Bridge], held: Int, passes: Int) {
   for _ in 0..passes {
-    for tie in ties { tighten(edit bodies, tie) }
+    for tie in ties { tighten(edit bodies, tie, can_snap: tie.touches(held)) }
   }
 }
 
 // Moves the tie's two islands just enough to bring its gap within its slack.
-fn tighten(edit bodies: [Body], tie: Bridge) {
+fn tighten(edit bodies: [Body], tie: Bridge, can_snap: Bool) {
   (from, to) = (bodies[tie.from.island], bodies[tie.to.island])
   if not from.is_stirred and not to.is_stirred { return }
 
@@ -88,7 +89,7 @@ fn tighten(edit bodies: [Body], tie: Bridge) {
   shortest = F64((tie.length - tie.slack) * pace) + rounding_margin
   longest = F64(tie.length * pace) - rounding_margin
   excess = gap - gap.clamp(shortest, longest)
-  if excess.abs() < 0.01 or excess.abs() > F64(stretch) { return }
+  if excess.abs() < 0.01 or (can_snap and excess.abs() > F64(stretch)) { return }
 
   direction = between / gap
   give = from.give(from_arm, direction) + to.give(to_arm, direction)
