@@ -51,6 +51,7 @@ Where the brief was silent:
 - No move changes an island's shape, or a bridge's posts, length or slack. The verdict is always that of the layout as it stands.
 - No drag, nudge, tow or hint shifts a pinned island or pulls a pin. This leaves out Undo, Redo and Start over, which replace the whole layout.
 - Only the bridges that are usable when an island is picked up are tied on for towing.
+- Giving up a drag puts everything back as it was when the island was picked up.
 - A village is moored only in a layout that wins, and always is in one once nothing's held. It never becomes moored in the middle of a drag.
 - A hint moves one island at most. It goes on the game's record, and the page has no other way to ask for one. Only Start over clears that record, and it leaves nothing to undo or redo.
 - Saving a game that's won and put down earns its size an award, which is the star if it had no hint. Saving earns nothing otherwise, and never lowers an award.

@@ -39,7 +39,9 @@ view Advice() {
   if game.is_moored {
     <Onward/>
   } else if game.found.is_won() {
-    <p class="advice">if game.held is not none { "That's it. Let go!" }</p>
+    <p class="advice">
+      if game.held is not none { "That's it. Let go!" }
+    </p>
   } else if not game.found.overlapping.is_empty() {
     <p class="advice danger">
       "{names_text(game.village, game.found.overlapping)} overlap. Pull them apart."

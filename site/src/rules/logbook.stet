@@ -36,6 +36,11 @@ pub fn Logbook.new() -> Logbook {
 // A saved game may have been edited by hand, so one with the wrong number of islands is ignored.
 pub fn Logbook.game_for(self, voyage: Voyage) -> SavedGame? {
   claim if result is some(game) { game.voyage == voyage and @games.has(game) }
+  claim every game in @games {
+    if game.voyage == voyage and game.layout.poses.size == voyage.chapter.islands {
+      result is not none
+    }
+  }
 
   @games.last_where(it => it.voyage == voyage and it.layout.poses.size == voyage.chapter.islands)
 }

@@ -50,6 +50,11 @@ pub type Play {
       and is_tied_as_found(move.tow, @puzzle.village, survey(@puzzle.village, move.before.poses))
   }
 
+  // Nothing that's done with an island in hand changes the layout that it would be put back to.
+  claim every pub method {
+    if @held() is not none { @layout_at_rest() == old @layout_at_rest() }
+  }
+
   // Only a hint goes on the record, and only starting over clears it.
   claim every method except [take_hint, start_over] { @is_aided == old @is_aided }
 
@@ -172,7 +177,7 @@ pub fn Play.put_down(edit self) -> Bool {
 
 // Gives up the move, and puts everything back as it was.
 pub fn Play.put_back(edit self) {
-  claim @held() is none
+  claim @held() is none and @layout == old @layout_at_rest()
 
   if @move.take() is some(move) { @lay_out(move.before) }
 }
