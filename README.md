@@ -16,6 +16,16 @@ It's written in Stet, whose pages are experimental. It has only been tried in Ch
 - There are eight villages, of three to ten islands, and dice that make up more. Those that you've played in are listed under the eight. A village's address opens the same one for a friend.
 - **Hint** blows one island into place. The list of villages stars each size that's been won without one.
 
+## Open questions
+
+The brief doesn't settle these.
+
+- **Should a star outlast having seen the answer?** Start over clears the hint record, so a player can take hints, start over and rebuild the layout for the star. The logbook can also be edited by hand. The record could stay with a village for good, but then one hint would spoil that village. Only a server could stop the editing.
+- **Is 40 games enough?** Playing in a 41st village drops the longest unplayed game without a word, even if it's unfinished. Finished games could go first, or the limit could be much higher, since a game takes under 500 bytes.
+- **Should a phone have Redo?** It's hidden there to make room, so an Undo by mistake can't be taken back.
+- **Should the list's rows grow?** "Crosses Pines and Keep" is cut short with an ellipsis. Wrapping it would show every name, and make the list jump during a drag.
+- **May a hint undo a fit?** It blows an island to its place in one solution, which can break a bridge that fitted, or land on an island that hasn't been moved yet. Undo takes that back, but the hint still counts.
+
 ## The rules that it keeps
 
 From the brief:
@@ -46,14 +56,14 @@ Where the brief was silent:
 - A post or a shore is turned about its island's middle, carried with it, and rounded to the grid. That never mirrors an island, or changes a distance by 0.03 paces, for points within ten paces of its middle. The build checks the table of sines by a second method.
 - A gap's figure is within its bridge's range just when the gap is, and so is its needle in the middle third of its gauge. How the range itself is printed is only tested.
 
-**The game in progress.** Every drag, key, button and hint is a method of the type `Play`. The rules about what a move leaves alone are claims on that type, so they also cover any move that's added later. Opening a village replaces the whole game.
+**The game in progress.** Every drag, key, button and hint is a method of the type `Play`. The rules about what a move leaves alone are claims on that type, so they also cover any move that's added later. Opening a village, or following another tab, replaces the whole game.
 
 - No move changes an island's shape, or a bridge's posts, length or slack. The verdict is always that of the layout as it stands.
 - No drag, nudge, tow or hint shifts a pinned island or pulls a pin. This leaves out Undo, Redo and Start over, which replace the whole layout.
 - Only the bridges that are usable when an island is picked up are tied on for towing.
 - Giving up a drag puts everything back as it was when the island was picked up.
 - A village is moored only in a layout that wins, and always is in one once nothing's held. It never becomes moored in the middle of a drag.
-- A hint moves one island at most. It goes on the game's record, and the page has no other way to ask for one. Only Start over clears that record, and it leaves nothing to undo or redo.
+- A hint moves one island at most. It goes on the game's record, and the page has no other way to ask for one. Of the moves, only Start over clears that record, and it leaves nothing to undo or redo.
 - Saving a game that's won and put down earns its size an award, which is the star if it had no hint. Saving earns nothing otherwise, and never lowers an award.
 - The game that's saved is the one that's taken up again, with its pins and its hint. The logbook keeps the 40 latest, and looking at a village never pushes one out. Writing it to the browser and reading it back is only tested.
 - A village has as many islands and bridges as its entry promises, each with a slack of 1 or 2. The storm's layout is never already a win.
@@ -70,10 +80,8 @@ Where the brief was silent:
 - That making and scattering a village finishes, for fixed and generated seeds of each size.
 - Which groups can swing, compared with trying every set of islands. That covers every way of bridging four islands, with up to two bridges a pair and any pins, and five with one a pair and no pins. For six, the bridges and pins are generated.
 - That a drag takes its island where it's asked to, where towing leaves the others, and that hints lead to a win. Towing keeps the other islands' bridges in range, unless it pushes them against the edge of the sky. It can still swing rock across one.
-- Undo and Redo, which are compared with a plain account of the game. That includes their never shifting an island while its pin is in.
-- All that the page shows and does, including that it saves after each move, and shows the crowd just when the village is moored. Page tests read back the shores, bridges, bands, figures and crowd, and cover the pointer, touch, keys, interrupted drags, saving, two tabs and a phone's screen. One plays at random, with the second judge looking on, and another compares two tabs that take turns with one that plays alone. They check when a bell rings, but nobody has listened to it.
-
-Nothing stops someone from editing the logbook by hand, to give themselves a star.
+- Undo and Redo, which are compared with a plain account of the game. That includes their never shifting an island while its pin is in. Undo also has to reach every layout that was moored.
+- All that the page shows and does, including that it saves after each move, and shows the crowd just when the village is moored. Page tests read back the shores, bridges, bands, figures and crowd, and cover the pointer, touch, keys, interrupted drags, saving, addresses, two tabs and a phone's screen. One plays at random, with the second judge looking on, and another compares two tabs that take turns with one that plays alone. They check when a bell rings, but nobody has listened to it.
 
 ## The code
 
