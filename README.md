@@ -21,7 +21,7 @@ It's written in Stet, whose pages are experimental. It has only been tried in Ch
 The brief doesn't settle these.
 
 - **Should a star outlast having seen the answer?** Start over clears the hint record, so a player can take hints, start over and rebuild the layout for the star. The logbook can also be edited by hand. The record could stay with a village for good, but then one hint would spoil that village. Only a server could stop the editing.
-- **Is 40 games enough?** Playing in a 41st village drops the longest unplayed game without a word, even if it's unfinished. Finished games could go first, or the limit could be much higher, since a game takes under 500 bytes.
+- **Is 40 games enough?** Playing in a 41st village drops the longest unplayed game without a word, even if it's unfinished. Finished games could go first, or the limit could be much higher, since the largest game takes about 500 bytes.
 - **Should a phone have Redo?** It's hidden there to make room, so an Undo by mistake can't be taken back.
 - **Should the list's rows grow?** "Crosses Pines and Keep" is cut short with an ellipsis. Wrapping it would show every name, and make the list jump during a drag.
 - **May a hint undo a fit?** It blows an island to its place in one solution, which can break a bridge that fitted, or land on an island that hasn't been moved yet. Undo takes that back, but the hint still counts.

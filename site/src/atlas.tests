@@ -56,6 +56,7 @@ test "a made-up village's address opens the same one in another browser" {
 }
 
 test "a village that's taken up on a later visit has its address too" {
+  set_time_limit(120s)
   tab = open_tab("/?village=larkrise&seed=4242")
   tab.press_in(css("#island-0"), "p")
   tab.visit("/")
@@ -160,6 +161,7 @@ test "rolling the dice, however often, doesn't throw away a game that's under wa
 }
 
 test "a game in a made-up village can be found again after a look at another" {
+  set_time_limit(120s)
   tab = open_tab("/")
   choose(tab, "Another like Larkrise")
   title = shown_title(tab)

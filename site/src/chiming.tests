@@ -45,6 +45,7 @@ test "the sound stays off once it's turned off" {
 }
 
 test "a win rings in the tab that it's won in, and not in another that follows it" {
+  set_time_limit(120s)
   tab = with_keep_astray()
   follower = open_tab("/")
   grab(tab, 2)

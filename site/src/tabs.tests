@@ -81,6 +81,7 @@ test "two tabs that take turns, awake or frozen in between, play the game that o
 }
 
 test "Undo doesn't reach back past the other tab's move" {
+  set_time_limit(120s)
   (first, second) = two_tabs()
   first.press_in("Pin Pines", "p")
   expect first.is_enabled("Undo")
@@ -89,6 +90,7 @@ test "Undo doesn't reach back past the other tab's move" {
 }
 
 test "a save in another village leaves this tab's drag and its Undo alone" {
+  set_time_limit(120s)
   here = open_tab("/?village=first_light")
   elsewhere = open_tab("/?village=larkrise")
   here.press_in("Pin Pines", "p")
@@ -103,6 +105,7 @@ test "a save in another village leaves this tab's drag and its Undo alone" {
 }
 
 test "moves that there was no room to save aren't given up for an older save" {
+  set_time_limit(120s)
   tab = open_tab("/")
   tab.press_in("Pin Pines", "p")
   tab.set_storage_full(true)

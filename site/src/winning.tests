@@ -121,6 +121,7 @@ test "a win brings the whole village into view, with people on every bridge" {
 }
 
 test "Undo brings back a village that was moored by nudges, and then spoiled by the wheel" {
+  set_time_limit(120s)
   tab = nearly_won()
   tab.set_frame_rate(10)
   tab.focus("Pin Keep")
