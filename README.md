@@ -16,16 +16,6 @@ It's written in Stet, whose pages are experimental. It has only been tried in Ch
 - There are eight villages, of three to ten islands, and dice that make up more. Those that you've played in are listed under the eight. A village's address opens the same one for a friend.
 - **Hint** blows one island into place. The list of villages stars each size that's been won without one.
 
-## Open questions
-
-The brief doesn't settle these.
-
-- **Should a star outlast having seen the answer?** Start over clears the hint record, so a player can take hints, start over and rebuild the layout for the star. The logbook can also be edited by hand. The record could stay with a village for good, but then one hint would spoil that village. Only a server could stop the editing.
-- **Is 40 games enough?** Playing in a 41st village drops the longest unplayed game without a word, even if it's unfinished. Finished games could go first, or the limit could be much higher, since the largest game takes about 500 bytes.
-- **Should a phone have Redo?** It's hidden there to make room, so an Undo by mistake can't be taken back.
-- **Should the list's rows grow?** "Crosses Pines and Keep" is cut short with an ellipsis. Wrapping it would show every name, and make the list jump during a drag.
-- **May a hint undo a fit?** It blows an island to its place in one solution, which can break a bridge that fitted, or land on an island that hasn't been moved yet. Undo takes that back, but the hint still counts.
-
 ## The rules that it keeps
 
 From the brief:
@@ -44,6 +34,14 @@ Where the brief was silent:
 - A win counts when the island is put down. Islands stay within 120 paces of the middle of the sky, each way.
 - The browser keeps the last 40 games. A village that has only been looked at isn't one of them. A hint stays on a game's record until it's started over.
 - Two tabs in the same village play one game. Each follows the other's moves and hints, and can't undo past them.
+
+From the owner:
+
+- Start over clears the hint record, even if the player remembers the answer. A logbook that's edited by hand is the player's own affair.
+- A seed keeps its village for good, and saved games still open.
+- At 360 pixels wide and up, Redo is beside Undo, and every button in their bar can be seen and tapped.
+- The list names every island that a bridge crosses, on every screen. A row may grow for that, but the sky doesn't shift.
+- The help says that only the grass counts as rock.
 
 ## What's proved
 
