@@ -25,3 +25,9 @@ h1 { margin: 0 1rem 0 0.4rem; font-size: 1.3rem; white-space: nowrap }
   .hint { gap: 0 }
   .tools { gap: 0 }
 }
+
+/* Six tools that are a finger wide leave room for the village's name or its icon, but not both. */
+@media (max-width: 420px) {
+  #village { padding-inline: 0.25rem; font-size: 0.8rem }
+  #village .map { display: none }
+}

@@ -15,7 +15,7 @@ pub view Masthead() {
     <img src="/icon.svg" alt="" width="30" height="30"/>
     <h1>"Moor the Floating Islands"</h1>
     <button id="village" aria-haspopup="dialog" on.click={@is_choosing = true}>
-      <Icon name={icons.map}/>
+      <Icon class="map" name={icons.map}/>
       <span>{game.voyage.title()}</span>
     </button>
     <div class="tools">
@@ -30,13 +30,7 @@ pub view Masthead() {
         <span>"Hint"</span>
       </button>
       <Tool label="Undo" icon={icons.undo_2} disabled={not game.can_undo} on.click={travel.undo()}/>
-      <Tool
-        class="wide-only"
-        label="Redo"
-        icon={icons.redo_2}
-        disabled={not game.can_redo}
-        on.click={travel.redo()}
-      />
+      <Tool label="Redo" icon={icons.redo_2} disabled={not game.can_redo} on.click={travel.redo()}/>
       <Tool label="Start over" icon={icons.cloud_lightning} on.click={travel.start_over()}/>
       <Tool
         label={if chimes.is_muted { "Turn sound on" } else { "Turn sound off" }}

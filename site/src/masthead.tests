@@ -1,4 +1,4 @@
-import test_tabs { BrowserTab, css, open_tab, wait }
+import test_tabs { BrowserTab, css, open_blank_tab, open_tab, wait }
 import ./player { carry, middle_of, pin, poses_of, resume, shifted, tap }
 import ./rules/chapters { Chapter }
 import ./rules/pose { Pose }
@@ -83,4 +83,44 @@ test "on starting over, the islands are seen on their way back" {
   tab.click("Scatter them")
   wait(300ms)
   expect start.x - 300 < poses(tab)[0].x < start.x
+}
+
+fn phone(address: Str, width: Int) -> BrowserTab {
+  tab = open_blank_tab()
+  tab.add_touch_screen()
+  tab.resize(width, 740)
+  tab.visit(address)
+  tab.set_frame_rate(5)
+  tab
+}
+
+test "on a phone, a move that's undone can be redone" {
+  set_time_limit(120s)
+  tab = phone("/?village=high_haven", 360)
+  start = middle_of(tab, 0)
+  carry(tab, 0, shifted(start, 400, 0))
+  moved = middle_of(tab, 0)
+  tab.tap("Undo")
+  expect middle_of(tab, 0) == start and moved != start
+  tab.tap("Redo")
+  expect middle_of(tab, 0) == moved and not tab.overflows_horizontally(css("html"))
+}
+
+test "from 360 pixels up, Redo is beside Undo, and each button in the bar has room of its own" {
+  set_time_limit(120s)
+  tab = phone("/?village=thistledown&seed=888888", 360)
+  for width in [360, 390, 521, 640, 861] {
+    tab.resize(width, 740)
+    buttons = tab.bounding_boxes(css("header button"))
+    expect buttons.size == 7
+    expect buttons[2] == tab.bounding_box("Undo") and buttons[3] == tab.bounding_box("Redo")
+
+    var right = 0.0
+    for button in buttons {
+      expect button.x >= right and button.width >= 32.0 and button.height >= 32.0
+      right = button.x + button.width
+    }
+
+    expect right <= F64(width) and not tab.overflows_horizontally(css("html, header"))
+  }
 }
