@@ -48,8 +48,7 @@ ul { margin: 0; padding: 0 0.5rem 0.8rem; list-style: none; outline-offset: -2px
   font-weight: 700;
 }
 
-.ends, .state { overflow: hidden; text-overflow: ellipsis; white-space: nowrap }
-.ends { font-weight: 600 }
+.ends { overflow: hidden; font-weight: 600; text-overflow: ellipsis; white-space: nowrap }
 .state { width: 8.4rem; color: var(--tone); font-weight: 600; text-align: end }
 .figures { color: var(--muted-foreground); font-size: 0.76rem; font-variant-numeric: tabular-nums; text-align: end }
 

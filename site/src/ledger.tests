@@ -1,4 +1,4 @@
-import test_tabs { css, open_tab }
+import test_tabs { BrowserTab, css, open_tab }
 import ./player { carry, middle_of, numbers_in, pin, place, resume, tap }
 import ./rules/chapters { Chapter }
 import ./rules/pose { Pose }
@@ -81,4 +81,35 @@ test "a bridge that doesn't fit says what's wrong, in the list and in the sky" {
   ])
   tab = resume(Chapter.first_light.voyage(), [Pose(0, 0), pond, Pose(-2500, 0)])
   expect tab.texts(css(".state"))[2] == listed and tab.texts(css(".pill")) == [tag]
+}
+
+fn expect_states_shown_whole(tab: BrowserTab) {
+  expect not tab.overflows_horizontally(css("html, aside, .entry, .state"))
+  (rows, figures) = (tab.bounding_boxes(css(".entry")), tab.bounding_boxes(css(".figures")))
+  for i, state in tab.bounding_boxes(css(".state")) {
+    expect rows[i].y <= state.y and state.y + state.height <= figures[i].y
+  }
+}
+
+test "a row shows the names of both islands that its bridge crosses" {
+  set_time_limit(120s)
+  poses: List<Pose> = [Pose(0, 0, 60), Pose(0, -700, 30), Pose(3000, 0), Pose(-3000, 0)]
+  tab = resume(Chapter.larkrise.voyage(), poses)
+  for (width, height) in [(1366, 800), (360, 740)] {
+    tab.resize(width, height)
+    expect tab.texts(css(".state"))[2] == "crosses Pond and Mill"
+    expect_states_shown_whole(tab)
+  }
+}
+
+test "rows grow to name any number of islands, and the sky stays where it is" {
+  set_time_limit(120s)
+  scattered = open_tab("/?village=high_haven", browser: "other")
+  heaped = resume(Chapter.high_haven.voyage(), List.filled(10, Pose(0, 0)))
+  expect heaped.texts(css(".state")).any(text => text.split(',').list().size == 9)
+  for (width, height) in [(1366, 800), (360, 740), (740, 360)] {
+    for tab in [scattered, heaped] { tab.resize(width, height) }
+    expect_states_shown_whole(heaped)
+    expect heaped.bounding_box(css("#sky")) == scattered.bounding_box(css("#sky"))
+  }
 }
