@@ -19,6 +19,7 @@ pub view Help(on.close) {
             "One that needs 4–6 paces " <b>"fits"</b> " any gap in that range, if no island lies "
             "across it. Its own islands count too."
           </li>
+          <li>"Only the grass counts as rock. A bridge may cross the crag under an island."</li>
           <li>
             "With less it "
             <b>"droops"</b>

@@ -63,6 +63,12 @@ test "keys don't reach the islands while the help is open" {
   expect pose(tab, 0) == start
 }
 
+test "the help says what counts as rock" {
+  tab = open_tab("/")
+  tab.click("How to play")
+  expect tab.has_text(css("dialog"), "Only the grass counts as rock.")
+}
+
 test "a newcomer is coached until a bridge fits" {
   tab = open_tab("/")
   expect tab.has_text(css(".coach"), "Drag an island to begin.")
