@@ -110,3 +110,59 @@ test "while a hint's island is landing, the player isn't told to let go of it" {
   expect becomes_true(1s, () => tab.is_visible("3 of 3 bridges fit"))
   expect not tab.has_text(css("aside"), "Let go!")
 }
+
+// Keep is the island that's left to place here, and Barn in High Haven.
+const larkrise_but_one: List<Pose> = [
+  Pose(20, -300, 299), Pose(-730, -870, 340), Pose(4000, 0), Pose(-280, -2120, 329),
+]
+
+const high_haven_but_one: List<Pose> = [
+  Pose(4000, 0), Pose(20, 1300, 3), Pose(-1390, 540, 354), Pose(-1160, 1720, 348),
+  Pose(-950, -650, 8), Pose(1190, 620, 5), Pose(-240, 2540, 1), Pose(300, -1160, 4),
+  Pose(-2330, 1380, 2), Pose(1510, -740, 4),
+]
+
+fn ask(tab: BrowserTab) {
+  tab.set_frame_rate(2)
+  tab.click("Hint")
+  wait(2s)
+}
+
+test "with one island left to place, one hint places it and moves nothing else" {
+  set_time_limit(120s)
+  (chapter, start, last, progress) = each([
+    (Chapter.larkrise, larkrise_but_one, 2, "3 of 5 bridges fit"),
+    (Chapter.high_haven, high_haven_but_one, 0, "13 of 18 bridges fit"),
+  ])
+  village = chapter.voyage().puzzle().village
+  tab = resume(chapter.voyage(), start)
+  expect tab.is_visible(progress)
+  ask(tab)
+  for i, pose in poses_of(tab, village) { expect (pose == start[i]) == (i != last) }
+  expect tab.is_visible("{chapter.title} is moored!")
+  tab.click("Undo")
+  expect poses_of(tab, village) == start
+  tab.click(css("#village"))
+  expect tab.texts(css(".badge")) == ["Moored"]
+}
+
+test "if the last island is pinned, a hint asks for its pin, and the next one wins" {
+  set_time_limit(120s)
+  voyage = Chapter.larkrise.voyage()
+  tab = resume(voyage, larkrise_but_one)
+  tab.press_in("Pin Keep", "p")
+  ask(tab)
+  expect poses_of(tab, voyage.puzzle().village) == larkrise_but_one
+  expect tab.has_text(css(".toast"), "The wind would move Keep. Unpin it, and ask again.")
+  tab.click("Unpin")
+  ask(tab)
+  expect tab.is_visible("Larkrise is moored!")
+}
+
+test "pins in all the other islands don't stop a hint from placing the last" {
+  set_time_limit(120s)
+  tab = resume(Chapter.larkrise.voyage(), larkrise_but_one)
+  for name in ["Pond", "Mill", "Chapel"] { tab.press_in("Pin {name}", "p") }
+  ask(tab)
+  expect tab.is_visible("Larkrise is moored!")
+}
