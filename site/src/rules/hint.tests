@@ -1,5 +1,8 @@
-import ./chapters { Chapter, Voyage }
+import random { Rng }
+import ./chapters { Chapter, Voyage, seed_count }
 import ./storm
+import ./umpire { wins }
+import ./village { Village }
 
 // Does as the hints say until there are none, and returns how many it took.
 fn hints_to_win(puzzle: Puzzle, take layout: Layout) -> Int {
@@ -59,4 +62,64 @@ test "hints win a made-up village of any size from any layout, with a hint at mo
   heaped = poses.map(it => Pose(it.x / (Int(shrink) + 1), it.y / (Int(shrink) + 1), it.degrees))
   count = voyage.chapter.islands
   expect hints_to_win(voyage.puzzle(), Layout(heaped[..count])) <= count
+}
+
+fn changed(poses: [Pose], island: Int, dx: Int, dy: Int, turn: Int = 0) -> List<Pose> {
+  pose = Pose(poses[island].x + dx, poses[island].y + dy, poses[island].degrees + turn)
+  List.filled_by(poses.size, i => if i == island { pose } else { poses[i] })
+}
+
+// Whether the layout wins with the island up to a tenth of a pace off, in any direction.
+fn has_room_to_spare(village: Village, poses: [Pose], island: Int) -> Bool {
+  for dx in -10..=10 {
+    for dy in -10..=10 {
+      if dx * dx + dy * dy > 100 { continue }
+      if not survey(village, changed(poses, island, dx, dy)).is_won() { return false }
+    }
+  }
+
+  true
+}
+
+// A winning layout that a player might have come to. It has wandered far from the solution, and may
+// be anywhere in the sky.
+fn won_in_its_own_way(puzzle: Puzzle, edit rng: Rng) -> List<Pose> {
+  anchor = Pose(rng.between(-7000, 7000), rng.between(-7000, 7000), rng.below(360))
+  var poses = aligned(puzzle.solution, 0, anchor)
+  for _ in 0..60 * poses.size {
+    (dx, dy, turn) = (rng.between(-90, 90), rng.between(-90, 90), rng.between(-15, 15))
+    tried = changed(poses, rng.below(poses.size), dx, dy, turn: turn)
+    if survey(puzzle.village, tried).is_won() { poses = tried }
+  }
+
+  poses
+}
+
+test "when one island can finish a village with room to spare, so does one hint, or it needs a pin" {
+  set_time_limit(120s)
+  chapter = each(Chapter.all)
+  var rng = random.new(Int(chapter)), tried = 0
+  while tried < 15 {
+    puzzle = Voyage { chapter, seed: rng.below(seed_count) }.puzzle()
+    (built, last) = (won_in_its_own_way(puzzle, edit rng), rng.below(chapter.islands))
+    if not has_room_to_spare(puzzle.village, built, last) { continue }
+
+    // The last island may be nearly home, on top of the others or far away.
+    most = [200, 1500, 9000][tried % 3]
+    (dx, dy) = (rng.between(-most, most), rng.between(-most, most))
+    var layout = Layout(changed(built, last, dx, dy, turn: rng.below(360)))
+    for i in 0..chapter.islands {
+      if rng.below(3) == 0 { layout.toggle_pin(i) }
+    }
+
+    if wins(puzzle.village, layout.poses) { continue }
+    advice = hint(puzzle, layout) else panic("a layout that hasn't won has a hint")
+    if layout.pins[advice.island] {
+      expect layout.pins[last]
+      layout.toggle_pin(advice.island)
+    }
+
+    expect hints_to_win(puzzle, layout) == 1
+    tried += 1
+  }
 }
