@@ -37,6 +37,7 @@ Where the brief was silent:
 
 From the owner:
 
+- If moving and spinning one unpinned island would win, a hint does that. It finds such a place whenever there's one with room to spare, which would still win with the island a tenth of a pace off in any direction. If only a pinned island could win like this, the hint asks for that pin.
 - Start over clears the hint record, even if the player remembers the answer. A logbook that's edited by hand is the player's own affair.
 - A seed keeps its village for good, and saved games still open.
 - At 360 pixels wide and up, Redo is beside Undo, and every button in their bar can be seen and tapped.
@@ -85,7 +86,7 @@ From the owner:
 
 | In site/src | What it has |
 |-|-|
-| rules/ | Plain functions, with no page in them. survey.stet is the judge, and rests on rock.stet and geometry.stet. founding.stet makes villages. play.stet is the game in progress, with help from towing.stet, swing.stet and hint.stet |
+| rules/ | Plain functions, with no page in them. survey.stet is the judge, and rests on rock.stet and geometry.stet. founding.stet makes villages. play.stet is the game in progress, with help from towing.stet, swing.stet and hint.stet. finishing.stet finds the last island a place |
 | rules/lemmas/ | The longer proofs, about rounding and about triangles that meet |
 | state/ | The current game, the pointer, the keys, the camera and the saves |
 | art/ | The SVG drawings, which read no game state but what they're given |

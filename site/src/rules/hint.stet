@@ -1,10 +1,13 @@
-// Chooses one island, and a place to blow it to. The puzzle's own solution is first turned and
-// shifted to agree with as much of the player's work as it can.
+// Chooses one island, and a place to blow it to. If one move can win, that's the hint. Otherwise it
+// follows a plan, which is the puzzle's own solution, turned and shifted to agree with as much of
+// the player's work as it can.
+import ./finishing { winning_place }
 import ./geometry { Point, distance }
-import ./layout { Layout }
+import ./layout { Layout, with_one_moved }
 import ./pose { Pose }
 import ./puzzle { Puzzle }
 import ./survey { survey }
+import ./village { Village }
 
 pub data Hint { island: Int, to: Pose }
 
@@ -19,6 +22,22 @@ const exact_distance = 3
 pub fn hint(puzzle: Puzzle, layout: Layout) -> Hint? {
   if survey(puzzle.village, layout.poses).is_won() { return none }
 
+  planned = follow_plan(puzzle, layout)
+  winning_move(puzzle.village, layout, planned) else planned
+}
+
+// It only picks a pinned island if no other will do. The planned move is tried before any search.
+fn winning_move(village: Village, layout: Layout, planned: Hint) -> Hint? {
+  is_enough = survey(village, with_one_moved(layout.poses, planned.island, planned.to)).is_won()
+  for island in islands_of(layout).sorted_by(i => (layout.pins[i], i != planned.island)) {
+    if island == planned.island and is_enough { return planned }
+    if winning_place(village, layout.poses, island) is some(to) { return Hint { island, to } }
+  }
+
+  none
+}
+
+fn follow_plan(puzzle: Puzzle, layout: Layout) -> Hint {
   plan = best_plan(puzzle, layout)
   astray = islands_of(layout).filter(i => layout.poses[i] != plan[i])
   island = astray.max_by(
@@ -55,8 +74,7 @@ fn agreement(layout: Layout, plan: [Pose]) -> (Int, Int, Int) {
 // How good it would be to move one island to its place. Most of all it should make bridges fit, and
 // then it shouldn't land on another island, or need a pin pulled.
 fn gain(puzzle: Puzzle, layout: Layout, plan: [Pose], island: Int) -> (Int, Int, Bool) {
-  poses = List.filled_by(plan.size, i => if i == island { plan[i] } else { layout.poses[i] })
-  found = survey(puzzle.village, poses)
+  found = survey(puzzle.village, with_one_moved(layout.poses, island, plan[island]))
   (found.usable_count(), -found.overlapping.size, not layout.pins[island])
 }
 

@@ -1,8 +1,7 @@
 import random { Rng }
 import ./chapters { Chapter, Voyage, seed_count }
 import ./storm
-import ./umpire { wins }
-import ./village { Village }
+import ./umpire { is_in_range, wins }
 
 // Does as the hints say until there are none, and returns how many it took.
 fn hints_to_win(puzzle: Puzzle, take layout: Layout) -> Int {
@@ -69,11 +68,12 @@ fn changed(poses: [Pose], island: Int, dx: Int, dy: Int, turn: Int = 0) -> List<
   List.filled_by(poses.size, i => if i == island { pose } else { poses[i] })
 }
 
-// Whether the layout wins with the island up to a tenth of a pace off, in any direction.
+// Whether the layout wins with the island a tenth of a pace off, in any direction. Nothing is small
+// enough to be in its way only inside that ring.
 fn has_room_to_spare(village: Village, poses: [Pose], island: Int) -> Bool {
   for dx in -10..=10 {
     for dy in -10..=10 {
-      if dx * dx + dy * dy > 100 { continue }
+      if not (81 < dx * dx + dy * dy <= 100) { continue }
       if not survey(village, changed(poses, island, dx, dy)).is_won() { return false }
     }
   }
@@ -89,6 +89,7 @@ fn won_in_its_own_way(puzzle: Puzzle, edit rng: Rng) -> List<Pose> {
   for _ in 0..60 * poses.size {
     (dx, dy, turn) = (rng.between(-90, 90), rng.between(-90, 90), rng.between(-15, 15))
     tried = changed(poses, rng.below(poses.size), dx, dy, turn: turn)
+    if not puzzle.village.bridges.all(bridge => is_in_range(bridge, tried)) { continue }
     if survey(puzzle.village, tried).is_won() { poses = tried }
   }
 

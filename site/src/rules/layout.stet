@@ -25,7 +25,11 @@ pub fn Layout.move_to(edit self, proposed: [Pose]) {
 }
 
 pub fn Layout.place_alone(edit self, island: Int, pose: Pose) {
-  @move_to(List.filled_by(@poses.size, i => if i == island { pose } else { @poses[i] }))
+  @move_to(with_one_moved(@poses, island, pose))
+}
+
+pub fn with_one_moved(poses: [Pose], island: Int, pose: Pose) -> List<Pose> {
+  List.filled_by(poses.size, i => if i == island { pose } else { poses[i] })
 }
 
 pub fn Layout.toggle_pin(edit self, island: Int) {
