@@ -1,5 +1,5 @@
 import json
-import test_tabs { BrowserTab, becomes_true, css, open_tab, wait }
+import test_tabs { BrowserTab, becomes_true, css, open_blank_tab, open_tab, wait }
 import ./player { carry, grab, middle_of, pin, poses_of, resume }
 import ./rules/chapters { Chapter }
 import ./rules/geometry { Point }
@@ -165,4 +165,18 @@ test "pins in all the other islands don't stop a hint from placing the last" {
   for name in ["Pond", "Mill", "Chapel"] { tab.press_in("Pin {name}", "p") }
   ask(tab)
   expect tab.is_visible("Larkrise is moored!")
+}
+
+test "from the storm, hints alone win without ever putting one island on another" {
+  set_time_limit(120s)
+  (chapter, most) = each([(Chapter.high_haven, 20), (Chapter.windlass, 14)])
+  tab = open_blank_tab()
+  tab.resize(1366, 800)
+  tab.visit("/?village={chapter.name}")
+  for _ in 0..most {
+    if tab.is_enabled("Hint") { ask(tab) }
+    expect not tab.has_text(css("aside"), "overlap")
+  }
+
+  expect tab.is_visible("{chapter.title} is moored!")
 }
