@@ -7,6 +7,7 @@ import ./layout { Layout }
 import ./logbook { Logbook }
 import ./pose { Pose }
 import ./puzzle { Puzzle }
+import ./rock { share_ground }
 import ./storm { Shape }
 import ./survey { Survey, survey }
 import ./towing { Tow, is_tied_as_found }
@@ -227,6 +228,13 @@ pub fn Play.take_hint(edit self) -> Hint? {
       pose == advice.to
     } else {
       pose == old @layout.poses[i]
+    }
+  }
+
+  // No spot of an island that it has moved is on any other.
+  claim every i, pose in @layout.poses {
+    if pose != old @layout.poses[i] {
+      every other, rock in @found.rocks { other == i or not share_ground(@found.rocks[i], rock) }
     }
   }
 
