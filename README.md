@@ -14,7 +14,7 @@ It's written in Stet, whose pages are experimental. It has only been tried in Ch
 - Bridges that fit **tow** other islands along. Double-click an island to **pin** it. Pull against a pin, and the bridges of the island in your hand strain and snap.
 - Drag the sky to pan, and pinch or scroll to zoom. With a keyboard, Tab picks an island, the arrows move it, Q and E spin it, and P pins it. A zoomed view goes to that island if it's out of sight.
 - There are eight villages, of three to ten islands, and dice that make up more. Those that you've played in are listed under the eight. A village's address opens the same one for a friend.
-- **Hint** blows one island into place. The list of villages stars each size that's been won without one.
+- **Hint** blows one island into place, or out of the way. The list of villages stars each size that's been won without one.
 
 ## The rules that it keeps
 
@@ -38,6 +38,7 @@ Where the brief was silent:
 From the owner:
 
 - If moving and spinning one unpinned island would win, a hint does that. It finds such a place whenever there's one with room to spare, which would still win with the island a tenth of a pace off in any direction. If only a pinned island could win like this, the hint asks for that pin.
+- The island that a hint moves ends up touching no other. If one is in the way, the hint moves that first, to its own place or to clear sky nearby, or asks for its pin. Hints alone win from any layout, in at most twice as many moves as there are islands.
 - Start over clears the hint record, even if the player remembers the answer. A logbook that's edited by hand is the player's own affair.
 - A seed keeps its village for good, and saved games still open.
 - At 360 pixels wide and up, Redo is beside Undo, and every button in their bar can be seen and tapped.

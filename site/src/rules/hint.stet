@@ -4,8 +4,9 @@
 import ./finishing { winning_place }
 import ./geometry { Point, distance }
 import ./layout { Layout, with_one_moved }
-import ./pose { Pose }
+import ./pose { Pose, pace, sky_edge }
 import ./puzzle { Puzzle }
+import ./rock { Rock }
 import ./survey { survey }
 import ./village { Village }
 
@@ -17,6 +18,9 @@ const near_degrees = 25
 
 // Rounding can leave an island this far from its place, when it's been put right on it.
 const exact_distance = 3
+
+// An island that's moved out of the way is left at least this much sky on every side.
+const waiting_room = pace / 2
 
 // Returns none if the layout has already won. The island may be one that has to be unpinned first.
 pub fn hint(puzzle: Puzzle, layout: Layout) -> Hint? {
@@ -40,10 +44,58 @@ fn winning_move(village: Village, layout: Layout, planned: Hint) -> Hint? {
 fn follow_plan(puzzle: Puzzle, layout: Layout) -> Hint {
   plan = best_plan(puzzle, layout)
   astray = islands_of(layout).filter(i => layout.poses[i] != plan[i])
-  island = astray.max_by(
+  wanted = astray.max_by(
     i => (not is_exact(layout.poses[i], plan[i]), gain(puzzle, layout, plan, i))
   ) else panic("a layout that follows a plan wins")
-  Hint { island, to: plan[island] }
+
+  // An island that's in the way goes first.
+  in_the_way = touched_by(puzzle.village, layout.poses, wanted, plan[wanted])
+  island = in_the_way.min_by(i => layout.pins[i]) else wanted
+  is_free = touched_by(puzzle.village, layout.poses, island, plan[island]).is_empty()
+  Hint { island, to: if is_free { plan[island] } else { clear_sky(puzzle, layout, plan, island) } }
+}
+
+// The other islands that one would touch, if it were put down at `pose`.
+fn touched_by(village: Village, poses: [Pose], island: Int, pose: Pose) -> List<Int> {
+  rock = Rock(village.islands[island], pose)
+  var touched = List<Int>()
+  for i, other in poses {
+    if i != island and rock.overlaps(Rock(village.islands[i], other)) { touched.push(i) }
+  }
+
+  touched
+}
+
+// The nearest place for an island to wait. It's clear of the plan too, so the island is never in
+// the way again, and its second move takes it home.
+fn clear_sky(puzzle: Puzzle, layout: Layout, plan: [Pose], island: Int) -> Pose {
+  (village, from) = (puzzle.village, layout.poses[island])
+  reaches = village.islands.map(it => it.reach())
+  fitting = survey(village, layout.poses).spans.filter(span => span.is_usable())
+  for away in pace..sky_edge by pace {
+    for bearing in 0..360 by 15 {
+      middle = Pose(from.x, from.y, bearing).place(Point { x: away })
+      to = Pose(middle.x, middle.y, from.degrees)
+      if is_crowded(reaches, layout.poses, island, to) or is_crowded(reaches, plan, island, to) {
+        continue
+      }
+
+      rock = Rock(village.islands[island], to)
+      if fitting.any(span => rock.lies_across(span.from, span.to)) { continue }
+      if touched_by(village, layout.poses, island, to).is_empty() { return to }
+    }
+  }
+
+  panic("the sky is many times the size of a village")
+}
+
+fn is_crowded(reaches: [Int], poses: [Pose], island: Int, pose: Pose) -> Bool {
+  for i, other in poses {
+    needed = reaches[island] + reaches[i] + waiting_room
+    if i != island and distance(pose.middle(), other.middle()) < needed { return true }
+  }
+
+  false
 }
 
 // For each island, there's a plan that leaves it where it is. If the edge of the sky spoils them

@@ -1,27 +1,35 @@
 import random { Rng }
 import ./chapters { Chapter, Voyage, seed_count }
 import ./storm
-import ./umpire { is_in_range, wins }
+import ./umpire { is_in_range, is_on_another, wins }
 
-// Does as the hints say until there are none, and returns how many it took.
+// Does as the hints say until there are none, and returns how many it took. No island may be put
+// down on another, or be moved a third time unless that wins.
 fn hints_to_win(puzzle: Puzzle, take layout: Layout) -> Int {
-  var taken = 0
-  while hint(puzzle, layout) is some(advice) and taken < 50 {
-    if layout.pins[advice.island] { layout.toggle_pin(advice.island) }
+  var moves = List.filled(layout.poses.size, 0)
+  while hint(puzzle, layout) is some(advice) {
+    if layout.pins[advice.island] {
+      layout.toggle_pin(advice.island)
+      continue
+    }
+
     layout.place_alone(advice.island, advice.to)
-    taken += 1
+    moves[advice.island] += 1
+    expect moves[advice.island] <= 2 or wins(puzzle.village, layout.poses)
+    expect not is_on_another(puzzle.village, layout.poses, advice.island)
   }
 
   expect survey(puzzle.village, layout.poses).is_won()
-  taken
+  moves.sum()
 }
 
-test "from the storm, it takes fewer hints to win than there are islands" {
+test "from the storm, it takes at most two hints for each island but one" {
   set_time_limit(120s)
   chapter = each(Chapter.all)
   for seed in [chapter.seed, 500, 501] {
     puzzle = Voyage { chapter, seed }.puzzle()
-    expect hints_to_win(puzzle, storm.scatter(puzzle.village, seed, :wide)) < chapter.islands
+    expect hints_to_win(puzzle, storm.scatter(puzzle.village, seed, :wide))
+      <= 2 * (chapter.islands - 1)
   }
 }
 
@@ -35,7 +43,7 @@ test "hints win from any layout with any pins, even at the edge of the sky" (
     if is_pinned { layout.toggle_pin(i) }
   }
 
-  expect hints_to_win(Chapter.larkrise.voyage().puzzle(), layout) <= 4
+  expect hints_to_win(Chapter.larkrise.voyage().puzzle(), layout) <= 8
 }
 
 test "a hint keeps the player's work, and picks the one island that's astray, even if it's pinned" {
@@ -50,7 +58,7 @@ test "a hint keeps the player's work, and picks the one island that's astray, ev
     and is_near(advice.to, built[5])
 }
 
-test "hints win a made-up village of any size from any layout, with a hint at most for each island" (
+test "hints win a made-up village of any size from any layout, with two at most for each island" (
   voyage: Voyage,
   poses: [Pose; 10],
   shrink: u8,
@@ -60,7 +68,49 @@ test "hints win a made-up village of any size from any layout, with a hint at mo
   // A larger `shrink` heaps the islands together.
   heaped = poses.map(it => Pose(it.x / (Int(shrink) + 1), it.y / (Int(shrink) + 1), it.degrees))
   count = voyage.chapter.islands
-  expect hints_to_win(voyage.puzzle(), Layout(heaped[..count])) <= count
+  expect hints_to_win(voyage.puzzle(), Layout(heaped[..count])) <= 2 * count
+}
+
+// Each island is on or near a place in the solution, but seldom its own, so most are in the way.
+fn shuffled(puzzle: Puzzle, edit rng: Rng) -> Layout {
+  anchor = Pose(rng.between(-14_000, 14_000), rng.between(-14_000, 14_000), rng.below(360))
+  var poses = aligned(puzzle.solution, 0, anchor)
+  rng.shuffle(edit poses[rng.below(poses.size)..])
+  most = [0, 20, 150, 400][rng.below(4)]
+  for i in 0..poses.size {
+    (dx, dy, turn) = (rng.between(-most, most), rng.between(-most, most), rng.between(-most, most))
+    poses = changed(poses, i, dx, dy, turn: turn / 10)
+  }
+
+  var layout = Layout(poses)
+  for i in 0..layout.poses.size {
+    if rng.below(5) == 0 { layout.toggle_pin(i) }
+  }
+
+  layout
+}
+
+test "hints sort out islands that are in each other's places, even against the edge of the sky" {
+  set_time_limit(120s)
+  chapter = each(Chapter.all)
+  var rng = random.new(Int(chapter))
+  for _ in 0..10 {
+    puzzle = Voyage { chapter, seed: rng.below(seed_count) }.puzzle()
+    expect hints_to_win(puzzle, shuffled(puzzle, edit rng)) <= 2 * chapter.islands
+  }
+}
+
+test "of two islands in each other's places, one waits nearby, and the rest are left alone" {
+  puzzle = Chapter.windlass.voyage().puzzle()
+  var poses = copy puzzle.solution
+  poses.swap(5, 6)
+  var layout = Layout(poses)
+  aside = hint(puzzle, layout) else panic("a layout that hasn't won has a hint")
+  expect aside.island >= 5 and distance(aside.to.middle(), poses[aside.island].middle()) <= 1200
+  expect hints_to_win(puzzle, layout) == 3
+
+  for island in [5, 6] { layout.toggle_pin(island) }
+  expect hint(puzzle, layout)?.island == aside.island
 }
 
 fn changed(poses: [Pose], island: Int, dx: Int, dy: Int, turn: Int = 0) -> List<Pose> {

@@ -74,6 +74,10 @@ fn shores_of(village: Village, poses: [Pose]) -> List<List<Point>> {
   List.filled_by(poses.size, i => shore_at(village.islands[i], poses[i]))
 }
 
+pub fn is_on_another(village: Village, poses: [Pose], island: Int) -> Bool {
+  islands_on_others(shores_of(village, poses)).has(island)
+}
+
 pub fn wins(village: Village, poses: [Pose]) -> Bool {
   shores = shores_of(village, poses)
   islands_on_others(shores).is_empty()
