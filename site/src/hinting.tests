@@ -1,5 +1,5 @@
 import json
-import test_tabs { BrowserTab, becomes_true, css, open_blank_tab, open_tab, wait }
+import test_tabs { BrowserTab, becomes_true, css, open_blank_tab, open_tab, role, wait }
 import ./player { carry, grab, middle_of, pin, poses_of, resume }
 import ./rules/chapters { Chapter }
 import ./rules/geometry { Point }
@@ -179,4 +179,38 @@ test "from the storm, hints alone win without ever putting one island on another
   }
 
   expect tab.is_visible("{chapter.title} is moored!")
+}
+
+fn fitting_letters(tab: BrowserTab) -> List<Text> { tab.texts(css(".entry.is-fits .letter")) }
+
+// Takes a hint, and returns how many bridges it broke. The page has to name just those.
+fn expect_losses_named(tab: BrowserTab) -> Int {
+  before = fitting_letters(tab)
+  ask(tab)
+  after = fitting_letters(tab)
+  lost = before.filter(letter => not after.has(letter))
+  said = tab.texts(role(:status)).filter(text => text.contains("let go"))
+  match lost.size {
+    0 => expect not tab.has_text(css("body"), "let go")
+    1 => expect said == ["The wind had to let go of bridge {lost[0]}."]
+    else => {
+      letters = "{lost[..lost.size - 1].join(", ")} and {lost[lost.size - 1]}"
+      expect said == ["The wind had to let go of bridges {letters}."]
+    }
+  }
+
+  expect said.all(text => tab.is_visible(text))
+  lost.size
+}
+
+fn high_haven_but_two() -> BrowserTab {
+  resume(Chapter.high_haven.voyage(), high_haven_but_one[..9] + [Pose(-6000, 0)])
+}
+
+test "with two islands left to place, each hint names the bridges that it had to let go" {
+  set_time_limit(120s)
+  tab = high_haven_but_two()
+  var losses = List<Int>()
+  while tab.is_enabled("Hint") and losses.size < 20 { losses.push(expect_losses_named(tab)) }
+  expect tab.is_visible("High Haven is moored!") and losses.sum() > 0
 }
