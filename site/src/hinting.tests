@@ -1,4 +1,5 @@
 import json
+import random
 import test_tabs { BrowserTab, becomes_true, css, open_blank_tab, open_tab, role, wait }
 import ./player { carry, grab, middle_of, pin, poses_of, resume }
 import ./rules/chapters { Chapter }
@@ -213,4 +214,43 @@ test "with two islands left to place, each hint names the bridges that it had to
   var losses = List<Int>()
   while tab.is_enabled("Hint") and losses.size < 20 { losses.push(expect_losses_named(tab)) }
   expect tab.is_visible("High Haven is moored!") and losses.sum() > 0
+}
+
+test "the page only ever names the bridges that the latest change let go, if that was a hint" {
+  set_time_limit(180s)
+  var rng = random.new(each(1, 2)), losses = List<Int>()
+
+  // The village is built in two halves, far apart, so one of them has to be taken to pieces.
+  voyage = Chapter.kites_rest.voyage()
+  var halves = copy voyage.puzzle().solution
+  for i in rng.sample([0, 1, 2, 3, 4, 5], 3) { halves[i] = Pose(halves[i].x + 5000, halves[i].y) }
+  tab = resume(voyage, halves)
+  for _ in 0..10 {
+    if tab.is_enabled("Hint") { losses.push(expect_losses_named(tab)) }
+    if rng.below(2) == 0 {
+      tab.click("Undo")
+      expect not tab.has_text(css("body"), "let go")
+    }
+  }
+
+  expect losses.has(0) and losses.sum() > 0
+}
+
+test "word of a bridge that was let go is in sight, and doesn't outlast its game" {
+  set_time_limit(120s)
+  tab = high_haven_but_two()
+  for _ in 0..10 {
+    if expect_losses_named(tab) > 0 { break }
+  }
+
+  // The list is scrolled to its end, which takes its own advice out of sight.
+  tab.resize(360, 740)
+  tab.scroll_by(css("aside"), 0.0, 2000.0)
+  (word, stage) = (tab.bounding_box(css(".let-go")), tab.bounding_box(css(".stage")))
+  expect stage.y <= word.y and word.y + word.height <= tab.bounding_box(css(".toolbar")).y
+  expect 0.0 <= word.x and word.x + word.width <= 360.0
+
+  tab.click(css("#village"))
+  tab.click("First Light")
+  expect not tab.has_text(css("body"), "let go")
 }
