@@ -39,6 +39,7 @@ From the owner:
 
 - If moving and spinning one unpinned island would win, a hint does that. It finds such a place whenever there's one with room to spare, which would still win with the island a tenth of a pace off in any direction. If only a pinned island could win like this, the hint asks for that pin.
 - The island that a hint moves ends up touching no other. If one is in the way, the hint moves that first, to its own place or to clear sky nearby, or asks for its pin. Hints alone win from any layout, in at most twice as many moves as there are islands.
+- If a hint breaks bridges that fitted, the page names them, in sight and to screen readers, until the next change to the game.
 - Start over clears the hint record, even if the player remembers the answer. A logbook that's edited by hand is the player's own affair.
 - A seed keeps its village for good, and saved games still open.
 - At 360 pixels wide and up, Redo is beside Undo, and every button in their bar can be seen and tapped.
@@ -99,4 +100,5 @@ The page uses Stet's look, icons, dialogs, toasts, tooltips, shortcuts, extra/un
 
 - **Zoomable itself** takes drags and the arrow keys to pan a picture with fixed edges, and here those move islands. Its guide points to extra/gestures for that.
 - **extra/data_table** isn't used for the bridges, which are a short list of gauges in a fixed order, with nothing to sort, filter or select.
+- **A toast** doesn't name the bridges that a hint let go. One without a button can't be taken back, so it would still be there after the next hint or an Undo.
 - **extra/panes** isn't used, since the list needs only one width and the sky takes the rest.

@@ -3,7 +3,7 @@ import widgets/dialog
 import widgets/toasts
 import widgets/tooltips
 import ./art/weather { Weather }
-import ./help { Coach }
+import ./help { Coach, LetGo }
 import ./ledger { Ledger }
 import ./masthead { Masthead }
 import ./rules/hint
@@ -36,6 +36,7 @@ view Stage() {
     <Weather calm={100 * game.found.usable_count() / game.found.spans.size}/>
     <Sky/>
     <Coach/>
+    <LetGo/>
     <Toolbar/>
     <buttons.Buttons
       can_zoom_in={camera.can_zoom_in}

@@ -5,7 +5,7 @@ h3 { margin: 0.9rem 0 0.3rem; font: 700 1.1rem var(--font-heading) }
 ul { margin: 0; padding-left: 1.1rem }
 section p { margin: 0 0 0.6rem }
 
-.coach {
+.coach, .let-go {
   position: absolute;
   inset: 0.75rem 0.75rem auto;
   width: fit-content;
@@ -19,6 +19,10 @@ section p { margin: 0 0 0.6rem }
   pointer-events: none;
 }
 
+/* It's just above the buttons, where neither the coach nor a toast covers it. */
+.let-go { inset-block: auto 4.5rem }
+
 @media (max-width: 520px) {
-  .coach { inset: 0.3rem 0.3rem auto; padding: 0.2rem 0.6rem; font-size: 0.75rem }
+  .coach { inset: 0.3rem 0.3rem auto }
+  .coach, .let-go { padding: 0.2rem 0.6rem; font-size: 0.75rem }
 }

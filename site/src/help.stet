@@ -1,5 +1,6 @@
-// How to play, and the two lines of coaching that a newcomer sees in the sky.
+// How to play, and what's said over the sky: a newcomer's coaching, and what a hint has cost.
 import widgets/shortcuts
+import ./rules/reading { let_go_text }
 import ./sheet { Sheet }
 import ./state/game
 import ./state/keys
@@ -68,4 +69,11 @@ pub view Coach() {
       "Drag the ring to spin it. Aim each post at its colored band."
     }
   </p>
+}
+
+// The status is always there, since screen readers may not announce one that has only just come.
+pub view LetGo() {
+  <div role="status">
+    if not game.let_go.is_empty() { <p class="let-go">{let_go_text(game.let_go)}</p> }
+  </div>
 }

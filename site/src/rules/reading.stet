@@ -87,7 +87,10 @@ pub fn gauge_percent(bridge: Bridge, span: Span) -> Int {
 
 // As in "Mill, Pond and Keep".
 pub fn names_text(village: Village, islands: [Int]) -> Text {
-  names = islands.map(island => village.name_of(island))
+  listed(islands.map(island => Text(village.name_of(island))))
+}
+
+fn listed(names: [Text]) -> Text {
   last = names.last() else return ""
   if names.size == 1 { last } else { "{names[..names.size - 1].join(", ")} and {last}" }
 }
@@ -109,4 +112,27 @@ pub fn swing_text(village: Village, group: Group) -> Text {
   }
 
   if group.islands.size == 1 { "{names} is adrift." } else { "{names} are adrift." }
+}
+
+// The bridges that fitted before a change, and don't after it.
+pub fn lost_bridges(before: Survey, after: Survey) -> List<Int> {
+  require before.spans.size == after.spans.size
+  claim every i: Int {
+    result.has(i)
+      == (0 <= i < before.spans.size
+        and before.spans[i].is_usable()
+        and not after.spans[i].is_usable())
+  }
+
+  var lost = List<Int>()
+  for i, span in before.spans {
+    if span.is_usable() and not after.spans[i].is_usable() { lost.push(i) }
+  }
+
+  lost
+}
+
+pub fn let_go_text(bridges: [Int]) -> Text {
+  noun = if bridges.size == 1 { "bridge" } else { "bridges" }
+  "The wind had to let go of {noun} {listed(bridges.map(letter))}."
 }

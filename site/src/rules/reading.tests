@@ -57,6 +57,12 @@ test "islands are listed as in a sentence" {
   expect condition_text(village, span_to(500, 0, 180)) == "crosses Beacon"
 }
 
+test "bridges that were let go are named by their letters" {
+  expect let_go_text([3]) == "The wind had to let go of bridge D."
+  expect let_go_text([3, 17]) == "The wind had to let go of bridges D and R."
+  expect let_go_text([0, 3, 17]) == "The wind had to let go of bridges A, D and R."
+}
+
 test "a group either swings on a bridge or is adrift" {
   say = each([
     (Group { islands: [0, 2], tether: 1 }, "Mill and Orchard can swing freely on bridge B."),

@@ -5,6 +5,7 @@ import widgets/toasts
 import ../rules/chapters { Chapter, Voyage }
 import ../rules/play { Play }
 import ../rules/pose { Pose }
+import ../rules/reading { lost_bridges }
 import ../rules/storm { Shape }
 import ../rules/survey { survey }
 import ../rules/swing { Group, untied }
@@ -16,6 +17,9 @@ pub var selected: Int? = none
 
 // How many times a game has been taken up. What changes along with this wasn't the player's doing.
 pub var sitting = 0
+
+// The bridges that a hint has just broken. The next change to the game clears it.
+pub var let_go: List<Int> = []
 
 pub live voyage = @current.voyage
 pub live village = @current.puzzle.village
@@ -61,6 +65,7 @@ fn take_up(destination: Voyage) {
   flight.land()
   @current = Play(destination, saves.logbook, screen_shape())
   @sitting += 1
+  @let_go = []
 }
 
 pub fn open(destination: Voyage) {
@@ -89,6 +94,7 @@ pub fn start_over() {
 // Every change to the layout ends here, once it's over.
 fn settle() {
   flight.land()
+  @let_go = []
   saves.record(@current)
 }
 
@@ -139,9 +145,11 @@ pub fn nudge(dx: Int = 0, dy: Int = 0, degrees: Int = 0) {
 // Blows one island to where it could go, or else points out a pin that's in the way.
 pub fn take_hint() {
   before = copy @layout.poses
+  found_before = copy @current.found
   advice = @current.take_hint() else return
   @selected = advice.island
   settle()
+  @let_go = lost_bridges(found_before, @current.found)
   if @layout.pins[advice.island] {
     toasts.show("The wind would move {@village.name_of(advice.island)}. Unpin it, and ask again.")
   } else {
