@@ -201,3 +201,24 @@ test "every game in a full logbook can be taken up from the list, even on a phon
   tab.click(css("#village"))
   expect not tab.overflows_horizontally(css("html, dialog"))
 }
+
+test "forty finished games don't push out an unfinished one, though forty unfinished ones do" {
+  set_time_limit(180s)
+  are_won = each(true, false)
+  tab = open_tab("/?village=high_haven")
+  tab.set_reduced_motion(true)
+  tab.press_in(css("#island-0"), "shift+left")
+  village = Chapter.high_haven.voyage().puzzle().village
+  left = poses_of(tab, village)
+  for seed in 101..=140 {
+    tab.visit("/?village=first_light&seed={seed}")
+    tab.press_in(css("#island-0"), "left")
+    while are_won and tab.is_enabled("Hint") { tab.click("Hint") }
+  }
+
+  tab.click(css("#village"))
+  expect tab.is_visible("First Light no. 101") == not are_won
+  expect tab.is_visible("First Light no. 102") and tab.is_visible("First Light no. 140")
+  tab.click("High Haven")
+  expect (poses_of(tab, village) == left) == are_won
+}
