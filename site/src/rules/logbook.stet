@@ -13,6 +13,11 @@ const most_games = 40
 pub data SavedGame { voyage: Voyage, layout: Layout, is_aided: Bool = false }
 pub SavedGame is Json
 
+spec fn has_winning_layout(game: SavedGame) -> Bool {
+  game.layout.poses.size == game.voyage.chapter.islands
+    and survey(game.voyage.puzzle().village, game.layout.poses).is_won()
+}
+
 // How well a chapter has gone so far, from worst to best.
 pub type Honor = unfinished | moored | unaided
 pub Honor is Json
@@ -80,6 +85,13 @@ pub fn Logbook.record(edit self, play: Play) {
       and game.is_aided == play.is_aided
       and 1 <= @games.size <= 40
       and @games[..@games.size - 1] == others[max(0, others.size - 39)..]
+  }
+
+  // An unfinished game is never dropped while another village's finished game could go instead.
+  claim every game in others {
+    if not has_winning_layout(game) and not @games.has(game) {
+      every kept in @games { kept.voyage == play.voyage or not has_winning_layout(kept) }
+    }
   }
 
   // Looking at a village, which leaves it as the storm did, never costs the player another game.
