@@ -32,7 +32,7 @@ Where the brief was silent:
 - "Most bridges" is more than half. A group "can swing freely" if it has no pin, and one usable bridge at most ties it to the rest. With no pins at all, the largest group that holds itself together counts as still.
 - A run of nudges to one island is one step to undo. A win ends the run, so that Undo can get back to it.
 - A win counts when the island is put down. Islands stay within 120 paces of the middle of the sky, each way.
-- The browser keeps the last 40 games. A village that has only been looked at isn't one of them. A hint stays on a game's record until it's started over.
+- The browser keeps 40 games. A village that has only been looked at isn't one of them. A hint stays on a game's record until it's started over.
 - Two tabs in the same village play one game. Each follows the other's moves and hints, and can't undo past them.
 
 From the owner:
@@ -40,6 +40,7 @@ From the owner:
 - If moving and spinning one unpinned island would win, a hint does that. It finds such a place whenever there's one with room to spare, which would still win with the island a tenth of a pace off in any direction. If only a pinned island could win like this, the hint asks for that pin.
 - The island that a hint moves ends up touching no other. If one is in the way, the hint moves that first, to its own place or to clear sky nearby, or asks for its pin. Hints alone win from any layout, in at most twice as many moves as there are islands.
 - If a hint breaks bridges that fitted, the page names them, in sight and to screen readers, until the next change to the game.
+- When a game has to go, it's the longest unplayed one whose layout wins. Only if none of the others wins is it the longest unplayed of all. The game that's being played always stays, and so do awards.
 - Start over clears the hint record, even if the player remembers the answer. A logbook that's edited by hand is the player's own affair.
 - A seed keeps its village for good, and saved games still open.
 - At 360 pixels wide and up, Redo is beside Undo, and every button in their bar can be seen and tapped.
@@ -66,7 +67,7 @@ From the owner:
 - A village is moored only in a layout that wins, and always is in one once nothing's held. It never becomes moored in the middle of a drag.
 - A hint moves one island at most. It goes on the game's record, and the page has no other way to ask for one. Of the moves, only Start over clears that record, and it leaves nothing to undo or redo.
 - Saving a game that's won and put down earns its size an award, which is the star if it had no hint. Saving earns nothing otherwise, and never lowers an award.
-- The game that's saved is the one that's taken up again, with its pins and its hint. The logbook keeps the 40 latest, and looking at a village never pushes one out. Writing it to the browser and reading it back is only tested.
+- The game that's saved is the one that's taken up again, with its pins and its hint. The logbook keeps 40, and makes room by dropping the longest unplayed game that's won, or else the longest unplayed of all. So no unfinished game goes while another village's finished one stays, and looking at a village never pushes one out. Writing it to the browser and reading it back is only tested.
 - A village has as many islands and bridges as its entry promises, each with a slack of 1 or 2. The storm's layout is never already a win.
 
 ## What's checked as it runs

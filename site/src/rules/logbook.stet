@@ -13,9 +13,18 @@ const most_games = 40
 pub data SavedGame { voyage: Voyage, layout: Layout, is_aided: Bool = false }
 pub SavedGame is Json
 
-spec fn has_winning_layout(game: SavedGame) -> Bool {
+// This has to make the village, so it's only asked when a game must go.
+fn has_winning_layout(game: SavedGame) -> Bool {
   game.layout.poses.size == game.voyage.chapter.islands
     and survey(game.voyage.puzzle().village, game.layout.poses).is_won()
+}
+
+// What's left when `count` games have gone. Each time it's the longest unplayed one whose layout
+// wins, or else the longest unplayed of all.
+spec fn thinned(games: [SavedGame], count: Int) -> [SavedGame] {
+  if count <= 0 or games.is_empty() { return games }
+  gone = games.find_where(has_winning_layout) else 0
+  thinned(games[..gone] + games[gone + 1..], count - 1)
 }
 
 // How well a chapter has gone so far, from worst to best.
@@ -76,15 +85,15 @@ pub fn Logbook.record(edit self, play: Play) {
 
   spec others = old @games.filter(other => other.voyage != play.voyage)
 
-  // The other villages' games stay in order, and only the longest unplayed make way.
+  // The game that's being played stays, and so do the others, in order, unless there's no room.
   claim if is_only_seen and old @game_for(play.voyage) is none {
     @games == old @games
   } else {
     @game_for(play.voyage) is some(game)
       and game.layout == play.layout
       and game.is_aided == play.is_aided
-      and 1 <= @games.size <= 40
-      and @games[..@games.size - 1] == others[max(0, others.size - 39)..]
+      and @games.size == min(others.size + 1, 40)
+      and @games[..@games.size - 1] == thinned(others, others.size - 39)
   }
 
   // An unfinished game is never dropped while another village's finished game could go instead.
@@ -108,8 +117,11 @@ pub fn Logbook.record(edit self, play: Play) {
 
 fn Logbook.keep(edit self, game: SavedGame) {
   @games.retain(other => other.voyage != game.voyage)
+  while @games.size >= most_games {
+    _ = @games.remove(@games.find_where(has_winning_layout) else 0)
+  }
+
   @games.push(game)
-  if @games.size > most_games { @games.remove_range(0, @games.size - most_games) }
 }
 
 pub fn Logbook.honor_of(self, chapter: Chapter) -> Honor { @honors.get(chapter) else :unfinished }
