@@ -13,10 +13,24 @@ const most_games = 40
 pub data SavedGame { voyage: Voyage, layout: Layout, is_aided: Bool = false }
 pub SavedGame is Json
 
-// This has to make the village, so it's only asked when a game must go.
 fn has_winning_layout(game: SavedGame) -> Bool {
   game.layout.poses.size == game.voyage.chapter.islands
     and survey(game.voyage.puzzle().village, game.layout.poses).is_won()
+}
+
+// Judging a game means making its village, and forty at once would be a pause. So it can be done
+// beforehand. These are never saved, and can only change how long an answer takes.
+pub type Verdicts { known: Map<SavedGame, Bool> = Map() }
+  claim every game, is_won in @known { is_won == has_winning_layout(game) }
+
+pub fn Verdicts.new() -> Verdicts { Verdicts {} }
+
+pub fn Verdicts.learn(edit self, game: SavedGame) { @known[game] = @is_won(game) }
+
+pub fn Verdicts.is_won(self, game: SavedGame) -> Bool {
+  claim result == has_winning_layout(game)
+
+  @known.get(game) else has_winning_layout(game)
 }
 
 // What's left when `count` games have gone. Each time it's the longest unplayed one whose layout
@@ -59,9 +73,13 @@ pub fn Logbook.game_for(self, voyage: Voyage) -> SavedGame? {
   @games.last_where(it => it.voyage == voyage and it.layout.poses.size == voyage.chapter.islands)
 }
 
+pub fn Logbook.has_room_for(self, voyage: Voyage) -> Bool {
+  @games.count(other => other.voyage != voyage) < most_games
+}
+
 // Saves the game as it stands, with any award that it has earned. A village only gets a place once
 // it has been played in.
-pub fn Logbook.record(edit self, play: Play) {
+pub fn Logbook.record(edit self, play: Play, verdicts: Verdicts = Verdicts()) {
   spec has_won = play.held() is none and survey(play.puzzle.village, play.layout.poses).is_won()
   spec own = play.voyage.chapter
   claim if has_won {
@@ -109,16 +127,17 @@ pub fn Logbook.record(edit self, play: Play) {
   }
 
   if @game_for(play.voyage) is none and play.is_untouched() { return }
-  @keep(SavedGame { voyage: play.voyage, layout: play.layout, is_aided: play.is_aided })
+  saved = SavedGame { voyage: play.voyage, layout: play.layout, is_aided: play.is_aided }
+  @keep(saved, verdicts: verdicts)
   if play.held() is none and play.is_moored() {
     @award(play.voyage.chapter, if play.is_aided { :moored } else { :unaided })
   }
 }
 
-fn Logbook.keep(edit self, game: SavedGame) {
+fn Logbook.keep(edit self, game: SavedGame, verdicts: Verdicts = Verdicts()) {
   @games.retain(other => other.voyage != game.voyage)
   while @games.size >= most_games {
-    _ = @games.remove(@games.find_where(has_winning_layout) else 0)
+    _ = @games.remove(@games.find_where(other => verdicts.is_won(other)) else 0)
   }
 
   @games.push(game)

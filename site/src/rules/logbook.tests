@@ -12,6 +12,8 @@ test "each village has one saved game, and the longest unplayed is the first to 
   for seed in 0..most_games { logbook.keep(game_at(seed, 0)) }
   logbook.keep(game_at(0, 7))
   expect logbook.games.size == most_games
+  expect logbook.has_room_for(game_at(0, 0).voyage)
+  expect not logbook.has_room_for(game_at(99, 0).voyage)
   logbook.keep(game_at(99, 0))
   expect logbook.game_for(game_at(0, 0).voyage) == game_at(0, 7)
   expect logbook.game_for(game_at(1, 0).voyage) is none
@@ -25,12 +27,13 @@ fn won_game(seed: Int) -> SavedGame {
 
 test "finished games go first, from the longest unplayed, but never the one that's being played" {
   games = List.filled_by(40, seed => if seed is 7 | 20 { won_game(seed) } else { game_at(seed, 0) })
-  var logbook = Logbook { games }
+  var logbook = Logbook { games }, verdicts = Verdicts()
+  for game in games[..each(0, 10, 40)] { verdicts.learn(game) }
   for (played, gone) in [
     (won_game(50), 7), (game_at(51, 0), 20), (game_at(52, 0), 50), (won_game(53), 0),
   ] {
     expected = logbook.games.filter(it => it.voyage.seed != gone) + [played]
-    logbook.keep(played)
+    logbook.keep(played, verdicts: verdicts)
     expect logbook.games == expected
   }
 }
