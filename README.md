@@ -65,7 +65,8 @@ From the owner:
 - Only the bridges that are usable when an island is picked up are tied on for towing.
 - Giving up a drag puts everything back as it was when the island was picked up.
 - A village is moored only in a layout that wins, and always is in one once nothing's held. It never becomes moored in the middle of a drag.
-- A hint moves one island at most. It goes on the game's record, and the page has no other way to ask for one. Of the moves, only Start over clears that record, and it leaves nothing to undo or redo.
+- A hint moves one island at most, and leaves no spot of that one on another. It goes on the game's record, and the page has no other way to ask for one. Of the moves, only Start over clears that record, and it leaves nothing to undo or redo.
+- Given the verdicts before and after a hint, the bridges that are found to be let go are just those that fitted and no longer do. Passing it those verdicts, and the wording, are only tested.
 - Saving a game that's won and put down earns its size an award, which is the star if it had no hint. Saving earns nothing otherwise, and never lowers an award.
 - The game that's saved is the one that's taken up again, with its pins and its hint. The logbook keeps 40, and makes room by dropping the longest unplayed game that's won, or else the longest unplayed of all. So no unfinished game goes while another village's finished one stays, and looking at a village never pushes one out. Writing it to the browser and reading it back is only tested.
 - A village has as many islands and bridges as its entry promises, each with a slack of 1 or 2. The storm's layout is never already a win.
@@ -73,6 +74,7 @@ From the owner:
 ## What's checked as it runs
 
 - Every village can be won, because it's only offered with a layout that passes the judge.
+- A place that a hint finds for the last island wins, because it's only used once it has passed the judge.
 - Each shore goes clockwise, by a margin that the proof of no false alarms relies on. That's checked whenever an island is made.
 
 ## What's only tested
@@ -81,7 +83,9 @@ From the owner:
 - That a seed makes the same village as in the first version, for 13 seeds of each size, and that a game which that version saved still opens.
 - That making and scattering a village finishes, for fixed and generated seeds of each size.
 - Which groups can swing, compared with trying every set of islands. That covers every way of bridging four islands, with up to two bridges a pair and any pins, and five with one a pair and no pins. For six, the bridges and pins are generated.
-- That a drag takes its island where it's asked to, where towing leaves the others, and that hints lead to a win. Towing keeps the other islands' bridges in range, unless it pushes them against the edge of the sky. It can still swing rock across one.
+- That one hint finishes a village whenever one unpinned island can, with room to spare. That's tried on drawn wins of every size. Other tests check that the search never rules out a bare win, and that it looks finely enough.
+- That hints alone win within their limit, and find clear sky for an island that's in the way. That's tried from storms, heaps, the edge of the sky, and islands in each other's places.
+- That a drag takes its island where it's asked to, and where towing leaves the others. Towing keeps the other islands' bridges in range, unless it pushes them against the edge of the sky. It can still swing rock across one.
 - Undo and Redo, which are compared with a plain account of the game. That includes their never shifting an island while its pin is in. Undo also has to reach every layout that was moored.
 - All that the page shows and does, including that it saves after each move, and shows the crowd just when the village is moored. Page tests read back the shores, bridges, bands, figures and crowd, and cover the pointer, touch, keys, interrupted drags, saving, addresses, two tabs and a phone's screen. One plays at random, with the second judge looking on, and another compares two tabs that take turns with one that plays alone. They check when a bell rings, but nobody has listened to it.
 

@@ -6,7 +6,7 @@ import ./geometry { Point, distance }
 import ./layout { Layout, with_one_moved }
 import ./pose { Pose, pace, sky_edge }
 import ./puzzle { Puzzle }
-import ./rock { Rock }
+import ./rock { Rock, share_ground }
 import ./survey { survey }
 import ./village { Village }
 
@@ -22,8 +22,18 @@ const exact_distance = 3
 // An island that's moved out of the way is left at least this much sky on every side.
 const waiting_room = pace / 2
 
+spec fn lands_clear(village: Village, poses: [Pose], island: Int, to: Pose) -> Bool {
+  0 <= island < poses.size and every i, other in poses {
+    i == island
+      or not share_ground(Rock(village.islands[island], to), Rock(village.islands[i], other))
+  }
+}
+
 // Returns none if the layout has already won. The island may be one that has to be unpinned first.
 pub fn hint(puzzle: Puzzle, layout: Layout) -> Hint? {
+  claim (result is none) == survey(puzzle.village, layout.poses).is_won()
+  claim if result is some(it) { lands_clear(puzzle.village, layout.poses, it.island, it.to) }
+
   if survey(puzzle.village, layout.poses).is_won() { return none }
 
   planned = follow_plan(puzzle, layout)
@@ -32,6 +42,9 @@ pub fn hint(puzzle: Puzzle, layout: Layout) -> Hint? {
 
 // It only picks a pinned island if no other will do. The planned move is tried before any search.
 fn winning_move(village: Village, layout: Layout, planned: Hint) -> Hint? {
+  require layout.poses.size == village.islands.size and 0 <= planned.island < layout.poses.size
+  claim if result is some(it) { lands_clear(village, layout.poses, it.island, it.to) }
+
   is_enough = survey(village, with_one_moved(layout.poses, planned.island, planned.to)).is_won()
   for island in islands_of(layout).sorted_by(i => (layout.pins[i], i != planned.island)) {
     if island == planned.island and is_enough { return planned }
@@ -42,6 +55,8 @@ fn winning_move(village: Village, layout: Layout, planned: Hint) -> Hint? {
 }
 
 fn follow_plan(puzzle: Puzzle, layout: Layout) -> Hint {
+  claim lands_clear(puzzle.village, layout.poses, result.island, result.to)
+
   plan = best_plan(puzzle, layout)
   astray = islands_of(layout).filter(i => layout.poses[i] != plan[i])
   wanted = astray.max_by(
@@ -57,6 +72,9 @@ fn follow_plan(puzzle: Puzzle, layout: Layout) -> Hint {
 
 // The other islands that one would touch, if it were put down at `pose`.
 fn touched_by(village: Village, poses: [Pose], island: Int, pose: Pose) -> List<Int> {
+  require 0 <= island < poses.size
+  claim result.is_empty() == lands_clear(village, poses, island, pose)
+
   rock = Rock(village.islands[island], pose)
   var touched = List<Int>()
   for i, other in poses {
@@ -69,6 +87,8 @@ fn touched_by(village: Village, poses: [Pose], island: Int, pose: Pose) -> List<
 // The nearest place for an island to wait. It's clear of the plan too, so the island is never in
 // the way again, and its second move takes it home.
 fn clear_sky(puzzle: Puzzle, layout: Layout, plan: [Pose], island: Int) -> Pose {
+  claim lands_clear(puzzle.village, layout.poses, island, result)
+
   (village, from) = (puzzle.village, layout.poses[island])
   reaches = village.islands.map(it => it.reach())
   fitting = survey(village, layout.poses).spans.filter(span => span.is_usable())

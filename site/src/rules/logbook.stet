@@ -135,8 +135,25 @@ pub fn Logbook.record(edit self, play: Play, verdicts: Verdicts = Verdicts()) {
 }
 
 fn Logbook.keep(edit self, game: SavedGame, verdicts: Verdicts = Verdicts()) {
+  spec others = old @games.filter(other => other.voyage != game.voyage)
+  claim @games == thinned(others, others.size - 39) + [game]
+  claim @games.size == min(others.size + 1, 40)
+  claim others.size >= 40 or @games == others + [game]
+  claim every other in others {
+    if not has_winning_layout(other) and not @games.has(other) {
+      every kept in @games { kept == game or not has_winning_layout(kept) }
+    }
+  }
+
   @games.retain(other => other.voyage != game.voyage)
   while @games.size >= most_games {
+    invariant min(others.size, 39) <= @games.size <= others.size
+    invariant thinned(@games, @games.size - 39) == thinned(others, others.size - 39)
+    invariant others.size >= 40 or @games == others
+    invariant every other in others {
+      has_winning_layout(other) or @games.has(other) or not @games.any(has_winning_layout)
+    }
+
     _ = @games.remove(@games.find_where(other => verdicts.is_won(other)) else 0)
   }
 
