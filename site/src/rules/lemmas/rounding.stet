@@ -79,6 +79,6 @@ proof fn rounding_keeps_order(heading: Heading, from: Arrow, to: Arrow, start: A
   claim cross(start, end) > 0
 
   prove cross(a, b) == squared_scale(heading) * cross(from, to)
-  rounded_product(a.x, b.y, start.x, end.y)
+  rounded_product(a.x, b.y, start.x, end.y)  // The first term.
   rounded_product(a.y, b.x, start.y, end.x)  // The second term.
 }
