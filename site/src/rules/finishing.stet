@@ -18,10 +18,10 @@ const finest_width = 14
 // Rounding to the grid can shift a point by less than this, between one pose and another.
 const rounding = 2.0
 
-pub fn winning_place(village: Village, poses: [Pose], island: Int) -> Pose? {
+// `found` is the survey of these poses.
+pub fn winning_place(village: Village, poses: [Pose], found: Survey, island: Int) -> Pose? {
   claim if result is some(to) { survey(village, with_one_moved(poses, island, to)).is_won() }
 
-  found = survey(village, poses)
   if not is_sound_without(village, found, island) { return none }
 
   berth = Berth(village, found, island)

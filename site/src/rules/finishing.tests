@@ -4,23 +4,26 @@ import ./puzzle { Puzzle }
 import ./samples { squares }
 import ./umpire { is_in_range, wins }
 
+fn search(village: Village, poses: [Pose], island: Int) -> Pose? {
+  winning_place(village, poses, survey(village, poses), island)
+}
+
 test "a place is found between two bridges that leave just a tenth of a pace each way" (
   west: Pose,
 ) {
   set_time_limit(120s)
   (village, x) = (squares(3, [(0, 1), (1, 2)]), min(west.x, sky_edge - 1978))
   poses: List<Pose> = [Pose(x, west.y), Pose(0, 0, west.degrees), Pose(x + 1978, west.y)]
-  expect winning_place(village, poses, 1) is some(to)
-    and wins(village, with_one_moved(poses, 1, to))
+  expect search(village, poses, 1) is some(to) and wins(village, with_one_moved(poses, 1, to))
 }
 
 test "an island can't win alone if its bridges can't reach, or if something else is wrong" {
   village = squares(4, [(0, 1), (1, 2)])
   poses: List<Pose> = [Pose(0, 0), Pose(0, 0), Pose(1800, 0), Pose(0, 3000)]
-  expect winning_place(village, poses, 1) is not none
-  expect winning_place(village, poses, 0) is none
-  expect winning_place(village, with_one_moved(poses, 2, Pose(2010, 0)), 1) is none
-  expect winning_place(village, with_one_moved(poses, 3, Pose(-300, 0)), 1) is none
+  expect search(village, poses, 1) is not none
+  expect search(village, poses, 0) is none
+  expect search(village, with_one_moved(poses, 2, Pose(2010, 0)), 1) is none
+  expect search(village, with_one_moved(poses, 3, Pose(-300, 0)), 1) is none
 }
 
 fn is_won(village: Village, poses: [Pose]) -> Bool {

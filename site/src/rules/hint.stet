@@ -7,7 +7,7 @@ import ./layout { Layout, with_one_moved }
 import ./pose { Pose, pace, sky_edge }
 import ./puzzle { Puzzle }
 import ./rock { Rock, share_ground }
-import ./survey { survey }
+import ./survey { Survey, survey }
 import ./village { Village }
 
 pub data Hint { island: Int, to: Pose }
@@ -34,21 +34,24 @@ pub fn hint(puzzle: Puzzle, layout: Layout) -> Hint? {
   claim (result is none) == survey(puzzle.village, layout.poses).is_won()
   claim if result is some(it) { lands_clear(puzzle.village, layout.poses, it.island, it.to) }
 
-  if survey(puzzle.village, layout.poses).is_won() { return none }
+  found = survey(puzzle.village, layout.poses)
+  if found.is_won() { return none }
 
   planned = follow_plan(puzzle, layout)
-  winning_move(puzzle.village, layout, planned) else planned
+  winning_move(puzzle.village, layout, found, planned) else planned
 }
 
 // It only picks a pinned island if no other will do. The planned move is tried before any search.
-fn winning_move(village: Village, layout: Layout, planned: Hint) -> Hint? {
+fn winning_move(village: Village, layout: Layout, found: Survey, planned: Hint) -> Hint? {
   require layout.poses.size == village.islands.size and 0 <= planned.island < layout.poses.size
   claim if result is some(it) { lands_clear(village, layout.poses, it.island, it.to) }
 
   is_enough = survey(village, with_one_moved(layout.poses, planned.island, planned.to)).is_won()
   for island in islands_of(layout).sorted_by(i => (layout.pins[i], i != planned.island)) {
     if island == planned.island and is_enough { return planned }
-    if winning_place(village, layout.poses, island) is some(to) { return Hint { island, to } }
+    if winning_place(village, layout.poses, found, island) is some(to) {
+      return Hint { island, to }
+    }
   }
 
   none
