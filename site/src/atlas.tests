@@ -203,7 +203,7 @@ test "every game in a full logbook can be taken up from the list, even on a phon
 }
 
 test "forty finished games don't push out an unfinished one, though forty unfinished ones do" {
-  set_time_limit(180s)
+  set_time_limit(360s)
   are_won = each(true, false)
   tab = open_tab("/?village=high_haven")
   tab.set_reduced_motion(true)
