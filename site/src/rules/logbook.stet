@@ -13,6 +13,7 @@ const most_games = 40
 pub data SavedGame { voyage: Voyage, layout: Layout, is_aided: Bool = false }
 pub SavedGame is Json
 
+// Only the claims use this, so that a slip in the code can't change them too.
 fn has_winning_layout(game: SavedGame) -> Bool {
   game.layout.poses.size == game.voyage.chapter.islands
     and survey(game.voyage.puzzle().village, game.layout.poses).is_won()
@@ -30,7 +31,9 @@ pub fn Verdicts.learn(edit self, game: SavedGame) { @known[game] = @is_won(game)
 pub fn Verdicts.is_won(self, game: SavedGame) -> Bool {
   claim result == has_winning_layout(game)
 
-  @known.get(game) else has_winning_layout(game)
+  if @known.get(game) is some(is_won) { return is_won }
+  village = game.voyage.puzzle().village
+  game.layout.poses.size == village.islands.size and survey(village, game.layout.poses).is_won()
 }
 
 // What's left when `count` games have gone. Each time it's the longest unplayed one whose layout
