@@ -11,7 +11,11 @@ It's written in Stet, whose pages are experimental. It has only been tried in Ch
 ## Playing
 
 - **Drag** an island to move it, and **spin** it by its ring or with the wheel. Colored bands show where its posts have to go.
-- Bridges that fit **tow** other islands along. Double-click an island to **pin** it. Pull against a pin, and the bridges of the island in your hand strain and snap.
+- There are three ways to move. Choose one beside Pin, or step through them with G.
+  - With **Tow**, bridges that fit pull other islands along.
+  - With **Group**, the island and all that fitting bridges join to it slide as one, and spin about its middle.
+  - With **Alone**, no other island moves.
+- Double-click an island to **pin** it. Pull against a pin, and the bridges of the island in your hand strain and snap.
 - Drag the sky to pan, and pinch or scroll to zoom. With a keyboard, Tab picks an island, the arrows move it, Q and E spin it, and P pins it. A zoomed view goes to that island if it's out of sight.
 - There are eight villages, of three to ten islands, and dice that make up more. Those that you've played in are listed under the eight. A village's address opens the same one for a friend.
 - **Hint** blows one island into place, or out of the way. The list of villages stars each size that's been won without one.
@@ -46,6 +50,16 @@ From the owner:
 - At 360 pixels wide and up, Redo is beside Undo, and every button in their bar can be seen and tapped.
 - The list names every island that a bridge crosses, on every screen. A row may grow for that, but the sky doesn't shift.
 - The help says that only the grass counts as rock.
+- The way to move governs dragging, the ring, the wheel, the keys and the spin buttons, but not hints. A tab opens with Tow, and keeps its choice across islands and villages. Choosing isn't a step to undo, costs no star, and does nothing during a drag.
+- A group never includes a pinned island, or reaches through one. If the selected island is pinned, nothing moves.
+- A group's members are settled when a drag or a run of nudges begins. Changing the way to move ends a run.
+- Every member turns by the same angle, and is within 0.05 paces of where an exact move would put it, however many moves in a row that island makes with the same members.
+- Moving a group never breaks a bridge that fitted between its members, unless an outside island lies across it, and never makes two members overlap. An angle at which that can't be done is skipped.
+- Group shifts no island outside the group, Alone shifts none but the selected one, and neither shifts a pinned one.
+- At the edge of the sky the whole group stops, and a spin that would take a member outside doesn't happen.
+- Members are marked by more than color, the bar counts them, and screen readers get their names. Bands show only for bridges from a member to an outside island. When a group is put down, the view takes in all its members.
+- At 360 pixels wide and up, every button at the foot of the sky can be seen and tapped, and none covers another.
+- As a listed village opens, every letter and name can be read. Bridges' labels keep apart.
 
 ## What's proved
 
