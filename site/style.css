@@ -35,6 +35,28 @@ main {
   grid-area: stage;
   position: relative;
   overflow: clip;
+  container-type: inline-size;
+}
+
+/* Each thing at the foot of the sky has a cell of its own, so that none can cover another. */
+.foot {
+  position: absolute;
+  inset: auto 0.75rem 0.75rem;
+  display: grid;
+  grid-template: "word word" auto "toolbar zoom" auto / minmax(0, 1fr) auto;
+  gap: 0.4rem;
+  align-items: end;
+  pointer-events: none;
+}
+
+.foot .zoomable-buttons { position: static; grid-area: zoom; pointer-events: auto }
+
+@container (width < 730px) {
+  .foot { inset: auto 0.4rem 0.4rem }
+}
+
+@container (width < 356px) {
+  .foot .zoomable-buttons { flex-direction: column }
 }
 
 .toasts { --toasts-inset: 4.25rem auto auto 0.75rem }

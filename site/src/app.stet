@@ -36,12 +36,14 @@ view Stage() {
     <Weather calm={100 * game.found.usable_count() / game.found.spans.size}/>
     <Sky/>
     <Coach/>
-    <LetGo/>
-    <Toolbar/>
-    <buttons.Buttons
-      can_zoom_in={camera.can_zoom_in}
-      can_zoom_out={true}
-      on.zoom={camera.zoom(value)}
-    />
+    <div class="foot">
+      <LetGo/>
+      <Toolbar/>
+      <buttons.Buttons
+        can_zoom_in={camera.can_zoom_in}
+        can_zoom_out={true}
+        on.zoom={camera.zoom(value)}
+      />
+    </div>
   </div>
 }

@@ -6,8 +6,6 @@ ul { margin: 0; padding-left: 1.1rem }
 section p { margin: 0 0 0.6rem }
 
 .coach, .let-go {
-  position: absolute;
-  inset: 0.75rem 0.75rem auto;
   width: fit-content;
   margin: 0 auto;
   padding: 0.45rem 1.1rem;
@@ -19,8 +17,10 @@ section p { margin: 0 0 0.6rem }
   pointer-events: none;
 }
 
+.coach { position: absolute; inset: 0.75rem 0.75rem auto }
+
 /* It's just above the buttons, where neither the coach nor a toast covers it. */
-.let-go { inset-block: auto 4.5rem }
+.word { grid-area: word }
 
 @media (max-width: 520px) {
   .coach { inset: 0.3rem 0.3rem auto }

@@ -73,7 +73,7 @@ pub view Coach() {
 
 // The status is always there, since screen readers may not announce one that has only just come.
 pub view LetGo() {
-  <div role="status">
+  <div class="word" role="status">
     if not game.let_go.is_empty() { <p class="let-go">{let_go_text(game.let_go)}</p> }
   </div>
 }

@@ -109,3 +109,8 @@ pub fn drawn_state(tab: BrowserTab, bridge: Int) -> Text {
   classes = tab.attribute(css("#bridge-{bridge}"), "class") else ""
   classes.words().list().filter_map(word => word.strip_prefix("is-")).join(" ")
 }
+
+// The letters of the bridges that are listed as fitting, such as "ACD".
+pub fn fitting(tab: BrowserTab) -> Text { tab.texts(css(".entry.is-fits .letter")).join("") }
+
+pub fn chosen_way(tab: BrowserTab) -> Text { tab.texts(css(".ways [aria-pressed=true]")).join("") }

@@ -1,5 +1,6 @@
 // The buttons for the selected island, at the foot of the sky.
 import icons { Icon }
+import ./rules/play { Way }
 import ./state/game
 import ./tool { Tool }
 
@@ -23,6 +24,11 @@ pub view Toolbar() {
       disabled={is_pinned}
       on.click={game.nudge(degrees: degrees_a_press)}
     />
+    <div class="ways" role="group" aria-label="Way to move">
+      for way in Way.all {
+        <button aria-pressed={game.way == way} on.click={game.choose(way)}>{way.title}</button>
+      }
+    </div>
     <button class="pin-button" on.click={game.toggle_pin()}>
       if is_pinned {
         <Icon name={icons.pin_off}/>

@@ -1,4 +1,4 @@
-import test_tabs { css, open_tab }
+import test_tabs { BrowserTab, css, open_blank_tab, open_tab }
 import ./player {
   carry, drawn_state, grab, middle_of, pin, place, point_at, pose_of, poses_of, shifted, tap,
 }
@@ -82,4 +82,32 @@ test "the island in hand stays selected, even if the focus moves on" {
   grab(tab, 0)
   tab.focus("Pin Keep")
   expect tab.texts(css(".toolbar strong")) == ["Pines"]
+}
+
+fn expect_room_at_the_foot(tab: BrowserTab) {
+  stage = tab.bounding_box(css(".stage"))
+  boxes = tab.bounding_boxes(css(".foot button, .toolbar strong"))
+  expect boxes.size == 9
+  for i, box in boxes {
+    expect stage.x <= box.x and box.x + box.width <= stage.x + stage.width
+    expect stage.y <= box.y and box.y + box.height <= stage.y + stage.height
+    expect not boxes[..i].any(other => other.overlaps(box))
+  }
+
+  expect tab.bounding_boxes(css(".foot button")).all(it => min(it.width, it.height) >= 32.0)
+  expect not tab.overflows_horizontally(css("html, .toolbar, .toolbar strong, .toolbar button"))
+}
+
+test "from 360 pixels up, every button at the foot of the sky has room of its own" {
+  set_time_limit(180s)
+  tab = open_blank_tab()
+  if each(true, false) { tab.add_touch_screen() }
+  tab.visit("/?village=high_haven")
+  tab.set_frame_rate(5)
+  tab.press_in("Pin Orchard", "p")
+  upright = [360, 390, 427, 428, 441, 600, 729, 730, 761].map(width => (width, 900))
+  for (width, height) in upright + [(360, 320), (568, 320), (640, 360), (740, 360), (1080, 600)] {
+    tab.resize(width, height)
+    expect_room_at_the_foot(tab)
+  }
 }

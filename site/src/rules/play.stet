@@ -3,7 +3,7 @@
 import extra/undo { History }
 import ./chapters { Voyage }
 import ./hint { Hint, hint }
-import ./layout { Layout }
+import ./layout { Layout, with_one_moved }
 import ./logbook { Logbook }
 import ./pose { Pose }
 import ./puzzle { Puzzle }
@@ -11,6 +11,14 @@ import ./rock { share_ground }
 import ./storm { Shape }
 import ./survey { Survey, survey }
 import ./towing { Tow, is_tied_as_found }
+
+// What comes along when an island is moved.
+pub table Way | title: Str {
+  tow         | "Tow"
+  alone       | "Alone"
+}
+
+pub fn Way.next(self) -> Way { Way.all[(Int(self) + 1) % Way.all.size] }
 
 // A move that has begun and isn't over yet, such as a drag.
 type Move { island: Int, before: Layout, has_stayed_won: Bool, tow: Tow }
@@ -21,6 +29,7 @@ pub type Play {
   pub readonly layout: Layout,
   pub readonly found: Survey,
   pub readonly is_aided: Bool,
+  pub readonly way: Way = :tow,
   move: Move? = none,
   history: History<Layout> = History.new(),
 
@@ -136,6 +145,13 @@ pub fn Play.start_over(edit self, shape: Shape) {
   @history.clear()
 }
 
+// A change ends a run of nudges. It does nothing during a move.
+pub fn Play.choose(edit self, way: Way) {
+  if @move is not none or way == @way { return }
+  @way = way
+  @last_nudged = none
+}
+
 pub fn Play.pick_up(edit self, island: Int) {
   claim @layout == old @layout and @held() == (old @held() else island)
 
@@ -157,7 +173,10 @@ pub fn Play.steer(edit self, goal: Pose) {
 
   var layout = copy @layout
   if edit @move is some(move) and not layout.pins[move.island] {
-    layout.move_to(move.tow.lead_to(goal))
+    layout.move_to(match @way {
+      :tow => move.tow.lead_to(goal)
+      :alone => with_one_moved(layout.poses, move.island, goal)
+    })
   } else {
     return
   }

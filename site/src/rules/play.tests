@@ -15,6 +15,7 @@ type Deed =
   | put_back
   | nudge(Fourth, Near)
   | pin(Fourth)
+  | choose(Way)
   | hint
   | undo
   | redo
@@ -26,6 +27,7 @@ type Account {
   past: List<Layout> = [],
   future: List<Layout> = [],
   settled: Layout,
+  way: Way = :tow,
   held: Int? = none,
   has_stayed_won: Bool = false,
   nudging: Int? = none,
@@ -54,6 +56,7 @@ fn perform(edit play: Play, deed: Deed, logbook: Logbook) -> Bool {
     :put_back => play.put_back()
     :nudge(island, by_how_much) => return play.nudge(island, by_how_much, 0, by_how_much / 40)
     :pin(island) => return play.toggle_pin(island)
+    :choose(way) => play.choose(way)
     :hint => return play.take_hint() is not none
     :undo => return play.undo()
     :redo => return play.redo()
@@ -66,7 +69,7 @@ fn perform(edit play: Play, deed: Deed, logbook: Logbook) -> Bool {
 
 fn Account.follow(edit self, deed: Deed, was_won: Bool, now: Layout) {
   match deed {
-    :start_over => self = Account { settled: now, honor: @honor }
+    :start_over => self = Account { settled: now, way: @way, honor: @honor }
     :reload => self = Account { settled: @settled, is_aided: @is_aided, honor: @honor }
     :put_down if @held is not none => {
       @held = none
@@ -83,6 +86,10 @@ fn Account.follow(edit self, deed: Deed, was_won: Bool, now: Layout) {
       @step_to(now, nudged: island)
     }
     :pin(_) => @step_to(now)
+    :choose(way) => if way != @way {
+      @way = way
+      @nudging = none
+    }
     :hint => if not was_won {
       @is_aided = true
       @nudging = none
@@ -129,6 +136,7 @@ fn expect_faithful(deeds: [Deed]) -> Honor {
     }
 
     expect play.held() == account.held and play.is_aided == account.is_aided
+    expect play.way == account.way
     expect account.held is not none or play.layout == account.settled
     expect play.can_undo() == not account.past.is_empty()
     expect play.can_redo() == not account.future.is_empty()
@@ -187,6 +195,7 @@ test "every run of three moves is undone and redone a step at a time" {
     [:pick_up(3), :carry(50, 0, 0), :put_down],
     [:pick_up(3), :carry(50, 0, 0), :put_back],
     [:pin(3)],
+    [:choose(:alone)],
     [:hint],
     [:undo],
     [:undo, :redo],

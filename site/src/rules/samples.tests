@@ -1,5 +1,6 @@
 // Small villages for the tests, whose gaps can be worked out in one's head.
 import ./geometry { Point }
+import ./pose { Pose }
 import ./village { Bridge, Island, Landmark, Post, Village }
 
 // A square that's four paces wide.
@@ -27,3 +28,8 @@ pub fn squares(count: Size, links: [(Size, Size)]) -> Village {
     }),
   }
 }
+
+// Pond, Mill, Keep and Chapel. Bridge D is less than a hundredth of a pace from straining.
+pub const moored_larkrise: List<Pose> = [
+  Pose(20, -300, 299), Pose(-730, -870, 340), Pose(560, -1120, 5), Pose(-280, -2120, 329),
+]

@@ -8,9 +8,6 @@ import ./game
 // This leaves room for the crags and the jetties.
 const margin = 440
 
-// The buttons cover this many pixels at the foot of the sky.
-const buttons_height = 50.0
-
 // The view only widens by itself when an island comes this close to its edge.
 const least_margin = 200
 
@@ -28,7 +25,10 @@ var placement = Placement { x: 500.0, y: 350.0, scale: 0.2 }
 // Once the player has chosen a view, its zoom is left alone until they ask to see everything.
 var is_steered = false
 
-live clear_height = @height - buttons_height
+// The buttons cover this many pixels at the foot of the sky. In a narrow one they take two rows.
+live buttons_height = if @width < 428.0 { 86.0 } else if @width < 730.0 { 64.0 } else { 50.0 }
+
+live clear_height = @height - @buttons_height
 
 pub live scale = @placement.scale
 pub live can_zoom_in = @scale < largest_scale

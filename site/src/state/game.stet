@@ -3,7 +3,7 @@
 import router
 import widgets/toasts
 import ../rules/chapters { Chapter, Voyage }
-import ../rules/play { Play }
+import ../rules/play { Play, Way }
 import ../rules/pose { Pose }
 import ../rules/reading { lost_bridges }
 import ../rules/storm { Shape }
@@ -25,6 +25,7 @@ pub live voyage = @current.voyage
 pub live village = @current.puzzle.village
 pub live layout = @current.layout
 pub live is_aided = @current.is_aided
+pub live way = @current.way
 
 // What's drawn, which is the layout unless it's in flight.
 pub live poses = flight.drawn(@layout.poses)
@@ -63,7 +64,9 @@ fn screen_shape() -> Shape {
 
 fn take_up(destination: Voyage) {
   flight.land()
+  chosen = @way
   @current = Play(destination, saves.logbook, screen_shape())
+  @current.choose(chosen)
   @sitting += 1
   @let_go = []
 }
@@ -101,6 +104,12 @@ fn settle() {
 // While an island is held, it stays the selected one.
 pub fn select(island: Int?) {
   if @held is none { @selected = island }
+}
+
+// With no island selected there's no bar to show the choice, so a toast does.
+pub fn choose(chosen: Way) {
+  @current.choose(chosen)
+  if @selected is none { toasts.show("{@way.title} is chosen.", duration: 2s) }
 }
 
 pub fn pick_up(island: Int) {

@@ -5,13 +5,14 @@ import ./camera
 import ./game
 import ./travel
 
-pub type Deed = spin(Int) | pin | let_go | hint | undo | redo
+pub type Deed = spin(Int) | next_way | pin | let_go | hint | undo | redo
 
 pub const commands: List<Command<Deed>> = [
   Command { id: :spin(-3), label: "Spin left", keys: "q" },
   Command { id: :spin(3), label: "Spin right", keys: "e" },
   Command { id: :spin(-15), label: "Spin left further", keys: "shift+q" },
   Command { id: :spin(15), label: "Spin right further", keys: "shift+e" },
+  Command { id: :next_way, label: "Next way to move", keys: "g" },
   Command { id: :pin, label: "Pin or unpin", keys: "p" },
   Command { id: :let_go, label: "Let go, or give up a drag", keys: "escape" },
   Command { id: :hint, label: "Hint", keys: "h" },
@@ -51,6 +52,7 @@ fn arrow(event: KeyEvent) -> (Int, Int)? {
 fn perform(deed: Deed) {
   match deed {
     :spin(degrees) => nudge(degrees: degrees)
+    :next_way => game.choose(game.way.next())
     :pin => toggle_pin()
     :let_go => if game.held is none { game.select(none) } else { game.put_back() }
     :hint => travel.take_hint()

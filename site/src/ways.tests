@@ -1,0 +1,87 @@
+// Choosing a way to move, and moving an island alone.
+import test_tabs { BrowserTab, css, open_tab, wait }
+import ./player {
+  carry, chosen_way, drop, fitting, grab, is_near, point_at, poses_of, resume, spin, tap,
+}
+import ./rules/chapters { Chapter }
+import ./rules/geometry { Point }
+import ./rules/pose { Pose }
+import ./rules/samples { moored_larkrise }
+
+with test_tabs
+
+fn larkrise() -> BrowserTab {
+  tab = resume(Chapter.larkrise.voyage(), moored_larkrise)
+  tab.set_frame_rate(2)
+  tab
+}
+
+fn poses(tab: BrowserTab) -> List<Pose> {
+  poses_of(tab, Chapter.larkrise.voyage().puzzle().village)
+}
+
+test "Alone lifts one island out of a moored village, and a reload chooses Tow again" {
+  set_time_limit(120s)
+  tab = larkrise()
+  tap(tab, 2)
+  tab.click("Alone")
+  tab.click("Zoom out")
+  carry(tab, 2, Point { x: 4000, y: 0 })
+  after = poses(tab)
+  expect is_near(after[2].middle(), Point { x: 4000, y: 0 }) and fitting(tab) == "ACD"
+  expect [0, 1, 3].all(i => after[i] == moored_larkrise[i])
+
+  tab.reload()
+  tap(tab, 2)
+  expect poses(tab) == after and chosen_way(tab) == "Tow"
+}
+
+test "Alone governs the ring, the wheel, the keys and the spin buttons too" {
+  set_time_limit(120s)
+  tab = larkrise()
+  tap(tab, 0)
+  tab.click("Alone")
+  spin(tab, 40)
+  tab.scroll_by(css("#island-0"), 0.0, 300.0)
+  for key in ["shift+e", "shift+down", "shift+down"] { tab.press(key) }
+  tab.click("Spin right")
+  expect poses(tab)[0] != moored_larkrise[0] and poses(tab)[1..] == moored_larkrise[1..]
+}
+
+test "G steps through the ways, which is nothing to undo, and does nothing during a drag" {
+  set_time_limit(120s)
+  tab = larkrise()
+  tap(tab, 0)
+  for expected in ["Alone", "Tow"] {
+    tab.press("g")
+    expect chosen_way(tab) == expected and tab.is_disabled("Undo")
+  }
+
+  grab(tab, 0)
+  point_at(tab, Point { x: 100, y: -300 })
+  tab.press("g")
+  drop(tab)
+  expect chosen_way(tab) == "Tow"
+}
+
+test "with no island selected, G says what it chose" {
+  tab = open_tab("/")
+  tab.press("g")
+  expect tab.count(css(".toast"), showing: "Alone is chosen.") == 1
+}
+
+test "a tab keeps its own choice across islands, villages and another tab's moves" {
+  set_time_limit(120s)
+  (tab, other) = (open_tab("/"), open_tab("/"))
+  tab.focus("Pin Keep")
+  tab.click("Alone")
+  other.press_in("Pin Pond", "p")
+  wait(100ms)
+  tab.focus("Pin Pines")
+  expect tab.count(css(".pin")) == 1 and chosen_way(tab) == "Alone" and chosen_way(other) == "Tow"
+
+  tab.click(css("#village"))
+  tab.click("Larkrise")
+  tab.focus("Pin Mill")
+  expect chosen_way(tab) == "Alone"
+}
