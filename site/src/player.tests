@@ -13,10 +13,14 @@ import ./rules/village { Village }
 // Opens the page in the middle of a game, as though it had been left like this.
 pub fn resume(voyage: Voyage, poses: List<Pose>) -> BrowserTab {
   tab = open_blank_tab()
+  resume_in(tab, voyage, poses)
+  tab
+}
+
+pub fn resume_in(tab: BrowserTab, voyage: Voyage, poses: List<Pose>) {
   game = json.encode(SavedGame { voyage, layout: Layout(poses) })
   tab.store(:local, "logbook", `{"games":[` + game + "]}")
   tab.visit("/")
-  tab
 }
 
 pub fn sky() -> Text { css("#sky") }

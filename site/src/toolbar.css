@@ -23,7 +23,7 @@ strong { width: 10.5rem; font: 700 1.1rem/1.1 var(--font-heading) }
 @container (width < 730px) {
   .toolbar { flex-wrap: wrap; gap: 0; width: 19.2rem; max-width: 100%; padding: 0.2rem }
   strong { width: 100%; padding: 0.1rem 0.4rem; font-size: 0.95rem }
-  .ways { flex: 1 0 9.6rem; margin-right: 0.2rem }
+  .ways { flex: 1 1 9.6rem; min-width: 0; margin-right: 0.2rem }
   .ways button { flex: 1 1 0; min-width: 0; font-size: 0.85rem }
   .pin-button { width: 3.4rem; min-width: 0; padding-inline: 0; font-size: 0.85rem }
   .pin-button :global(svg) { display: none }

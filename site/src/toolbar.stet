@@ -1,6 +1,7 @@
 // The buttons for the selected island, at the foot of the sky.
 import icons { Icon }
 import ./rules/play { Way }
+import ./rules/reading { group_text, names_text }
 import ./state/game
 import ./tool { Tool }
 
@@ -11,7 +12,14 @@ pub view Toolbar() {
   is_pinned = game.layout.pins[island]
 
   <div class="toolbar" role="group" aria-label="The selected island">
-    <strong>{game.village.name_of(island)}</strong>
+    <strong>{group_text(game.village, island, game.members)}</strong>
+    <span class="sr-only" role="status">
+      if game.members.is_empty() {
+        "{game.way.title} is chosen."
+      } else {
+        "Group moves {names_text(game.village, game.members)}."
+      }
+    </span>
     <Tool
       label="Spin left"
       icon={icons.rotate_ccw}

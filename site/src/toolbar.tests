@@ -1,11 +1,13 @@
 import test_tabs { BrowserTab, css, open_blank_tab, open_tab }
 import ./player {
-  carry, drawn_state, grab, middle_of, pin, place, point_at, pose_of, poses_of, shifted, tap,
+  carry, drawn_state, grab, middle_of, pin, place, point_at, pose_of, poses_of, resume_in, shifted,
+  tap,
 }
 import ./rules/chapters { Chapter }
 import ./rules/geometry { Point }
 import ./rules/pose { Pose }
 import ./rules/puzzle { Puzzle }
+import ./rules/samples { moored_high_haven }
 
 with test_tabs
 
@@ -87,7 +89,7 @@ test "the island in hand stays selected, even if the focus moves on" {
 fn expect_room_at_the_foot(tab: BrowserTab) {
   stage = tab.bounding_box(css(".stage"))
   boxes = tab.bounding_boxes(css(".foot button, .toolbar strong"))
-  expect boxes.size == 9
+  expect boxes.size == 10
   for i, box in boxes {
     expect stage.x <= box.x and box.x + box.width <= stage.x + stage.width
     expect stage.y <= box.y and box.y + box.height <= stage.y + stage.height
@@ -102,9 +104,11 @@ test "from 360 pixels up, every button at the foot of the sky has room of its ow
   set_time_limit(180s)
   tab = open_blank_tab()
   if each(true, false) { tab.add_touch_screen() }
-  tab.visit("/?village=high_haven")
+  resume_in(tab, Chapter.high_haven.voyage(), moored_high_haven)
   tab.set_frame_rate(5)
-  tab.press_in("Pin Orchard", "p")
+  (key, words) = each([("p", "Orchard"), ("g", "Orchard and 9 more")])
+  tab.press_in("Pin Orchard", key)
+  expect tab.texts(css(".toolbar strong")) == [words]
   upright = [360, 390, 427, 428, 441, 600, 729, 730, 761].map(width => (width, 900))
   for (width, height) in upright + [(360, 320), (568, 320), (640, 360), (740, 360), (1080, 600)] {
     tab.resize(width, height)

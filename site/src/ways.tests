@@ -52,7 +52,7 @@ test "G steps through the ways, which is nothing to undo, and does nothing durin
   set_time_limit(120s)
   tab = larkrise()
   tap(tab, 0)
-  for expected in ["Alone", "Tow"] {
+  for expected in ["Group", "Alone", "Tow"] {
     tab.press("g")
     expect chosen_way(tab) == expected and tab.is_disabled("Undo")
   }
@@ -67,7 +67,7 @@ test "G steps through the ways, which is nothing to undo, and does nothing durin
 test "with no island selected, G says what it chose" {
   tab = open_tab("/")
   tab.press("g")
-  expect tab.count(css(".toast"), showing: "Alone is chosen.") == 1
+  expect tab.count(css(".toast"), showing: "Group is chosen.") == 1
 }
 
 test "a tab keeps its own choice across islands, villages and another tab's moves" {

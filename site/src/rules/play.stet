@@ -2,6 +2,8 @@
 // button and hint, including any that's added later.
 import extra/undo { History }
 import ./chapters { Voyage }
+import ./group { gather, slide }
+import ./harm { culprits }
 import ./hint { Hint, hint }
 import ./layout { Layout, with_one_moved }
 import ./logbook { Logbook }
@@ -15,13 +17,17 @@ import ./towing { Tow, is_tied_as_found }
 // What comes along when an island is moved.
 pub table Way | title: Str {
   tow         | "Tow"
+  group       | "Group"
   alone       | "Alone"
 }
 
 pub fn Way.next(self) -> Way { Way.all[(Int(self) + 1) % Way.all.size] }
 
 // A move that has begun and isn't over yet, such as a drag.
-type Move { island: Int, before: Layout, has_stayed_won: Bool, tow: Tow }
+type Move { island: Int, before: Layout, has_stayed_won: Bool, tow: Tow, members: List<Bool> }
+
+// Nudges to one island, which are one step to undo, and all move the members that the first did.
+type Run { island: Int, members: List<Bool> }
 
 pub type Play {
   pub readonly voyage: Voyage,
@@ -32,9 +38,7 @@ pub type Play {
   pub readonly way: Way = :tow,
   move: Move? = none,
   history: History<Layout> = History.new(),
-
-  // The island whose next nudge would be part of the latest step.
-  last_nudged: Int? = none,
+  run: Run? = none,
 }
   claim @layout.poses.size == @puzzle.village.islands.size == @voyage.chapter.islands
   claim not @puzzle.village.bridges.is_empty()
@@ -100,6 +104,18 @@ pub fn Play.layout_at_rest(self) -> Layout { @move?.before else @layout }
 pub fn Play.can_undo(self) -> Bool { @history.can_undo() }
 pub fn Play.can_redo(self) -> Bool { @history.can_redo() }
 
+// Whether each island is in the group that this one would move now. Only Group has any members.
+pub fn Play.members(self, island: Int) -> List<Bool> {
+  if @move is some(move) and move.island == island { return move.members }
+  if @run is some(run) and run.island == island { return run.members }
+  @fresh_members(island)
+}
+
+fn Play.fresh_members(self, island: Int) -> List<Bool> {
+  if @way != :group { return List.filled(@layout.pins.size, false) }
+  gather(@puzzle.village, @found, @layout.pins, island)
+}
+
 // Whether the village is as the storm left it, on a screen of either shape.
 pub fn Play.is_untouched(self) -> Bool {
   not @is_aided
@@ -129,7 +145,7 @@ fn Play.step_to(edit self, take layout: Layout) {
   proved require @move is none
 
   if layout != @layout { @history.record(@layout) }
-  @last_nudged = none
+  @run = none
   @lay_out(layout)
 }
 
@@ -139,7 +155,7 @@ pub fn Play.start_over(edit self, shape: Shape) {
   claim not @is_aided and not @can_undo() and not @can_redo() and @held() is none
 
   @move = none
-  @last_nudged = none
+  @run = none
   @is_aided = false
   @lay_out(storm.scatter(@puzzle.village, @voyage.seed, shape))
   @history.clear()
@@ -149,15 +165,19 @@ pub fn Play.start_over(edit self, shape: Shape) {
 pub fn Play.choose(edit self, way: Way) {
   if @move is not none or way == @way { return }
   @way = way
-  @last_nudged = none
+  @run = none
 }
 
 pub fn Play.pick_up(edit self, island: Int) {
   claim @layout == old @layout and @held() == (old @held() else island)
 
-  if @move is not none { return }
+  if @move is none { @begin_move(island, @fresh_members(island)) }
+}
+
+fn Play.begin_move(edit self, island: Int, take members: List<Bool>) {
   @move = Move {
     island,
+    members,
     before: @layout,
     has_stayed_won: @found.is_won(),
     tow: Tow(@puzzle.village, @layout, @found, island),
@@ -175,6 +195,13 @@ pub fn Play.steer(edit self, goal: Pose) {
   if edit @move is some(move) and not layout.pins[move.island] {
     layout.move_to(match @way {
       :tow => move.tow.lead_to(goal)
+      :group => {
+        from = layout.poses[move.island]
+        poses = slide(layout.poses, move.members, goal.x - from.x, goal.y - from.y)
+        after = survey(@puzzle.village, poses)
+        if culprits(@puzzle.village, move.members, @found, after) is not none { return }
+        poses
+      }
       :alone => with_one_moved(layout.poses, move.island, goal)
     })
   } else {
@@ -191,7 +218,7 @@ pub fn Play.put_down(edit self) -> Bool {
   before = @move.take()?.before else return false
   if before == @layout { return false }
   @history.record(before)
-  @last_nudged = none
+  @run = none
   true
 }
 
@@ -214,12 +241,13 @@ pub fn Play.nudge(edit self, island: Int, dx: Int, dy: Int, degrees: Int) -> Boo
     return false
   }
 
-  @pick_up(island)
+  members = @members(island)
+  @begin_move(island, members)
   @steer(goal)
   before = @move.take()?.before else return false
   if before == @layout { return false }
-  if @last_nudged != island { @history.record(before) }
-  @last_nudged = if @found.is_won() { none } else { island }
+  if @run?.island != island { @history.record(before) }
+  @run = if @found.is_won() { none } else { Run { island, members } }
   true
 }
 
@@ -275,7 +303,7 @@ pub fn Play.undo(edit self) -> Bool {
 
   var layout = copy @layout
   if not @history.undo(edit layout) { return false }
-  @last_nudged = none
+  @run = none
   @lay_out(layout)
   true
 }
@@ -283,7 +311,7 @@ pub fn Play.undo(edit self) -> Bool {
 pub fn Play.redo(edit self) -> Bool {
   var layout = copy @layout
   if @move is not none or not @history.redo(edit layout) { return false }
-  @last_nudged = none
+  @run = none
   @lay_out(layout)
   true
 }

@@ -90,6 +90,12 @@ pub fn names_text(village: Village, islands: [Int]) -> Text {
   listed(islands.map(island => Text(village.name_of(island))))
 }
 
+// As in "Beacon and 2 more". The island is one of the members, unless there are none.
+pub fn group_text(village: Village, island: Int, members: [Int]) -> Text {
+  name = village.name_of(island)
+  if members.size > 1 { "{name} and {members.size - 1} more" } else { name }
+}
+
 fn listed(names: [Text]) -> Text {
   last = names.last() else return ""
   if names.size == 1 { last } else { "{names[..names.size - 1].join(", ")} and {last}" }

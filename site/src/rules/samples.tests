@@ -33,3 +33,10 @@ pub fn squares(count: Size, links: [(Size, Size)]) -> Village {
 pub const moored_larkrise: List<Pose> = [
   Pose(20, -300, 299), Pose(-730, -870, 340), Pose(560, -1120, 5), Pose(-280, -2120, 329),
 ]
+
+// Barn, Keep, Beacon, Stones, Orchard, Market, Pines, Mill, Chapel and Pond.
+pub const moored_high_haven: List<Pose> = [
+  Pose(10, 90, 14), Pose(20, 1300, 3), Pose(-1390, 540, 354), Pose(-1160, 1720, 348),
+  Pose(-950, -650, 8), Pose(1190, 620, 5), Pose(-240, 2540, 1), Pose(300, -1160, 4),
+  Pose(-2330, 1380, 2), Pose(1510, -740, 4),
+]

@@ -81,7 +81,7 @@ fn held_by(links: [Link], anchors: [Bool]) -> List<Bool> {
 }
 
 // The islands that one can walk to from any of `starts`.
-fn reached(links: [Link], starts: [Bool]) -> List<Bool> {
+pub fn reached(links: [Link], starts: [Bool]) -> List<Bool> {
   var found: List<Bool> = starts
   while links.first_where(link => found[link.from] != found[link.to]) is some(link) {
     found[link.from] = true
@@ -91,10 +91,10 @@ fn reached(links: [Link], starts: [Bool]) -> List<Bool> {
   found
 }
 
-fn only(island: Int, island_count: Size) -> List<Bool> {
+pub fn only(island: Int, island_count: Size) -> List<Bool> {
   List.filled_by(island_count, other => other == island)
 }
 
-fn marked(marks: [Bool]) -> List<Int> {
+pub fn marked(marks: [Bool]) -> List<Int> {
   List.filled_by(marks.size, i => Int(i)).filter(i => marks[i])
 }

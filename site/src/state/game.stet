@@ -8,7 +8,7 @@ import ../rules/pose { Pose }
 import ../rules/reading { lost_bridges }
 import ../rules/storm { Shape }
 import ../rules/survey { survey }
-import ../rules/swing { Group, untied }
+import ../rules/swing { Group, marked, untied }
 import ./flight
 import ./saves
 
@@ -43,6 +43,10 @@ pub live swinging: List<Group> = if @is_nearly_moored {
 
 // The islands that nothing holds at all: no pin, no bridge and not the player.
 pub live drifting = untied(@village, @found).filter(i => not @layout.pins[i] and @selected != i)
+
+// The islands that Group would move, with the selected one.
+pub live members: List<Int> =
+  if @selected is some(island) { marked(@current.members(island)) } else { [] }
 
 pub live held = @current.held()
 pub live can_undo = @current.can_undo()
