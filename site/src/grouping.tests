@@ -1,9 +1,10 @@
 // Moving a group as one.
-import test_tabs { BrowserTab, css }
+import test_tabs { BrowserTab, css, wait }
 import ./player {
-  drop, fitting, grab, is_near, carry, pin, point_at, poses_of, resume, shifted, tap,
+  drop, fitting, grab, is_near, carry, pin, point_at, poses_of, resume, shifted, spin,
 }
 import ./rules/chapters { Chapter }
+import ./rules/geometry { Point, distance }
 import ./rules/pose { Pose }
 import ./rules/samples { moored_high_haven, moored_larkrise }
 
@@ -76,4 +77,76 @@ test "at the edge of the sky the whole group stops" {
   stopped = moored_larkrise.map(pose => slid(pose, 11_440, 0))
   expect poses(tab, :larkrise) == stopped and stopped[2] == Pose(12_000, -1120, 5)
   expect tab.is_visible("Larkrise is moored!")
+  tab.press("e")
+  expect poses(tab, :larkrise) == stopped
+  tab.press("q")
+  expect poses(tab, :larkrise).map(pose => pose.degrees) == [296, 337, 2, 326]
+}
+
+fn are_close(poses: [Pose], expected: [Pose]) -> Bool {
+  poses.map(pose => pose.degrees) == expected.map(pose => pose.degrees)
+    and List
+      .filled_by(poses.size, i => distance(poses[i].middle(), expected[i].middle()))
+      .all(miss => miss < 5)
+}
+
+// Beacon, Stones and Chapel fit together, but are far to the west and a quarter turn out.
+fn in_two_parts() -> List<Pose> {
+  var layout = copy moored_high_haven
+  layout[2] = Pose(-4390, 540, 84)
+  layout[3] = Pose(-5570, 770, 78)
+  layout[8] = Pose(-5230, -400, 92)
+  layout
+}
+
+test "a part of a village is spun and carried to the rest, for a star, and undone in two steps" {
+  set_time_limit(120s)
+  tab = grouped(:high_haven, in_two_parts(), 2)
+  expect bar(tab) == "Beacon and 2 more" and fitting(tab).size == 15
+  for _ in 0..9 { tab.click("Spin left") }
+  spun = poses(tab, :high_haven)
+  expect are_close([spun[3], spun[8]], [Pose(-4160, 1720, 348), Pose(-5330, 1380, 2)])
+  expect fitting(tab).size == 15
+
+  wait(2s)
+  grab(tab, 2)
+  point_at(tab, Point { x: -1390, y: 540 })
+  expect tab.is_visible("That's it. Let go!")
+  drop(tab)
+  expect tab.is_visible("High Haven is moored!") and tab.has_text(css("aside"), "without a hint")
+  moored = poses(tab, :high_haven)
+  expect [0, 1, 4, 5, 6, 7, 9].all(i => moored[i] == moored_high_haven[i])
+
+  for _ in 0..2 { tab.click("Undo") }
+  expect poses(tab, :high_haven) == in_two_parts() and tab.is_disabled("Undo")
+  tab.click(css("#village"))
+  expect tab.texts(css(".badge")) == ["★ No hints"]
+}
+
+test "a village with a bridge at its very limit stays moored all the way round" {
+  set_time_limit(180s)
+  tab = grouped(:larkrise, moored_larkrise, 0)
+  quarter = [Pose(20, -300, 29), Pose(590, -1050, 70), Pose(840, 240, 95), Pose(1840, -600, 59)]
+  for press in 1..=120 {
+    tab.press("e")
+    expect tab.is_visible("Larkrise is moored!")
+    if press == 30 { expect are_close(poses(tab, :larkrise), quarter) }
+  }
+
+  expect poses(tab, :larkrise) == moored_larkrise
+}
+
+test "the ring and the wheel spin the whole group, and a hint moves one island" {
+  set_time_limit(120s)
+  tab = grouped(:high_haven, in_two_parts(), 2)
+  spin(tab, 40)
+  tab.scroll_by(css("#island-2"), 0.0, 100.0)
+  spun = poses(tab, :high_haven)
+  turns = List.filled_by(10, i => in_two_parts()[i].turn_to(spun[i]))
+  expect 43 <= turns[2] <= 47 and turns == [0, 0, turns[2], turns[2], 0, 0, 0, 0, turns[2], 0]
+
+  tab.click("Hint")
+  wait(2s)
+  hinted = poses(tab, :high_haven)
+  expect List.filled_by(10, i => hinted[i] != spun[i]).count(has_moved => has_moved) == 1
 }

@@ -1,8 +1,15 @@
 // Moves a group of islands as one. `members` says of each island whether it's in the group.
-import ./pose { Pose, sky_edge }
-import ./survey { Survey }
+import ./geometry { Point }
+import ./harm { culprits, stays_whole }
+import ./pose { Coordinate, Pose, sky_edge }
+import ./seating { seat }
+import ./survey { Survey, survey }
 import ./swing { only, reached, usable_links }
+import ./vector { Vector }
 import ./village { Village }
+
+// A member is nearer than this to where an exact move would put it, which is 0.05 paces.
+const leeway = 5
 
 // The island, and all that usable bridges join to it without passing a pin. If it's pinned itself,
 // there are none.
@@ -12,8 +19,109 @@ pub fn gather(village: Village, found: Survey, pins: [Bool], island: Int) -> Lis
   List.filled_by(pins.size, i => joined[i] and not pins[i])
 }
 
+// Where a member is, measured from the middle of the island that leads, and how it's turned.
+data Station { offset: Point, degrees: Int }
+
+// Every shape that a group has been rounded to, in the moves that one island has made with it in a
+// row. A spin aims by the first and keeps near to them all, so that errors don't add up.
+pub type Formation { shapes: List<List<Station?>> = [] }
+
+pub fn Formation.new() -> Formation { Formation {} }
+
+// `leader` is the island that's held, which the others spin about.
+pub data Party { leader: Int, members: List<Bool> }
+
+// Spins and slides the group, to bring its leader as near to `goal` as it can go. An angle that
+// won't do is skipped, for the one that's `skip` degrees on. `found` is the verdict on `poses`.
+pub fn Formation.lead_to(
+  edit self,
+  village: Village,
+  poses: [Pose],
+  found: Survey,
+  party: Party,
+  goal: Pose,
+  skip: Int,
+) -> List<Pose> {
+  from = poses[party.leader]
+  turn = (goal.degrees - from.degrees).floor_mod(360)
+  spun = @spin(village, poses, found, party, turn, skip) else poses
+  moved = slide(spun, party.members, goal.x - from.x, goal.y - from.y)
+  is_whole = culprits(village, party.members, found, survey(village, moved)) is none
+  if is_whole { moved } else { copy poses }
+}
+
+fn Formation.spin(
+  edit self,
+  village: Village,
+  poses: [Pose],
+  found: Survey,
+  party: Party,
+  wanted: Int,
+  skip: Int,
+) -> List<Pose>? {
+  if wanted == 0 { return none }
+  if not @shapes.has(party.shape(poses)) { @shapes = [party.shape(poses)] }
+
+  var turn = wanted
+  while 0 < turn < 360 {
+    var choices = List<List<Pose>>()
+    for i, pose in poses {
+      degrees = (pose.degrees + turn) % 360
+      choices.push(
+        if not party.members[i] {
+          [pose]
+        } else if i == party.leader {
+          [Pose { ..pose, degrees }]
+        } else {
+          try @places(i, poses[party.leader].middle(), degrees)
+        }
+      )
+    }
+
+    if seat(village, party.members, found, choices) is some(spun) {
+      if not @shapes.has(party.shape(spun)) { @shapes.push(party.shape(spun)) }
+      return spun
+    }
+
+    turn += skip
+  }
+
+  none
+}
+
+fn Party.shape(self, poses: [Pose]) -> List<Station?> {
+  pivot = poses[@leader]
+  List.filled_by(poses.size, i => {
+    offset = Point { x: poses[i].x - pivot.x, y: poses[i].y - pivot.y }
+    if @members[i] { Station { offset, degrees: poses[i].degrees } } else { none }
+  })
+}
+
+// Where a member could be once it's turned to `degrees`, with the truest place first. Returns none
+// if that one is outside the sky.
+fn Formation.places(self, member: Int, pivot: Point, degrees: Int) -> List<Pose>? {
+  exact = @shapes.filter_map(shape => shape[member]).map(station => {
+    radians = F64(degrees - station.degrees).to_radians()
+    Vector.from(pivot) + Vector.from(station.offset).turned(radians)
+  })
+
+  x = try Coordinate.of(exact[0].x.round().to_int_clamped())
+  y = try Coordinate.of(exact[0].y.round().to_int_clamped())
+  var near = List<Pose>()
+  for across in max(x - leeway, -sky_edge)..=min(x + leeway, sky_edge) {
+    for down in max(y - leeway, -sky_edge)..=min(y + leeway, sky_edge) {
+      place = Pose(across, down, degrees)
+      if exact.all(spot => miss(place, spot) < F64(leeway) - 0.001) { near.push(place) }
+    }
+  }
+
+  near.sorted_by(place => miss(place, exact[0]))
+}
+
+fn miss(place: Pose, spot: Vector) -> F64 { (Vector.from(place.middle()) - spot).length() }
+
 // Shifts every member alike, as far each way as the edge of the sky lets all of them go.
-pub fn slide(poses: [Pose], members: [Bool], dx: Int, dy: Int) -> List<Pose> {
+fn slide(poses: [Pose], members: [Bool], dx: Int, dy: Int) -> List<Pose> {
   var across = dx, down = dy
   for i, pose in poses {
     if not members[i] { continue }

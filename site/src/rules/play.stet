@@ -2,8 +2,7 @@
 // button and hint, including any that's added later.
 import extra/undo { History }
 import ./chapters { Voyage }
-import ./group { gather, slide }
-import ./harm { culprits }
+import ./group { Formation, Party, gather }
 import ./hint { Hint, hint }
 import ./layout { Layout, with_one_moved }
 import ./logbook { Logbook }
@@ -24,10 +23,7 @@ pub table Way | title: Str {
 pub fn Way.next(self) -> Way { Way.all[(Int(self) + 1) % Way.all.size] }
 
 // A move that has begun and isn't over yet, such as a drag.
-type Move { island: Int, before: Layout, has_stayed_won: Bool, tow: Tow, members: List<Bool> }
-
-// Nudges to one island, which are one step to undo, and all move the members that the first did.
-type Run { island: Int, members: List<Bool> }
+type Move { party: Party, before: Layout, has_stayed_won: Bool, tow: Tow }
 
 pub type Play {
   pub readonly voyage: Voyage,
@@ -38,7 +34,10 @@ pub type Play {
   pub readonly way: Way = :tow,
   move: Move? = none,
   history: History<Layout> = History.new(),
-  run: Run? = none,
+  formation: Formation = Formation(),
+
+  // The latest step, if it's a run of nudges that the next one to its leader would be part of.
+  run: Party? = none,
 }
   claim @layout.poses.size == @puzzle.village.islands.size == @voyage.chapter.islands
   claim not @puzzle.village.bridges.is_empty()
@@ -99,21 +98,24 @@ pub fn Play.new(voyage: Voyage, logbook: Logbook, shape: Shape) -> Play {
   Play { voyage, puzzle, layout, found, is_aided: saved?.is_aided else false }
 }
 
-pub fn Play.held(self) -> Int? { @move?.island }
+pub fn Play.held(self) -> Int? { @move?.party.leader }
 pub fn Play.layout_at_rest(self) -> Layout { @move?.before else @layout }
 pub fn Play.can_undo(self) -> Bool { @history.can_undo() }
 pub fn Play.can_redo(self) -> Bool { @history.can_redo() }
 
-// Whether each island is in the group that this one would move now. Only Group has any members.
-pub fn Play.members(self, island: Int) -> List<Bool> {
-  if @move is some(move) and move.island == island { return move.members }
-  if @run is some(run) and run.island == island { return run.members }
-  @fresh_members(island)
+// The group that this island would move now. It only has members while Group is chosen.
+pub fn Play.party(self, island: Int) -> Party {
+  if @move is some(move) and move.party.leader == island { return move.party }
+  if @run is some(run) and run.leader == island { return run }
+  @fresh_party(island)
 }
 
-fn Play.fresh_members(self, island: Int) -> List<Bool> {
-  if @way != :group { return List.filled(@layout.pins.size, false) }
-  gather(@puzzle.village, @found, @layout.pins, island)
+fn Play.fresh_party(self, leader: Int) -> Party {
+  if @way != :group {
+    return Party { leader, members: List.filled(@layout.pins.size, false) }
+  }
+
+  Party { leader, members: gather(@puzzle.village, @found, @layout.pins, leader) }
 }
 
 // Whether the village is as the storm left it, on a screen of either shape.
@@ -171,38 +173,37 @@ pub fn Play.choose(edit self, way: Way) {
 pub fn Play.pick_up(edit self, island: Int) {
   claim @layout == old @layout and @held() == (old @held() else island)
 
-  if @move is none { @begin_move(island, @fresh_members(island)) }
+  if @move is none { @begin_move(@fresh_party(island)) }
 }
 
-fn Play.begin_move(edit self, island: Int, take members: List<Bool>) {
+fn Play.begin_move(edit self, party: Party) {
   @move = Move {
-    island,
-    members,
+    party,
     before: @layout,
     has_stayed_won: @found.is_won(),
-    tow: Tow(@puzzle.village, @layout, @found, island),
+    tow: Tow(@puzzle.village, @layout, @found, party.leader),
   }
 }
 
-// A pinned island doesn't move, and so tows nothing either.
+// Where a group has to skip the angle that a drag asks for, it stops short.
 pub fn Play.steer(edit self, goal: Pose) {
+  island = @held() else return
+  @lead_to(goal, if @layout.poses[island].turn_to(goal) < 0 { 1 } else { -1 })
+}
+
+// A pinned island doesn't move, and so tows nothing either.
+fn Play.lead_to(edit self, goal: Pose, skip: Int) {
   claim @held() == old @held()
   claim if @held() is none or @held() is some(island) and @layout.pins[island] {
     @layout == old @layout
   }
 
   var layout = copy @layout
-  if edit @move is some(move) and not layout.pins[move.island] {
+  if edit @move is some(move) and not layout.pins[move.party.leader] {
     layout.move_to(match @way {
       :tow => move.tow.lead_to(goal)
-      :group => {
-        from = layout.poses[move.island]
-        poses = slide(layout.poses, move.members, goal.x - from.x, goal.y - from.y)
-        after = survey(@puzzle.village, poses)
-        if culprits(@puzzle.village, move.members, @found, after) is not none { return }
-        poses
-      }
-      :alone => with_one_moved(layout.poses, move.island, goal)
+      :group => @formation.lead_to(@puzzle.village, layout.poses, @found, move.party, goal, skip)
+      :alone => with_one_moved(layout.poses, move.party.leader, goal)
     })
   } else {
     return
@@ -236,18 +237,21 @@ pub fn Play.nudge(edit self, island: Int, dx: Int, dy: Int, degrees: Int) -> Boo
 
   pose = @layout.poses[island]
   goal = Pose(pose.x + dx, pose.y + dy, pose.degrees + degrees)
+
+  // A group goes on past an angle that it has to skip, or the same key would never get it there.
+  skip = if degrees < 0 { -1 } else { 1 }
   if @move is not none {
-    if @held() == island { @steer(goal) }
+    if @held() == island { @lead_to(goal, skip) }
     return false
   }
 
-  members = @members(island)
-  @begin_move(island, members)
-  @steer(goal)
+  party = @party(island)
+  @begin_move(party)
+  @lead_to(goal, skip)
   before = @move.take()?.before else return false
   if before == @layout { return false }
-  if @run?.island != island { @history.record(before) }
-  @run = if @found.is_won() { none } else { Run { island, members } }
+  if @run?.leader != island { @history.record(before) }
+  @run = if @found.is_won() { none } else { party }
   true
 }
 

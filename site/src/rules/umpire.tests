@@ -44,7 +44,7 @@ fn is_across(shore: [Point], start: Point, end: Point) -> Bool {
     or stretches(shore).any(((from, to)) => do_lines_meet(from, to, start, end))
 }
 
-fn do_overlap(shore: [Point], other: [Point]) -> Bool {
+pub fn do_overlap(shore: [Point], other: [Point]) -> Bool {
   is_inland(other, shore[0]) or stretches(other).any(((from, to)) => is_across(shore, from, to))
 }
 
@@ -65,12 +65,12 @@ pub fn is_in_range(bridge: Bridge, poses: [Pose]) -> Bool {
   F64(bridge.length - bridge.slack) <= paces <= F64(bridge.length)
 }
 
-fn islands_across(bridge: Bridge, poses: [Pose], shores: [List<Point>]) -> List<Int> {
+pub fn islands_across(bridge: Bridge, poses: [Pose], shores: [List<Point>]) -> List<Int> {
   (start, end) = posts_of(bridge, poses)
   List.filled_by(shores.size, i => Int(i)).filter(i => is_across(shores[i], start, end))
 }
 
-fn shores_of(village: Village, poses: [Pose]) -> List<List<Point>> {
+pub fn shores_of(village: Village, poses: [Pose]) -> List<List<Point>> {
   List.filled_by(poses.size, i => shore_at(village.islands[i], poses[i]))
 }
 
@@ -126,7 +126,7 @@ test "in real villages the two judges agree, from layouts that win to heaps of i
 }
 
 // The greatest distance at which two things meet, as they do at 0 and don't at 2000.
-fn last_meeting(do_meet: fn(Int) -> Bool) -> Int {
+pub fn last_meeting(do_meet: fn(Int) -> Bool) -> Int {
   var near = 0, far = 2000
   while far - near > 1 {
     middle = (near + far) / 2

@@ -46,7 +46,7 @@ pub live drifting = untied(@village, @found).filter(i => not @layout.pins[i] and
 
 // The islands that Group would move, with the selected one.
 pub live members: List<Int> =
-  if @selected is some(island) { marked(@current.members(island)) } else { [] }
+  if @selected is some(island) { marked(@current.party(island).members) } else { [] }
 
 pub live held = @current.held()
 pub live can_undo = @current.can_undo()
