@@ -44,7 +44,7 @@ pub fn Formation.lead_to(
 ) -> List<Pose> {
   from = poses[party.leader]
   turn = (goal.degrees - from.degrees).floor_mod(360)
-  spun = @spin(village, poses, found, party, turn, skip) else poses
+  spun = @spin(village, poses, found, party, turn, skip) else copy poses
   moved = slide(spun, party.members, goal.x - from.x, goal.y - from.y)
   is_whole = culprits(village, party.members, found, survey(village, moved)) is none
   if is_whole { moved } else { copy poses }
@@ -78,7 +78,7 @@ fn Formation.spin(
       )
     }
 
-    if seat(village, party.members, found, choices) is some(spun) {
+    if seat(village, party.members, poses, found, choices) is some(spun) {
       if not @shapes.has(party.shape(spun)) { @shapes.push(party.shape(spun)) }
       return spun
     }

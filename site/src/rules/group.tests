@@ -5,9 +5,8 @@ import ./chapters { Chapter, Seed, Voyage }
 import ./layout { Layout, with_one_moved }
 import ./logbook { Logbook, SavedGame }
 import ./play { Play }
-import ./samples { moored_larkrise, square, squares }
+import ./samples { locked_pair, moored_larkrise, squares }
 import ./umpire { do_overlap, is_in_range, islands_across, last_meeting, shores_of, wins }
-import ./village { Bridge, Post }
 
 fn grouped(voyage: Voyage, poses: List<Pose>) -> Play {
   saved = json.encode(SavedGame { voyage, layout: Layout(poses) })
@@ -168,19 +167,6 @@ test "a group that meets the edge of the sky slides along it, as one island does
     == moored_larkrise.map(pose => Pose(pose.x - 11_270, pose.y + 1000, pose.degrees))
 }
 
-// The two bridges run side by side. One is at its longest and the other at its shortest, so there
-// are angles at which the posts can't be rounded to suit both.
-fn locked_pair() -> (Village, List<Pose>) {
-  bridges = [(97, 5), (-61, 7)].map(((y, length)) => Bridge {
-    from: Post { island: 0, foot: Point { x: 200, y }, tip: Point { x: 250, y } },
-    to: Post { island: 1, foot: Point { x: -200, y }, tip: Point { x: -250, y } },
-    length,
-    slack: 2,
-  })
-
-  (Village { islands: [square(), square(:keep)], bridges }, [Pose(0, 0), Pose(1000, 0)])
-}
-
 fn can_turn(village: Village, start: [Pose], degrees: Int) -> Bool {
   near = Pose(0, 0, degrees).place(start[1].middle())
   for x in near.x - 6..=near.x + 6 {
@@ -196,7 +182,8 @@ fn can_turn(village: Village, start: [Pose], degrees: Int) -> Bool {
 fn spun_once(village: Village, start: [Pose], degrees: Int, skip: Int) -> List<Pose> {
   var formation = Formation()
   party = Party { leader: 0, members: List.filled(start.size, true) }
-  formation.lead_to(village, start, survey(village, start), party, Pose(0, 0, degrees), skip)
+  goal = Pose(start[0].x, start[0].y, degrees)
+  formation.lead_to(village, start, survey(village, start), party, goal, skip)
 }
 
 test "an angle is skipped just when no rounding will do, for the next one that's possible" {
@@ -224,5 +211,22 @@ test "a member that's a hair from another, or from a bridge, still is at every a
     poses = spun_once(village, start, degrees, 1)
     expect poses[0].degrees == degrees and wins(village, poses)
     expect has_kept_shape([true, true, true], 0, start, poses)
+  }
+}
+
+// A search that only tried one island's places after another's gave up on 140 of these angles.
+test "a village that's crammed together as tightly as it will go can be spun to every angle" {
+  set_time_limit(180s)
+  village = Voyage { chapter: :windlass, seed: 6 }.puzzle().village
+  start = [
+    Pose(-411, 219), Pose(380, -277), Pose(323, 491), Pose(-431, -649), Pose(965, 640),
+    Pose(1483, -62), Pose(640, -1225),
+  ]
+
+  // Each quarter of the circle is rounded alike.
+  for degrees in 1..=90 {
+    poses = spun_once(village, start, degrees, 1)
+    expect poses[0].degrees == degrees and wins(village, poses)
+    expect has_kept_shape(List.filled(7, true), 0, start, poses)
   }
 }

@@ -1,7 +1,9 @@
 import json
 import ./chapters { Chapter }
 import ./logbook { Honor }
+import ./samples { locked_pair, square }
 import ./umpire { wins }
+import ./village { Village }
 
 type Fourth = Int where 0 <= it < 4
 type Near = Int where -400 <= it <= 400
@@ -195,7 +197,7 @@ test "every run of three moves is undone and redone a step at a time" {
     [:pick_up(3), :carry(50, 0, 0), :put_down],
     [:pick_up(3), :carry(50, 0, 0), :put_back],
     [:pin(3)],
-    [:choose(:alone)],
+    [:choose(:group)],
     [:hint],
     [:undo],
     [:undo, :redo],
@@ -228,4 +230,38 @@ test "Undo can get back to every layout that the village was moored in" (
   var reached: List<Layout> = [play.layout]
   while play.undo() { reached.push(play.layout) }
   expect moorings.all(layout => reached.has(layout))
+}
+
+// Two islands that can't be spun together to every angle, and a third that's far off.
+fn locked() -> Play {
+  (pair, poses) = locked_pair()
+  village = Village { ..pair, islands: pair.islands + [square(:pond)] }
+  puzzle = Puzzle.of(village, poses + [Pose(9000, 9000)]) else panic("the pair fits")
+  Play {
+    voyage: Chapter.first_light.voyage(),
+    puzzle,
+    layout: Layout(puzzle.solution),
+    found: survey(village, puzzle.solution),
+    is_aided: false,
+    way: :group,
+  }
+}
+
+test "a key takes a group on past an angle that's skipped, and a drag stops short of it" {
+  set_time_limit(120s)
+  sign = each(1, -1)
+  var skipped = 0
+  for degrees in 1..90 {
+    var nudged = locked(), dragged = locked()
+    _ = nudged.nudge(0, 0, 0, sign * degrees)
+    dragged.pick_up(0)
+    dragged.steer(Pose(0, 0, sign * degrees))
+    further = sign * Pose(0, 0).turn_to(nudged.layout.poses[0])
+    shorter = sign * Pose(0, 0).turn_to(dragged.layout.poses[0])
+    expect shorter == degrees == further or 0 <= shorter < degrees < further
+    expect nudged.is_moored() and dragged.is_moored()
+    if further != degrees { skipped += 1 }
+  }
+
+  expect skipped > 0
 }

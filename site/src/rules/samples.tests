@@ -40,3 +40,16 @@ pub const moored_high_haven: List<Pose> = [
   Pose(-950, -650, 8), Pose(1190, 620, 5), Pose(-240, 2540, 1), Pose(300, -1160, 4),
   Pose(-2330, 1380, 2), Pose(1510, -740, 4),
 ]
+
+// The two bridges run side by side. One is at its longest and the other at its shortest, so there
+// are angles at which the posts can't be rounded to suit both.
+pub fn locked_pair() -> (Village, List<Pose>) {
+  bridges = [(97, 5), (-61, 7)].map(((y, length)) => Bridge {
+    from: Post { island: 0, foot: Point { x: 200, y }, tip: Point { x: 250, y } },
+    to: Post { island: 1, foot: Point { x: -200, y }, tip: Point { x: -250, y } },
+    length,
+    slack: 2,
+  })
+
+  (Village { islands: [square(), square(:keep)], bridges }, [Pose(0, 0), Pose(1000, 0)])
+}

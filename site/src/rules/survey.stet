@@ -126,7 +126,7 @@ fn hang(bridge: Bridge, poses: [Pose], rocks: [Rock]) -> Span {
   Span { from, to, tension: tension(bridge, from, to), blockers: find_blockers(rocks, from, to) }
 }
 
-pub fn tension(bridge: Bridge, from: Point, to: Point) -> Tension {
+fn tension(bridge: Bridge, from: Point, to: Point) -> Tension {
   claim (result == :taut) == is_within_slack(bridge, from, to)
   claim is_right_tension(bridge, from, to, result)
 
