@@ -1,11 +1,13 @@
 // Moving a group as one.
 import test_tabs { BrowserTab, css, wait }
+import ./art/bridge { hue }
 import ./player {
-  drop, fitting, grab, is_near, carry, pin, point_at, poses_of, resume, shifted, spin,
+  numbers_in, drop, fitting, grab, is_near, carry, pin, point_at, poses_of, resume, shifted, spin,
 }
 import ./rules/chapters { Chapter }
 import ./rules/geometry { Point, distance }
 import ./rules/pose { Pose }
+import ./rules/reading { letter }
 import ./rules/samples { moored_high_haven, moored_larkrise }
 
 with test_tabs
@@ -23,6 +25,10 @@ fn poses(tab: BrowserTab, chapter: Chapter) -> List<Pose> {
 
 fn bar(tab: BrowserTab) -> Text { tab.texts(css(".toolbar strong")).join("") }
 
+fn marked(tab: BrowserTab) -> List<Int> {
+  List.filled_by(10, i => Int(i)).filter(i => tab.count(css("#member-{i} .dashes")) == 1)
+}
+
 fn slid(pose: Pose, dx: Int, dy: Int) -> Pose { Pose(pose.x + dx, pose.y + dy, pose.degrees) }
 
 test "a group stops at pins, Escape puts it back, and a pinned island moves nothing" {
@@ -35,6 +41,7 @@ test "a group stops at pins, Escape puts it back, and a pinned island moves noth
   grab(tab, chapel)
   point_at(tab, goal)
   expect bar(tab) == "Chapel and 2 more" and fitting(tab) == "ABCEFHIJKMNOP"
+  expect marked(tab) == [stones, pines, chapel]
   expect tab.texts(css(".toolbar [role=status]")) == ["Group moves Stones, Pines and Chapel."]
 
   carried = poses(tab, :high_haven)
@@ -48,7 +55,7 @@ test "a group stops at pins, Escape puts it back, and a pinned island moves noth
   drop(tab)
   expect poses(tab, :high_haven) == moored_high_haven
   carry(tab, keep, shifted(moored_high_haven[keep].middle(), 500, 0))
-  expect poses(tab, :high_haven) == moored_high_haven and bar(tab) == "Keep"
+  expect poses(tab, :high_haven) == moored_high_haven and bar(tab) == "Keep" and marked(tab) == []
 }
 
 test "a run of nudges collects nobody in passing, until the way to move is changed" {
@@ -63,9 +70,9 @@ test "a run of nudges collects nobody in passing, until the way to move is chang
 
   expect poses(tab, :larkrise) == [Pose(20, -1300, 299), Pose(-730, -1870, 340)] + start[2..]
   tab.click("Group")
-  expect bar(tab) == "Pond and 1 more"
+  expect bar(tab) == "Pond and 1 more" and marked(tab) == [0, 1]
   for _ in 0..3 { tab.press("g") }
-  expect bar(tab) == "Pond and 2 more"
+  expect bar(tab) == "Pond and 2 more" and marked(tab) == [0, 1, 3]
   tab.click("Undo")
   expect poses(tab, :larkrise) == start and tab.is_disabled("Undo")
 }
@@ -149,4 +156,35 @@ test "the ring and the wheel spin the whole group, and a hint moves one island" 
   wait(2s)
   hinted = poses(tab, :high_haven)
   expect List.filled_by(10, i => hinted[i] != spun[i]).count(has_moved => has_moved) == 1
+}
+
+// The letter of each band, and the post that it goes round.
+fn bands(tab: BrowserTab) -> List<(Text, Point)> {
+  List.filled_by(tab.count(css(".band")), n => {
+    band = ".band:nth-of-type({n + 1})"
+    style = tab.attribute(css(band), "style")
+    bridge = List.filled_by(18, i => style == "--hue: {hue(i)};").find(true) else panic("no hue")
+    center = Point { x: numbers_in(tab, band, "cx")[0], y: numbers_in(tab, band, "cy")[0] }
+    (letter(bridge), center)
+  })
+}
+
+test "only Group marks members, and its bands go round the outside posts of their bridges" {
+  set_time_limit(120s)
+  tab = grouped(:high_haven, in_two_parts(), 2)
+  bridges = Chapter.high_haven.voyage().puzzle().village.bridges
+  orchard = (Text("E"), moored_high_haven[4].place(bridges[4].to.tip))
+  keep = (Text("H"), moored_high_haven[1].place(bridges[7].from.tip))
+  pines = (Text("I"), moored_high_haven[6].place(bridges[8].to.tip))
+  expect marked(tab) == [2, 3, 8] and bands(tab) == [orchard, keep, pines]
+  for _ in 0..2 {
+    tab.press("g")
+    expect marked(tab) == [] and bands(tab) == [orchard, keep] and bar(tab) == "Beacon"
+  }
+}
+
+test "a bridge between two members has no band, even if it doesn't fit" {
+  set_time_limit(120s)
+  tab = grouped(:larkrise, moored_larkrise[..3] + [Pose(-280, -2130, 329)], 3)
+  expect not fitting(tab).contains("D") and marked(tab) == [0, 1, 2, 3] and bands(tab) == []
 }

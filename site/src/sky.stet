@@ -2,7 +2,7 @@
 import page
 import ./art/bridge { Jetty, LooseEnd, RopeBridge, Tag }
 import ./art/crowd { Crowd }
-import ./art/handles { Band, Pin, Ring }
+import ./art/handles { Band, Lasso, Pin, Ring }
 import ./art/island { Crag, Grass, Settlement }
 import ./art/sway { Halo, SwayTag }
 import ./state/camera
@@ -46,7 +46,7 @@ pub view Sky() {
     <Crags/>
     <g class="scenery"><Bands/><LooseEnds/></g>
     <Islands/>
-    <g class="scenery"><Bridges/><Settlements/></g>
+    <g class="scenery"><Lassos/><Bridges/><Settlements/></g>
     <g class="posts"><Posts/></g>
     <g class="scenery">
       <Pins/>
@@ -93,20 +93,23 @@ view Crags() {
   }
 }
 
-// A band is shown for each of the selected island's bridges that doesn't fit yet.
+// A band is shown for each bridge that doesn't fit yet, from the selected island or its group to an
+// island outside.
 view Bands() {
   island = game.selected else return
+  aimed: List<Int> = if game.way == :group { game.members } else { [island] }
 
   for i, bridge in game.village.bridges key i {
     span = game.found.spans[i]
-    if bridge.touches(island) and span.tension != :taut {
-      <Band
-        index={i}
-        bridge={bridge}
-        center={if bridge.from.island == island { span.to } else { span.from }}
-      />
+    starts_here = aimed.has(bridge.from.island)
+    if starts_here != aimed.has(bridge.to.island) and span.tension != :taut {
+      <Band index={i} bridge={bridge} center={if starts_here { span.to } else { span.from }}/>
     }
   }
+}
+
+view Lassos() {
+  for island in game.members { <Lasso id="member-{island}" rock={game.found.rocks[island]}/> }
 }
 
 view LooseEnds() {

@@ -16,6 +16,14 @@
 
 .band { stroke: oklch(68% 0.19 var(--hue)); opacity: 0.26 }
 
+.lasso { fill: none; stroke: #232a48; stroke-width: calc(4.5 * var(--pixel)); stroke-linejoin: round }
+
+.dashes {
+  stroke: #fffaf0;
+  stroke-width: calc(2.5 * var(--pixel));
+  stroke-dasharray: calc(6 * var(--pixel)) calc(4 * var(--pixel));
+}
+
 .pin-shadow { fill: #1d2440; opacity: 0.35 }
 .pin-body { animation: stick 180ms ease-in }
 .pin-body path { stroke: #3d4256; stroke-width: 18; stroke-linecap: round }

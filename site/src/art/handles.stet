@@ -1,9 +1,10 @@
 // What's drawn around the selected island, to work it by.
 import ../rules/geometry { Point }
 import ../rules/pose { Pose, pace }
+import ../rules/rock { Rock }
 import ../rules/village { Bridge }
 import ./bridge { hue }
-import ./shapes { moved_to }
+import ./shapes { moved_to, points_text, toward }
 
 // Dragging any part of the ring spins the island.
 pub view Ring(pose: Pose, radius: Int, ...g) {
@@ -31,6 +32,16 @@ pub view Band(index: Int, bridge: Bridge, center: Point) {
     stroke-width={bridge.slack * pace}
     style.--hue={hue(index)}
   />
+}
+
+// A dashed line round the shore marks a member of the group, so that it doesn't rest on color.
+pub view Lasso(rock: Rock, ...g) {
+  live points = points_text(rock.shore.map(point => toward(rock.middle, point, 116)))
+
+  <g class="lasso" ...>
+    <polygon points={@points}/>
+    <polygon class="dashes" points={@points}/>
+  </g>
 }
 
 // It's stuck in beside the island's name.
