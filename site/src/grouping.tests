@@ -2,7 +2,8 @@
 import test_tabs { BrowserTab, css, wait }
 import ./art/bridge { hue }
 import ./player {
-  numbers_in, drop, fitting, grab, is_near, carry, pin, point_at, poses_of, resume, shifted, spin,
+  carry, drop, fitting, grab, is_in_view, numbers_in, pin, point_at, poses_of, resume, shifted, sky,
+  spin,
 }
 import ./rules/chapters { Chapter }
 import ./rules/geometry { Point, distance }
@@ -187,4 +188,38 @@ test "a bridge between two members has no band, even if it doesn't fit" {
   set_time_limit(120s)
   tab = grouped(:larkrise, moored_larkrise[..3] + [Pose(-280, -2130, 329)], 3)
   expect not fitting(tab).contains("D") and marked(tab) == [0, 1, 2, 3] and bands(tab) == []
+}
+
+test "however a group is moved, the view takes in its members once it's put down" {
+  set_time_limit(180s)
+  tab = grouped(:larkrise, moored_larkrise, 0)
+  tab.resize(1280, 520)
+  tab.click("Show all")
+  wait(2s)
+  if each(false, true) { tab.click("Zoom in") }
+  match each("drag", "keys", "buttons", "wheel") {
+    "drag" => carry(tab, 1, shifted(moored_larkrise[1].middle(), 0, -700))
+    "keys" => for _ in 0..12 { tab.press("shift+e") }
+    "buttons" => for _ in 0..18 { tab.click("Spin right") }
+    else => {
+      tab.scroll_by(css("#island-1"), 0.0, 300.0)
+      steady = tab.attribute(sky(), "viewBox")
+      for _ in 0..11 { tab.scroll_by(css("#island-1"), 0.0, 300.0) }
+      expect tab.attribute(sky(), "viewBox") == steady
+    }
+  }
+
+  wait(2s)
+  expect poses(tab, :larkrise) != moored_larkrise and [0, 1, 2, 3].all(i => is_in_view(tab, i))
+}
+
+test "a view that the player chose stays as it is while all the members are in sight" {
+  set_time_limit(120s)
+  tab = grouped(:high_haven, in_two_parts(), 2)
+  tab.click("Zoom out")
+  chosen = tab.attribute(sky(), "viewBox")
+  carry(tab, 2, Point { x: -4000, y: 900 })
+  tab.press("shift+e")
+  wait(2s)
+  expect poses(tab, :high_haven) != in_two_parts() and tab.attribute(sky(), "viewBox") == chosen
 }

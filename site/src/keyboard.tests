@@ -1,7 +1,7 @@
 // What a mouse can look at, a keyboard has to be able to look at too.
 import random
 import test_tabs { BrowserTab, becomes_true, css, open_tab, wait }
-import ./player { middle_of, sky }
+import ./player { is_in_view, middle_of }
 
 with test_tabs
 
@@ -42,14 +42,6 @@ test "on any screen, the keys scroll the list from end to end, and leave the gam
     expect becomes_true(5s, () => tab.bounding_box(css(row)).overlaps(panel))
     expect tab.is_disabled("Undo")
   }
-}
-
-fn is_in_view(tab: BrowserTab, island: Int) -> Bool {
-  view_box = tab.attribute(sky(), "viewBox") else ""
-  [left, top, width, height] =
-    view_box.words().list().filter_map(it => it.to_float()) else panic("a viewBox has four numbers")
-  middle = middle_of(tab, island)
-  left <= F64(middle.x) <= left + width and top <= F64(middle.y) <= top + height
 }
 
 test "after zooming in, Tab brings the island that it picks into view" {

@@ -118,3 +118,11 @@ pub fn drawn_state(tab: BrowserTab, bridge: Int) -> Text {
 pub fn fitting(tab: BrowserTab) -> Text { tab.texts(css(".entry.is-fits .letter")).join("") }
 
 pub fn chosen_way(tab: BrowserTab) -> Text { tab.texts(css(".ways [aria-pressed=true]")).join("") }
+
+pub fn is_in_view(tab: BrowserTab, island: Int) -> Bool {
+  view_box = tab.attribute(sky(), "viewBox") else ""
+  [left, top, width, height] =
+    view_box.words().list().filter_map(it => it.to_float()) else panic("a viewBox has four numbers")
+  middle = middle_of(tab, island)
+  left <= F64(middle.x) <= left + width and top <= F64(middle.y) <= top + height
+}

@@ -109,7 +109,9 @@ view Bands() {
 }
 
 view Lassos() {
-  for island in game.members { <Lasso id="member-{island}" rock={game.found.rocks[island]}/> }
+  for island in game.members {
+    <Lasso id="member-{island}" rock={game.found.rocks[island]}/>
+  }
 }
 
 view LooseEnds() {

@@ -3,6 +3,7 @@ import icons { Icon }
 import ./rules/play { Way }
 import ./rules/reading { group_text, names_text }
 import ./state/game
+import ./state/travel
 import ./tool { Tool }
 
 const degrees_a_press = 10
@@ -24,13 +25,13 @@ pub view Toolbar() {
       label="Spin left"
       icon={icons.rotate_ccw}
       disabled={is_pinned}
-      on.click={game.nudge(degrees: -degrees_a_press)}
+      on.click={travel.spin(-degrees_a_press)}
     />
     <Tool
       label="Spin right"
       icon={icons.rotate_cw}
       disabled={is_pinned}
-      on.click={game.nudge(degrees: degrees_a_press)}
+      on.click={travel.spin(degrees_a_press)}
     />
     <div class="ways" role="group" aria-label="Way to move">
       for way in Way.all {

@@ -15,6 +15,7 @@ const smallest_scale = 0.01
 const largest_scale = 0.8
 const largest_fitted_scale = 0.24
 const glide_milliseconds = 400.0
+const wheel_pause = 400ms
 
 // The size of the sky's element, in pixels.
 var width = 1000.0
@@ -84,8 +85,30 @@ pub fn keep_selected_in_view() {
   if game.held is not none { return }
   if not @is_steered { return keep_all_in_view() }
   middle = game.layout.poses[game.selected else return].middle()
-  spot = Bounds { left: middle.x, top: middle.y, right: middle.x, bottom: middle.y }
-  if not visible().contains(spot) { @placement = centered_on(middle, @scale) }
+  if not is_in_sight(middle) { @placement = centered_on(middle, @scale) }
+}
+
+// A group's members can be carried out of sight while the island in hand isn't. A view that the
+// player chose is then centered on them, and widened only if they wouldn't fit.
+pub fn keep_group_in_view(members: [Int]) {
+  if game.held is not none or members.size < 2 { return }
+  if not @is_steered { return keep_all_in_view() }
+  if members.all(i => is_in_sight(game.layout.poses[i].middle())) { return }
+  bounds = bounds_of(members.map(i => rock_of(i)), least_margin)
+  fitted = bounds.scale_to_fit(@width, @clear_height).clamp(smallest_scale, @scale)
+  @placement = centered_on(bounds.middle(), fitted)
+}
+
+// The view waits until the wheel stops, or the island would slip from under the pointer.
+pub action follow_wheel() {
+  restart if running
+
+  await sleep(wheel_pause)
+  keep_group_in_view(copy game.members)
+}
+
+fn is_in_sight(point: Point) -> Bool {
+  visible().contains(Bounds { left: point.x, top: point.y, right: point.x, bottom: point.y })
 }
 
 fn visible() -> Bounds {
@@ -93,7 +116,10 @@ fn visible() -> Bounds {
   Bounds { left: corner.x, top: corner.y, right: opposite.x, bottom: opposite.y }
 }
 
-pub fn hold_still() { glide_to.stop() }
+pub fn hold_still() {
+  glide_to.stop()
+  follow_wheel.stop()
+}
 
 action glide_to(goal: Placement) {
   restart if running
@@ -128,8 +154,9 @@ fn centered_on(point: Point, new_scale: F64) -> Placement {
   }
 }
 
-// This goes by where the islands will land, if they're in flight.
 fn village_bounds(spare: Int) -> Bounds {
-  poses = game.layout.poses
-  bounds_of(List.filled_by(poses.size, i => Rock(game.village.islands[i], poses[i])), spare)
+  bounds_of(List.filled_by(game.layout.poses.size, i => rock_of(i)), spare)
 }
+
+// This goes by where the island will land, if it's in flight.
+fn rock_of(island: Int) -> Rock { Rock(game.village.islands[island], game.layout.poses[island]) }

@@ -67,7 +67,9 @@ pub fn lift(event: PointerEvent) {
   is_tap = @pointers.lift(event)
   if @drag?.pointer == event.id {
     @drag = none
+    members = copy game.members
     game.put_down()
+    if not is_tap { camera.keep_group_in_view(members) }
     if is_tap and @taps.is_double(event) { game.toggle_pin() }
     camera.keep_all_in_view()
   } else if is_tap {
@@ -105,6 +107,7 @@ pub fn turn_wheel(event: PointerEvent) {
   // A mouse's notch is about 100 pixels, and a trackpad sends many small steps.
   game.select(island)
   game.nudge(degrees: ((event.dy.abs() / 20.0).ceil() * event.dy.sign()).to_int_clamped(-15, 15))
+  camera.follow_wheel()
 }
 
 // This goes by a circle, so that an island can't spin out from under the pointer.

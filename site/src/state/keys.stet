@@ -63,6 +63,7 @@ fn perform(deed: Deed) {
 
 fn nudge(dx: Int = 0, dy: Int = 0, degrees: Int = 0) {
   game.nudge(dx: dx, dy: dy, degrees: degrees)
+  camera.keep_group_in_view(copy game.members)
   camera.keep_selected_in_view()
 }
 

@@ -33,6 +33,11 @@ pub action start_over() {
   }
 }
 
+pub fn spin(degrees: Int) {
+  game.nudge(degrees: degrees)
+  camera.keep_group_in_view(copy game.members)
+}
+
 pub fn take_hint() {
   game.take_hint()
   camera.keep_selected_in_view()
