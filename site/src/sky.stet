@@ -1,17 +1,16 @@
 // The sky, and everything that floats in it, from the lowest layer to the highest.
 import page
-import ./art/bridge { Jetty, LooseEnd, RopeBridge, Tag }
+import ./art/bridge { Jetty, Leader, Letter, LooseEnd, Pill, RopeBridge, bridge_tag }
 import ./art/crowd { Crowd }
 import ./art/handles { Band, Lasso, Pin, Ring }
-import ./art/island { Crag, Grass, Settlement }
-import ./art/sway { Halo, SwayTag }
+import ./art/island { Crag, Grass, Name, Settlement }
+import ./art/sway { Halo, sway_tag }
+import ./rules/reading { condition }
 import ./state/camera
 import ./state/game
 import ./state/hand
 import ./state/keys
-
-// Below this scale, letters and words stop shrinking with the islands.
-const smallest_legible_scale = 0.17
+import ./state/labels
 
 pub view Sky() {
   task follow_size {
@@ -35,7 +34,7 @@ pub view Sky() {
     class.is-won={game.is_moored}
     class.is-holding={game.held is not none}
     style.--zoom-out={1.0 / camera.scale}
-    style.--legible={max(1.0, smallest_legible_scale / camera.scale)}
+    style.--legible={labels.enlargement}
     on.pointerdown={hand.press(event)}
     on.pointermove={hand.move(event)}
     on.pointerup={hand.lift(event)}
@@ -47,9 +46,10 @@ pub view Sky() {
     <g class="scenery"><Bands/><LooseEnds/></g>
     <Islands/>
     <g class="scenery"><Lassos/><Bridges/><Settlements/></g>
+    <Jetties/>
+    <g class="scenery"><Pins/><TagLeaders/><Names/></g>
     <g class="posts"><Posts/></g>
     <g class="scenery">
-      <Pins/>
       <Tags/>
       if game.is_moored { <Crowd village={game.village} found={game.found}/> }
     </g>
@@ -183,11 +183,32 @@ view Settlements() {
   }
 }
 
+view Jetties() {
+  for i, bridge in game.village.bridges key i {
+    for end, post in [bridge.from, bridge.to] key end {
+      pose = game.poses[post.island]
+      <Part island={post.island}>
+        <Jetty post={post} pose={pose}/>
+        <Leader from={pose.place(post.tip)} shift={labels.shift_of(:letter(i, end))}/>
+      </Part>
+    }
+  }
+}
+
+view Names() {
+  for i, island in game.village.islands key i {
+    <Part island={i}>
+      <Name island={island} pose={game.poses[i]} shift={labels.shift_of(:name(i))}/>
+    </Part>
+  }
+}
+
 view Posts() {
   for i, bridge in game.village.bridges key i {
     for end, post in [bridge.from, bridge.to] key end {
+      tip = game.poses[post.island].place(post.tip)
       <Part island={post.island}>
-        <Jetty index={i} post={post} pose={game.poses[post.island]}/>
+        <Letter index={i} tip={tip} shift={labels.shift_of(:letter(i, end))}/>
       </Part>
     }
   }
@@ -199,7 +220,22 @@ view Pins() {
   }
 }
 
+// These go under all the labels, so that none is struck through.
+view TagLeaders() {
+  for i, bridge in game.village.bridges key i {
+    tag = bridge_tag(bridge, game.found.spans[i]) else continue
+    <Leader from={tag.at} shift={labels.shift_of(:tag(i))}/>
+  }
+}
+
 view Tags() {
-  for i, bridge in game.village.bridges key i { <Tag bridge={bridge} span={game.found.spans[i]}/> }
-  for group in game.swinging key group.islands[0] { <SwayTag group={group} found={game.found}/> }
+  for i, bridge in game.village.bridges key i {
+    span = game.found.spans[i]
+    tag = bridge_tag(bridge, span) else continue
+    <Pill class="tag-{condition(span).name}" tag={tag} shift={labels.shift_of(:tag(i))}/>
+  }
+  for group in game.swinging key group.islands[0] {
+    tag = sway_tag(group, game.found) else continue
+    <Pill class="sway-tag" tag={tag} shift={labels.shift_of(:sway(group.islands[0]))}/>
+  }
 }

@@ -43,11 +43,13 @@ text {
   dominant-baseline: central;
 }
 
+.leader { stroke: #fff8e8; stroke-width: calc(2 * var(--pixel)); stroke-linecap: round; pointer-events: none }
 .pill text { font-size: 52px }
 .pill rect { fill: var(--pill); stroke: #fff8e8; stroke-width: 8 }
 .tag-drooping { --pill: var(--droop) }
 .tag-straining { --pill: var(--strain) }
 .tag-blocked { --pill: var(--trouble) }
+.sway-tag { --pill: #8a5c00 }
 
 /* In a moored village the letters have done their job, and the posts are lit as lanterns. */
 :global(.is-won) .post circle { r: 22px; fill: #ffd158; stroke: #ffe9a366; stroke-width: 30 }

@@ -2,6 +2,7 @@
 import ../rules/geometry { Point, distance }
 import ../rules/pose { Pose, pace }
 import ../rules/reading { condition, letter }
+import ../rules/spacing { Label }
 import ../rules/survey { Span }
 import ../rules/village { Bridge, Post }
 import ./shapes { Curve, lowered, moved_to, toward }
@@ -62,35 +63,49 @@ pub view LooseEnd(post: Post, pose: Pose) {
   </g>
 }
 
-pub view Jetty(index: Int, post: Post, pose: Pose) {
+pub view Jetty(post: Post, pose: Pose) {
   live tip = pose.place(post.tip)
   live root = toward(@tip, pose.place(post.foot), 150)
 
   <path class="jetty" d="M {@root.x} {@root.y} L {@tip.x} {@tip.y}"/>
-  <g class="post" transform={moved_to(@tip)} style.--hue={hue(index)}>
-    <g class="legible">
-      <circle r="46"/>
-      <text>{letter(index)}</text>
+}
+
+pub fn letter_label(tip: Point) -> Label { Label { middle: tip, half_width: 52, half_height: 52 } }
+
+pub view Letter(index: Int, tip: Point, shift: Point) {
+  <g class="post" transform={moved_to(tip)} style.--hue={hue(index)}>
+    <g transform={moved_to(shift)}>
+      <g class="legible">
+        <circle r="46"/>
+        <text>{letter(index)}</text>
+      </g>
     </g>
   </g>
 }
 
-// Says in a word what's wrong with a bridge, so that it doesn't rest on color alone.
-pub view Tag(bridge: Bridge, span: Span) {
-  live state = condition(span)
-
-  if @state != :snapped and @state != :fits {
-    <Pill class="tag-{@state.name}" at={deck(bridge, span).at(50)} words={@state.word}/>
-  }
+// Leads from where a label belongs to where it has had to go.
+pub view Leader(from: Point, shift: Point) {
+  if shift != Point {} { <path class="leader" d="M {from.x} {from.y} l {shift.x} {shift.y}"/> }
 }
 
-pub view Pill(at: Point, words: Str, ...g) {
-  live width = 56 + 29 * words.size
+pub data Tag { at: Point, words: Text }
 
-  <g class="pill" transform={moved_to(at)} ...>
+// Says in a word what's wrong with a bridge, so that it doesn't rest on color alone.
+pub fn bridge_tag(bridge: Bridge, span: Span) -> Tag? {
+  state = condition(span)
+  if state is :snapped | :fits { return none }
+  Tag { at: deck(bridge, span).at(50), words: state.word }
+}
+
+fn Tag.width(self) -> Int { 56 + 29 * @words.size }
+
+pub fn Tag.label(self) -> Label { Label { middle: @at, half_width: @width() / 2 + 6, half_height: 48 } }
+
+pub view Pill(tag: Tag, shift: Point, ...g) {
+  <g class="pill" transform="{moved_to(tag.at)} {moved_to(shift)}" ...>
     <g class="legible">
-      <rect x={-@width / 2} y="-42" width={@width} height="84" rx="42"/>
-      <text>{words}</text>
+      <rect x={-tag.width() / 2} y="-42" width={tag.width()} height="84" rx="42"/>
+      <text>{tag.words}</text>
     </g>
   </g>
 }

@@ -3,6 +3,7 @@
 import ../rules/geometry { Point, distance }
 import ../rules/pose { Pose }
 import ../rules/rock { Rock }
+import ../rules/spacing { Label }
 import ../rules/village { Island, Post }
 import ./landmarks { Building, Cottage, Tree }
 import ./shapes { lowered, moved_to, points_text, toward }
@@ -86,7 +87,16 @@ pub view Settlement(island: Island, pose: Pose, posts: [Post]) {
       }
     </g>
   }
-  <g transform={moved_to(lowered(pose.middle(), 66))}>
+}
+
+// The font is the device's own, so this allows for a broad one.
+pub fn name_label(island: Island, pose: Pose) -> Label {
+  half_width = 12 + 22 * island.landmark.title.size
+  Label { middle: lowered(pose.middle(), 66), half_width, half_height: 50 }
+}
+
+pub view Name(island: Island, pose: Pose, shift: Point) {
+  <g transform="{moved_to(name_label(island, pose).middle)} {moved_to(shift)}">
     <text class="name legible">{island.landmark.title}</text>
   </g>
 }

@@ -17,4 +17,3 @@
 }
 
 .arc .arrow { stroke-dasharray: none }
-.sway-tag { --pill: #8a5c00 }

@@ -5,7 +5,7 @@ import ../rules/reading { letter }
 import ../rules/survey { Survey }
 import ../rules/swing { Group }
 import ../rules/village { Village }
-import ./bridge { Pill }
+import ./bridge { Tag }
 import ./shapes { lowered, points_text }
 
 // The arrows reach this far to each side of the middle of the island that swings.
@@ -53,10 +53,9 @@ view Arc(pivot: Point, through: Point) {
 }
 
 // It hangs under the group's lowest island.
-pub view SwayTag(group: Group, found: Survey) {
+pub fn sway_tag(group: Group, found: Survey) -> Tag? {
   middles = group.islands.map(island => found.rocks[island].middle)
-  lowest = middles.max_by(middle => middle.y) else return
+  lowest = try middles.max_by(middle => middle.y)
   words = if group.tether is some(tether) { "swings on {letter(tether)}" } else { "adrift" }
-
-  <Pill class="sway-tag" at={lowered(lowest, 540)} words={words}/>
+  Tag { at: lowered(lowest, 540), words }
 }
