@@ -3,7 +3,7 @@ import page
 import ./art/bridge { Jetty, Leader, Letter, LooseEnd, Pill, RopeBridge, bridge_tag }
 import ./art/crowd { Crowd }
 import ./art/handles { Band, Lasso, Pin, Ring }
-import ./art/island { Crag, Grass, Name, Settlement }
+import ./art/island { Crag, Grass, Name, Settlement, name_label }
 import ./art/sway { Halo, sway_tag }
 import ./rules/reading { condition }
 import ./state/camera
@@ -47,7 +47,7 @@ pub view Sky() {
     <Islands/>
     <g class="scenery"><Lassos/><Bridges/><Settlements/></g>
     <Jetties/>
-    <g class="scenery"><Pins/><TagLeaders/><Names/></g>
+    <g class="scenery"><Pins/><Leaders/><Names/></g>
     <g class="posts"><Posts/></g>
     <g class="scenery">
       <Tags/>
@@ -221,7 +221,10 @@ view Pins() {
 }
 
 // These go under all the labels, so that none is struck through.
-view TagLeaders() {
+view Leaders() {
+  for i, island in game.village.islands key i {
+    <Leader from={name_label(island, game.poses[i]).middle} shift={labels.shift_of(:name(i))}/>
+  }
   for i, bridge in game.village.bridges key i {
     tag = bridge_tag(bridge, game.found.spans[i]) else continue
     <Leader from={tag.at} shift={labels.shift_of(:tag(i))}/>

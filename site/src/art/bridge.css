@@ -43,7 +43,7 @@ text {
   dominant-baseline: central;
 }
 
-.leader { stroke: #fff8e8; stroke-width: calc(2 * var(--pixel)); stroke-linecap: round; pointer-events: none }
+.leader { stroke: #fff8e8; stroke-width: calc(1.5 * var(--pixel)); stroke-linecap: round; pointer-events: none }
 .pill text { font-size: 52px }
 .pill rect { fill: var(--pill); stroke: #fff8e8; stroke-width: 8 }
 .tag-drooping { --pill: var(--droop) }
