@@ -22,7 +22,7 @@ section p { margin: 0 0 0.6rem }
 /* It's just above the buttons, where neither the coach nor a toast covers it. */
 .word { grid-area: word }
 
-@media (max-width: 520px) {
+@container (width < 730px) {
   .coach { inset: 0.3rem 0.3rem auto }
-  .coach, .let-go { padding: 0.2rem 0.6rem; font-size: 0.75rem }
+  .coach, .let-go { padding: 0.2rem 0.6rem; font-size: 0.75rem; line-height: 1.25 }
 }

@@ -4,7 +4,6 @@ import ./rules/reading { let_go_text }
 import ./sheet { Sheet }
 import ./state/game
 import ./state/keys
-import ./state/saves
 
 pub view Help(on.close) {
   <Sheet title="How to play" on.close={on.close()}>
@@ -37,17 +36,23 @@ pub view Help(on.close) {
           <li>
             <b>"Drag"</b> " one to move it. " <b>"Spin"</b> " it by its ring, or with the wheel."
           </li>
-          <li>
-            "Bridges that fit will tow other islands along. Double-click one to "
-            <b>"pin"</b>
-            " it still."
-          </li>
+          <li>"Double-click one to " <b>"pin"</b> " it still."</li>
           <li>
             "Once most bridges fit, groups that can "
             <b>"swing freely"</b>
             " glow. They have no pin, "
             "and hang by one bridge or none."
           </li>
+        </ul>
+        <h3>"Ways to move"</h3>
+        <ul>
+          <li><b>"Tow"</b> " lets bridges that fit pull other islands along."</li>
+          <li>
+            <b>"Group"</b>
+            " slides and spins the island as one with all that fitting bridges join to it. Its "
+            "members have a dashed outline, and it stops at pins."
+          </li>
+          <li><b>"Alone"</b> " moves no other island."</li>
         </ul>
       </section>
       <section>
@@ -60,7 +65,7 @@ pub view Help(on.close) {
 }
 
 pub view Coach() {
-  if not saves.logbook.honors.is_empty() or game.found.usable_count() > 0 { return }
+  if not game.is_coached { return }
 
   <p class="coach">
     if game.selected is none {

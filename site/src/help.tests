@@ -69,6 +69,19 @@ test "the help says what counts as rock" {
   expect tab.has_text(css("dialog"), "Only the grass counts as rock.")
 }
 
+test "the help explains each way to move, and the advice follows the one that's chosen" {
+  tab = resume(Chapter.first_light.voyage(), [Pose(0, 0), Pose(1155, -61), Pose(0, 1500)])
+  for words in ["will tow its islands", "will move as one", "Only the selected island"] {
+    expect tab.has_text(css(".advice"), words)
+    tab.press("g")
+  }
+
+  tab.click("How to play")
+  for words in ["Tow lets", "Group slides and spins", "Alone moves no other", "Next way to move"] {
+    expect tab.has_text(css("dialog"), words)
+  }
+}
+
 test "a newcomer is coached until a bridge fits" {
   tab = open_tab("/")
   expect tab.has_text(css(".coach"), "Drag an island to begin.")

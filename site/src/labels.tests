@@ -20,15 +20,23 @@ fn expect_labels_apart(tab: BrowserTab) {
   for i, label in labels { expect not labels[..i].any(other => other.overlaps(label)) }
 }
 
-test "as a listed village opens, no letter or name covers another" {
+test "as a listed village opens, every letter and name is in the sky, with nothing over it" {
   set_time_limit(180s)
-  (width, height) = each([(360, 740), (360, 640), (412, 915), (740, 360), (1366, 800)])
+  (width, height) = each([(360, 740), (360, 640), (412, 915), (640, 360), (740, 360), (1366, 800)])
   tab = screen(width, height)
   for chapter in Chapter.all {
     tab.visit("/?village={chapter.name}")
     wait(300ms)
     expect tab.count(css(".post, .name")) == 2 * chapter.bridges + chapter.islands
     expect_labels_apart(tab)
+
+    stage = tab.bounding_box(css(".stage"))
+    covers = tab.bounding_boxes(css(".coach, .foot button"))
+    for label in tab.bounding_boxes(css(".post, .name")) {
+      expect stage.x <= label.x and label.x + label.width <= stage.x + stage.width
+      expect stage.y <= label.y and label.y + label.height <= stage.y + stage.height
+      expect not covers.any(cover => cover.overlaps(label))
+    }
   }
 }
 

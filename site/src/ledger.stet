@@ -1,5 +1,6 @@
 // The panel beside the sky, which says how each bridge stands.
 import ./art/bridge { hue }
+import ./rules/play { Way }
 import ./rules/reading {
   condition, condition_text, gap_text, gauge_percent, letter, names_text, progress_text, range_text,
   swing_text,
@@ -55,10 +56,14 @@ view Advice() {
       "Drag and spin the islands until posts with the same letter face each other, a bridge's length apart."
     </p>
   } else {
-    <p class="advice">
-      "A bridge that fits will tow its islands along. Pin an island to hold it still."
-    </p>
+    <p class="advice">"{way_advice(game.way)} Pin an island to hold it still."</p>
   }
+}
+
+table way_advice(way: Way) -> Str {
+  :tow   => "A bridge that fits will tow its islands along."
+  :group => "Islands that fitting bridges join will move as one."
+  :alone => "Only the selected island will move."
 }
 
 view Onward() {

@@ -32,5 +32,5 @@ strong { width: 10.5rem; font: 700 1.1rem/1.1 var(--font-heading) }
 /* On a phone that's held upright, the spin buttons go up beside the name. */
 @container (width < 428px) {
   .toolbar { width: 14.6rem }
-  strong { width: calc(100% - 5.5rem); margin-right: auto }
+  strong { width: calc(100% - 5.5rem); margin-right: auto; padding-right: 0; font-size: 0.9rem }
 }

@@ -29,7 +29,10 @@ var is_steered = false
 // The buttons cover this many pixels at the foot of the sky. In a narrow one they take two rows.
 live buttons_height = if @width < 428.0 { 86.0 } else if @width < 730.0 { 64.0 } else { 50.0 }
 
-live clear_height = @height - @buttons_height
+// The coach covers this many at the top.
+live coach_height = if game.is_coached { 32.0 } else { 0.0 }
+
+live clear_height = @height - @buttons_height - @coach_height
 
 pub live scale = @placement.scale
 pub live can_zoom_in = @scale < largest_scale
@@ -112,7 +115,7 @@ fn is_in_sight(point: Point) -> Bool {
 }
 
 fn visible() -> Bounds {
-  (corner, opposite) = (point_under(0.0, 0.0), point_under(@width, @clear_height))
+  (corner, opposite) = (point_under(0.0, 0.0), point_under(@width, @height - @buttons_height))
   Bounds { left: corner.x, top: corner.y, right: opposite.x, bottom: opposite.y }
 }
 
@@ -149,7 +152,7 @@ fn showing_all() -> Placement {
 fn centered_on(point: Point, new_scale: F64) -> Placement {
   Placement {
     x: @width / 2.0 - F64(point.x) * new_scale,
-    y: @clear_height / 2.0 - F64(point.y) * new_scale,
+    y: @coach_height + @clear_height / 2.0 - F64(point.y) * new_scale,
     scale: new_scale,
   }
 }

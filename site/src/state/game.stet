@@ -35,6 +35,8 @@ pub live is_moored = @current.is_moored() and flight.is_over
 
 pub live is_nearly_moored = swing.do_most_fit(@found) and not @found.is_won()
 
+pub live is_coached = saves.logbook.honors.is_empty() and @found.usable_count() == 0
+
 pub live swinging: List<Group> = if @is_nearly_moored {
   swing.swinging_groups(swing.usable_links(@village, @found), @layout.pins)
 } else {
