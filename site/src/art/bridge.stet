@@ -85,7 +85,9 @@ pub view Letter(index: Int, tip: Point, shift: Point) {
 
 // Leads from where a label belongs to where it has had to go.
 pub view Leader(from: Point, shift: Point) {
-  if shift != Point {} { <path class="leader" d="M {from.x} {from.y} l {shift.x} {shift.y}"/> }
+  if shift != Point {} {
+    <path class="leader" d="M {from.x} {from.y} l {shift.x} {shift.y}"/>
+  }
 }
 
 pub data Tag { at: Point, words: Text }
@@ -99,7 +101,9 @@ pub fn bridge_tag(bridge: Bridge, span: Span) -> Tag? {
 
 fn Tag.width(self) -> Int { 56 + 29 * @words.size }
 
-pub fn Tag.label(self) -> Label { Label { middle: @at, half_width: @width() / 2 + 6, half_height: 48 } }
+pub fn Tag.label(self) -> Label {
+  Label { middle: @at, half_width: @width() / 2 + 6, half_height: 48 }
+}
 
 pub view Pill(tag: Tag, shift: Point, ...g) {
   <g class="pill" transform="{moved_to(tag.at)} {moved_to(shift)}" ...>

@@ -4,7 +4,7 @@ import ./harm { culprits, stays_whole }
 import ./pose { Coordinate, Pose, sky_edge }
 import ./seating { seat }
 import ./survey { Survey, survey }
-import ./swing { only, reached, usable_links }
+import ./swing { Link, only, reached, usable_links }
 import ./vector { Vector }
 import ./village { Village }
 
@@ -14,8 +14,27 @@ const leeway = 5
 // The island, and all that usable bridges join to it without passing a pin. If it's pinned itself,
 // there are none.
 pub fn gather(village: Village, found: Survey, pins: [Bool], island: Int) -> List<Bool> {
+  require 0 <= island < pins.size == village.islands.size
+    and found.spans.size == village.bridges.size
+  claim result.size == pins.size and result[island] == not pins[island]
+  claim every i, is_member in result { not (is_member and (pins[i] or pins[island])) }
+
+  // Nobody is left behind.
+  claim every i, bridge in village.bridges {
+    if found.spans[i].is_usable() and not pins[bridge.from.island] and not pins[bridge.to.island] {
+      result[bridge.from.island] == result[bridge.to.island]
+    }
+  }
+
+  if pins[island] { return List.filled(pins.size, false) }
   links = usable_links(village, found).filter(link => not pins[link.from] and not pins[link.to])
   joined = reached(links, only(island, pins.size))
+  prove every i, bridge in village.bridges {
+    if found.spans[i].is_usable() and not pins[bridge.from.island] and not pins[bridge.to.island] {
+      links.has(Link { bridge: i, from: bridge.from.island, to: bridge.to.island })
+    }
+  }
+
   List.filled_by(pins.size, i => joined[i] and not pins[i])
 }
 
@@ -42,10 +61,19 @@ pub fn Formation.lead_to(
   goal: Pose,
   skip: Int,
 ) -> List<Pose> {
+  require poses.size == party.members.size == village.islands.size
+  proved require found == survey(village, poses)
+  claim result.size == poses.size
+  claim every i, pose in result { party.members[i] or pose == poses[i] }
+  claim stays_whole(village, party.members, found, survey(village, result))
+
   from = poses[party.leader]
   turn = (goal.degrees - from.degrees).floor_mod(360)
   spun = @spin(village, poses, found, party, turn, skip) else copy poses
-  moved = slide(spun, party.members, goal.x - from.x, goal.y - from.y)
+  slid = slide(spun, party.members, goal.x - from.x, goal.y - from.y)
+
+  // The rest only proposes, and this is where the rules are kept.
+  moved = List.filled_by(poses.size, i => if party.members[i] { slid[i] } else { poses[i] })
   is_whole = culprits(village, party.members, found, survey(village, moved)) is none
   if is_whole { moved } else { copy poses }
 }

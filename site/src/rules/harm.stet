@@ -11,12 +11,15 @@ pub spec fn fits_within(members: [Bool], bridge: Bridge, span: Span) -> Bool {
     and every i, is_member in members { not (is_member and span.blockers.has(i)) }
 }
 
+// The bridges that fitted between members still do, and members that were apart still are.
 pub spec fn stays_whole(village: Village, members: [Bool], before: Survey, after: Survey) -> Bool {
-  (every i, bridge in village.bridges {
-    if fits_within(members, bridge, before.spans[i]) {
-      fits_within(members, bridge, after.spans[i])
-    }
-  })
+  members.size == village.islands.size == before.rocks.size == after.rocks.size
+    and village.bridges.size == before.spans.size == after.spans.size
+    and (every i, bridge in village.bridges {
+      if fits_within(members, bridge, before.spans[i]) {
+        fits_within(members, bridge, after.spans[i])
+      }
+    })
     and every i in 0..members.size {
       every j in 0..members.size {
         if i != j and members[i] and members[j] and share_ground(after.rocks[i], after.rocks[j]) {
@@ -24,6 +27,14 @@ pub spec fn stays_whole(village: Village, members: [Bool], before: Survey, after
         }
       }
     }
+}
+
+spec fn names_the_overlaps(found: Survey) -> Bool {
+  every i, rock in found.rocks {
+    every j, other in found.rocks {
+      if i != j and share_ground(rock, other) { found.overlapping.has(i) }
+    }
+  }
 }
 
 pub fn holds(members: [Bool], bridge: Bridge, span: Span) -> Bool {
@@ -46,7 +57,9 @@ fn member_across(members: [Bool], span: Span) -> Int? {
 
 // The members that have a part in the first harm that's found. One of them has to go elsewhere.
 pub fn culprits(village: Village, members: [Bool], before: Survey, after: Survey) -> List<Int>? {
-  require members.size == village.islands.size
+  require members.size == village.islands.size == before.rocks.size == after.rocks.size
+  require village.bridges.size == before.spans.size == after.spans.size
+  proved require names_the_overlaps(after)
   claim (result is none) == stays_whole(village, members, before, after)
 
   for i, bridge in village.bridges {

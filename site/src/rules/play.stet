@@ -3,6 +3,7 @@
 import extra/undo { History }
 import ./chapters { Voyage }
 import ./group { Formation, Party, gather }
+import ./harm { stays_whole }
 import ./hint { Hint, hint }
 import ./layout { Layout, with_one_moved }
 import ./logbook { Logbook }
@@ -12,6 +13,7 @@ import ./rock { share_ground }
 import ./storm { Shape }
 import ./survey { Survey, survey }
 import ./towing { Tow, is_tied_as_found }
+import ./village { Village }
 
 // What comes along when an island is moved.
 pub table Way | title: Str {
@@ -44,6 +46,8 @@ pub type Play {
 
   // The verdict is never out of date.
   claim @found == survey(@puzzle.village, @layout.poses)
+  claim @found.rocks.size == @layout.poses.size
+    and @found.spans.size == @puzzle.village.bridges.size
 
   // Nothing changes an island's shape, or a bridge's posts, length or slack.
   claim every method { @voyage == old @voyage and @puzzle == old @puzzle }
@@ -63,6 +67,19 @@ pub type Play {
       and is_tied_as_found(move.tow, @puzzle.village, survey(@puzzle.village, move.before.poses))
   }
 
+  // No group has a pinned member, and all through a move only what the way allows has happened.
+  claim if @run is some(run) { is_unpinned(run, @layout) }
+  claim if @move is some(move) {
+    is_unpinned(move.party, @layout)
+      and follows_way(@way, @puzzle.village, move.party, move.before, @layout)
+  }
+
+  // A move's members are settled when it begins, and only a choice changes the way to move.
+  claim every pub method {
+    if old @move is some(was) and @move is some(move) { move.party == was.party }
+  }
+  claim every method except [choose] { @way == old @way }
+
   // Nothing that's done with an island in hand changes the layout that it would be put back to.
   claim every pub method {
     if @held() is not none { @layout_at_rest() == old @layout_at_rest() }
@@ -81,6 +98,38 @@ spec fn holds_pinned(before: Layout, after: Layout) -> Bool {
   after.poses.size == before.poses.size and every i, is_pinned in before.pins {
     if is_pinned { after.poses[i] == before.poses[i] }
   }
+}
+
+spec fn is_unpinned(party: Party, layout: Layout) -> Bool {
+  party.members.size == layout.pins.size
+    and every i, is_member in party.members { not (is_member and layout.pins[i]) }
+}
+
+// Alone shifts only the island in hand. Group shifts only its members, and does them no harm.
+spec fn follows_way(
+  way: Way,
+  village: Village,
+  party: Party,
+  before: Layout,
+  after: Layout,
+) -> Bool {
+  match way {
+    :tow => true
+    :alone => every i, pose in after.poses { i == party.leader or pose == before.poses[i] }
+    :group => (every i, pose in after.poses { party.members[i] or pose == before.poses[i] })
+      and stays_whole(
+        village,
+        party.members,
+        survey(village, before.poses),
+        survey(village, after.poses),
+      )
+  }
+}
+
+proof fn follows_on(way: Way, village: Village, party: Party, a: Layout, b: Layout, c: Layout) {
+  require a.poses.size == b.poses.size == c.poses.size == party.members.size == village.islands.size
+  require follows_way(way, village, party, a, b) and follows_way(way, village, party, b, c)
+  claim follows_way(way, village, party, a, c)
 }
 
 // Takes up the saved game, or else begins with a storm.
@@ -134,8 +183,12 @@ pub fn Play.is_moored(self) -> Bool {
 
 fn Play.lay_out(edit self, take layout: Layout) {
   proved require if @move is some(move) {
-    move.before.pins == layout.pins and holds_pinned(move.before, layout)
+    move.before.pins == layout.pins
+      and holds_pinned(move.before, layout)
+      and follows_way(@way, @puzzle.village, move.party, move.before, layout)
   }
+
+  proved require @run is none or layout.pins == @layout.pins
 
   @found = survey(@puzzle.village, layout.poses)
   @layout = layout
@@ -165,6 +218,9 @@ pub fn Play.start_over(edit self, shape: Shape) {
 
 // A change ends a run of nudges. It does nothing during a move.
 pub fn Play.choose(edit self, way: Way) {
+  claim @way == if @held() is none { way } else { old @way }
+  claim @layout == old @layout and identical(@history, old @history)
+
   if @move is not none or way == @way { return }
   @way = way
   @run = none
@@ -177,6 +233,8 @@ pub fn Play.pick_up(edit self, island: Int) {
 }
 
 fn Play.begin_move(edit self, party: Party) {
+  proved require is_unpinned(party, @layout)
+
   @move = Move {
     party,
     before: @layout,
@@ -187,24 +245,35 @@ fn Play.begin_move(edit self, party: Party) {
 
 // Where a group has to skip the angle that a drag asks for, it stops short.
 pub fn Play.steer(edit self, goal: Pose) {
+  claim @held() == old @held()
+  claim if @held() is none or @held() is some(island) and @layout.pins[island] {
+    @layout == old @layout
+  }
+
   island = @held() else return
   @lead_to(goal, if @layout.poses[island].turn_to(goal) < 0 { 1 } else { -1 })
 }
 
 // A pinned island doesn't move, and so tows nothing either.
 fn Play.lead_to(edit self, goal: Pose, skip: Int) {
-  claim @held() == old @held()
-  claim if @held() is none or @held() is some(island) and @layout.pins[island] {
-    @layout == old @layout
+  claim if @move is some(move) {
+    follows_way(@way, @puzzle.village, move.party, old @layout, @layout)
   }
 
   var layout = copy @layout
   if edit @move is some(move) and not layout.pins[move.party.leader] {
-    layout.move_to(match @way {
+    proposed = match @way {
       :tow => move.tow.lead_to(goal)
       :group => @formation.lead_to(@puzzle.village, layout.poses, @found, move.party, goal, skip)
       :alone => with_one_moved(layout.poses, move.party.leader, goal)
-    })
+    }
+
+    layout.move_to(proposed)
+
+    // No member is pinned, so a group goes just where it was led.
+    prove @way != :group or layout.poses == proposed
+    prove follows_way(@way, @puzzle.village, move.party, @layout, layout)
+    proof follows_on(@way, @puzzle.village, move.party, move.before, @layout, layout)
   } else {
     return
   }
@@ -234,6 +303,9 @@ pub fn Play.put_back(edit self) {
 // island is one step to undo, which a win ends. During a drag they're part of that move.
 pub fn Play.nudge(edit self, island: Int, dx: Int, dy: Int, degrees: Int) -> Bool {
   claim @held() == old @held()
+  claim if @held() is none {
+    follows_way(@way, @puzzle.village, old @party(island), old @layout, @layout)
+  }
 
   pose = @layout.poses[island]
   goal = Pose(pose.x + dx, pose.y + dy, pose.degrees + degrees)

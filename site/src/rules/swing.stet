@@ -82,6 +82,9 @@ fn held_by(links: [Link], anchors: [Bool]) -> List<Bool> {
 
 // The islands that one can walk to from any of `starts`.
 pub fn reached(links: [Link], starts: [Bool]) -> List<Bool> {
+  claim result.size == starts.size and every i, is_start in starts { result[i] or not is_start }
+  claim every link in links { result[link.from] == result[link.to] }
+
   var found: List<Bool> = starts
   while links.first_where(link => found[link.from] != found[link.to]) is some(link) {
     found[link.from] = true

@@ -162,4 +162,6 @@ fn village_bounds(spare: Int) -> Bounds {
 }
 
 // This goes by where the island will land, if it's in flight.
-fn rock_of(island: Int) -> Rock { Rock(game.village.islands[island], game.layout.poses[island]) }
+fn rock_of(island: Int) -> Rock {
+  Rock(game.village.islands[island], game.layout.poses[island])
+}

@@ -47,8 +47,11 @@ pub live swinging: List<Group> = if @is_nearly_moored {
 pub live drifting = untied(@village, @found).filter(i => not @layout.pins[i] and @selected != i)
 
 // The islands that Group would move, with the selected one.
-pub live members: List<Int> =
-  if @selected is some(island) { marked(@current.party(island).members) } else { [] }
+pub live members: List<Int> = if @selected is some(island) {
+  marked(@current.party(island).members)
+} else {
+  []
+}
 
 pub live held = @current.held()
 pub live can_undo = @current.can_undo()

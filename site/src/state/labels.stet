@@ -1,5 +1,5 @@
-// Where the letters, names and tags are drawn. They don't shrink with the islands, so in a small sky
-// some have to step aside.
+// Where the letters, names and tags are drawn. They don't shrink with the islands, so in a small
+// sky some have to step aside.
 import ../art/bridge { bridge_tag, letter_label }
 import ../art/island { name_label }
 import ../art/sway { sway_tag }
@@ -14,7 +14,11 @@ const smallest_legible_scale = 0.17
 // An island that's adrift bobs this far to each side of the middle of its way.
 const bobbing = 10
 
-pub type Subject = letter(bridge: Int, end: Int) | name(island: Int) | tag(bridge: Int) | sway(island: Int)
+pub type Subject =
+  | letter(bridge: Int, end: Int)
+  | name(island: Int)
+  | tag(bridge: Int)
+  | sway(island: Int)
 
 pub live enlargement = max(1.0, smallest_legible_scale / camera.scale)
 
