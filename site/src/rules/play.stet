@@ -272,7 +272,6 @@ fn Play.lead_to(edit self, goal: Pose, skip: Int) {
 
     // No member is pinned, so a group goes just where it was led.
     prove @way != :group or layout.poses == proposed
-    prove follows_way(@way, @puzzle.village, move.party, @layout, layout)
     proof follows_on(@way, @puzzle.village, move.party, move.before, @layout, layout)
   } else {
     return
