@@ -186,10 +186,10 @@ view Settlements() {
 view Jetties() {
   for i, bridge in game.village.bridges key i {
     for end, post in [bridge.from, bridge.to] key end {
-      pose = game.poses[post.island]
+      (pose, shift) = (game.poses[post.island], labels.shift_of(:letter(i, end)))
       <Part island={post.island}>
         <Jetty post={post} pose={pose}/>
-        <Leader from={pose.place(post.tip)} shift={labels.shift_of(:letter(i, end))}/>
+        <Leader from={pose.place(post.tip)} shift={shift}/>
       </Part>
     }
   }
@@ -197,9 +197,8 @@ view Jetties() {
 
 view Names() {
   for i, island in game.village.islands key i {
-    <Part island={i}>
-      <Name island={island} pose={game.poses[i]} shift={labels.shift_of(:name(i))}/>
-    </Part>
+    (pose, shift) = (game.poses[i], labels.shift_of(:name(i)))
+    <Part island={i}><Name island={island} pose={pose} shift={shift}/></Part>
   }
 }
 
@@ -207,9 +206,8 @@ view Posts() {
   for i, bridge in game.village.bridges key i {
     for end, post in [bridge.from, bridge.to] key end {
       tip = game.poses[post.island].place(post.tip)
-      <Part island={post.island}>
-        <Letter index={i} tip={tip} shift={labels.shift_of(:letter(i, end))}/>
-      </Part>
+      shift = labels.shift_of(:letter(i, end))
+      <Part island={post.island}><Letter index={i} tip={tip} shift={shift}/></Part>
     }
   }
 }
