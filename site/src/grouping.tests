@@ -1,5 +1,5 @@
 // Moving a group as one.
-import test_tabs { BrowserTab, css, wait }
+import test_tabs { BrowserTab, css, open_tab, wait }
 import ./art/bridge { hue }
 import ./player {
   carry, drop, fitting, grab, is_in_view, numbers_in, pin, point_at, poses_of, resume, shifted, sky,
@@ -131,14 +131,18 @@ test "a part of a village is spun and carried to the rest, for a star, and undon
   expect tab.texts(css(".badge")) == ["★ No hints"]
 }
 
+// Moored Larkrise, spun a quarter turn about Pond.
+const quarter_turned: List<Pose> = [
+  Pose(20, -300, 29), Pose(590, -1050, 70), Pose(840, 240, 95), Pose(1840, -600, 59),
+]
+
 test "a village with a bridge at its very limit stays moored all the way round" {
   set_time_limit(180s)
   tab = grouped(:larkrise, moored_larkrise, 0)
-  quarter = [Pose(20, -300, 29), Pose(590, -1050, 70), Pose(840, 240, 95), Pose(1840, -600, 59)]
   for press in 1..=120 {
     tab.press("e")
     expect tab.is_visible("Larkrise is moored!")
-    if press == 30 { expect are_close(poses(tab, :larkrise), quarter) }
+    if press == 30 { expect are_close(poses(tab, :larkrise), quarter_turned) }
   }
 
   expect poses(tab, :larkrise) == moored_larkrise
@@ -222,4 +226,21 @@ test "a view that the player chose stays as it is while all the members are in s
   tab.press("shift+e")
   wait(2s)
   expect poses(tab, :high_haven) != in_two_parts() and tab.attribute(sky(), "viewBox") == chosen
+}
+
+test "two tabs take turns with a group, and one's move ends the other's drag" {
+  set_time_limit(120s)
+  first = grouped(:larkrise, moored_larkrise, 0)
+  second = open_tab("/")
+  second.set_frame_rate(2)
+  second.press_in("Pin Pond", "g")
+  for tab in [first, second, first, second, first] { tab.press("shift+e") }
+
+  grab(first, 0)
+  point_at(first, Point { x: 300, y: -300 })
+  second.press("shift+e")
+  drop(first)
+  expect poses(first, :larkrise) == poses(second, :larkrise) and first.is_disabled("Undo")
+  expect are_close(poses(first, :larkrise), quarter_turned)
+    and first.is_visible("Larkrise is moored!")
 }

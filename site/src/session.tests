@@ -58,7 +58,11 @@ test "whatever is done, pins hold, what's drawn is saved, and the crowd comes ju
   tab.focus(css("#island-1"))
   tab.press("p")
 
-  var rng = random.new(each(1, 2)), is_aided = false, verdicts = Set<Bool>()
+  // G chooses Group, and then Alone.
+  (seed, presses) = each([(1, 0), (2, 0), (1, 1), (2, 2)])
+  for _ in 0..presses { tab.press("g") }
+
+  var rng = random.new(seed), is_aided = false, verdicts = Set<Bool>()
   ranges = ranges_of(tab)
   for _ in 0..40 {
     (before, pinned) = (poses_of(tab, village), pins_of(tab))

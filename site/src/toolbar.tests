@@ -1,7 +1,7 @@
 import test_tabs { BrowserTab, css, open_blank_tab, open_tab }
 import ./player {
-  carry, drawn_state, grab, middle_of, pin, place, point_at, pose_of, poses_of, resume_in, shifted,
-  tap,
+  carry, chosen_way, drawn_state, grab, middle_of, pin, place, point_at, pose_of, poses_of,
+  resume_in, shifted, tap,
 }
 import ./rules/chapters { Chapter }
 import ./rules/geometry { Point }
@@ -114,4 +114,30 @@ test "from 360 pixels up, every button at the foot of the sky has room of its ow
     tab.resize(width, height)
     expect_room_at_the_foot(tab)
   }
+}
+
+test "on a phone, a finger reaches each button at the foot of the sky" {
+  set_time_limit(120s)
+  tab = open_blank_tab()
+  tab.add_touch_screen()
+  tab.resize(360, 740)
+  if each(true, false) {
+    tab.visit("/?village=high_haven")
+  } else {
+    resume_in(tab, Chapter.high_haven.voyage(), moored_high_haven)
+  }
+
+  tab.set_frame_rate(5)
+  tap(tab, 4)
+  for way in ["Alone", "Tow", "Group"] {
+    tab.tap(way)
+    expect chosen_way(tab) == way
+  }
+
+  expect_room_at_the_foot(tab)
+  for label in ["Spin left", "Spin right", "Pin", "Zoom in", "Zoom out", "Show all"] {
+    tab.tap(label)
+  }
+
+  expect tab.attribute("Pin Orchard", "aria-pressed") == "true"
 }
