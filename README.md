@@ -35,6 +35,13 @@ Where the brief was silent:
 - Only the bridges that fitted when an island was picked up will tow. A pinned island is never dragged, towed or blown by a hint.
 - "Most bridges" is more than half. A group "can swing freely" if it has no pin, and one usable bridge at most ties it to the rest. With no pins at all, the largest group that holds itself together counts as still.
 - A run of nudges to one island is one step to undo. A win ends the run, so that Undo can get back to it.
+- Selecting another island doesn't end a run, but moving one does. So until a run ends, the bar and the marks show its members, though a drag would gather afresh. A pinned island has no group, so with Group it has no mark and no bands.
+- A key, the wheel or a spin button takes a group on past an angle that's skipped, to the next degree that will do. The ring stops short of it. The search for a harmless rounding gives up after 2,000 tries, and that angle is skipped too.
+- A group's moves are "in a row" until another group is spun, the page is reloaded, or another tab plays. Its shape is then taken afresh from where the islands are.
+- A group that's dragged against the edge of the sky slides along it, as one island does.
+- If a group is put down with a member out of a zoomed view, the view is centered on the members, and widened if they wouldn't fit. After the wheel, it waits for a pause.
+- G works with no island selected, and a toast then says what it chose.
+- A letter, name or label that has no room steps aside, with a line back to its place. Letters move least.
 - A win counts when the island is put down. Islands stay within 120 paces of the middle of the sky, each way.
 - The browser keeps 40 games. A village that has only been looked at isn't one of them. A hint stays on a game's record until it's started over.
 - Two tabs in the same village play one game. Each follows the other's moves and hints, and can't undo past them.
@@ -77,6 +84,10 @@ From the owner:
 - No move changes an island's shape, or a bridge's posts, length or slack. The verdict is always that of the layout as it stands.
 - No drag, nudge, tow or hint shifts a pinned island or pulls a pin. This leaves out Undo, Redo and Start over, which replace the whole layout.
 - Only the bridges that are usable when an island is picked up are tied on for towing.
+- No drag or nudge of a group breaks a bridge that fitted between its members, unless an outside island lies across it, or puts two members on each other that were apart. That holds because each move is checked before it's made, by a check that's proved exact. That a group does move is only tested.
+- Group shifts no island but its members, and Alone none but the one that's moved. No member is pinned, and a drag keeps the members that it began with.
+- A group that's gathered has the island itself unless that's pinned, and no usable bridge leads from a member to an unpinned island outside. That it has nobody else, and that a run of nudges keeps its members, are only tested.
+- Choosing a way to move changes neither the layout, the steps to undo nor the hint record, and does nothing during a drag.
 - Giving up a drag puts everything back as it was when the island was picked up.
 - A village is moored only in a layout that wins, and always is in one once nothing's held. It never becomes moored in the middle of a drag.
 - A hint moves one island at most, and leaves no spot of that one on another. It goes on the game's record, and the page has no other way to ask for one. Of the moves, only Start over clears that record, and it leaves nothing to undo or redo.
@@ -84,6 +95,8 @@ From the owner:
 - Saving a game that's won and put down earns its size an award, which is the star if it had no hint. Saving earns nothing otherwise, and never lowers an award.
 - The game that's saved is the one that's taken up again, with its pins and its hint. The logbook keeps 40, and makes room by dropping the longest unplayed game that's won, or else the longest unplayed of all. So no unfinished game goes while another village's finished one stays, and looking at a village never pushes one out. Writing it to the browser and reading it back is only tested.
 - A village has as many islands and bridges as its entry promises, each with a slack of 1 or 2. The storm's layout is never already a win.
+
+**The labels.** The boxes that are set aside for letters, names and tags never overlap. That the words fit their boxes, and stay near their places and in view, is only tested.
 
 ## What's checked as it runs
 
@@ -100,6 +113,7 @@ From the owner:
 - That one hint finishes a village whenever one unpinned island can, with room to spare. That's tried on drawn wins of every size. Other tests check that the search never rules out a bare win, and that it looks finely enough.
 - That hints alone win within their limit, and find clear sky for an island that's in the way. That's tried from storms, heaps, the edge of the sky, and islands in each other's places.
 - That a drag takes its island where it's asked to, and where towing leaves the others. Towing keeps the other islands' bridges in range, unless it pushes them against the edge of the sky. It can still swing rock across one.
+- That a group goes where it's asked to, stops at the edge of the sky, and keeps its shape to within 0.05 paces of every earlier layout in a row. That's tried on villages of every size that are pushed to their limits. Which angles are skipped is compared with trying every place, for one pair of islands.
 - Undo and Redo, which are compared with a plain account of the game. That includes their never shifting an island while its pin is in. Undo also has to reach every layout that was moored.
 - All that the page shows and does, including that it saves after each move, and shows the crowd just when the village is moored. Page tests read back the shores, bridges, bands, figures and crowd, and cover the pointer, touch, keys, interrupted drags, saving, addresses, two tabs and a phone's screen. One plays at random, with the second judge looking on, and another compares two tabs that take turns with one that plays alone. They check when a bell rings, but nobody has listened to it.
 
@@ -107,9 +121,9 @@ From the owner:
 
 | In site/src | What it has |
 |-|-|
-| rules/ | Plain functions, with no page in them. survey.stet is the judge, and rests on rock.stet and geometry.stet. founding.stet makes villages. play.stet is the game in progress, with help from towing.stet, swing.stet and hint.stet. finishing.stet finds the last island a place |
+| rules/ | Plain functions, with no page in them. survey.stet is the judge, and rests on rock.stet and geometry.stet. founding.stet makes villages. play.stet is the game in progress, with help from towing.stet, group.stet, swing.stet and hint.stet. seating.stet rounds a spun group, and harm.stet checks it. finishing.stet finds the last island a place. spacing.stet keeps labels apart |
 | rules/lemmas/ | The longer proofs, about rounding and about triangles that meet |
-| state/ | The current game, the pointer, the keys, the camera and the saves |
+| state/ | The current game, the pointer, the keys, the camera, the labels' places and the saves |
 | art/ | The SVG drawings, which read no game state but what they're given |
 | the rest | The page's parts, from app.stet down, and their tests |
 
@@ -120,4 +134,5 @@ The page uses Stet's look, icons, dialogs, toasts, tooltips, shortcuts, extra/un
 - **Zoomable itself** takes drags and the arrow keys to pan a picture with fixed edges, and here those move islands. Its guide points to extra/gestures for that.
 - **extra/data_table** isn't used for the bridges, which are a short list of gauges in a fixed order, with nothing to sort, filter or select.
 - **A toast** doesn't name the bridges that a hint let go. One without a button can't be taken back, so it would still be there after the next hint or an Undo.
+- **The look's `segmented` group** isn't used for the ways to move, since its buttons are smaller than those beside them.
 - **extra/panes** isn't used, since the list needs only one width and the sky takes the rest.
