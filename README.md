@@ -17,6 +17,7 @@ It's written in Stet, whose pages are experimental. It has only been tried in Ch
   - With **Alone**, no other island moves.
 - Double-click an island to **pin** it. Pull against a pin, and the bridges of the island in your hand strain and snap.
 - Drag the sky to pan, and pinch or scroll to zoom. With a keyboard, Tab picks an island, the arrows move it, Q and E spin it, and P pins it. A zoomed view goes to that island if it's out of sight.
+- **Start over** scatters the islands again, and Undo brings them back.
 - There are eight villages, of three to ten islands, and dice that make up more. Those that you've played in are listed under the eight. A village's address opens the same one for a friend.
 - **Hint** blows one island into place, or out of the way. The list of villages stars each size that's been won without one.
 
@@ -44,6 +45,9 @@ Where the brief was silent:
 - A letter, name or label that has no room steps aside, with a line back to its place. Letters move least.
 - A win counts when the island is put down. Islands stay within 120 paces of the middle of the sky, each way.
 - The browser keeps 40 games. A village that has only been looked at isn't one of them. A hint stays on a game's record until it's started over.
+- Undoing a Start over brings back the hint record that it cleared, so it's no way to a star. Redoing it clears the record again, unless the fresh try had a hint of its own. Undo never clears the record, even when it goes back to a try that had no hint.
+- A Start over that adds no step still clears the record and ends a run of nudges. Undo or Redo then puts the record back along with any layout that had it.
+- The ring widens to go round the island's letters when they've stepped aside. Its knobs can still cover another island's.
 - Two tabs in the same village play one game. Each follows the other's moves and hints, and can't undo past them.
 
 From the owner:
@@ -52,6 +56,9 @@ From the owner:
 - The island that a hint moves ends up touching no other. If one is in the way, the hint moves that first, to its own place or to clear sky nearby, or asks for its pin. Hints alone win from any layout, in at most twice as many moves as there are islands.
 - If a hint breaks bridges that fitted, the page names them, in sight and to screen readers, until the next change to the game.
 - When a game has to go, it's the longest unplayed one whose layout wins. Only if none of the others wins is it the longest unplayed of all. The game that's being played always stays, and so do awards.
+- Start over asks first, and is one step to undo. Like any step, it ends a run of nudges and drops what could have been redone. A drag that's under way is given up first.
+- An Undo straight after it puts back every island and pin exactly. Redo scatters them to the same places again, whatever the screen's shape is by then, and doesn't ask. The view, saving and other tabs treat these like any other Undo or Redo.
+- If the islands already lie where Start over would put them, with no pins, it adds no step, and Undo and Redo stay as they were.
 - Start over clears the hint record, even if the player remembers the answer. A logbook that's edited by hand is the player's own affair.
 - A seed keeps its village for good, and saved games still open.
 - At 360 pixels wide and up, Redo is beside Undo, and every button in their bar can be seen and tapped.
@@ -67,6 +74,7 @@ From the owner:
 - Members are marked by more than color, the bar counts them, and screen readers get their names. Bands show only for bridges from a member to an outside island. When a group is put down, the view takes in all its members.
 - At 360 pixels wide and up, every button at the foot of the sky can be seen and tapped, and none covers another.
 - As a listed village opens, every letter and name can be read. Bridges' labels keep apart.
+- The ring's knobs cover none of the selected island's own letters, at any angle.
 
 ## What's proved
 
