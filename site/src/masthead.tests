@@ -63,7 +63,7 @@ test "starting over asks first, and then brings back the storm's layout" {
   tab.click("Start over")
   tab.click("Scatter them")
   wait(1s)
-  expect poses(tab) == start and tab.count(css(".pin")) == 0 and tab.is_disabled("Undo")
+  expect poses(tab) == start and tab.count(css(".pin")) == 0 and tab.is_enabled("Undo")
 }
 
 test "a move that's redone is saved" {

@@ -27,6 +27,10 @@ pub fn Way.next(self) -> Way { Way.all[(Int(self) + 1) % Way.all.size] }
 // A move that has begun and isn't over yet, such as a drag.
 type Move { party: Party, before: Layout, has_stayed_won: Bool, tow: Tow }
 
+// What Undo or Redo comes back to. The hint record goes with the layout, or else Start over and
+// Undo would launder a hint.
+type Snapshot { layout: Layout, is_aided: Bool, attempt: Int }
+
 pub type Play {
   pub readonly voyage: Voyage,
   pub readonly puzzle: Puzzle,
@@ -35,8 +39,11 @@ pub type Play {
   pub readonly is_aided: Bool,
   pub readonly way: Way = :tow,
   move: Move? = none,
-  history: History<Layout> = History.new(),
+  history: History<Snapshot> = History.new(),
   formation: Formation = Formation(),
+
+  // How many of the steps that led here were a Start over.
+  attempt: Int = 0,
 
   // The latest step, if it's a run of nudges that the next one to its leader would be part of.
   run: Party? = none,
@@ -85,8 +92,11 @@ pub type Play {
     if @held() is not none { @layout_at_rest() == old @layout_at_rest() }
   }
 
-  // Only a hint goes on the record, and only starting over clears it.
-  claim every method except [take_hint, start_over] { @is_aided == old @is_aided }
+  // Only a hint goes on the record, and only starting over clears it. Undo and Redo can repeat
+  // those.
+  claim every method except [take_hint, start_over, undo, redo, return_to] {
+    @is_aided == old @is_aided
+  }
 
   // A village doesn't become moored while an island is being carried.
   claim if @move is some(move) and move.has_stayed_won { @found.is_won() }
@@ -195,25 +205,31 @@ fn Play.lay_out(edit self, take layout: Layout) {
   if not @found.is_won() and edit @move is some(move) { move.has_stayed_won = false }
 }
 
+fn Play.snapshot(self, layout: Layout) -> Snapshot {
+  Snapshot { layout, is_aided: @is_aided, attempt: @attempt }
+}
+
 // Makes a change that Undo will take back by itself.
 fn Play.step_to(edit self, take layout: Layout) {
   proved require @move is none
 
-  if layout != @layout { @history.record(@layout) }
+  if layout != @layout { @history.record(@snapshot(@layout)) }
   @run = none
   @lay_out(layout)
 }
 
-// Nothing that a hint did is left, even to undo or redo.
+// Gives up any move, and clears the hint record. It's a step, unless the layout is the storm's
+// already.
 pub fn Play.start_over(edit self, shape: Shape) {
   claim @layout == storm.scatter(@puzzle.village, @voyage.seed, shape) and not @found.is_won()
-  claim not @is_aided and not @can_undo() and not @can_redo() and @held() is none
+  claim not @is_aided and @held() is none
 
-  @move = none
-  @run = none
+  @put_back()
+  scattered = storm.scatter(@puzzle.village, @voyage.seed, shape)
+  is_step = scattered != @layout
+  @step_to(scattered)
+  if is_step { @attempt += 1 }
   @is_aided = false
-  @lay_out(storm.scatter(@puzzle.village, @voyage.seed, shape))
-  @history.clear()
 }
 
 // A change ends a run of nudges. It does nothing during a move.
@@ -286,7 +302,7 @@ pub fn Play.put_down(edit self) -> Bool {
 
   before = @move.take()?.before else return false
   if before == @layout { return false }
-  @history.record(before)
+  @history.record(@snapshot(before))
   @run = none
   true
 }
@@ -321,7 +337,7 @@ pub fn Play.nudge(edit self, island: Int, dx: Int, dy: Int, degrees: Int) -> Boo
   @lead_to(goal, skip)
   before = @move.take()?.before else return false
   if before == @layout { return false }
-  if @run?.leader != island { @history.record(before) }
+  if @run?.leader != island { @history.record(@snapshot(before)) }
   @run = if @found.is_won() { none } else { party }
   true
 }
@@ -376,17 +392,25 @@ pub fn Play.undo(edit self) -> Bool {
     return false
   }
 
-  var layout = copy @layout
-  if not @history.undo(edit layout) { return false }
-  @run = none
-  @lay_out(layout)
+  var snapshot = @snapshot(@layout)
+  if not @history.undo(edit snapshot) { return false }
+  @return_to(snapshot)
   true
 }
 
 pub fn Play.redo(edit self) -> Bool {
-  var layout = copy @layout
-  if @move is not none or not @history.redo(edit layout) { return false }
-  @run = none
-  @lay_out(layout)
+  var snapshot = @snapshot(@layout)
+  if @move is not none or not @history.redo(edit snapshot) { return false }
+  if snapshot.attempt != @attempt { @is_aided = false }
+  @return_to(snapshot)
   true
+}
+
+fn Play.return_to(edit self, snapshot: Snapshot) {
+  proved require @move is none
+
+  @run = none
+  @attempt = snapshot.attempt
+  @is_aided = @is_aided or snapshot.is_aided
+  @lay_out(snapshot.layout)
 }

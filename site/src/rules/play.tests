@@ -21,13 +21,16 @@ type Deed =
   | hint
   | undo
   | redo
-  | start_over
+  | start_over(Shape)
   | reload
+
+// One step of a game. Each end has the hint record as it was when the player last left there.
+type Step { from: Layout, to: Layout, is_start_over: Bool, was_aided: Bool, is_aided: Bool = false }
 
 // A plain account of a game, from the README. It takes the islands' new places from the real one.
 type Account {
-  past: List<Layout> = [],
-  future: List<Layout> = [],
+  past: List<Step> = [],
+  future: List<Step> = [],
   settled: Layout,
   way: Way = :tow,
   held: Int? = none,
@@ -37,9 +40,12 @@ type Account {
   honor: Honor = :unfinished,
 }
 
-fn Account.step_to(edit self, layout: Layout, nudged: Int? = none) {
+fn Account.step_to(edit self, layout: Layout, nudged: Int? = none, is_start_over: Bool = false) {
   if layout == @settled { return }
-  if nudged is none or nudged != @nudging { @past.push(@settled) }
+  if nudged is none or nudged != @nudging {
+    @past.push(Step { from: @settled, to: layout, is_start_over, was_aided: @is_aided })
+  }
+
   @future.clear()
   @settled = layout
   @nudging = nudged
@@ -62,16 +68,21 @@ fn perform(edit play: Play, deed: Deed, logbook: Logbook) -> Bool {
     :hint => return play.take_hint() is not none
     :undo => return play.undo()
     :redo => return play.redo()
-    :start_over => play.start_over(:wide)
+    :start_over(shape) => play.start_over(shape)
     :reload => play = Play(play.voyage, json.decode<Logbook>(json.encode(logbook)), :wide)
   }
 
-  deed == :start_over
+  deed is :start_over(_)
 }
 
 fn Account.follow(edit self, deed: Deed, was_won: Bool, now: Layout) {
   match deed {
-    :start_over => self = Account { settled: now, way: @way, honor: @honor }
+    :start_over(_) => {
+      @held = none
+      @nudging = none
+      @step_to(now, is_start_over: true)
+      @is_aided = false
+    }
     :reload => self = Account { settled: @settled, is_aided: @is_aided, honor: @honor }
     :put_down if @held is not none => {
       @held = none
@@ -97,12 +108,16 @@ fn Account.follow(edit self, deed: Deed, was_won: Bool, now: Layout) {
       @nudging = none
       @step_to(now)
     }
-    :undo => if @past.pop() is some(earlier) {
-      @future.push(replace(edit @settled, earlier))
+    :undo => if @past.pop() is some(step) {
+      @future.push(Step { ..step, to: @settled, is_aided: @is_aided })
+      @settled = step.from
+      @is_aided = @is_aided or step.was_aided
       @nudging = none
     }
-    :redo => if @future.pop() is some(later) {
-      @past.push(replace(edit @settled, later))
+    :redo => if @future.pop() is some(step) {
+      @past.push(Step { ..step, was_aided: @is_aided })
+      @settled = step.to
+      @is_aided = step.is_aided or (@is_aided and not step.is_start_over)
       @nudging = none
     }
     :carry(..) | :carry_home | :put_down | :put_back => {}
@@ -128,6 +143,8 @@ fn expect_faithful(deeds: [Deed]) -> Honor {
 
   for deed in deeds {
     before = copy play.layout
+    is_scattering = deed is :start_over(_)
+      or (deed == :redo and account.held is none and account.future.last()?.is_start_over == true)
     if perform(edit play, deed, logbook) { logbook.record(play) }
     account.follow(deed, wins(village, before.poses), play.layout)
 
@@ -146,9 +163,9 @@ fn expect_faithful(deeds: [Deed]) -> Honor {
     expect logbook.honor_of(voyage.chapter) == account.honor
     expect logbook.game_for(voyage)?.layout == account.settled
 
-    // Not even Undo or Redo shifts an island while its pin is in.
+    // Only Start over, or the Redo of one, shifts an island while its pin is in.
     for i, is_pinned in before.pins {
-      if is_pinned and deed != :start_over { expect play.layout.poses[i] == before.poses[i] }
+      if is_pinned and not is_scattering { expect play.layout.poses[i] == before.poses[i] }
     }
   }
 
@@ -169,7 +186,36 @@ test "only a win that's put down earns an award, and only one with no hint behin
   expect expect_faithful([Deed.pin(3)] + by_hand) == :unfinished
   expect expect_faithful([Deed.hint, :undo, :reload] + by_hand) == :moored
   expect expect_faithful([Deed.pin(3), :hint, :pin(3)] + by_hand) == :moored
-  expect expect_faithful(by_hand + [:undo, :hint, :start_over]) == :unaided
+  expect expect_faithful(by_hand + [:undo, :hint, :start_over(:wide)]) == :unaided
+}
+
+test "undoing a Start over is no way to a star" {
+  by_hand: List<Deed> = [:pick_up(3), :carry_home, :put_down]
+  again = Deed.start_over(:wide)
+  expect expect_faithful([again, :undo] + by_hand) == :unaided
+  expect expect_faithful([Deed.hint, again, :undo]) == :moored
+  expect expect_faithful([Deed.hint, again, again, :undo, :redo, :undo, :reload]) == :moored
+  expect expect_faithful([Deed.hint, :undo, again, :undo] + by_hand) == :moored
+  expect expect_faithful([again, :hint, :undo, :undo] + by_hand) == :moored
+}
+
+// This looks at the harm, and knows nothing of how the record is kept.
+test "however Start over is undone and redone, what a hint moved never comes without the record" {
+  set_time_limit(120s)
+  deeds: List<Deed> = [:hint, :start_over(:wide), :undo, :redo]
+  var start = nearly_won()
+  _ = perform(edit start, each(deeds), Logbook())
+  own = [nearly_won().layout, storm.scatter(start.puzzle.village, start.voyage.seed, :wide)]
+  var plays: List<Play> = [start]
+  for _ in 0..5 {
+    plays = plays.flat_map(play => deeds.map(deed => after(play, deed)))
+    expect plays.all(play => play.is_aided or own.has(play.layout))
+  }
+}
+
+fn after(take play: Play, deed: Deed) -> Play {
+  _ = perform(edit play, deed, Logbook())
+  play
 }
 
 test "a drag or a nudge takes an unpinned island exactly where it's asked to" (
@@ -199,6 +245,8 @@ test "every run of three moves is undone and redone a step at a time" {
     [:pin(3)],
     [:choose(:group)],
     [:hint],
+    [:start_over(:wide)],
+    [:pick_up(3), :carry(50, 0, 0), :start_over(:tall)],
     [:undo],
     [:undo, :redo],
   ]
@@ -220,7 +268,7 @@ test "Undo can get back to every layout that the village was moored in" (
   expect play.is_moored()
 
   // The others go back on purpose.
-  onward = deeds.filter(deed => deed is not (:undo | :redo | :start_over | :reload))
+  onward = deeds.filter(deed => deed is not (:undo | :redo | :reload))
   for deed in nudges.map(it => Deed.nudge(3, it)) + onward {
     if play.held() is none and play.is_moored() { moorings.push(play.layout) }
     _ = perform(edit play, deed, Logbook())

@@ -26,7 +26,7 @@ pub fn catch_up() {
 pub action start_over() {
   skip if running
 
-  detail = "The islands go back to where the storm left them. This can't be undone."
+  detail = "The islands go back to where the storm left them. Undo brings them back."
   if await dialog.confirm("Start this village over?", detail: detail, accept: "Scatter them") {
     game.start_over()
     camera.show_all()
