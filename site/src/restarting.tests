@@ -1,6 +1,6 @@
 // Start over is a step that Undo takes back.
 import test_tabs { BrowserTab, css, open_blank_tab, open_tab, wait }
-import ./player { drop, fitting, grab, point_at, poses_of, resume_in }
+import ./player { drop, fitting, grab, is_in_view, point_at, poses_of, resume_in }
 import ./rules/chapters { Chapter }
 import ./rules/geometry { Point }
 import ./rules/layout { with_one_moved }
@@ -56,6 +56,8 @@ test "one Undo takes back Start over, more go on through the earlier steps, and 
 
   tab.click("Undo")
   expect poses(tab) == with_one_moved(first_try, keep, Pose(4300, 0, 0)) and pinned(tab) == [0]
+  wait(1s)
+  expect [0, 1, 2, 3].all(island => is_in_view(tab, island))
   tab.click("Undo")
   expect poses(tab) == first_try and pinned(tab) == [0]
   tab.click("Undo")
@@ -64,6 +66,17 @@ test "one Undo takes back Start over, more go on through the earlier steps, and 
   for _ in 0..3 { tab.click("Redo") }
   expect poses(tab) == storm and pinned(tab) == [] and tab.is_disabled("Redo")
   expect not tab.is_visible("Scatter them")
+}
+
+test "an Undo that comes while the view is still closing in on the storm leaves no island out" {
+  tab = larkrise(first_try)
+  tab.set_frame_rate(60)
+  tab.click("Start over")
+  tab.click("Scatter them")
+  wait(each(0ms, 60ms, 200ms))
+  tab.press("ctrl+z")
+  wait(1s)
+  expect poses(tab) == first_try and [0, 1, 2, 3].all(island => is_in_view(tab, island))
 }
 
 test "a fresh try is undone back to the first, which is then the one that's saved" {

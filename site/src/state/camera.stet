@@ -23,6 +23,9 @@ var height = 700.0
 
 var placement = Placement { x: 500.0, y: 350.0, scale: 0.2 }
 
+// Where the latest glide was bound for.
+var glide_goal = @placement
+
 // Once the player has chosen a view, its zoom is left alone until they ask to see everything.
 var is_steered = false
 
@@ -42,8 +45,10 @@ pub live view_box = {
   "{left} {top} {@width / @scale} {@height / @scale}"
 }
 
-pub fn point_under(x: F64, y: F64) -> Point {
-  (across, down) = @placement.point_under(x, y)
+pub fn point_under(x: F64, y: F64) -> Point { point_in(@placement, x, y) }
+
+fn point_in(seen: Placement, x: F64, y: F64) -> Point {
+  (across, down) = seen.point_under(x, y)
   Point { x: across.round().to_int_clamped(), y: down.round().to_int_clamped() }
 }
 
@@ -78,8 +83,12 @@ pub fn show_all_at_once() {
   @placement = showing_all()
 }
 
+// A glide that's under way was aimed at an earlier layout, so where it ends has to do as well.
 pub fn keep_all_in_view() {
-  if not @is_steered and not visible().contains(village_bounds(least_margin)) { show_all() }
+  if @is_steered { return }
+  bounds = village_bounds(least_margin)
+  ending = if glide_to.running { @glide_goal } else { @placement }
+  if not (visible(@placement).contains(bounds) and visible(ending).contains(bounds)) { show_all() }
 }
 
 // Keys can't pan the sky. So if the island that they're working on is outside a view that the
@@ -111,11 +120,11 @@ pub action follow_wheel() {
 }
 
 fn is_in_sight(point: Point) -> Bool {
-  visible().contains(Bounds { left: point.x, top: point.y, right: point.x, bottom: point.y })
+  visible(@placement).contains(Bounds { left: point.x, top: point.y, right: point.x, bottom: point.y })
 }
 
-fn visible() -> Bounds {
-  (corner, opposite) = (point_under(0.0, 0.0), point_under(@width, @height - @buttons_height))
+fn visible(seen: Placement) -> Bounds {
+  (corner, opposite) = (point_in(seen, 0.0, 0.0), point_in(seen, @width, @height - @buttons_height))
   Bounds { left: corner.x, top: corner.y, right: opposite.x, bottom: opposite.y }
 }
 
@@ -127,6 +136,7 @@ pub fn hold_still() {
 action glide_to(goal: Placement) {
   restart if running
 
+  @glide_goal = goal
   start = @placement
   began = await Window.next_frame()
   loop {
