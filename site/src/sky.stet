@@ -2,7 +2,7 @@
 import page
 import ./art/bridge { Jetty, Leader, Letter, LooseEnd, Pill, RopeBridge, bridge_tag }
 import ./art/crowd { Crowd }
-import ./art/handles { Band, Lasso, Pin, Ring }
+import ./art/handles { Band, Lasso, Pin, Ring, knob_pixels }
 import ./art/island { Crag, Grass, Name, Settlement, name_label }
 import ./art/sway { Halo, sway_tag }
 import ./rules/reading { condition }
@@ -63,9 +63,9 @@ pub view Sky() {
   </svg>
 }
 
-// The ring's knobs keep their size on the screen, and have to clear the posts at any scale.
+// The ring's knobs keep their size on the screen, and have to clear the letters at any scale.
 fn ring_radius(island: Int) -> Int {
-  game.village.islands[island].reach() + 70 + (25.0 / camera.scale).to_int_clamped()
+  labels.letters_reach(island) + (knob_pixels / camera.scale).ceil().to_int_clamped()
 }
 
 // An island is drawn in several layers, and each of its parts goes in one of these. So any part can

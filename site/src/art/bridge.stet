@@ -10,6 +10,9 @@ import ./shapes { Curve, lowered, moved_to, toward }
 const planks_to_a_pace = 3
 const half_width = 40
 
+// This takes in the rim.
+pub const letter_radius = 52
+
 // Steps of the golden angle keep the colors of neighboring letters far apart.
 pub fn hue(bridge: Int) -> Int { (25 + bridge * 137) % 360 }
 
@@ -70,7 +73,7 @@ pub view Jetty(post: Post, pose: Pose) {
   <path class="jetty" d="M {@root.x} {@root.y} L {@tip.x} {@tip.y}"/>
 }
 
-pub fn letter_label(tip: Point) -> Label { Label { middle: tip, half_width: 52, half_height: 52 } }
+pub fn letter_label(tip: Point) -> Label { Label { middle: tip, half_width: letter_radius, half_height: letter_radius } }
 
 pub view Letter(index: Int, tip: Point, shift: Point) {
   <g class="post" transform={moved_to(tip)} style.--hue={hue(index)}>

@@ -6,6 +6,9 @@ import ../rules/village { Bridge }
 import ./bridge { hue }
 import ./shapes { moved_to, points_text, toward }
 
+// How far a knob stands out to each side of the ring, with its rim.
+pub const knob_pixels = 16.0
+
 // Dragging any part of the ring spins the island.
 pub view Ring(pose: Pose, radius: Int, ...g) {
   <g class="ring" transform="{moved_to(pose.middle())} rotate({pose.degrees})" ...>

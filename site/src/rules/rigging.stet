@@ -5,7 +5,7 @@ import ./pose { Pose, pace }
 import ./rock { Rock }
 import ./village { Bridge, Island, Post }
 
-const jetty_length = 70
+pub const jetty_length = 70
 
 // A place where a bridge could go, with its two ends as they are in the sky.
 type Route { from: Post, to: Post, start: Point, end: Point }

@@ -1,9 +1,10 @@
 // Where the letters, names and tags are drawn. They don't shrink with the islands, so in a small
 // sky some have to step aside.
-import ../art/bridge { bridge_tag, letter_label }
+import ../art/bridge { bridge_tag, letter_label, letter_radius }
 import ../art/island { name_label }
 import ../art/sway { sway_tag }
-import ../rules/geometry { Point }
+import ../rules/geometry { Point, distance }
+import ../rules/rigging { jetty_length }
 import ../rules/spacing { Label, spread }
 import ./camera
 import ./game
@@ -61,3 +62,20 @@ fn enlarged(length: Int) -> Int { (F64(length) * @enlargement).ceil().to_int_cla
 
 // How far a label is drawn from where it belongs.
 pub fn shift_of(subject: Subject) -> Point { @shifts.get(subject) else Point {} }
+
+// How far from an island's middle its letters go, even those that have stepped aside. It's never
+// less than for a post on the farthest headland.
+pub fn letters_reach(island: Int) -> Int {
+  pose = game.poses[island]
+  var farthest = game.village.islands[island].reach() + jetty_length
+  for i, bridge in game.village.bridges {
+    for end, post in [bridge.from, bridge.to] {
+      if post.island != island { continue }
+      (tip, shift) = (pose.place(post.tip), shift_of(:letter(i, end)))
+      drawn = Point { x: tip.x + shift.x, y: tip.y + shift.y }
+      farthest = max(farthest, distance(pose.middle(), drawn))
+    }
+  }
+
+  farthest + enlarged(letter_radius)
+}
