@@ -73,7 +73,9 @@ pub view Jetty(post: Post, pose: Pose) {
   <path class="jetty" d="M {@root.x} {@root.y} L {@tip.x} {@tip.y}"/>
 }
 
-pub fn letter_label(tip: Point) -> Label { Label { middle: tip, half_width: letter_radius, half_height: letter_radius } }
+pub fn letter_label(tip: Point) -> Label {
+  Label { middle: tip, half_width: letter_radius, half_height: letter_radius }
+}
 
 pub view Letter(index: Int, tip: Point, shift: Point) {
   <g class="post" transform={moved_to(tip)} style.--hue={hue(index)}>

@@ -120,7 +120,8 @@ pub action follow_wheel() {
 }
 
 fn is_in_sight(point: Point) -> Bool {
-  visible(@placement).contains(Bounds { left: point.x, top: point.y, right: point.x, bottom: point.y })
+  visible(@placement)
+    .contains(Bounds { left: point.x, top: point.y, right: point.x, bottom: point.y })
 }
 
 fn visible(seen: Placement) -> Bounds {
