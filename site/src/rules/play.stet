@@ -15,6 +15,8 @@ import ./survey { Survey, survey }
 import ./towing { Tow, is_tied_as_found }
 import ./village { Village }
 
+part lemmas/restarting
+
 // What comes along when an island is moved.
 pub table Way | title: Str {
   tow         | "Tow"
@@ -50,6 +52,7 @@ pub type Play {
 }
   claim @layout.poses.size == @puzzle.village.islands.size == @voyage.chapter.islands
   claim not @puzzle.village.bridges.is_empty()
+  claim @history.max_steps > 0
 
   // The verdict is never out of date.
   claim @found == survey(@puzzle.village, @layout.poses)
@@ -97,6 +100,7 @@ pub type Play {
   claim every method except [take_hint, start_over, undo, redo, return_to] {
     @is_aided == old @is_aided
   }
+  claim every method except [start_over, undo, redo, return_to] { @attempt == old @attempt }
 
   // A village doesn't become moored while an island is being carried.
   claim if @move is some(move) and move.has_stayed_won { @found.is_won() }
@@ -222,7 +226,12 @@ fn Play.step_to(edit self, take layout: Layout) {
 // already.
 pub fn Play.start_over(edit self, shape: Shape) {
   claim @layout == storm.scatter(@puzzle.village, @voyage.seed, shape) and not @found.is_won()
-  claim not @is_aided and @held() is none
+  claim not @is_aided and @held() is none and @run is none
+  claim if @layout == old @layout_at_rest() {
+    identical(@history, old @history)
+  } else {
+    @can_undo() and not @can_redo()
+  }
 
   @put_back()
   scattered = storm.scatter(@puzzle.village, @voyage.seed, shape)
@@ -387,6 +396,8 @@ pub fn Play.take_hint(edit self) -> Hint? {
 
 // Returns whether it took back a step. In the middle of a drag, it's the drag that's undone.
 pub fn Play.undo(edit self) -> Bool {
+  claim @is_aided or not old @is_aided
+
   if @move is not none {
     @put_back()
     return false
@@ -399,6 +410,8 @@ pub fn Play.undo(edit self) -> Bool {
 }
 
 pub fn Play.redo(edit self) -> Bool {
+  claim @is_aided or not old @is_aided or @attempt != old @attempt
+
   var snapshot = @snapshot(@layout)
   if @move is not none or not @history.redo(edit snapshot) { return false }
   if snapshot.attempt != @attempt { @is_aided = false }
