@@ -46,7 +46,7 @@ Where the brief was silent:
 - A win counts when the island is put down. Islands stay within 120 paces of the middle of the sky, each way.
 - The browser keeps 40 games. A village that has only been looked at isn't one of them. A hint stays on a game's record until it's started over.
 - Undoing a Start over brings back the hint record that it cleared, so it's no way to a star. Redoing it clears the record again, unless the fresh try had a hint of its own. Undo never clears the record, even when it goes back to a try that had no hint.
-- A Start over that adds no step still clears the record and ends a run of nudges. Undo or Redo then puts the record back along with any layout that had it.
+- A Start over that adds no step still clears the record and ends a run of nudges. Undo or Redo then puts the record back along with any layout that had it. If there's nothing to undo then, Redo still repeats what was undone before, though that moves the islands from where the storm left them.
 - The ring widens to go round the island's letters when they've stepped aside. Its knobs can still cover another island's.
 - Two tabs in the same village play one game. Each follows the other's moves and hints, and can't undo past them.
 
@@ -98,7 +98,8 @@ From the owner:
 - Choosing a way to move changes neither the layout, the steps to undo nor the hint record, and does nothing during a drag.
 - Giving up a drag puts everything back as it was when the island was picked up.
 - A village is moored only in a layout that wins, and always is in one once nothing's held. It never becomes moored in the middle of a drag.
-- A hint moves one island at most, and leaves no spot of that one on another. It goes on the game's record, and the page has no other way to ask for one. Of the moves, only Start over clears that record, and it leaves nothing to undo or redo.
+- A hint moves one island at most, and leaves no spot of that one on another. It goes on the game's record, and the page has no other way to ask for one. Only Start over and Redo can clear that record. That Redo does so only when it repeats a Start over is only tested.
+- Start over gives up any drag, and leaves the storm's layout with no hint on record. If that's a change, it leaves nothing to redo, an Undo straight after it puts back every island and pin and the hint record, and a Redo after that scatters them to the same places and clears the record again. If it's no change, the steps to undo and redo stay as they were.
 - Given the verdicts before and after a hint, the bridges that are found to be let go are just those that fitted and no longer do. Passing it those verdicts, and the wording, are only tested.
 - Saving a game that's won and put down earns its size an award, which is the star if it had no hint. Saving earns nothing otherwise, and never lowers an award.
 - The game that's saved is the one that's taken up again, with its pins and its hint. The logbook keeps 40, and makes room by dropping the longest unplayed game that's won, or else the longest unplayed of all. So no unfinished game goes while another village's finished one stays, and looking at a village never pushes one out. Writing it to the browser and reading it back is only tested.
@@ -122,7 +123,8 @@ From the owner:
 - That hints alone win within their limit, and find clear sky for an island that's in the way. That's tried from storms, heaps, the edge of the sky, and islands in each other's places.
 - That a drag takes its island where it's asked to, and where towing leaves the others. Towing keeps the other islands' bridges in range, unless it pushes them against the edge of the sky. It can still swing rock across one.
 - That a group goes where it's asked to, stops at the edge of the sky, and keeps its shape to within 0.05 paces of every earlier layout in a row. That's tried on villages of every size that are pushed to their limits. Which angles are skipped is compared with trying every place, for one pair of islands.
-- Undo and Redo, which are compared with a plain account of the game. That includes their never shifting an island while its pin is in. Undo also has to reach every layout that was moored.
+- Undo and Redo, which are compared with a plain account of the game. That includes their never shifting an island while its pin is in, unless it's the Redo of a Start over. Undo also has to reach every layout that was moored. No run of six hints, Start overs, Undos and Redos in one village shows a hint's work without its record.
+- That the ring's knobs clear the selected island's letters. That's measured for one island all the way round, and for each of High Haven's in a crowd and in a heap, at three zooms.
 - All that the page shows and does, including that it saves after each move, and shows the crowd just when the village is moored. Page tests read back the shores, bridges, bands, figures and crowd, and cover the pointer, touch, keys, interrupted drags, saving, addresses, two tabs and a phone's screen. One plays at random, with the second judge looking on, and another compares two tabs that take turns with one that plays alone. They check when a bell rings, but nobody has listened to it.
 
 ## The code
@@ -130,7 +132,7 @@ From the owner:
 | In site/src | What it has |
 |-|-|
 | rules/ | Plain functions, with no page in them. survey.stet is the judge, and rests on rock.stet and geometry.stet. founding.stet makes villages. play.stet is the game in progress, with help from towing.stet, group.stet, swing.stet and hint.stet. seating.stet rounds a spun group, and harm.stet checks it. finishing.stet finds the last island a place. spacing.stet keeps labels apart |
-| rules/lemmas/ | The longer proofs, about rounding and about triangles that meet |
+| rules/lemmas/ | The longer proofs, about rounding and about triangles that meet, and the claims about undoing a Start over |
 | state/ | The current game, the pointer, the keys, the camera, the labels' places and the saves |
 | art/ | The SVG drawings, which read no game state but what they're given |
 | the rest | The page's parts, from app.stet down, and their tests |
