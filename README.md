@@ -78,34 +78,47 @@ From the owner:
 
 ## What's proved
 
-`stet prove` shows these for every input, of calls that return. None of them says what's drawn.
+`stet prove` shows that these hold for every input, as long as the call finishes. They're about the rules of play, and not the page. Tests alone check that each press, key and drag reaches the right rule, and that the page draws what the rules say.
 
-**The verdict.** The judge works in whole numbers, at a hundred to a pace. Here an island is the triangles from its middle to each stretch of its shore, and a spot is any point with rational coordinates.
+**The verdict.** The judge takes an island to be the triangles from its middle to each stretch of its shore. It measures in hundredths of a pace, and also finds rock that lies between those marks.
 
-- Each bridge is measured between its own two posts. It's usable just when that gap is within its slack and no spot of its straight line is on an island. A layout wins just when all are usable and no spot is on two islands. So the judge neither misses rock nor raises a false alarm, and nothing else counts, such as matching the layout that the village was made from.
+- A bridge is usable just when the gap between its own two posts is within its slack, and the straight line between them touches no island.
+- A layout wins just when every bridge is usable and no two islands touch. Nothing else counts, such as matching the layout that the village was made from.
 - The judge finds just the islands that block each bridge, and just those that overlap. Whether a bridge droops, strains or snaps goes by its gap alone.
-- A post or a shore is turned about its island's middle, carried with it, and rounded to the grid. That never mirrors an island, or changes a distance by 0.03 paces, for points within ten paces of its middle. The build checks the table of sines by a second method.
-- A gap's figure is within its bridge's range just when the gap is, and so is its needle in the middle third of its gauge. How the range itself is printed is only tested.
+- An island's posts and shore turn and move with it. Rounding never mirrors it, and changes a distance on it by less than 0.03 paces.
+- A gap's figure is within its bridge's range, and its needle is in the middle third of the gauge, just when the gap fits. How the range itself is printed is only tested.
 
-**The game in progress.** Every drag, key, button and hint is a method of the type `Play`. The rules about what a move leaves alone are claims on that type, so they also cover any move that's added later. Opening a village, or following another tab, replaces the whole game.
+**Moving islands.** A nudge is a move by a key, the wheel or a spin button. The rules about what a move leaves alone also cover any kind of move that's added later.
 
-- No move changes an island's shape, or a bridge's posts, length or slack. The verdict is always that of the layout as it stands.
-- No drag, nudge, tow or hint shifts a pinned island or pulls a pin. This leaves out Undo, Redo and Start over, which replace the whole layout.
-- Only the bridges that are usable when an island is picked up are tied on for towing.
-- No drag or nudge of a group breaks a bridge that fitted between its members, unless an outside island lies across it, or puts two members on each other that were apart. That holds because each move is checked before it's made, by a check that's proved exact. That a group does move is only tested.
-- Group shifts no island but its members, and Alone none but the one that's moved. No member is pinned, and a drag keeps the members that it began with.
-- A group that's gathered has the island itself unless that's pinned, and no usable bridge leads from a member to an unpinned island outside. That it has nobody else, and that a run of nudges keeps its members, are only tested.
+- No move changes an island's shape, or a bridge's posts, length or slack. The verdict is never out of date.
+- No drag, nudge, tow or hint shifts a pinned island or pulls a pin. Undo, Redo and Start over can.
+- When an island is picked up, just the bridges that are usable then are tied on for towing. What towing does with them is only tested.
+- Group shifts only the group's members, and Alone only the island that's moved. No member is pinned, and a drag keeps the members that it began with.
+- Moving a group never puts two members on each other that were apart. Nor does it break a bridge that fitted between them, unless an outside island lies across it. Each move is checked for this, and refused if it would do harm. That a harmless move is made is only tested.
+- The search for a group finds an unpinned island and all that usable bridges join to it without passing a pin. That a move takes those islands and no others, and that a run of nudges keeps them, are only tested.
 - Choosing a way to move changes neither the layout, the steps to undo nor the hint record, and does nothing during a drag.
-- Giving up a drag puts everything back as it was when the island was picked up.
-- A village is moored only in a layout that wins, and always is in one once nothing's held. It never becomes moored in the middle of a drag.
-- A hint moves one island at most, and leaves no spot of that one on another. It goes on the game's record, and the page has no other way to ask for one. Only Start over and Redo can clear that record. That Redo does so only when it repeats a Start over is only tested.
-- Start over gives up any drag, and leaves the storm's layout with no hint on record. If that's a change, it leaves nothing to redo, an Undo straight after it puts back every island and pin and the hint record, and a Redo after that scatters them to the same places and clears the record again. If it's no change, the steps to undo and redo stay as they were.
-- Given the verdicts before and after a hint, the bridges that are found to be let go are just those that fitted and no longer do. Passing it those verdicts, and the wording, are only tested.
-- Saving a game that's won and put down earns its size an award, which is the star if it had no hint. Saving earns nothing otherwise, and never lowers an award.
-- The game that's saved is the one that's taken up again, with its pins and its hint. The logbook keeps 40, and makes room by dropping the longest unplayed game that's won, or else the longest unplayed of all. So no unfinished game goes while another village's finished one stays, and looking at a village never pushes one out. Writing it to the browser and reading it back is only tested.
-- A village has as many islands and bridges as its entry promises, each with a slack of 1 or 2. The storm's layout is never already a win.
+- Giving up a drag puts every island back where it was when the drag began.
+- With no island held, a village is moored just when its layout wins. It's never moored in a layout that doesn't, and never becomes so in the middle of a drag.
 
-**The labels.** The boxes that are set aside for letters, names and tags never overlap. That the words fit their boxes, and stay near their places and in view, is only tested.
+**Hints and Start over.** A game's hint record says whether it has had a hint.
+
+- A hint moves one island at most, and leaves it touching no other. The place is checked on every hint. That one is always found, and that it helps, are only tested.
+- Every hint goes on the record, and only Start over and Redo can clear it. That Redo does so only when it repeats a Start over is only tested.
+- The bridges that a hint is found to have let go are just those that fitted in one verdict and not in the other. That those are the verdicts from before and after the hint is only tested.
+- Start over gives up any drag, puts the islands where the storm left them, and clears the record. If that changes the layout, it leaves nothing to redo. If not, the steps to undo and redo stay as they were.
+- An Undo straight after a Start over that changed the layout puts back every island and pin, and the record. A Redo after that scatters them to the same places, and clears the record again.
+- Undoing a Start over after further moves is only tested. Undo keeps 1,000 steps. It loses them all on a reload, when another tab plays in the village, or when any village is chosen, even the one that's open.
+
+**Saved games and awards.** Writing these to the browser, and reading them back, are only tested.
+
+- Saving a game that's won, with no island held, earns an award for that size of village. It's the star if the game has no hint on record. Nothing else earns an award, and saving never lowers one.
+- A game is taken up again as it was saved, with its pins and its hint record.
+- Up to 40 games are kept. To make room, the longest unplayed game that's won goes, or the longest unplayed of all if no other is won. Choosing a saved game in the list counts as playing it.
+- Only looking at a village never pushes a game out.
+
+**New villages.** Each has as many islands and bridges as the list promises, and each bridge has a slack of 1 or 2. The storm never leaves a layout that already wins.
+
+**Labels.** The spaces that are set aside for letters, names and tags never overlap each other. That the words fit those spaces, and stay near their places and in view, is only tested. The opening tip, the buttons and the ring's knobs can still cover them.
 
 ## What's checked as it runs
 
