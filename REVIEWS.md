@@ -36,3 +36,34 @@ I played the built page in Chromium, by mouse, keys and emulated touch, on scree
 - **Should looking at a saved game count as playing it?** With 40 unfinished games, I chose the oldest in the list, moved nothing, and played a new village. The second oldest was dropped, though the oldest had gone longer without a move.
 - **May the bar and the knobs cover labels?** In High Haven at 740 by 360, with Pond selected, the bar hides most of Beacon's name and part of Barn's B, and a knob hides one of Keep's letters.
 - **Should an address that can't be read say so?** `?village=larkrise&seed=77.`, with a sentence's full stop, opens the village that was played last, and rewrites the address without a word.
+
+## 2027-01-09, second review, of febf36a
+
+I looked where the first review didn't, in Chromium: which island a press reaches, the keyboard's focus, larger fonts, dark and high-contrast colors, blocked storage, and 2,700 random steps of up to three fingers, keys and turning the screen. Throwaway code made 6,000 villages, tried 3,200 tows with no pins, and played 400 random games at the edge of the sky, which hints then won within their limit. I saw no wrong verdict, lost game, panic or long pause, and no proved rule broke. Touch was emulated, and no screen reader was tried. The code hasn't changed, so the four bugs above still stand.
+
+### Bugs
+
+1. **On a phone, a double tap on one island can pin another, and a drag can spin another.**
+   - Input: on a touch screen of 390 by 664, open High Haven afresh. Tap Orchard, at pixel (191, 181). Then double-tap the middle of Mill, at (132, 203).
+   - Right: Mill is pinned. README.md says "Double-click an island to pin it", and the finger is on Mill's grass, away from both knobs.
+   - Seen: Orchard is pinned and saved like that, while the bar changes to Mill. A single tap there leaves Orchard selected. A drag to (172, 213) leaves Mill where it is, and spins Orchard from 28 to 350 degrees. It happens where the selected island's ring passes over or near a neighbor. In Anvil Head at 740 by 360, with Stones selected, that takes in the middles of four other islands. I didn't find it as a village opens at 360 by 740 or 1366 by 800.
+
+2. **Towing takes other islands' bridges out of range with no pin at all, and keys do it too.** This widens bug 2 above, which was rare and needed a pin.
+   - Input: at 1366 by 800, open First Light afresh, and press Hint twice, which moors it. Click Pines, and with Tow press Shift+E eight times.
+   - Right: B, from Pond to Keep, stays within 4–6 paces, as it does when Pines's ring is dragged through the same 120 degrees. README.md says "Towing keeps the other islands' bridges in range, unless it pushes them against the edge of the sky."
+   - Seen: B is at 6.5 paces. It had crossed Keep at the seventh press, so README.md's "Only the bridges that fitted when an island was picked up will tow" may be meant to allow this, if each press counts as picking up. By the twelfth, Pines's own two bridges have snapped, which half a turn of the ring doesn't do.
+   - That reading doesn't excuse a single drag. Moor High Haven with nine hints, pin nothing, and drag Orchard from (333, 1621) to (-1311, -718) in five equal moves. G, from Beacon to Chapel, "droops" at 5.8 paces, and needs 6–7.
+
+3. **Looking at another browser tab and coming back changes the selected island.**
+   - Input: at 1366 by 800, open Larkrise afresh. Click Pond, and press H, which moves Mill and selects it. Go to another tab, come back, and press P.
+   - Right: Mill is still selected, and is pinned, since nothing was done in the page in between.
+   - Seen: Pond is selected on coming back, and P pins it. The same happens after spinning Keep with the wheel in place of the hint.
+
+4. **With a larger default font, a phone's top bar loses buttons.**
+   - Input: set Chromium's font size to 24 ("Very large"), and open Larkrise on a touch screen of 360 by 740. A real phone may enlarge its text in another way.
+   - Right: README.md says "At 360 pixels wide and up, Redo is beside Undo, and every button in their bar can be seen and tapped."
+   - Seen: How to play lies from pixel 357 to 423, off the screen. The button for the list of villages is a blank strip 12 pixels wide, as it is on a screen 412 wide. At size 20 ("Large") and 360 wide, it's a blank strip of 10. Size 18 is fine.
+
+### For the owner to decide
+
+- **Should a win bring its message into view?** At 360 by 740 the list has to be scrolled to read most bridges. Scroll it and then moor Larkrise, and the crowd comes out, but "Larkrise is moored!" and "On to Thistledown" stay out of sight above the list.
