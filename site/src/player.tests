@@ -2,7 +2,7 @@
 import json
 import test_tabs { BrowserTab, css, open_blank_tab, wait }
 import ./art/shapes { points_text }
-import ./rules/chapters { Voyage }
+import ./rules/chapters { Chapter, Voyage }
 import ./rules/layout { Layout }
 import ./rules/logbook { SavedGame }
 import ./rules/geometry { Point, distance }
@@ -125,4 +125,24 @@ pub fn is_in_view(tab: BrowserTab, island: Int) -> Bool {
     view_box.words().list().filter_map(it => it.to_float()) else panic("a viewBox has four numbers")
   middle = middle_of(tab, island)
   left <= F64(middle.x) <= left + width and top <= F64(middle.y) <= top + height
+}
+
+// Opens a listed village with nothing saved. A screen under 800 pixels wide is a touch screen.
+pub fn open_on(width: Int, height: Int, chapter: Chapter) -> BrowserTab {
+  tab = open_blank_tab()
+  if width < 800 { tab.add_touch_screen() }
+  tab.resize(width, height)
+  tab.visit("/?village={chapter.name}")
+  tab.set_frame_rate(5)
+  tab
+}
+
+// The name of the island that's drawn as selected, or "" if none is.
+pub fn selected_name(tab: BrowserTab) -> Text { name_of_match(tab, ".island:has(.is-selected)") }
+
+// The same for the pinned island. The test fails if there are two.
+pub fn pinned_name(tab: BrowserTab) -> Text { name_of_match(tab, ".island[aria-pressed=true]") }
+
+fn name_of_match(tab: BrowserTab, selector: Str) -> Text {
+  if tab.count(css(selector)) == 0 { "" } else { tab.name_of(css(selector)).replace("Pin ", "") }
 }
