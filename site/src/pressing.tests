@@ -1,8 +1,11 @@
 // What a press acts on. Places are in pixels from the window's corner.
-import test_tabs { BrowserTab, css, wait }
-import ./player { open_on, pinned_name, poses_of, selected_name }
+import test_tabs { BoundingBox, BrowserTab, css, wait }
+import ./player { open_on, pinned_name, poses_of, resume_in, selected_name, sky }
 import ./rules/chapters { Chapter }
+import ./rules/geometry { Point }
 import ./rules/pose { Pose }
+import ./rules/samples { moored_high_haven }
+import ./rules/umpire { is_inland, shores_of }
 import ./rules/vector { Vector }
 
 with test_tabs
@@ -100,4 +103,138 @@ test "a double tap on the ring pins nothing" {
   tab = with_orchard_selected(pointer)
   pointer.tap(tab, List.filled(2, each(pixel(191, 125), pixel(142, 155))))
   expect selected_name(tab) == "Orchard" and pinned_name(tab) == ""
+}
+
+// High Haven, with its islands so close that rings and letters lie over their neighbors.
+fn crowded() -> List<Pose> {
+  moored_high_haven.map(pose => Pose(pose.x * 6 / 10, pose.y * 6 / 10, pose.degrees))
+}
+
+fn crowd(width: Int, height: Int) -> BrowserTab {
+  tab = open_on(width, height, :high_haven)
+  resume_in(tab, Chapter.high_haven.voyage(), crowded())
+  tab.set_frame_rate(5)
+  tab
+}
+
+fn center(box: BoundingBox) -> Vector {
+  Vector { x: box.x + box.width / 2.0, y: box.y + box.height / 2.0 }
+}
+
+// The crowd as it's drawn, with an island selected. The shores are in the sky's units.
+type Chart {
+  names: List<Text>,
+  shores: List<List<Point>>,
+  knobs: List<Vector>,
+  origin: Vector,
+  scale: F64,
+}
+
+fn Chart.new(tab: BrowserTab) -> Chart {
+  view_box = tab.attribute(sky(), "viewBox") else ""
+  [left, top, width, _] =
+    view_box.words().list().filter_map(it => it.to_float()) else panic("a viewBox has four numbers")
+  box = tab.bounding_box(sky())
+  scale = box.width / width
+  Chart {
+    names: tab.texts(css(".name")),
+    shores: shores_of(Chapter.high_haven.voyage().puzzle().village, crowded()),
+    knobs: tab.bounding_boxes(css(".knob circle")).map(center),
+    origin: Vector { x: box.x - left * scale, y: box.y - top * scale },
+    scale,
+  }
+}
+
+fn Chart.middle(self) -> Vector { (@knobs[0] + @knobs[1]) * 0.5 }
+
+fn Chart.round_ring(self, count: Int) -> List<Vector> {
+  around(@middle(), @knobs[0] - @middle(), count)
+}
+
+fn around(middle: Vector, arm: Vector, count: Int) -> List<Vector> {
+  List.filled_by(count, i => middle + arm.turned((360.0 * F64(i) / F64(count)).to_radians()))
+}
+
+type Aim = ring | grass(name: Text) | unsure
+
+// What the README says that a press is for. It's unsure on a rim or a shore, on two islands at
+// once, and away from both the ring and the grass.
+fn Chart.aim(self, at: Vector) -> Aim {
+  if @knobs.any(knob => (at - knob).length() < 14.0) { return :ring }
+  if @knobs.any(knob => (at - knob).length() < 18.0) { return :unsure }
+
+  // These corners allow for an island's bobbing.
+  spot = (at - @origin) / @scale
+  corners = [(-40, -40), (-40, 40), (40, -40), (40, 40)].map(((dx, dy)) => Point {
+    x: spot.x.to_int_clamped() + dx,
+    y: spot.y.to_int_clamped() + dy,
+  })
+
+  inland = @shores.map(shore => corners.count(corner => is_inland(shore, corner)))
+  if inland.sum() == 4 and inland.find(4) is some(island) { return :grass(@names[island]) }
+  off_ring = (at - @middle()).length() - (@knobs[0] - @middle()).length()
+  if inland.sum() == 0 and off_ring.abs() < 8.0 { :ring } else { :unsure }
+}
+
+fn select(tab: BrowserTab, name: Str) {
+  if selected_name(tab) == name { return }
+  tab.focus("How to play")
+  tab.focus("Pin {name}")
+}
+
+test "whatever is drawn over it, a press on grass goes to that island, unless it's on a knob" {
+  set_time_limit(180s)
+  (pointer, width, height, name) =
+    each([(Pointer.finger, 360, 640, "Barn"), (:mouse, 900, 500, "Beacon")])
+  tab = crowd(width, height)
+  select(tab, name)
+  chart = Chart(tab)
+  var aims = Set<Aim>()
+  for at in chart.round_ring(18) + tab.bounding_boxes(css(".post circle")).map(center) {
+    aim = chart.aim(at)
+    if aim == :unsure { continue }
+    aims.add(aim)
+    pointer.tap(tab, [at])
+    expect selected_name(tab) == if aim is :grass(island) { island } else { name }
+    select(tab, name)
+  }
+
+  expect aims.has(:ring) and aims.size > 5
+}
+
+test "a double tap pins an island just when both taps were on it" {
+  set_time_limit(180s)
+  tab = crowd(360, 640)
+  select(tab, "Barn")
+  chart = Chart(tab)
+
+  // Each two places are within a finger's width, and there's a pair of each kind in each quarter.
+  var pairs = Map<(Int, Bool, Bool), (Vector, Vector)>()
+  for i, first in chart.round_ring(40) + around(chart.middle(), pixel(45, 0), 40) {
+    for second in around(first, pixel(20, 0), 12) {
+      (was, aim) = (chart.aim(first), chart.aim(second))
+      if was == :unsure or aim == :unsure or (was != :ring and aim == :ring) { continue }
+      pairs[(i % 40 / 10, was == :ring, was == aim)] = (first, second)
+    }
+  }
+
+  var kinds = Set<(Bool, Bool)>()
+  for (first, second) in pairs.values() {
+    select(tab, "Barn")
+    Pointer.finger.press(tab, first)
+    Pointer.finger.lift(tab)
+
+    // The first tap may have moved the ring.
+    (was, aim) = (chart.aim(first), Chart(tab).aim(second))
+    Pointer.finger.tap(tab, [second])
+    pinned = pinned_name(tab)
+    if aim != :unsure {
+      kinds.add((was == :ring, was == aim))
+      expect pinned == if was == aim and aim is :grass(name) { name } else { "" }
+    }
+
+    if pinned != "" { tab.click("Unpin") }
+  }
+
+  expect kinds.size == 4
 }

@@ -30,7 +30,7 @@ fn stretches(shore: [Point]) -> List<(Point, Point)> {
 }
 
 // From a point that's inland, a line due east crosses the shore an odd number of times.
-fn is_inland(shore: [Point], point: Point) -> Bool {
+pub fn is_inland(shore: [Point], point: Point) -> Bool {
   crossings = stretches(shore).count(((from, to)) => {
     (from.y <= point.y < to.y and side(from, to, point) > 0)
       or (to.y <= point.y < from.y and side(from, to, point) < 0)
