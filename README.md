@@ -47,6 +47,7 @@ Where the brief was silent:
 - The browser keeps 40 games. A village that has only been looked at isn't one of them. A hint stays on a game's record until it's started over.
 - Undoing a Start over brings back the hint record that it cleared, so it's no way to a star. Redoing it clears the record again, unless the fresh try had a hint of its own. Undo never clears the record, even when it goes back to a try that had no hint.
 - A Start over that adds no step still clears the record and ends a run of nudges. Undo or Redo then puts the record back along with any layout that had it. If there's nothing to undo then, Redo still repeats what was undone before, though that moves the islands from where the storm left them.
+- Grass also takes a press through another island's letter or jetty. Away from grass, those and the crag still grip their own island, unless the ring is over them.
 - The ring widens to go round the island's letters when they've stepped aside. Its knobs can still cover another island's.
 - Two tabs in the same village play one game. Each follows the other's moves and hints, and can't undo past them.
 
@@ -75,6 +76,8 @@ From the owner:
 - At 360 pixels wide and up, every button at the foot of the sky can be seen and tapped, and none covers another.
 - As a listed village opens, every letter and name can be read. Bridges' labels keep apart.
 - The ring's knobs cover none of the selected island's own letters, at any angle.
+- A press on an island's grass goes to that island, unless it's on one of the ring's two knobs. The knobs always spin, and so does the rest of the ring over open sky.
+- A double tap pins only an island that both taps were on, so taps on the ring pin nothing.
 
 ## What's proved
 

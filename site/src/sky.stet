@@ -2,7 +2,7 @@
 import page
 import ./art/bridge { Jetty, Leader, Letter, LooseEnd, Pill, RopeBridge, bridge_tag }
 import ./art/crowd { Crowd }
-import ./art/handles { Band, Lasso, Pin, Ring, knob_pixels }
+import ./art/handles { Band, Lasso, Pin, Ring }
 import ./art/island { Crag, Grass, Name, Settlement, name_label }
 import ./art/sway { Halo, sway_tag }
 import ./rules/reading { condition }
@@ -33,6 +33,7 @@ pub view Sky() {
     aria-label="The sky"
     class.is-won={game.is_moored}
     class.is-holding={game.held is not none}
+    class.is-ring-passed={hand.is_ring_passed}
     style.--zoom-out={1.0 / camera.scale}
     style.--legible={labels.enlargement}
     on.pointerdown={hand.press(event)}
@@ -56,16 +57,11 @@ pub view Sky() {
     if game.selected is some(island) and not game.layout.pins[island] {
       <Ring
         pose={game.poses[island]}
-        radius={ring_radius(island)}
+        radius={labels.ring_radius(island)}
         on.pointerdown={hand.aim_at(:ring(island))}
       />
     }
   </svg>
-}
-
-// The ring's knobs keep their size on the screen, and have to clear the letters at any scale.
-fn ring_radius(island: Int) -> Int {
-  labels.letters_reach(island) + (knob_pixels / camera.scale).ceil().to_int_clamped()
 }
 
 // An island is drawn in several layers, and each of its parts goes in one of these. So any part can

@@ -9,7 +9,7 @@ import ./shapes { moved_to, points_text, toward }
 // How far a knob stands out to each side of the ring, with its rim.
 pub const knob_pixels = 16.0
 
-// Dragging any part of the ring spins the island.
+// Dragging a knob spins the island, and so does the rest of the ring where it's not over grass.
 pub view Ring(pose: Pose, radius: Int, ...g) {
   <g class="ring" transform="{moved_to(pose.middle())} rotate({pose.degrees})" ...>
     <circle class="grip" r={radius}/>

@@ -1,9 +1,11 @@
 // Turns the pointer's presses and movements into moves of the islands and of the camera.
 import extra/gestures
+import ../art/handles { knob_pixels }
 import ../rules/geometry { Point, bearing, distance }
 import ../rules/pose { Pose }
 import ./camera
 import ./game
+import ./labels
 
 pub type Target = sky | island(Int) | ring(Int)
 
@@ -16,13 +18,49 @@ var drag: Drag? = none
 
 // This tells taps from drags for every pointer, and makes pans and pinches of those on the sky.
 var pointers = gestures.Pointers.new()
+
+// This only remembers taps on what was pressed last, so that a double tap is all on one thing.
 var taps = gestures.Taps.new()
+var last_pressed = Target.sky
+
+// Whether a press would reach an island through the ring, for the cursor to show.
+pub var is_ring_passed = false
 
 // A piece calls this as a press passes through it, on its way up to the sky's own handler.
 pub fn aim_at(piece: Target) { @target = piece }
 
+// What a press is for, given the piece that's drawn on top there. Only a knob comes before grass,
+// though the rest of the ring, and other islands' letters and jetties, are drawn over it too.
+fn target_at(point: Point, top: Target) -> Target {
+  if top is :ring(island) and is_on_knob(island, point) { return top }
+  if top == :sky or (top is :island(island) and is_on_grass(island, point)) { return top }
+
+  // Where islands overlap, the selected one is on top, and otherwise the last.
+  if game.selected is some(island) and is_on_grass(island, point) { return :island(island) }
+  for island in reverse 0..game.poses.size {
+    if is_on_grass(island, point) { return :island(island) }
+  }
+
+  top
+}
+
+fn is_on_knob(island: Int, point: Point) -> Bool {
+  radius = labels.ring_radius(island)
+  knobs = [radius, -radius].map(x => game.poses[island].place(Point { x }))
+  knobs.any(knob => F64(distance(knob, point)) * camera.scale <= knob_pixels)
+}
+
+// An island that's adrift may be drawn anywhere down to the foot of its bobbing.
+fn is_on_grass(island: Int, point: Point) -> Bool {
+  sunk = if game.drifting.has(island) { 2 * labels.bobbing } else { 0 }
+  game.found.rocks[island].lies_across(point, Point { x: point.x, y: point.y - sunk })
+}
+
 pub fn press(event: PointerEvent) {
-  pressed = replace(edit @target, :sky)
+  point = camera.point_under(event.x, event.y)
+  pressed = target_at(point, replace(edit @target, :sky))
+  if pressed != @last_pressed { @taps = gestures.Taps.new() }
+  @last_pressed = pressed
 
   // On a Mac, a click with Control opens a menu, which swallows the release.
   if event.button != 0 or event.ctrl { return }
@@ -32,7 +70,6 @@ pub fn press(event: PointerEvent) {
   @pointers.press(event)
   if @pointers.count() > 1 { return }
 
-  point = camera.point_under(event.x, event.y)
   match pressed {
     :sky => {}
     :island(island) => {
@@ -53,10 +90,14 @@ fn grab(island: Int, pointer: Int, grip: Grip) {
 }
 
 pub fn move(event: PointerEvent) {
+  point = camera.point_under(event.x, event.y)
+  if @drag is none and game.selected is some(island) {
+    @is_ring_passed = target_at(point, :ring(island)) != :ring(island)
+  }
+
   motion = @pointers.move(event) else return
   current = @drag else return camera.follow(motion)
   pose = game.layout.poses[game.held else return]
-  point = camera.point_under(event.x, event.y)
   game.steer(match current.grip {
     :carrying(offset) => Pose(point.x + offset.x, point.y + offset.y, pose.degrees)
     :spinning(offset) => Pose(pose.x, pose.y, bearing(pose.middle(), point) + offset)
@@ -70,7 +111,7 @@ pub fn lift(event: PointerEvent) {
     members = copy game.members
     game.put_down()
     if not is_tap { camera.keep_group_in_view(members) }
-    if is_tap and @taps.is_double(event) { game.toggle_pin() }
+    if is_tap and @last_pressed is :island(_) and @taps.is_double(event) { game.toggle_pin() }
     camera.keep_all_in_view()
   } else if is_tap {
     game.select(none)
