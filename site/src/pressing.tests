@@ -1,6 +1,6 @@
 // What a press acts on. Places are in pixels from the window's corner.
 import test_tabs { BoundingBox, BrowserTab, css, wait }
-import ./player { open_on, pinned_name, poses_of, resume_in, selected_name, sky }
+import ./player { chosen_way, open_on, pinned_name, poses_of, resume_in, selected_name, sky }
 import ./rules/chapters { Chapter }
 import ./rules/geometry { Point }
 import ./rules/pose { Pose }
@@ -237,4 +237,27 @@ test "a double tap pins an island just when both taps were on it" {
   }
 
   expect kinds.size == 4
+}
+
+fn zoomed_in(chapter: Chapter) -> BrowserTab {
+  tab = open_on(360, 740, chapter)
+  tab.tap("Zoom in")
+  wait(600ms)
+  tab
+}
+
+test "a tap on an island where Pin then appears only selects it, and the next tap pins it" {
+  set_time_limit(120s)
+  tab = zoomed_in(:anvil_head)
+  Pointer.finger.tap(tab, [pixel(195, 526)])
+  expect selected_name(tab) == "Orchard" and pinned_name(tab) == "" and tab.is_disabled("Undo")
+  tab.tap("Pin")
+  expect pinned_name(tab) == "Orchard"
+}
+
+test "a tap on an island where Alone then appears leaves Tow chosen" {
+  set_time_limit(120s)
+  tab = zoomed_in(:high_haven)
+  Pointer.finger.tap(tab, [pixel(162, 550)])
+  expect selected_name(tab) == "Pond" and chosen_way(tab) == "Tow"
 }
