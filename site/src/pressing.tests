@@ -261,3 +261,45 @@ test "a tap on an island where Alone then appears leaves Tow chosen" {
   Pointer.finger.tap(tab, [pixel(162, 550)])
   expect selected_name(tab) == "Pond" and chosen_way(tab) == "Tow"
 }
+
+test "no button of the bar takes a tap, or the focus, from the island that brought it up" {
+  set_time_limit(180s)
+  (width, height) = each([(360, 740), (740, 360)])
+  tab = open_on(width, height, :first_light)
+  select(tab, "Keep")
+  for button in tab.bounding_boxes(css(".toolbar button")).map(center) {
+    tab.press("escape")
+
+    // The sky is panned until Keep is where the button will be.
+    island = center(tab.bounding_box(css("#island-2")))
+    beside = pixel(0, -70)
+    Pointer.mouse.drag(tab, island + beside, button + beside)
+    Pointer.finger.tap(tab, [button])
+    expect selected_name(tab) == "Keep" and chosen_way(tab) == "Tow" and tab.is_disabled("Undo")
+    expect tab.count(css("button:focus")) == 0
+  }
+}
+
+test "nor does a button that a win brings up under a finger" {
+  set_time_limit(120s)
+  tab = open_on(740, 360, :first_light)
+  for _ in 0..2 { tab.press("h") }
+  wait(1s)
+  button = center(tab.bounding_box(each("On to Larkrise", "Another this size")))
+  tab.press("ctrl+z")
+  Pointer.finger.press(tab, button)
+  tab.press("ctrl+shift+z")
+  Pointer.finger.lift(tab)
+  expect tab.is_visible("First Light is moored!")
+}
+
+test "after a press on something else, a button still works by a key or a screen reader" {
+  set_time_limit(120s)
+  tab = zoomed_in(:anvil_head)
+  each(Pointer.all).tap(tab, [pixel(195, 526)])
+  tab.press_in("Alone", "enter")
+  tab.press_in("Pin", "space")
+  expect chosen_way(tab) == "Alone" and pinned_name(tab) == "Orchard"
+  tab.fire_event("Unpin", "click")
+  expect pinned_name(tab) == ""
+}
