@@ -78,6 +78,7 @@ From the owner:
 - The ring's knobs cover none of the selected island's own letters, at any angle.
 - A press on an island's grass goes to that island, unless it's on one of the ring's two knobs. The knobs always spin, and so does the rest of the ring over open sky.
 - A double tap pins only an island that both taps were on, so taps on the ring pin nothing.
+- A press acts only on what was under it when it began. So a button acts only on a press that began on it, and keys and screen readers still work every button.
 
 ## What's proved
 

@@ -13,6 +13,7 @@ import ./state/camera
 import ./state/game
 import ./state/keys
 import ./state/speaker { Speaker, WebAudio }
+import ./state/strays
 import ./toolbar { Toolbar }
 
 with Speaker = WebAudio {}
@@ -21,7 +22,7 @@ with Speaker = WebAudio {}
 claim never uses hint.hint except [Play.take_hint]
 
 view Page() {
-  <main on.keydown={keys.press(event)}>
+  <main on.mount={strays.turn_away()} on.keydown={keys.press(event)}>
     <Masthead/>
     <Stage/>
     <Ledger/>
