@@ -1,0 +1,55 @@
+// Towing spares the bridges between other islands.
+import test_tabs { BrowserTab, wait }
+import ./player { drop, is_near, middle_of, open_on, pin, point_at, poses_of, shifted, tap }
+import ./rules/chapters { Chapter }
+import ./rules/geometry { Point }
+import ./rules/umpire { is_in_range }
+
+with test_tabs
+
+fn moored_by_hints(chapter: Chapter, hints: Int) -> BrowserTab {
+  tab = open_on(1366, 800, chapter)
+  for _ in 0..hints { tab.click("Hint") }
+  wait(2s)
+  expect tab.is_visible("{chapter.title} is moored!")
+  tab
+}
+
+fn expect_others_in_range(tab: BrowserTab, chapter: Chapter, held: Int) {
+  village = chapter.voyage().puzzle().village
+  poses = poses_of(tab, village)
+  expect village.bridges.filter(it => not it.touches(held) and not is_in_range(it, poses)) == []
+}
+
+test "a long drag in High Haven, with or without a pin, leaves the other bridges in range" {
+  set_time_limit(120s)
+  (barn, orchard, pines) = (0, 4, 6)
+  (held, from, to, moves, is_pinning) = each([
+    (orchard, Point { x: 333, y: 1621 }, Point { x: -1311, y: -718 }, 5, false),
+    (barn, Point { x: -975, y: 1553 }, Point { x: -2575, y: -347 }, 8, true),
+  ])
+  tab = moored_by_hints(:high_haven, 9)
+  if is_pinning { pin(tab, pines) }
+  pines_before = middle_of(tab, pines)
+  expect middle_of(tab, held) == from
+
+  point_at(tab, from)
+  tab.pointer_down()
+  for i in 1..=moves {
+    point_at(tab, shifted(from, (to.x - from.x) * i / moves, (to.y - from.y) * i / moves))
+  }
+
+  drop(tab)
+  expect is_near(middle_of(tab, held), to) and (middle_of(tab, pines) == pines_before) == is_pinning
+  expect_others_in_range(tab, :high_haven, held)
+}
+
+test "as keys spin Pines half way round, the bridge from Pond to Keep stays in range" {
+  set_time_limit(120s)
+  tab = moored_by_hints(:first_light, 2)
+  tap(tab, 0)
+  for _ in 0..12 {
+    tab.press("shift+e")
+    expect_others_in_range(tab, :first_light, 0)
+  }
+}
