@@ -77,6 +77,11 @@ pub type Play {
       and is_tied_as_found(move.tow, @puzzle.village, survey(@puzzle.village, move.before.poses))
   }
 
+  // Towing takes none of those out of range, unless it's a bridge of the island in hand.
+  claim if @move is some(move) and @way == :tow {
+    spares_others(@puzzle.village, move.party.leader, move.before, @layout)
+  }
+
   // No group has a pinned member, and all through a move only what the way allows has happened.
   claim if @run is some(run) { is_unpinned(run, @layout) }
   claim if @move is some(move) {
@@ -117,6 +122,14 @@ spec fn holds_pinned(before: Layout, after: Layout) -> Bool {
 spec fn is_unpinned(party: Party, layout: Layout) -> Bool {
   party.members.size == layout.pins.size
     and every i, is_member in party.members { not (is_member and layout.pins[i]) }
+}
+
+spec fn spares_others(village: Village, held: Int, before: Layout, after: Layout) -> Bool {
+  every i, bridge in village.bridges {
+    if survey(village, before.poses).spans[i].is_usable() and not bridge.touches(held) {
+      survey(village, after.poses).spans[i].tension == :taut
+    }
+  }
 }
 
 // Alone shifts only the island in hand. Group shifts only its members, and does them no harm.

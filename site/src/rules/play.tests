@@ -1,8 +1,9 @@
 import json
-import ./chapters { Chapter }
+import random
+import ./chapters { Chapter, seed_count }
 import ./logbook { Honor }
 import ./samples { locked_pair, square }
-import ./umpire { wins }
+import ./umpire { is_in_range, wins }
 import ./village { Village }
 
 type Fourth = Int where 0 <= it < 4
@@ -312,4 +313,36 @@ test "a key takes a group on past an angle that's skipped, and a drag stops shor
   }
 
   expect skipped > 0
+}
+
+// A village of this size, moored but for a few pins.
+fn moored(chapter: Chapter, edit rng: random.Rng) -> Play {
+  var play = Play(Voyage { chapter, seed: rng.below(seed_count) }, Logbook(), :wide)
+  play.lay_out(Layout(play.puzzle.solution))
+  for _ in 0..rng.below(3) { _ = play.toggle_pin(rng.below(chapter.islands)) }
+  play
+}
+
+test "a run of nudges tows just as one drag would, and neither spoils other islands' bridges" {
+  set_time_limit(120s)
+  chapter = each(Chapter.all)
+  var rng = random.new(chapter.seed)
+  start = moored(chapter, edit rng)
+  for island in 0..chapter.islands {
+    if start.layout.pins[island] { continue }
+    var nudged = copy start, dragged = copy start
+    others = start.puzzle.village.bridges.filter(bridge => not bridge.touches(island))
+    (dx, dy, turn) = (rng.between(-400, 400), rng.between(-400, 400), rng.between(-30, 30))
+    for _ in 0..10 {
+      // A win ends the run.
+      if nudged.is_moored() { _ = dragged.put_down() }
+      dragged.pick_up(island)
+      pose = dragged.layout.poses[island]
+      goal = Pose(pose.x + dx, pose.y + dy, pose.degrees + turn)
+      dragged.steer(goal)
+      _ = nudged.nudge(island, dx, dy, turn)
+      expect others.all(bridge => is_in_range(bridge, nudged.layout.poses))
+      expect nudged.layout == dragged.layout and nudged.layout.poses[island] == goal
+    }
+  }
 }
