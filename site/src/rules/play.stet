@@ -5,7 +5,7 @@ import ./chapters { Voyage }
 import ./group { Formation, Party, gather }
 import ./harm { stays_whole }
 import ./hint { Hint, hint }
-import ./layout { Layout, with_one_moved }
+import ./layout { Layout }
 import ./logbook { Logbook }
 import ./pose { Pose }
 import ./puzzle { Puzzle }
@@ -300,16 +300,18 @@ fn Play.lead_to(edit self, goal: Pose, skip: Int) {
 
   var layout = copy @layout
   if edit @move is some(move) and not layout.pins[move.party.leader] {
-    proposed = match @way {
-      :tow => move.tow.lead_to(goal)
-      :group => @formation.lead_to(@puzzle.village, layout.poses, @found, move.party, goal, skip)
-      :alone => with_one_moved(layout.poses, move.party.leader, goal)
+    match @way {
+      :tow => move.tow.lead_to(edit layout, goal)
+      :group => {
+        led = @formation.lead_to(@puzzle.village, layout.poses, @found, move.party, goal, skip)
+        layout.move_to(led)
+
+        // No member is pinned, so a group goes just where it was led.
+        prove layout.poses == led
+      }
+      :alone => layout.place_alone(move.party.leader, goal)
     }
 
-    layout.move_to(proposed)
-
-    // No member is pinned, so a group goes just where it was led.
-    prove @way != :group or layout.poses == proposed
     proof follows_on(@way, @puzzle.village, move.party, move.before, @layout, layout)
   } else {
     return

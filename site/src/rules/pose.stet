@@ -33,6 +33,14 @@ pub fn Pose.turn_to(self, other: Pose) -> Int {
   (other.degrees - @degrees + 180).floor_mod(360) - 180
 }
 
+pub fn Pose.part_way(self, to: Pose, thousandths: Int) -> Pose {
+  Pose(
+    @x + (to.x - @x) * thousandths / 1000,
+    @y + (to.y - @y) * thousandths / 1000,
+    @degrees + @turn_to(to) * thousandths / 1000,
+  )
+}
+
 // The sines are worked out by the build, so that every browser turns a point to the same place.
 const sine_scale = 16_384
 

@@ -126,6 +126,16 @@ fn hang(bridge: Bridge, poses: [Pose], rocks: [Rock]) -> Span {
   Span { from, to, tension: tension(bridge, from, to), blockers: find_blockers(rocks, from, to) }
 }
 
+// Whether the bridge's gap is within its slack, whatever lies across it.
+pub fn is_taut(bridge: Bridge, poses: [Pose]) -> Bool {
+  require bridge.from.island < poses.size and bridge.to.island < poses.size
+  claim result == is_within_slack(bridge, start_of(bridge, poses), end_of(bridge, poses))
+
+  from = poses[bridge.from.island].place(bridge.from.tip)
+  to = poses[bridge.to.island].place(bridge.to.tip)
+  tension(bridge, from, to) == :taut
+}
+
 fn tension(bridge: Bridge, from: Point, to: Point) -> Tension {
   claim (result == :taut) == is_within_slack(bridge, from, to)
   claim is_right_tension(bridge, from, to, result)

@@ -2,11 +2,12 @@
 // along, and those swing as they come. Against a pin, the held island's bridges strain and then
 // snap.
 //
-// This only proposes poses. The layout keeps the pins, and the survey gives the verdict.
+// The ropes only propose poses, which are used once the judge finds the other islands' bridges in
+// range.
 import math { pi, tau }
-import ./layout { Layout }
+import ./layout { Layout, with_one_moved }
 import ./pose { Pose, pace }
-import ./survey { Survey, stretch }
+import ./survey { Survey, is_taut, stretch }
 import ./vector { Vector }
 import ./village { Bridge, Post, Village }
 
@@ -18,13 +19,16 @@ const step_length = 15.0
 const passes_per_step = 12
 const passes_to_settle = 400
 
+// A move that leaves the ropes in a tangle is made again in this many legs, settling after each.
+const legs = 8
+
 // An island turns as though all of its weight were this far from its middle.
 const turning_radius = 330.0
 
 // `is_stirred` is false until a tie has pulled on it, so that distant islands lie perfectly still.
 type Body { middle: Vector, radians: F64, is_fixed: Bool, is_stirred: Bool }
 
-pub type Tow { held: Int, bodies: List<Body>, ties: List<Bridge> }
+pub type Tow { pub readonly held: Int, bodies: List<Body>, ties: List<Bridge> }
   claim every method { @held == old @held and @ties == old @ties }
 
 // Whether the ties are just the bridges that were found usable.
@@ -37,25 +41,62 @@ pub spec fn is_tied_as_found(tow: Tow, village: Village, found: Survey) -> Bool 
 }
 
 pub fn Tow.new(village: Village, layout: Layout, found: Survey, held: Int) -> Tow {
-  claim is_tied_as_found(result, village, found)
-
-  bodies = List.filled_by(layout.poses.size, i => Body {
-    middle: Vector.from(layout.poses[i].middle()),
-    radians: F64(layout.poses[i].degrees).to_radians(),
-    is_fixed: i == held or layout.pins[i],
-    is_stirred: i == held,
-  })
+  claim result.held == held and is_tied_as_found(result, village, found)
 
   var ties = List<Bridge>()
   for i, bridge in village.bridges {
     if found.spans[i].is_usable() { ties.push(bridge) }
   }
 
-  Tow { held, bodies, ties }
+  Tow { held, bodies: at_rest(layout, held), ties }
 }
 
-// Takes the held island to `goal`, and returns where all of them end up.
-pub fn Tow.lead_to(edit self, goal: Pose) -> List<Pose> {
+fn at_rest(layout: Layout, held: Int) -> List<Body> {
+  List.filled_by(layout.poses.size, i => Body {
+    middle: Vector.from(layout.poses[i].middle()),
+    radians: F64(layout.poses[i].degrees).to_radians(),
+    is_fixed: i == held or layout.pins[i],
+    is_stirred: i == held,
+  })
+}
+
+// Whether the ties between other islands that were in range still are.
+pub spec fn spares_ties(tow: Tow, before: [Pose], after: [Pose]) -> Bool {
+  every tie in tow.ties {
+    tie.touches(tow.held) or is_taut(tie, after) or not is_taut(tie, before)
+  }
+}
+
+// Takes the held island to `goal`. On a leg where the others can't follow it with their own bridges
+// in range, they stay where they are.
+pub fn Tow.lead_to(edit self, edit layout: Layout, goal: Pose) {
+  claim spares_ties(self, old layout.poses, layout.poses)
+
+  if @try_leading_to(edit layout, goal) { return }
+  start = copy layout.poses[@held]
+  for leg in 1..=legs {
+    stop = start.part_way(goal, 1000 * leg / legs)
+    if @try_leading_to(edit layout, stop) { continue }
+    layout.place_alone(@held, stop)
+    @bodies = at_rest(layout, @held)
+  }
+}
+
+// Returns false, and moves nothing, if a bridge between two other islands would be out of range.
+fn Tow.try_leading_to(edit self, edit layout: Layout, goal: Pose) -> Bool {
+  var moved = copy layout
+  moved.move_to(with_one_moved(@haul_to(goal), @held, goal))
+  if not @ties.all(tie => tie.touches(@held) or is_taut(tie, moved.poses)) {
+    @bodies = at_rest(layout, @held)
+    return false
+  }
+
+  layout = moved
+  true
+}
+
+// Takes the held island to `goal`, and returns where the ropes leave all of them.
+fn Tow.haul_to(edit self, goal: Pose) -> List<Pose> {
   shift = Vector.from(goal.middle()) - @bodies[@held].middle
   turn = (F64(goal.degrees).to_radians() - @bodies[@held].radians + pi).floor_mod(tau) - pi
   steps = ((shift.length() + turn.abs() * turning_radius) / step_length).to_int_clamped() + 1

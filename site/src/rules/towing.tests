@@ -5,9 +5,10 @@ import ./survey { Tension, survey }
 
 fn chain() -> Village { squares(3, [(0, 1), (1, 2)]) }
 
-fn towed(village: Village, layout: Layout, held: Int, goal: Pose) -> List<Pose> {
+fn towed(village: Village, take layout: Layout, held: Int, goal: Pose) -> List<Pose> {
   var tow = Tow(village, layout, survey(village, layout.poses), held)
-  tow.lead_to(goal)
+  tow.lead_to(edit layout, goal)
+  layout.poses
 }
 
 fn in_a_row() -> Layout { Layout([Pose(0, 0), Pose(900, 0), Pose(1800, 0)]) }
@@ -109,7 +110,7 @@ test "among any pins, drags and spins only take the held island's own bridges ou
       for turn in [0, rng.below(360)] {
         pose = copy layout.poses[held]
         (dx, dy) = (rng.between(-900, 900), rng.between(-900, 900))
-        layout.move_to(tow.lead_to(Pose(pose.x + dx, pose.y + dy, pose.degrees + turn)))
+        tow.lead_to(edit layout, Pose(pose.x + dx, pose.y + dy, pose.degrees + turn))
         for i, span in survey(puzzle.village, layout.poses).spans {
           if before.spans[i].is_usable() and not puzzle.village.bridges[i].touches(held) {
             expect span.tension == :taut

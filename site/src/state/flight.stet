@@ -12,15 +12,7 @@ pub live is_over = @flight is none
 // Where to draw the islands, which are really at `poses`.
 pub fn drawn(poses: List<Pose>) -> List<Pose> {
   current = @flight else return poses
-  List.filled_by(poses.size, i => part_way(current.from[i], poses[i], current.thousandths))
-}
-
-fn part_way(from: Pose, to: Pose, thousandths: Int) -> Pose {
-  Pose(
-    from.x + (to.x - from.x) * thousandths / 1000,
-    from.y + (to.y - from.y) * thousandths / 1000,
-    from.degrees + from.turn_to(to) * thousandths / 1000,
-  )
+  List.filled_by(poses.size, i => current.from[i].part_way(poses[i], current.thousandths))
 }
 
 pub action take_off(from: List<Pose>) {
