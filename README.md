@@ -34,6 +34,7 @@ Where the brief was silent:
 - A bridge of length 6 with a slack of 2 spans from 4 to 6 paces, both included. The slack is 1 or 2. Snapping does no lasting harm.
 - Touching counts as overlapping, or as lying across. A bridge's own islands can block it, but another bridge can't. An island is its grass, and the crag that hangs under it is scenery.
 - Only the bridges that fitted when an island was picked up will tow. A pinned island is never dragged, towed or blown by a hint.
+- The edge of the sky spoils no other island's bridge either. Islands that are pushed against it stop, and the one in hand goes on.
 - "Most bridges" is more than half. A group "can swing freely" if it has no pin, and one usable bridge at most ties it to the rest. With no pins at all, the largest group that holds itself together counts as still.
 - A run of nudges to one island is one step to undo. A win ends the run, so that Undo can get back to it.
 - Selecting another island doesn't end a run, but moving one does. So until a run ends, the bar and the marks show its members, though a drag would gather afresh. A pinned island has no group, so with Group it has no mark and no bands.
@@ -79,6 +80,8 @@ From the owner:
 - A press on an island's grass goes to that island, unless it's on one of the ring's two knobs. The knobs always spin, and so does the rest of the ring over open sky.
 - A double tap pins only an island that both taps were on, so taps on the ring pin nothing.
 - A press acts only on what was under it when it began. So a button acts only on a press that began on it, and keys and screen readers still work every button.
+- Towing never takes a bridge between two other islands out of range, if it fitted when the drag or run began. If something has to give, it's the bridges of the island in hand, and that island still goes where it's asked to. Rock may still swing across a bridge.
+- A run of nudges counts as one picking up, so the bridges that fitted when it began are the ones that tow until it ends.
 
 ## What's proved
 
@@ -96,7 +99,8 @@ From the owner:
 
 - No move changes an island's shape, or a bridge's posts, length or slack. The verdict is never out of date.
 - No drag, nudge, tow or hint shifts a pinned island or pulls a pin. Undo, Redo and Start over can.
-- When an island is picked up, just the bridges that are usable then are tied on for towing. What towing does with them is only tested.
+- When a drag or a run of nudges begins, just the bridges that are usable then are tied on for towing. Until it ends, Tow takes none of them out of range, unless it's a bridge of the island in hand. Each move is checked for this, and the other islands stay put where it would fail. That they otherwise follow, and which nudges make one run, are only tested.
+- Towing takes an unpinned island just where it's asked to. That the game passes it the right place is only tested.
 - Group shifts only the group's members, and Alone only the island that's moved. No member is pinned, and a drag keeps the members that it began with.
 - Moving a group never puts two members on each other that were apart. Nor does it break a bridge that fitted between them, unless an outside island lies across it. Each move is checked for this, and refused if it would do harm. That a harmless move is made is only tested.
 - The search for a group finds an unpinned island and all that usable bridges join to it without passing a pin. That a move takes those islands and no others, and that a run of nudges keeps them, are only tested.
@@ -138,7 +142,7 @@ From the owner:
 - Which groups can swing, compared with trying every set of islands. That covers every way of bridging four islands, with up to two bridges a pair and any pins, and five with one a pair and no pins. For six, the bridges and pins are generated.
 - That one hint finishes a village whenever one unpinned island can, with room to spare. That's tried on drawn wins of every size. Other tests check that the search never rules out a bare win, and that it looks finely enough.
 - That hints alone win within their limit, and find clear sky for an island that's in the way. That's tried from storms, heaps, the edge of the sky, and islands in each other's places.
-- That a drag takes its island where it's asked to, and where towing leaves the others. Towing keeps the other islands' bridges in range, unless it pushes them against the edge of the sky. It can still swing rock across one.
+- That a drag takes its island where it's asked to, and where towing leaves the others. A run of nudges has to leave them just where one drag would.
 - That a group goes where it's asked to, stops at the edge of the sky, and keeps its shape to within 0.05 paces of every earlier layout in a row. That's tried on villages of every size that are pushed to their limits. Which angles are skipped is compared with trying every place, for one pair of islands.
 - Undo and Redo, which are compared with a plain account of the game. That includes their never shifting an island while its pin is in, unless it's the Redo of a Start over. Undo also has to reach every layout that was moored. No run of six hints, Start overs, Undos and Redos in one village shows a hint's work without its record.
 - That the ring's knobs clear the selected island's letters. That's measured for one island all the way round, and for each of High Haven's in a crowd and in a heap, at three zooms.

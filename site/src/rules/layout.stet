@@ -13,6 +13,12 @@ pub fn Layout.new(poses: List<Pose>) -> Layout {
   Layout { poses, pins: List.filled(poses.size, false) }
 }
 
+pub spec fn holds_pinned(before: Layout, after: Layout) -> Bool {
+  after.poses.size == before.poses.size and every i, is_pinned in before.pins {
+    if is_pinned { after.poses[i] == before.poses[i] }
+  }
+}
+
 // Every drag, tow and hint comes through here, so none of them can shift a pinned island.
 pub fn Layout.move_to(edit self, proposed: [Pose]) {
   require proposed.size == @poses.size

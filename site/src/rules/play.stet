@@ -5,14 +5,14 @@ import ./chapters { Voyage }
 import ./group { Formation, Party, gather }
 import ./harm { stays_whole }
 import ./hint { Hint, hint }
-import ./layout { Layout }
+import ./layout { Layout, holds_pinned }
 import ./logbook { Logbook }
 import ./pose { Pose }
 import ./puzzle { Puzzle }
 import ./rock { share_ground }
 import ./storm { Shape }
-import ./survey { Survey, survey }
-import ./towing { Tow, is_tied_as_found }
+import ./survey { Survey, is_in_range, survey }
+import ./towing { Tow, is_tied_as_found, spares_ties }
 import ./village { Village }
 
 part lemmas/restarting
@@ -26,7 +26,7 @@ pub table Way | title: Str {
 
 pub fn Way.next(self) -> Way { Way.all[(Int(self) + 1) % Way.all.size] }
 
-// A move that has begun and isn't over yet, such as a drag.
+// A move that has begun and isn't over yet, which is a drag or a run of nudges.
 type Move { party: Party, before: Layout, has_stayed_won: Bool, tow: Tow }
 
 // What Undo or Redo comes back to. The hint record goes with the layout, or else Start over and
@@ -47,8 +47,8 @@ pub type Play {
   // How many of the steps that led here were a Start over.
   attempt: Int = 0,
 
-  // The latest step, if it's a run of nudges that the next one to its leader would be part of.
-  run: Party? = none,
+  // The latest step, if it's a run of nudges that the next one to its leader would take up again.
+  run: Move? = none,
 }
   claim @layout.poses.size == @puzzle.village.islands.size == @voyage.chapter.islands
   claim not @puzzle.village.bridges.is_empty()
@@ -67,26 +67,11 @@ pub type Play {
   claim every pub method except [undo, redo, start_over, toggle_pin] {
     @layout.pins == old @layout.pins
   }
-  claim if @move is some(move) {
-    move.before.pins == @layout.pins and holds_pinned(move.before, @layout)
-  }
 
-  // The bridges that tow are those that were usable when the island was picked up.
-  claim if @move is some(move) {
-    move.before.poses.size == @layout.poses.size
-      and is_tied_as_found(move.tow, @puzzle.village, survey(@puzzle.village, move.before.poses))
-  }
-
-  // Towing takes none of those out of range, unless it's a bridge of the island in hand.
-  claim if @move is some(move) and @way == :tow {
-    spares_others(@puzzle.village, move.party.leader, move.before, @layout)
-  }
-
-  // No group has a pinned member, and all through a move only what the way allows has happened.
-  claim if @run is some(run) { is_unpinned(run, @layout) }
-  claim if @move is some(move) {
-    is_unpinned(move.party, @layout)
-      and follows_way(@way, @puzzle.village, move.party, move.before, @layout)
+  // A run of nudges keeps the rules of a drag, from its first nudge to its last.
+  claim if @move is some(move) { is_lawful(move, @way, @puzzle.village, @layout) }
+  claim if @run is some(run) {
+    is_lawful(run, @way, @puzzle.village, @move?.before else @layout) and not run.has_stayed_won
   }
 
   // A move's members are settled when it begins, and only a choice changes the way to move.
@@ -113,10 +98,19 @@ pub type Play {
     if old @held() is not none and @held() is not none and @is_moored() { old @is_moored() }
   }
 
-spec fn holds_pinned(before: Layout, after: Layout) -> Bool {
-  after.poses.size == before.poses.size and every i, is_pinned in before.pins {
-    if is_pinned { after.poses[i] == before.poses[i] }
-  }
+// Whether a move could have led to this layout.
+spec fn is_lawful(move: Move, way: Way, village: Village, layout: Layout) -> Bool {
+  move.before.poses.size == layout.poses.size
+    and move.before.pins == layout.pins
+    and holds_pinned(move.before, layout)
+    // The bridges that tow are those that were usable when the island was picked up. Towing takes
+    // none of them out of range, unless it's a bridge of that island.
+    and move.tow.held == move.party.leader
+    and is_tied_as_found(move.tow, village, survey(village, move.before.poses))
+    and (way != :tow or spares_ties(move.tow, move.before.poses, layout.poses))
+    // No group has a pinned member, and only what the way allows has happened.
+    and is_unpinned(move.party, layout)
+    and follows_way(way, village, move.party, move.before, layout)
 }
 
 spec fn is_unpinned(party: Party, layout: Layout) -> Bool {
@@ -124,11 +118,26 @@ spec fn is_unpinned(party: Party, layout: Layout) -> Bool {
     and every i, is_member in party.members { not (is_member and layout.pins[i]) }
 }
 
-spec fn spares_others(village: Village, held: Int, before: Layout, after: Layout) -> Bool {
-  every i, bridge in village.bridges {
-    if survey(village, before.poses).spans[i].is_usable() and not bridge.touches(held) {
-      survey(village, after.poses).spans[i].tension == :taut
-    }
+// The same in the judge's terms. All through a drag or a run of nudges with Tow, a bridge between
+// two other islands that fitted when it began is in range.
+pub proof fn towing_spares_others(play: Play, bridge: Size) {
+  require play.way == :tow and bridge < play.puzzle.village.bridges.size
+
+  spec village = play.puzzle.village
+  spec latest = if play.move is none { play.run } else { play.move }
+  claim if latest is some(move)
+      and not village.bridges[bridge].touches(move.party.leader)
+      and survey(village, move.before.poses) returns began
+      and survey(village, play.layout.poses) returns now {
+    now.spans[bridge].tension == :taut or not began.spans[bridge].is_usable()
+  }
+
+  prove if latest is some(move) { spares_ties(move.tow, move.before.poses, play.layout.poses) }
+  prove if latest is some(move)
+      and survey(village, move.before.poses) returns began
+      and began.spans[bridge].is_usable() {
+    move.tow.ties.has(village.bridges[bridge])
+      and is_in_range(village.bridges[bridge], move.before.poses)
   }
 }
 
@@ -182,7 +191,7 @@ pub fn Play.can_redo(self) -> Bool { @history.can_redo() }
 // The group that this island would move now. It only has members while Group is chosen.
 pub fn Play.party(self, island: Int) -> Party {
   if @move is some(move) and move.party.leader == island { return move.party }
-  if @run is some(run) and run.leader == island { return run }
+  if @run is some(run) and run.party.leader == island { return run.party }
   @fresh_party(island)
 }
 
@@ -209,13 +218,8 @@ pub fn Play.is_moored(self) -> Bool {
 }
 
 fn Play.lay_out(edit self, take layout: Layout) {
-  proved require if @move is some(move) {
-    move.before.pins == layout.pins
-      and holds_pinned(move.before, layout)
-      and follows_way(@way, @puzzle.village, move.party, move.before, layout)
-  }
-
-  proved require @run is none or layout.pins == @layout.pins
+  proved require if @move is some(move) { is_lawful(move, @way, @puzzle.village, layout) }
+  proved require @run is none or @move is not none
 
   @found = survey(@puzzle.village, layout.poses)
   @layout = layout
@@ -267,17 +271,13 @@ pub fn Play.choose(edit self, way: Way) {
 pub fn Play.pick_up(edit self, island: Int) {
   claim @layout == old @layout and @held() == (old @held() else island)
 
-  if @move is none { @begin_move(@fresh_party(island)) }
-}
-
-fn Play.begin_move(edit self, party: Party) {
-  proved require is_unpinned(party, @layout)
-
+  if @move is not none { return }
+  party = @fresh_party(island)
   @move = Move {
     party,
     before: @layout,
     has_stayed_won: @found.is_won(),
-    tow: Tow(@puzzle.village, @layout, @found, party.leader),
+    tow: Tow(@puzzle.village, @layout, @found, island),
   }
 }
 
@@ -326,8 +326,8 @@ pub fn Play.put_down(edit self) -> Bool {
 
   before = @move.take()?.before else return false
   if before == @layout { return false }
-  @history.record(@snapshot(before))
   @run = none
+  @history.record(@snapshot(before))
   true
 }
 
@@ -335,11 +335,14 @@ pub fn Play.put_down(edit self) -> Bool {
 pub fn Play.put_back(edit self) {
   claim @held() is none and @layout == old @layout_at_rest()
 
-  if @move.take() is some(move) { @lay_out(move.before) }
+  before = copy @move?.before else return
+  @lay_out(before)
+  @move = none
 }
 
 // Shifts or spins an island a little, and returns whether that made a step. A run of nudges to one
-// island is one step to undo, which a win ends. During a drag they're part of that move.
+// island is one picking up and one step to undo, which a win ends. During a drag they're part of
+// that move.
 pub fn Play.nudge(edit self, island: Int, dx: Int, dy: Int, degrees: Int) -> Bool {
   claim @held() == old @held()
   claim if @held() is none {
@@ -356,14 +359,19 @@ pub fn Play.nudge(edit self, island: Int, dx: Int, dy: Int, degrees: Int) -> Boo
     return false
   }
 
-  party = @party(island)
-  @begin_move(party)
+  before = copy @layout
+  is_running = @run?.party.leader == island
+  if is_running { @move = @run.take() } else { @pick_up(island) }
   @lead_to(goal, skip)
-  before = @move.take()?.before else return false
-  if before == @layout { return false }
-  if @run?.leader != island { @history.record(@snapshot(before)) }
-  @run = if @found.is_won() { none } else { party }
-  true
+  move = @move.take()
+  if not is_running {
+    if before == @layout { return false }
+    @run = none
+    @history.record(@snapshot(before))
+  }
+
+  @run = if @found.is_won() { none } else { move }
+  before != @layout
 }
 
 // Returns false, and does nothing, during a move.

@@ -3,7 +3,7 @@ import random
 import ./chapters { Chapter, seed_count }
 import ./logbook { Honor }
 import ./samples { locked_pair, square }
-import ./umpire { is_in_range, wins }
+import ./umpire { wins }
 import ./village { Village }
 
 type Fourth = Int where 0 <= it < 4
@@ -341,7 +341,7 @@ test "a run of nudges tows just as one drag would, and neither spoils other isla
       goal = Pose(pose.x + dx, pose.y + dy, pose.degrees + turn)
       dragged.steer(goal)
       _ = nudged.nudge(island, dx, dy, turn)
-      expect others.all(bridge => is_in_range(bridge, nudged.layout.poses))
+      expect others.all(bridge => umpire.is_in_range(bridge, nudged.layout.poses))
       expect nudged.layout == dragged.layout and nudged.layout.poses[island] == goal
     }
   }

@@ -40,6 +40,12 @@ pub spec fn is_within_slack(bridge: Bridge, from: Point, to: Point) -> Bool {
   shortest * shortest <= dx * dx + dy * dy <= longest * longest
 }
 
+pub spec fn is_in_range(bridge: Bridge, poses: [Pose]) -> Bool {
+  bridge.from.island < poses.size
+    and bridge.to.island < poses.size
+    and is_within_slack(bridge, start_of(bridge, poses), end_of(bridge, poses))
+}
+
 // A bridge that doesn't fit droops if its posts are too near, and strains or snaps if they're too
 // far apart.
 pub spec fn is_right_tension(bridge: Bridge, from: Point, to: Point, tension: Tension) -> Bool {
@@ -87,6 +93,10 @@ pub fn survey(village: Village, poses: [Pose]) -> Survey {
     is_right_tension(village.bridges[i], span.from, span.to, span.tension)
   }
 
+  claim every i, bridge in village.bridges {
+    (result.spans[i].tension == :taut) == is_in_range(bridge, poses)
+  }
+
   claim result.is_won()
     == ((every bridge in village.bridges { is_usable(bridge, poses, result.rocks) })
       and are_all_apart(result.rocks))
@@ -129,7 +139,7 @@ fn hang(bridge: Bridge, poses: [Pose], rocks: [Rock]) -> Span {
 // Whether the bridge's gap is within its slack, whatever lies across it.
 pub fn is_taut(bridge: Bridge, poses: [Pose]) -> Bool {
   require bridge.from.island < poses.size and bridge.to.island < poses.size
-  claim result == is_within_slack(bridge, start_of(bridge, poses), end_of(bridge, poses))
+  claim result == is_in_range(bridge, poses)
 
   from = poses[bridge.from.island].place(bridge.from.tip)
   to = poses[bridge.to.island].place(bridge.to.tip)

@@ -5,9 +5,9 @@
 // The ropes only propose poses, which are used once the judge finds the other islands' bridges in
 // range.
 import math { pi, tau }
-import ./layout { Layout, with_one_moved }
+import ./layout { Layout, holds_pinned, with_one_moved }
 import ./pose { Pose, pace }
-import ./survey { Survey, is_taut, stretch }
+import ./survey { Survey, is_in_range, is_taut, stretch }
 import ./vector { Vector }
 import ./village { Bridge, Post, Village }
 
@@ -28,7 +28,7 @@ const turning_radius = 330.0
 // `is_stirred` is false until a tie has pulled on it, so that distant islands lie perfectly still.
 type Body { middle: Vector, radians: F64, is_fixed: Bool, is_stirred: Bool }
 
-pub type Tow { pub readonly held: Int, bodies: List<Body>, ties: List<Bridge> }
+pub type Tow { pub readonly held: Int, bodies: List<Body>, pub readonly ties: List<Bridge> }
   claim every method { @held == old @held and @ties == old @ties }
 
 // Whether the ties are just the bridges that were found usable.
@@ -63,7 +63,7 @@ fn at_rest(layout: Layout, held: Int) -> List<Body> {
 // Whether the ties between other islands that were in range still are.
 pub spec fn spares_ties(tow: Tow, before: [Pose], after: [Pose]) -> Bool {
   every tie in tow.ties {
-    tie.touches(tow.held) or is_taut(tie, after) or not is_taut(tie, before)
+    tie.touches(tow.held) or is_in_range(tie, after) or not is_in_range(tie, before)
   }
 }
 
@@ -71,10 +71,17 @@ pub spec fn spares_ties(tow: Tow, before: [Pose], after: [Pose]) -> Bool {
 // in range, they stay where they are.
 pub fn Tow.lead_to(edit self, edit layout: Layout, goal: Pose) {
   claim spares_ties(self, old layout.poses, layout.poses)
+  claim layout.pins == old layout.pins and holds_pinned(old layout, layout)
+  claim every i, pose in layout.poses { i != @held or layout.pins[i] or pose == goal }
 
   if @try_leading_to(edit layout, goal) { return }
   start = copy layout.poses[@held]
   for leg in 1..=legs {
+    invariant @held == old @held and @ties == old @ties
+    invariant spares_ties(self, old layout.poses, layout.poses)
+    invariant layout.pins == old layout.pins and holds_pinned(old layout, layout)
+    invariant leg <= legs or layout.pins[@held] or layout.poses[@held] == goal
+
     stop = start.part_way(goal, 1000 * leg / legs)
     if @try_leading_to(edit layout, stop) { continue }
     layout.place_alone(@held, stop)

@@ -120,3 +120,10 @@ test "among any pins, drags and spins only take the held island's own bridges ou
     }
   }
 }
+
+test "a chain that's pushed to the edge of the sky stops there, and the held island goes on" {
+  layout = Layout([Pose(9000, 0), Pose(9900, 0), Pose(10800, 0)])
+  poses = towed(chain(), layout, 0, Pose(10700, 0))
+  expect poses[0] == Pose(10700, 0) and poses[2].x > 11800
+  expect tensions(poses) == [:drooping, :taut]
+}
