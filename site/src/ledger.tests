@@ -1,5 +1,5 @@
 import test_tabs { BrowserTab, css, open_tab }
-import ./player { carry, middle_of, numbers_in, pin, place, resume, tap }
+import ./player { carry, middle_of, numbers_in, open_on, pin, place, resume, tap }
 import ./rules/chapters { Chapter }
 import ./rules/pose { Pose }
 
@@ -112,4 +112,12 @@ test "rows grow to name any number of islands, and the sky stays where it is" {
     expect_states_shown_whole(heaped)
     expect heaped.bounding_box(css("#sky")) == scattered.bounding_box(css("#sky"))
   }
+}
+
+test "on a phone held sideways, Larkrise's first row can be read whole" {
+  set_time_limit(120s)
+  tab = open_on(640, 360, :larkrise)
+  row = ".entry:first-child :is(.ends, .state, .figures)"
+  expect tab.texts(css(row)) == ["Pond to Mill", "too far", "9.5 paces, needs 4–6"]
+  expect not tab.overflows_horizontally(css(row))
 }
