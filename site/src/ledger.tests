@@ -1,5 +1,5 @@
 import test_tabs { BrowserTab, css, open_tab }
-import ./player { carry, middle_of, numbers_in, open_on, pin, place, resume, tap }
+import ./player { carry, middle_of, numbers_in, open_on, pin, place, resume, resume_in, tap }
 import ./rules/chapters { Chapter }
 import ./rules/pose { Pose }
 
@@ -120,4 +120,41 @@ test "on a phone held sideways, Larkrise's first row can be read whole" {
   row = ".entry:first-child :is(.ends, .state, .figures)"
   expect tab.texts(css(row)) == ["Pond to Mill", "too far", "9.5 paces, needs 4–6"]
   expect not tab.overflows_horizontally(css(row))
+}
+
+// Nothing in any row is cut short, off the screen or on anything else.
+fn expect_rows_whole(tab: BrowserTab) {
+  expect not tab.overflows_horizontally(css("html, aside, aside ul, .entry, .entry > :not(.gauge)"))
+  expect tab.bounding_boxes(css(".gauge")).all(gauge => gauge.width >= 60.0)
+  (rows, parts) = (tab.bounding_boxes(css(".entry")), tab.bounding_boxes(css(".entry > *")))
+  expect rows.size == 18 and parts.size == 5 * 18
+  for i, part in parts {
+    row = rows[i / 5]
+    expect row.x <= part.x and part.x + part.width <= row.x + row.width
+    expect row.y <= part.y and part.y + part.height <= row.y + row.height
+    expect not parts[..i].any(other => other.overlaps(part))
+  }
+}
+
+test "from 568 pixels wide held sideways, and 360 upright, every row is whole, with a gauge" {
+  set_time_limit(180s)
+  tab = open_on(568, 320, :high_haven)
+  expect tab.texts(css(".ends"))[2] == "Barn to Orchard"
+
+  // A heap has the longest states, and the corners of the sky have the longest figures.
+  corners = List.filled_by(10, i => Pose(i % 2 * 24000 - 12000, i / 2 % 2 * 24000 - 12000))
+  if each([none, some(corners), some(List.filled(10, Pose(0, 0)))]) is some(poses) {
+    resume_in(tab, Chapter.high_haven.voyage(), poses)
+  }
+
+  sideways = [(568, 320), (667, 331), (740, 360), (764, 360), (780, 360), (844, 390), (1366, 800)]
+  for (width, height) in sideways[..] + [(360, 740), (761, 1024), (768, 1024)] {
+    tab.resize(width, height)
+    sky = tab.bounding_box(css("#sky"))
+    expect_rows_whole(tab)
+    tab.focus("Pin Orchard")
+    expect_rows_whole(tab)
+    expect tab.bounding_box(css("#sky")) == sky
+    tab.press_in("How to play", "escape")
+  }
 }
