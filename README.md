@@ -64,7 +64,7 @@ From the owner:
 - Start over clears the hint record, even if the player remembers the answer. A logbook that's edited by hand is the player's own affair.
 - A seed keeps its village for good, and saved games still open.
 - At 360 pixels wide and up, Redo is beside Undo, and every button in their bar can be seen and tapped.
-- The list names every island that a bridge crosses, on every screen. A row may grow for that, but the sky doesn't shift.
+- The list names every island that a bridge crosses, on every screen. From 568 pixels wide held sideways, and 360 upright, each row gives both names whole, with its state, its figures and a gauge at least 60 pixels wide. A row may grow for that, but the sky doesn't shift.
 - The help says that only the grass counts as rock.
 - The way to move governs dragging, the ring, the wheel, the keys and the spin buttons, but not hints. A tab opens with Tow, and keeps its choice across islands and villages. Choosing isn't a step to undo, costs no star, and does nothing during a drag.
 - A group never includes a pinned island, or reaches through one. If the selected island is pinned, nothing moves.

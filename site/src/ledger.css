@@ -16,7 +16,7 @@ h2 { margin: 0; font: 700 1.45rem var(--font-heading) }
 .pips span { flex: 1; height: 8px; border-radius: 4px; background: var(--border); transition: background 0.3s }
 .pips .is-lit { background: var(--sound) }
 
-ul { margin: 0; padding: 0 0.5rem 0.8rem; list-style: none; outline-offset: -2px }
+ul { margin: 0; padding: 0 0.5rem 0.8rem; list-style: none; outline-offset: -2px; container-type: inline-size }
 
 .entry {
   --tone: var(--muted-foreground);
@@ -48,12 +48,13 @@ ul { margin: 0; padding: 0 0.5rem 0.8rem; list-style: none; outline-offset: -2px
   font-weight: 700;
 }
 
-.ends { overflow: hidden; font-weight: 600; text-overflow: ellipsis; white-space: nowrap }
+.ends { font-weight: 600 }
 .state { width: 8.4rem; color: var(--tone); font-weight: 600; text-align: end }
 .figures { color: var(--muted-foreground); font-size: 0.76rem; font-variant-numeric: tabular-nums; text-align: end }
 
 .gauge {
   position: relative;
+  min-width: 60px;
   height: 5px;
   margin-inline: 5px;
   border-radius: 3px;
@@ -69,6 +70,16 @@ ul { margin: 0; padding: 0 0.5rem 0.8rem; list-style: none; outline-offset: -2px
   border: 2px solid var(--background);
   border-radius: 50%;
   background: var(--tone);
+}
+
+/* In a narrow list, the names and the figures each get a line of their own. */
+@container (width < 19rem) {
+  .entry { grid-template: "letter ends ends" "letter gauge state" "letter figures figures" / 1.7rem 2fr 3fr }
+  .letter { grid-area: letter }
+  .ends { grid-area: ends }
+  .gauge { grid-area: gauge }
+  .state { grid-area: state; width: auto }
+  .figures { grid-area: figures; text-align: start }
 }
 
 @media (max-width: 760px) and (orientation: portrait) {
