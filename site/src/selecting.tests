@@ -1,4 +1,5 @@
 // What leaving the page, and coming back, does to the selection.
+import random
 import test_tabs { BrowserTab, css, wait }
 import ./player { open_on, pinned_name, selected_name, tap }
 
@@ -31,4 +32,40 @@ test "after a look at another tab, P pins the island that a hint or the wheel ha
   expect selected_name(tab) == name
   tab.press("p")
   expect pinned_name(tab) == name
+}
+
+test "whatever has been done, leaving and coming back changes nothing that the page shows" {
+  set_time_limit(180s)
+  tab = with_pond_clicked()
+  var rng = random.new(each(1, 2)), seen = Set<Text>()
+  for _ in 0..16 {
+    match rng.below(4) {
+      0 => tab.press("h")
+      1 => tab.press("escape")
+      2 => tab.scroll_by(css("#island-{rng.below(4)}"), 0.0, 100.0)
+      else => tab.press(if tab.is_focused("Pin Pond") { "tab" } else { "shift+tab" })
+    }
+
+    wait(2s)
+    (before, name) = (tab.screen(), selected_name(tab))
+    seen.add(name)
+    look_away(tab)
+    expect selected_name(tab) == name and tab.screen() == before
+  }
+
+  expect seen.has("") and seen.size > 2
+}
+
+test "after coming back, Tab and Shift+Tab pick each island, even the one that had the focus" {
+  set_time_limit(120s)
+  tab = with_pond_clicked()
+  tab.press("escape")
+  look_away(tab)
+  for (key, name) in [
+    ("shift+tab", ""), ("tab", "Pond"), ("tab", "Mill"), ("tab", "Keep"), ("shift+tab", "Mill"),
+  ] {
+    tab.press(key)
+    expect selected_name(tab) == name
+    if name != "" { look_away(tab) }
+  }
 }
