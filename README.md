@@ -80,6 +80,7 @@ From the owner:
 - A press on an island's grass goes to that island, unless it's on one of the ring's two knobs. The knobs always spin, and so does the rest of the ring over open sky.
 - A double tap pins only an island that both taps were on, so taps on the ring pin nothing.
 - A press acts only on what was under it when it began. So a button acts only on a press that began on it, and keys and screen readers still work every button.
+- Leaving the tab or the window and coming back leaves the selection as it was, unless another tab has played meanwhile.
 - Towing never takes a bridge between two other islands out of range, if it fitted when the drag or run began. If something has to give, it's the bridges of the island in hand, and that island still goes where it's asked to. Rock may still swing across a bridge.
 - A run of nudges counts as one picking up, so the bridges that fitted when it began are the ones that tow until it ends.
 

@@ -130,7 +130,6 @@ view Islands() {
       aria-label="Pin {game.village.name_of(i)}"
       aria-pressed={game.layout.pins[i]}
       aria-description="The arrow keys move this island, and Q and E spin it."
-      on.focus={game.select(i)}
       on.keyup={if event.key == "Tab" { camera.keep_selected_in_view() }}
       on.keydown.enter={pin(i)}
       on.keydown.space.prevent={pin(i)}

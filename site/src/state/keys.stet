@@ -22,6 +22,17 @@ pub const commands: List<Command<Deed>> = [
 
 var listener = shortcuts.Listener()
 
+// The island that has the document's focus, which it keeps while the player is in another window.
+var focused: Int? = none
+
+// An island is selected when the focus moves to it. A browser also reports the focus when its tab
+// or window is come back to, and by then a hint or the wheel may have selected another.
+pub fn follow_focus() {
+  now = Window.find(".island", "id").find_where(((_, has_focus)) => has_focus)
+  if now is not none and now != @focused { game.select(now) }
+  @focused = now
+}
+
 pub fn press(event: KeyEvent) {
   if arrow(event) is some((right, down)) and game.selected is not none {
     event.prevent_default()
