@@ -161,9 +161,10 @@ From the owner:
 
 A saved game names its village by a seed. So a change to founding.stet or rigging.stet changes the islands under saved games and shared addresses, and so could a new version of Stet's random numbers. founding.tests fails if that happens to the seeds that it has recorded.
 
-The page uses Stet's look, icons, dialogs, toasts, tooltips, shortcuts, extra/undo, extra/gestures and the buttons of extra/zoomable. It leaves these:
+The page uses Stet's look, icons, dialogs, toasts, tooltips, shortcuts, extra/gestures and the buttons of extra/zoomable. It leaves these:
 
 - **Zoomable itself** takes drags and the arrow keys to pan a picture with fixed edges, and here those move islands. Its guide points to extra/gestures for that.
+- **extra/undo** keeps its steps private, so no claim could say which of them hold a hint record or a Start over. rules/history.stet keeps them instead.
 - **extra/data_table** isn't used for the bridges, which are a short list of gauges in a fixed order, with nothing to sort, filter or select.
 - **A toast** doesn't name the bridges that a hint let go. One without a button can't be taken back, so it would still be there after the next hint or an Undo.
 - **The look's `segmented` group** isn't used for the ways to move, since its buttons are smaller than those beside them.

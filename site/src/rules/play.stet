@@ -1,10 +1,10 @@
 // A game in progress. Its fields can only be changed here, so its claims cover every drag, key,
 // button and hint, including any that's added later.
-import extra/undo { History }
 import ./chapters { Voyage }
 import ./group { Formation, Party, gather }
 import ./harm { stays_whole }
 import ./hint { Hint, hint }
+import ./history { History, Snapshot }
 import ./layout { Layout, holds_pinned }
 import ./logbook { Logbook }
 import ./pose { Pose }
@@ -29,10 +29,6 @@ pub fn Way.next(self) -> Way { Way.all[(Int(self) + 1) % Way.all.size] }
 // A move that has begun and isn't over yet, which is a drag or a run of nudges.
 type Move { party: Party, before: Layout, has_stayed_won: Bool, tow: Tow }
 
-// What Undo or Redo comes back to. The hint record goes with the layout, or else Start over and
-// Undo would launder a hint.
-type Snapshot { layout: Layout, is_aided: Bool, attempt: Int }
-
 pub type Play {
   pub readonly voyage: Voyage,
   pub readonly puzzle: Puzzle,
@@ -41,18 +37,14 @@ pub type Play {
   pub readonly is_aided: Bool,
   pub readonly way: Way = :tow,
   move: Move? = none,
-  history: History<Snapshot> = History.new(),
+  history: History = History(),
   formation: Formation = Formation(),
-
-  // How many of the steps that led here were a Start over.
-  attempt: Int = 0,
 
   // The latest step, if it's a run of nudges that the next one to its leader would take up again.
   run: Move? = none,
 }
   claim @layout.poses.size == @puzzle.village.islands.size == @voyage.chapter.islands
   claim not @puzzle.village.bridges.is_empty()
-  claim @history.max_steps > 0
 
   // The verdict is never out of date.
   claim @found == survey(@puzzle.village, @layout.poses)
@@ -90,7 +82,6 @@ pub type Play {
   claim every method except [take_hint, start_over, undo, redo, return_to] {
     @is_aided == old @is_aided
   }
-  claim every method except [start_over, undo, redo, return_to] { @attempt == old @attempt }
 
   // A village doesn't become moored while an island is being carried.
   claim if @move is some(move) and move.has_stayed_won { @found.is_won() }
@@ -185,8 +176,8 @@ pub fn Play.new(voyage: Voyage, logbook: Logbook, shape: Shape) -> Play {
 
 pub fn Play.held(self) -> Int? { @move?.party.leader }
 pub fn Play.layout_at_rest(self) -> Layout { @move?.before else @layout }
-pub fn Play.can_undo(self) -> Bool { @history.can_undo() }
-pub fn Play.can_redo(self) -> Bool { @history.can_redo() }
+pub fn Play.can_undo(self) -> Bool { not @history.past.is_empty() }
+pub fn Play.can_redo(self) -> Bool { not @history.future.is_empty() }
 
 // The group that this island would move now. It only has members while Group is chosen.
 pub fn Play.party(self, island: Int) -> Party {
@@ -226,15 +217,14 @@ fn Play.lay_out(edit self, take layout: Layout) {
   if not @found.is_won() and edit @move is some(move) { move.has_stayed_won = false }
 }
 
-fn Play.snapshot(self, layout: Layout) -> Snapshot {
-  Snapshot { layout, is_aided: @is_aided, attempt: @attempt }
-}
-
 // Makes a change that Undo will take back by itself.
-fn Play.step_to(edit self, take layout: Layout) {
+fn Play.step_to(edit self, take layout: Layout, is_start_over: Bool = false) {
   proved require @move is none
 
-  if layout != @layout { @history.record(@snapshot(@layout)) }
+  if layout != @layout {
+    @history.record(Snapshot { layout: @layout, is_aided: @is_aided, is_start_over })
+  }
+
   @run = none
   @lay_out(layout)
 }
@@ -251,10 +241,7 @@ pub fn Play.start_over(edit self, shape: Shape) {
   }
 
   @put_back()
-  scattered = storm.scatter(@puzzle.village, @voyage.seed, shape)
-  is_step = scattered != @layout
-  @step_to(scattered)
-  if is_step { @attempt += 1 }
+  @step_to(storm.scatter(@puzzle.village, @voyage.seed, shape), is_start_over: true)
   @is_aided = false
 }
 
@@ -327,7 +314,7 @@ pub fn Play.put_down(edit self) -> Bool {
   before = @move.take()?.before else return false
   if before == @layout { return false }
   @run = none
-  @history.record(@snapshot(before))
+  @history.record(Snapshot { layout: before, is_aided: @is_aided })
   true
 }
 
@@ -367,7 +354,7 @@ pub fn Play.nudge(edit self, island: Int, dx: Int, dy: Int, degrees: Int) -> Boo
   if not is_running {
     if before == @layout { return false }
     @run = none
-    @history.record(@snapshot(before))
+    @history.record(Snapshot { layout: before, is_aided: @is_aided })
   }
 
   @run = if @found.is_won() { none } else { move }
@@ -426,27 +413,25 @@ pub fn Play.undo(edit self) -> Bool {
     return false
   }
 
-  var snapshot = @snapshot(@layout)
-  if not @history.undo(edit snapshot) { return false }
-  @return_to(snapshot)
+  step = @history.undo(@layout, @is_aided) else return false
+  @return_to(step)
   true
 }
 
 pub fn Play.redo(edit self) -> Bool {
-  claim @is_aided or not old @is_aided or @attempt != old @attempt
+  claim @is_aided or not old @is_aided or old @history.future.last()?.is_start_over == true
 
-  var snapshot = @snapshot(@layout)
-  if @move is not none or not @history.redo(edit snapshot) { return false }
-  if snapshot.attempt != @attempt { @is_aided = false }
-  @return_to(snapshot)
+  if @move is not none { return false }
+  step = @history.redo(@layout, @is_aided) else return false
+  if step.is_start_over { @is_aided = false }
+  @return_to(step)
   true
 }
 
-fn Play.return_to(edit self, snapshot: Snapshot) {
+fn Play.return_to(edit self, step: Snapshot) {
   proved require @move is none
 
   @run = none
-  @attempt = snapshot.attempt
-  @is_aided = @is_aided or snapshot.is_aided
-  @lay_out(snapshot.layout)
+  @is_aided = @is_aided or step.is_aided
+  @lay_out(step.layout)
 }

@@ -346,3 +346,13 @@ test "a run of nudges tows just as one drag would, and neither spoils other isla
     }
   }
 }
+
+test "Undo keeps the last 1,000 steps" {
+  set_time_limit(120s)
+  var play = nearly_won(), undone = 0, redone = 0
+  for _ in 0..1001 { _ = play.toggle_pin(0) }
+  while play.undo() { undone += 1 }
+  expect undone == 1000 and play.layout.pins[0]
+  while play.redo() { redone += 1 }
+  expect redone == 1000 and play.layout.pins[0]
+}
