@@ -112,7 +112,8 @@ From the owner:
 **Hints and Start over.** A game's hint record says whether it has had a hint.
 
 - A hint moves one island at most, and leaves it touching no other. The place is checked on every hint. That one is always found, and that it helps, are only tested.
-- Every hint goes on the record, and only Start over and Redo can clear it. That Redo does so only when it repeats a Start over is only tested.
+- Every hint goes on the record. A game that has never had a hint never has one on its record, whatever is undone or redone.
+- Only Start over clears the record, or a Redo that repeats one. That's a step which Start over made, and it puts the islands where the storm left them.
 - The bridges that a hint is found to have let go are just those that fitted in one verdict and not in the other. That those are the verdicts from before and after the hint is only tested.
 - Start over gives up any drag, puts the islands where the storm left them, and clears the record. If that changes the layout, it leaves nothing to redo. If not, the steps to undo and redo stay as they were.
 - An Undo straight after a Start over that changed the layout puts back every island and pin, and the record. A Redo after that scatters them to the same places, and clears the record again.

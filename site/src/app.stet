@@ -22,7 +22,12 @@ with Speaker = WebAudio {}
 claim never uses hint.hint except [Play.take_hint]
 
 view Page() {
-  <main on.mount={strays.turn_away()} on.keydown={keys.press(event)} on.focusin={keys.follow_focus()} on.focusout={keys.follow_focus()}>
+  <main
+    on.mount={strays.turn_away()}
+    on.keydown={keys.press(event)}
+    on.focusin={keys.follow_focus()}
+    on.focusout={keys.follow_focus()}
+  >
     <Masthead/>
     <Stage/>
     <Ledger/>

@@ -9,9 +9,16 @@ const most_steps = 1000
 pub data Snapshot { layout: Layout, is_aided: Bool, is_start_over: Bool = false }
 
 // The nearest step each way is the last of its list.
-pub type History { pub readonly past: List<Snapshot> = [], pub readonly future: List<Snapshot> = [] }
+pub type History {
+  pub readonly past: List<Snapshot> = [],
+  pub readonly future: List<Snapshot> = [],
+}
 
 pub fn History.new() -> History { History {} }
+
+pub spec fn History.start_overs(self) -> Int {
+  @past.count(step => step.is_start_over) + @future.count(step => step.is_start_over)
+}
 
 // Adds a step that has just been taken, and drops what could have been redone.
 pub fn History.record(edit self, take step: Snapshot) {

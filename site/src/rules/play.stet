@@ -78,16 +78,49 @@ pub type Play {
   }
 
   // Only a hint goes on the record, and only starting over clears it. Undo and Redo can repeat
-  // those.
-  claim every method except [take_hint, start_over, undo, redo, return_to] {
-    @is_aided == old @is_aided
+  // those, and do no more.
+  claim every method except [take_hint, start_over, undo, redo] { @is_aided == old @is_aided }
+
+  // A game that has never had a hint never has one on its record, whatever is undone or redone.
+  claim every method except [take_hint] {
+    if is_unhinted(old self) { is_unhinted(self) }
   }
+
+  // Only Start over marks a step as one, and a step with that mark always leads to the storm's
+  // layout.
+  claim every pub method except [start_over] {
+    @history.start_overs() <= old @history.start_overs()
+  }
+  claim every step in @history.future {
+    if step.is_start_over { is_scattered(step.layout, @puzzle, @voyage) }
+  }
+  claim every i, step in @history.past {
+    if step.is_start_over {
+      is_scattered(
+        @history.past.get(i + 1)?.layout else @move?.before else @layout,
+        @puzzle,
+        @voyage,
+      )
+    }
+  }
+  claim if @run is not none { @history.past.last()?.is_start_over == false }
 
   // A village doesn't become moored while an island is being carried.
   claim if @move is some(move) and move.has_stayed_won { @found.is_won() }
   claim every pub method {
     if old @held() is not none and @held() is not none and @is_moored() { old @is_moored() }
   }
+
+// There's no hint on the record, nor in any step that Undo or Redo could take.
+spec fn is_unhinted(play: Play) -> Bool {
+  not play.is_aided
+    and (every step in play.history.past { not step.is_aided })
+    and every step in play.history.future { not step.is_aided }
+}
+
+spec fn is_scattered(layout: Layout, puzzle: Puzzle, voyage: Voyage) -> Bool {
+  any shape: Shape { layout == storm.scatter(puzzle.village, voyage.seed, shape) }
+}
 
 // Whether a move could have led to this layout.
 spec fn is_lawful(move: Move, way: Way, village: Village, layout: Layout) -> Bool {
@@ -167,6 +200,8 @@ pub fn Play.new(voyage: Voyage, logbook: Logbook, shape: Shape) -> Play {
     none => not result.found.is_won() and not result.is_aided
   }
 
+  claim is_unhinted(result) == not result.is_aided and result.history.start_overs() == 0
+
   puzzle = voyage.puzzle()
   saved = logbook.game_for(voyage)
   layout = saved?.layout else storm.scatter(puzzle.village, voyage.seed, shape)
@@ -208,9 +243,9 @@ pub fn Play.is_moored(self) -> Bool {
   @found.is_won() and (@move?.has_stayed_won else true)
 }
 
+// Changes the layout in the course of a move.
 fn Play.lay_out(edit self, take layout: Layout) {
-  proved require if @move is some(move) { is_lawful(move, @way, @puzzle.village, layout) }
-  proved require @run is none or @move is not none
+  proved require @move is some(move) and is_lawful(move, @way, @puzzle.village, layout)
 
   @found = survey(@puzzle.village, layout.poses)
   @layout = layout
@@ -219,14 +254,15 @@ fn Play.lay_out(edit self, take layout: Layout) {
 
 // Makes a change that Undo will take back by itself.
 fn Play.step_to(edit self, take layout: Layout, is_start_over: Bool = false) {
-  proved require @move is none
+  proved require @move is none and (not is_start_over or is_scattered(layout, @puzzle, @voyage))
 
   if layout != @layout {
     @history.record(Snapshot { layout: @layout, is_aided: @is_aided, is_start_over })
   }
 
   @run = none
-  @lay_out(layout)
+  @found = survey(@puzzle.village, layout.poses)
+  @layout = layout
 }
 
 // Gives up any move, and clears the hint record. It's a step, unless the layout is the storm's
@@ -380,6 +416,7 @@ pub fn Play.toggle_pin(edit self, island: Int) -> Bool {
 pub fn Play.take_hint(edit self) -> Hint? {
   claim (result is none) == (old @held() is not none or old @found.is_won())
   claim @is_aided == (old @is_aided or result is not none)
+  claim result is not none or identical(self, old self)
   claim every i, pose in @layout.poses {
     if result is some(advice) and advice.island == i and not @layout.pins[i] {
       pose == advice.to
@@ -414,24 +451,24 @@ pub fn Play.undo(edit self) -> Bool {
   }
 
   step = @history.undo(@layout, @is_aided) else return false
-  @return_to(step)
+  @run = none
+  @is_aided = step.is_aided or @is_aided
+  @found = survey(@puzzle.village, step.layout.poses)
+  @layout = step.layout
   true
 }
 
 pub fn Play.redo(edit self) -> Bool {
-  claim @is_aided or not old @is_aided or old @history.future.last()?.is_start_over == true
+  // It clears the record only by repeating a Start over.
+  claim if old @is_aided and not @is_aided {
+    old @history.future.last()?.is_start_over == true and is_scattered(@layout, @puzzle, @voyage)
+  }
 
   if @move is not none { return false }
   step = @history.redo(@layout, @is_aided) else return false
-  if step.is_start_over { @is_aided = false }
-  @return_to(step)
-  true
-}
-
-fn Play.return_to(edit self, step: Snapshot) {
-  proved require @move is none
-
   @run = none
-  @is_aided = @is_aided or step.is_aided
-  @lay_out(step.layout)
+  @is_aided = step.is_aided or (@is_aided and not step.is_start_over)
+  @found = survey(@puzzle.village, step.layout.poses)
+  @layout = step.layout
+  true
 }

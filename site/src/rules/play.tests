@@ -130,9 +130,18 @@ fn nearly_won() -> Play {
   voyage = Chapter.larkrise.voyage()
   var poses = copy voyage.puzzle().solution
   poses[3] = Pose(poses[3].x + 250, poses[3].y + 250)
-  var play = Play(voyage, Logbook(), :wide)
-  play.lay_out(Layout(poses))
-  play
+  laid_out(voyage, poses)
+}
+
+fn laid_out(voyage: Voyage, poses: List<Pose>) -> Play {
+  puzzle = voyage.puzzle()
+  Play {
+    voyage,
+    puzzle,
+    layout: Layout(poses),
+    found: survey(puzzle.village, poses),
+    is_aided: false,
+  }
 }
 
 // Returns the award that the game ends with.
@@ -317,8 +326,8 @@ test "a key takes a group on past an angle that's skipped, and a drag stops shor
 
 // A village of this size, moored but for a few pins.
 fn moored(chapter: Chapter, edit rng: random.Rng) -> Play {
-  var play = Play(Voyage { chapter, seed: rng.below(seed_count) }, Logbook(), :wide)
-  play.lay_out(Layout(play.puzzle.solution))
+  voyage = Voyage { chapter, seed: rng.below(seed_count) }
+  var play = laid_out(voyage, voyage.puzzle().solution)
   for _ in 0..rng.below(3) { _ = play.toggle_pin(rng.below(chapter.islands)) }
   play
 }
