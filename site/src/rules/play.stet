@@ -385,6 +385,9 @@ pub fn Play.nudge(edit self, island: Int, dx: Int, dy: Int, degrees: Int) -> Boo
   before = copy @layout
   is_running = @run?.party.leader == island
   if is_running { @move = @run.take() } else { @pick_up(island) }
+
+  // Either way, it's the group that the bar shows which moves.
+  prove @move?.party == old @party(island)
   @lead_to(goal, skip)
   move = @move.take()
   if not is_running {

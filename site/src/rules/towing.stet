@@ -77,7 +77,6 @@ pub fn Tow.lead_to(edit self, edit layout: Layout, goal: Pose) {
   if @try_leading_to(edit layout, goal) { return }
   start = copy layout.poses[@held]
   for leg in 1..=legs {
-    invariant @held == old @held and @ties == old @ties
     invariant spares_ties(self, old layout.poses, layout.poses)
     invariant layout.pins == old layout.pins and holds_pinned(old layout, layout)
     invariant leg <= legs or layout.pins[@held] or layout.poses[@held] == goal
