@@ -33,7 +33,7 @@ pub view Sky() {
     aria-label="The sky"
     class.is-won={game.is_moored}
     class.is-holding={game.held is not none}
-    class.is-ring-passed={hand.is_ring_passed}
+    class.is-over-grass={hand.is_over_grass}
     style.--zoom-out={1.0 / camera.scale}
     style.--legible={labels.enlargement}
     on.pointerdown={hand.press(event)}

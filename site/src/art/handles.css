@@ -1,5 +1,5 @@
 .ring { cursor: alias; pointer-events: auto }
-:global(.is-ring-passed) .ring { cursor: grab }
+:global(.is-over-grass) .ring { cursor: grab }
 .grip, .track, .band { fill: none }
 .grip { stroke: transparent; stroke-width: calc(20 * var(--pixel)) }
 

@@ -23,17 +23,18 @@ var pointers = gestures.Pointers.new()
 var taps = gestures.Taps.new()
 var last_pressed = Target.sky
 
-// Whether a press would reach an island through the ring, for the cursor to show.
-pub var is_ring_passed = false
+// The ring's cursor gives way to the grass, as a press would.
+pub var is_over_grass = false
 
 // A piece calls this as a press passes through it, on its way up to the sky's own handler.
 pub fn aim_at(piece: Target) { @target = piece }
 
-// What a press is for, given the piece that's drawn on top there. Only a knob comes before grass,
-// though the rest of the ring, and other islands' letters and jetties, are drawn over it too.
+// What a press is for. Only a knob comes before grass, though the rest of the ring, and other
+// islands' letters and jetties, are drawn over it too. `top` is the piece that the browser found,
+// which for a broad finger may only be nearby.
 fn target_at(point: Point, top: Target) -> Target {
-  if top is :ring(island) and is_on_knob(island, point) { return top }
-  if top == :sky or (top is :island(island) and is_on_grass(island, point)) { return top }
+  if game.selected is some(island) and is_on_knob(island, point) { return :ring(island) }
+  if top is :island(island) and is_on_grass(island, point) { return top }
 
   // Where islands overlap, the selected one is on top, and otherwise the last.
   if game.selected is some(island) and is_on_grass(island, point) { return :island(island) }
@@ -44,7 +45,9 @@ fn target_at(point: Point, top: Target) -> Target {
   top
 }
 
+// A pinned island has no ring.
 fn is_on_knob(island: Int, point: Point) -> Bool {
+  if game.layout.pins[island] { return false }
   radius = labels.ring_radius(island)
   knobs = [radius, -radius].map(x => game.poses[island].place(Point { x }))
   knobs.any(knob => F64(distance(knob, point)) * camera.scale <= knob_pixels)
@@ -91,10 +94,7 @@ fn grab(island: Int, pointer: Int, grip: Grip) {
 
 pub fn move(event: PointerEvent) {
   point = camera.point_under(event.x, event.y)
-  if @drag is none and game.selected is some(island) {
-    @is_ring_passed = target_at(point, :ring(island)) != :ring(island)
-  }
-
+  if @pointers.count() == 0 { @is_over_grass = target_at(point, :sky) is :island(_) }
   motion = @pointers.move(event) else return
   current = @drag else return camera.follow(motion)
   pose = game.layout.poses[game.held else return]
