@@ -62,8 +62,10 @@ From the owner:
 - An Undo straight after it puts back every island and pin exactly. Redo scatters them to the same places again, whatever the screen's shape is by then, and doesn't ask. The view, saving and other tabs treat these like any other Undo or Redo.
 - If the islands already lie where Start over would put them, with no pins, it adds no step, and Undo and Redo stay as they were.
 - Start over clears the hint record, even if the player remembers the answer. A logbook that's edited by hand is the player's own affair.
+- A game that has never had a hint never has one on its record. But a hint in a second try costs the first its star, if Undo goes back to it.
+- An address that can't be read opens the village that was played last, without a word. A win doesn't scroll the list.
 - A seed keeps its village for good, and saved games still open.
-- At 360 pixels wide and up, Redo is beside Undo, and every button in their bar can be seen and tapped.
+- At 360 pixels wide and up, Redo is beside Undo, and every button in their bar can be seen and tapped. That's at the browser's usual font size. With enlarged fonts on a phone, the villages button can shrink to a blank strip, and How to play can go off the screen.
 - The list names every island that a bridge crosses, on every screen. From 568 pixels wide held sideways, and 360 upright, each row gives both names whole, with its state, its figures and a gauge at least 60 pixels wide. A row may grow for that, but the sky doesn't shift.
 - The help says that only the grass counts as rock.
 - The way to move governs dragging, the ring, the wheel, the keys and the spin buttons, but not hints. A tab opens with Tow, and keeps its choice across islands and villages. Choosing isn't a step to undo, costs no star, and does nothing during a drag.
@@ -75,7 +77,7 @@ From the owner:
 - At the edge of the sky the whole group stops, and a spin that would take a member outside doesn't happen.
 - Members are marked by more than color, the bar counts them, and screen readers get their names. Bands show only for bridges from a member to an outside island. When a group is put down, the view takes in all its members.
 - At 360 pixels wide and up, every button at the foot of the sky can be seen and tapped, and none covers another.
-- As a listed village opens, every letter and name can be read. Bridges' labels keep apart.
+- As a listed village opens, every letter and name can be read, except on a very short screen, such as 568 by 320 or 740 by 280, where the opening tip can cover some. Bridges' labels keep apart.
 - The ring's knobs cover none of the selected island's own letters, at any angle.
 - A press on an island's grass goes to that island, unless it's on one of the ring's two knobs. The knobs always spin, and so does the rest of the ring over open sky.
 - A double tap pins only an island that both taps were on, so taps on the ring pin nothing.
@@ -147,6 +149,9 @@ From the owner:
 - That a drag takes its island where it's asked to, and where towing leaves the others. A run of nudges has to leave them just where one drag would.
 - That a group goes where it's asked to, stops at the edge of the sky, and keeps its shape to within 0.05 paces of every earlier layout in a row. That's tried on villages of every size that are pushed to their limits. Which angles are skipped is compared with trying every place, for one pair of islands.
 - Undo and Redo, which are compared with a plain account of the game. That includes their never shifting an island while its pin is in, unless it's the Redo of a Start over. Undo also has to reach every layout that was moored. No run of six hints, Start overs, Undos and Redos in one village shows a hint's work without its record.
+- What a press acts on. That's tried all round a ring and on the letters in a crowd, by finger and mouse, and under each button that a tap or a win brings up. A screen reader's click is only imitated.
+- That leaving and coming back keeps the selection. The tests send the focus events that a browser would.
+- That the list's rows are whole, which is measured in High Haven on ten screens.
 - That the ring's knobs clear the selected island's letters. That's measured for one island all the way round, and for each of High Haven's in a crowd and in a heap, at three zooms.
 - All that the page shows and does, including that it saves after each move, and shows the crowd just when the village is moored. Page tests read back the shores, bridges, bands, figures and crowd, and cover the pointer, touch, keys, interrupted drags, saving, addresses, two tabs and a phone's screen. One plays at random, with the second judge looking on, and another compares two tabs that take turns with one that plays alone. They check when a bell rings, but nobody has listened to it.
 
@@ -154,9 +159,9 @@ From the owner:
 
 | In site/src | What it has |
 |-|-|
-| rules/ | Plain functions, with no page in them. survey.stet is the judge, and rests on rock.stet and geometry.stet. founding.stet makes villages. play.stet is the game in progress, with help from towing.stet, group.stet, swing.stet and hint.stet. seating.stet rounds a spun group, and harm.stet checks it. finishing.stet finds the last island a place. spacing.stet keeps labels apart |
+| rules/ | Plain functions, with no page in them. survey.stet is the judge, and rests on rock.stet and geometry.stet. founding.stet makes villages. play.stet is the game in progress, with help from towing.stet, group.stet, swing.stet, hint.stet and history.stet. seating.stet rounds a spun group, and harm.stet checks it. finishing.stet finds the last island a place. spacing.stet keeps labels apart |
 | rules/lemmas/ | The longer proofs, about rounding and about triangles that meet, and the claims about undoing a Start over |
-| state/ | The current game, the pointer, the keys, the camera, the labels' places and the saves |
+| state/ | The current game, the pointer, the keys, the camera, the labels' places and the saves. strays.stet keeps a tap's click from a button that it didn't begin on |
 | art/ | The SVG drawings, which read no game state but what they're given |
 | the rest | The page's parts, from app.stet down, and their tests |
 
