@@ -142,8 +142,8 @@ spec fn is_unpinned(party: Party, layout: Layout) -> Bool {
     and every i, is_member in party.members { not (is_member and layout.pins[i]) }
 }
 
-// The same in the judge's terms. All through a drag or a run of nudges with Tow, a bridge between
-// two other islands that fitted when it began is in range.
+// All through a drag or a run of nudges with Tow, the judge finds a bridge between two other
+// islands in range if it fitted when that began.
 pub proof fn towing_spares_others(play: Play, bridge: Size) {
   require play.way == :tow and bridge < play.puzzle.village.bridges.size
 
