@@ -1,5 +1,6 @@
-import test_tabs { css, open_blank_tab, open_tab }
-import ./player { tap }
+import test_tabs { css, open_tab }
+import ./helpers/opening { phone, sideways_phone, tab_on }
+import ./helpers/player { tap }
 
 with test_tabs
 
@@ -24,10 +25,7 @@ test "each island has a name of its own" {
 }
 
 test "on a phone, held either way, nothing is cut off and the buttons cover no island" {
-  (width, height) = each([(360, 740), (740, 360)])
-  tab = open_blank_tab()
-  tab.add_touch_screen()
-  tab.resize(width, height)
+  tab = tab_on(each(phone, sideways_phone))
   tab.visit("/?village=high_haven&seed=123456")
   tap(tab, 0)
   expect not tab.overflows_horizontally(css("html, header, aside"))

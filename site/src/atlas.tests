@@ -1,10 +1,11 @@
 import json
 import random
 import test_tabs { BrowserTab, css, open_blank_tab, open_tab }
-import ./player { carry, middle_of, pin, poses_of, resume, shifted }
+import ./helpers/opening { mouse_screen, resume, tab_on }
+import ./helpers/player { carry, middle_of, pin, poses_of, shifted }
 import ./rules/chapters { Chapter, Voyage, seed_count }
-import ./rules/logbook { SavedGame }
 import ./rules/layout { Layout }
+import ./rules/logbook { SavedGame }
 import ./rules/pose { Pose }
 
 with test_tabs
@@ -67,7 +68,7 @@ test "a village that's taken up on a later visit has its address too" {
 test "however a village is reached, its address opens it for a friend and after a reload" {
   set_time_limit(180s)
   voyage = Voyage { chapter: :larkrise, seed: 4242 }
-  tab = resume(voyage, voyage.puzzle().solution)
+  tab = resume(voyage.chapter, voyage.puzzle().solution, seed: voyage.seed)
   tab.set_frame_rate(2)
   match each(0..7) {
     0 => {}
@@ -186,8 +187,7 @@ test "every game in a full logbook can be taken up from the list, even on a phon
     games.push(SavedGame { voyage, layout: Layout(poses) })
   }
 
-  tab = open_blank_tab()
-  tab.resize(360, 740)
+  tab = tab_on(mouse_screen(360, 740))
   tab.store(:local, "logbook", `{"games":` + json.encode(games) + "}")
   tab.visit("/")
   tab.set_frame_rate(2)

@@ -1,8 +1,7 @@
-import test_tabs { BrowserTab, css, open_tab, wait }
-import ./player { drop, grab, point_at, resume }
-import ./rules/chapters { Chapter }
-import ./rules/geometry { Point }
-import ./rules/pose { Pose }
+import test_tabs { css, open_tab, wait }
+import ./helpers/layouts { first_light_but_keep, keep_home }
+import ./helpers/opening { resume }
+import ./helpers/player { drop, grab, point_at }
 import ./state/speaker { Speaker }
 
 with test_tabs, Speaker = Silence {}
@@ -13,17 +12,11 @@ Silence is Speaker {
   fn ring(self, _semitones: Int, _delay: F64) {}
 }
 
-fn with_keep_astray() -> BrowserTab {
-  tab = resume(Chapter.first_light.voyage(), [Pose(0, 0), Pose(1155, -61), Pose(486, -1700)])
-  tab.set_frame_rate(10)
-  tab
-}
-
 test "a bell rings as bridges come to fit and a peal for the win, but not for opening a village" {
-  tab = with_keep_astray()
+  tab = resume(:first_light, first_light_but_keep)
   grab(tab, 2)
   expect Speaker.ring.calls.size == 0
-  point_at(tab, Point { x: 486, y: -1053 })
+  point_at(tab, keep_home)
   expect Speaker.ring.calls.size == 1
   drop(tab)
   expect Speaker.ring.calls.size == 8
@@ -35,7 +28,7 @@ test "a bell rings as bridges come to fit and a peal for the win, but not for op
 }
 
 test "the sound stays off once it's turned off" {
-  tab = with_keep_astray()
+  tab = resume(:first_light, first_light_but_keep)
   tab.click("Turn sound off")
   tab.reload()
   tab.click("Hint")
@@ -46,10 +39,10 @@ test "the sound stays off once it's turned off" {
 
 test "a win rings in the tab that it's won in, and not in another that follows it" {
   set_time_limit(120s)
-  tab = with_keep_astray()
+  tab = resume(:first_light, first_light_but_keep)
   follower = open_tab("/")
   grab(tab, 2)
-  point_at(tab, Point { x: 486, y: -1053 })
+  point_at(tab, keep_home)
   drop(tab)
   expect follower.is_visible("First Light is moored!") and Speaker.ring.calls.size == 8
 }

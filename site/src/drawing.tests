@@ -1,7 +1,9 @@
 // These read back the drawings that a player aims by. In First Light, bridge C needs 3 to 5 paces,
 // and its posts are at (396, -176) on Pines and (-330, -134) on Pond.
-import test_tabs { BrowserTab, css, open_tab, wait }
-import ./player { numbers_in, pin, resume, tap }
+import test_tabs { BrowserTab, css, wait }
+import ./helpers/layouts { first_light_with }
+import ./helpers/opening { open, resume }
+import ./helpers/player { numbers_in, pin, tap }
 import ./rules/chapters { Chapter }
 import ./rules/geometry { Point, distance }
 import ./rules/pose { Pose }
@@ -9,7 +11,7 @@ import ./rules/pose { Pose }
 with test_tabs
 
 fn with_gap(gap: Int) -> BrowserTab {
-  resume(Chapter.first_light.voyage(), [Pose(0, 0), Pose(726 + gap, -42), Pose(0, 1800)])
+  resume(:first_light, first_light_with(pond: Pose(726 + gap, -42), keep: Pose(0, 1800)))
 }
 
 // Where the posts that fly this letter are drawn.
@@ -58,8 +60,7 @@ test "the gloom lifts as bridges fit" {
 }
 
 test "in a large village, every bridge that's listed as fitting is drawn within its range" {
-  tab = open_tab("/?village=anvil_head")
-  tab.set_frame_rate(10)
+  tab = open(:anvil_head)
   for _ in 0..5 { tab.click("Hint") }
   wait(1s)
 

@@ -1,9 +1,10 @@
 // Moving a group as one.
 import test_tabs { BrowserTab, css, open_tab, wait }
 import ./art/bridge { hue }
-import ./player {
-  carry, drop, fitting, grab, is_in_view, numbers_in, pin, point_at, poses_of, resume, shifted, sky,
-  spin,
+import ./helpers/layouts { larkrise_with }
+import ./helpers/opening { resume }
+import ./helpers/player {
+  carry, drop, fitting, grab, is_in_view, numbers_in, pin, point_at, poses_of, shifted, sky, spin,
 }
 import ./rules/chapters { Chapter }
 import ./rules/geometry { Point, distance }
@@ -14,7 +15,7 @@ import ./rules/samples { moored_high_haven, moored_larkrise }
 with test_tabs
 
 fn grouped(chapter: Chapter, layout: List<Pose>, island: Int) -> BrowserTab {
-  tab = resume(chapter.voyage(), layout)
+  tab = resume(chapter, layout)
   tab.set_frame_rate(2)
   tab.press_in(css("#island-{island}"), "g")
   tab
@@ -61,7 +62,7 @@ test "a group stops at pins, Escape puts it back, and a pinned island moves noth
 
 test "a run of nudges collects nobody in passing, until the way to move is changed" {
   set_time_limit(120s)
-  start = moored_larkrise[..2] + [Pose(4000, 0, 0), Pose(-280, -2620, 329)]
+  start = larkrise_with(keep: Pose(4000, 0), chapel: Pose(-280, -2620, 329))
   tab = grouped(:larkrise, start, 0)
   expect fitting(tab) == "AC"
   for press in 1..=10 {
@@ -190,7 +191,7 @@ test "only Group marks members, and its bands go round the outside posts of thei
 
 test "a bridge between two members has no band, even if it doesn't fit" {
   set_time_limit(120s)
-  tab = grouped(:larkrise, moored_larkrise[..3] + [Pose(-280, -2130, 329)], 3)
+  tab = grouped(:larkrise, larkrise_with(chapel: Pose(-280, -2130, 329)), 3)
   expect not fitting(tab).contains("D") and marked(tab) == [0, 1, 2, 3] and bands(tab) == []
 }
 

@@ -1,5 +1,7 @@
 import test_tabs { BrowserTab, css, open_tab, wait }
-import ./player { drop, grab, middle_of, point_at, pose_of, resume, shifted, tap }
+import ./helpers/layouts { first_light_with, first_light_with_keep_adrift }
+import ./helpers/opening { resume }
+import ./helpers/player { drop, grab, middle_of, point_at, pose_of, shifted, tap }
 import ./rules/chapters { Chapter }
 import ./rules/pose { Pose }
 
@@ -32,8 +34,7 @@ test "the keys do what the help says" {
 }
 
 test "a village can be won by the keyboard alone" {
-  tab = resume(Chapter.first_light.voyage(), [Pose(0, 0), Pose(1155, -61), Pose(486, -1553)])
-  tab.set_frame_rate(10)
+  tab = resume(:first_light, first_light_with(keep: Pose(486, -1553)))
   tab.focus("Pin Keep")
   for _ in 0..5 { tab.press("shift+down") }
   expect tab.is_visible("First Light is moored!")
@@ -70,7 +71,7 @@ test "the help says what counts as rock" {
 }
 
 test "the help explains each way to move, and the advice follows the one that's chosen" {
-  tab = resume(Chapter.first_light.voyage(), [Pose(0, 0), Pose(1155, -61), Pose(0, 1500)])
+  tab = resume(:first_light, first_light_with_keep_adrift)
   for words in ["will tow its islands", "will move as one", "Only the selected island"] {
     expect tab.has_text(css(".advice"), words)
     tab.press("g")

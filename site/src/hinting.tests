@@ -1,9 +1,10 @@
 import json
 import random
-import test_tabs { BrowserTab, becomes_true, css, open_blank_tab, open_tab, role, wait }
-import ./player { carry, grab, middle_of, pin, poses_of, resume }
+import test_tabs { BrowserTab, becomes_true, css, role, wait }
+import ./helpers/layouts { first_light_but_keep, first_light_with, keep_home, larkrise_but_keep }
+import ./helpers/opening { open, resume }
+import ./helpers/player { carry, grab, middle_of, pin, poses_of }
 import ./rules/chapters { Chapter }
-import ./rules/geometry { Point }
 import ./rules/logbook { Logbook }
 import ./rules/pose { Pose }
 
@@ -13,15 +14,8 @@ fn poses(tab: BrowserTab) -> List<Pose> {
   poses_of(tab, Chapter.first_light.voyage().puzzle().village)
 }
 
-fn with_keep_astray() -> BrowserTab {
-  tab = resume(Chapter.first_light.voyage(), [Pose(0, 0), Pose(1155, -61), Pose(486, -1700)])
-  tab.set_frame_rate(10)
-  tab
-}
-
 test "hints moor a village, even when they're asked for faster than the wind blows" {
-  tab = open_tab("/?village=thistledown")
-  tab.set_frame_rate(10)
+  tab = open(:thistledown)
   for _ in 0..4 { tab.click("Hint") }
   wait(1s)
   expect tab.is_visible("Thistledown is moored!") and tab.is_disabled("Hint")
@@ -30,18 +24,18 @@ test "hints moor a village, even when they're asked for faster than the wind blo
 }
 
 test "a hint moves one island, and it's remembered after an Undo and a reload" {
-  tab = with_keep_astray()
+  tab = resume(:first_light, first_light_but_keep)
   tab.click("Hint")
   wait(1s)
-  expect poses(tab) == [Pose(0, 0), Pose(1155, -61), Pose(486, -1053)]
+  expect poses(tab) == first_light_with()
   tab.click("Undo")
   tab.reload()
-  carry(tab, 2, Point { x: 486, y: -1053 })
+  carry(tab, 2, keep_home)
   expect tab.texts(css(".verdict")) == ["Every bridge fits, and the whole village is out walking."]
 }
 
 test "a hint leaves a pinned island where it is, and says so" {
-  tab = with_keep_astray()
+  tab = resume(:first_light, first_light_but_keep)
   pin(tab, 2)
   before = poses(tab)
   tab.click("Hint")
@@ -53,7 +47,7 @@ test "a hint leaves a pinned island where it is, and says so" {
 }
 
 test "a flight is cut short by an Undo, or by leaving for another village" {
-  tab = with_keep_astray()
+  tab = resume(:first_light, first_light_but_keep)
   tab.click("Hint")
   wait(300ms)
   expect -1700 < middle_of(tab, 2).y < -1053
@@ -68,13 +62,13 @@ test "a flight is cut short by an Undo, or by leaving for another village" {
 }
 
 test "a hint counts against its own game, and not another village's or a fresh start's" {
-  tab = with_keep_astray()
+  tab = resume(:first_light, first_light_but_keep)
   tab.click(css("#village"))
   tab.click("Larkrise")
   tab.click("Hint")
   tab.click(css("#village"))
   tab.click("First Light")
-  carry(tab, 2, Point { x: 486, y: -1053 })
+  carry(tab, 2, keep_home)
   expect tab.has_text(css(".verdict"), "You did it without a hint.")
 
   tab.click("On to Larkrise")
@@ -90,7 +84,7 @@ fn is_saved_as_aided(tab: BrowserTab) -> Bool {
 }
 
 test "after a hint that wins, the crowd waits until the island has landed" {
-  tab = with_keep_astray()
+  tab = resume(:first_light, first_light_but_keep)
   tab.click("Hint")
   wait(300ms)
   expect tab.count(css(".crowd")) == 0 and not tab.is_visible("First Light is moored!")
@@ -99,25 +93,21 @@ test "after a hint that wins, the crowd waits until the island has landed" {
 }
 
 test "picking an island up ends a flight, so that what's drawn is what's being moved" {
-  tab = with_keep_astray()
+  tab = resume(:first_light, first_light_but_keep)
   tab.click("Hint")
   grab(tab, 0)
   expect middle_of(tab, 2).y == -1053
 }
 
 test "while a hint's island is landing, the player isn't told to let go of it" {
-  tab = with_keep_astray()
+  tab = resume(:first_light, first_light_but_keep)
   tab.click("Hint")
   expect becomes_true(1s, () => tab.is_visible("3 of 3 bridges fit"))
   expect not tab.has_text(css("aside"), "Let go!")
 }
 
-// Keep is the island that's left to place here, and Barn in High Haven.
-const larkrise_but_one: List<Pose> = [
-  Pose(20, -300, 299), Pose(-730, -870, 340), Pose(4000, 0), Pose(-280, -2120, 329),
-]
-
-const high_haven_but_one: List<Pose> = [
+// Barn is far to the east, and the rest are as they are when it's moored.
+const high_haven_but_barn: List<Pose> = [
   Pose(4000, 0), Pose(20, 1300, 3), Pose(-1390, 540, 354), Pose(-1160, 1720, 348),
   Pose(-950, -650, 8), Pose(1190, 620, 5), Pose(-240, 2540, 1), Pose(300, -1160, 4),
   Pose(-2330, 1380, 2), Pose(1510, -740, 4),
@@ -132,11 +122,11 @@ fn ask(tab: BrowserTab) {
 test "with one island left to place, one hint places it and moves nothing else" {
   set_time_limit(120s)
   (chapter, start, last, progress) = each([
-    (Chapter.larkrise, larkrise_but_one, 2, "3 of 5 bridges fit"),
-    (Chapter.high_haven, high_haven_but_one, 0, "13 of 18 bridges fit"),
+    (Chapter.larkrise, larkrise_but_keep, 2, "3 of 5 bridges fit"),
+    (Chapter.high_haven, high_haven_but_barn, 0, "13 of 18 bridges fit"),
   ])
   village = chapter.voyage().puzzle().village
-  tab = resume(chapter.voyage(), start)
+  tab = resume(chapter, start)
   expect tab.is_visible(progress)
   ask(tab)
   for i, pose in poses_of(tab, village) { expect (pose == start[i]) == (i != last) }
@@ -150,10 +140,10 @@ test "with one island left to place, one hint places it and moves nothing else" 
 test "if the last island is pinned, a hint asks for its pin, and the next one wins" {
   set_time_limit(120s)
   voyage = Chapter.larkrise.voyage()
-  tab = resume(voyage, larkrise_but_one)
+  tab = resume(:larkrise, larkrise_but_keep)
   tab.press_in("Pin Keep", "p")
   ask(tab)
-  expect poses_of(tab, voyage.puzzle().village) == larkrise_but_one
+  expect poses_of(tab, voyage.puzzle().village) == larkrise_but_keep
   expect tab.has_text(css(".toast"), "The wind would move Keep. Unpin it, and ask again.")
   tab.click("Unpin")
   ask(tab)
@@ -162,7 +152,7 @@ test "if the last island is pinned, a hint asks for its pin, and the next one wi
 
 test "pins in all the other islands don't stop a hint from placing the last" {
   set_time_limit(120s)
-  tab = resume(Chapter.larkrise.voyage(), larkrise_but_one)
+  tab = resume(:larkrise, larkrise_but_keep)
   for name in ["Pond", "Mill", "Chapel"] { tab.press_in("Pin {name}", "p") }
   ask(tab)
   expect tab.is_visible("Larkrise is moored!")
@@ -171,9 +161,7 @@ test "pins in all the other islands don't stop a hint from placing the last" {
 test "from the storm, hints alone win without ever putting one island on another" {
   set_time_limit(120s)
   (chapter, most) = each([(Chapter.high_haven, 20), (Chapter.windlass, 14)])
-  tab = open_blank_tab()
-  tab.resize(1366, 800)
-  tab.visit("/?village={chapter.name}")
+  tab = open(chapter)
   for _ in 0..most {
     if tab.is_enabled("Hint") { ask(tab) }
     expect not tab.has_text(css("aside"), "overlap")
@@ -205,7 +193,7 @@ fn expect_losses_named(tab: BrowserTab) -> Int {
 }
 
 fn high_haven_but_two() -> BrowserTab {
-  resume(Chapter.high_haven.voyage(), high_haven_but_one[..9] + [Pose(-6000, 0)])
+  resume(:high_haven, high_haven_but_barn[..9] + [Pose(-6000, 0)])
 }
 
 test "with two islands left to place, each hint names the bridges that it had to let go" {
@@ -224,7 +212,7 @@ test "the page only ever names the bridges that the latest change let go, if tha
   voyage = Chapter.kites_rest.voyage()
   var halves = copy voyage.puzzle().solution
   for i in rng.sample([0, 1, 2, 3, 4, 5], 3) { halves[i] = Pose(halves[i].x + 5000, halves[i].y) }
-  tab = resume(voyage, halves)
+  tab = resume(:kites_rest, halves)
   for _ in 0..10 {
     if tab.is_enabled("Hint") { losses.push(expect_losses_named(tab)) }
     if rng.below(2) == 0 {

@@ -1,7 +1,7 @@
 // What a mouse can look at, a keyboard has to be able to look at too.
 import random
 import test_tabs { BrowserTab, becomes_true, css, open_tab, wait }
-import ./player { is_in_view, middle_of }
+import ./helpers/player { is_in_view, middle_of }
 
 with test_tabs
 

@@ -1,21 +1,13 @@
 // Every letter, name and tag in the sky can be read.
-import test_tabs { BoundingBox, BrowserTab, css, open_blank_tab, wait }
-import ./player { pose_of, resume_in }
+import test_tabs { BoundingBox, BrowserTab, css, wait }
+import ./helpers/layouts { squeezed_high_haven, tangled_larkrise }
+import ./helpers/opening { desktop, open, phone, resume, sideways_phone, tab_on, touch_screen }
+import ./helpers/player { pose_of }
 import ./rules/chapters { Chapter }
-import ./rules/pose { Pose }
-import ./rules/samples { moored_high_haven }
 import ./rules/vector { Vector }
 import ./rules/village { Village }
 
 with test_tabs
-
-fn screen(width: Int, height: Int) -> BrowserTab {
-  tab = open_blank_tab()
-  if width < 800 { tab.add_touch_screen() }
-  tab.resize(width, height)
-  tab.set_frame_rate(5)
-  tab
-}
 
 fn expect_labels_apart(tab: BrowserTab) {
   labels = tab.bounding_boxes(css(".post, .name, .pill"))
@@ -24,8 +16,8 @@ fn expect_labels_apart(tab: BrowserTab) {
 
 test "as a listed village opens, every letter and name is in the sky, with nothing over it" {
   set_time_limit(180s)
-  (width, height) = each([(360, 740), (360, 640), (412, 915), (640, 360), (740, 360), (1366, 800)])
-  tab = screen(width, height)
+  other_phones = [touch_screen(360, 640), touch_screen(412, 915), touch_screen(640, 360)]
+  tab = tab_on(each([phone, sideways_phone, desktop][..] + other_phones))
   for chapter in Chapter.all {
     tab.visit("/?village={chapter.name}")
     wait(300ms)
@@ -43,19 +35,14 @@ test "as a listed village opens, every letter and name is in the sky, with nothi
 }
 
 test "the tags of two bridges that hang close together can both be read" {
-  tab = screen(1366, 800)
-  poses: List<Pose> = [Pose(0, 0, 60), Pose(0, -700, 30), Pose(3000, 0, 0), Pose(-3000, 0, 0)]
-  resume_in(tab, Chapter.larkrise.voyage(), poses)
+  tab = resume(:larkrise, tangled_larkrise)
   expect tab.texts(css(".pill")) == ["droops", "crosses rock"]
   expect_labels_apart(tab)
 }
 
 test "labels keep apart in a moored village and in a heap, at any zoom" {
   set_time_limit(180s)
-  tab = screen(360, 740)
-  squeeze = each(1, 2, 20)
-  poses = moored_high_haven.map(pose => Pose(pose.x / squeeze, pose.y / squeeze, pose.degrees))
-  resume_in(tab, Chapter.high_haven.voyage(), poses)
+  tab = resume(:high_haven, squeezed_high_haven(each(100, 50, 5)), screen: phone)
   for button in ["Show all", "Zoom in", "Zoom out", "Zoom out"] {
     tab.click(button)
     wait(600ms)
@@ -91,8 +78,7 @@ fn expect_ring_clear(tab: BrowserTab, village: Village, island: Int) -> Text {
 test "on a phone, Orchard's letters can be read at every angle, and either knob spins it" {
   set_time_limit(180s)
   (village, orchard) = high_haven_island("Orchard")
-  tab = screen(360, 740)
-  tab.visit("/?village=high_haven")
+  tab = open(:high_haven, screen: phone)
   tab.focus("Pin Orchard")
   expect expect_ring_clear(tab, village, orchard) == "CEO"
   for _ in 0..36 {
@@ -121,16 +107,13 @@ fn high_haven_island(name: Str) -> (Village, Int) {
 
 test "the ring clears each island's letters in a crowd and in a heap, at any zoom" {
   set_time_limit(180s)
-  (width, height, squeeze) = each([(360, 740, 2), (360, 740, 20), (1366, 800, 2)])
-  voyage = Chapter.high_haven.voyage()
-  village = voyage.puzzle().village
-  tab = screen(width, height)
-  poses = moored_high_haven.map(pose => Pose(pose.x / squeeze, pose.y / squeeze, pose.degrees))
-  resume_in(tab, voyage, poses)
+  (screen, percent) = each([(phone, 50), (phone, 5), (desktop, 50)])
+  village = Chapter.high_haven.voyage().puzzle().village
+  tab = resume(:high_haven, squeezed_high_haven(percent), screen: screen)
   for (button, presses) in [("Show all", 1), ("Zoom out", 4), ("Zoom in", 8)] {
     for _ in 0..presses { tab.click(button) }
     wait(600ms)
-    for island in 0..poses.size {
+    for island in 0..village.islands.size {
       tab.focus(css("#island-{island}"))
       expect expect_ring_clear(tab, village, island).size == village.posts_on(island).size
     }

@@ -1,5 +1,7 @@
 import test_tabs { BrowserTab, css, open_tab }
-import ./player { carry, middle_of, numbers_in, open_on, pin, place, resume, resume_in, tap }
+import ./helpers/layouts { first_light_with, first_light_with_keep_adrift, tangled_larkrise }
+import ./helpers/opening { open, resume, touch_screen }
+import ./helpers/player { carry, middle_of, numbers_in, pin, place, tap }
 import ./rules/chapters { Chapter }
 import ./rules/pose { Pose }
 
@@ -48,7 +50,7 @@ test "islands that overlap are named" {
 
 test "once most bridges fit, the page shows what can still swing, and pins change that" {
   // Keep hangs from Pines by A, and Pond by C, but B doesn't reach between them.
-  tab = resume(Chapter.first_light.voyage(), [Pose(0, 0), Pose(1155, 180), Pose(486, -1053)])
+  tab = resume(:first_light, first_light_with(pond: Pose(1155, 180)))
   expect tab.texts(css(".advice"))
     == ["Pond can swing freely on bridge C. Keep can swing freely on bridge A."]
   expect tab.texts(css(".sway-tag")) == ["swings on C", "swings on A"]
@@ -68,7 +70,7 @@ test "once most bridges fit, the page shows what can still swing, and pins chang
 }
 
 test "nothing is said about swinging while most bridges don't fit" {
-  tab = resume(Chapter.first_light.voyage(), [Pose(0, 0), Pose(1155, -61), Pose(0, 1500)])
+  tab = resume(:first_light, first_light_with_keep_adrift)
   expect tab.texts(css("aside h2")) == ["1 of 3 bridges fit"]
   expect tab.count(css(".halo")) == 0 and tab.count(css(".sway-tag")) == 0
 }
@@ -79,7 +81,7 @@ test "a bridge that doesn't fit says what's wrong, in the list and in the sky" {
     (Pose(1280, -42), "strains", "strains"),
     (Pose(540, -310, 180), "crosses Pond", "crosses rock"),
   ])
-  tab = resume(Chapter.first_light.voyage(), [Pose(0, 0), pond, Pose(-2500, 0)])
+  tab = resume(:first_light, first_light_with(pond: pond, keep: Pose(-2500, 0)))
   expect tab.texts(css(".state"))[2] == listed and tab.texts(css(".pill")) == [tag]
 }
 
@@ -93,8 +95,7 @@ fn expect_states_shown_whole(tab: BrowserTab) {
 
 test "a row shows the names of both islands that its bridge crosses" {
   set_time_limit(120s)
-  poses: List<Pose> = [Pose(0, 0, 60), Pose(0, -700, 30), Pose(3000, 0), Pose(-3000, 0)]
-  tab = resume(Chapter.larkrise.voyage(), poses)
+  tab = resume(:larkrise, tangled_larkrise)
   for (width, height) in [(1366, 800), (360, 740)] {
     tab.resize(width, height)
     expect tab.texts(css(".state"))[2] == "crosses Pond and Mill"
@@ -105,7 +106,7 @@ test "a row shows the names of both islands that its bridge crosses" {
 test "rows grow to name any number of islands, and the sky stays where it is" {
   set_time_limit(120s)
   scattered = open_tab("/?village=high_haven", browser: "other")
-  heaped = resume(Chapter.high_haven.voyage(), List.filled(10, Pose(0, 0)))
+  heaped = resume(:high_haven, List.filled(10, Pose(0, 0)))
   expect heaped.texts(css(".state")).any(text => text.split(',').list().size == 9)
   for (width, height) in [(1366, 800), (360, 740), (740, 360)] {
     for tab in [scattered, heaped] { tab.resize(width, height) }
@@ -116,7 +117,7 @@ test "rows grow to name any number of islands, and the sky stays where it is" {
 
 test "on a phone held sideways, Larkrise's first row can be read whole" {
   set_time_limit(120s)
-  tab = open_on(640, 360, :larkrise)
+  tab = open(:larkrise, screen: touch_screen(640, 360))
   row = ".entry:first-child :is(.ends, .state, .figures)"
   expect tab.texts(css(row)) == ["Pond to Mill", "too far", "9.5 paces, needs 4–6"]
   expect not tab.overflows_horizontally(css(row))
@@ -138,14 +139,16 @@ fn expect_rows_whole(tab: BrowserTab) {
 
 test "from 568 pixels wide held sideways, and 360 upright, every row is whole, with a gauge" {
   set_time_limit(180s)
-  tab = open_on(568, 320, :high_haven)
-  expect tab.texts(css(".ends"))[2] == "Barn to Orchard"
+  smallest = touch_screen(568, 320)
 
   // A heap has the longest states, and the corners of the sky have the longest figures.
   corners = List.filled_by(10, i => Pose(i % 2 * 24000 - 12000, i / 2 % 2 * 24000 - 12000))
-  if each([none, some(corners), some(List.filled(10, Pose(0, 0)))]) is some(poses) {
-    resume_in(tab, Chapter.high_haven.voyage(), poses)
+  tab = match each([none, some(corners), some(List.filled(10, Pose(0, 0)))]) {
+    some(layout) => resume(:high_haven, layout, screen: smallest)
+    none => open(:high_haven, screen: smallest)
   }
+
+  expect tab.texts(css(".ends"))[2] == "Barn to Orchard"
 
   sideways = [(568, 320), (667, 331), (740, 360), (764, 360), (780, 360), (844, 390), (1366, 800)]
   for (width, height) in sideways[..] + [(360, 740), (761, 1024), (768, 1024)] {

@@ -1,5 +1,7 @@
-import test_tabs { BrowserTab, css, open_blank_tab, open_tab, wait }
-import ./player { carry, middle_of, pin, poses_of, resume, shifted, tap }
+import test_tabs { BrowserTab, css, open_tab, wait }
+import ./helpers/layouts { first_light_with_keep_adrift }
+import ./helpers/opening { open, phone, resume, tab_on }
+import ./helpers/player { carry, middle_of, pin, poses_of, shifted, tap }
 import ./rules/chapters { Chapter }
 import ./rules/pose { Pose }
 
@@ -10,8 +12,8 @@ fn poses(tab: BrowserTab) -> List<Pose> {
 }
 
 test "one Undo takes back a whole drag with all that it towed, and Redo repeats it" {
-  start: List<Pose> = [Pose(0, 0), Pose(1155, -61), Pose(0, 1500)]
-  tab = resume(Chapter.first_light.voyage(), start)
+  start = first_light_with_keep_adrift
+  tab = resume(:first_light, start)
   tap(tab, 1)
   expect tab.is_disabled("Undo") and tab.is_disabled("Redo")
   carry(tab, 1, shifted(middle_of(tab, 1), 500, 0))
@@ -85,18 +87,9 @@ test "on starting over, the islands are seen on their way back" {
   expect start.x - 300 < poses(tab)[0].x < start.x
 }
 
-fn phone(address: Str, width: Int) -> BrowserTab {
-  tab = open_blank_tab()
-  tab.add_touch_screen()
-  tab.resize(width, 740)
-  tab.visit(address)
-  tab.set_frame_rate(5)
-  tab
-}
-
 test "on a phone, a move that's undone can be redone" {
   set_time_limit(120s)
-  tab = phone("/?village=high_haven", 360)
+  tab = open(:high_haven, screen: phone)
   start = middle_of(tab, 0)
   carry(tab, 0, shifted(start, 400, 0))
   moved = middle_of(tab, 0)
@@ -108,7 +101,8 @@ test "on a phone, a move that's undone can be redone" {
 
 test "from 360 pixels up, Redo is beside Undo, and each button in the bar has room of its own" {
   set_time_limit(120s)
-  tab = phone("/?village=thistledown&seed=888888", 360)
+  tab = tab_on(phone)
+  tab.visit("/?village=thistledown&seed=888888")
   for width in [360, 390, 521, 640, 861] {
     tab.resize(width, 740)
     buttons = tab.bounding_boxes(css("header button"))

@@ -1,10 +1,11 @@
 // What a press acts on. Places are in pixels from the window's corner.
 import test_tabs { BoundingBox, BrowserTab, css, wait }
-import ./player { chosen_way, open_on, pinned_name, poses_of, resume_in, selected_name, sky }
+import ./helpers/layouts { squeezed_high_haven }
+import ./helpers/opening { mouse_screen, open, phone, resume, sideways_phone, touch_screen }
+import ./helpers/player { chosen_way, pinned_name, poses_of, selected_name, sky }
 import ./rules/chapters { Chapter }
 import ./rules/geometry { Point }
 import ./rules/pose { Pose }
-import ./rules/samples { moored_high_haven }
 import ./rules/umpire { is_inland, shores_of }
 import ./rules/vector { Vector }
 
@@ -60,7 +61,7 @@ fn poses(tab: BrowserTab) -> List<Pose> {
 
 // Orchard's ring passes over the middle of Mill.
 fn with_orchard_selected(pointer: Pointer) -> BrowserTab {
-  tab = open_on(390, 664, :high_haven)
+  tab = open(:high_haven, screen: touch_screen(390, 664))
   pointer.tap(tab, [pixel(191, 181)])
   expect selected_name(tab) == "Orchard"
   tab
@@ -105,17 +106,8 @@ test "a double tap on the ring pins nothing" {
   expect selected_name(tab) == "Orchard" and pinned_name(tab) == ""
 }
 
-// High Haven, with its islands so close that rings and letters lie over their neighbors.
-fn crowded() -> List<Pose> {
-  moored_high_haven.map(pose => Pose(pose.x * 6 / 10, pose.y * 6 / 10, pose.degrees))
-}
-
-fn crowd(width: Int, height: Int) -> BrowserTab {
-  tab = open_on(width, height, :high_haven)
-  resume_in(tab, Chapter.high_haven.voyage(), crowded())
-  tab.set_frame_rate(5)
-  tab
-}
+// Its islands are so close that rings and letters lie over their neighbors.
+const crowd = squeezed_high_haven(60)
 
 fn center(box: BoundingBox) -> Vector {
   Vector { x: box.x + box.width / 2.0, y: box.y + box.height / 2.0 }
@@ -138,7 +130,7 @@ fn Chart.new(tab: BrowserTab) -> Chart {
   scale = box.width / width
   Chart {
     names: tab.texts(css(".name")),
-    shores: shores_of(Chapter.high_haven.voyage().puzzle().village, crowded()),
+    shores: shores_of(Chapter.high_haven.voyage().puzzle().village, crowd),
     knobs: tab.bounding_boxes(css(".knob circle")).map(center),
     origin: Vector { x: box.x - left * scale, y: box.y - top * scale },
     scale,
@@ -184,9 +176,11 @@ fn select(tab: BrowserTab, name: Str) {
 
 test "whatever is drawn over it, a press on grass goes to that island, unless it's on a knob" {
   set_time_limit(180s)
-  (pointer, width, height, name) =
-    each([(Pointer.finger, 360, 640, "Barn"), (:mouse, 900, 500, "Beacon")])
-  tab = crowd(width, height)
+  (pointer, screen, name) = each([
+    (Pointer.finger, touch_screen(360, 640), "Barn"),
+    (Pointer.mouse, mouse_screen(900, 500), "Beacon"),
+  ])
+  tab = resume(:high_haven, crowd, screen: screen)
   select(tab, name)
   chart = Chart(tab)
   var aims = Set<Aim>()
@@ -204,7 +198,7 @@ test "whatever is drawn over it, a press on grass goes to that island, unless it
 
 test "a double tap pins an island just when both taps were on it" {
   set_time_limit(180s)
-  tab = crowd(360, 640)
+  tab = resume(:high_haven, crowd, screen: touch_screen(360, 640))
   select(tab, "Barn")
   chart = Chart(tab)
 
@@ -240,7 +234,7 @@ test "a double tap pins an island just when both taps were on it" {
 }
 
 fn zoomed_in(chapter: Chapter) -> BrowserTab {
-  tab = open_on(360, 740, chapter)
+  tab = open(chapter, screen: phone)
   tab.tap("Zoom in")
   wait(600ms)
   tab
@@ -264,8 +258,7 @@ test "a tap on an island where Alone then appears leaves Tow chosen" {
 
 test "no button of the bar takes a tap, or the focus, from the island that brought it up" {
   set_time_limit(180s)
-  (width, height) = each([(360, 740), (740, 360)])
-  tab = open_on(width, height, :first_light)
+  tab = open(:first_light, screen: each(phone, sideways_phone))
   select(tab, "Keep")
   for button in tab.bounding_boxes(css(".toolbar button")).map(center) {
     tab.press("escape")
@@ -282,7 +275,7 @@ test "no button of the bar takes a tap, or the focus, from the island that broug
 
 test "nor does a button that a win brings up under a finger" {
   set_time_limit(120s)
-  tab = open_on(740, 360, :first_light)
+  tab = open(:first_light, screen: sideways_phone)
   for _ in 0..2 { tab.press("h") }
   wait(1s)
   button = center(tab.bounding_box(each("On to Larkrise", "Another this size")))

@@ -1,10 +1,13 @@
 // Start over is a step that Undo takes back.
-import test_tabs { BrowserTab, css, open_blank_tab, open_tab, wait }
-import ./player { drop, fitting, grab, is_in_view, point_at, poses_of, resume_in }
+import test_tabs { BrowserTab, css, open_tab, wait }
+import ./helpers/layouts { larkrise_but_keep, larkrise_with }
+import ./helpers/opening { mouse_screen, open, resume }
+import ./helpers/player { drop, fitting, grab, is_in_view, point_at, poses_of }
 import ./rules/chapters { Chapter }
 import ./rules/geometry { Point }
 import ./rules/layout { with_one_moved }
 import ./rules/pose { Pose }
+import ./rules/samples { moored_larkrise }
 
 with test_tabs
 
@@ -14,23 +17,6 @@ const keep = 2
 const storm: List<Pose> = [
   Pose(911, 757, 50), Pose(408, -703, 0), Pose(-1127, -812, 274), Pose(-421, 519, 297),
 ]
-
-const first_try: List<Pose> = [
-  Pose(20, -300, 299), Pose(-730, -870, 340), Pose(4000, 0, 0), Pose(-280, -2120, 329),
-]
-
-fn screen(width: Int = 1366, height: Int = 800) -> BrowserTab {
-  tab = open_blank_tab()
-  tab.resize(width, height)
-  tab.set_frame_rate(10)
-  tab
-}
-
-fn larkrise(layout: List<Pose>, width: Int = 1366, height: Int = 800) -> BrowserTab {
-  tab = screen(width: width, height: height)
-  resume_in(tab, Chapter.larkrise.voyage(), layout)
-  tab
-}
 
 fn poses(tab: BrowserTab) -> List<Pose> {
   poses_of(tab, Chapter.larkrise.voyage().puzzle().village)
@@ -47,7 +33,7 @@ fn start_over(tab: BrowserTab) {
 }
 
 test "one Undo takes back Start over, more go on through the earlier steps, and Redo doesn't ask" {
-  tab = larkrise(first_try)
+  tab = resume(:larkrise, larkrise_but_keep)
   expect fitting(tab) == "ACD"
   tab.press_in("Pin Pond", "p")
   for _ in 0..3 { tab.press_in("Pin Keep", "shift+right") }
@@ -55,13 +41,13 @@ test "one Undo takes back Start over, more go on through the earlier steps, and 
   expect poses(tab) == storm and pinned(tab) == []
 
   tab.click("Undo")
-  expect poses(tab) == with_one_moved(first_try, keep, Pose(4300, 0, 0)) and pinned(tab) == [0]
+  expect poses(tab) == larkrise_with(keep: Pose(4300, 0)) and pinned(tab) == [0]
   wait(1s)
   expect [0, 1, 2, 3].all(island => is_in_view(tab, island))
   tab.click("Undo")
-  expect poses(tab) == first_try and pinned(tab) == [0]
+  expect poses(tab) == larkrise_but_keep and pinned(tab) == [0]
   tab.click("Undo")
-  expect poses(tab) == first_try and pinned(tab) == [] and tab.is_disabled("Undo")
+  expect poses(tab) == larkrise_but_keep and pinned(tab) == [] and tab.is_disabled("Undo")
 
   for _ in 0..3 { tab.click("Redo") }
   expect poses(tab) == storm and pinned(tab) == [] and tab.is_disabled("Redo")
@@ -69,34 +55,33 @@ test "one Undo takes back Start over, more go on through the earlier steps, and 
 }
 
 test "an Undo that comes while the view is still closing in on the storm leaves no island out" {
-  tab = larkrise(first_try)
+  tab = resume(:larkrise, larkrise_but_keep)
   tab.set_frame_rate(60)
   tab.click("Start over")
   tab.click("Scatter them")
   wait(each(0ms, 60ms, 200ms))
   tab.press("ctrl+z")
   wait(1s)
-  expect poses(tab) == first_try and [0, 1, 2, 3].all(island => is_in_view(tab, island))
+  expect poses(tab) == larkrise_but_keep and [0, 1, 2, 3].all(island => is_in_view(tab, island))
 }
 
 test "a fresh try is undone back to the first, which is then the one that's saved" {
-  tab = larkrise(first_try)
+  tab = resume(:larkrise, larkrise_but_keep)
   start_over(tab)
   tab.press_in("Pin Keep", "shift+right")
   expect poses(tab) == with_one_moved(storm, keep, Pose(-1027, -812, 274))
   tab.click("Undo")
   expect poses(tab) == storm
   tab.click("Undo")
-  expect poses(tab) == first_try
+  expect poses(tab) == larkrise_but_keep
   tab.press_in("Pin Mill", "p")
   expect tab.is_disabled("Redo")
   tab.reload()
-  expect poses(tab) == first_try and pinned(tab) == [1] and tab.is_disabled("Undo")
+  expect poses(tab) == larkrise_but_keep and pinned(tab) == [1] and tab.is_disabled("Undo")
 }
 
 test "starting over from the storm adds no step, and leaves what can be redone" {
-  tab = screen()
-  tab.visit("/?village=larkrise")
+  tab = open(:larkrise)
   start_over(tab)
   expect tab.is_disabled("Undo")
   tab.press_in("Pin Keep", "shift+right")
@@ -108,22 +93,22 @@ test "starting over from the storm adds no step, and leaves what can be redone" 
 }
 
 test "starting over twice is one step, and Cancel leaves it to be redone" {
-  tab = larkrise(first_try)
+  tab = resume(:larkrise, larkrise_but_keep)
   for _ in 0..2 { start_over(tab) }
   tab.click("Undo")
-  expect poses(tab) == first_try and tab.is_disabled("Undo")
+  expect poses(tab) == larkrise_but_keep and tab.is_disabled("Undo")
 
   tab.click("Start over")
   expect tab.is_visible("The islands go back to where the storm left them. Undo brings them back.")
   tab.click("Cancel")
   wait(1s)
-  expect poses(tab) == first_try
+  expect poses(tab) == larkrise_but_keep
   tab.click("Redo")
   expect poses(tab) == storm
 }
 
 test "a village that was moored is moored again, crowd and all" {
-  tab = larkrise(with_one_moved(first_try, keep, Pose(560, -1120, 5)))
+  tab = resume(:larkrise, moored_larkrise)
   start_over(tab)
   expect tab.is_visible("0 of 5 bridges fit") and tab.count(css(".walker")) == 0
   tab.click("Undo")
@@ -134,7 +119,7 @@ test "Redo scatters the islands to the same places, though the screen has been t
   tall: List<Pose> = [
     Pose(757, 911, 50), Pose(-703, 408, 0), Pose(-812, -1127, 274), Pose(519, -421, 297),
   ]
-  tab = larkrise(first_try, width: 360, height: 740)
+  tab = resume(:larkrise, larkrise_but_keep, screen: mouse_screen(360, 740))
   start_over(tab)
   expect poses(tab) == tall
   tab.click("Undo")
@@ -145,29 +130,29 @@ test "Redo scatters the islands to the same places, though the screen has been t
 
 test "another tab follows a Start over and its Undo, and has nothing to undo itself" {
   set_time_limit(120s)
-  first = larkrise(first_try)
+  first = resume(:larkrise, larkrise_but_keep)
   second = open_tab("/")
   start_over(first)
   expect poses(second) == storm and second.is_disabled("Undo")
   first.click("Undo")
-  expect poses(first) == first_try and poses(second) == first_try
+  expect poses(first) == larkrise_but_keep and poses(second) == larkrise_but_keep
 }
 
 test "a drag that's under way is given up, so Undo goes back to before it" {
-  tab = larkrise(first_try)
+  tab = resume(:larkrise, larkrise_but_keep)
   grab(tab, keep)
   point_at(tab, Point { x: 3000, y: -500 })
-  expect poses(tab) != first_try
+  expect poses(tab) != larkrise_but_keep
   for button in ["Start over", "Scatter them"] { tab.press_in(button, "enter") }
   drop(tab)
   wait(1s)
   expect poses(tab) == storm
   tab.click("Undo")
-  expect poses(tab) == first_try and tab.is_disabled("Undo")
+  expect poses(tab) == larkrise_but_keep and tab.is_disabled("Undo")
 }
 
 test "a win by a hint earns no star for being scattered and brought back" {
-  tab = larkrise(first_try)
+  tab = resume(:larkrise, larkrise_but_keep)
   tab.click("Hint")
   wait(1s)
   start_over(tab)

@@ -1,7 +1,8 @@
 // What leaving the page, and coming back, does to the selection.
 import random
 import test_tabs { BrowserTab, css, wait }
-import ./player { open_on, pinned_name, selected_name, tap }
+import ./helpers/opening { open }
+import ./helpers/player { pinned_name, selected_name, tap }
 
 with test_tabs
 
@@ -17,7 +18,7 @@ fn look_away(tab: BrowserTab) {
 }
 
 fn with_pond_clicked() -> BrowserTab {
-  tab = open_on(1366, 800, :larkrise)
+  tab = open(:larkrise)
   tap(tab, 0)
   tab
 }

@@ -3,10 +3,11 @@
 import json
 import random { Rng }
 import test_tabs { BrowserTab, css, wait }
-import ./player { carry, grab, middle_of, point_at, poses_of, resume, shifted }
+import ./helpers/layouts { first_light_but_a_pace }
+import ./helpers/opening { resume }
+import ./helpers/player { carry, grab, middle_of, point_at, poses_of, shifted }
 import ./rules/chapters { Chapter }
 import ./rules/logbook { Logbook }
-import ./rules/pose { Pose }
 import ./rules/umpire { wins }
 
 with test_tabs
@@ -53,7 +54,7 @@ test "whatever is done, pins hold, what's drawn is saved, and the crowd comes ju
   set_time_limit(180s)
   voyage = Chapter.first_light.voyage()
   village = voyage.puzzle().village
-  tab = resume(voyage, [Pose(0, 0), Pose(1155, -61), Pose(486, -1153)])
+  tab = resume(:first_light, first_light_but_a_pace)
   tab.set_frame_rate(2)
   tab.focus(css("#island-1"))
   tab.press("p")

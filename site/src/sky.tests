@@ -1,7 +1,8 @@
 import test_tabs { BrowserTab, css, open_tab, wait }
-import ./player {
-  carry, drop, grab, is_near, middle_of, point_at, pose_of, poses_of, resume, shifted, sky, spin,
-  tap,
+import ./helpers/layouts { first_light_with }
+import ./helpers/opening { resume }
+import ./helpers/player {
+  carry, drop, grab, is_near, middle_of, point_at, pose_of, poses_of, shifted, sky, spin, tap,
 }
 import ./rules/chapters { Chapter }
 import ./rules/pose { Pose }
@@ -118,7 +119,7 @@ test "an island that's dropped on another is the one that's picked up again" {
 }
 
 test "only an island that nothing holds bobs in the wind" {
-  tab = resume(Chapter.first_light.voyage(), [Pose(0, 0), Pose(950, -42), Pose(0, 1500)])
+  tab = resume(:first_light, first_light_with(pond: Pose(950, -42), keep: Pose(0, 1500)))
   expect tab.texts(css(".is-drifting .name")) == ["Keep"]
   tap(tab, 2)
   expect tab.count(css(".is-drifting")) == 0

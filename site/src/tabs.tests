@@ -1,7 +1,9 @@
 // One village, open in two tabs of one browser.
 import random
 import test_tabs { BrowserTab, css, open_tab, wait }
-import ./player { drop, grab, is_near, middle_of, point_at, poses_of, resume, shifted }
+import ./helpers/layouts { first_light_but_a_pace }
+import ./helpers/opening { resume }
+import ./helpers/player { drop, grab, is_near, middle_of, point_at, poses_of, shifted }
 import ./rules/chapters { Chapter }
 import ./rules/pose { Pose }
 
@@ -11,9 +13,8 @@ fn poses(tab: BrowserTab) -> List<Pose> {
   poses_of(tab, Chapter.first_light.voyage().puzzle().village)
 }
 
-// Keep is a pace short of where it would win.
 fn two_tabs() -> (BrowserTab, BrowserTab) {
-  first = resume(Chapter.first_light.voyage(), [Pose(0, 0), Pose(1155, -61), Pose(486, -1153)])
+  first = resume(:first_light, first_light_but_a_pace)
   second = open_tab("/")
   for tab in [first, second] { tab.set_frame_rate(2) }
   (first, second)

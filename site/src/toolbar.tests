@@ -1,7 +1,8 @@
-import test_tabs { BrowserTab, css, open_blank_tab, open_tab }
-import ./player {
-  carry, chosen_way, drawn_state, grab, middle_of, pin, place, point_at, pose_of, poses_of,
-  resume_in, shifted, tap,
+import test_tabs { BrowserTab, css, open_tab }
+import ./helpers/opening { Screen, desktop, open, phone, resume }
+import ./helpers/player {
+  carry, chosen_way, drawn_state, grab, middle_of, pin, place, point_at, pose_of, poses_of, shifted,
+  tap,
 }
 import ./rules/chapters { Chapter }
 import ./rules/geometry { Point }
@@ -102,10 +103,8 @@ fn expect_room_at_the_foot(tab: BrowserTab) {
 
 test "from 360 pixels up, every button at the foot of the sky has room of its own" {
   set_time_limit(180s)
-  tab = open_blank_tab()
-  if each(true, false) { tab.add_touch_screen() }
-  resume_in(tab, Chapter.high_haven.voyage(), moored_high_haven)
-  tab.set_frame_rate(5)
+  screen = Screen { ..desktop, is_touch: each(true, false) }
+  tab = resume(:high_haven, moored_high_haven, screen: screen)
   (key, words) = each([("p", "Orchard"), ("g", "Orchard and 9 more")])
   tab.press_in("Pin Orchard", key)
   expect tab.texts(css(".toolbar strong")) == [words]
@@ -118,16 +117,12 @@ test "from 360 pixels up, every button at the foot of the sky has room of its ow
 
 test "on a phone, a finger reaches each button at the foot of the sky" {
   set_time_limit(120s)
-  tab = open_blank_tab()
-  tab.add_touch_screen()
-  tab.resize(360, 740)
-  if each(true, false) {
-    tab.visit("/?village=high_haven")
+  tab = if each(true, false) {
+    open(:high_haven, screen: phone)
   } else {
-    resume_in(tab, Chapter.high_haven.voyage(), moored_high_haven)
+    resume(:high_haven, moored_high_haven, screen: phone)
   }
 
-  tab.set_frame_rate(5)
   tap(tab, 4)
   for way in ["Alone", "Tow", "Group"] {
     tab.tap(way)

@@ -1,6 +1,7 @@
 // Towing spares the bridges between other islands.
 import test_tabs { BrowserTab, wait }
-import ./player { drop, is_near, middle_of, open_on, pin, point_at, poses_of, shifted, tap }
+import ./helpers/opening { open }
+import ./helpers/player { drop, is_near, middle_of, pin, point_at, poses_of, shifted, tap }
 import ./rules/chapters { Chapter }
 import ./rules/geometry { Point }
 import ./rules/umpire { is_in_range }
@@ -8,7 +9,7 @@ import ./rules/umpire { is_in_range }
 with test_tabs
 
 fn moored_by_hints(chapter: Chapter, hints: Int) -> BrowserTab {
-  tab = open_on(1366, 800, chapter)
+  tab = open(chapter)
   for _ in 0..hints { tab.click("Hint") }
   wait(2s)
   expect tab.is_visible("{chapter.title} is moored!")

@@ -1,7 +1,8 @@
 // Choosing a way to move, and moving an island alone.
 import test_tabs { BrowserTab, css, open_tab, wait }
-import ./player {
-  carry, chosen_way, drop, fitting, grab, is_near, point_at, poses_of, resume, spin, tap,
+import ./helpers/opening { resume }
+import ./helpers/player {
+  carry, chosen_way, drop, fitting, grab, is_near, point_at, poses_of, spin, tap,
 }
 import ./rules/chapters { Chapter }
 import ./rules/geometry { Point }
@@ -11,7 +12,7 @@ import ./rules/samples { moored_larkrise }
 with test_tabs
 
 fn larkrise() -> BrowserTab {
-  tab = resume(Chapter.larkrise.voyage(), moored_larkrise)
+  tab = resume(:larkrise, moored_larkrise)
   tab.set_frame_rate(2)
   tab
 }

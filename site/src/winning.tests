@@ -1,17 +1,12 @@
 import test_tabs { BrowserTab, css, open_tab, wait }
-import ./player { carry, drop, grab, numbers_in, pin, place, point_at, resume }
+import ./helpers/layouts { first_light_but_keep, keep_home }
+import ./helpers/opening { resume }
+import ./helpers/player { carry, drop, grab, numbers_in, pin, place, point_at }
 import ./rules/chapters { Chapter }
 import ./rules/geometry { Point, distance }
 import ./rules/pose { Pose }
 
 with test_tabs
-
-// Where Keep belongs, when Pines and Pond are as `nearly_won` has them.
-const keep_home = Point { x: 486, y: -1053 }
-
-fn nearly_won() -> BrowserTab {
-  resume(Chapter.first_light.voyage(), [Pose(0, 0), Pose(1155, -61), Pose(486, -1700)])
-}
 
 fn heading(tab: BrowserTab) -> Text { tab.texts(css("aside h2")).join("") }
 
@@ -35,7 +30,7 @@ test "the first village can be won by hand, in a layout that isn't the one it wa
 }
 
 test "a win counts when the island is put down, and not as it's carried past" {
-  tab = nearly_won()
+  tab = resume(:first_light, first_light_but_keep)
   grab(tab, 2)
   point_at(tab, keep_home)
   expect heading(tab) == "3 of 3 bridges fit" and tab.is_visible("That's it. Let go!")
@@ -46,8 +41,7 @@ test "a win counts when the island is put down, and not as it's carried past" {
 }
 
 test "the village fills with people, who go home if it comes unmoored" {
-  tab = nearly_won()
-  tab.set_frame_rate(10)
+  tab = resume(:first_light, first_light_but_keep)
   carry(tab, 2, keep_home)
   early = tab.count(css(".walker"))
   wait(5s)
@@ -57,8 +51,7 @@ test "the village fills with people, who go home if it comes unmoored" {
 }
 
 test "a walker crosses on the bridge, from one post to the other" {
-  tab = nearly_won()
-  tab.set_frame_rate(10)
+  tab = resume(:first_light, first_light_but_keep)
   carry(tab, 2, keep_home)
   ends = numbers_in(tab, "#bridge-0 .planks", "d")
   (from, to) = (Point { x: ends[0], y: ends[1] }, Point { x: ends[4], y: ends[5] })
@@ -81,16 +74,14 @@ test "a walker crosses on the bridge, from one post to the other" {
 }
 
 test "the last village offers another of its size, and nothing further" {
-  voyage = Chapter.high_haven.voyage()
-  tab = resume(voyage, voyage.puzzle().solution)
+  tab = resume(:high_haven, Chapter.high_haven.voyage().puzzle().solution)
   expect tab.texts(css("aside button")) == ["Another this size"]
   tab.click("Another this size")
   expect heading(tab) == "0 of 18 bridges fit"
 }
 
 test "a moored village that's pulled apart and put back in one drag waits for the drop again" {
-  tab = nearly_won()
-  tab.set_frame_rate(10)
+  tab = resume(:first_light, first_light_but_keep)
   pin(tab, 0)
   carry(tab, 2, keep_home)
   grab(tab, 2)
@@ -103,8 +94,7 @@ test "a moored village that's pulled apart and put back in one drag waits for th
 }
 
 test "a win brings the whole village into view, with people on every bridge" {
-  tab = nearly_won()
-  tab.set_frame_rate(10)
+  tab = resume(:first_light, first_light_but_keep)
   carry(tab, 2, Point { x: 486, y: -1400 })
   tab.click("Zoom out")
   small = tab.bounding_box(css("#island-0")).width
@@ -122,8 +112,7 @@ test "a win brings the whole village into view, with people on every bridge" {
 
 test "Undo brings back a village that was moored by nudges, and then spoiled by the wheel" {
   set_time_limit(120s)
-  tab = nearly_won()
-  tab.set_frame_rate(10)
+  tab = resume(:first_light, first_light_but_keep)
   tab.focus("Pin Keep")
   for _ in 0..7 { tab.press("shift+down") }
   wait(1s)
@@ -136,7 +125,7 @@ test "Undo brings back a village that was moored by nudges, and then spoiled by 
 
 test "however a win comes or goes, the page says to let go only while an island is held" {
   set_time_limit(120s)
-  tab = nearly_won()
+  tab = resume(:first_light, first_light_but_keep)
   tab.set_frame_rate(20)
   always(
     () => not tab.has_text(css("aside"), "Let go!") or tab.count(css(".is-holding")) == 1,

@@ -1,27 +1,10 @@
 // Helpers that read the sky and work it as a player does, by what's drawn and by the pointer.
-import json
-import test_tabs { BrowserTab, css, open_blank_tab, wait }
-import ./art/shapes { points_text }
-import ./rules/chapters { Chapter, Voyage }
-import ./rules/layout { Layout }
-import ./rules/logbook { SavedGame }
-import ./rules/geometry { Point, distance }
-import ./rules/pose { Pose }
-import ./rules/rock { Rock }
-import ./rules/village { Village }
-
-// Opens the page in the middle of a game, as though it had been left like this.
-pub fn resume(voyage: Voyage, poses: List<Pose>) -> BrowserTab {
-  tab = open_blank_tab()
-  resume_in(tab, voyage, poses)
-  tab
-}
-
-pub fn resume_in(tab: BrowserTab, voyage: Voyage, poses: List<Pose>) {
-  game = json.encode(SavedGame { voyage, layout: Layout(poses) })
-  tab.store(:local, "logbook", `{"games":[` + game + "]}")
-  tab.visit("/")
-}
+import test_tabs { BrowserTab, css, wait }
+import ../art/shapes { points_text }
+import ../rules/geometry { Point, distance }
+import ../rules/pose { Pose }
+import ../rules/rock { Rock }
+import ../rules/village { Village }
 
 pub fn sky() -> Text { css("#sky") }
 
@@ -125,16 +108,6 @@ pub fn is_in_view(tab: BrowserTab, island: Int) -> Bool {
     view_box.words().list().filter_map(it => it.to_float()) else panic("a viewBox has four numbers")
   middle = middle_of(tab, island)
   left <= F64(middle.x) <= left + width and top <= F64(middle.y) <= top + height
-}
-
-// Opens a listed village with nothing saved. A screen under 800 pixels wide is a touch screen.
-pub fn open_on(width: Int, height: Int, chapter: Chapter) -> BrowserTab {
-  tab = open_blank_tab()
-  if width < 800 { tab.add_touch_screen() }
-  tab.resize(width, height)
-  tab.visit("/?village={chapter.name}")
-  tab.set_frame_rate(5)
-  tab
 }
 
 // The name of the island that's drawn as selected, or "" if none is.
