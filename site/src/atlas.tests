@@ -1,8 +1,9 @@
 import json
 import random
 import test_tabs { BrowserTab, css, open_blank_tab, open_tab }
+import ./helpers/looking { middle_of, poses }
 import ./helpers/opening { mouse_screen, resume, tab_on }
-import ./helpers/player { carry, middle_of, pin, poses_of, shifted }
+import ./helpers/player { carry, pin, shifted }
 import ./rules/chapters { Chapter, Voyage, seed_count }
 import ./rules/layout { Layout }
 import ./rules/logbook { SavedGame }
@@ -34,18 +35,17 @@ test "each village has the islands and the bridges that its entry promises" {
 
 test "a game is as it was left, after a reload or a visit to another village" {
   tab = open_tab("/")
-  village = Chapter.thistledown.voyage().puzzle().village
   choose(tab, "Thistledown")
   carry(tab, 4, shifted(middle_of(tab, 4), 200, 100))
   pin(tab, 4)
-  left = poses_of(tab, village)
+  left = poses(tab)
 
   choose(tab, "First Light")
   expect tab.count(css(".pin")) == 0 and tab.count(css(".toolbar")) == 0
   choose(tab, "Thistledown")
-  expect poses_of(tab, village) == left
+  expect poses(tab) == left
   tab.visit("/")
-  expect poses_of(tab, village) == left and tab.count(css(".pin")) == 1
+  expect poses(tab) == left and tab.count(css(".pin")) == 1
 }
 
 test "a made-up village's address opens the same one in another browser" {
@@ -119,13 +119,13 @@ test "the game goes on when the browser has no room to save it" {
 // This text was saved by the first version that was published. Unlike the recorded villages in
 // founding.tests, it's read by the page's own JavaScript.
 test "a game that an earlier version saved is still moored, with the same gaps, hint and award" {
-  poses = [
+  places = [
     `{"x":1099,"y":581,"degrees":300}`,
     `{"x":321,"y":1508,"degrees":300}`,
     `{"x":1586,"y":1708,"degrees":300}`,
     `{"x":2462,"y":862,"degrees":300}`,
   ]
-  layout = `"layout":{"poses":[` + poses.join(",") + `],"pins":[false,false,false,false]}`
+  layout = `"layout":{"poses":[` + places.join(",") + `],"pins":[false,false,false,false]}`
   game = `{"voyage":{"chapter":"larkrise","seed":4242},` + layout + `,"is_aided":true}`
   tab = open_blank_tab()
   tab.store(:local, "logbook", `{"games":[` + game + `],"honors":[["larkrise","moored"]]}`)
@@ -183,8 +183,8 @@ test "every game in a full logbook can be taken up from the list, even on a phon
   // Each game is known by how far east its islands are.
   var games = List<SavedGame>()
   for i, voyage in voyages {
-    poses = List.filled_by(voyage.chapter.islands, island => Pose(i, 1000 * island))
-    games.push(SavedGame { voyage, layout: Layout(poses) })
+    layout = List.filled_by(voyage.chapter.islands, island => Pose(i, 1000 * island))
+    games.push(SavedGame { voyage, layout: Layout(layout) })
   }
 
   tab = tab_on(mouse_screen(360, 740))
@@ -208,8 +208,7 @@ test "forty finished games don't push out an unfinished one, though forty unfini
   tab = open_tab("/?village=high_haven")
   tab.set_reduced_motion(true)
   tab.press_in(css("#island-0"), "shift+left")
-  village = Chapter.high_haven.voyage().puzzle().village
-  left = poses_of(tab, village)
+  left = poses(tab)
   for seed in 101..=140 {
     tab.visit("/?village=first_light&seed={seed}")
     tab.press_in(css("#island-0"), "left")
@@ -220,5 +219,5 @@ test "forty finished games don't push out an unfinished one, though forty unfini
   expect tab.is_visible("First Light no. 101") == not are_won
   expect tab.is_visible("First Light no. 102") and tab.is_visible("First Light no. 140")
   tab.click("High Haven")
-  expect (poses_of(tab, village) == left) == are_won
+  expect (poses(tab) == left) == are_won
 }

@@ -2,9 +2,9 @@
 // and its posts are at (396, -176) on Pines and (-330, -134) on Pond.
 import test_tabs { BrowserTab, css, wait }
 import ./helpers/layouts { first_light_with }
+import ./helpers/looking { numbers_in, village_of }
 import ./helpers/opening { open, resume }
-import ./helpers/player { numbers_in, pin, tap }
-import ./rules/chapters { Chapter }
+import ./helpers/player { pin, tap }
 import ./rules/geometry { Point, distance }
 import ./rules/pose { Pose }
 
@@ -65,7 +65,7 @@ test "in a large village, every bridge that's listed as fitting is drawn within 
   wait(1s)
 
   states = tab.texts(css(".state"))
-  bridges = Chapter.anvil_head.voyage().puzzle().village.bridges
+  bridges = village_of(tab).bridges
   expect tab.texts(css("aside h2")) == ["{states.count(it => it == "fits")} of 15 bridges fit"]
   expect 0 < states.count(it => it == "fits") < 15
   for i, letter in tab.texts(css(".letter")) {

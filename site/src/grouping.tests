@@ -2,10 +2,9 @@
 import test_tabs { BrowserTab, css, open_tab, wait }
 import ./art/bridge { hue }
 import ./helpers/layouts { larkrise_with }
+import ./helpers/looking { fitting, is_in_view, numbers_in, poses, view_box, village_of }
 import ./helpers/opening { resume }
-import ./helpers/player {
-  carry, drop, fitting, grab, is_in_view, numbers_in, pin, point_at, poses_of, shifted, sky, spin,
-}
+import ./helpers/player { carry, drop, grab, pin, point_at, shifted, spin }
 import ./rules/chapters { Chapter }
 import ./rules/geometry { Point, distance }
 import ./rules/pose { Pose }
@@ -19,10 +18,6 @@ fn grouped(chapter: Chapter, layout: List<Pose>, island: Int) -> BrowserTab {
   tab.set_frame_rate(2)
   tab.press_in(css("#island-{island}"), "g")
   tab
-}
-
-fn poses(tab: BrowserTab, chapter: Chapter) -> List<Pose> {
-  poses_of(tab, chapter.voyage().puzzle().village)
 }
 
 fn bar(tab: BrowserTab) -> Text { tab.texts(css(".toolbar strong")).join("") }
@@ -46,7 +41,7 @@ test "a group stops at pins, Escape puts it back, and a pinned island moves noth
   expect marked(tab) == [stones, pines, chapel]
   expect tab.texts(css(".toolbar [role=status]")) == ["Group moves Stones, Pines and Chapel."]
 
-  carried = poses(tab, :high_haven)
+  carried = poses(tab)
   (dx, dy) = (carried[chapel].x + 2330, carried[chapel].y - 1380)
   expect (dx + 3000).abs() <= 15 and dy.abs() <= 15
   for i, pose in moored_high_haven {
@@ -55,9 +50,9 @@ test "a group stops at pins, Escape puts it back, and a pinned island moves noth
 
   tab.press("escape")
   drop(tab)
-  expect poses(tab, :high_haven) == moored_high_haven
+  expect poses(tab) == moored_high_haven
   carry(tab, keep, shifted(moored_high_haven[keep].middle(), 500, 0))
-  expect poses(tab, :high_haven) == moored_high_haven and bar(tab) == "Keep" and marked(tab) == []
+  expect poses(tab) == moored_high_haven and bar(tab) == "Keep" and marked(tab) == []
 }
 
 test "a run of nudges collects nobody in passing, until the way to move is changed" {
@@ -70,13 +65,13 @@ test "a run of nudges collects nobody in passing, until the way to move is chang
     expect fitting(tab).contains("D") == (press >= 5) and bar(tab) == "Pond and 1 more"
   }
 
-  expect poses(tab, :larkrise) == [Pose(20, -1300, 299), Pose(-730, -1870, 340)] + start[2..]
+  expect poses(tab) == [Pose(20, -1300, 299), Pose(-730, -1870, 340)] + start[2..]
   tab.click("Group")
   expect bar(tab) == "Pond and 1 more" and marked(tab) == [0, 1]
   for _ in 0..3 { tab.press("g") }
   expect bar(tab) == "Pond and 2 more" and marked(tab) == [0, 1, 3]
   tab.click("Undo")
-  expect poses(tab, :larkrise) == start and tab.is_disabled("Undo")
+  expect poses(tab) == start and tab.is_disabled("Undo")
 }
 
 test "at the edge of the sky the whole group stops" {
@@ -84,18 +79,18 @@ test "at the edge of the sky the whole group stops" {
   tab = grouped(:larkrise, moored_larkrise.map(pose => slid(pose, 11_000, 0)), 0)
   for _ in 0..10 { tab.press("shift+right") }
   stopped = moored_larkrise.map(pose => slid(pose, 11_440, 0))
-  expect poses(tab, :larkrise) == stopped and stopped[2] == Pose(12_000, -1120, 5)
+  expect poses(tab) == stopped and stopped[2] == Pose(12_000, -1120, 5)
   expect tab.is_visible("Larkrise is moored!")
   tab.press("e")
-  expect poses(tab, :larkrise) == stopped
+  expect poses(tab) == stopped
   tab.press("q")
-  expect poses(tab, :larkrise).map(pose => pose.degrees) == [296, 337, 2, 326]
+  expect poses(tab).map(pose => pose.degrees) == [296, 337, 2, 326]
 }
 
-fn are_close(poses: [Pose], expected: [Pose]) -> Bool {
-  poses.map(pose => pose.degrees) == expected.map(pose => pose.degrees)
+fn are_close(found: [Pose], expected: [Pose]) -> Bool {
+  found.map(pose => pose.degrees) == expected.map(pose => pose.degrees)
     and List
-      .filled_by(poses.size, i => distance(poses[i].middle(), expected[i].middle()))
+      .filled_by(found.size, i => distance(found[i].middle(), expected[i].middle()))
       .all(miss => miss < 5)
 }
 
@@ -113,7 +108,7 @@ test "a part of a village is spun and carried to the rest, for a star, and undon
   tab = grouped(:high_haven, in_two_parts(), 2)
   expect bar(tab) == "Beacon and 2 more" and fitting(tab).size == 15
   for _ in 0..9 { tab.click("Spin left") }
-  spun = poses(tab, :high_haven)
+  spun = poses(tab)
   expect are_close([spun[3], spun[8]], [Pose(-4160, 1720, 348), Pose(-5330, 1380, 2)])
   expect fitting(tab).size == 15
 
@@ -123,11 +118,11 @@ test "a part of a village is spun and carried to the rest, for a star, and undon
   expect tab.is_visible("That's it. Let go!")
   drop(tab)
   expect tab.is_visible("High Haven is moored!") and tab.has_text(css("aside"), "without a hint")
-  moored = poses(tab, :high_haven)
+  moored = poses(tab)
   expect [0, 1, 4, 5, 6, 7, 9].all(i => moored[i] == moored_high_haven[i])
 
   for _ in 0..2 { tab.click("Undo") }
-  expect poses(tab, :high_haven) == in_two_parts() and tab.is_disabled("Undo")
+  expect poses(tab) == in_two_parts() and tab.is_disabled("Undo")
   tab.click(css("#village"))
   expect tab.texts(css(".badge")) == ["★ No hints"]
 }
@@ -143,10 +138,10 @@ test "a village with a bridge at its very limit stays moored all the way round" 
   for press in 1..=120 {
     tab.press("e")
     expect tab.is_visible("Larkrise is moored!")
-    if press == 30 { expect are_close(poses(tab, :larkrise), quarter_turned) }
+    if press == 30 { expect are_close(poses(tab), quarter_turned) }
   }
 
-  expect poses(tab, :larkrise) == moored_larkrise
+  expect poses(tab) == moored_larkrise
 }
 
 test "the ring and the wheel spin the whole group, and a hint moves one island" {
@@ -154,13 +149,13 @@ test "the ring and the wheel spin the whole group, and a hint moves one island" 
   tab = grouped(:high_haven, in_two_parts(), 2)
   spin(tab, 40)
   tab.scroll_by(css("#island-2"), 0.0, 100.0)
-  spun = poses(tab, :high_haven)
+  spun = poses(tab)
   turns = List.filled_by(10, i => in_two_parts()[i].turn_to(spun[i]))
   expect 43 <= turns[2] <= 47 and turns == [0, 0, turns[2], turns[2], 0, 0, 0, 0, turns[2], 0]
 
   tab.click("Hint")
   wait(2s)
-  hinted = poses(tab, :high_haven)
+  hinted = poses(tab)
   expect List.filled_by(10, i => hinted[i] != spun[i]).count(has_moved => has_moved) == 1
 }
 
@@ -178,7 +173,7 @@ fn bands(tab: BrowserTab) -> List<(Text, Point)> {
 test "only Group marks members, and its bands go round the outside posts of their bridges" {
   set_time_limit(120s)
   tab = grouped(:high_haven, in_two_parts(), 2)
-  bridges = Chapter.high_haven.voyage().puzzle().village.bridges
+  bridges = village_of(tab).bridges
   orchard = (Text("E"), moored_high_haven[4].place(bridges[4].to.tip))
   keep = (Text("H"), moored_high_haven[1].place(bridges[7].from.tip))
   pines = (Text("I"), moored_high_haven[6].place(bridges[8].to.tip))
@@ -208,25 +203,25 @@ test "however a group is moved, the view takes in its members once it's put down
     "buttons" => for _ in 0..18 { tab.click("Spin right") }
     else => {
       tab.scroll_by(css("#island-1"), 0.0, 300.0)
-      steady = tab.attribute(sky(), "viewBox")
+      steady = view_box(tab)
       for _ in 0..11 { tab.scroll_by(css("#island-1"), 0.0, 300.0) }
-      expect tab.attribute(sky(), "viewBox") == steady
+      expect view_box(tab) == steady
     }
   }
 
   wait(2s)
-  expect poses(tab, :larkrise) != moored_larkrise and [0, 1, 2, 3].all(i => is_in_view(tab, i))
+  expect poses(tab) != moored_larkrise and [0, 1, 2, 3].all(i => is_in_view(tab, i))
 }
 
 test "a view that the player chose stays as it is while all the members are in sight" {
   set_time_limit(120s)
   tab = grouped(:high_haven, in_two_parts(), 2)
   tab.click("Zoom out")
-  chosen = tab.attribute(sky(), "viewBox")
+  chosen = view_box(tab)
   carry(tab, 2, Point { x: -4000, y: 900 })
   tab.press("shift+e")
   wait(2s)
-  expect poses(tab, :high_haven) != in_two_parts() and tab.attribute(sky(), "viewBox") == chosen
+  expect poses(tab) != in_two_parts() and view_box(tab) == chosen
 }
 
 test "two tabs take turns with a group, and one's move ends the other's drag" {
@@ -241,7 +236,6 @@ test "two tabs take turns with a group, and one's move ends the other's drag" {
   point_at(first, Point { x: 300, y: -300 })
   second.press("shift+e")
   drop(first)
-  expect poses(first, :larkrise) == poses(second, :larkrise) and first.is_disabled("Undo")
-  expect are_close(poses(first, :larkrise), quarter_turned)
-    and first.is_visible("Larkrise is moored!")
+  expect poses(first) == poses(second) and first.is_disabled("Undo")
+  expect are_close(poses(first), quarter_turned) and first.is_visible("Larkrise is moored!")
 }

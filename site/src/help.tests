@@ -1,36 +1,32 @@
-import test_tabs { BrowserTab, css, open_tab, wait }
+import test_tabs { css, open_tab, wait }
 import ./helpers/layouts { first_light_with, first_light_with_keep_adrift }
+import ./helpers/looking { middle_of, pose_of }
 import ./helpers/opening { resume }
-import ./helpers/player { drop, grab, middle_of, point_at, pose_of, shifted, tap }
-import ./rules/chapters { Chapter }
+import ./helpers/player { drop, grab, point_at, shifted, tap }
 import ./rules/pose { Pose }
 
 with test_tabs
 
-fn pose(tab: BrowserTab, island: Int) -> Pose {
-  pose_of(tab, Chapter.first_light.voyage().puzzle().village, island)
-}
-
 test "the keys do what the help says" {
   tab = open_tab("/")
-  start = pose(tab, 1)
+  start = pose_of(tab, 1)
   tab.focus("Pin Pines")
   for key in ["tab", "left", "shift+up", "shift+e", "q"] { tab.press(key) }
   moved = Pose(start.x - 20, start.y - 100, start.degrees + 12)
-  expect pose(tab, 1) == moved
+  expect pose_of(tab, 1) == moved
 
   tab.press("p")
   tab.press("right")
-  expect pose(tab, 1) == moved and tab.attribute("Pin Pond", "aria-pressed") == "true"
+  expect pose_of(tab, 1) == moved and tab.attribute("Pin Pond", "aria-pressed") == "true"
   tab.press("enter")
   expect tab.attribute("Pin Pond", "aria-pressed") == "false"
 
   for _ in 0..3 { tab.press("ctrl+z") }
-  expect pose(tab, 1) == start
+  expect pose_of(tab, 1) == start
   tab.press("ctrl+shift+z")
   tab.press("escape")
   tab.press("down")
-  expect pose(tab, 1) == moved and tab.count(css(".ring")) == 0
+  expect pose_of(tab, 1) == moved and tab.count(css(".ring")) == 0
 }
 
 test "a village can be won by the keyboard alone" {
@@ -42,26 +38,27 @@ test "a village can be won by the keyboard alone" {
 
 test "Escape or Undo gives up a drag, along with any spin during it" {
   tab = open_tab("/")
-  start = pose(tab, 0)
+  start = pose_of(tab, 0)
   grab(tab, 0)
   tab.press("e")
   point_at(tab, shifted(start.middle(), 300, 100))
-  expect pose(tab, 0).degrees == (start.degrees + 3) % 360 and middle_of(tab, 0) != start.middle()
+  expect pose_of(tab, 0).degrees == (start.degrees + 3) % 360
+    and middle_of(tab, 0) != start.middle()
   tab.press(each("escape", "ctrl+z"))
   point_at(tab, shifted(start.middle(), 400, 100))
   drop(tab)
-  expect pose(tab, 0) == start and tab.is_disabled("Undo")
+  expect pose_of(tab, 0) == start and tab.is_disabled("Undo")
 }
 
 test "keys don't reach the islands while the help is open" {
   tab = open_tab("/")
-  start = pose(tab, 0)
+  start = pose_of(tab, 0)
   tap(tab, 0)
   tab.click("How to play")
   expect tab.has_text(css("dialog"), "Any layout wins")
   tab.press("e")
   tab.click("Close")
-  expect pose(tab, 0) == start
+  expect pose_of(tab, 0) == start
 }
 
 test "the help says what counts as rock" {

@@ -2,17 +2,14 @@ import json
 import random
 import test_tabs { BrowserTab, becomes_true, css, role, wait }
 import ./helpers/layouts { first_light_but_keep, first_light_with, keep_home, larkrise_but_keep }
+import ./helpers/looking { fitting, middle_of, poses }
 import ./helpers/opening { open, resume }
-import ./helpers/player { carry, grab, middle_of, pin, poses_of }
+import ./helpers/player { carry, grab, pin }
 import ./rules/chapters { Chapter }
 import ./rules/logbook { Logbook }
 import ./rules/pose { Pose }
 
 with test_tabs
-
-fn poses(tab: BrowserTab) -> List<Pose> {
-  poses_of(tab, Chapter.first_light.voyage().puzzle().village)
-}
 
 test "hints moor a village, even when they're asked for faster than the wind blows" {
   tab = open(:thistledown)
@@ -125,25 +122,23 @@ test "with one island left to place, one hint places it and moves nothing else" 
     (Chapter.larkrise, larkrise_but_keep, 2, "3 of 5 bridges fit"),
     (Chapter.high_haven, high_haven_but_barn, 0, "13 of 18 bridges fit"),
   ])
-  village = chapter.voyage().puzzle().village
   tab = resume(chapter, start)
   expect tab.is_visible(progress)
   ask(tab)
-  for i, pose in poses_of(tab, village) { expect (pose == start[i]) == (i != last) }
+  for i, pose in poses(tab) { expect (pose == start[i]) == (i != last) }
   expect tab.is_visible("{chapter.title} is moored!")
   tab.click("Undo")
-  expect poses_of(tab, village) == start
+  expect poses(tab) == start
   tab.click(css("#village"))
   expect tab.texts(css(".badge")) == ["Moored"]
 }
 
 test "if the last island is pinned, a hint asks for its pin, and the next one wins" {
   set_time_limit(120s)
-  voyage = Chapter.larkrise.voyage()
   tab = resume(:larkrise, larkrise_but_keep)
   tab.press_in("Pin Keep", "p")
   ask(tab)
-  expect poses_of(tab, voyage.puzzle().village) == larkrise_but_keep
+  expect poses(tab) == larkrise_but_keep
   expect tab.has_text(css(".toast"), "The wind would move Keep. Unpin it, and ask again.")
   tab.click("Unpin")
   ask(tab)
@@ -170,14 +165,12 @@ test "from the storm, hints alone win without ever putting one island on another
   expect tab.is_visible("{chapter.title} is moored!")
 }
 
-fn fitting_letters(tab: BrowserTab) -> List<Text> { tab.texts(css(".entry.is-fits .letter")) }
-
 // Takes a hint, and returns how many bridges it broke. The page has to name just those.
 fn expect_losses_named(tab: BrowserTab) -> Int {
-  before = fitting_letters(tab)
+  before = fitting(tab)
   ask(tab)
-  after = fitting_letters(tab)
-  lost = before.filter(letter => not after.has(letter))
+  after = fitting(tab)
+  lost = before.bytes.filter(it => not after.has(it)).map(it => "{Char(it)}")
   said = tab.texts(role(:status)).filter(text => text.contains("let go"))
   match lost.size {
     0 => expect not tab.has_text(css("body"), "let go")

@@ -1,7 +1,7 @@
 // What a mouse can look at, a keyboard has to be able to look at too.
 import random
 import test_tabs { BrowserTab, becomes_true, css, open_tab, wait }
-import ./helpers/player { is_in_view, middle_of }
+import ./helpers/looking { is_in_view, middle_of }
 
 with test_tabs
 
@@ -74,7 +74,7 @@ test "at any zoom, the island that a key picks, moves, pins or asks about is in 
 
     for _ in 0..if key is "shift+left" | "shift+down" { 6 } else { 1 } { tab.press(key) }
     wait(2s)
-    selected = List.filled_by(7, i => tab.count(css("#island-{i} .is-selected"))).find(1)
-    expect selected is some(island) and is_in_view(tab, island)
+    index = List.filled_by(7, i => tab.count(css("#island-{i} .is-selected"))).find(1)
+    expect index is some(island) and is_in_view(tab, island)
   }
 }

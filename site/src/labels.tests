@@ -1,10 +1,9 @@
 // Every letter, name and tag in the sky can be read.
-import test_tabs { BoundingBox, BrowserTab, css, wait }
+import test_tabs { BrowserTab, css, wait }
 import ./helpers/layouts { squeezed_high_haven, tangled_larkrise }
+import ./helpers/looking { center, knobs, pose_of }
 import ./helpers/opening { desktop, open, phone, resume, sideways_phone, tab_on, touch_screen }
-import ./helpers/player { pose_of }
 import ./rules/chapters { Chapter }
-import ./rules/vector { Vector }
 import ./rules/village { Village }
 
 with test_tabs
@@ -50,14 +49,10 @@ test "labels keep apart in a moored village and in a heap, at any zoom" {
   }
 }
 
-fn center(box: BoundingBox) -> Vector {
-  Vector { x: box.x + box.width / 2.0, y: box.y + box.height / 2.0 }
-}
-
 // Each of the island's letters is inside the ring, and no knob would touch it at any angle. Returns
 // those letters.
 fn expect_ring_clear(tab: BrowserTab, village: Village, island: Int) -> Text {
-  [knob, opposite] = tab.bounding_boxes(css(".knob circle")).map(center) else panic("two knobs")
+  [knob, opposite] = knobs(tab) else panic("two knobs")
   middle = (knob + opposite) * 0.5
   (discs, letters) = (tab.bounding_boxes(css(".post circle")), tab.texts(css(".post text")))
 
@@ -88,14 +83,13 @@ test "on a phone, Orchard's letters can be read at every angle, and either knob 
 
   // A finger takes each knob a quarter of the way round.
   for side in 0..2 {
-    before = pose_of(tab, village, orchard)
-    knobs = tab.bounding_boxes(css(".knob circle")).map(center)
-    (from, middle) = (knobs[side], (knobs[0] + knobs[1]) * 0.5)
+    before = pose_of(tab, orchard)
+    (from, middle) = (knobs(tab)[side], (knobs(tab)[0] + knobs(tab)[1]) * 0.5)
     to = middle + (from - middle).turned(F64(90).to_radians())
     tab.finger_down(css("body"), from.x, from.y)
     tab.finger_move(css("body"), to.x, to.y)
     tab.finger_up()
-    after = pose_of(tab, village, orchard)
+    after = pose_of(tab, orchard)
     expect after.middle() == before.middle() and 88 <= before.turn_to(after) <= 92
   }
 }

@@ -1,8 +1,8 @@
 import test_tabs { BrowserTab, css, open_tab }
 import ./helpers/layouts { first_light_with, first_light_with_keep_adrift, tangled_larkrise }
+import ./helpers/looking { middle_of, numbers_in }
 import ./helpers/opening { open, resume, touch_screen }
-import ./helpers/player { carry, middle_of, numbers_in, pin, place, tap }
-import ./rules/chapters { Chapter }
+import ./helpers/player { carry, pin, place, tap }
 import ./rules/pose { Pose }
 
 with test_tabs
@@ -29,9 +29,8 @@ test "each gap in the list is the length of the line that's drawn between its po
 
 test "a bridge that's brought within its slack is counted" {
   tab = open_tab("/")
-  village = Chapter.first_light.voyage().puzzle().village
-  place(tab, village, 0, Pose(-900, -540))
-  place(tab, village, 1, Pose(255, -600))
+  place(tab, 0, Pose(-900, -540))
+  place(tab, 1, Pose(255, -600))
   expect tab.texts(css("aside h2")) == ["1 of 3 bridges fit"] and tab.count(css(".is-lit")) == 1
   expect tab.texts(css(".state"))[2] == "fits"
 }

@@ -1,15 +1,10 @@
-import test_tabs { BrowserTab, css, open_tab, wait }
+import test_tabs { css, open_tab, wait }
 import ./helpers/layouts { first_light_with_keep_adrift }
+import ./helpers/looking { middle_of, poses }
 import ./helpers/opening { open, phone, resume, tab_on }
-import ./helpers/player { carry, middle_of, pin, poses_of, shifted, tap }
-import ./rules/chapters { Chapter }
-import ./rules/pose { Pose }
+import ./helpers/player { carry, pin, shifted, tap }
 
 with test_tabs
-
-fn poses(tab: BrowserTab) -> List<Pose> {
-  poses_of(tab, Chapter.first_light.voyage().puzzle().village)
-}
 
 test "one Undo takes back a whole drag with all that it towed, and Redo repeats it" {
   start = first_light_with_keep_adrift

@@ -1,13 +1,15 @@
 // What a press acts on. Places are in pixels from the window's corner.
-import test_tabs { BoundingBox, BrowserTab, css, wait }
+import test_tabs { BrowserTab, css, wait }
 import ./helpers/layouts { squeezed_high_haven }
+import ./helpers/looking {
+  center, chosen_way, knobs, pinned, poses, selected, sky, view_box, village_of,
+}
 import ./helpers/opening { mouse_screen, open, phone, resume, sideways_phone, touch_screen }
-import ./helpers/player { chosen_way, pinned_name, poses_of, selected_name, sky }
 import ./rules/chapters { Chapter }
 import ./rules/geometry { Point }
-import ./rules/pose { Pose }
 import ./rules/umpire { is_inland, shores_of }
 import ./rules/vector { Vector }
+import ./rules/village { Landmark }
 
 with test_tabs
 
@@ -55,25 +57,21 @@ fn Pointer.drag(self, tab: BrowserTab, from: Vector, to: Vector) {
 const orchard = 4
 const mill = 7
 
-fn poses(tab: BrowserTab) -> List<Pose> {
-  poses_of(tab, Chapter.high_haven.voyage().puzzle().village)
-}
-
 // Orchard's ring passes over the middle of Mill.
 fn with_orchard_selected(pointer: Pointer) -> BrowserTab {
   tab = open(:high_haven, screen: touch_screen(390, 664))
   pointer.tap(tab, [pixel(191, 181)])
-  expect selected_name(tab) == "Orchard"
+  expect selected(tab) == :orchard
   tab
 }
 
 test "under another island's ring, a tap selects Mill, and a double tap pins only Mill" {
   set_time_limit(120s)
   pointer = each(Pointer.all)
-  (taps, pinned) = each([(1, ""), (2, "Mill")])
+  taps = each(1, 2)
   tab = with_orchard_selected(pointer)
   pointer.tap(tab, List.filled(taps, pixel(132, 203)))
-  expect selected_name(tab) == "Mill" and pinned_name(tab) == pinned
+  expect selected(tab) == :mill and pinned(tab) == if taps == 2 { [:mill] } else { [] }
 }
 
 test "under another island's ring, a drag carries Mill" {
@@ -103,19 +101,15 @@ test "a double tap on the ring pins nothing" {
   pointer = each(Pointer.all)
   tab = with_orchard_selected(pointer)
   pointer.tap(tab, List.filled(2, each(pixel(191, 125), pixel(142, 155))))
-  expect selected_name(tab) == "Orchard" and pinned_name(tab) == ""
+  expect selected(tab) == :orchard and pinned(tab) == []
 }
 
 // Its islands are so close that rings and letters lie over their neighbors.
 const crowd = squeezed_high_haven(60)
 
-fn center(box: BoundingBox) -> Vector {
-  Vector { x: box.x + box.width / 2.0, y: box.y + box.height / 2.0 }
-}
-
 // The crowd as it's drawn, with an island selected. The shores are in the sky's units.
 type Chart {
-  names: List<Text>,
+  islands: List<Landmark>,
   shores: List<List<Point>>,
   knobs: List<Vector>,
   origin: Vector,
@@ -123,16 +117,13 @@ type Chart {
 }
 
 fn Chart.new(tab: BrowserTab) -> Chart {
-  view_box = tab.attribute(sky(), "viewBox") else ""
-  [left, top, width, _] =
-    view_box.words().list().filter_map(it => it.to_float()) else panic("a viewBox has four numbers")
-  box = tab.bounding_box(sky())
-  scale = box.width / width
+  (village, seen, box) = (village_of(tab), view_box(tab), tab.bounding_box(sky()))
+  scale = box.width / seen.width
   Chart {
-    names: tab.texts(css(".name")),
-    shores: shores_of(Chapter.high_haven.voyage().puzzle().village, crowd),
-    knobs: tab.bounding_boxes(css(".knob circle")).map(center),
-    origin: Vector { x: box.x - left * scale, y: box.y - top * scale },
+    islands: village.islands.map(island => island.landmark),
+    shores: shores_of(village, crowd),
+    knobs: knobs(tab),
+    origin: Vector { x: box.x - seen.x * scale, y: box.y - seen.y * scale },
     scale,
   }
 }
@@ -147,7 +138,7 @@ fn around(middle: Vector, arm: Vector, count: Int) -> List<Vector> {
   List.filled_by(count, i => middle + arm.turned((360.0 * F64(i) / F64(count)).to_radians()))
 }
 
-type Aim = ring | grass(name: Text) | unsure
+type Aim = ring | grass(Landmark) | unsure
 
 // What the README says that a press is for. It's unsure on a rim or a shore, on two islands at
 // once, and away from both the ring and the grass.
@@ -163,25 +154,25 @@ fn Chart.aim(self, at: Vector) -> Aim {
   })
 
   inland = @shores.map(shore => corners.count(corner => is_inland(shore, corner)))
-  if inland.sum() == 4 and inland.find(4) is some(island) { return :grass(@names[island]) }
+  if inland.sum() == 4 and inland.find(4) is some(island) { return :grass(@islands[island]) }
   off_ring = (at - @middle()).length() - (@knobs[0] - @middle()).length()
   if inland.sum() == 0 and off_ring.abs() < 8.0 { :ring } else { :unsure }
 }
 
-fn select(tab: BrowserTab, name: Str) {
-  if selected_name(tab) == name { return }
+fn select(tab: BrowserTab, island: Landmark) {
+  if selected(tab) == island { return }
   tab.focus("How to play")
-  tab.focus("Pin {name}")
+  tab.focus("Pin {island.title}")
 }
 
 test "whatever is drawn over it, a press on grass goes to that island, unless it's on a knob" {
   set_time_limit(180s)
-  (pointer, screen, name) = each([
-    (Pointer.finger, touch_screen(360, 640), "Barn"),
-    (Pointer.mouse, mouse_screen(900, 500), "Beacon"),
+  (pointer, screen, ringed) = each([
+    (Pointer.finger, touch_screen(360, 640), Landmark.barn),
+    (Pointer.mouse, mouse_screen(900, 500), Landmark.beacon),
   ])
   tab = resume(:high_haven, crowd, screen: screen)
-  select(tab, name)
+  select(tab, ringed)
   chart = Chart(tab)
   var aims = Set<Aim>()
   for at in chart.round_ring(18) + tab.bounding_boxes(css(".post circle")).map(center) {
@@ -189,8 +180,8 @@ test "whatever is drawn over it, a press on grass goes to that island, unless it
     if aim == :unsure { continue }
     aims.add(aim)
     pointer.tap(tab, [at])
-    expect selected_name(tab) == if aim is :grass(island) { island } else { name }
-    select(tab, name)
+    expect selected(tab) == if aim is :grass(island) { island } else { ringed }
+    select(tab, ringed)
   }
 
   expect aims.has(:ring) and aims.size > 5
@@ -199,7 +190,7 @@ test "whatever is drawn over it, a press on grass goes to that island, unless it
 test "a double tap pins an island just when both taps were on it" {
   set_time_limit(180s)
   tab = resume(:high_haven, crowd, screen: touch_screen(360, 640))
-  select(tab, "Barn")
+  select(tab, :barn)
   chart = Chart(tab)
 
   // Each two places are within a finger's width, and there's a pair of each kind in each quarter.
@@ -214,20 +205,20 @@ test "a double tap pins an island just when both taps were on it" {
 
   var kinds = Set<(Bool, Bool)>()
   for (first, second) in pairs.values() {
-    select(tab, "Barn")
+    select(tab, :barn)
     Pointer.finger.press(tab, first)
     Pointer.finger.lift(tab)
 
     // The first tap may have moved the ring.
     (was, aim) = (chart.aim(first), Chart(tab).aim(second))
     Pointer.finger.tap(tab, [second])
-    pinned = pinned_name(tab)
+    pins = pinned(tab)
     if aim != :unsure {
       kinds.add((was == :ring, was == aim))
-      expect pinned == if was == aim and aim is :grass(name) { name } else { "" }
+      expect pins == if was == aim and aim is :grass(island) { [island] } else { [] }
     }
 
-    if pinned != "" { tab.click("Unpin") }
+    if pins != [] { tab.click("Unpin") }
   }
 
   expect kinds.size == 4
@@ -244,22 +235,22 @@ test "a tap on an island where Pin then appears only selects it, and the next ta
   set_time_limit(120s)
   tab = zoomed_in(:anvil_head)
   Pointer.finger.tap(tab, [pixel(195, 526)])
-  expect selected_name(tab) == "Orchard" and pinned_name(tab) == "" and tab.is_disabled("Undo")
+  expect selected(tab) == :orchard and pinned(tab) == [] and tab.is_disabled("Undo")
   tab.tap("Pin")
-  expect pinned_name(tab) == "Orchard"
+  expect pinned(tab) == [:orchard]
 }
 
 test "a tap on an island where Alone then appears leaves Tow chosen" {
   set_time_limit(120s)
   tab = zoomed_in(:high_haven)
   Pointer.finger.tap(tab, [pixel(162, 550)])
-  expect selected_name(tab) == "Pond" and chosen_way(tab) == "Tow"
+  expect selected(tab) == :pond and chosen_way(tab) == "Tow"
 }
 
 test "no button of the bar takes a tap, or the focus, from the island that brought it up" {
   set_time_limit(180s)
   tab = open(:first_light, screen: each(phone, sideways_phone))
-  select(tab, "Keep")
+  select(tab, :keep)
   for button in tab.bounding_boxes(css(".toolbar button")).map(center) {
     tab.press("escape")
 
@@ -268,7 +259,7 @@ test "no button of the bar takes a tap, or the focus, from the island that broug
     beside = pixel(0, -70)
     Pointer.mouse.drag(tab, island + beside, button + beside)
     Pointer.finger.tap(tab, [button])
-    expect selected_name(tab) == "Keep" and chosen_way(tab) == "Tow" and tab.is_disabled("Undo")
+    expect selected(tab) == :keep and chosen_way(tab) == "Tow" and tab.is_disabled("Undo")
     expect tab.count(css("button:focus")) == 0
   }
 }
@@ -292,7 +283,7 @@ test "after a press on something else, a button still works by a key or a screen
   each(Pointer.all).tap(tab, [pixel(195, 526)])
   tab.press_in("Alone", "enter")
   tab.press_in("Pin", "space")
-  expect chosen_way(tab) == "Alone" and pinned_name(tab) == "Orchard"
+  expect chosen_way(tab) == "Alone" and pinned(tab) == [:orchard]
   tab.fire_event("Unpin", "click")
-  expect pinned_name(tab) == ""
+  expect pinned(tab) == []
 }

@@ -1,9 +1,9 @@
 // Start over is a step that Undo takes back.
 import test_tabs { BrowserTab, css, open_tab, wait }
 import ./helpers/layouts { larkrise_but_keep, larkrise_with }
+import ./helpers/looking { fitting, is_in_view, pinned, poses }
 import ./helpers/opening { mouse_screen, open, resume }
-import ./helpers/player { drop, fitting, grab, is_in_view, point_at, poses_of }
-import ./rules/chapters { Chapter }
+import ./helpers/player { drop, grab, point_at }
 import ./rules/geometry { Point }
 import ./rules/layout { with_one_moved }
 import ./rules/pose { Pose }
@@ -17,14 +17,6 @@ const keep = 2
 const storm: List<Pose> = [
   Pose(911, 757, 50), Pose(408, -703, 0), Pose(-1127, -812, 274), Pose(-421, 519, 297),
 ]
-
-fn poses(tab: BrowserTab) -> List<Pose> {
-  poses_of(tab, Chapter.larkrise.voyage().puzzle().village)
-}
-
-fn pinned(tab: BrowserTab) -> List<Int> {
-  [0, 1, 2, 3].filter(i => tab.attribute(css("#island-{i}"), "aria-pressed") == "true")
-}
 
 fn start_over(tab: BrowserTab) {
   tab.click("Start over")
@@ -41,11 +33,11 @@ test "one Undo takes back Start over, more go on through the earlier steps, and 
   expect poses(tab) == storm and pinned(tab) == []
 
   tab.click("Undo")
-  expect poses(tab) == larkrise_with(keep: Pose(4300, 0)) and pinned(tab) == [0]
+  expect poses(tab) == larkrise_with(keep: Pose(4300, 0)) and pinned(tab) == [:pond]
   wait(1s)
   expect [0, 1, 2, 3].all(island => is_in_view(tab, island))
   tab.click("Undo")
-  expect poses(tab) == larkrise_but_keep and pinned(tab) == [0]
+  expect poses(tab) == larkrise_but_keep and pinned(tab) == [:pond]
   tab.click("Undo")
   expect poses(tab) == larkrise_but_keep and pinned(tab) == [] and tab.is_disabled("Undo")
 
@@ -77,7 +69,7 @@ test "a fresh try is undone back to the first, which is then the one that's save
   tab.press_in("Pin Mill", "p")
   expect tab.is_disabled("Redo")
   tab.reload()
-  expect poses(tab) == larkrise_but_keep and pinned(tab) == [1] and tab.is_disabled("Undo")
+  expect poses(tab) == larkrise_but_keep and pinned(tab) == [:mill] and tab.is_disabled("Undo")
 }
 
 test "starting over from the storm adds no step, and leaves what can be redone" {

@@ -1,8 +1,10 @@
 // What leaving the page, and coming back, does to the selection.
 import random
 import test_tabs { BrowserTab, css, wait }
+import ./helpers/looking { pinned, selected }
 import ./helpers/opening { open }
-import ./helpers/player { pinned_name, selected_name, tap }
+import ./helpers/player { tap }
+import ./rules/village { Landmark }
 
 with test_tabs
 
@@ -26,19 +28,19 @@ fn with_pond_clicked() -> BrowserTab {
 test "after a look at another tab, P pins the island that a hint or the wheel had selected" {
   set_time_limit(120s)
   tab = with_pond_clicked()
-  name = each("Mill", "Keep")
-  if name == "Mill" { tab.press("h") } else { tab.scroll_by("Pin Keep", 0.0, 100.0) }
+  island = each(Landmark.mill, :keep)
+  if island == :mill { tab.press("h") } else { tab.scroll_by("Pin Keep", 0.0, 100.0) }
   wait(2s)
   look_away(tab)
-  expect selected_name(tab) == name
+  expect selected(tab) == island
   tab.press("p")
-  expect pinned_name(tab) == name
+  expect pinned(tab) == [island]
 }
 
 test "whatever has been done, leaving and coming back changes nothing that the page shows" {
   set_time_limit(180s)
   tab = with_pond_clicked()
-  var rng = random.new(each(1, 2)), seen = Set<Text>()
+  var rng = random.new(each(1, 2)), seen = Set<Landmark?>()
   for _ in 0..16 {
     match rng.below(4) {
       0 => tab.press("h")
@@ -48,13 +50,13 @@ test "whatever has been done, leaving and coming back changes nothing that the p
     }
 
     wait(2s)
-    (before, name) = (tab.screen(), selected_name(tab))
-    seen.add(name)
+    (before, island) = (tab.screen(), selected(tab))
+    seen.add(island)
     look_away(tab)
-    expect selected_name(tab) == name and tab.screen() == before
+    expect selected(tab) == island and tab.screen() == before
   }
 
-  expect seen.has("") and seen.size > 2
+  expect seen.has(none) and seen.size > 2
 }
 
 test "after coming back, Tab and Shift+Tab pick each island, even the one that had the focus" {
@@ -62,11 +64,12 @@ test "after coming back, Tab and Shift+Tab pick each island, even the one that h
   tab = with_pond_clicked()
   tab.press("escape")
   look_away(tab)
-  for (key, name) in [
-    ("shift+tab", ""), ("tab", "Pond"), ("tab", "Mill"), ("tab", "Keep"), ("shift+tab", "Mill"),
-  ] {
+  picks: List<(Text, Landmark?)> = [
+    ("shift+tab", none), ("tab", :pond), ("tab", :mill), ("tab", :keep), ("shift+tab", :mill),
+  ]
+  for (key, island) in picks {
     tab.press(key)
-    expect selected_name(tab) == name
-    if name != "" { look_away(tab) }
+    expect selected(tab) == island
+    if island is not none { look_away(tab) }
   }
 }

@@ -4,8 +4,9 @@ import json
 import random { Rng }
 import test_tabs { BrowserTab, css, wait }
 import ./helpers/layouts { first_light_but_a_pace }
+import ./helpers/looking { middle_of, pinned, poses }
 import ./helpers/opening { resume }
-import ./helpers/player { carry, grab, middle_of, point_at, poses_of, shifted }
+import ./helpers/player { carry, grab, point_at, shifted }
 import ./rules/chapters { Chapter }
 import ./rules/logbook { Logbook }
 import ./rules/umpire { wins }
@@ -15,10 +16,6 @@ with test_tabs
 const keys: List<Text> = [
   "left", "shift+up", "shift+down", "q", "shift+e", "p", "ctrl+z", "ctrl+shift+z",
 ]
-
-fn pins_of(tab: BrowserTab) -> List<Bool> {
-  List.filled_by(3, i => tab.attribute(css("#island-{i}"), "aria-pressed") == "true")
-}
 
 fn ranges_of(tab: BrowserTab) -> List<Text> {
   tab.texts(css(".figures")).map(text => Text(text.cut(',').1 else ""))
@@ -54,6 +51,7 @@ test "whatever is done, pins hold, what's drawn is saved, and the crowd comes ju
   set_time_limit(180s)
   voyage = Chapter.first_light.voyage()
   village = voyage.puzzle().village
+  islands = village.islands.map(island => island.landmark)
   tab = resume(:first_light, first_light_but_a_pace)
   tab.set_frame_rate(2)
   tab.focus(css("#island-1"))
@@ -66,12 +64,12 @@ test "whatever is done, pins hold, what's drawn is saved, and the crowd comes ju
   var rng = random.new(seed), is_aided = false, verdicts = Set<Bool>()
   ranges = ranges_of(tab)
   for _ in 0..40 {
-    (before, pinned) = (poses_of(tab, village), pins_of(tab))
+    (before, was_pinned) = (poses(tab), pinned(tab))
     if do_something(tab, edit rng) { is_aided = true }
     wait(2s)
 
-    after = poses_of(tab, village)
-    for i, is_pinned in pinned { expect not is_pinned or after[i] == before[i] }
+    after = poses(tab)
+    for i, island in islands { expect not was_pinned.has(island) or after[i] == before[i] }
     expect ranges_of(tab) == ranges
 
     is_won = wins(village, after)
@@ -82,7 +80,7 @@ test "whatever is done, pins hold, what's drawn is saved, and the crowd comes ju
     logbook = json.decode<Logbook>(tab.stored(:local, "logbook") else "")
     expect logbook.game_for(voyage) is some(saved)
       and saved.layout.poses == after
-      and saved.layout.pins == pins_of(tab)
+      and saved.layout.pins == islands.map(island => pinned(tab).has(island))
       and saved.is_aided == is_aided
     expect (logbook.honor_of(:first_light) != :unfinished) == verdicts.has(true)
   }

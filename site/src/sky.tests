@@ -1,41 +1,34 @@
-import test_tabs { BrowserTab, css, open_tab, wait }
+import test_tabs { css, open_tab, wait }
 import ./helpers/layouts { first_light_with }
+import ./helpers/looking { is_near, middle_of, pose_of, poses, sky, view_box }
 import ./helpers/opening { resume }
-import ./helpers/player {
-  carry, drop, grab, is_near, middle_of, point_at, pose_of, poses_of, shifted, sky, spin, tap,
-}
-import ./rules/chapters { Chapter }
+import ./helpers/player { carry, drop, grab, point_at, shifted, spin, tap }
 import ./rules/pose { Pose }
-import ./rules/village { Village }
 
 with test_tabs
 
-fn first_village() -> Village { Chapter.first_light.voyage().puzzle().village }
-
-fn view_box(tab: BrowserTab) -> Text? { tab.attribute(sky(), "viewBox") }
-
 test "an island follows the pointer from where it was gripped, and the others stay" {
   tab = open_tab("/")
-  before = poses_of(tab, first_village())
+  before = poses(tab)
   grip = shifted(before[0].middle(), 120, -60)
   point_at(tab, grip)
   tab.pointer_down()
   point_at(tab, shifted(grip, -150, 200))
   drop(tab)
 
-  after = poses_of(tab, first_village())
+  after = poses(tab)
   expect is_near(after[0].middle(), shifted(before[0].middle(), -150, 200))
   expect after[0].degrees == before[0].degrees and after[1..] == before[1..]
 
   point_at(tab, grip)
-  expect poses_of(tab, first_village()) == after
+  expect poses(tab) == after
 }
 
 test "a tap selects an island without moving it, and a tap on the sky lets it go" {
   tab = open_tab("/")
-  before = poses_of(tab, first_village())
+  before = poses(tab)
   tap(tab, 1)
-  expect tab.count(css(".ring")) == 1 and poses_of(tab, first_village()) == before
+  expect tab.count(css(".ring")) == 1 and poses(tab) == before
   tab.point_at(css(".stage"), 5.0, 300.0)
   tab.pointer_down()
   tab.pointer_up()
@@ -44,15 +37,15 @@ test "a tap selects an island without moving it, and a tap on the sky lets it go
 
 test "the ring and the wheel spin an island where it is" {
   tab = open_tab("/")
-  before = pose_of(tab, first_village(), 2)
+  before = pose_of(tab, 2)
   tap(tab, 2)
   spin(tab, 130)
-  spun = pose_of(tab, first_village(), 2)
+  spun = pose_of(tab, 2)
   expect spun.middle() == before.middle()
   expect 129 <= (spun.degrees - before.degrees).floor_mod(360) <= 131
 
   tab.scroll_by(css("#island-2"), 0.0, -100.0)
-  expect pose_of(tab, first_village(), 2).degrees == (spun.degrees - 5).floor_mod(360)
+  expect pose_of(tab, 2).degrees == (spun.degrees - 5).floor_mod(360)
 }
 
 test "a touch that's interrupted, or joined by a second finger, puts its island back" {
@@ -79,12 +72,12 @@ test "a touch that's interrupted, or joined by a second finger, puts its island 
 
 test "dragging the sky moves only the view, and a button brings the village back" {
   tab = open_tab("/")
-  (framed, before) = (view_box(tab), poses_of(tab, first_village()))
+  (framed, before) = (view_box(tab), poses(tab))
   tab.point_at(css(".stage"), 5.0, 300.0)
   tab.pointer_down()
   tab.point_at(css(".stage"), 600.0, 300.0)
   drop(tab)
-  expect view_box(tab) != framed and poses_of(tab, first_village()) == before
+  expect view_box(tab) != framed and poses(tab) == before
   tab.click("Show all")
   wait(1s)
   expect view_box(tab) == framed
@@ -138,11 +131,11 @@ test "a drag is given up if the window loses the focus, since its end may never 
 
 test "over open sky the wheel zooms, and a view that the player chose outlasts a move" {
   tab = open_tab("/")
-  (framed, before) = (view_box(tab), poses_of(tab, first_village()))
+  (framed, before) = (view_box(tab), poses(tab))
   tap(tab, 2)
   tab.scroll_by(sky(), 0.0, -200.0)
   zoomed = view_box(tab)
-  expect zoomed != framed and poses_of(tab, first_village()) == before
+  expect zoomed != framed and poses(tab) == before
   tab.press("shift+down")
   wait(1s)
   expect view_box(tab) == zoomed

@@ -2,16 +2,12 @@
 import random
 import test_tabs { BrowserTab, css, open_tab, wait }
 import ./helpers/layouts { first_light_but_a_pace }
+import ./helpers/looking { is_near, middle_of, poses }
 import ./helpers/opening { resume }
-import ./helpers/player { drop, grab, is_near, middle_of, point_at, poses_of, shifted }
-import ./rules/chapters { Chapter }
+import ./helpers/player { drop, grab, point_at, shifted }
 import ./rules/pose { Pose }
 
 with test_tabs
-
-fn poses(tab: BrowserTab) -> List<Pose> {
-  poses_of(tab, Chapter.first_light.voyage().puzzle().village)
-}
 
 fn two_tabs() -> (BrowserTab, BrowserTab) {
   first = resume(:first_light, first_light_but_a_pace)

@@ -1,46 +1,38 @@
 import test_tabs { BrowserTab, css, open_tab }
+import ./helpers/looking { chosen_way, drawn_state, middle_of, pose_of, poses }
 import ./helpers/opening { Screen, desktop, open, phone, resume }
-import ./helpers/player {
-  carry, chosen_way, drawn_state, grab, middle_of, pin, place, point_at, pose_of, poses_of, shifted,
-  tap,
-}
-import ./rules/chapters { Chapter }
+import ./helpers/player { carry, grab, pin, place, point_at, shifted, tap }
 import ./rules/geometry { Point }
 import ./rules/pose { Pose }
-import ./rules/puzzle { Puzzle }
 import ./rules/samples { moored_high_haven }
 
 with test_tabs
 
-fn first_puzzle() -> Puzzle { Chapter.first_light.voyage().puzzle() }
-
 test "the buttons spin the selected island, each its own way" {
   tab = open_tab("/")
-  village = first_puzzle().village
-  before = pose_of(tab, village, 1)
+  before = pose_of(tab, 1)
   tap(tab, 1)
-  expect tab.texts(css(".toolbar strong")) == [village.name_of(1)]
+  expect tab.texts(css(".toolbar strong")) == ["Pond"]
   tab.click("Spin right")
-  expect pose_of(tab, village, 1) == Pose(before.x, before.y, before.degrees + 10)
+  expect pose_of(tab, 1) == Pose(before.x, before.y, before.degrees + 10)
   tab.click("Spin left")
   tab.click("Spin left")
-  expect pose_of(tab, village, 1) == Pose(before.x, before.y, before.degrees - 10)
+  expect pose_of(tab, 1) == Pose(before.x, before.y, before.degrees - 10)
 }
 
 test "a pinned island can't be dragged or spun, and the page says why once" {
   tab = open_tab("/")
-  village = first_puzzle().village
-  before = poses_of(tab, village)
+  before = poses(tab)
   pin(tab, 0)
   expect tab.count(css(".pin")) == 1 and tab.is_disabled("Spin left")
   carry(tab, 0, shifted(before[0].middle(), 300, 0))
   tab.scroll_by(css("#island-0"), 0.0, 100.0)
-  expect poses_of(tab, village) == before
-  expect tab.count(css(".toast"), showing: "{village.name_of(0)} is pinned") == 1
+  expect poses(tab) == before
+  expect tab.count(css(".toast"), showing: "Pines is pinned") == 1
 
   tab.click("Unpin")
   carry(tab, 0, shifted(before[0].middle(), 300, 0))
-  expect tab.count(css(".pin")) == 0 and pose_of(tab, village, 0) != before[0]
+  expect tab.count(css(".pin")) == 0 and pose_of(tab, 0) != before[0]
 }
 
 test "a double click pins an island, and another unpins it" {
@@ -54,9 +46,8 @@ test "a double click pins an island, and another unpins it" {
 
 test "a bridge that fits tows a free island, but strains and snaps against a pinned one" {
   tab = open_tab("/")
-  village = first_puzzle().village
-  place(tab, village, 0, Pose(-900, -540))
-  place(tab, village, 1, Pose(255, -600))
+  place(tab, 0, Pose(-900, -540))
+  place(tab, 1, Pose(255, -600))
   expect drawn_state(tab, 2) == "fits"
 
   carry(tab, 1, Point { x: 800, y: -600 })

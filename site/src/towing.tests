@@ -1,7 +1,8 @@
 // Towing spares the bridges between other islands.
 import test_tabs { BrowserTab, wait }
+import ./helpers/looking { is_near, middle_of, poses, village_of }
 import ./helpers/opening { open }
-import ./helpers/player { drop, is_near, middle_of, pin, point_at, poses_of, shifted, tap }
+import ./helpers/player { drop, pin, point_at, shifted, tap }
 import ./rules/chapters { Chapter }
 import ./rules/geometry { Point }
 import ./rules/umpire { is_in_range }
@@ -16,10 +17,9 @@ fn moored_by_hints(chapter: Chapter, hints: Int) -> BrowserTab {
   tab
 }
 
-fn expect_others_in_range(tab: BrowserTab, chapter: Chapter, held: Int) {
-  village = chapter.voyage().puzzle().village
-  poses = poses_of(tab, village)
-  expect village.bridges.filter(it => not it.touches(held) and not is_in_range(it, poses)) == []
+fn expect_others_in_range(tab: BrowserTab, held: Int) {
+  (village, drawn) = (village_of(tab), poses(tab))
+  expect village.bridges.filter(it => not it.touches(held) and not is_in_range(it, drawn)) == []
 }
 
 test "a long drag in High Haven, with or without a pin, leaves the other bridges in range" {
@@ -42,7 +42,7 @@ test "a long drag in High Haven, with or without a pin, leaves the other bridges
 
   drop(tab)
   expect is_near(middle_of(tab, held), to) and (middle_of(tab, pines) == pines_before) == is_pinning
-  expect_others_in_range(tab, :high_haven, held)
+  expect_others_in_range(tab, held)
 }
 
 test "as keys spin Pines half way round, the bridge from Pond to Keep stays in range" {
@@ -51,6 +51,6 @@ test "as keys spin Pines half way round, the bridge from Pond to Keep stays in r
   tap(tab, 0)
   for _ in 0..12 {
     tab.press("shift+e")
-    expect_others_in_range(tab, :first_light, 0)
+    expect_others_in_range(tab, 0)
   }
 }

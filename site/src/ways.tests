@@ -1,12 +1,9 @@
 // Choosing a way to move, and moving an island alone.
 import test_tabs { BrowserTab, css, open_tab, wait }
+import ./helpers/looking { chosen_way, fitting, is_near, poses }
 import ./helpers/opening { resume }
-import ./helpers/player {
-  carry, chosen_way, drop, fitting, grab, is_near, point_at, poses_of, spin, tap,
-}
-import ./rules/chapters { Chapter }
+import ./helpers/player { carry, drop, grab, point_at, spin, tap }
 import ./rules/geometry { Point }
-import ./rules/pose { Pose }
 import ./rules/samples { moored_larkrise }
 
 with test_tabs
@@ -15,10 +12,6 @@ fn larkrise() -> BrowserTab {
   tab = resume(:larkrise, moored_larkrise)
   tab.set_frame_rate(2)
   tab
-}
-
-fn poses(tab: BrowserTab) -> List<Pose> {
-  poses_of(tab, Chapter.larkrise.voyage().puzzle().village)
 }
 
 test "Alone lifts one island out of a moored village, and a reload chooses Tow again" {

@@ -1,7 +1,8 @@
 import test_tabs { BrowserTab, css, open_tab, wait }
 import ./helpers/layouts { first_light_but_keep, keep_home }
+import ./helpers/looking { numbers_in }
 import ./helpers/opening { resume }
-import ./helpers/player { carry, drop, grab, numbers_in, pin, place, point_at }
+import ./helpers/player { carry, drop, grab, pin, place, point_at }
 import ./rules/chapters { Chapter }
 import ./rules/geometry { Point, distance }
 import ./rules/pose { Pose }
@@ -12,13 +13,12 @@ fn heading(tab: BrowserTab) -> Text { tab.texts(css("aside h2")).join("") }
 
 test "the first village can be won by hand, in a layout that isn't the one it was made from" {
   tab = open_tab("/")
-  village = Chapter.first_light.voyage().puzzle().village
   carry(tab, 2, Point { x: 900, y: -900 })
-  place(tab, village, 0, Pose(-500, -500, 95))
+  place(tab, 0, Pose(-500, -500, 95))
   pin(tab, 0)
-  place(tab, village, 1, Pose(-470, 690, 85))
+  place(tab, 1, Pose(-470, 690, 85))
   pin(tab, 1)
-  place(tab, village, 2, Pose(560, 20, 90))
+  place(tab, 2, Pose(560, 20, 90))
   expect heading(tab) == "First Light is moored!"
 
   tab.click("On to Larkrise")
