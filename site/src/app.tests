@@ -1,4 +1,5 @@
 import test_tabs { css, open_tab }
+import ./helpers/looking { islands }
 import ./helpers/opening { phone, sideways_phone, tab_on }
 import ./helpers/player { tap }
 
@@ -27,7 +28,7 @@ test "each island has a name of its own" {
 test "on a phone, held either way, nothing is cut off and the buttons cover no island" {
   tab = tab_on(each(phone, sideways_phone))
   tab.visit("/?village=high_haven&seed=123456")
-  tap(tab, 0)
+  tap(tab, islands(tab)[0])
   expect not tab.overflows_horizontally(css("html, header, aside"))
 
   toolbar = tab.bounding_box(css(".toolbar"))

@@ -1,7 +1,7 @@
 import json
 import random
 import test_tabs { BrowserTab, css, open_blank_tab, open_tab }
-import ./helpers/looking { middle_of, poses }
+import ./helpers/looking { any_island, islands, middle_of, poses }
 import ./helpers/opening { mouse_screen, resume, tab_on }
 import ./helpers/player { carry, pin, shifted }
 import ./rules/chapters { Chapter, Voyage, seed_count }
@@ -36,8 +36,8 @@ test "each village has the islands and the bridges that its entry promises" {
 test "a game is as it was left, after a reload or a visit to another village" {
   tab = open_tab("/")
   choose(tab, "Thistledown")
-  carry(tab, 4, shifted(middle_of(tab, 4), 200, 100))
-  pin(tab, 4)
+  carry(tab, :orchard, shifted(middle_of(tab, :orchard), 200, 100))
+  pin(tab, :orchard)
   left = poses(tab)
 
   choose(tab, "First Light")
@@ -59,7 +59,7 @@ test "a made-up village's address opens the same one in another browser" {
 test "a village that's taken up on a later visit has its address too" {
   set_time_limit(120s)
   tab = open_tab("/?village=larkrise&seed=4242")
-  tab.press_in(css("#island-0"), "p")
+  tab.press_in(any_island(), "p")
   tab.visit("/")
   expect shown_title(tab) == "Larkrise no. 4242"
   expect shown_title(open_tab(tab.address(), browser: "friend")) == "Larkrise no. 4242"
@@ -82,7 +82,7 @@ test "however a village is reached, its address opens it for a friend and after 
 
   title = shown_title(tab)
   expect shown_title(open_tab(tab.address(), browser: "friend")) == title
-  open_tab("/?village=kites_rest").press_in(css("#island-0"), "p")
+  open_tab("/?village=kites_rest").press_in(any_island(), "p")
   tab.reload()
   expect shown_title(tab) == title
 }
@@ -99,9 +99,9 @@ test "a bad address or a damaged logbook opens the first village" {
 test "two tabs that play different villages keep both games" {
   first = open_tab("/?village=larkrise")
   second = open_tab("/?village=thistledown")
-  pin(first, 0)
-  pin(second, 0)
-  pin(first, 1)
+  pin(first, :pond)
+  pin(second, :keep)
+  pin(first, :mill)
   first.reload()
   second.reload()
   expect first.count(css(".pin")) == 2 and second.count(css(".pin")) == 1
@@ -110,7 +110,7 @@ test "two tabs that play different villages keep both games" {
 test "the game goes on when the browser has no room to save it" {
   tab = open_tab("/")
   tab.set_storage_full(true)
-  pin(tab, 0)
+  pin(tab, :pines)
   expect tab.count(css(".pin")) == 1
   tab.press("ctrl+z")
   expect tab.count(css(".pin")) == 0
@@ -155,7 +155,7 @@ test "rolling the dice, however often, doesn't throw away a game that's under wa
   set_time_limit(180s)
   tab = open_tab("/?village=larkrise")
   tab.set_frame_rate(2)
-  tab.press_in(css("#island-0"), "p")
+  tab.press_in(any_island(), "p")
   for _ in 0..40 { choose(tab, "Another like First Light") }
   choose(tab, "Larkrise")
   expect tab.count(css(".pin")) == 1
@@ -166,7 +166,7 @@ test "a game in a made-up village can be found again after a look at another" {
   tab = open_tab("/")
   choose(tab, "Another like Larkrise")
   title = shown_title(tab)
-  tab.press_in(css("#island-0"), "p")
+  tab.press_in(any_island(), "p")
   choose(tab, "Larkrise")
   choose(tab, title)
   expect shown_title(tab) == title and tab.count(css(".pin")) == 1
@@ -195,7 +195,7 @@ test "every game in a full logbook can be taken up from the list, even on a phon
   for saved in games {
     choose(tab, saved.voyage.title())
     expect shown_title(tab) == saved.voyage.title()
-    expect middle_of(tab, 0) == saved.layout.poses[0].middle()
+    expect middle_of(tab, islands(tab)[0]) == saved.layout.poses[0].middle()
   }
 
   tab.click(css("#village"))
@@ -207,11 +207,11 @@ test "forty finished games don't push out an unfinished one, though forty unfini
   are_won = each(true, false)
   tab = open_tab("/?village=high_haven")
   tab.set_reduced_motion(true)
-  tab.press_in(css("#island-0"), "shift+left")
+  tab.press_in(any_island(), "shift+left")
   left = poses(tab)
   for seed in 101..=140 {
     tab.visit("/?village=first_light&seed={seed}")
-    tab.press_in(css("#island-0"), "left")
+    tab.press_in(any_island(), "left")
     while are_won and tab.is_enabled("Hint") { tab.click("Hint") }
   }
 

@@ -14,7 +14,7 @@ Silence is Speaker {
 
 test "a bell rings as bridges come to fit and a peal for the win, but not for opening a village" {
   tab = resume(:first_light, first_light_but_keep)
-  grab(tab, 2)
+  grab(tab, :keep)
   expect Speaker.ring.calls.size == 0
   point_at(tab, keep_home)
   expect Speaker.ring.calls.size == 1
@@ -41,7 +41,7 @@ test "a win rings in the tab that it's won in, and not in another that follows i
   set_time_limit(120s)
   tab = resume(:first_light, first_light_but_keep)
   follower = open_tab("/")
-  grab(tab, 2)
+  grab(tab, :keep)
   point_at(tab, keep_home)
   drop(tab)
   expect follower.is_visible("First Light is moored!") and Speaker.ring.calls.size == 8

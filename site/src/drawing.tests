@@ -7,6 +7,7 @@ import ./helpers/opening { open, resume }
 import ./helpers/player { pin, tap }
 import ./rules/geometry { Point, distance }
 import ./rules/pose { Pose }
+import ./rules/village { Landmark }
 
 with test_tabs
 
@@ -41,7 +42,7 @@ test "a bridge runs between its own posts with all its planks, and sags more as 
 test "a band goes round the far post, from the bridge's least gap to its greatest" {
   tab = with_gap(700)
   expect tab.count(css(".band")) == 0
-  (island, far_post) = each([(0, 1096), (1, 396)])
+  (island, far_post) = each([(Landmark.pines, 1096), (Landmark.pond, 396)])
   tap(tab, island)
   band =
     ["cx", "cy", "r", "stroke-width"].map(name => numbers_in(tab, ".band:last-of-type", name)[0])
@@ -80,6 +81,6 @@ test "a snapped bridge hangs from both of its posts, and a pin is stuck in its o
   tab = with_gap(700)
   starts = [5, 6].map(n => numbers_in(tab, ".scenery > :nth-child({n}) .loose-end .planks", "d"))
   expect starts[0][..2] == [396, -176] and starts[1][..2] == [1096, -176]
-  pin(tab, 2)
+  pin(tab, :keep)
   expect numbers_in(tab, ".pin", "transform") == [150, 1810]
 }

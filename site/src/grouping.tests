@@ -1,8 +1,11 @@
 // Moving a group as one.
 import test_tabs { BrowserTab, css, open_tab, wait }
 import ./art/bridge { hue }
-import ./helpers/layouts { larkrise_with }
-import ./helpers/looking { fitting, is_in_view, numbers_in, poses, view_box, village_of }
+import ./helpers/layouts { larkrise_with, with_island_at }
+import ./helpers/looking {
+  fitting, index_of, is_all_in_view, islands, middle_of, moved_from, numbers_in, pose_of, poses,
+  target_of, view_box, village_of,
+}
 import ./helpers/opening { resume }
 import ./helpers/player { carry, drop, grab, pin, point_at, shifted, spin }
 import ./rules/chapters { Chapter }
@@ -10,76 +13,78 @@ import ./rules/geometry { Point, distance }
 import ./rules/pose { Pose }
 import ./rules/reading { letter }
 import ./rules/samples { moored_high_haven, moored_larkrise }
+import ./rules/village { Landmark }
 
 with test_tabs
 
-fn grouped(chapter: Chapter, layout: List<Pose>, island: Int) -> BrowserTab {
+fn grouped(chapter: Chapter, layout: List<Pose>, island: Landmark) -> BrowserTab {
   tab = resume(chapter, layout)
   tab.set_frame_rate(2)
-  tab.press_in(css("#island-{island}"), "g")
+  tab.press_in(target_of(island), "g")
   tab
 }
 
 fn bar(tab: BrowserTab) -> Text { tab.texts(css(".toolbar strong")).join("") }
 
-fn marked(tab: BrowserTab) -> List<Int> {
-  List.filled_by(10, i => Int(i)).filter(i => tab.count(css("#member-{i} .dashes")) == 1)
+fn marked(tab: BrowserTab) -> List<Landmark> {
+  islands(tab).filter(island => tab.count(css("#member-{index_of(tab, island)} .dashes")) == 1)
 }
 
 fn slid(pose: Pose, dx: Int, dy: Int) -> Pose { Pose(pose.x + dx, pose.y + dy, pose.degrees) }
 
 test "a group stops at pins, Escape puts it back, and a pinned island moves nothing" {
   set_time_limit(120s)
-  (keep, beacon, stones, pines, chapel) = (1, 2, 3, 6, 8)
-  tab = grouped(:high_haven, moored_high_haven, chapel)
+  tab = grouped(:high_haven, moored_high_haven, :chapel)
   tab.click("Zoom out")
-  for island in [keep, beacon] { pin(tab, island) }
-  goal = shifted(moored_high_haven[chapel].middle(), -3000, 0)
-  grab(tab, chapel)
+  for island in [Landmark.keep, :beacon] { pin(tab, island) }
+  goal = shifted(middle_of(tab, :chapel), -3000, 0)
+  grab(tab, :chapel)
   point_at(tab, goal)
   expect bar(tab) == "Chapel and 2 more" and fitting(tab) == "ABCEFHIJKMNOP"
-  expect marked(tab) == [stones, pines, chapel]
+  expect marked(tab) == [:stones, :pines, :chapel]
   expect tab.texts(css(".toolbar [role=status]")) == ["Group moves Stones, Pines and Chapel."]
 
-  carried = poses(tab)
-  (dx, dy) = (carried[chapel].x + 2330, carried[chapel].y - 1380)
+  (dx, dy) = (middle_of(tab, :chapel).x + 2330, middle_of(tab, :chapel).y - 1380)
   expect (dx + 3000).abs() <= 15 and dy.abs() <= 15
-  for i, pose in moored_high_haven {
-    expect carried[i] == if [stones, pines, chapel].has(i) { slid(pose, dx, dy) } else { pose }
+  expect moved_from(tab, moored_high_haven) == [:stones, :pines, :chapel]
+  for island in marked(tab) {
+    expect pose_of(tab, island) == slid(moored_high_haven[index_of(tab, island)], dx, dy)
   }
 
   tab.press("escape")
   drop(tab)
   expect poses(tab) == moored_high_haven
-  carry(tab, keep, shifted(moored_high_haven[keep].middle(), 500, 0))
+  carry(tab, :keep, shifted(middle_of(tab, :keep), 500, 0))
   expect poses(tab) == moored_high_haven and bar(tab) == "Keep" and marked(tab) == []
 }
 
 test "a run of nudges collects nobody in passing, until the way to move is changed" {
   set_time_limit(120s)
   start = larkrise_with(keep: Pose(4000, 0), chapel: Pose(-280, -2620, 329))
-  tab = grouped(:larkrise, start, 0)
+  tab = grouped(:larkrise, start, :pond)
   expect fitting(tab) == "AC"
   for press in 1..=10 {
     tab.press("shift+up")
     expect fitting(tab).contains("D") == (press >= 5) and bar(tab) == "Pond and 1 more"
   }
 
-  expect poses(tab) == [Pose(20, -1300, 299), Pose(-730, -1870, 340)] + start[2..]
+  expect moved_from(tab, start) == [:pond, :mill]
+  expect pose_of(tab, :pond) == Pose(20, -1300, 299)
+    and pose_of(tab, :mill) == Pose(-730, -1870, 340)
   tab.click("Group")
-  expect bar(tab) == "Pond and 1 more" and marked(tab) == [0, 1]
+  expect bar(tab) == "Pond and 1 more" and marked(tab) == [:pond, :mill]
   for _ in 0..3 { tab.press("g") }
-  expect bar(tab) == "Pond and 2 more" and marked(tab) == [0, 1, 3]
+  expect bar(tab) == "Pond and 2 more" and marked(tab) == [:pond, :mill, :chapel]
   tab.click("Undo")
   expect poses(tab) == start and tab.is_disabled("Undo")
 }
 
 test "at the edge of the sky the whole group stops" {
   set_time_limit(120s)
-  tab = grouped(:larkrise, moored_larkrise.map(pose => slid(pose, 11_000, 0)), 0)
+  tab = grouped(:larkrise, moored_larkrise.map(pose => slid(pose, 11_000, 0)), :pond)
   for _ in 0..10 { tab.press("shift+right") }
   stopped = moored_larkrise.map(pose => slid(pose, 11_440, 0))
-  expect poses(tab) == stopped and stopped[2] == Pose(12_000, -1120, 5)
+  expect poses(tab) == stopped and pose_of(tab, :keep) == Pose(12_000, -1120, 5)
   expect tab.is_visible("Larkrise is moored!")
   tab.press("e")
   expect poses(tab) == stopped
@@ -97,29 +102,27 @@ fn are_close(found: [Pose], expected: [Pose]) -> Bool {
 // Beacon, Stones and Chapel fit together, but are far to the west and a quarter turn out.
 fn in_two_parts() -> List<Pose> {
   var layout = copy moored_high_haven
-  layout[2] = Pose(-4390, 540, 84)
-  layout[3] = Pose(-5570, 770, 78)
-  layout[8] = Pose(-5230, -400, 92)
-  layout
+  layout = with_island_at(:high_haven, layout, :beacon, Pose(-4390, 540, 84))
+  layout = with_island_at(:high_haven, layout, :stones, Pose(-5570, 770, 78))
+  with_island_at(:high_haven, layout, :chapel, Pose(-5230, -400, 92))
 }
 
 test "a part of a village is spun and carried to the rest, for a star, and undone in two steps" {
   set_time_limit(120s)
-  tab = grouped(:high_haven, in_two_parts(), 2)
+  tab = grouped(:high_haven, in_two_parts(), :beacon)
   expect bar(tab) == "Beacon and 2 more" and fitting(tab).size == 15
   for _ in 0..9 { tab.click("Spin left") }
-  spun = poses(tab)
-  expect are_close([spun[3], spun[8]], [Pose(-4160, 1720, 348), Pose(-5330, 1380, 2)])
+  spun = [pose_of(tab, :stones), pose_of(tab, :chapel)]
+  expect are_close(spun, [Pose(-4160, 1720, 348), Pose(-5330, 1380, 2)])
   expect fitting(tab).size == 15
 
   wait(2s)
-  grab(tab, 2)
+  grab(tab, :beacon)
   point_at(tab, Point { x: -1390, y: 540 })
   expect tab.is_visible("That's it. Let go!")
   drop(tab)
   expect tab.is_visible("High Haven is moored!") and tab.has_text(css("aside"), "without a hint")
-  moored = poses(tab)
-  expect [0, 1, 4, 5, 6, 7, 9].all(i => moored[i] == moored_high_haven[i])
+  expect moved_from(tab, in_two_parts()) == [:beacon, :stones, :chapel]
 
   for _ in 0..2 { tab.click("Undo") }
   expect poses(tab) == in_two_parts() and tab.is_disabled("Undo")
@@ -134,7 +137,7 @@ const quarter_turned: List<Pose> = [
 
 test "a village with a bridge at its very limit stays moored all the way round" {
   set_time_limit(180s)
-  tab = grouped(:larkrise, moored_larkrise, 0)
+  tab = grouped(:larkrise, moored_larkrise, :pond)
   for press in 1..=120 {
     tab.press("e")
     expect tab.is_visible("Larkrise is moored!")
@@ -146,17 +149,17 @@ test "a village with a bridge at its very limit stays moored all the way round" 
 
 test "the ring and the wheel spin the whole group, and a hint moves one island" {
   set_time_limit(120s)
-  tab = grouped(:high_haven, in_two_parts(), 2)
+  tab = grouped(:high_haven, in_two_parts(), :beacon)
   spin(tab, 40)
-  tab.scroll_by(css("#island-2"), 0.0, 100.0)
-  spun = poses(tab)
-  turns = List.filled_by(10, i => in_two_parts()[i].turn_to(spun[i]))
-  expect 43 <= turns[2] <= 47 and turns == [0, 0, turns[2], turns[2], 0, 0, 0, 0, turns[2], 0]
+  tab.scroll_by(target_of(:beacon), 0.0, 100.0)
+  (start, spun) = (in_two_parts(), poses(tab))
+  expect moved_from(tab, start) == [:beacon, :stones, :chapel]
+  turns = marked(tab).map(island => index_of(tab, island)).map(i => start[i].turn_to(spun[i]))
+  expect 43 <= turns[0] <= 47 and turns == List.filled(3, turns[0])
 
   tab.click("Hint")
   wait(2s)
-  hinted = poses(tab)
-  expect List.filled_by(10, i => hinted[i] != spun[i]).count(has_moved => has_moved) == 1
+  expect moved_from(tab, spun).size == 1
 }
 
 // The letter of each band, and the post that it goes round.
@@ -172,12 +175,12 @@ fn bands(tab: BrowserTab) -> List<(Text, Point)> {
 
 test "only Group marks members, and its bands go round the outside posts of their bridges" {
   set_time_limit(120s)
-  tab = grouped(:high_haven, in_two_parts(), 2)
+  tab = grouped(:high_haven, in_two_parts(), :beacon)
   bridges = village_of(tab).bridges
-  orchard = (Text("E"), moored_high_haven[4].place(bridges[4].to.tip))
-  keep = (Text("H"), moored_high_haven[1].place(bridges[7].from.tip))
-  pines = (Text("I"), moored_high_haven[6].place(bridges[8].to.tip))
-  expect marked(tab) == [2, 3, 8] and bands(tab) == [orchard, keep, pines]
+  orchard = (Text("E"), pose_of(tab, :orchard).place(bridges[4].to.tip))
+  keep = (Text("H"), pose_of(tab, :keep).place(bridges[7].from.tip))
+  pines = (Text("I"), pose_of(tab, :pines).place(bridges[8].to.tip))
+  expect marked(tab) == [:beacon, :stones, :chapel] and bands(tab) == [orchard, keep, pines]
   for _ in 0..2 {
     tab.press("g")
     expect marked(tab) == [] and bands(tab) == [orchard, keep] and bar(tab) == "Beacon"
@@ -186,39 +189,39 @@ test "only Group marks members, and its bands go round the outside posts of thei
 
 test "a bridge between two members has no band, even if it doesn't fit" {
   set_time_limit(120s)
-  tab = grouped(:larkrise, larkrise_with(chapel: Pose(-280, -2130, 329)), 3)
-  expect not fitting(tab).contains("D") and marked(tab) == [0, 1, 2, 3] and bands(tab) == []
+  tab = grouped(:larkrise, larkrise_with(chapel: Pose(-280, -2130, 329)), :chapel)
+  expect not fitting(tab).contains("D") and marked(tab) == islands(tab) and bands(tab) == []
 }
 
 test "however a group is moved, the view takes in its members once it's put down" {
   set_time_limit(180s)
-  tab = grouped(:larkrise, moored_larkrise, 0)
+  tab = grouped(:larkrise, moored_larkrise, :pond)
   tab.resize(1280, 520)
   tab.click("Show all")
   wait(2s)
   if each(false, true) { tab.click("Zoom in") }
   match each("drag", "keys", "buttons", "wheel") {
-    "drag" => carry(tab, 1, shifted(moored_larkrise[1].middle(), 0, -700))
+    "drag" => carry(tab, :mill, shifted(middle_of(tab, :mill), 0, -700))
     "keys" => for _ in 0..12 { tab.press("shift+e") }
     "buttons" => for _ in 0..18 { tab.click("Spin right") }
     else => {
-      tab.scroll_by(css("#island-1"), 0.0, 300.0)
+      tab.scroll_by(target_of(:mill), 0.0, 300.0)
       steady = view_box(tab)
-      for _ in 0..11 { tab.scroll_by(css("#island-1"), 0.0, 300.0) }
+      for _ in 0..11 { tab.scroll_by(target_of(:mill), 0.0, 300.0) }
       expect view_box(tab) == steady
     }
   }
 
   wait(2s)
-  expect poses(tab) != moored_larkrise and [0, 1, 2, 3].all(i => is_in_view(tab, i))
+  expect poses(tab) != moored_larkrise and is_all_in_view(tab)
 }
 
 test "a view that the player chose stays as it is while all the members are in sight" {
   set_time_limit(120s)
-  tab = grouped(:high_haven, in_two_parts(), 2)
+  tab = grouped(:high_haven, in_two_parts(), :beacon)
   tab.click("Zoom out")
   chosen = view_box(tab)
-  carry(tab, 2, Point { x: -4000, y: 900 })
+  carry(tab, :beacon, Point { x: -4000, y: 900 })
   tab.press("shift+e")
   wait(2s)
   expect poses(tab) != in_two_parts() and view_box(tab) == chosen
@@ -226,13 +229,13 @@ test "a view that the player chose stays as it is while all the members are in s
 
 test "two tabs take turns with a group, and one's move ends the other's drag" {
   set_time_limit(120s)
-  first = grouped(:larkrise, moored_larkrise, 0)
+  first = grouped(:larkrise, moored_larkrise, :pond)
   second = open_tab("/")
   second.set_frame_rate(2)
-  second.press_in("Pin Pond", "g")
+  second.press_in(target_of(:pond), "g")
   for tab in [first, second, first, second, first] { tab.press("shift+e") }
 
-  grab(first, 0)
+  grab(first, :pond)
   point_at(first, Point { x: 300, y: -300 })
   second.press("shift+e")
   drop(first)

@@ -1,13 +1,17 @@
 import json
 import random
 import test_tabs { BrowserTab, becomes_true, css, role, wait }
-import ./helpers/layouts { first_light_but_keep, first_light_with, keep_home, larkrise_but_keep }
-import ./helpers/looking { fitting, middle_of, poses }
+import ./helpers/layouts {
+  first_light_but_keep, first_light_with, keep_home, larkrise_but_keep, with_island_at,
+}
+import ./helpers/looking { fitting, middle_of, moved_from, poses, target_of }
 import ./helpers/opening { open, resume }
 import ./helpers/player { carry, grab, pin }
 import ./rules/chapters { Chapter }
 import ./rules/logbook { Logbook }
 import ./rules/pose { Pose }
+import ./rules/samples { moored_high_haven }
+import ./rules/village { Landmark }
 
 with test_tabs
 
@@ -27,13 +31,13 @@ test "a hint moves one island, and it's remembered after an Undo and a reload" {
   expect poses(tab) == first_light_with()
   tab.click("Undo")
   tab.reload()
-  carry(tab, 2, keep_home)
+  carry(tab, :keep, keep_home)
   expect tab.texts(css(".verdict")) == ["Every bridge fits, and the whole village is out walking."]
 }
 
 test "a hint leaves a pinned island where it is, and says so" {
   tab = resume(:first_light, first_light_but_keep)
-  pin(tab, 2)
+  pin(tab, :keep)
   before = poses(tab)
   tab.click("Hint")
   wait(1s)
@@ -47,9 +51,9 @@ test "a flight is cut short by an Undo, or by leaving for another village" {
   tab = resume(:first_light, first_light_but_keep)
   tab.click("Hint")
   wait(300ms)
-  expect -1700 < middle_of(tab, 2).y < -1053
+  expect -1700 < middle_of(tab, :keep).y < -1053
   tab.click("Undo")
-  expect middle_of(tab, 2).y == -1700
+  expect middle_of(tab, :keep).y == -1700
 
   tab.click("Hint")
   tab.click(css("#village"))
@@ -65,7 +69,7 @@ test "a hint counts against its own game, and not another village's or a fresh s
   tab.click("Hint")
   tab.click(css("#village"))
   tab.click("First Light")
-  carry(tab, 2, keep_home)
+  carry(tab, :keep, keep_home)
   expect tab.has_text(css(".verdict"), "You did it without a hint.")
 
   tab.click("On to Larkrise")
@@ -92,8 +96,8 @@ test "after a hint that wins, the crowd waits until the island has landed" {
 test "picking an island up ends a flight, so that what's drawn is what's being moved" {
   tab = resume(:first_light, first_light_but_keep)
   tab.click("Hint")
-  grab(tab, 0)
-  expect middle_of(tab, 2).y == -1053
+  grab(tab, :pines)
+  expect middle_of(tab, :keep).y == -1053
 }
 
 test "while a hint's island is landing, the player isn't told to let go of it" {
@@ -103,12 +107,7 @@ test "while a hint's island is landing, the player isn't told to let go of it" {
   expect not tab.has_text(css("aside"), "Let go!")
 }
 
-// Barn is far to the east, and the rest are as they are when it's moored.
-const high_haven_but_barn: List<Pose> = [
-  Pose(4000, 0), Pose(20, 1300, 3), Pose(-1390, 540, 354), Pose(-1160, 1720, 348),
-  Pose(-950, -650, 8), Pose(1190, 620, 5), Pose(-240, 2540, 1), Pose(300, -1160, 4),
-  Pose(-2330, 1380, 2), Pose(1510, -740, 4),
-]
+const high_haven_but_barn = with_island_at(:high_haven, moored_high_haven, :barn, Pose(4000, 0))
 
 fn ask(tab: BrowserTab) {
   tab.set_frame_rate(2)
@@ -119,13 +118,13 @@ fn ask(tab: BrowserTab) {
 test "with one island left to place, one hint places it and moves nothing else" {
   set_time_limit(120s)
   (chapter, start, last, progress) = each([
-    (Chapter.larkrise, larkrise_but_keep, 2, "3 of 5 bridges fit"),
-    (Chapter.high_haven, high_haven_but_barn, 0, "13 of 18 bridges fit"),
+    (Chapter.larkrise, larkrise_but_keep, Landmark.keep, "3 of 5 bridges fit"),
+    (Chapter.high_haven, high_haven_but_barn, Landmark.barn, "13 of 18 bridges fit"),
   ])
   tab = resume(chapter, start)
   expect tab.is_visible(progress)
   ask(tab)
-  for i, pose in poses(tab) { expect (pose == start[i]) == (i != last) }
+  expect moved_from(tab, start) == [last]
   expect tab.is_visible("{chapter.title} is moored!")
   tab.click("Undo")
   expect poses(tab) == start
@@ -136,7 +135,7 @@ test "with one island left to place, one hint places it and moves nothing else" 
 test "if the last island is pinned, a hint asks for its pin, and the next one wins" {
   set_time_limit(120s)
   tab = resume(:larkrise, larkrise_but_keep)
-  tab.press_in("Pin Keep", "p")
+  tab.press_in(target_of(:keep), "p")
   ask(tab)
   expect poses(tab) == larkrise_but_keep
   expect tab.has_text(css(".toast"), "The wind would move Keep. Unpin it, and ask again.")
@@ -148,7 +147,7 @@ test "if the last island is pinned, a hint asks for its pin, and the next one wi
 test "pins in all the other islands don't stop a hint from placing the last" {
   set_time_limit(120s)
   tab = resume(:larkrise, larkrise_but_keep)
-  for name in ["Pond", "Mill", "Chapel"] { tab.press_in("Pin {name}", "p") }
+  for island in [Landmark.pond, :mill, :chapel] { tab.press_in(target_of(island), "p") }
   ask(tab)
   expect tab.is_visible("Larkrise is moored!")
 }
@@ -186,7 +185,7 @@ fn expect_losses_named(tab: BrowserTab) -> Int {
 }
 
 fn high_haven_but_two() -> BrowserTab {
-  resume(:high_haven, high_haven_but_barn[..9] + [Pose(-6000, 0)])
+  resume(:high_haven, with_island_at(:high_haven, high_haven_but_barn, :pond, Pose(-6000, 0)))
 }
 
 test "with two islands left to place, each hint names the bridges that it had to let go" {

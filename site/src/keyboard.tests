@@ -1,7 +1,7 @@
 // What a mouse can look at, a keyboard has to be able to look at too.
 import random
 import test_tabs { BrowserTab, becomes_true, css, open_tab, wait }
-import ./helpers/looking { is_in_view, middle_of }
+import ./helpers/looking { is_in_view, islands, middle_of, selected, target_of }
 
 with test_tabs
 
@@ -19,10 +19,10 @@ fn tab_on_to(tab: BrowserTab, target: Str) {
 test "the down arrow in the list of bridges doesn't move the island that Tab passed last" {
   set_time_limit(120s)
   tab = open_tab("/?village=high_haven")
-  start = middle_of(tab, 9)
+  start = middle_of(tab, :pond)
   tab_on_to(tab, bridge_list())
   tab.press("down")
-  expect middle_of(tab, 9) == start
+  expect middle_of(tab, :pond) == start
 }
 
 test "on any screen, the keys scroll the list from end to end, and leave the game alone" {
@@ -48,10 +48,10 @@ test "after zooming in, Tab brings the island that it picks into view" {
   set_time_limit(120s)
   tab = open_tab("/?village=high_haven")
   for _ in 0..2 { tab.press_in("Zoom in", "enter") }
-  expect not is_in_view(tab, 0)
+  expect not is_in_view(tab, :barn)
   tab.press_in("How to play", "tab")
   wait(1s)
-  expect tab.is_focused(css("#island-0")) and is_in_view(tab, 0)
+  expect tab.is_focused(target_of(:barn)) and is_in_view(tab, :barn)
 }
 
 test "at any zoom, the island that a key picks, moves, pins or asks about is in view" {
@@ -67,14 +67,13 @@ test "at any zoom, the island that a key picks, moves, pins or asks about is in 
     // The zoom buttons go by the middle of the view, and may leave the island outside it.
     tab.click("Show all")
     wait(2s)
-    tab.focus(css("#island-{rng.between(1, 5)}"))
+    tab.focus(target_of(islands(tab)[rng.between(1, 5)]))
     for _ in 0..zooms {
       if tab.is_enabled("Zoom in") { tab.fire_event("Zoom in", "click") }
     }
 
     for _ in 0..if key is "shift+left" | "shift+down" { 6 } else { 1 } { tab.press(key) }
     wait(2s)
-    index = List.filled_by(7, i => tab.count(css("#island-{i} .is-selected"))).find(1)
-    expect index is some(island) and is_in_view(tab, island)
+    expect selected(tab) is some(island) and is_in_view(tab, island)
   }
 }

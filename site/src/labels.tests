@@ -1,10 +1,10 @@
 // Every letter, name and tag in the sky can be read.
 import test_tabs { BrowserTab, css, wait }
 import ./helpers/layouts { squeezed_high_haven, tangled_larkrise }
-import ./helpers/looking { center, knobs, pose_of }
+import ./helpers/looking { center, index_of, islands, knobs, pose_of, target_of, village_of }
 import ./helpers/opening { desktop, open, phone, resume, sideways_phone, tab_on, touch_screen }
 import ./rules/chapters { Chapter }
-import ./rules/village { Village }
+import ./rules/village { Landmark }
 
 with test_tabs
 
@@ -51,14 +51,15 @@ test "labels keep apart in a moored village and in a heap, at any zoom" {
 
 // Each of the island's letters is inside the ring, and no knob would touch it at any angle. Returns
 // those letters.
-fn expect_ring_clear(tab: BrowserTab, village: Village, island: Int) -> Text {
+fn expect_ring_clear(tab: BrowserTab, island: Landmark) -> Text {
+  (village, index) = (village_of(tab), index_of(tab, island))
   [knob, opposite] = knobs(tab) else panic("two knobs")
   middle = (knob + opposite) * 0.5
   (discs, letters) = (tab.bounding_boxes(css(".post circle")), tab.texts(css(".post text")))
 
   var own = ""
   for i, post in village.bridges.flat_map(bridge => [bridge.from, bridge.to]) {
-    if post.island != island { continue }
+    if post.island != index { continue }
 
     // These radii take in the rims, which the boxes leave out.
     (letter_radius, knob_radius) = (discs[i].width / 2.0 * 51.0 / 46.0, 15.75)
@@ -72,31 +73,25 @@ fn expect_ring_clear(tab: BrowserTab, village: Village, island: Int) -> Text {
 
 test "on a phone, Orchard's letters can be read at every angle, and either knob spins it" {
   set_time_limit(180s)
-  (village, orchard) = high_haven_island("Orchard")
   tab = open(:high_haven, screen: phone)
-  tab.focus("Pin Orchard")
-  expect expect_ring_clear(tab, village, orchard) == "CEO"
+  tab.focus(target_of(:orchard))
+  expect expect_ring_clear(tab, :orchard) == "CEO"
   for _ in 0..36 {
     tab.click("Spin right")
-    expect expect_ring_clear(tab, village, orchard) == "CEO"
+    expect expect_ring_clear(tab, :orchard) == "CEO"
   }
 
   // A finger takes each knob a quarter of the way round.
   for side in 0..2 {
-    before = pose_of(tab, orchard)
+    before = pose_of(tab, :orchard)
     (from, middle) = (knobs(tab)[side], (knobs(tab)[0] + knobs(tab)[1]) * 0.5)
     to = middle + (from - middle).turned(F64(90).to_radians())
     tab.finger_down(css("body"), from.x, from.y)
     tab.finger_move(css("body"), to.x, to.y)
     tab.finger_up()
-    after = pose_of(tab, orchard)
+    after = pose_of(tab, :orchard)
     expect after.middle() == before.middle() and 88 <= before.turn_to(after) <= 92
   }
-}
-
-fn high_haven_island(name: Str) -> (Village, Int) {
-  village = Chapter.high_haven.voyage().puzzle().village
-  (village, village.islands.find_where(it => it.landmark.title == name) else panic("it's there"))
 }
 
 test "the ring clears each island's letters in a crowd and in a heap, at any zoom" {
@@ -107,9 +102,9 @@ test "the ring clears each island's letters in a crowd and in a heap, at any zoo
   for (button, presses) in [("Show all", 1), ("Zoom out", 4), ("Zoom in", 8)] {
     for _ in 0..presses { tab.click(button) }
     wait(600ms)
-    for island in 0..village.islands.size {
-      tab.focus(css("#island-{island}"))
-      expect expect_ring_clear(tab, village, island).size == village.posts_on(island).size
+    for index, island in islands(tab) {
+      tab.focus(target_of(island))
+      expect expect_ring_clear(tab, island).size == village.posts_on(index).size
     }
   }
 }

@@ -1,9 +1,10 @@
 import test_tabs { BrowserTab, css, open_tab }
 import ./helpers/layouts { first_light_with, first_light_with_keep_adrift, tangled_larkrise }
-import ./helpers/looking { middle_of, numbers_in }
+import ./helpers/looking { middle_of, numbers_in, selector_of, target_of }
 import ./helpers/opening { open, resume, touch_screen }
 import ./helpers/player { carry, pin, place, tap }
 import ./rules/pose { Pose }
+import ./rules/village { Landmark }
 
 with test_tabs
 
@@ -29,21 +30,21 @@ test "each gap in the list is the length of the line that's drawn between its po
 
 test "a bridge that's brought within its slack is counted" {
   tab = open_tab("/")
-  place(tab, 0, Pose(-900, -540))
-  place(tab, 1, Pose(255, -600))
+  place(tab, :pines, Pose(-900, -540))
+  place(tab, :pond, Pose(255, -600))
   expect tab.texts(css("aside h2")) == ["1 of 3 bridges fit"] and tab.count(css(".is-lit")) == 1
   expect tab.texts(css(".state"))[2] == "fits"
 }
 
 test "the selected island's bridges stand out" {
   tab = open_tab("/")
-  tap(tab, 2)
+  tap(tab, :keep)
   expect tab.texts(css("li.is-selected .letter")) == ["A", "B"]
 }
 
 test "islands that overlap are named" {
   tab = open_tab("/")
-  carry(tab, 0, middle_of(tab, 2))
+  carry(tab, :pines, middle_of(tab, :keep))
   expect tab.texts(css(".advice")) == ["Pines and Keep overlap. Pull them apart."]
 }
 
@@ -57,13 +58,14 @@ test "once most bridges fit, the page shows what can still swing, and pins chang
   // C's post on Pines.
   expect numbers_in(tab, ".arc:nth-child(2)", "transform")[..2] == [396, -176]
 
-  pin(tab, 2)
+  pin(tab, :keep)
   expect tab.texts(css(".advice")) == ["Pines and Pond can swing freely on bridge A."]
-  shores = [0, 1].map(i => tab.attribute(css("#island-{i} .shore"), "points"))
+  shores =
+    [Landmark.pines, :pond].map(it => tab.attribute(css("{selector_of(it)} .shore"), "points"))
   expect [1, 2].map(n => tab.attribute(css(".halo polygon:nth-of-type({n})"), "points")) == shores
   expect numbers_in(tab, ".arc", "transform")[..2] == [253, -784]  // This is A's post on Keep.
 
-  pin(tab, 1)
+  pin(tab, :pond)
   expect tab.has_text(css(".advice"), "Nothing can swing freely now.")
     and tab.count(css(".halo")) == 0
 }
@@ -154,7 +156,7 @@ test "from 568 pixels wide held sideways, and 360 upright, every row is whole, w
     tab.resize(width, height)
     sky = tab.bounding_box(css("#sky"))
     expect_rows_whole(tab)
-    tab.focus("Pin Orchard")
+    tab.focus(target_of(:orchard))
     expect_rows_whole(tab)
     expect tab.bounding_box(css("#sky")) == sky
     tab.press_in("How to play", "escape")

@@ -2,7 +2,8 @@
 import test_tabs { BrowserTab, css, wait }
 import ./helpers/layouts { squeezed_high_haven }
 import ./helpers/looking {
-  center, chosen_way, knobs, pinned, poses, selected, sky, view_box, village_of,
+  center, chosen_way, islands, knobs, moved_from, pinned, pose_of, poses, selected, sky, target_of,
+  view_box, village_of,
 }
 import ./helpers/opening { mouse_screen, open, phone, resume, sideways_phone, touch_screen }
 import ./rules/chapters { Chapter }
@@ -54,9 +55,6 @@ fn Pointer.drag(self, tab: BrowserTab, from: Vector, to: Vector) {
   @lift(tab)
 }
 
-const orchard = 4
-const mill = 7
-
 // Orchard's ring passes over the middle of Mill.
 fn with_orchard_selected(pointer: Pointer) -> BrowserTab {
   tab = open(:high_haven, screen: touch_screen(390, 664))
@@ -78,11 +76,10 @@ test "under another island's ring, a drag carries Mill" {
   set_time_limit(120s)
   pointer = each(Pointer.all)
   tab = with_orchard_selected(pointer)
-  before = poses(tab)
+  (orchard, mill) = (pose_of(tab, :orchard), pose_of(tab, :mill))
   pointer.drag(tab, pixel(132, 203), pixel(172, 213))
-  after = poses(tab)
-  expect after[orchard] == before[orchard] and after[orchard].degrees == 28
-  expect after[mill].x > before[mill].x + 500 and after[mill].degrees == before[mill].degrees
+  expect pose_of(tab, :orchard) == orchard and orchard.degrees == 28
+  expect pose_of(tab, :mill).x > mill.x + 500 and pose_of(tab, :mill).degrees == mill.degrees
 }
 
 test "a knob spins its island, even beside another" {
@@ -91,9 +88,8 @@ test "a knob spins its island, even beside another" {
   tab = with_orchard_selected(pointer)
   before = poses(tab)
   pointer.drag(tab, pixel(142, 155), pixel(175, 128))
-  for i, pose in poses(tab) {
-    expect pose.middle() == before[i].middle() and (pose == before[i]) == (i != orchard)
-  }
+  expect moved_from(tab, before) == [:orchard]
+  expect poses(tab).map(pose => pose.middle()) == before.map(pose => pose.middle())
 }
 
 test "a double tap on the ring pins nothing" {
@@ -117,11 +113,11 @@ type Chart {
 }
 
 fn Chart.new(tab: BrowserTab) -> Chart {
-  (village, seen, box) = (village_of(tab), view_box(tab), tab.bounding_box(sky()))
+  (seen, box) = (view_box(tab), tab.bounding_box(sky()))
   scale = box.width / seen.width
   Chart {
-    islands: village.islands.map(island => island.landmark),
-    shores: shores_of(village, crowd),
+    islands: islands(tab),
+    shores: shores_of(village_of(tab), crowd),
     knobs: knobs(tab),
     origin: Vector { x: box.x - seen.x * scale, y: box.y - seen.y * scale },
     scale,
@@ -162,7 +158,7 @@ fn Chart.aim(self, at: Vector) -> Aim {
 fn select(tab: BrowserTab, island: Landmark) {
   if selected(tab) == island { return }
   tab.focus("How to play")
-  tab.focus("Pin {island.title}")
+  tab.focus(target_of(island))
 }
 
 test "whatever is drawn over it, a press on grass goes to that island, unless it's on a knob" {
@@ -255,7 +251,7 @@ test "no button of the bar takes a tap, or the focus, from the island that broug
     tab.press("escape")
 
     // The sky is panned until Keep is where the button will be.
-    island = center(tab.bounding_box(css("#island-2")))
+    island = center(tab.bounding_box(target_of(:keep)))
     beside = pixel(0, -70)
     Pointer.mouse.drag(tab, island + beside, button + beside)
     Pointer.finger.tap(tab, [button])

@@ -1,19 +1,16 @@
 // Start over is a step that Undo takes back.
 import test_tabs { BrowserTab, css, open_tab, wait }
-import ./helpers/layouts { larkrise_but_keep, larkrise_with }
-import ./helpers/looking { fitting, is_in_view, pinned, poses }
+import ./helpers/layouts { larkrise_but_keep, larkrise_with, with_island_at }
+import ./helpers/looking { fitting, is_all_in_view, pinned, poses, target_of }
 import ./helpers/opening { mouse_screen, open, resume }
 import ./helpers/player { drop, grab, point_at }
 import ./rules/geometry { Point }
-import ./rules/layout { with_one_moved }
 import ./rules/pose { Pose }
 import ./rules/samples { moored_larkrise }
 
 with test_tabs
 
-// Larkrise's islands are Pond, Mill, Keep and Chapel.
-const keep = 2
-
+// Where the storm leaves Larkrise, on a wide screen.
 const storm: List<Pose> = [
   Pose(911, 757, 50), Pose(408, -703, 0), Pose(-1127, -812, 274), Pose(-421, 519, 297),
 ]
@@ -27,15 +24,15 @@ fn start_over(tab: BrowserTab) {
 test "one Undo takes back Start over, more go on through the earlier steps, and Redo doesn't ask" {
   tab = resume(:larkrise, larkrise_but_keep)
   expect fitting(tab) == "ACD"
-  tab.press_in("Pin Pond", "p")
-  for _ in 0..3 { tab.press_in("Pin Keep", "shift+right") }
+  tab.press_in(target_of(:pond), "p")
+  for _ in 0..3 { tab.press_in(target_of(:keep), "shift+right") }
   start_over(tab)
   expect poses(tab) == storm and pinned(tab) == []
 
   tab.click("Undo")
   expect poses(tab) == larkrise_with(keep: Pose(4300, 0)) and pinned(tab) == [:pond]
   wait(1s)
-  expect [0, 1, 2, 3].all(island => is_in_view(tab, island))
+  expect is_all_in_view(tab)
   tab.click("Undo")
   expect poses(tab) == larkrise_but_keep and pinned(tab) == [:pond]
   tab.click("Undo")
@@ -54,19 +51,19 @@ test "an Undo that comes while the view is still closing in on the storm leaves 
   wait(each(0ms, 60ms, 200ms))
   tab.press("ctrl+z")
   wait(1s)
-  expect poses(tab) == larkrise_but_keep and [0, 1, 2, 3].all(island => is_in_view(tab, island))
+  expect poses(tab) == larkrise_but_keep and is_all_in_view(tab)
 }
 
 test "a fresh try is undone back to the first, which is then the one that's saved" {
   tab = resume(:larkrise, larkrise_but_keep)
   start_over(tab)
-  tab.press_in("Pin Keep", "shift+right")
-  expect poses(tab) == with_one_moved(storm, keep, Pose(-1027, -812, 274))
+  tab.press_in(target_of(:keep), "shift+right")
+  expect poses(tab) == with_island_at(:larkrise, storm, :keep, Pose(-1027, -812, 274))
   tab.click("Undo")
   expect poses(tab) == storm
   tab.click("Undo")
   expect poses(tab) == larkrise_but_keep
-  tab.press_in("Pin Mill", "p")
+  tab.press_in(target_of(:mill), "p")
   expect tab.is_disabled("Redo")
   tab.reload()
   expect poses(tab) == larkrise_but_keep and pinned(tab) == [:mill] and tab.is_disabled("Undo")
@@ -76,12 +73,12 @@ test "starting over from the storm adds no step, and leaves what can be redone" 
   tab = open(:larkrise)
   start_over(tab)
   expect tab.is_disabled("Undo")
-  tab.press_in("Pin Keep", "shift+right")
+  tab.press_in(target_of(:keep), "shift+right")
   tab.click("Undo")
   start_over(tab)
   expect tab.is_disabled("Undo")
   tab.click("Redo")
-  expect poses(tab) == with_one_moved(storm, keep, Pose(-1027, -812, 274))
+  expect poses(tab) == with_island_at(:larkrise, storm, :keep, Pose(-1027, -812, 274))
 }
 
 test "starting over twice is one step, and Cancel leaves it to be redone" {
@@ -132,7 +129,7 @@ test "another tab follows a Start over and its Undo, and has nothing to undo its
 
 test "a drag that's under way is given up, so Undo goes back to before it" {
   tab = resume(:larkrise, larkrise_but_keep)
-  grab(tab, keep)
+  grab(tab, :keep)
   point_at(tab, Point { x: 3000, y: -500 })
   expect poses(tab) != larkrise_but_keep
   for button in ["Start over", "Scatter them"] { tab.press_in(button, "enter") }

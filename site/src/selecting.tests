@@ -1,7 +1,7 @@
 // What leaving the page, and coming back, does to the selection.
 import random
-import test_tabs { BrowserTab, css, wait }
-import ./helpers/looking { pinned, selected }
+import test_tabs { BrowserTab, wait }
+import ./helpers/looking { islands, pinned, selected, target_of }
 import ./helpers/opening { open }
 import ./helpers/player { tap }
 import ./rules/village { Landmark }
@@ -11,7 +11,7 @@ with test_tabs
 // A browser tells the focused element that it has lost the focus, and later that it has it again,
 // though the document's focus never moves. `hide` and `show` leave that out.
 fn look_away(tab: BrowserTab) {
-  focused = ["Pin Pond", "Pin Mill", "Pin Keep", "Pin Chapel"].first_where(it => tab.is_focused(it))
+  focused = islands(tab).map(target_of).first_where(it => tab.is_focused(it))
     else panic("an island has the focus")
   for event in ["blur", "focusout"] { tab.fire_event(focused, event) }
   tab.hide()
@@ -21,7 +21,7 @@ fn look_away(tab: BrowserTab) {
 
 fn with_pond_clicked() -> BrowserTab {
   tab = open(:larkrise)
-  tap(tab, 0)
+  tap(tab, :pond)
   tab
 }
 
@@ -29,7 +29,7 @@ test "after a look at another tab, P pins the island that a hint or the wheel ha
   set_time_limit(120s)
   tab = with_pond_clicked()
   island = each(Landmark.mill, :keep)
-  if island == :mill { tab.press("h") } else { tab.scroll_by("Pin Keep", 0.0, 100.0) }
+  if island == :mill { tab.press("h") } else { tab.scroll_by(target_of(:keep), 0.0, 100.0) }
   wait(2s)
   look_away(tab)
   expect selected(tab) == island
@@ -45,8 +45,8 @@ test "whatever has been done, leaving and coming back changes nothing that the p
     match rng.below(4) {
       0 => tab.press("h")
       1 => tab.press("escape")
-      2 => tab.scroll_by(css("#island-{rng.below(4)}"), 0.0, 100.0)
-      else => tab.press(if tab.is_focused("Pin Pond") { "tab" } else { "shift+tab" })
+      2 => tab.scroll_by(target_of(islands(tab)[rng.below(4)]), 0.0, 100.0)
+      else => tab.press(if tab.is_focused(target_of(:pond)) { "tab" } else { "shift+tab" })
     }
 
     wait(2s)

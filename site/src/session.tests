@@ -4,7 +4,7 @@ import json
 import random { Rng }
 import test_tabs { BrowserTab, css, wait }
 import ./helpers/layouts { first_light_but_a_pace }
-import ./helpers/looking { middle_of, pinned, poses }
+import ./helpers/looking { islands, middle_of, moved_from, pinned, poses, target_of }
 import ./helpers/opening { resume }
 import ./helpers/player { carry, grab, point_at, shifted }
 import ./rules/chapters { Chapter }
@@ -23,7 +23,7 @@ fn ranges_of(tab: BrowserTab) -> List<Text> {
 
 // Returns whether it asked for a hint.
 fn do_something(tab: BrowserTab, edit rng: Rng) -> Bool {
-  island = rng.below(3)
+  island = islands(tab)[rng.below(3)]
   goal = shifted(middle_of(tab, island), rng.between(-300, 300), rng.between(-300, 300))
   match rng.below(8) {
     0 | 1 => carry(tab, island, goal)
@@ -39,7 +39,7 @@ fn do_something(tab: BrowserTab, edit rng: Rng) -> Bool {
       return true
     }
     else => {
-      tab.focus(css("#island-{island}"))
+      tab.focus(target_of(island))
       tab.press(keys[rng.below(keys.size)])
     }
   }
@@ -51,10 +51,9 @@ test "whatever is done, pins hold, what's drawn is saved, and the crowd comes ju
   set_time_limit(180s)
   voyage = Chapter.first_light.voyage()
   village = voyage.puzzle().village
-  islands = village.islands.map(island => island.landmark)
   tab = resume(:first_light, first_light_but_a_pace)
   tab.set_frame_rate(2)
-  tab.focus(css("#island-1"))
+  tab.focus(target_of(:pond))
   tab.press("p")
 
   // G chooses Group, and then Alone.
@@ -68,8 +67,8 @@ test "whatever is done, pins hold, what's drawn is saved, and the crowd comes ju
     if do_something(tab, edit rng) { is_aided = true }
     wait(2s)
 
-    after = poses(tab)
-    for i, island in islands { expect not was_pinned.has(island) or after[i] == before[i] }
+    (after, now_pinned) = (poses(tab), pinned(tab))
+    expect not moved_from(tab, before).any(island => was_pinned.has(island))
     expect ranges_of(tab) == ranges
 
     is_won = wins(village, after)
@@ -80,7 +79,7 @@ test "whatever is done, pins hold, what's drawn is saved, and the crowd comes ju
     logbook = json.decode<Logbook>(tab.stored(:local, "logbook") else "")
     expect logbook.game_for(voyage) is some(saved)
       and saved.layout.poses == after
-      and saved.layout.pins == islands.map(island => pinned(tab).has(island))
+      and saved.layout.pins == islands(tab).map(island => now_pinned.has(island))
       and saved.is_aided == is_aided
     expect (logbook.honor_of(:first_light) != :unfinished) == verdicts.has(true)
   }

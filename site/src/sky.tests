@@ -1,6 +1,8 @@
 import test_tabs { css, open_tab, wait }
 import ./helpers/layouts { first_light_with }
-import ./helpers/looking { is_near, middle_of, pose_of, poses, sky, view_box }
+import ./helpers/looking {
+  is_near, middle_of, moved_from, pose_of, poses, selector_of, sky, target_of, view_box,
+}
 import ./helpers/opening { resume }
 import ./helpers/player { carry, drop, grab, point_at, shifted, spin, tap }
 import ./rules/pose { Pose }
@@ -9,16 +11,16 @@ with test_tabs
 
 test "an island follows the pointer from where it was gripped, and the others stay" {
   tab = open_tab("/")
-  before = poses(tab)
-  grip = shifted(before[0].middle(), 120, -60)
+  (before, start) = (poses(tab), pose_of(tab, :pines))
+  grip = shifted(start.middle(), 120, -60)
   point_at(tab, grip)
   tab.pointer_down()
   point_at(tab, shifted(grip, -150, 200))
   drop(tab)
 
   after = poses(tab)
-  expect is_near(after[0].middle(), shifted(before[0].middle(), -150, 200))
-  expect after[0].degrees == before[0].degrees and after[1..] == before[1..]
+  expect is_near(middle_of(tab, :pines), shifted(start.middle(), -150, 200))
+  expect pose_of(tab, :pines).degrees == start.degrees and moved_from(tab, before) == [:pines]
 
   point_at(tab, grip)
   expect poses(tab) == after
@@ -27,7 +29,7 @@ test "an island follows the pointer from where it was gripped, and the others st
 test "a tap selects an island without moving it, and a tap on the sky lets it go" {
   tab = open_tab("/")
   before = poses(tab)
-  tap(tab, 1)
+  tap(tab, :pond)
   expect tab.count(css(".ring")) == 1 and poses(tab) == before
   tab.point_at(css(".stage"), 5.0, 300.0)
   tab.pointer_down()
@@ -37,37 +39,37 @@ test "a tap selects an island without moving it, and a tap on the sky lets it go
 
 test "the ring and the wheel spin an island where it is" {
   tab = open_tab("/")
-  before = pose_of(tab, 2)
-  tap(tab, 2)
+  before = pose_of(tab, :keep)
+  tap(tab, :keep)
   spin(tab, 130)
-  spun = pose_of(tab, 2)
+  spun = pose_of(tab, :keep)
   expect spun.middle() == before.middle()
   expect 129 <= (spun.degrees - before.degrees).floor_mod(360) <= 131
 
-  tab.scroll_by(css("#island-2"), 0.0, -100.0)
-  expect pose_of(tab, 2).degrees == (spun.degrees - 5).floor_mod(360)
+  tab.scroll_by(target_of(:keep), 0.0, -100.0)
+  expect pose_of(tab, :keep).degrees == (spun.degrees - 5).floor_mod(360)
 }
 
 test "a touch that's interrupted, or joined by a second finger, puts its island back" {
   tab = open_tab("/")
-  start = middle_of(tab, 0)
+  start = middle_of(tab, :pines)
   tab.finger_down(sky(), F64(start.x), F64(start.y))
   tab.finger_move(sky(), F64(start.x), F64(start.y + 300))
-  expect is_near(middle_of(tab, 0), shifted(start, 0, 300))
+  expect is_near(middle_of(tab, :pines), shifted(start, 0, 300))
   if each(true, false) {
     tab.cancel_touch()
   } else {
-    other = middle_of(tab, 1)
+    other = middle_of(tab, :pond)
     tab.finger_down(sky(), F64(other.x), F64(other.y), finger: 2)
     tab.finger_move(sky(), F64(other.x + 200), F64(other.y), finger: 2)
     tab.finger_up(finger: 2)
     tab.finger_up()
-    expect middle_of(tab, 1) == other
+    expect middle_of(tab, :pond) == other
   }
 
-  expect middle_of(tab, 0) == start
-  carry(tab, 0, shifted(start, 200, 0))
-  expect is_near(middle_of(tab, 0), shifted(start, 200, 0))
+  expect middle_of(tab, :pines) == start
+  carry(tab, :pines, shifted(start, 200, 0))
+  expect is_near(middle_of(tab, :pines), shifted(start, 200, 0))
 }
 
 test "dragging the sky moves only the view, and a button brings the village back" {
@@ -85,54 +87,54 @@ test "dragging the sky moves only the view, and a button brings the village back
 
 test "an island that's dropped half out of the window is brought back into view" {
   tab = open_tab("/")
-  grab(tab, 0)
+  grab(tab, :pines)
   tab.point_at(css(".stage"), 2.0, 300.0)
-  expect tab.bounding_box(css("#island-0")).x < 0.0
+  expect tab.bounding_box(target_of(:pines)).x < 0.0
   drop(tab)
-  expect tab.bounding_box(css("#island-0")).x > 0.0
+  expect tab.bounding_box(target_of(:pines)).x > 0.0
 }
 
 test "islands are marked while they overlap" {
   tab = open_tab("/")
-  start = middle_of(tab, 0)
-  grab(tab, 0)
-  point_at(tab, middle_of(tab, 2))
+  start = middle_of(tab, :pines)
+  grab(tab, :pines)
+  point_at(tab, middle_of(tab, :keep))
   expect tab.count(css(".island .is-overlapping")) == 2
-    and tab.count(css("#island-1 .is-overlapping")) == 0
+    and tab.count(css("{selector_of(:pond)} .is-overlapping")) == 0
   point_at(tab, start)
   expect tab.count(css(".island .is-overlapping")) == 0
 }
 
 test "an island that's dropped on another is the one that's picked up again" {
   tab = open_tab("/")
-  (start, under) = (middle_of(tab, 0), middle_of(tab, 2))
-  carry(tab, 0, under)
-  carry(tab, 0, start)
-  expect is_near(middle_of(tab, 0), start) and middle_of(tab, 2) == under
+  (start, under) = (middle_of(tab, :pines), middle_of(tab, :keep))
+  carry(tab, :pines, under)
+  carry(tab, :pines, start)
+  expect is_near(middle_of(tab, :pines), start) and middle_of(tab, :keep) == under
 }
 
 test "only an island that nothing holds bobs in the wind" {
   tab = resume(:first_light, first_light_with(pond: Pose(950, -42), keep: Pose(0, 1500)))
   expect tab.texts(css(".is-drifting .name")) == ["Keep"]
-  tap(tab, 2)
+  tap(tab, :keep)
   expect tab.count(css(".is-drifting")) == 0
 }
 
 test "a drag is given up if the window loses the focus, since its end may never be heard" {
   tab = open_tab("/")
-  start = middle_of(tab, 0)
-  grab(tab, 0)
+  start = middle_of(tab, :pines)
+  grab(tab, :pines)
   point_at(tab, shifted(start, 300, 0))
   tab.hide()
   tab.show()
   point_at(tab, shifted(start, 500, 0))
-  expect middle_of(tab, 0) == start
+  expect middle_of(tab, :pines) == start
 }
 
 test "over open sky the wheel zooms, and a view that the player chose outlasts a move" {
   tab = open_tab("/")
   (framed, before) = (view_box(tab), poses(tab))
-  tap(tab, 2)
+  tap(tab, :keep)
   tab.scroll_by(sky(), 0.0, -200.0)
   zoomed = view_box(tab)
   expect zoomed != framed and poses(tab) == before

@@ -2,10 +2,11 @@
 import random
 import test_tabs { BrowserTab, css, open_tab, wait }
 import ./helpers/layouts { first_light_but_a_pace }
-import ./helpers/looking { is_near, middle_of, poses }
+import ./helpers/looking { any_island, is_near, islands, middle_of, pose_of, poses, target_of }
 import ./helpers/opening { resume }
 import ./helpers/player { drop, grab, point_at, shifted }
 import ./rules/pose { Pose }
+import ./rules/village { Landmark }
 
 with test_tabs
 
@@ -19,10 +20,10 @@ fn two_tabs() -> (BrowserTab, BrowserTab) {
 test "a move in a forgotten tab doesn't throw away what was done in the other" {
   set_time_limit(120s)
   (forgotten, used) = two_tabs()
-  used.press_in("Pin Keep", "shift+down")
-  forgotten.press_in("Pin Pines", "p")
+  used.press_in(target_of(:keep), "shift+down")
+  forgotten.press_in(target_of(:pines), "p")
   used.reload()
-  expect poses(used)[2] == Pose(486, -1053) and used.count(css(".pin")) == 1
+  expect pose_of(used, :keep) == Pose(486, -1053) and used.count(css(".pin")) == 1
 }
 
 test "a hint in one tab costs the star in the other" {
@@ -30,7 +31,7 @@ test "a hint in one tab costs the star in the other" {
   (watching, asking) = two_tabs()
   asking.click("Hint")
   asking.click("Undo")
-  watching.press_in("Pin Keep", "shift+down")
+  watching.press_in(target_of(:keep), "shift+down")
   wait(1s)
   expect watching.texts(css(".verdict"))
     == ["Every bridge fits, and the whole village is out walking."]
@@ -38,14 +39,14 @@ test "a hint in one tab costs the star in the other" {
   expect watching.texts(css(".badge")) == ["Moored"]
 }
 
-fn perform(tab: BrowserTab, island: Int, deed: Str) {
+fn perform(tab: BrowserTab, island: Landmark, deed: Str) {
   if deed == "Start over" {
     tab.click("Start over")
     tab.click("Scatter them")
   } else {
     // After a win, an island is only selected again when the focus comes back to it.
     tab.focus("How to play")
-    tab.press_in(css("#island-{island}"), deed)
+    tab.press_in(target_of(island), deed)
   }
 
   wait(2s)
@@ -62,7 +63,8 @@ test "two tabs that take turns, awake or frozen in between, play the game that o
 
   var rng = random.new(each(1, 2))
   for _ in 0..16 {
-    (turn, island, deed) = (rng.below(2), rng.below(3), deeds[rng.below(deeds.size)])
+    (turn, island) = (rng.below(2), islands(alone)[rng.below(3)])
+    deed = deeds[rng.below(deeds.size)]
     (playing, other) = (tabs[turn], tabs[1 - turn])
     is_frozen = rng.below(2) == 0
     if is_frozen { other.hide() }
@@ -80,9 +82,9 @@ test "two tabs that take turns, awake or frozen in between, play the game that o
 test "Undo doesn't reach back past the other tab's move" {
   set_time_limit(120s)
   (first, second) = two_tabs()
-  first.press_in("Pin Pines", "p")
+  first.press_in(target_of(:pines), "p")
   expect first.is_enabled("Undo")
-  second.press_in("Pin Pond", "p")
+  second.press_in(target_of(:pond), "p")
   expect first.is_disabled("Undo") and first.count(css(".pin")) == 2
 }
 
@@ -90,13 +92,13 @@ test "a save in another village leaves this tab's drag and its Undo alone" {
   set_time_limit(120s)
   here = open_tab("/?village=first_light")
   elsewhere = open_tab("/?village=larkrise")
-  here.press_in("Pin Pines", "p")
-  goal = shifted(middle_of(here, 2), 200, 0)
-  grab(here, 2)
+  here.press_in(target_of(:pines), "p")
+  goal = shifted(middle_of(here, :keep), 200, 0)
+  grab(here, :keep)
   point_at(here, goal)
-  elsewhere.press_in(css("#island-0"), "p")
+  elsewhere.press_in(any_island(), "p")
   drop(here)
-  expect is_near(middle_of(here, 2), goal)
+  expect is_near(middle_of(here, :keep), goal)
   for _ in 0..2 { here.click("Undo") }
   expect here.count(css(".pin")) == 0
 }
@@ -104,15 +106,15 @@ test "a save in another village leaves this tab's drag and its Undo alone" {
 test "moves that there was no room to save aren't given up for an older save" {
   set_time_limit(120s)
   tab = open_tab("/")
-  tab.press_in("Pin Pines", "p")
+  tab.press_in(target_of(:pines), "p")
   tab.set_storage_full(true)
-  tab.press_in("Pin Pond", "p")
+  tab.press_in(target_of(:pond), "p")
   if each(true, false) {
     tab.hide()
     tab.show()
   } else {
     tab.set_storage_full(false)
-    open_tab("/?village=larkrise").press_in(css("#island-0"), "p")
+    open_tab("/?village=larkrise").press_in(any_island(), "p")
   }
 
   expect tab.count(css(".pin")) == 2

@@ -1,11 +1,12 @@
 // Towing spares the bridges between other islands.
 import test_tabs { BrowserTab, wait }
-import ./helpers/looking { is_near, middle_of, poses, village_of }
+import ./helpers/looking { index_of, is_near, middle_of, poses, village_of }
 import ./helpers/opening { open }
 import ./helpers/player { drop, pin, point_at, shifted, tap }
 import ./rules/chapters { Chapter }
 import ./rules/geometry { Point }
 import ./rules/umpire { is_in_range }
+import ./rules/village { Landmark }
 
 with test_tabs
 
@@ -17,21 +18,20 @@ fn moored_by_hints(chapter: Chapter, hints: Int) -> BrowserTab {
   tab
 }
 
-fn expect_others_in_range(tab: BrowserTab, held: Int) {
-  (village, drawn) = (village_of(tab), poses(tab))
+fn expect_others_in_range(tab: BrowserTab, island: Landmark) {
+  (village, drawn, held) = (village_of(tab), poses(tab), index_of(tab, island))
   expect village.bridges.filter(it => not it.touches(held) and not is_in_range(it, drawn)) == []
 }
 
 test "a long drag in High Haven, with or without a pin, leaves the other bridges in range" {
   set_time_limit(120s)
-  (barn, orchard, pines) = (0, 4, 6)
   (held, from, to, moves, is_pinning) = each([
-    (orchard, Point { x: 333, y: 1621 }, Point { x: -1311, y: -718 }, 5, false),
-    (barn, Point { x: -975, y: 1553 }, Point { x: -2575, y: -347 }, 8, true),
+    (Landmark.orchard, Point { x: 333, y: 1621 }, Point { x: -1311, y: -718 }, 5, false),
+    (Landmark.barn, Point { x: -975, y: 1553 }, Point { x: -2575, y: -347 }, 8, true),
   ])
   tab = moored_by_hints(:high_haven, 9)
-  if is_pinning { pin(tab, pines) }
-  pines_before = middle_of(tab, pines)
+  if is_pinning { pin(tab, :pines) }
+  pines_before = middle_of(tab, :pines)
   expect middle_of(tab, held) == from
 
   point_at(tab, from)
@@ -41,16 +41,17 @@ test "a long drag in High Haven, with or without a pin, leaves the other bridges
   }
 
   drop(tab)
-  expect is_near(middle_of(tab, held), to) and (middle_of(tab, pines) == pines_before) == is_pinning
+  expect is_near(middle_of(tab, held), to)
+    and (middle_of(tab, :pines) == pines_before) == is_pinning
   expect_others_in_range(tab, held)
 }
 
 test "as keys spin Pines half way round, the bridge from Pond to Keep stays in range" {
   set_time_limit(120s)
   tab = moored_by_hints(:first_light, 2)
-  tap(tab, 0)
+  tap(tab, :pines)
   for _ in 0..12 {
     tab.press("shift+e")
-    expect_others_in_range(tab, 0)
+    expect_others_in_range(tab, :pines)
   }
 }

@@ -1,6 +1,6 @@
 // Choosing a way to move, and moving an island alone.
 import test_tabs { BrowserTab, css, open_tab, wait }
-import ./helpers/looking { chosen_way, fitting, is_near, poses }
+import ./helpers/looking { chosen_way, fitting, is_near, middle_of, moved_from, poses, target_of }
 import ./helpers/opening { resume }
 import ./helpers/player { carry, drop, grab, point_at, spin, tap }
 import ./rules/geometry { Point }
@@ -17,41 +17,41 @@ fn larkrise() -> BrowserTab {
 test "Alone lifts one island out of a moored village, and a reload chooses Tow again" {
   set_time_limit(120s)
   tab = larkrise()
-  tap(tab, 2)
+  tap(tab, :keep)
   tab.click("Alone")
   tab.click("Zoom out")
-  carry(tab, 2, Point { x: 4000, y: 0 })
+  carry(tab, :keep, Point { x: 4000, y: 0 })
   after = poses(tab)
-  expect is_near(after[2].middle(), Point { x: 4000, y: 0 }) and fitting(tab) == "ACD"
-  expect [0, 1, 3].all(i => after[i] == moored_larkrise[i])
+  expect is_near(middle_of(tab, :keep), Point { x: 4000, y: 0 }) and fitting(tab) == "ACD"
+  expect moved_from(tab, moored_larkrise) == [:keep]
 
   tab.reload()
-  tap(tab, 2)
+  tap(tab, :keep)
   expect poses(tab) == after and chosen_way(tab) == "Tow"
 }
 
 test "Alone governs the ring, the wheel, the keys and the spin buttons too" {
   set_time_limit(120s)
   tab = larkrise()
-  tap(tab, 0)
+  tap(tab, :pond)
   tab.click("Alone")
   spin(tab, 40)
-  tab.scroll_by(css("#island-0"), 0.0, 300.0)
+  tab.scroll_by(target_of(:pond), 0.0, 300.0)
   for key in ["shift+e", "shift+down", "shift+down"] { tab.press(key) }
   tab.click("Spin right")
-  expect poses(tab)[0] != moored_larkrise[0] and poses(tab)[1..] == moored_larkrise[1..]
+  expect moved_from(tab, moored_larkrise) == [:pond]
 }
 
 test "G steps through the ways, which is nothing to undo, and does nothing during a drag" {
   set_time_limit(120s)
   tab = larkrise()
-  tap(tab, 0)
+  tap(tab, :pond)
   for expected in ["Group", "Alone", "Tow"] {
     tab.press("g")
     expect chosen_way(tab) == expected and tab.is_disabled("Undo")
   }
 
-  grab(tab, 0)
+  grab(tab, :pond)
   point_at(tab, Point { x: 100, y: -300 })
   tab.press("g")
   drop(tab)
@@ -67,15 +67,15 @@ test "with no island selected, G says what it chose" {
 test "a tab keeps its own choice across islands, villages and another tab's moves" {
   set_time_limit(120s)
   (tab, other) = (open_tab("/"), open_tab("/"))
-  tab.focus("Pin Keep")
+  tab.focus(target_of(:keep))
   tab.click("Alone")
-  other.press_in("Pin Pond", "p")
+  other.press_in(target_of(:pond), "p")
   wait(100ms)
-  tab.focus("Pin Pines")
+  tab.focus(target_of(:pines))
   expect tab.count(css(".pin")) == 1 and chosen_way(tab) == "Alone" and chosen_way(other) == "Tow"
 
   tab.click(css("#village"))
   tab.click("Larkrise")
-  tab.focus("Pin Mill")
+  tab.focus(target_of(:mill))
   expect chosen_way(tab) == "Alone"
 }

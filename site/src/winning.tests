@@ -1,6 +1,6 @@
 import test_tabs { BrowserTab, css, open_tab, wait }
 import ./helpers/layouts { first_light_but_keep, keep_home }
-import ./helpers/looking { numbers_in }
+import ./helpers/looking { numbers_in, target_of }
 import ./helpers/opening { resume }
 import ./helpers/player { carry, drop, grab, pin, place, point_at }
 import ./rules/chapters { Chapter }
@@ -13,12 +13,12 @@ fn heading(tab: BrowserTab) -> Text { tab.texts(css("aside h2")).join("") }
 
 test "the first village can be won by hand, in a layout that isn't the one it was made from" {
   tab = open_tab("/")
-  carry(tab, 2, Point { x: 900, y: -900 })
-  place(tab, 0, Pose(-500, -500, 95))
-  pin(tab, 0)
-  place(tab, 1, Pose(-470, 690, 85))
-  pin(tab, 1)
-  place(tab, 2, Pose(560, 20, 90))
+  carry(tab, :keep, Point { x: 900, y: -900 })
+  place(tab, :pines, Pose(-500, -500, 95))
+  pin(tab, :pines)
+  place(tab, :pond, Pose(-470, 690, 85))
+  pin(tab, :pond)
+  place(tab, :keep, Pose(560, 20, 90))
   expect heading(tab) == "First Light is moored!"
 
   tab.click("On to Larkrise")
@@ -31,7 +31,7 @@ test "the first village can be won by hand, in a layout that isn't the one it wa
 
 test "a win counts when the island is put down, and not as it's carried past" {
   tab = resume(:first_light, first_light_but_keep)
-  grab(tab, 2)
+  grab(tab, :keep)
   point_at(tab, keep_home)
   expect heading(tab) == "3 of 3 bridges fit" and tab.is_visible("That's it. Let go!")
   point_at(tab, Point { x: 486, y: -1600 })
@@ -42,7 +42,7 @@ test "a win counts when the island is put down, and not as it's carried past" {
 
 test "the village fills with people, who go home if it comes unmoored" {
   tab = resume(:first_light, first_light_but_keep)
-  carry(tab, 2, keep_home)
+  carry(tab, :keep, keep_home)
   early = tab.count(css(".walker"))
   wait(5s)
   expect 0 < early < 15 and tab.count(css(".walker")) == 15
@@ -52,7 +52,7 @@ test "the village fills with people, who go home if it comes unmoored" {
 
 test "a walker crosses on the bridge, from one post to the other" {
   tab = resume(:first_light, first_light_but_keep)
-  carry(tab, 2, keep_home)
+  carry(tab, :keep, keep_home)
   ends = numbers_in(tab, "#bridge-0 .planks", "d")
   (from, to) = (Point { x: ends[0], y: ends[1] }, Point { x: ends[4], y: ends[5] })
 
@@ -82,9 +82,9 @@ test "the last village offers another of its size, and nothing further" {
 
 test "a moored village that's pulled apart and put back in one drag waits for the drop again" {
   tab = resume(:first_light, first_light_but_keep)
-  pin(tab, 0)
-  carry(tab, 2, keep_home)
-  grab(tab, 2)
+  pin(tab, :pines)
+  carry(tab, :keep, keep_home)
+  grab(tab, :keep)
   expect heading(tab) == "First Light is moored!"
   point_at(tab, Point { x: 900, y: -1300 })
   point_at(tab, keep_home)
@@ -95,11 +95,11 @@ test "a moored village that's pulled apart and put back in one drag waits for th
 
 test "a win brings the whole village into view, with people on every bridge" {
   tab = resume(:first_light, first_light_but_keep)
-  carry(tab, 2, Point { x: 486, y: -1400 })
+  carry(tab, :keep, Point { x: 486, y: -1400 })
   tab.click("Zoom out")
-  small = tab.bounding_box(css("#island-0")).width
-  carry(tab, 2, keep_home)
-  expect tab.bounding_box(css("#island-0")).width > 1.5 * small
+  small = tab.bounding_box(target_of(:pines)).width
+  carry(tab, :keep, keep_home)
+  expect tab.bounding_box(target_of(:pines)).width > 1.5 * small
 
   wait(4s)
   spots = List.filled_by(15, i => numbers_in(tab, ".walker:nth-child({i + 1})", "transform"))
@@ -113,11 +113,11 @@ test "a win brings the whole village into view, with people on every bridge" {
 test "Undo brings back a village that was moored by nudges, and then spoiled by the wheel" {
   set_time_limit(120s)
   tab = resume(:first_light, first_light_but_keep)
-  tab.focus("Pin Keep")
+  tab.focus(target_of(:keep))
   for _ in 0..7 { tab.press("shift+down") }
   wait(1s)
   expect heading(tab) == "First Light is moored!"
-  for _ in 0..8 { tab.scroll_by(css("#island-2"), 0.0, -300.0) }
+  for _ in 0..8 { tab.scroll_by(target_of(:keep), 0.0, -300.0) }
   expect heading(tab) != "First Light is moored!"
   tab.click("Undo")
   expect heading(tab) == "First Light is moored!"
@@ -131,8 +131,8 @@ test "however a win comes or goes, the page says to let go only while an island 
     () => not tab.has_text(css("aside"), "Let go!") or tab.count(css(".is-holding")) == 1,
     () => {
       match each(0..3) {
-        0 => carry(tab, 2, keep_home)
-        1 => for _ in 0..7 { tab.press_in("Pin Keep", "shift+down") }
+        0 => carry(tab, :keep, keep_home)
+        1 => for _ in 0..7 { tab.press_in(target_of(:keep), "shift+down") }
         else => tab.click("Hint")
       }
 

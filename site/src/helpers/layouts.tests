@@ -1,7 +1,21 @@
 // Layouts of the listed villages that more than one file of page tests starts from.
+import ../rules/chapters { Chapter }
 import ../rules/geometry { Point }
+import ../rules/layout { with_one_moved }
 import ../rules/pose { Pose }
 import ../rules/samples { moored_high_haven, moored_larkrise }
+import ../rules/village { Landmark }
+
+// A layout of a listed village, with one island somewhere else.
+pub fn with_island_at(
+  chapter: Chapter,
+  layout: [Pose],
+  island: Landmark,
+  pose: Pose,
+) -> List<Pose> {
+  index = chapter.voyage().puzzle().village.islands.find_where(it => it.landmark == island)
+  with_one_moved(layout, index else panic("{chapter.title} has no {island.title}"), pose)
+}
 
 // Where Keep wins First Light, while the other two are as `first_light_with` has them.
 pub const keep_home = Point { x: 486, y: -1053 }

@@ -1,4 +1,5 @@
-// Reads the page back, by what's drawn and written on it.
+// Reads the page back, by what's drawn and written on it. An island goes by its landmark, as in
+// `:mill`, and a list of islands or of poses is in the village's order.
 import test_tabs { BoundingBox, BrowserTab, css }
 import ../art/shapes { points_text }
 import ../rules/chapters { Voyage }
@@ -6,9 +7,17 @@ import ../rules/geometry { Point, distance }
 import ../rules/pose { Pose }
 import ../rules/rock { Rock }
 import ../rules/vector { Vector }
-import ../rules/village { Landmark, Village }
+import ../rules/village { Island, Landmark, Village }
 
 pub fn sky() -> Text { css("#sky") }
+
+pub fn selector_of(island: Landmark) -> Text { `.island[aria-label="Pin ` + island.title + `"]` }
+
+// What to click, focus or scroll over, to reach an island.
+pub fn target_of(island: Landmark) -> Text { css(selector_of(island)) }
+
+// The same, for a test that has no need to know which island it is.
+pub fn any_island() -> Text { css("#island-0") }
 
 // The whole numbers in an attribute, such as a path's coordinates.
 pub fn numbers_in(tab: BrowserTab, selector: Str, attribute: Str) -> List<Int> {
@@ -24,27 +33,44 @@ pub fn village_of(tab: BrowserTab) -> Village {
   voyage.puzzle().village
 }
 
+pub fn islands(tab: BrowserTab) -> List<Landmark> {
+  village_of(tab).islands.map(island => island.landmark)
+}
+
+// Where an island comes in the village's order.
+pub fn index_of(tab: BrowserTab, island: Landmark) -> Int {
+  id = tab.attribute(target_of(island), "id") else ""
+  id.strip_prefix("island-")?.to_int() else panic("an island's id has its index")
+}
+
 // An island's lanes meet in its middle.
-pub fn middle_of(tab: BrowserTab, island: Int) -> Point {
-  numbers = numbers_in(tab, "#island-{island} .lanes", "d")
+pub fn middle_of(tab: BrowserTab, island: Landmark) -> Point {
+  numbers = numbers_in(tab, "{selector_of(island)} .lanes", "d")
   Point { x: numbers[0], y: numbers[1] }
 }
 
-pub fn pose_of(tab: BrowserTab, island: Int) -> Pose { drawn_pose(tab, village_of(tab), island) }
+pub fn pose_of(tab: BrowserTab, island: Landmark) -> Pose {
+  drawn_pose(tab, village_of(tab).islands[index_of(tab, island)])
+}
 
-// Every island's pose, in the village's order.
 pub fn poses(tab: BrowserTab) -> List<Pose> {
-  village = village_of(tab)
-  List.filled_by(village.islands.size, island => drawn_pose(tab, village, island))
+  village_of(tab).islands.map(island => drawn_pose(tab, island))
+}
+
+// The islands that have shifted or turned at all, from where a layout has them.
+pub fn moved_from(tab: BrowserTab, layout: [Pose]) -> List<Landmark> {
+  (all, drawn) = (islands(tab), poses(tab))
+  expect layout.size == all.size
+  List.filled_by(all.size, i => Int(i)).filter(i => drawn[i] != layout[i]).map(i => all[i])
 }
 
 // The pose in which the rules' rock is exactly the shore that's drawn.
-fn drawn_pose(tab: BrowserTab, village: Village, island: Int) -> Pose {
-  middle = middle_of(tab, island)
-  drawn = tab.attribute(css("#island-{island} .shore"), "points")
+fn drawn_pose(tab: BrowserTab, island: Island) -> Pose {
+  middle = middle_of(tab, island.landmark)
+  drawn = tab.attribute(css("{selector_of(island.landmark)} .shore"), "points")
   for degrees in 0..360 {
     pose = Pose(middle.x, middle.y, degrees)
-    if drawn == points_text(Rock(village.islands[island], pose).shore) { return pose }
+    if drawn == points_text(Rock(island, pose).shore) { return pose }
   }
 
   panic("the shore that's drawn isn't this island's")
@@ -60,22 +86,10 @@ pub fn selected(tab: BrowserTab) -> Landmark? {
   found.first()
 }
 
-// The islands that are pinned, in the village's order.
 pub fn pinned(tab: BrowserTab) -> List<Landmark> { islands_matching(tab, "[aria-pressed=true]") }
 
 fn islands_matching(tab: BrowserTab, condition: Str) -> List<Landmark> {
-  count = tab.count(css(".island{condition}"))
-  var found = List<Landmark>(), index = 0
-  while found.size < count {
-    if tab.count(css("#island-{index}{condition}")) == 1 {
-      name = tab.name_of(css("#island-{index}"))
-      found.push(Landmark.all.first_where(it => name == "Pin {it.title}") else panic("no {name}"))
-    }
-
-    index += 1
-  }
-
-  found
+  islands(tab).filter(island => tab.count(css("{selector_of(island)}{condition}")) == 1)
 }
 
 // The state that a bridge is drawn in, such as "fits".
@@ -96,10 +110,12 @@ pub fn view_box(tab: BrowserTab) -> BoundingBox {
   BoundingBox { x, y, width, height }
 }
 
-pub fn is_in_view(tab: BrowserTab, island: Int) -> Bool {
+pub fn is_in_view(tab: BrowserTab, island: Landmark) -> Bool {
   (box, middle) = (view_box(tab), Vector.from(middle_of(tab, island)))
   box.x <= middle.x <= box.x + box.width and box.y <= middle.y <= box.y + box.height
 }
+
+pub fn is_all_in_view(tab: BrowserTab) -> Bool { islands(tab).all(it => is_in_view(tab, it)) }
 
 pub fn center(box: BoundingBox) -> Vector {
   Vector { x: box.x + box.width / 2.0, y: box.y + box.height / 2.0 }

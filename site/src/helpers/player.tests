@@ -2,6 +2,7 @@
 import test_tabs { BrowserTab, wait }
 import ../rules/geometry { Point }
 import ../rules/pose { Pose }
+import ../rules/village { Landmark }
 import ./looking { middle_of, numbers_in, pose_of, sky }
 
 pub fn shifted(point: Point, dx: Int, dy: Int) -> Point {
@@ -10,7 +11,7 @@ pub fn shifted(point: Point, dx: Int, dy: Int) -> Point {
 
 pub fn point_at(tab: BrowserTab, point: Point) { tab.point_at(sky(), F64(point.x), F64(point.y)) }
 
-pub fn grab(tab: BrowserTab, island: Int) {
+pub fn grab(tab: BrowserTab, island: Landmark) {
   point_at(tab, middle_of(tab, island))
   tab.pointer_down()
 }
@@ -21,12 +22,12 @@ pub fn drop(tab: BrowserTab) {
   wait(600ms)
 }
 
-pub fn tap(tab: BrowserTab, island: Int) {
+pub fn tap(tab: BrowserTab, island: Landmark) {
   grab(tab, island)
   drop(tab)
 }
 
-pub fn carry(tab: BrowserTab, island: Int, to: Point) {
+pub fn carry(tab: BrowserTab, island: Landmark, to: Point) {
   grab(tab, island)
   point_at(tab, to)
   drop(tab)
@@ -44,13 +45,13 @@ pub fn spin(tab: BrowserTab, degrees: Int) {
 }
 
 // Spins an island and carries it to a pose, and then lets go of it.
-pub fn place(tab: BrowserTab, island: Int, goal: Pose) {
+pub fn place(tab: BrowserTab, island: Landmark, goal: Pose) {
   tap(tab, island)
   spin(tab, goal.degrees - pose_of(tab, island).degrees)
   carry(tab, island, goal.middle())
 }
 
-pub fn pin(tab: BrowserTab, island: Int) {
+pub fn pin(tab: BrowserTab, island: Landmark) {
   tap(tab, island)
   tab.click("Pin")
 }
