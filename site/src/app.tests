@@ -1,3 +1,4 @@
+// The page as a whole.
 import test_tabs { css, open_tab }
 import ./helpers/looking { islands }
 import ./helpers/opening { phone, sideways_phone, tab_on }

@@ -1,7 +1,8 @@
-import test_tabs { css, open_tab, wait }
+// When the bells ring.
+import test_tabs { open_tab, wait }
 import ./helpers/layouts { first_light_but_keep, keep_home }
 import ./helpers/opening { resume }
-import ./helpers/player { drop, grab, point_at }
+import ./helpers/player { choose_village, drop, grab, point_at }
 import ./state/speaker { Speaker }
 
 with test_tabs, Speaker = Silence {}
@@ -22,8 +23,7 @@ test "a bell rings as bridges come to fit and a peal for the win, but not for op
   expect Speaker.ring.calls.size == 8
 
   tab.click("On to Larkrise")
-  tab.click(css("#village"))
-  tab.click("First Light")
+  choose_village(tab, "First Light")
   expect tab.is_visible("First Light is moored!") and Speaker.ring.calls.size == 8
 }
 

@@ -1,3 +1,4 @@
+// Hints, and what the page says about them.
 import json
 import random
 import test_tabs { BrowserTab, becomes_true, css, role, wait }
@@ -6,7 +7,7 @@ import ./helpers/layouts {
 }
 import ./helpers/looking { fitting, middle_of, moved_from, poses, target_of }
 import ./helpers/opening { open, resume }
-import ./helpers/player { carry, grab, pin }
+import ./helpers/player { carry, choose_village, grab, pin }
 import ./rules/chapters { Chapter }
 import ./rules/logbook { Logbook }
 import ./rules/pose { Pose }
@@ -56,19 +57,16 @@ test "a flight is cut short by an Undo, or by leaving for another village" {
   expect middle_of(tab, :keep).y == -1700
 
   tab.click("Hint")
-  tab.click(css("#village"))
-  tab.click("Windlass")
+  choose_village(tab, "Windlass")
   wait(1s)
   expect tab.is_visible("0 of 11 bridges fit")
 }
 
 test "a hint counts against its own game, and not another village's or a fresh start's" {
   tab = resume(:first_light, first_light_but_keep)
-  tab.click(css("#village"))
-  tab.click("Larkrise")
+  choose_village(tab, "Larkrise")
   tab.click("Hint")
-  tab.click(css("#village"))
-  tab.click("First Light")
+  choose_village(tab, "First Light")
   carry(tab, :keep, keep_home)
   expect tab.has_text(css(".verdict"), "You did it without a hint.")
 
@@ -230,7 +228,6 @@ test "word of a bridge that was let go is in sight, and doesn't outlast its game
   expect stage.y <= word.y and word.y + word.height <= tab.bounding_box(css(".toolbar")).y
   expect 0.0 <= word.x and word.x + word.width <= 360.0
 
-  tab.click(css("#village"))
-  tab.click("First Light")
+  choose_village(tab, "First Light")
   expect not tab.has_text(css("body"), "let go")
 }

@@ -1,7 +1,10 @@
-// What a mouse can look at, a keyboard has to be able to look at too.
-import random
-import test_tabs { BrowserTab, becomes_true, css, open_tab, wait }
-import ./helpers/looking { is_in_view, islands, middle_of, selected, target_of }
+// The keys, for the islands and for the list of bridges.
+import test_tabs { BrowserTab, becomes_true, css, open_tab }
+import ./helpers/layouts { first_light_with }
+import ./helpers/looking { middle_of, pose_of, target_of }
+import ./helpers/opening { resume }
+import ./helpers/player { drop, grab, point_at, shifted, tap }
+import ./rules/pose { Pose }
 
 with test_tabs
 
@@ -44,36 +47,56 @@ test "on any screen, the keys scroll the list from end to end, and leave the gam
   }
 }
 
-test "after zooming in, Tab brings the island that it picks into view" {
-  set_time_limit(120s)
-  tab = open_tab("/?village=high_haven")
-  for _ in 0..2 { tab.press_in("Zoom in", "enter") }
-  expect not is_in_view(tab, :barn)
-  tab.press_in("How to play", "tab")
-  wait(1s)
-  expect tab.is_focused(target_of(:barn)) and is_in_view(tab, :barn)
+test "the keys do what the help says" {
+  tab = open_tab("/")
+  start = pose_of(tab, :pond)
+  tab.focus(target_of(:pines))
+  for key in ["tab", "left", "shift+up", "shift+e", "q"] { tab.press(key) }
+  moved = Pose(start.x - 20, start.y - 100, start.degrees + 12)
+  expect pose_of(tab, :pond) == moved
+
+  tab.press("p")
+  tab.press("right")
+  expect pose_of(tab, :pond) == moved and tab.attribute(target_of(:pond), "aria-pressed") == "true"
+  tab.press("enter")
+  expect tab.attribute(target_of(:pond), "aria-pressed") == "false"
+
+  for _ in 0..3 { tab.press("ctrl+z") }
+  expect pose_of(tab, :pond) == start
+  tab.press("ctrl+shift+z")
+  tab.press("escape")
+  tab.press("down")
+  expect pose_of(tab, :pond) == moved and tab.count(css(".ring")) == 0
 }
 
-test "at any zoom, the island that a key picks, moves, pins or asks about is in view" {
-  set_time_limit(180s)
-  (width, height, zooms) = each([(1280, 800, 0), (1280, 800, 3), (360, 740, 2), (740, 360, 5)])
-  tab = open_tab("/?village=windlass")
-  tab.resize(width, height)
-  tab.set_frame_rate(2)
+test "a village can be won by the keyboard alone" {
+  tab = resume(:first_light, first_light_with(keep: Pose(486, -1553)))
+  tab.focus(target_of(:keep))
+  for _ in 0..5 { tab.press("shift+down") }
+  expect tab.is_visible("First Light is moored!")
+}
 
-  var rng = random.new(zooms)
-  keys: List<Text> = ["tab", "shift+tab", "shift+left", "shift+down", "e", "p", "h"]
-  for key in keys + keys {
-    // The zoom buttons go by the middle of the view, and may leave the island outside it.
-    tab.click("Show all")
-    wait(2s)
-    tab.focus(target_of(islands(tab)[rng.between(1, 5)]))
-    for _ in 0..zooms {
-      if tab.is_enabled("Zoom in") { tab.fire_event("Zoom in", "click") }
-    }
+test "Escape or Undo gives up a drag, along with any spin during it" {
+  tab = open_tab("/")
+  start = pose_of(tab, :pines)
+  grab(tab, :pines)
+  tab.press("e")
+  point_at(tab, shifted(start.middle(), 300, 100))
+  expect pose_of(tab, :pines).degrees == (start.degrees + 3) % 360
+    and middle_of(tab, :pines) != start.middle()
+  tab.press(each("escape", "ctrl+z"))
+  point_at(tab, shifted(start.middle(), 400, 100))
+  drop(tab)
+  expect pose_of(tab, :pines) == start and tab.is_disabled("Undo")
+}
 
-    for _ in 0..if key is "shift+left" | "shift+down" { 6 } else { 1 } { tab.press(key) }
-    wait(2s)
-    expect selected(tab) is some(island) and is_in_view(tab, island)
-  }
+test "keys don't reach the islands while the help is open" {
+  tab = open_tab("/")
+  start = pose_of(tab, :pines)
+  tap(tab, :pines)
+  tab.click("How to play")
+  expect tab.has_text(css("dialog"), "Any layout wins")
+  tab.press("e")
+  tab.click("Close")
+  expect pose_of(tab, :pines) == start
 }

@@ -1,3 +1,4 @@
+// The list of bridges, and what it says can still swing.
 import test_tabs { BrowserTab, css, open_tab }
 import ./helpers/layouts { first_light_with, first_light_with_keep_adrift, tangled_larkrise }
 import ./helpers/looking { middle_of, numbers_in, selector_of, target_of }

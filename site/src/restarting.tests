@@ -1,9 +1,9 @@
-// Start over is a step that Undo takes back.
+// Start over, which is a step that Undo takes back.
 import test_tabs { BrowserTab, css, open_tab, wait }
 import ./helpers/layouts { larkrise_but_keep, larkrise_with, with_island_at }
-import ./helpers/looking { fitting, is_all_in_view, pinned, poses, target_of }
+import ./helpers/looking { fitting, is_all_in_view, middle_of, pinned, pose_of, poses, target_of }
 import ./helpers/opening { mouse_screen, open, resume }
-import ./helpers/player { drop, grab, point_at }
+import ./helpers/player { carry, drop, grab, pin, point_at, shifted }
 import ./rules/geometry { Point }
 import ./rules/pose { Pose }
 import ./rules/samples { moored_larkrise }
@@ -150,4 +150,29 @@ test "a win by a hint earns no star for being scattered and brought back" {
   expect tab.texts(css(".verdict")) == ["Every bridge fits, and the whole village is out walking."]
   tab.click(css("#village"))
   expect tab.texts(css(".badge")) == ["Moored"]
+}
+
+test "starting over asks first, and then brings back the storm's layout" {
+  tab = open_tab("/")
+  start = poses(tab)
+  carry(tab, :pines, shifted(middle_of(tab, :pines), 300, 0))
+  pin(tab, :pines)
+  tab.click("Start over")
+  tab.click("Cancel")
+  expect poses(tab) != start
+  tab.click("Start over")
+  tab.click("Scatter them")
+  wait(1s)
+  expect poses(tab) == start and tab.count(css(".pin")) == 0 and tab.is_enabled("Undo")
+}
+
+test "on starting over, the islands are seen on their way back" {
+  tab = open_tab("/")
+  start = middle_of(tab, :pines)
+  tab.focus(target_of(:pines))
+  for _ in 0..3 { tab.press("shift+left") }
+  tab.click("Start over")
+  tab.click("Scatter them")
+  wait(300ms)
+  expect start.x - 300 < pose_of(tab, :pines).x < start.x
 }

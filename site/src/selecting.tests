@@ -1,9 +1,9 @@
-// What leaving the page, and coming back, does to the selection.
+// Which island is selected, even after leaving the page and coming back.
 import random
-import test_tabs { BrowserTab, wait }
-import ./helpers/looking { islands, pinned, selected, target_of }
+import test_tabs { BrowserTab, css, open_tab, wait }
+import ./helpers/looking { islands, pinned, poses, selected, target_of }
 import ./helpers/opening { open }
-import ./helpers/player { tap }
+import ./helpers/player { grab, tap }
 import ./rules/village { Landmark }
 
 with test_tabs
@@ -72,4 +72,22 @@ test "after coming back, Tab and Shift+Tab pick each island, even the one that h
     expect selected(tab) == island
     if island is not none { look_away(tab) }
   }
+}
+
+test "a tap selects an island without moving it, and a tap on the sky lets it go" {
+  tab = open_tab("/")
+  before = poses(tab)
+  tap(tab, :pond)
+  expect tab.count(css(".ring")) == 1 and poses(tab) == before
+  tab.point_at(css(".stage"), 5.0, 300.0)
+  tab.pointer_down()
+  tab.pointer_up()
+  expect tab.count(css(".ring")) == 0
+}
+
+test "the island in hand stays selected, even if the focus moves on" {
+  tab = open_tab("/")
+  grab(tab, :pines)
+  tab.focus(target_of(:keep))
+  expect tab.texts(css(".toolbar strong")) == ["Pines"]
 }

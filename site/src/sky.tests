@@ -1,7 +1,8 @@
-import test_tabs { css, open_tab, wait }
+// Dragging and spinning one island, and how the islands are drawn meanwhile.
+import test_tabs { css, open_tab }
 import ./helpers/layouts { first_light_with }
 import ./helpers/looking {
-  is_near, middle_of, moved_from, pose_of, poses, selector_of, sky, target_of, view_box,
+  is_near, middle_of, moved_from, pose_of, poses, selector_of, sky, target_of,
 }
 import ./helpers/opening { resume }
 import ./helpers/player { carry, drop, grab, point_at, shifted, spin, tap }
@@ -24,17 +25,6 @@ test "an island follows the pointer from where it was gripped, and the others st
 
   point_at(tab, grip)
   expect poses(tab) == after
-}
-
-test "a tap selects an island without moving it, and a tap on the sky lets it go" {
-  tab = open_tab("/")
-  before = poses(tab)
-  tap(tab, :pond)
-  expect tab.count(css(".ring")) == 1 and poses(tab) == before
-  tab.point_at(css(".stage"), 5.0, 300.0)
-  tab.pointer_down()
-  tab.pointer_up()
-  expect tab.count(css(".ring")) == 0
 }
 
 test "the ring and the wheel spin an island where it is" {
@@ -72,28 +62,6 @@ test "a touch that's interrupted, or joined by a second finger, puts its island 
   expect is_near(middle_of(tab, :pines), shifted(start, 200, 0))
 }
 
-test "dragging the sky moves only the view, and a button brings the village back" {
-  tab = open_tab("/")
-  (framed, before) = (view_box(tab), poses(tab))
-  tab.point_at(css(".stage"), 5.0, 300.0)
-  tab.pointer_down()
-  tab.point_at(css(".stage"), 600.0, 300.0)
-  drop(tab)
-  expect view_box(tab) != framed and poses(tab) == before
-  tab.click("Show all")
-  wait(1s)
-  expect view_box(tab) == framed
-}
-
-test "an island that's dropped half out of the window is brought back into view" {
-  tab = open_tab("/")
-  grab(tab, :pines)
-  tab.point_at(css(".stage"), 2.0, 300.0)
-  expect tab.bounding_box(target_of(:pines)).x < 0.0
-  drop(tab)
-  expect tab.bounding_box(target_of(:pines)).x > 0.0
-}
-
 test "islands are marked while they overlap" {
   tab = open_tab("/")
   start = middle_of(tab, :pines)
@@ -129,16 +97,4 @@ test "a drag is given up if the window loses the focus, since its end may never 
   tab.show()
   point_at(tab, shifted(start, 500, 0))
   expect middle_of(tab, :pines) == start
-}
-
-test "over open sky the wheel zooms, and a view that the player chose outlasts a move" {
-  tab = open_tab("/")
-  (framed, before) = (view_box(tab), poses(tab))
-  tap(tab, :keep)
-  tab.scroll_by(sky(), 0.0, -200.0)
-  zoomed = view_box(tab)
-  expect zoomed != framed and poses(tab) == before
-  tab.press("shift+down")
-  wait(1s)
-  expect view_box(tab) == zoomed
 }

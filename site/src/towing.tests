@@ -1,10 +1,11 @@
-// Towing spares the bridges between other islands.
-import test_tabs { BrowserTab, wait }
-import ./helpers/looking { index_of, is_near, middle_of, poses, village_of }
+// Towing, which spares the bridges between other islands.
+import test_tabs { BrowserTab, open_tab, wait }
+import ./helpers/looking { drawn_state, index_of, is_near, middle_of, poses, village_of }
 import ./helpers/opening { open }
-import ./helpers/player { drop, pin, point_at, shifted, tap }
+import ./helpers/player { carry, drop, grab, pin, place, point_at, shifted, tap }
 import ./rules/chapters { Chapter }
 import ./rules/geometry { Point }
+import ./rules/pose { Pose }
 import ./rules/umpire { is_in_range }
 import ./rules/village { Landmark }
 
@@ -53,5 +54,23 @@ test "as keys spin Pines half way round, the bridge from Pond to Keep stays in r
   for _ in 0..12 {
     tab.press("shift+e")
     expect_others_in_range(tab, :pines)
+  }
+}
+
+test "a bridge that fits tows a free island, but strains and snaps against a pinned one" {
+  tab = open_tab("/")
+  place(tab, :pines, Pose(-900, -540))
+  place(tab, :pond, Pose(255, -600))
+  expect drawn_state(tab, 2) == "fits"
+
+  carry(tab, :pond, Point { x: 800, y: -600 })
+  towed = middle_of(tab, :pines)
+  expect drawn_state(tab, 2) == "fits" and towed.x > -500
+
+  pin(tab, :pines)
+  grab(tab, :pond)
+  for (x, state) in [(860, "straining"), (1100, "snapped"), (700, "fits"), (500, "drooping")] {
+    point_at(tab, Point { x, y: -600 })
+    expect drawn_state(tab, 2) == state and middle_of(tab, :pines) == towed
   }
 }

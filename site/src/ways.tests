@@ -2,7 +2,7 @@
 import test_tabs { BrowserTab, css, open_tab, wait }
 import ./helpers/looking { chosen_way, fitting, is_near, middle_of, moved_from, poses, target_of }
 import ./helpers/opening { resume }
-import ./helpers/player { carry, drop, grab, point_at, spin, tap }
+import ./helpers/player { carry, choose_village, drop, grab, point_at, spin, tap }
 import ./rules/geometry { Point }
 import ./rules/samples { moored_larkrise }
 
@@ -74,8 +74,7 @@ test "a tab keeps its own choice across islands, villages and another tab's move
   tab.focus(target_of(:pines))
   expect tab.count(css(".pin")) == 1 and chosen_way(tab) == "Alone" and chosen_way(other) == "Tow"
 
-  tab.click(css("#village"))
-  tab.click("Larkrise")
+  choose_village(tab, "Larkrise")
   tab.focus(target_of(:mill))
   expect chosen_way(tab) == "Alone"
 }

@@ -1,3 +1,4 @@
+// When a win counts, and the crowd that it brings out.
 import test_tabs { BrowserTab, css, open_tab, wait }
 import ./helpers/layouts { first_light_but_keep, keep_home }
 import ./helpers/looking { numbers_in, target_of }

@@ -1,5 +1,5 @@
-// Works the sky as a player does, by the pointer.
-import test_tabs { BrowserTab, wait }
+// Works the page as a player does, by the pointer.
+import test_tabs { BrowserTab, css, wait }
 import ../rules/geometry { Point }
 import ../rules/pose { Pose }
 import ../rules/village { Landmark }
@@ -54,4 +54,10 @@ pub fn place(tab: BrowserTab, island: Landmark, goal: Pose) {
 pub fn pin(tab: BrowserTab, island: Landmark) {
   tap(tab, island)
   tab.click("Pin")
+}
+
+// Opens the list of villages, and presses the button that has this label.
+pub fn choose_village(tab: BrowserTab, label: Str) {
+  tab.click(css("#village"))
+  tab.click(css("dialog button[aria-label=\"{label}\"]"))
 }
