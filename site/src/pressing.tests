@@ -1,4 +1,5 @@
 // What a press acts on. Places are in pixels from the window's corner.
+import json
 import test_tabs { BrowserTab, css, wait }
 import ./helpers/layouts { squeezed_high_haven }
 import ./helpers/looking {
@@ -8,6 +9,7 @@ import ./helpers/looking {
 import ./helpers/opening { mouse_screen, open, phone, resume, sideways_phone, touch_screen }
 import ./rules/chapters { Chapter }
 import ./rules/geometry { Point }
+import ./rules/logbook { Logbook }
 import ./rules/umpire { is_inland, shores_of }
 import ./rules/vector { Vector }
 import ./rules/village { Landmark }
@@ -282,4 +284,33 @@ test "after a press on something else, a button still works by a key or a screen
   expect chosen_way(tab) == "Alone" and pinned(tab) == [:orchard]
   tab.fire_event("Unpin", "click")
   expect pinned(tab) == []
+}
+
+// So is a drag with the right button, which test/right-button-and-control.mjs tries.
+test "a drag with Control and an arrow with Alt are left to the browser" {
+  tab = open(:larkrise)
+  (framed, before) = (view_box(tab), poses(tab))
+  mill = center(tab.bounding_box(target_of(:mill)))
+  tab.key_down("ctrl")
+  Pointer.mouse.drag(tab, mill, mill + pixel(100, 0))
+  tab.key_up("ctrl")
+  Pointer.mouse.tap(tab, [mill])
+  tab.press("alt+down")
+  wait(1s)
+  expect selected(tab) == :mill and poses(tab) == before and view_box(tab) == framed
+  expect tab.is_disabled("Undo")
+  expect json.decode<Logbook>(tab.stored(:local, "logbook") else "\{}").games.is_empty()
+}
+
+test "a pinned island has no ring, so a drag from where its knob was pans the sky" {
+  tab = open(:larkrise)
+  (framed, before, knob) = (view_box(tab), poses(tab), pixel(743, 262))
+  Pointer.mouse.tap(tab, [center(tab.bounding_box(target_of(:mill)))])
+  expect knobs(tab).any(it => (it - knob).length() < 1.0)
+  tab.press("p")
+  expect tab.count(css(".ring")) == 0
+
+  Pointer.mouse.drag(tab, knob, knob + pixel(0, 100))
+  expect view_box(tab).y < framed.y and view_box(tab).width == framed.width
+  expect poses(tab) == before and selected(tab) == :mill and tab.count(css(".toast")) == 0
 }

@@ -1,10 +1,10 @@
 // Dragging and spinning one island, and how the islands are drawn meanwhile.
-import test_tabs { css, open_tab }
-import ./helpers/layouts { first_light_with }
+import test_tabs { css, open_tab, wait }
+import ./helpers/layouts { first_light_with, with_island_at }
 import ./helpers/looking {
-  is_near, middle_of, moved_from, pose_of, poses, selector_of, sky, target_of,
+  is_near, middle_of, moved_from, pose_of, poses, selector_of, sky, target_of, view_box,
 }
-import ./helpers/opening { resume }
+import ./helpers/opening { open, resume }
 import ./helpers/player { carry, drop, grab, point_at, shifted, spin, tap }
 import ./rules/pose { Pose }
 
@@ -97,4 +97,14 @@ test "a drag is given up if the window loses the focus, since its end may never 
   tab.show()
   point_at(tab, shifted(start, 500, 0))
   expect middle_of(tab, :pines) == start
+}
+
+// With Control the wheel zooms instead, which test/right-button-and-control.mjs tries.
+test "one turn of the wheel spins an island by 15 degrees at most, and leaves the view alone" {
+  tab = open(:larkrise)
+  (framed, before) = (view_box(tab), poses(tab))
+  tab.scroll_by(target_of(:mill), 0.0, 1000.0)
+  wait(1s)
+  spun = with_island_at(:larkrise, before, :mill, Pose(408, -703, 15))
+  expect poses(tab) == spun and view_box(tab) == framed
 }

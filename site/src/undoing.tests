@@ -1,9 +1,10 @@
 // Undo and Redo, and what makes one step.
-import test_tabs { css, open_tab }
+import test_tabs { BrowserTab, css, open_tab }
 import ./helpers/layouts { first_light_with_keep_adrift }
-import ./helpers/looking { middle_of, moved_from, poses, target_of }
+import ./helpers/looking { middle_of, moved_from, pose_of, poses, selected, target_of }
 import ./helpers/opening { open, phone, resume }
 import ./helpers/player { carry, choose_village, pin, shifted, tap }
+import ./rules/pose { Pose }
 
 with test_tabs
 
@@ -67,4 +68,29 @@ test "on a phone, a move that's undone can be redone" {
   expect middle_of(tab, :barn) == start and moved != start
   tab.tap("Redo")
   expect middle_of(tab, :barn) == moved and not tab.overflows_horizontally(css("html"))
+}
+
+// Nudges Pond a pace to the east, twice, with Mill selected for a moment in between.
+fn with_pond_nudged() -> BrowserTab {
+  tab = open(:larkrise)
+  tap(tab, :pond)
+  for key in ["shift+right", "tab"] { tab.press(key) }
+  expect selected(tab) == :mill
+  for key in ["shift+tab", "shift+right"] { tab.press(key) }
+  tab
+}
+
+test "selecting another island doesn't end a run of nudges" {
+  tab = with_pond_nudged()
+  expect pose_of(tab, :pond) == Pose(1111, 757, 50)
+  tab.click("Undo")
+  expect pose_of(tab, :pond) == Pose(911, 757, 50) and tab.is_disabled("Undo")
+}
+
+test "choosing the village that's open keeps its layout, but no selection and no steps" {
+  tab = with_pond_nudged()
+  for button in ["Undo", "Redo"] { tab.click(button) }
+  choose_village(tab, "Larkrise")
+  expect pose_of(tab, :pond) == Pose(1111, 757, 50) and selected(tab) is none
+  expect tab.is_disabled("Undo") and tab.is_disabled("Redo")
 }

@@ -1,8 +1,10 @@
 // Panning and zooming, and how the view follows a move. For a group's moves, see grouping.tests.
 import random
 import test_tabs { css, open_tab, wait }
-import ./helpers/looking { is_in_view, islands, poses, selected, sky, target_of, view_box }
+import ./helpers/looking { is_in_view, islands, pose_of, poses, selected, sky, target_of, view_box }
+import ./helpers/opening { open }
 import ./helpers/player { drop, grab, tap }
+import ./rules/pose { Pose }
 
 with test_tabs
 
@@ -72,4 +74,22 @@ test "at any zoom, the island that a key picks, moves, pins or asks about is in 
     wait(2s)
     expect selected(tab) is some(island) and is_in_view(tab, island)
   }
+}
+
+test "a key takes a zoomed view to an island that's out of sight, and the buttons don't" {
+  tab = open(:larkrise)
+  tap(tab, :keep)
+  for _ in 0..3 { tab.click("Zoom in") }
+  zoomed = view_box(tab)
+  expect not is_in_view(tab, :keep)
+  for button in ["Spin right", "Pin", "Unpin", "Undo", "Redo"] {
+    tab.click(button)
+    wait(1s)
+    expect view_box(tab) == zoomed
+  }
+
+  tab.press("e")
+  wait(1s)
+  expect pose_of(tab, :keep) == Pose(-1127, -812, 287) and is_in_view(tab, :keep)
+  expect view_box(tab).width == zoomed.width
 }

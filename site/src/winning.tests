@@ -2,7 +2,7 @@
 import test_tabs { BrowserTab, css, open_tab, wait }
 import ./helpers/layouts { first_light_but_keep, keep_home }
 import ./helpers/looking { numbers_in, target_of }
-import ./helpers/opening { resume }
+import ./helpers/opening { desktop, resume, tab_on }
 import ./helpers/player { carry, drop, grab, pin, place, point_at }
 import ./rules/chapters { Chapter }
 import ./rules/geometry { Point, distance }
@@ -11,6 +11,13 @@ import ./rules/pose { Pose }
 with test_tabs
 
 fn heading(tab: BrowserTab) -> Text { tab.texts(css("aside h2")).join("") }
+
+fn walker_spots(tab: BrowserTab) -> List<Point> {
+  List.filled_by(tab.count(css(".walker")), i => {
+    at = numbers_in(tab, ".walker:nth-child({i + 1})", "transform")
+    Point { x: at[0], y: at[1] }
+  })
+}
 
 test "the first village can be won by hand, in a layout that isn't the one it was made from" {
   tab = open_tab("/")
@@ -103,11 +110,12 @@ test "a win brings the whole village into view, with people on every bridge" {
   expect tab.bounding_box(target_of(:pines)).width > 1.5 * small
 
   wait(4s)
-  spots = List.filled_by(15, i => numbers_in(tab, ".walker:nth-child({i + 1})", "transform"))
+  spots = walker_spots(tab)
+  expect spots.size == 15
   for bridge in 0..3 {
     curve = numbers_in(tab, "#bridge-{bridge} .planks", "d")
     middle = Point { x: curve[2], y: curve[3] }
-    expect spots.any(at => distance(Point { x: at[0], y: at[1] }, middle) < 150)
+    expect spots.any(at => distance(at, middle) < 150)
   }
 }
 
@@ -143,4 +151,15 @@ test "however a win comes or goes, the page says to let go only while an island 
       wait(1s)
     },
   )
+}
+
+test "with reduced motion, a hint wins at once, and the whole crowd is out and stands still" {
+  tab = tab_on(desktop)
+  tab.set_reduced_motion(true)
+  tab.visit("/?village=first_light")
+  for _ in 0..2 { tab.click("Hint") }
+  spots = walker_spots(tab)
+  expect heading(tab) == "First Light is moored!" and spots.size == 15
+  wait(3s)
+  expect walker_spots(tab) == spots
 }
