@@ -50,8 +50,23 @@ pub fn Formation.new() -> Formation { Formation {} }
 // `leader` is the island that's held, which the others spin about.
 pub data Party { leader: Int, members: List<Bool> }
 
-// Spins and slides the group, to bring its leader as near to `goal` as it can go. An angle that
-// won't do is skipped, for the one that's `skip` degrees on. `found` is the verdict on `poses`.
+// Which way to look for another angle, when the group can't be spun to the one that's asked for.
+pub table Skip     | degrees: Int {
+  clockwise        | 1
+  counterclockwise | -1
+}
+
+// These take the turn that's asked for, which is negative if it's counterclockwise.
+pub fn Skip.beyond(turn: Int) -> Skip {
+  if turn < 0 { :counterclockwise } else { :clockwise }
+}
+
+pub fn Skip.short_of(turn: Int) -> Skip {
+  if turn < 0 { :clockwise } else { :counterclockwise }
+}
+
+// Spins and slides the group, to bring its leader as near to `goal` as it can go. `found` is the
+// verdict on `poses`.
 pub fn Formation.lead_to(
   edit self,
   village: Village,
@@ -59,7 +74,7 @@ pub fn Formation.lead_to(
   found: Survey,
   party: Party,
   goal: Pose,
-  skip: Int,
+  skip: Skip,
 ) -> List<Pose> {
   require poses.size == party.members.size == village.islands.size
   proved require found == survey(village, poses)
@@ -85,7 +100,7 @@ fn Formation.spin(
   found: Survey,
   party: Party,
   wanted: Int,
-  skip: Int,
+  skip: Skip,
 ) -> List<Pose>? {
   if wanted == 0 { return none }
   if not @shapes.has(party.shape(poses)) { @shapes = [party.shape(poses)] }
@@ -111,7 +126,7 @@ fn Formation.spin(
       return spun
     }
 
-    turn += skip
+    turn += skip.degrees
   }
 
   none

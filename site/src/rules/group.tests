@@ -179,7 +179,7 @@ fn can_turn(village: Village, start: [Pose], degrees: Int) -> Bool {
   false
 }
 
-fn spun_once(village: Village, start: [Pose], degrees: Int, skip: Int) -> List<Pose> {
+fn spun_once(village: Village, start: [Pose], degrees: Int, skip: Skip) -> List<Pose> {
   var formation = Formation()
   party = Party { leader: 0, members: List.filled(start.size, true) }
   goal = Pose(start[0].x, start[0].y, degrees)
@@ -193,9 +193,9 @@ test "an angle is skipped just when no rounding will do, for the next one that's
   expect is_possible.has(false) and is_possible[1..90].has(true)
 
   for degrees in 1..=90 {
-    for skip in [1, -1] {
+    for (skip, step) in [(Skip.clockwise, 1), (Skip.counterclockwise, -1)] {
       var expected = degrees
-      while not is_possible[expected] { expected += skip }
+      while not is_possible[expected] { expected += step }
       poses = spun_once(village, start, degrees, skip)
       expect poses[0] == Pose(0, 0, expected) and wins(village, poses)
     }
@@ -208,7 +208,7 @@ test "a member that's a hair from another, or from a bridge, still is at every a
   start = [Pose(0, 0), Pose(1000, 0), each(Pose(130, 401), Pose(500, 201))]
   expect wins(village, start)
   for degrees in 1..360 {
-    poses = spun_once(village, start, degrees, 1)
+    poses = spun_once(village, start, degrees, :clockwise)
     expect poses[0].degrees == degrees and wins(village, poses)
     expect has_kept_shape([true, true, true], 0, start, poses)
   }
@@ -225,7 +225,7 @@ test "a village that's crammed together as tightly as it will go can be spun to 
 
   // Each quarter of the circle is rounded alike.
   for degrees in 1..=90 {
-    poses = spun_once(village, start, degrees, 1)
+    poses = spun_once(village, start, degrees, :clockwise)
     expect poses[0].degrees == degrees and wins(village, poses)
     expect has_kept_shape(List.filled(7, true), 0, start, poses)
   }

@@ -1,7 +1,7 @@
 // A game in progress. Its fields can only be changed here, so its claims cover every drag, key,
 // button and hint, including any that's added later.
 import ./chapters { Voyage }
-import ./group { Formation, Party, gather }
+import ./group { Formation, Party, Skip, gather }
 import ./harm { stays_whole }
 import ./hint { Hint, hint }
 import ./history { History, Snapshot }
@@ -15,6 +15,7 @@ import ./survey { Survey, is_in_range, survey }
 import ./towing { Tow, is_tied_as_found, spares_ties }
 import ./village { Village }
 
+part lemmas/moving
 part lemmas/restarting
 
 // What comes along when an island is moved.
@@ -142,29 +143,6 @@ spec fn is_unpinned(party: Party, layout: Layout) -> Bool {
     and every i, is_member in party.members { not (is_member and layout.pins[i]) }
 }
 
-// All through a drag or a run of nudges with Tow, the judge finds a bridge between two other
-// islands in range if it fitted when that began.
-pub proof fn towing_spares_others(play: Play, bridge: Size) {
-  require play.way == :tow and bridge < play.puzzle.village.bridges.size
-
-  spec village = play.puzzle.village
-  spec latest = if play.move is none { play.run } else { play.move }
-  claim if latest is some(move)
-      and not village.bridges[bridge].touches(move.party.leader)
-      and survey(village, move.before.poses) returns began
-      and survey(village, play.layout.poses) returns now {
-    now.spans[bridge].tension == :taut or not began.spans[bridge].is_usable()
-  }
-
-  prove if latest is some(move) { spares_ties(move.tow, move.before.poses, play.layout.poses) }
-  prove if latest is some(move)
-      and survey(village, move.before.poses) returns began
-      and began.spans[bridge].is_usable() {
-    move.tow.ties.has(village.bridges[bridge])
-      and is_in_range(village.bridges[bridge], move.before.poses)
-  }
-}
-
 // Alone shifts only the island in hand. Group shifts only its members, and does them no harm.
 spec fn follows_way(
   way: Way,
@@ -184,12 +162,6 @@ spec fn follows_way(
         survey(village, after.poses),
       )
   }
-}
-
-proof fn follows_on(way: Way, village: Village, party: Party, a: Layout, b: Layout, c: Layout) {
-  require a.poses.size == b.poses.size == c.poses.size == party.members.size == village.islands.size
-  require follows_way(way, village, party, a, b) and follows_way(way, village, party, b, c)
-  claim follows_way(way, village, party, a, c)
 }
 
 // Takes up the saved game, or else begins with a storm.
@@ -312,11 +284,11 @@ pub fn Play.steer(edit self, goal: Pose) {
   }
 
   island = @held() else return
-  @lead_to(goal, if @layout.poses[island].turn_to(goal) < 0 { 1 } else { -1 })
+  @lead_to(goal, Skip.short_of(@layout.poses[island].turn_to(goal)))
 }
 
 // A pinned island doesn't move, and so tows nothing either.
-fn Play.lead_to(edit self, goal: Pose, skip: Int) {
+fn Play.lead_to(edit self, goal: Pose, skip: Skip) {
   claim if @move is some(move) {
     follows_way(@way, @puzzle.village, move.party, old @layout, @layout)
   }
@@ -376,7 +348,7 @@ pub fn Play.nudge(edit self, island: Int, dx: Int, dy: Int, degrees: Int) -> Boo
   goal = Pose(pose.x + dx, pose.y + dy, pose.degrees + degrees)
 
   // A group goes on past an angle that it has to skip, or the same key would never get it there.
-  skip = if degrees < 0 { -1 } else { 1 }
+  skip = Skip.beyond(degrees)
   if @move is not none {
     if @held() == island { @lead_to(goal, skip) }
     return false

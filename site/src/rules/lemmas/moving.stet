@@ -1,0 +1,32 @@
+// What holds all through a drag or a run of nudges, and not just for each move in it.
+part of play
+
+// Two moves in a row that keep to a way keep to it together.
+proof fn follows_on(way: Way, village: Village, party: Party, a: Layout, b: Layout, c: Layout) {
+  require a.poses.size == b.poses.size == c.poses.size == party.members.size == village.islands.size
+  require follows_way(way, village, party, a, b) and follows_way(way, village, party, b, c)
+  claim follows_way(way, village, party, a, c)
+}
+
+// All through a drag or a run of nudges with Tow, the judge finds a bridge between two other
+// islands in range if it fitted when that began.
+pub proof fn towing_spares_others(play: Play, bridge: Size) {
+  require play.way == :tow and bridge < play.puzzle.village.bridges.size
+
+  spec village = play.puzzle.village
+  spec latest = if play.move is none { play.run } else { play.move }
+  claim if latest is some(move)
+      and not village.bridges[bridge].touches(move.party.leader)
+      and survey(village, move.before.poses) returns began
+      and survey(village, play.layout.poses) returns now {
+    now.spans[bridge].tension == :taut or not began.spans[bridge].is_usable()
+  }
+
+  prove if latest is some(move) { spares_ties(move.tow, move.before.poses, play.layout.poses) }
+  prove if latest is some(move)
+      and survey(village, move.before.poses) returns began
+      and began.spans[bridge].is_usable() {
+    move.tow.ties.has(village.bridges[bridge])
+      and is_in_range(village.bridges[bridge], move.before.poses)
+  }
+}
