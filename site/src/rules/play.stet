@@ -130,9 +130,8 @@ spec fn is_lawful(move: Move, way: Way, village: Village, layout: Layout) -> Boo
     and holds_pinned(move.before, layout)
     // The bridges that tow are those that were usable when the island was picked up. Towing takes
     // none of them out of range, unless it's a bridge of that island.
-    and move.tow.held == move.party.leader
     and is_tied_as_found(move.tow, village, survey(village, move.before.poses))
-    and (way != :tow or spares_ties(move.tow, move.before.poses, layout.poses))
+    and (way != :tow or spares_ties(move.tow, move.party.leader, move.before.poses, layout.poses))
     // No group has a pinned member, and only what the way allows has happened.
     and is_unpinned(move.party, layout)
     and follows_way(way, village, move.party, move.before, layout)
@@ -272,7 +271,7 @@ pub fn Play.pick_up(edit self, island: Int) {
     party,
     before: @layout,
     has_stayed_won: @found.is_won(),
-    tow: Tow(@puzzle.village, @layout, @found, island),
+    tow: Tow(@puzzle.village, @layout, @found),
   }
 }
 
@@ -296,7 +295,7 @@ fn Play.lead_to(edit self, goal: Pose, skip: Skip) {
   var layout = copy @layout
   if edit @move is some(move) and not layout.pins[move.party.leader] {
     match @way {
-      :tow => move.tow.lead_to(edit layout, goal)
+      :tow => move.tow.lead_to(edit layout, move.party.leader, goal)
       :group => {
         led = @formation.lead_to(@puzzle.village, layout.poses, @found, move.party, goal, skip)
         layout.move_to(led)

@@ -25,11 +25,12 @@ const legs = 8
 // An island turns as though all of its weight were this far from its middle.
 const turning_radius = 330.0
 
-// `is_stirred` is false until a tie has pulled on it, so that distant islands lie perfectly still.
+// No tie moves a body that `is_fixed`, as a pinned or a held island is. `is_stirred` is false until
+// it's held or a tie has pulled on it, so that distant islands lie perfectly still.
 type Body { middle: Vector, radians: F64, is_fixed: Bool, is_stirred: Bool }
 
-pub type Tow { pub readonly held: Int, bodies: List<Body>, pub readonly ties: List<Bridge> }
-  claim every method { @held == old @held and @ties == old @ties }
+pub type Tow { bodies: List<Body>, pub readonly ties: List<Bridge> }
+  claim every method { @ties == old @ties }
 
 // Whether the ties are just the bridges that were found usable.
 pub spec fn is_tied_as_found(tow: Tow, village: Village, found: Survey) -> Bool {
@@ -40,60 +41,60 @@ pub spec fn is_tied_as_found(tow: Tow, village: Village, found: Survey) -> Bool 
   }
 }
 
-pub fn Tow.new(village: Village, layout: Layout, found: Survey, held: Int) -> Tow {
-  claim result.held == held and is_tied_as_found(result, village, found)
+pub fn Tow.new(village: Village, layout: Layout, found: Survey) -> Tow {
+  claim is_tied_as_found(result, village, found)
 
   var ties = List<Bridge>()
   for i, bridge in village.bridges {
     if found.spans[i].is_usable() { ties.push(bridge) }
   }
 
-  Tow { held, bodies: at_rest(layout, held), ties }
+  Tow { bodies: at_rest(layout), ties }
 }
 
-fn at_rest(layout: Layout, held: Int) -> List<Body> {
+fn at_rest(layout: Layout) -> List<Body> {
   List.filled_by(layout.poses.size, i => Body {
     middle: Vector.from(layout.poses[i].middle()),
     radians: F64(layout.poses[i].degrees).to_radians(),
-    is_fixed: i == held or layout.pins[i],
-    is_stirred: i == held,
+    is_fixed: layout.pins[i],
+    is_stirred: false,
   })
 }
 
 // Whether the ties between other islands that were in range still are.
-pub spec fn spares_ties(tow: Tow, before: [Pose], after: [Pose]) -> Bool {
+pub spec fn spares_ties(tow: Tow, held: Int, before: [Pose], after: [Pose]) -> Bool {
   every tie in tow.ties {
-    tie.touches(tow.held) or is_in_range(tie, after) or not is_in_range(tie, before)
+    tie.touches(held) or is_in_range(tie, after) or not is_in_range(tie, before)
   }
 }
 
 // Takes the held island to `goal`. On a leg where the others can't follow it with their own bridges
 // in range, they stay where they are.
-pub fn Tow.lead_to(edit self, edit layout: Layout, goal: Pose) {
-  claim spares_ties(self, old layout.poses, layout.poses)
+pub fn Tow.lead_to(edit self, edit layout: Layout, held: Int, goal: Pose) {
+  claim spares_ties(self, held, old layout.poses, layout.poses)
   claim layout.pins == old layout.pins and holds_pinned(old layout, layout)
-  claim every i, pose in layout.poses { i != @held or layout.pins[i] or pose == goal }
+  claim every i, pose in layout.poses { i != held or layout.pins[i] or pose == goal }
 
-  if @try_leading_to(edit layout, goal) { return }
-  start = copy layout.poses[@held]
+  if @try_leading_to(edit layout, held, goal) { return }
+  start = copy layout.poses[held]
   for leg in 1..=legs {
-    invariant spares_ties(self, old layout.poses, layout.poses)
+    invariant spares_ties(self, held, old layout.poses, layout.poses)
     invariant layout.pins == old layout.pins and holds_pinned(old layout, layout)
-    invariant leg <= legs or layout.pins[@held] or layout.poses[@held] == goal
+    invariant leg <= legs or layout.pins[held] or layout.poses[held] == goal
 
     stop = start.part_way(goal, 1000 * leg / legs)
-    if @try_leading_to(edit layout, stop) { continue }
-    layout.place_alone(@held, stop)
-    @bodies = at_rest(layout, @held)
+    if @try_leading_to(edit layout, held, stop) { continue }
+    layout.place_alone(held, stop)
+    @bodies = at_rest(layout)
   }
 }
 
 // Returns false, and moves nothing, if a bridge between two other islands would be out of range.
-fn Tow.try_leading_to(edit self, edit layout: Layout, goal: Pose) -> Bool {
+fn Tow.try_leading_to(edit self, edit layout: Layout, held: Int, goal: Pose) -> Bool {
   var moved = copy layout
-  moved.move_to(with_one_moved(@haul_to(goal), @held, goal))
-  if not @ties.all(tie => tie.touches(@held) or is_taut(tie, moved.poses)) {
-    @bodies = at_rest(layout, @held)
+  moved.move_to(with_one_moved(@haul_to(held, goal), held, goal))
+  if not @ties.all(tie => tie.touches(held) or is_taut(tie, moved.poses)) {
+    @bodies = at_rest(layout)
     return false
   }
 
@@ -102,20 +103,21 @@ fn Tow.try_leading_to(edit self, edit layout: Layout, goal: Pose) -> Bool {
 }
 
 // Takes the held island to `goal`, and returns where the ropes leave all of them.
-fn Tow.haul_to(edit self, goal: Pose) -> List<Pose> {
-  shift = Vector.from(goal.middle()) - @bodies[@held].middle
-  turn = (F64(goal.degrees).to_radians() - @bodies[@held].radians + pi).floor_mod(tau) - pi
+fn Tow.haul_to(edit self, held: Int, goal: Pose) -> List<Pose> {
+  @bodies[held] = Body { ..@bodies[held], is_fixed: true, is_stirred: true }
+  shift = Vector.from(goal.middle()) - @bodies[held].middle
+  turn = (F64(goal.degrees).to_radians() - @bodies[held].radians + pi).floor_mod(tau) - pi
   steps = ((shift.length() + turn.abs() * turning_radius) / step_length).to_int_clamped() + 1
   for _ in 0..steps {
-    @bodies[@held].middle += shift / F64(steps)
-    @bodies[@held].radians += turn / F64(steps)
-    tighten_all(edit @bodies, @ties, @held, passes_per_step)
+    @bodies[held].middle += shift / F64(steps)
+    @bodies[held].radians += turn / F64(steps)
+    tighten_all(edit @bodies, @ties, held, passes_per_step)
   }
 
   // If not every tie can hold, it's the held island's that give way, and not the player's other
   // work.
-  tighten_all(edit @bodies, @ties, @held, passes_to_settle)
-  tighten_all(edit @bodies, @ties.filter(tie => not tie.touches(@held)), @held, passes_to_settle)
+  tighten_all(edit @bodies, @ties, held, passes_to_settle)
+  tighten_all(edit @bodies, @ties.filter(tie => not tie.touches(held)), held, passes_to_settle)
   @bodies.map(body => body.pose())
 }
 

@@ -6,8 +6,8 @@ import ./survey { Tension, survey }
 fn chain() -> Village { squares(3, [(0, 1), (1, 2)]) }
 
 fn towed(village: Village, take layout: Layout, held: Int, goal: Pose) -> List<Pose> {
-  var tow = Tow(village, layout, survey(village, layout.poses), held)
-  tow.lead_to(edit layout, goal)
+  var tow = Tow(village, layout, survey(village, layout.poses))
+  tow.lead_to(edit layout, held, goal)
   layout.poses
 }
 
@@ -106,11 +106,11 @@ test "among any pins, drags and spins only take the held island's own bridges ou
     for held in 0..chapter.islands {
       if layout.pins[held] { continue }
       before = survey(puzzle.village, layout.poses)
-      var tow = Tow(puzzle.village, layout, before, held)
+      var tow = Tow(puzzle.village, layout, before)
       for turn in [0, rng.below(360)] {
         pose = copy layout.poses[held]
         (dx, dy) = (rng.between(-900, 900), rng.between(-900, 900))
-        tow.lead_to(edit layout, Pose(pose.x + dx, pose.y + dy, pose.degrees + turn))
+        tow.lead_to(edit layout, held, Pose(pose.x + dx, pose.y + dy, pose.degrees + turn))
         for i, span in survey(puzzle.village, layout.poses).spans {
           if before.spans[i].is_usable() and not puzzle.village.bridges[i].touches(held) {
             expect span.tension == :taut

@@ -22,7 +22,10 @@ pub proof fn towing_spares_others(play: Play, bridge: Size) {
     now.spans[bridge].tension == :taut or not began.spans[bridge].is_usable()
   }
 
-  prove if latest is some(move) { spares_ties(move.tow, move.before.poses, play.layout.poses) }
+  prove if latest is some(move) {
+    spares_ties(move.tow, move.party.leader, move.before.poses, play.layout.poses)
+  }
+
   prove if latest is some(move)
       and survey(village, move.before.poses) returns began
       and began.spans[bridge].is_usable() {
