@@ -1,6 +1,6 @@
 // The panel beside the sky, which says how each bridge stands.
 import ./art/bridge { hue }
-import ./rules/play { Way }
+import ./rules/move { Way }
 import ./rules/reading {
   condition, condition_text, gap_text, gauge_percent, letter, names_text, progress_text, range_text,
   swing_text,

@@ -1,6 +1,6 @@
 // The buttons for the selected island, at the foot of the sky.
 import icons { Icon }
-import ./rules/play { Way }
+import ./rules/move { Way }
 import ./rules/reading { group_text, names_text }
 import ./state/game
 import ./state/travel

@@ -2,33 +2,24 @@
 // button and hint, including any that's added later.
 import ./chapters { Voyage }
 import ./group { Formation, Party, Skip, gather }
-import ./harm { stays_whole }
 import ./hint { Hint, hint }
 import ./history { History, Snapshot }
 import ./layout { Layout, holds_pinned }
 import ./logbook { Logbook }
+import ./move { Move, Way, follows_way, is_lawful }
 import ./pose { Pose }
 import ./puzzle { Puzzle }
 import ./rock { share_ground }
 import ./storm { Shape }
 import ./survey { Survey, is_in_range, survey }
-import ./towing { Tow, is_tied_as_found, spares_ties }
+import ./towing { spares_ties }
 import ./village { Village }
 
-part lemmas/moving
 part lemmas/restarting
+part lemmas/sparing
 
-// What comes along when an island is moved.
-pub table Way | title: Str {
-  tow         | "Tow"
-  group       | "Group"
-  alone       | "Alone"
-}
-
-pub fn Way.next(self) -> Way { Way.all[(Int(self) + 1) % Way.all.size] }
-
-// A move that has begun and isn't over yet, which is a drag or a run of nudges.
-type Move { party: Party, before: Layout, has_stayed_won: Bool, tow: Tow }
+// `has_stayed_won` is true while the layout has won at every moment since the drag began.
+type Drag { move: Move, has_stayed_won: Bool }
 
 pub type Play {
   pub readonly voyage: Voyage,
@@ -37,11 +28,12 @@ pub type Play {
   pub readonly found: Survey,
   pub readonly is_aided: Bool,
   pub readonly way: Way = :tow,
-  move: Move? = none,
   history: History = History(),
   formation: Formation = Formation(),
+  drag: Drag? = none,
 
   // The latest step, if it's a run of nudges that the next one to its leader would take up again.
+  // It outlasts a drag that comes to nothing.
   run: Move? = none,
 }
   claim @layout.poses.size == @puzzle.village.islands.size == @voyage.chapter.islands
@@ -62,14 +54,14 @@ pub type Play {
   }
 
   // A run of nudges keeps the rules of a drag, from its first nudge to its last.
-  claim if @move is some(move) { is_lawful(move, @way, @puzzle.village, @layout) }
+  claim if @drag is some(drag) { is_lawful(drag.move, @way, @puzzle.village, @layout) }
   claim if @run is some(run) {
-    is_lawful(run, @way, @puzzle.village, @move?.before else @layout) and not run.has_stayed_won
+    is_lawful(run, @way, @puzzle.village, @drag?.move.before else @layout)
   }
 
-  // A move's members are settled when it begins, and only a choice changes the way to move.
+  // A drag's members are settled when it begins, and only a choice changes the way to move.
   claim every pub method {
-    if old @move is some(was) and @move is some(move) { move.party == was.party }
+    if old @drag is some(was) and @drag is some(drag) { drag.move.party == was.move.party }
   }
   claim every method except [choose] { @way == old @way }
 
@@ -98,7 +90,7 @@ pub type Play {
   claim every i, step in @history.past {
     if step.is_start_over {
       is_scattered(
-        @history.past.get(i + 1)?.layout else @move?.before else @layout,
+        @history.past.get(i + 1)?.layout else @drag?.move.before else @layout,
         @puzzle,
         @voyage,
       )
@@ -107,7 +99,7 @@ pub type Play {
   claim if @run is not none { @history.past.last()?.is_start_over == false }
 
   // A village doesn't become moored while an island is being carried.
-  claim if @move is some(move) and move.has_stayed_won { @found.is_won() }
+  claim if @drag is some(drag) and drag.has_stayed_won { @found.is_won() }
   claim every pub method {
     if old @held() is not none and @held() is not none and @is_moored() { old @is_moored() }
   }
@@ -121,46 +113,6 @@ spec fn is_unhinted(play: Play) -> Bool {
 
 spec fn is_scattered(layout: Layout, puzzle: Puzzle, voyage: Voyage) -> Bool {
   any shape: Shape { layout == storm.scatter(puzzle.village, voyage.seed, shape) }
-}
-
-// Whether a move could have led to this layout.
-spec fn is_lawful(move: Move, way: Way, village: Village, layout: Layout) -> Bool {
-  move.before.poses.size == layout.poses.size
-    and move.before.pins == layout.pins
-    and holds_pinned(move.before, layout)
-    // The bridges that tow are those that were usable when the island was picked up. Towing takes
-    // none of them out of range, unless it's a bridge of that island.
-    and is_tied_as_found(move.tow, village, survey(village, move.before.poses))
-    and (way != :tow or spares_ties(move.tow, move.party.leader, move.before.poses, layout.poses))
-    // No group has a pinned member, and only what the way allows has happened.
-    and is_unpinned(move.party, layout)
-    and follows_way(way, village, move.party, move.before, layout)
-}
-
-spec fn is_unpinned(party: Party, layout: Layout) -> Bool {
-  party.members.size == layout.pins.size
-    and every i, is_member in party.members { not (is_member and layout.pins[i]) }
-}
-
-// Alone shifts only the island in hand. Group shifts only its members, and does them no harm.
-spec fn follows_way(
-  way: Way,
-  village: Village,
-  party: Party,
-  before: Layout,
-  after: Layout,
-) -> Bool {
-  match way {
-    :tow => true
-    :alone => every i, pose in after.poses { i == party.leader or pose == before.poses[i] }
-    :group => (every i, pose in after.poses { party.members[i] or pose == before.poses[i] })
-      and stays_whole(
-        village,
-        party.members,
-        survey(village, before.poses),
-        survey(village, after.poses),
-      )
-  }
 }
 
 // Takes up the saved game, or else begins with a storm.
@@ -180,14 +132,14 @@ pub fn Play.new(voyage: Voyage, logbook: Logbook, shape: Shape) -> Play {
   Play { voyage, puzzle, layout, found, is_aided: saved?.is_aided else false }
 }
 
-pub fn Play.held(self) -> Int? { @move?.party.leader }
-pub fn Play.layout_at_rest(self) -> Layout { @move?.before else @layout }
+pub fn Play.held(self) -> Int? { @drag?.move.party.leader }
+pub fn Play.layout_at_rest(self) -> Layout { @drag?.move.before else @layout }
 pub fn Play.can_undo(self) -> Bool { not @history.past.is_empty() }
 pub fn Play.can_redo(self) -> Bool { not @history.future.is_empty() }
 
 // The group that this island would move now. It only has members while Group is chosen.
 pub fn Play.party(self, island: Int) -> Party {
-  if @move is some(move) and move.party.leader == island { return move.party }
+  if @drag is some(drag) and @held() == island { return drag.move.party }
   if @run is some(run) and run.party.leader == island { return run.party }
   @fresh_party(island)
 }
@@ -198,6 +150,10 @@ fn Play.fresh_party(self, leader: Int) -> Party {
   }
 
   Party { leader, members: gather(@puzzle.village, @found, @layout.pins, leader) }
+}
+
+fn Play.fresh_move(self, leader: Int) -> Move {
+  Move(@fresh_party(leader), @puzzle.village, @layout, @found)
 }
 
 // Whether the village is as the storm left it, on a screen of either shape.
@@ -211,21 +167,22 @@ pub fn Play.is_moored(self) -> Bool {
   claim if result { survey(@puzzle.village, @layout.poses).is_won() }
   claim if @held() is none { result == survey(@puzzle.village, @layout.poses).is_won() }
 
-  @found.is_won() and (@move?.has_stayed_won else true)
+  @found.is_won() and (@drag?.has_stayed_won else true)
 }
 
 // Changes the layout in the course of a move.
 fn Play.lay_out(edit self, take layout: Layout) {
-  proved require @move is some(move) and is_lawful(move, @way, @puzzle.village, layout)
+  proved require (if @drag is none { @run } else { @drag?.move }) is some(move)
+    and is_lawful(move, @way, @puzzle.village, layout)
 
   @found = survey(@puzzle.village, layout.poses)
   @layout = layout
-  if not @found.is_won() and edit @move is some(move) { move.has_stayed_won = false }
+  if not @found.is_won() and edit @drag is some(drag) { drag.has_stayed_won = false }
 }
 
 // Makes a change that Undo will take back by itself.
 fn Play.step_to(edit self, take layout: Layout, is_start_over: Bool = false) {
-  proved require @move is none and (not is_start_over or is_scattered(layout, @puzzle, @voyage))
+  proved require @drag is none and (not is_start_over or is_scattered(layout, @puzzle, @voyage))
 
   if layout != @layout {
     @history.record(Snapshot { layout: @layout, is_aided: @is_aided, is_start_over })
@@ -236,7 +193,7 @@ fn Play.step_to(edit self, take layout: Layout, is_start_over: Bool = false) {
   @layout = layout
 }
 
-// Gives up any move, and clears the hint record. It's a step, unless the layout is the storm's
+// Gives up any drag, and clears the hint record. It's a step, unless the layout is the storm's
 // already.
 pub fn Play.start_over(edit self, shape: Shape) {
   claim @layout == storm.scatter(@puzzle.village, @voyage.seed, shape) and not @found.is_won()
@@ -252,12 +209,12 @@ pub fn Play.start_over(edit self, shape: Shape) {
   @is_aided = false
 }
 
-// A change ends a run of nudges. It does nothing during a move.
+// A change ends a run of nudges. It does nothing during a drag.
 pub fn Play.choose(edit self, way: Way) {
   claim @way == if @held() is none { way } else { old @way }
   claim @layout == old @layout and identical(@history, old @history)
 
-  if @move is not none or way == @way { return }
+  if @drag is not none or way == @way { return }
   @way = way
   @run = none
 }
@@ -265,14 +222,8 @@ pub fn Play.choose(edit self, way: Way) {
 pub fn Play.pick_up(edit self, island: Int) {
   claim @layout == old @layout and @held() == (old @held() else island)
 
-  if @move is not none { return }
-  party = @fresh_party(island)
-  @move = Move {
-    party,
-    before: @layout,
-    has_stayed_won: @found.is_won(),
-    tow: Tow(@puzzle.village, @layout, @found),
-  }
+  if @drag is not none { return }
+  @drag = Drag { move: @fresh_move(island), has_stayed_won: @found.is_won() }
 }
 
 // Where a group has to skip the angle that a drag asks for, it stops short.
@@ -283,60 +234,38 @@ pub fn Play.steer(edit self, goal: Pose) {
   }
 
   island = @held() else return
-  @lead_to(goal, Skip.short_of(@layout.poses[island].turn_to(goal)))
+  @drag_to(goal, Skip.short_of(@layout.poses[island].turn_to(goal)))
 }
 
-// A pinned island doesn't move, and so tows nothing either.
-fn Play.lead_to(edit self, goal: Pose, skip: Skip) {
-  claim if @move is some(move) {
-    follows_way(@way, @puzzle.village, move.party, old @layout, @layout)
-  }
-
-  var layout = copy @layout
-  if edit @move is some(move) and not layout.pins[move.party.leader] {
-    match @way {
-      :tow => move.tow.lead_to(edit layout, move.party.leader, goal)
-      :group => {
-        led = @formation.lead_to(@puzzle.village, layout.poses, @found, move.party, goal, skip)
-        layout.move_to(led)
-
-        // No member is pinned, so a group goes just where it was led.
-        prove layout.poses == led
-      }
-      :alone => layout.place_alone(move.party.leader, goal)
-    }
-
-    proof follows_on(@way, @puzzle.village, move.party, move.before, @layout, layout)
-  } else {
-    return
-  }
-
-  @lay_out(layout)
+fn Play.drag_to(edit self, goal: Pose, skip: Skip) {
+  edit drag = @drag else return
+  led = drag.move.lead_to(edit @formation, @way, @puzzle.village, @layout, @found, goal, skip)
+  @lay_out(led else return)
 }
 
-// Returns whether the move changed anything.
+// Returns whether the drag changed anything.
 pub fn Play.put_down(edit self) -> Bool {
   claim @layout == old @layout and @held() is none
 
-  before = @move.take()?.before else return false
+  before = @drag.take()?.move.before else return false
   if before == @layout { return false }
   @run = none
   @history.record(Snapshot { layout: before, is_aided: @is_aided })
   true
 }
 
-// Gives up the move, and puts everything back as it was.
+// Gives up the drag, and puts everything back as it was.
 pub fn Play.put_back(edit self) {
   claim @held() is none and @layout == old @layout_at_rest()
 
-  before = copy @move?.before else return
+  before = copy @drag?.move.before else return
   @lay_out(before)
-  @move = none
+  @drag = none
 }
 
-// Shifts or spins an island a little, and returns whether that made a step. A run of nudges to one
-// island is one picking up and one step to undo, which a win ends. During a drag they're part of
-// that move.
+// Shifts or spins an island a little, and returns whether that made or changed a step. A run of
+// nudges to one island is one move and one step to undo, which a win ends. During a drag, a nudge
+// is part of that drag.
 pub fn Play.nudge(edit self, island: Int, dx: Int, dy: Int, degrees: Int) -> Bool {
   claim @held() == old @held()
   claim if @held() is none {
@@ -348,37 +277,49 @@ pub fn Play.nudge(edit self, island: Int, dx: Int, dy: Int, degrees: Int) -> Boo
 
   // A group goes on past an angle that it has to skip, or the same key would never get it there.
   skip = Skip.beyond(degrees)
-  if @move is not none {
-    if @held() == island { @lead_to(goal, skip) }
-    return false
+  if @held() is some(held) {
+    if held == island { @drag_to(goal, skip) }
+    false
+  } else if @run?.party.leader == island {
+    @continue_run(goal, skip)
+  } else {
+    @begin_run(island, goal, skip)
   }
-
-  before = copy @layout
-  is_running = @run?.party.leader == island
-  if is_running { @move = @run.take() } else { @pick_up(island) }
-
-  // Either way, it's the group that the bar shows which moves.
-  prove @move?.party == old @party(island)
-  @lead_to(goal, skip)
-  move = @move.take()
-  if not is_running {
-    if before == @layout { return false }
-    @run = none
-    @history.record(Snapshot { layout: before, is_aided: @is_aided })
-  }
-
-  @run = if @found.is_won() { none } else { move }
-  before != @layout
 }
 
-// Returns false, and does nothing, during a move.
+// A nudge that moves nothing begins no run, and so doesn't end another island's.
+fn Play.begin_run(edit self, island: Int, goal: Pose, skip: Skip) -> Bool {
+  proved require @drag is none
+
+  var run = @fresh_move(island)
+  led = run.lead_to(edit @formation, @way, @puzzle.village, @layout, @found, goal, skip)
+  layout = led else return false
+  if layout == @layout { return false }
+  @step_to(layout)
+  if not @found.is_won() { @run = run }
+  true
+}
+
+fn Play.continue_run(edit self, goal: Pose, skip: Skip) -> Bool {
+  proved require @drag is none
+
+  edit run = @run else return false
+  led = run.lead_to(edit @formation, @way, @puzzle.village, @layout, @found, goal, skip)
+  layout = led else return false
+  has_moved = layout != @layout
+  @lay_out(layout)
+  if @found.is_won() { @run = none }
+  has_moved
+}
+
+// Returns false, and does nothing, during a drag.
 pub fn Play.toggle_pin(edit self, island: Int) -> Bool {
   claim result == (old @held() is none) and @layout.poses == old @layout.poses
   claim every i, is_pinned in @layout.pins {
     (is_pinned != old @layout.pins[i]) == (result and i == island)
   }
 
-  if @move is not none { return false }
+  if @drag is not none { return false }
   var layout = copy @layout
   layout.toggle_pin(island)
   @step_to(layout)
@@ -406,7 +347,7 @@ pub fn Play.take_hint(edit self) -> Hint? {
     }
   }
 
-  if @move is not none { return none }
+  if @drag is not none { return none }
   advice = try hint(@puzzle, @layout)
   @is_aided = true
   var layout = copy @layout
@@ -419,7 +360,7 @@ pub fn Play.take_hint(edit self) -> Hint? {
 pub fn Play.undo(edit self) -> Bool {
   claim @is_aided or not old @is_aided
 
-  if @move is not none {
+  if @drag is not none {
     @put_back()
     return false
   }
@@ -438,7 +379,7 @@ pub fn Play.redo(edit self) -> Bool {
     old @history.future.last()?.is_start_over == true and is_scattered(@layout, @puzzle, @voyage)
   }
 
-  if @move is not none { return false }
+  if @drag is not none { return false }
   step = @history.redo(@layout, @is_aided) else return false
   @run = none
   @is_aided = step.is_aided or (@is_aided and not step.is_start_over)

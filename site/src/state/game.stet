@@ -3,7 +3,8 @@
 import router
 import widgets/toasts
 import ../rules/chapters { Chapter, Voyage }
-import ../rules/play { Play, Way }
+import ../rules/move { Way }
+import ../rules/play { Play }
 import ../rules/pose { Pose }
 import ../rules/reading { lost_bridges }
 import ../rules/storm { Shape }

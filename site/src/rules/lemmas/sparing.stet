@@ -1,12 +1,5 @@
-// What holds all through a drag or a run of nudges, and not just for each move in it.
+// What towing leaves alone, in any game and in the judge's own terms.
 part of play
-
-// Two moves in a row that keep to a way keep to it together.
-proof fn follows_on(way: Way, village: Village, party: Party, a: Layout, b: Layout, c: Layout) {
-  require a.poses.size == b.poses.size == c.poses.size == party.members.size == village.islands.size
-  require follows_way(way, village, party, a, b) and follows_way(way, village, party, b, c)
-  claim follows_way(way, village, party, a, c)
-}
 
 // All through a drag or a run of nudges with Tow, the judge finds a bridge between two other
 // islands in range if it fitted when that began.
@@ -14,7 +7,7 @@ pub proof fn towing_spares_others(play: Play, bridge: Size) {
   require play.way == :tow and bridge < play.puzzle.village.bridges.size
 
   spec village = play.puzzle.village
-  spec latest = if play.move is none { play.run } else { play.move }
+  spec latest = if play.drag is none { play.run } else { play.drag?.move }
   claim if latest is some(move)
       and not village.bridges[bridge].touches(move.party.leader)
       and survey(village, move.before.poses) returns began
