@@ -20,23 +20,28 @@ pub spec fn History.start_overs(self) -> Int {
   @past.count(step => step.is_start_over) + @future.count(step => step.is_start_over)
 }
 
-// Adds a step that has just been taken, and drops what could have been redone.
-pub fn History.record(edit self, take step: Snapshot) {
+// Adds a step that leads back to this layout and record, and drops what could have been redone.
+pub fn History.record(edit self, take layout: Layout, is_aided: Bool) {
   if @past.size >= most_steps { _ = @past.remove(0) }
-  @past.push(step)
+  @past.push(Snapshot { layout, is_aided })
   @future.clear()
 }
 
-// These two return the step that they take, and keep the way back to this layout and record.
+// Says that the step that has just been recorded was a Start over.
+pub fn History.mark_start_over(edit self) { @past[@past.size - 1].is_start_over = true }
 
-pub fn History.undo(edit self, layout: Layout, is_aided: Bool) -> Snapshot? {
-  step = try @past.pop()
-  @future.push(Snapshot { layout, is_aided, is_start_over: step.is_start_over })
-  step
-}
+// Undo goes back, and Redo goes forward.
+pub type Direction = back | forward
 
-pub fn History.redo(edit self, layout: Layout, is_aided: Bool) -> Snapshot? {
-  step = try @future.pop()
-  @past.push(Snapshot { layout, is_aided, is_start_over: step.is_start_over })
+// Returns the step that it takes, and keeps the way to return to this layout and record.
+pub fn History.retrace(
+  edit self,
+  direction: Direction,
+  layout: Layout,
+  is_aided: Bool,
+) -> Snapshot? {
+  step = try if direction == :back { @past.pop() } else { @future.pop() }
+  way_back = Snapshot { layout, is_aided, is_start_over: step.is_start_over }
+  if direction == :back { @future.push(way_back) } else { @past.push(way_back) }
   step
 }

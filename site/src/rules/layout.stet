@@ -31,6 +31,11 @@ pub fn Layout.move_to(edit self, proposed: [Pose]) {
 }
 
 pub fn Layout.place_alone(edit self, island: Int, pose: Pose) {
+  claim @pins == old @pins and @poses.size == old @poses.size
+  claim every i, now in @poses {
+    now == if i == island and not @pins[i] { pose } else { old @poses[i] }
+  }
+
   @move_to(with_one_moved(@poses, island, pose))
 }
 

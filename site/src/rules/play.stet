@@ -3,13 +3,13 @@
 import ./chapters { Voyage }
 import ./group { Formation, Party, Skip, gather }
 import ./hint { Hint, hint }
-import ./history { History, Snapshot }
+import ./history { Direction, History }
 import ./layout { Layout, holds_pinned }
 import ./logbook { Logbook }
 import ./move { Move, Way, follows_way, is_lawful }
 import ./pose { Pose }
 import ./puzzle { Puzzle }
-import ./rock { share_ground }
+import ./rock { Rock, share_ground }
 import ./storm { Shape }
 import ./survey { Survey, is_in_range, survey }
 import ./towing { spares_ties }
@@ -72,7 +72,9 @@ pub type Play {
 
   // Only a hint goes on the record, and only starting over clears it. Undo and Redo can repeat
   // those, and do no more.
-  claim every method except [take_hint, start_over, undo, redo] { @is_aided == old @is_aided }
+  claim every method except [take_hint, start_over, undo, redo, retrace] {
+    @is_aided == old @is_aided
+  }
 
   // A game that has never had a hint never has one on its record, whatever is undone or redone.
   claim every method except [take_hint] {
@@ -170,27 +172,35 @@ pub fn Play.is_moored(self) -> Bool {
   @found.is_won() and (@drag?.has_stayed_won else true)
 }
 
-// Changes the layout in the course of a move.
+// Changes the layout as part of the drag, or else of the latest step.
 fn Play.lay_out(edit self, take layout: Layout) {
-  proved require (if @drag is none { @run } else { @drag?.move }) is some(move)
-    and is_lawful(move, @way, @puzzle.village, layout)
+  proved require match if @drag is none { @run } else { @drag?.move } {
+    some(move) => is_lawful(move, @way, @puzzle.village, layout)
+    none => @history.past.last()?.is_start_over == false
+  }
 
   @found = survey(@puzzle.village, layout.poses)
   @layout = layout
   if not @found.is_won() and edit @drag is some(drag) { drag.has_stayed_won = false }
 }
 
-// Makes a change that Undo will take back by itself.
-fn Play.step_to(edit self, take layout: Layout, is_start_over: Bool = false) {
-  proved require @drag is none and (not is_start_over or is_scattered(layout, @puzzle, @voyage))
+// Adds a step, which Undo will take back to the layout that's at rest now. It ends any run.
+fn Play.add_step(edit self) {
+  @run = none
+  @history.record(@layout_at_rest(), @is_aided)
+}
 
-  if layout != @layout {
-    @history.record(Snapshot { layout: @layout, is_aided: @is_aided, is_start_over })
-  }
+// Makes a change that's one step by itself, and returns whether it changed anything. It ends any
+// run even if it didn't.
+fn Play.step_to(edit self, take layout: Layout) -> ignorable Bool {
+  proved require @drag is none
+  claim @layout == layout and @drag is none and @run is none
 
   @run = none
-  @found = survey(@puzzle.village, layout.poses)
-  @layout = layout
+  if layout == @layout { return false }
+  @add_step()
+  @lay_out(layout)
+  true
 }
 
 // Gives up any drag, and clears the hint record. It's a step, unless the layout is the storm's
@@ -205,7 +215,7 @@ pub fn Play.start_over(edit self, shape: Shape) {
   }
 
   @put_back()
-  @step_to(storm.scatter(@puzzle.village, @voyage.seed, shape), is_start_over: true)
+  if @step_to(storm.scatter(@puzzle.village, @voyage.seed, shape)) { @history.mark_start_over() }
   @is_aided = false
 }
 
@@ -247,11 +257,10 @@ fn Play.drag_to(edit self, goal: Pose, skip: Skip) {
 pub fn Play.put_down(edit self) -> Bool {
   claim @layout == old @layout and @held() is none
 
-  before = @drag.take()?.move.before else return false
-  if before == @layout { return false }
-  @run = none
-  @history.record(Snapshot { layout: before, is_aided: @is_aided })
-  true
+  has_moved = @drag is some(drag) and drag.move.before != @layout
+  if has_moved { @add_step() }
+  @drag = none
+  has_moved
 }
 
 // Gives up the drag, and puts everything back as it was.
@@ -353,6 +362,7 @@ pub fn Play.take_hint(edit self) -> Hint? {
   var layout = copy @layout
   layout.place_alone(advice.island, advice.to)
   @step_to(layout)
+  prove every i, rock in @found.rocks { rock == Rock(@puzzle.village.islands[i], @layout.poses[i]) }
   advice
 }
 
@@ -365,12 +375,7 @@ pub fn Play.undo(edit self) -> Bool {
     return false
   }
 
-  step = @history.undo(@layout, @is_aided) else return false
-  @run = none
-  @is_aided = step.is_aided or @is_aided
-  @found = survey(@puzzle.village, step.layout.poses)
-  @layout = step.layout
-  true
+  @retrace(:back)
 }
 
 pub fn Play.redo(edit self) -> Bool {
@@ -379,10 +384,17 @@ pub fn Play.redo(edit self) -> Bool {
     old @history.future.last()?.is_start_over == true and is_scattered(@layout, @puzzle, @voyage)
   }
 
-  if @drag is not none { return false }
-  step = @history.redo(@layout, @is_aided) else return false
+  @drag is none and @retrace(:forward)
+}
+
+// Goes to the far end of the nearest step that way, and returns false if there isn't one.
+fn Play.retrace(edit self, direction: Direction) -> Bool {
+  proved require @drag is none
+
+  step = @history.retrace(direction, @layout, @is_aided) else return false
+  repeats_start_over = direction == :forward and step.is_start_over
+  @is_aided = step.is_aided or (@is_aided and not repeats_start_over)
   @run = none
-  @is_aided = step.is_aided or (@is_aided and not step.is_start_over)
   @found = survey(@puzzle.village, step.layout.poses)
   @layout = step.layout
   true

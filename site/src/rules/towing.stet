@@ -91,6 +91,8 @@ pub fn Tow.lead_to(edit self, edit layout: Layout, held: Int, goal: Pose) {
 
 // Returns false, and moves nothing, if a bridge between two other islands would be out of range.
 fn Tow.try_leading_to(edit self, edit layout: Layout, held: Int, goal: Pose) -> Bool {
+  claim every i, pose in layout.poses { not result or i != held or layout.pins[i] or pose == goal }
+
   var moved = copy layout
   moved.move_to(with_one_moved(@haul_to(held, goal), held, goal))
   if not @ties.all(tie => tie.touches(held) or is_taut(tie, moved.poses)) {
