@@ -2,9 +2,9 @@
 import icons { Icon }
 import ./rules/chapters { Chapter }
 import ./sheet { Sheet }
+import ./state/deeds
 import ./state/game
 import ./state/saves
-import ./state/travel
 
 pub view Atlas(on.close) {
   <Sheet title="Villages" on.close={on.close()}>
@@ -32,7 +32,7 @@ view MadeUp(on.leave) {
       <button
         aria-label={voyage.title()}
         on.click={
-          travel.go_to(voyage)
+          deeds.go_to(voyage)
           on.leave()
         }
       >
@@ -50,7 +50,7 @@ view Destination(chapter: Chapter, on.leave) {
     aria-label={chapter.title}
     aria-current={if game.voyage.chapter == chapter { "true" } else { "false" }}
     on.click={
-      travel.go_to(chapter.voyage())
+      deeds.go_to(chapter.voyage())
       on.leave()
     }
   >
@@ -69,7 +69,7 @@ view Destination(chapter: Chapter, on.leave) {
     class="ghost icon"
     aria-label="Another like {chapter.title}"
     on.click={
-      travel.go_to_another(chapter)
+      deeds.go_to_another(chapter)
       on.leave()
     }
   >

@@ -7,9 +7,9 @@ import ./rules/reading {
 }
 import ./rules/survey { Span }
 import ./rules/village { Bridge }
+import ./state/deeds
 import ./state/game
 import ./state/keys
-import ./state/travel
 
 pub view Ledger() {
   <aside aria-label="Progress">
@@ -73,9 +73,9 @@ view Onward() {
   </p>
   <div class="row">
     if game.voyage.chapter.next() is some(next) {
-      <button class="primary" on.click={travel.go_to(next.voyage())}>"On to {next.title}"</button>
+      <button class="primary" on.click={deeds.go_to(next.voyage())}>"On to {next.title}"</button>
     }
-    <button on.click={travel.go_to_another(game.voyage.chapter)}>"Another this size"</button>
+    <button on.click={deeds.go_to_another(game.voyage.chapter)}>"Another this size"</button>
   </div>
 }
 

@@ -3,8 +3,8 @@ import icons { Icon }
 import ./atlas { Atlas }
 import ./help { Help }
 import ./state/chimes
+import ./state/deeds
 import ./state/game
-import ./state/travel
 import ./tool { Tool }
 
 pub view Masthead() {
@@ -24,14 +24,14 @@ pub view Masthead() {
         aria-label="Hint"
         disabled={game.is_moored}
         data-tip="A fair wind blows one island into place"
-        on.click={travel.take_hint()}
+        on.click={deeds.take_hint()}
       >
         <Icon name={icons.wind}/>
         <span>"Hint"</span>
       </button>
-      <Tool label="Undo" icon={icons.undo_2} disabled={not game.can_undo} on.click={travel.undo()}/>
-      <Tool label="Redo" icon={icons.redo_2} disabled={not game.can_redo} on.click={travel.redo()}/>
-      <Tool label="Start over" icon={icons.cloud_lightning} on.click={travel.start_over()}/>
+      <Tool label="Undo" icon={icons.undo_2} disabled={not game.can_undo} on.click={deeds.undo()}/>
+      <Tool label="Redo" icon={icons.redo_2} disabled={not game.can_redo} on.click={deeds.redo()}/>
+      <Tool label="Start over" icon={icons.cloud_lightning} on.click={deeds.start_over()}/>
       <Tool
         label={if chimes.is_muted { "Turn sound on" } else { "Turn sound off" }}
         icon={if chimes.is_muted { icons.volume_x } else { icons.volume_2 }}

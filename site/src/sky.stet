@@ -7,9 +7,9 @@ import ./art/island { Crag, Grass, Name, Settlement, name_label }
 import ./art/sway { Halo, sway_tag }
 import ./rules/reading { condition }
 import ./state/camera
+import ./state/deeds
 import ./state/game
 import ./state/hand
-import ./state/keys
 import ./state/labels
 
 pub view Sky() {
@@ -22,8 +22,7 @@ pub view Sky() {
   task admire {
     run while game.is_moored
 
-    game.select(none)
-    camera.show_all()
+    deeds.admire_win()
   }
 
   <svg
@@ -130,7 +129,7 @@ view Islands() {
       aria-label="Pin {game.village.name_of(i)}"
       aria-pressed={game.layout.pins[i]}
       aria-description="The arrow keys move this island, and Q and E spin it."
-      on.keyup={if event.key == "Tab" { camera.keep_selected_in_view() }}
+      on.keyup={if event.key == "Tab" { deeds.pick_by_tab() }}
       on.keydown.enter={pin(i)}
       on.keydown.space.prevent={pin(i)}
     >
@@ -147,7 +146,7 @@ view Islands() {
 
 fn pin(island: Int) {
   game.select(island)
-  keys.toggle_pin()
+  deeds.pin_by_key()
 }
 
 view Ground(index: Int) {

@@ -2,8 +2,8 @@
 import icons { Icon }
 import ./rules/move { Way }
 import ./rules/reading { group_text, names_text }
+import ./state/deeds
 import ./state/game
-import ./state/travel
 import ./tool { Tool }
 
 const degrees_a_press = 10
@@ -25,20 +25,20 @@ pub view Toolbar() {
       label="Spin left"
       icon={icons.rotate_ccw}
       disabled={is_pinned}
-      on.click={travel.spin(-degrees_a_press)}
+      on.click={deeds.spin_by_button(-degrees_a_press)}
     />
     <Tool
       label="Spin right"
       icon={icons.rotate_cw}
       disabled={is_pinned}
-      on.click={travel.spin(degrees_a_press)}
+      on.click={deeds.spin_by_button(degrees_a_press)}
     />
     <div class="ways" role="group" aria-label="Way to move">
       for way in Way.all {
         <button aria-pressed={game.way == way} on.click={game.choose(way)}>{way.title}</button>
       }
     </div>
-    <button class="pin-button" on.click={game.toggle_pin()}>
+    <button class="pin-button" on.click={deeds.pin_by_button()}>
       if is_pinned {
         <Icon name={icons.pin_off}/>
         "Unpin"

@@ -1,8 +1,9 @@
-// What part of the sky is on the screen.
+// What part of the sky is on the screen. deeds.stet says how that follows a move.
 import extra/gestures { Motion, Placement }
 import ../rules/framing { Bounds, bounds_of }
 import ../rules/geometry { Point }
 import ../rules/rock { Rock }
+import ./deeds
 import ./game
 
 // This leaves room for the crags and the jetties.
@@ -15,7 +16,6 @@ const smallest_scale = 0.01
 const largest_scale = 0.8
 const largest_fitted_scale = 0.24
 const glide_milliseconds = 400.0
-const wheel_pause = 400ms
 
 // The size of the sky's element, in pixels.
 var width = 1000.0
@@ -83,43 +83,32 @@ pub fn show_all_at_once() {
   @placement = showing_all()
 }
 
+// The page's own view widens to take in the whole village. One that the player chose stays as it
+// is, unless a member of this group or this island is out of its sight.
+pub fn keep_in_view(group: [Int] = [], island: Int? = none) {
+  if not @is_steered { return widen_to_village() }
+  if group.size > 1 and not group.all(member => is_in_sight(member)) { center_on_group(group) }
+  if island is some(wanted) and not is_in_sight(wanted) {
+    @placement = centered_on(game.layout.poses[wanted].middle(), @scale)
+  }
+}
+
 // A glide that's under way was aimed at an earlier layout, so where it ends has to do as well.
-pub fn keep_all_in_view() {
-  if @is_steered { return }
+fn widen_to_village() {
   bounds = village_bounds(least_margin)
   ending = if glide_to.running { @glide_goal } else { @placement }
   if not (visible(@placement).contains(bounds) and visible(ending).contains(bounds)) { show_all() }
 }
 
-// Keys can't pan the sky. So if the island that they're working on is outside a view that the
-// player chose, the view is centered on it.
-pub fn keep_selected_in_view() {
-  if game.held is not none { return }
-  if not @is_steered { return keep_all_in_view() }
-  middle = game.layout.poses[game.selected else return].middle()
-  if not is_in_sight(middle) { @placement = centered_on(middle, @scale) }
-}
-
-// A group's members can be carried out of sight while the island in hand isn't. A view that the
-// player chose is then centered on them, and widened only if they wouldn't fit.
-pub fn keep_group_in_view(members: [Int]) {
-  if game.held is not none or members.size < 2 { return }
-  if not @is_steered { return keep_all_in_view() }
-  if members.all(i => is_in_sight(game.layout.poses[i].middle())) { return }
+// It zooms out only if the members wouldn't fit.
+fn center_on_group(members: [Int]) {
   bounds = bounds_of(members.map(i => rock_of(i)), least_margin)
   fitted = bounds.scale_to_fit(@width, @clear_height).clamp(smallest_scale, @scale)
   @placement = centered_on(bounds.middle(), fitted)
 }
 
-// The view waits until the wheel stops, or the island would slip from under the pointer.
-pub action follow_wheel() {
-  restart if running
-
-  await sleep(wheel_pause)
-  keep_group_in_view(copy game.members)
-}
-
-fn is_in_sight(point: Point) -> Bool {
+fn is_in_sight(island: Int) -> Bool {
+  point = game.layout.poses[island].middle()
   visible(@placement)
     .contains(Bounds { left: point.x, top: point.y, right: point.x, bottom: point.y })
 }
@@ -129,9 +118,10 @@ fn visible(seen: Placement) -> Bounds {
   Bounds { left: corner.x, top: corner.y, right: opposite.x, bottom: opposite.y }
 }
 
+// Stops a glide, and forgets a spin by the wheel that the view has yet to follow.
 pub fn hold_still() {
   glide_to.stop()
-  follow_wheel.stop()
+  deeds.follow_wheel.stop()
 }
 
 action glide_to(goal: Placement) {

@@ -1,6 +1,5 @@
 // The game that's being played, and what the page does about each change to it. The rules of play
 // are in rules/play.stet.
-import router
 import widgets/toasts
 import ../rules/chapters { Chapter, Voyage }
 import ../rules/move { Way }
@@ -10,6 +9,7 @@ import ../rules/reading { lost_bridges }
 import ../rules/storm { Shape }
 import ../rules/survey { survey }
 import ../rules/swing { Group, marked, untied }
+import ./address
 import ./flight
 import ./saves
 
@@ -60,11 +60,7 @@ pub live can_redo = @current.can_redo()
 
 // The village that the address names, or else the one that was played last.
 fn opening_voyage() -> Voyage {
-  if Voyage.parse(router.query("village") else "", router.query("seed")) is some(named) {
-    return named
-  }
-
-  saves.logbook.games.last()?.voyage else Chapter.first_light.voyage()
+  address.named_voyage() else saves.logbook.games.last()?.voyage else Chapter.first_light.voyage()
 }
 
 fn screen_shape() -> Shape {

@@ -4,6 +4,7 @@ import ../art/handles { knob_pixels }
 import ../rules/geometry { Point, bearing, distance }
 import ../rules/pose { Pose }
 import ./camera
+import ./deeds
 import ./game
 import ./labels
 
@@ -87,8 +88,7 @@ pub fn press(event: PointerEvent) {
 }
 
 fn grab(island: Int, pointer: Int, grip: Grip) {
-  camera.hold_still()
-  game.pick_up(island)
+  deeds.pick_up(island)
   @drag = Drag { pointer, grip }
 }
 
@@ -108,11 +108,8 @@ pub fn lift(event: PointerEvent) {
   is_tap = @pointers.lift(event)
   if @drag?.pointer == event.id {
     @drag = none
-    members = copy game.members
-    game.put_down()
-    if not is_tap { camera.keep_group_in_view(members) }
-    if is_tap and @last_pressed is :island(_) and @taps.is_double(event) { game.toggle_pin() }
-    camera.keep_all_in_view()
+    if not is_tap { return deeds.put_down_after_drag() }
+    deeds.put_down_after_tap(is_double: @last_pressed is :island(_) and @taps.is_double(event))
   } else if is_tap {
     game.select(none)
   }
@@ -146,9 +143,8 @@ pub fn turn_wheel(event: PointerEvent) {
   }
 
   // A mouse's notch is about 100 pixels, and a trackpad sends many small steps.
-  game.select(island)
-  game.nudge(degrees: ((event.dy.abs() / 20.0).ceil() * event.dy.sign()).to_int_clamped(-15, 15))
-  camera.follow_wheel()
+  degrees = ((event.dy.abs() / 20.0).ceil() * event.dy.sign()).to_int_clamped(-15, 15)
+  deeds.spin_by_wheel(island else return, degrees)
 }
 
 // This goes by a circle, so that an island can't spin out from under the pointer.

@@ -1,9 +1,8 @@
 // The keyboard.
 import widgets/shortcuts { Command }
 import ../rules/pose { pace }
-import ./camera
+import ./deeds
 import ./game
-import ./travel
 
 pub type Deed = spin(Int) | next_way | pin | let_go | hint | undo | redo
 
@@ -37,7 +36,7 @@ pub fn press(event: KeyEvent) {
   if arrow(event) is some((right, down)) and game.selected is not none {
     event.prevent_default()
     step = if event.shift { pace } else { pace / 5 }
-    nudge(dx: right * step, dy: down * step)
+    deeds.nudge_by_key(dx: right * step, dy: down * step)
   } else if @listener.press(event, commands) is some(deed) {
     perform(deed)
   }
@@ -62,23 +61,12 @@ fn arrow(event: KeyEvent) -> (Int, Int)? {
 
 fn perform(deed: Deed) {
   match deed {
-    :spin(degrees) => nudge(degrees: degrees)
+    :spin(degrees) => deeds.nudge_by_key(degrees: degrees)
     :next_way => game.choose(game.way.next())
-    :pin => toggle_pin()
+    :pin => deeds.pin_by_key()
     :let_go => if game.held is none { game.select(none) } else { game.put_back() }
-    :hint => travel.take_hint()
-    :undo => travel.undo()
-    :redo => travel.redo()
+    :hint => deeds.take_hint()
+    :undo => deeds.undo()
+    :redo => deeds.redo()
   }
-}
-
-fn nudge(dx: Int = 0, dy: Int = 0, degrees: Int = 0) {
-  game.nudge(dx: dx, dy: dy, degrees: degrees)
-  camera.keep_group_in_view(copy game.members)
-  camera.keep_selected_in_view()
-}
-
-pub fn toggle_pin() {
-  game.toggle_pin()
-  camera.keep_selected_in_view()
 }

@@ -2,10 +2,10 @@
 import storage
 import ../rules/logbook { Logbook, Verdicts }
 import ../rules/play { Play }
+import ./deeds
 import ./game
-import ./travel
 
-live slot = storage.slot("logbook", Logbook(), on.outside_change: travel.catch_up())
+live slot = storage.slot("logbook", Logbook(), on.outside_change: deeds.catch_up())
 
 pub live logbook = @slot.value
 
