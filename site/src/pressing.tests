@@ -1,10 +1,10 @@
 // What a press acts on. Places are in pixels from the window's corner.
 import json
-import test_tabs { BrowserTab, css, wait }
+import test_tabs { BoundingBox, BrowserTab, css, wait }
 import ./helpers/layouts { squeezed_high_haven }
 import ./helpers/looking {
-  center, chosen_way, islands, knobs, moved_from, pinned, pose_of, poses, selected, sky, target_of,
-  view_box, village_of,
+  center, chosen_way, index_of, islands, knobs, moved_from, pinned, pose_of, poses, selected,
+  selector_of, sky, target_of, view_box, village_of,
 }
 import ./helpers/opening { mouse_screen, open, phone, resume, sideways_phone, touch_screen }
 import ./rules/chapters { Chapter }
@@ -183,6 +183,21 @@ test "whatever is drawn over it, a press on grass goes to that island, unless it
   }
 
   expect aims.has(:ring) and aims.size > 5
+}
+
+test "away from any grass, a press on an island's crag or on one of its letters goes to it" {
+  tab = open(:larkrise)
+  pointer = each(Pointer.all)
+
+  // Bridge A runs from Pond to Mill.
+  letter = center(tab.bounding_boxes(css(".post circle"))[1])
+  crag = center(tab.bounding_boxes(css(".crag"))[index_of(tab, :keep)]) + pixel(0, 70)
+  for (at, island) in [(letter, Landmark.mill), (crag, Landmark.keep)] {
+    expect not tab.bounding_box(css("{selector_of(island)} .meadow"))
+      .overlaps(BoundingBox { x: at.x, y: at.y, width: 1.0, height: 1.0 })
+    pointer.tap(tab, [at])
+    expect selected(tab) == island
+  }
 }
 
 test "a double tap pins an island just when both taps were on it" {

@@ -16,7 +16,7 @@
 .is-drifting { animation: bob ease-in-out infinite alternate }
 
 @keyframes bob {
-  to { translate: 0 20px }
+  to { translate: 0 var(--bob-depth) }
 }
 
 /* The focus is shown by the island's own shore, in art/island.css. */

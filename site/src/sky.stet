@@ -2,8 +2,8 @@
 import page
 import ./art/bridge { Jetty, Leader, Letter, LooseEnd, Pill, RopeBridge, bridge_tag }
 import ./art/crowd { Crowd }
-import ./art/handles { Band, Lasso, Pin, Ring }
-import ./art/island { Crag, Grass, Name, Settlement, name_label }
+import ./art/handles { Band, Lasso, Pin, RingAndKnobs }
+import ./art/island { Crag, Grass, Name, Settlement, bob_depth, name_label }
 import ./art/sway { Halo, sway_tag }
 import ./rules/reading { condition }
 import ./state/camera
@@ -11,7 +11,12 @@ import ./state/deeds
 import ./state/game
 import ./state/hand
 import ./state/labels
+import ./state/ring
+import ./state/wheel
 
+// The sky's own handlers hear every press. The ring and the islands' parts have an empty one too,
+// which makes the sky wait for the pointer to move before capturing it. Until then they keep their
+// hover and their cursor.
 pub view Sky() {
   task follow_size {
     await page.watch_rect("#sky", found => {
@@ -35,11 +40,12 @@ pub view Sky() {
     class.is-over-grass={hand.is_over_grass}
     style.--zoom-out={1.0 / camera.scale}
     style.--legible={labels.enlargement}
+    style.--bob-depth="{bob_depth}px"
     on.pointerdown={hand.press(event)}
     on.pointermove={hand.move(event)}
     on.pointerup={hand.lift(event)}
     on.pointercancel={hand.cancel(event)}
-    on.wheel={hand.turn_wheel(event)}
+    on.wheel={wheel.turn(event)}
   >
     <g class="scenery"><Halos/></g>
     <Crags/>
@@ -53,24 +59,19 @@ pub view Sky() {
       <Tags/>
       if game.is_moored { <Crowd village={game.village} found={game.found}/> }
     </g>
-    if game.selected is some(island) and not game.layout.pins[island] {
-      <Ring
-        pose={game.poses[island]}
-        radius={labels.ring_radius(island)}
-        on.pointerdown={hand.aim_at(:ring(island))}
-      />
-    }
+    if ring.shown is some(shown) { <RingAndKnobs ring={shown} on.pointerdown={}/> }
   </svg>
 }
 
-// An island is drawn in several layers, and each of its parts goes in one of these. So any part can
-// be gripped, and they all bob together while nothing holds the island.
+// An island is drawn in several layers, and each of its parts goes in one of these. So they all bob
+// together while nothing holds the island, and state/aim.stet can tell whose part a press is on.
 view Part(island: Int, children: view()) {
   <g
     class="part"
     class.is-drifting={game.drifting.has(island)}
     style.animation-duration="{2300 + island * 170}ms"
-    on.pointerdown={hand.aim_at(:island(island))}
+    data-island={island}
+    on.pointerdown={}
   >
     children()
   </g>

@@ -1,5 +1,5 @@
 // What's drawn around the selected island, to work it by.
-import ../rules/geometry { Point }
+import ../rules/geometry { Point, distance }
 import ../rules/pose { Pose, pace }
 import ../rules/rock { Rock }
 import ../rules/village { Bridge }
@@ -9,13 +9,26 @@ import ./shapes { moved_to, points_text, toward }
 // How far a knob stands out to each side of the ring, with its rim.
 pub const knob_pixels = 16.0
 
+// The knobs are this many degrees round the ring, from the way that the island faces.
+const knob_bearings = [0, 180]
+
 // Dragging a knob spins the island, and so does the rest of the ring where it's not over grass.
-pub view Ring(pose: Pose, radius: Int, ...g) {
-  <g class="ring" transform="{moved_to(pose.middle())} rotate({pose.degrees})" ...>
-    <circle class="grip" r={radius}/>
-    <circle class="track" r={radius}/>
-    for side in [0, 180] {
-      <g transform="rotate({side}) translate({radius})">
+pub data Ring { island: Int, pose: Pose, radius: Int }
+
+// `scale` is how many pixels there are to one of the sky's units.
+pub fn Ring.has_knob_at(self, point: Point, scale: F64) -> Bool {
+  knob_bearings.any(bearing => {
+    knob = @pose.place(Pose(0, 0, bearing).place(Point { x: @radius }))
+    F64(distance(knob, point)) * scale <= knob_pixels
+  })
+}
+
+pub view RingAndKnobs(ring: Ring, ...g) {
+  <g class="ring" transform="{moved_to(ring.pose.middle())} rotate({ring.pose.degrees})" ...>
+    <circle class="grip" r={ring.radius}/>
+    <circle class="track" r={ring.radius}/>
+    for bearing in knob_bearings {
+      <g transform="rotate({bearing}) translate({ring.radius})">
         <g class="knob">
           <circle r="15"/>
           <path d="M -1 -9 q 4 9 0 18 M -4 -4 l 3 -5 l 6 3 M -4 4 l 3 5 l 6 -3"/>

@@ -8,6 +8,9 @@ import ../rules/village { Island, Post }
 import ./landmarks { Building, Cottage, Tree }
 import ./shapes { lowered, moved_to, points_text, toward }
 
+// An island that's adrift bobs down this far, and back. sky.css gets it as --bob-depth.
+pub const bob_depth = 20
+
 // `light` is from 0 for a face that's turned away from the sun to 100 for one that's full in it.
 data Facet { corners: List<Point>, light: Int, is_soil: Bool = false }
 

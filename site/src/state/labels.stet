@@ -1,8 +1,7 @@
 // Where the letters, names and tags are drawn. They don't shrink with the islands, so in a small
 // sky some have to step aside.
 import ../art/bridge { bridge_tag, letter_label, letter_radius }
-import ../art/handles { knob_pixels }
-import ../art/island { name_label }
+import ../art/island { bob_depth, name_label }
 import ../art/sway { sway_tag }
 import ../rules/geometry { Point, distance }
 import ../rules/rigging { jetty_length }
@@ -12,9 +11,6 @@ import ./game
 
 // Below this scale, letters and words stop shrinking with the islands.
 const smallest_legible_scale = 0.17
-
-// An island that's adrift bobs this far to each side of the middle of its way.
-pub const bobbing = 10
 
 pub type Subject =
   | letter(bridge: Int, end: Int)
@@ -43,11 +39,12 @@ live wanted = {
   labels
 }
 
+// Each label has room to bob with its island.
 live shifts = {
   placed = spread(@wanted.values().map(label => Label {
     ..label,
     half_width: enlarged(label.half_width),
-    half_height: enlarged(label.half_height) + bobbing,
+    half_height: enlarged(label.half_height) + bob_depth / 2,
   }))
 
   var found = Map<Subject, Point>()
@@ -64,14 +61,9 @@ fn enlarged(length: Int) -> Int { (F64(length) * @enlargement).ceil().to_int_cla
 // How far a label is drawn from where it belongs.
 pub fn shift_of(subject: Subject) -> Point { @shifts.get(subject) else Point {} }
 
-// The ring's knobs keep their size on the screen, and have to clear the letters at any scale.
-pub fn ring_radius(island: Int) -> Int {
-  letters_reach(island) + (knob_pixels / camera.scale).ceil().to_int_clamped()
-}
-
 // How far from an island's middle its letters go, even those that have stepped aside. It's never
 // less than for a post on the farthest headland.
-fn letters_reach(island: Int) -> Int {
+pub fn letters_reach(island: Int) -> Int {
   pose = game.poses[island]
   var farthest = game.village.islands[island].reach() + jetty_length
   for i, bridge in game.village.bridges {
