@@ -79,6 +79,8 @@ pub view Coach() {
 // The status is always there, since screen readers may not announce one that has only just come.
 pub view LetGo() {
   <div class="word" role="status">
-    if not game.let_go.is_empty() { <p class="let-go">{let_go_text(game.let_go)}</p> }
+    if not game.bridges_let_go.is_empty() {
+      <p class="let-go">{let_go_text(game.bridges_let_go)}</p>
+    }
   </div>
 }

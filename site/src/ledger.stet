@@ -48,7 +48,7 @@ view Advice() {
       "{names_text(game.village, game.found.overlapping)} overlap. Pull them apart."
     </p>
   } else if not game.swinging.is_empty() {
-    <p class="advice">{game.swinging.map(group => swing_text(game.village, group)).join(" ")}</p>
+    <p class="advice">{game.swinging.map(it => swing_text(game.village, it)).join(" ")}</p>
   } else if game.is_nearly_moored {
     <p class="advice">"Nothing can swing freely now. Ease the last bridges into place."</p>
   } else if game.found.usable_count() == 0 {

@@ -78,8 +78,8 @@ view Part(island: Int, children: view()) {
 }
 
 view Halos() {
-  for group in game.swinging key group.islands[0] {
-    <Halo group={group} village={game.village} found={game.found}/>
+  for cluster in game.swinging key cluster.islands[0] {
+    <Halo cluster={cluster} village={game.village} found={game.found}/>
   }
 }
 
@@ -230,8 +230,8 @@ view Tags() {
     tag = bridge_tag(bridge, span) else continue
     <Pill class="tag-{condition(span).name}" tag={tag} shift={labels.shift_of(:tag(i))}/>
   }
-  for group in game.swinging key group.islands[0] {
-    tag = sway_tag(group, game.found) else continue
-    <Pill class="sway-tag" tag={tag} shift={labels.shift_of(:sway(group.islands[0]))}/>
+  for cluster in game.swinging key cluster.islands[0] {
+    tag = sway_tag(cluster, game.found) else continue
+    <Pill class="sway-tag" tag={tag} shift={labels.shift_of(:sway(cluster.islands[0]))}/>
   }
 }

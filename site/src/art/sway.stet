@@ -1,9 +1,9 @@
-// Marks a group of islands that can still swing.
+// Marks a cluster of islands that can still swing.
 import ../rules/geometry { Point, bearing, distance }
 import ../rules/pose { Pose }
 import ../rules/reading { letter }
 import ../rules/survey { Survey }
-import ../rules/swing { Group }
+import ../rules/swing { Cluster }
 import ../rules/village { Village }
 import ./bridge { Tag }
 import ./shapes { lowered, points_text }
@@ -11,22 +11,22 @@ import ./shapes { lowered, points_text }
 // The arrows reach this far to each side of the middle of the island that swings.
 const arrow_reach = 700
 
-// One glow runs round all of the group's islands, and along the bridges between them.
-pub view Halo(group: Group, village: Village, found: Survey) {
+// One glow runs round all of the cluster's islands, and along the bridges between them.
+pub view Halo(cluster: Cluster, village: Village, found: Survey) {
   <g class="halo">
-    for island in group.islands { <polygon points={points_text(found.rocks[island].shore)}/> }
+    for island in cluster.islands { <polygon points={points_text(found.rocks[island].shore)}/> }
     for i, bridge in village.bridges key i {
       span = found.spans[i]
       if span.is_usable()
-          and group.islands.has(bridge.from.island)
-          and group.islands.has(bridge.to.island) {
+          and cluster.islands.has(bridge.from.island)
+          and cluster.islands.has(bridge.to.island) {
         <polyline points={points_text([span.from, span.to])}/>
       }
     }
   </g>
-  if group.tether is some(tether) {
+  if cluster.tether is some(tether) {
     (bridge, span) = (village.bridges[tether], found.spans[tether])
-    if group.islands.has(bridge.from.island) {
+    if cluster.islands.has(bridge.from.island) {
       <Arc pivot={span.to} through={found.rocks[bridge.from.island].middle}/>
     } else {
       <Arc pivot={span.from} through={found.rocks[bridge.to.island].middle}/>
@@ -52,10 +52,10 @@ view Arc(pivot: Point, through: Point) {
   </g>
 }
 
-// It hangs under the group's lowest island.
-pub fn sway_tag(group: Group, found: Survey) -> Tag? {
-  middles = group.islands.map(island => found.rocks[island].middle)
+// It hangs under the cluster's lowest island.
+pub fn sway_tag(cluster: Cluster, found: Survey) -> Tag? {
+  middles = cluster.islands.map(island => found.rocks[island].middle)
   lowest = try middles.max_by(middle => middle.y)
-  words = if group.tether is some(tether) { "swings on {letter(tether)}" } else { "adrift" }
+  words = if cluster.tether is some(tether) { "swings on {letter(tether)}" } else { "adrift" }
   Tag { at: lowered(lowest, 540), words }
 }

@@ -87,13 +87,13 @@ fn Patch.halves(self, arm: F64) -> List<Patch>? {
 }
 
 // One of the island's bridges, from the `tip` of its own post to a post that stays where it is.
-type Tether { tip: Point, anchor: Vector, shortest: F64, longest: F64 }
+type OwnBridge { tip: Point, anchor: Vector, shortest: F64, longest: F64 }
 
 // What the island has to fit among. All of it is within `arm` of its middle, even its posts.
 type Berth {
   island: Island,
   arm: F64,
-  tethers: List<Tether> = [],
+  own_bridges: List<OwnBridge> = [],
   other_bridges: List<(Vector, Vector)> = [],
   other_islands: List<Outline> = [],
 }
@@ -110,9 +110,9 @@ fn Berth.new(village: Village, found: Survey, island: Int) -> Berth {
     (from, to) = (Vector.from(found.spans[i].from), Vector.from(found.spans[i].to))
     (shortest, longest) = (F64((bridge.length - bridge.slack) * pace), F64(bridge.length * pace))
     if bridge.from.island == island {
-      berth.tethers.push(Tether { tip: bridge.from.tip, anchor: to, shortest, longest })
+      berth.own_bridges.push(OwnBridge { tip: bridge.from.tip, anchor: to, shortest, longest })
     } else if bridge.to.island == island {
-      berth.tethers.push(Tether { tip: bridge.to.tip, anchor: from, shortest, longest })
+      berth.own_bridges.push(OwnBridge { tip: bridge.to.tip, anchor: from, shortest, longest })
     } else {
       berth.other_bridges.push((from, to))
     }
@@ -123,9 +123,9 @@ fn Berth.new(village: Village, found: Survey, island: Int) -> Berth {
 
 // How far the worst of the island's gaps is out of its range. It's negative if all are within.
 fn Berth.misfit(self, pose: Pose) -> F64 {
-  misses = @tethers.map(tether => {
-    gap = (Vector.from(pose.place(tether.tip)) - tether.anchor).length()
-    max(tether.shortest - gap, gap - tether.longest)
+  misses = @own_bridges.map(bridge => {
+    gap = (Vector.from(pose.place(bridge.tip)) - bridge.anchor).length()
+    max(bridge.shortest - gap, gap - bridge.longest)
   })
 
   misses.max() else 0.0
@@ -136,8 +136,8 @@ fn Berth.is_wrong_by(self, pose: Pose, leeway: F64) -> Bool {
   if @misfit(pose) > leeway { return true }
 
   own = Outline(Rock(@island, pose))
-  for tether in @tethers {
-    (tip, anchor) = (Vector.from(pose.place(tether.tip)), tether.anchor)
+  for bridge in @own_bridges {
+    (tip, anchor) = (Vector.from(pose.place(bridge.tip)), bridge.anchor)
 
     // A bridge and its own island both move, so they can part twice as fast. Its far end stays put.
     if own.is_crossed(tip, anchor, (2.0 * leeway, 2.0 * leeway)) { return true }

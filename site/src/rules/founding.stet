@@ -38,7 +38,7 @@ fn attempt(recipe: Recipe, edit rng: Rng) -> Puzzle? {
   var islands = List<Island>(), poses = List<Pose>()
   for landmark in rng.sample(Landmark.all, recipe.island_count) {
     island = Island { landmark, shore: rough_shore(edit rng) }
-    poses.push(try berth(island, islands, poses, edit rng))
+    poses.push(try place_among(island, islands, poses, edit rng))
     islands.push(island)
   }
 
@@ -50,7 +50,7 @@ fn attempt(recipe: Recipe, edit rng: Rng) -> Puzzle? {
 // Once a village is moored, no part of it should be left swinging.
 fn is_firm(puzzle: Puzzle) -> Bool {
   links = swing.usable_links(puzzle.village, survey(puzzle.village, puzzle.solution))
-  swing.swinging_groups(links, List.filled(puzzle.solution.size, false)).is_empty()
+  swing.swinging_clusters(links, List.filled(puzzle.solution.size, false)).is_empty()
 }
 
 // A circle that's stretched into an oval, pinched into three lobes, and then roughened.
@@ -77,7 +77,7 @@ fn Wave.at(self, degrees: Int) -> Int {
 
 // Tries places beside the islands so far, and takes the most central. That keeps the village
 // compact, so that each island has several neighbors to be bridged to.
-fn berth(island: Island, others: [Island], poses: [Pose], edit rng: Rng) -> Pose? {
+fn place_among(island: Island, others: [Island], poses: [Pose], edit rng: Rng) -> Pose? {
   if others.is_empty() { return Pose {} }
 
   var places = List<Point>()

@@ -48,7 +48,7 @@ pub type Formation { shapes: List<List<Station?>> = [] }
 pub fn Formation.new() -> Formation { Formation {} }
 
 // `leader` is the island that's held, which the others spin about.
-pub data Party { leader: Int, members: List<Bool> }
+pub data Group { leader: Int, members: List<Bool> }
 
 // Which way to look for another angle, when the group can't be spun to the one that's asked for.
 pub table Skip     | degrees: Int {
@@ -72,24 +72,24 @@ pub fn Formation.lead_to(
   village: Village,
   poses: [Pose],
   found: Survey,
-  party: Party,
+  group: Group,
   goal: Pose,
   skip: Skip,
 ) -> List<Pose> {
-  require poses.size == party.members.size == village.islands.size
+  require poses.size == group.members.size == village.islands.size
   proved require found == survey(village, poses)
   claim result.size == poses.size
-  claim every i, pose in result { party.members[i] or pose == poses[i] }
-  claim stays_whole(village, party.members, found, survey(village, result))
+  claim every i, pose in result { group.members[i] or pose == poses[i] }
+  claim stays_whole(village, group.members, found, survey(village, result))
 
-  from = poses[party.leader]
+  from = poses[group.leader]
   turn = (goal.degrees - from.degrees).floor_mod(360)
-  spun = @spin(village, poses, found, party, turn, skip) else copy poses
-  slid = slide(spun, party.members, goal.x - from.x, goal.y - from.y)
+  spun = @spin(village, poses, found, group, turn, skip) else copy poses
+  slid = slide(spun, group.members, goal.x - from.x, goal.y - from.y)
 
   // The rest only proposes, and this is where the rules are kept.
-  moved = List.filled_by(poses.size, i => if party.members[i] { slid[i] } else { poses[i] })
-  is_whole = culprits(village, party.members, found, survey(village, moved)) is none
+  moved = List.filled_by(poses.size, i => if group.members[i] { slid[i] } else { poses[i] })
+  is_whole = culprits(village, group.members, found, survey(village, moved)) is none
   if is_whole { moved } else { copy poses }
 }
 
@@ -98,12 +98,12 @@ fn Formation.spin(
   village: Village,
   poses: [Pose],
   found: Survey,
-  party: Party,
+  group: Group,
   wanted: Int,
   skip: Skip,
 ) -> List<Pose>? {
   if wanted == 0 { return none }
-  if not @shapes.has(party.shape(poses)) { @shapes = [party.shape(poses)] }
+  if not @shapes.has(group.shape(poses)) { @shapes = [group.shape(poses)] }
 
   var turn = wanted
   while 0 < turn < 360 {
@@ -111,18 +111,18 @@ fn Formation.spin(
     for i, pose in poses {
       degrees = (pose.degrees + turn) % 360
       choices.push(
-        if not party.members[i] {
+        if not group.members[i] {
           [pose]
-        } else if i == party.leader {
+        } else if i == group.leader {
           [Pose { ..pose, degrees }]
         } else {
-          try @places(i, poses[party.leader].middle(), degrees)
+          try @places(i, poses[group.leader].middle(), degrees)
         }
       )
     }
 
-    if seat(village, party.members, poses, found, choices) is some(spun) {
-      if not @shapes.has(party.shape(spun)) { @shapes.push(party.shape(spun)) }
+    if seat(village, group.members, poses, found, choices) is some(spun) {
+      if not @shapes.has(group.shape(spun)) { @shapes.push(group.shape(spun)) }
       return spun
     }
 
@@ -132,7 +132,7 @@ fn Formation.spin(
   none
 }
 
-fn Party.shape(self, poses: [Pose]) -> List<Station?> {
+fn Group.shape(self, poses: [Pose]) -> List<Station?> {
   pivot = poses[@leader]
   List.filled_by(poses.size, i => {
     offset = Point { x: poses[i].x - pivot.x, y: poses[i].y - pivot.y }

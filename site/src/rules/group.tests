@@ -1,4 +1,4 @@
-// The group's rules, from the ticket's words, with the second judge looking on.
+// The README's rules for moving a group, with the second judge looking on.
 import json
 import random { Rng }
 import ./chapters { Chapter, Seed, Voyage }
@@ -149,7 +149,7 @@ test "in any layout, Group moves just its members, and does them no harm" (seed:
       (dx, dy) = (rng.between(-2000, 2000), rng.between(-2000, 2000))
       play.steer(Pose(pose.x + dx, pose.y + dy, rng.below(360)))
       after = play.layout.poses
-      expect play.party(leader).members == members
+      expect play.group(leader).members == members
       expect is_unharmed(village, members, before.poses, after)
       expect has_kept_shape(members, leader, before.poses, after)
       for i, is_member in members { expect is_member or after[i] == before.poses[i] }
@@ -181,9 +181,9 @@ fn can_turn(village: Village, start: [Pose], degrees: Int) -> Bool {
 
 fn spun_once(village: Village, start: [Pose], degrees: Int, skip: Skip) -> List<Pose> {
   var formation = Formation()
-  party = Party { leader: 0, members: List.filled(start.size, true) }
+  group = Group { leader: 0, members: List.filled(start.size, true) }
   goal = Pose(start[0].x, start[0].y, degrees)
-  formation.lead_to(village, start, survey(village, start), party, goal, skip)
+  formation.lead_to(village, start, survey(village, start), group, goal, skip)
 }
 
 test "an angle is skipped just when no rounding will do, for the next one that's possible" {

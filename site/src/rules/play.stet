@@ -1,7 +1,7 @@
 // A game in progress. Its fields can only be changed here, so its claims cover every drag, key,
 // button and hint, including any that's added later.
 import ./chapters { Voyage }
-import ./group { Formation, Party, Skip, gather }
+import ./group { Formation, Group, Skip, gather }
 import ./hint { Hint, hint }
 import ./history { Direction, History }
 import ./layout { Layout, holds_pinned }
@@ -61,7 +61,7 @@ pub type Play {
 
   // A drag's members are settled when it begins, and only a choice changes the way to move.
   claim every pub method {
-    if old @drag is some(was) and @drag is some(drag) { drag.move.party == was.move.party }
+    if old @drag is some(was) and @drag is some(drag) { drag.move.group == was.move.group }
   }
   claim every method except [choose] { @way == old @way }
 
@@ -134,28 +134,28 @@ pub fn Play.new(voyage: Voyage, logbook: Logbook, shape: Shape) -> Play {
   Play { voyage, puzzle, layout, found, is_aided: saved?.is_aided else false }
 }
 
-pub fn Play.held(self) -> Int? { @drag?.move.party.leader }
+pub fn Play.held(self) -> Int? { @drag?.move.group.leader }
 pub fn Play.layout_at_rest(self) -> Layout { @drag?.move.before else @layout }
 pub fn Play.can_undo(self) -> Bool { not @history.past.is_empty() }
 pub fn Play.can_redo(self) -> Bool { not @history.future.is_empty() }
 
 // The group that this island would move now. It only has members while Group is chosen.
-pub fn Play.party(self, island: Int) -> Party {
-  if @drag is some(drag) and @held() == island { return drag.move.party }
-  if @run is some(run) and run.party.leader == island { return run.party }
-  @fresh_party(island)
+pub fn Play.group(self, island: Int) -> Group {
+  if @drag is some(drag) and @held() == island { return drag.move.group }
+  if @run is some(run) and run.group.leader == island { return run.group }
+  @fresh_group(island)
 }
 
-fn Play.fresh_party(self, leader: Int) -> Party {
+fn Play.fresh_group(self, leader: Int) -> Group {
   if @way != :group {
-    return Party { leader, members: List.filled(@layout.pins.size, false) }
+    return Group { leader, members: List.filled(@layout.pins.size, false) }
   }
 
-  Party { leader, members: gather(@puzzle.village, @found, @layout.pins, leader) }
+  Group { leader, members: gather(@puzzle.village, @found, @layout.pins, leader) }
 }
 
 fn Play.fresh_move(self, leader: Int) -> Move {
-  Move(@fresh_party(leader), @puzzle.village, @layout, @found)
+  Move(@fresh_group(leader), @puzzle.village, @layout, @found)
 }
 
 // Whether the village is as the storm left it, on a screen of either shape.
@@ -278,7 +278,7 @@ pub fn Play.put_back(edit self) {
 pub fn Play.nudge(edit self, island: Int, dx: Int, dy: Int, degrees: Int) -> Bool {
   claim @held() == old @held()
   claim if @held() is none {
-    follows_way(@way, @puzzle.village, old @party(island), old @layout, @layout)
+    follows_way(@way, @puzzle.village, old @group(island), old @layout, @layout)
   }
 
   pose = @layout.poses[island]
@@ -289,7 +289,7 @@ pub fn Play.nudge(edit self, island: Int, dx: Int, dy: Int, degrees: Int) -> Boo
   if @held() is some(held) {
     if held == island { @drag_to(goal, skip) }
     false
-  } else if @run?.party.leader == island {
+  } else if @run?.group.leader == island {
     @continue_run(goal, skip)
   } else {
     @begin_run(island, goal, skip)

@@ -2,7 +2,7 @@
 import ./geometry { distance, distance_squared, square, squared_gap }
 import ./pose { pace }
 import ./survey { Span, Survey, is_right_tension, is_within_slack }
-import ./swing { Group }
+import ./swing { Cluster }
 import ./village { Bridge, Village }
 
 pub table Condition | word: Str {
@@ -111,13 +111,13 @@ pub fn progress_text(found: Survey) -> Text {
   "{found.usable_count()} of {found.spans.size} bridges fit"
 }
 
-pub fn swing_text(village: Village, group: Group) -> Text {
-  names = names_text(village, group.islands)
-  if group.tether is some(tether) {
+pub fn swing_text(village: Village, cluster: Cluster) -> Text {
+  names = names_text(village, cluster.islands)
+  if cluster.tether is some(tether) {
     return "{names} can swing freely on bridge {letter(tether)}."
   }
 
-  if group.islands.size == 1 { "{names} is adrift." } else { "{names} are adrift." }
+  if cluster.islands.size == 1 { "{names} is adrift." } else { "{names} are adrift." }
 }
 
 // The bridges that fitted before a change, and don't after it.

@@ -63,11 +63,11 @@ test "bridges that were let go are named by their letters" {
   expect let_go_text([0, 3, 17]) == "The wind had to let go of bridges A, D and R."
 }
 
-test "a group either swings on a bridge or is adrift" {
+test "a cluster either swings on a bridge or is adrift" {
   say = each([
-    (Group { islands: [0, 2], tether: 1 }, "Mill and Orchard can swing freely on bridge B."),
-    (Group { islands: [0, 2], tether: none }, "Mill and Orchard are adrift."),
-    (Group { islands: [1], tether: none }, "Beacon is adrift."),
+    (Cluster { islands: [0, 2], tether: 1 }, "Mill and Orchard can swing freely on bridge B."),
+    (Cluster { islands: [0, 2], tether: none }, "Mill and Orchard are adrift."),
+    (Cluster { islands: [1], tether: none }, "Beacon is adrift."),
   ])
   expect swing_text(squares(3, []), say.0) == say.1
 }

@@ -1,13 +1,14 @@
-// Finds the groups of islands that can still swing freely. A group can if it has no pin, and one
-// usable bridge at most ties it to the rest, since it could then go right round on that bridge.
+// Finds the clusters of islands that can still swing freely. A cluster can if it has no pin, and
+// one usable bridge at most ties it to the rest, since it could then go right round on that bridge.
+// The brief calls this a group, but the code keeps that word for the islands that move as one.
 import ./survey { Survey }
 import ./village { Village }
 
 // A usable bridge, and the islands at its ends.
 pub data Link { bridge: Int, from: Int, to: Int }
 
-// `tether` is the one bridge that the group hangs by. Without one, the group is adrift.
-pub data Group { islands: List<Int>, tether: Int? }
+// `tether` is the one bridge that the cluster hangs by. Without one, the cluster is adrift.
+pub data Cluster { islands: List<Int>, tether: Int? }
 
 // Until most of the bridges fit nearly everything swings, so it wouldn't help to say so.
 pub fn do_most_fit(found: Survey) -> Bool {
@@ -48,22 +49,22 @@ pub fn untied(village: Village, found: Survey) -> List<Int> {
 }
 
 // `pins` says of each island whether it's pinned.
-pub fn swinging_groups(links: [Link], pins: [Bool]) -> List<Group> {
+pub fn swinging_clusters(links: [Link], pins: [Bool]) -> List<Cluster> {
   held = if pins.has(true) { held_by(links, pins) } else { main_body(links, pins.size) }
   loose_links = links.filter(link => not held[link.from] and not held[link.to])
 
-  var groups = List<Group>()
+  var clusters = List<Cluster>()
   for island in 0..pins.size {
-    if held[island] or groups.any(group => group.islands.has(island)) { continue }
+    if held[island] or clusters.any(cluster => cluster.islands.has(island)) { continue }
     members = reached(loose_links, only(island, pins.size))
     tether = links.first_where(link => members[link.from] != members[link.to])
-    groups.push(Group { islands: marked(members), tether: tether?.bridge })
+    clusters.push(Cluster { islands: marked(members), tether: tether?.bridge })
   }
 
-  groups
+  clusters
 }
 
-// With no pins, the others are said to swing about the largest group that holds itself together.
+// With no pins, the others are said to swing about the largest cluster that holds itself together.
 fn main_body(links: [Link], island_count: Size) -> List<Bool> {
   bodies = List.filled_by(island_count, island => held_by(links, only(island, island_count)))
   bodies.max_by(body => (marked(body).size, marked(reached(links, body)).size)) else []

@@ -10,23 +10,23 @@ const no_pins = List.filled(6, false)
 
 test "a tail swings on its one bridge, and an island with none is adrift" {
   links = links_of([(1, 2), (2, 3), (3, 1), (3, 4), (4, 5)])
-  expect swinging_groups(links, no_pins)
-    == [Group { islands: [0], tether: none }, Group { islands: [4, 5], tether: 3 }]
+  expect swinging_clusters(links, no_pins)
+    == [Cluster { islands: [0], tether: none }, Cluster { islands: [4, 5], tether: 3 }]
 }
 
 test "a pin at the end of the tail leaves the ring to swing instead" {
   links = links_of([(0, 1), (1, 2), (2, 0), (2, 3)])
-  expect swinging_groups(links, only(3, 4)) == [Group { islands: [0, 1, 2], tether: 3 }]
+  expect swinging_clusters(links, only(3, 4)) == [Cluster { islands: [0, 1, 2], tether: 3 }]
 }
 
 test "a chain is held between two pins, and a pair by two bridges" {
-  expect swinging_groups(links_of([(0, 1), (1, 2)]), [true, false, true]).is_empty()
-  expect swinging_groups(links_of([(0, 1), (1, 0)]), [false, false]).is_empty()
+  expect swinging_clusters(links_of([(0, 1), (1, 2)]), [true, false, true]).is_empty()
+  expect swinging_clusters(links_of([(0, 1), (1, 0)]), [false, false]).is_empty()
 }
 
 test "with no rings and no pins, the main body isn't an island that's all alone" {
-  groups = swinging_groups(links_of([(1, 2)]), [false, false, false])
-  expect groups.size == 2 and groups[0] == Group { islands: [0], tether: none }
+  clusters = swinging_clusters(links_of([(1, 2)]), [false, false, false])
+  expect clusters.size == 2 and clusters[0] == Cluster { islands: [0], tether: none }
 }
 
 test "only usable bridges are links, and half of them isn't most" {
@@ -52,21 +52,21 @@ fn can_swing(island: Int, links: [Link], pins: [Bool]) -> Bool {
   false
 }
 
-test "the groups have just the islands that can swing, each with its only tie" (
+test "the clusters have just the islands that can swing, each with its only tie" (
   pairs: List<(Sixth, Sixth)>,
   pinned: (Sixth, Sixth),
 ) {
   links = links_of(pairs.filter(((from, to)) => from != to).map(((a, b)) => (Int(a), Int(b))))
   pins = List.filled_by(6, i => i == pinned.0 or i == pinned.1)
-  groups = swinging_groups(links, pins)
+  clusters = swinging_clusters(links, pins)
   for island in 0..6 {
     expected = if can_swing(island, links, pins) { 1 } else { 0 }
-    expect groups.count(group => group.islands.has(island)) == expected
+    expect clusters.count(cluster => cluster.islands.has(island)) == expected
   }
 
-  for group in groups {
-    ties = links.filter(link => group.islands.has(link.from) != group.islands.has(link.to))
-    expect ties.size <= 1 and ties.first()?.bridge == group.tether
+  for cluster in clusters {
+    ties = links.filter(link => cluster.islands.has(link.from) != cluster.islands.has(link.to))
+    expect ties.size <= 1 and ties.first()?.bridge == cluster.tether
   }
 }
 
@@ -84,9 +84,9 @@ fn holds_together(set: Int, links: [Link]) -> Bool {
 }
 
 // What's left still is the pins or, if there are none, a largest set that holds itself together.
-fn expect_right_groups(links: [Link], pins: [Bool]) {
-  groups = swinging_groups(links, pins)
-  is_still = List.filled_by(pins.size, i => not groups.any(group => group.islands.has(i)))
+fn expect_right_clusters(links: [Link], pins: [Bool]) {
+  clusters = swinging_clusters(links, pins)
+  is_still = List.filled_by(pins.size, i => not clusters.any(cluster => cluster.islands.has(i)))
   if not pins.has(true) {
     still = marked(is_still).sum(island => 1 << island)
     firm = List.filled_by(1 << pins.size, set => Int(set)).filter(set => holds_together(set, links))
@@ -96,15 +96,15 @@ fn expect_right_groups(links: [Link], pins: [Bool]) {
   anchors: [Bool] = if pins.has(true) { pins } else { is_still }
   for island in 0..pins.size {
     expected = if can_swing(island, links, anchors) { 1 } else { 0 }
-    expect groups.count(group => group.islands.has(island)) == expected
+    expect clusters.count(cluster => cluster.islands.has(island)) == expected
   }
 
-  for group in groups {
-    ties = links.filter(link => group.islands.has(link.from) != group.islands.has(link.to))
-    expect ties.size <= 1 and ties.first()?.bridge == group.tether
+  for cluster in clusters {
+    ties = links.filter(link => cluster.islands.has(link.from) != cluster.islands.has(link.to))
+    expect ties.size <= 1 and ties.first()?.bridge == cluster.tether
 
-    // A group isn't two that have nothing to do with each other, nor a piece of a larger one.
-    members = group.islands.sum(island => 1 << island)
+    // A cluster isn't two that have nothing to do with each other, nor a piece of a larger one.
+    members = cluster.islands.sum(island => 1 << island)
     for part in 1..members {
       if part & members != part { continue }
       rest = members - part
@@ -129,31 +129,31 @@ fn links_numbered(code: Int, island_count: Int, most_per_pair: Int) -> List<Link
   links_of(pairs)
 }
 
-test "the groups are right for four islands, with any pins and up to two bridges for each pair" {
+test "the clusters are right for four islands, with any pins and up to two bridges for each pair" {
   set_time_limit(120s)
   pinned = each(0..16)
   for code in 0..3.pow(6) {
-    expect_right_groups(links_numbered(code, 4, 2), List.filled_by(4, i => is_in(pinned, i)))
+    expect_right_clusters(links_numbered(code, 4, 2), List.filled_by(4, i => is_in(pinned, i)))
   }
 }
 
-test "with no pins, the groups are right for every way of bridging five islands" {
+test "with no pins, the clusters are right for every way of bridging five islands" {
   set_time_limit(120s)
   for code in 0..2.pow(10) {
-    expect_right_groups(links_numbered(code, 5, 1), List.filled(5, false))
+    expect_right_clusters(links_numbered(code, 5, 1), List.filled(5, false))
   }
 }
 
-test "the groups are right for six islands, with no pins and then with any" (
+test "the clusters are right for six islands, with no pins and then with any" (
   pairs: List<(Sixth, Sixth)>,
   pins: [Bool; 6],
 ) {
   links = links_of(pairs.filter(((from, to)) => from != to).map(((a, b)) => (Int(a), Int(b))))
-  expect_right_groups(links, no_pins)
-  expect_right_groups(links, pins)
+  expect_right_clusters(links, no_pins)
+  expect_right_clusters(links, pins)
 }
 
 test "with no pins, a ring stays still though a chain beside it has more islands" {
   links = links_of([(0, 1), (1, 2), (2, 3), (4, 5), (5, 4)])
-  expect swinging_groups(links, no_pins) == [Group { islands: [0, 1, 2, 3], tether: none }]
+  expect swinging_clusters(links, no_pins) == [Cluster { islands: [0, 1, 2, 3], tether: none }]
 }

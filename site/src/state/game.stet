@@ -8,7 +8,7 @@ import ../rules/pose { Pose }
 import ../rules/reading { lost_bridges }
 import ../rules/storm { Shape }
 import ../rules/survey { survey }
-import ../rules/swing { Group, marked, untied }
+import ../rules/swing { Cluster, marked, untied }
 import ./address
 import ./flight
 import ./saves
@@ -20,7 +20,7 @@ pub var selected: Int? = none
 pub var sitting = 0
 
 // The bridges that a hint has just broken. The next change to the game clears it.
-pub var let_go: List<Int> = []
+pub var bridges_let_go: List<Int> = []
 
 pub live voyage = @current.voyage
 pub live village = @current.puzzle.village
@@ -38,8 +38,8 @@ pub live is_nearly_moored = swing.do_most_fit(@found) and not @found.is_won()
 
 pub live is_coached = saves.logbook.honors.is_empty() and @found.usable_count() == 0
 
-pub live swinging: List<Group> = if @is_nearly_moored {
-  swing.swinging_groups(swing.usable_links(@village, @found), @layout.pins)
+pub live swinging: List<Cluster> = if @is_nearly_moored {
+  swing.swinging_clusters(swing.usable_links(@village, @found), @layout.pins)
 } else {
   []
 }
@@ -49,7 +49,7 @@ pub live drifting = untied(@village, @found).filter(i => not @layout.pins[i] and
 
 // The islands that Group would move, with the selected one.
 pub live members: List<Int> = if @selected is some(island) {
-  marked(@current.party(island).members)
+  marked(@current.group(island).members)
 } else {
   []
 }
@@ -74,7 +74,7 @@ fn take_up(destination: Voyage) {
   @current = Play(destination, saves.logbook, screen_shape())
   @current.choose(chosen)
   @sitting += 1
-  @let_go = []
+  @bridges_let_go = []
 }
 
 pub fn open(destination: Voyage) {
@@ -103,7 +103,7 @@ pub fn start_over() {
 // Every change to the layout ends here, once it's over.
 fn settle() {
   flight.land()
-  @let_go = []
+  @bridges_let_go = []
   saves.record(@current)
 }
 
@@ -164,7 +164,7 @@ pub fn take_hint() {
   advice = @current.take_hint() else return
   @selected = advice.island
   settle()
-  @let_go = lost_bridges(found_before, @current.found)
+  @bridges_let_go = lost_bridges(found_before, @current.found)
   if @layout.pins[advice.island] {
     toasts.show("The wind would move {@village.name_of(advice.island)}. Unpin it, and ask again.")
   } else {

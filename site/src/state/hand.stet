@@ -31,7 +31,7 @@ pub fn press(event: PointerEvent) {
   if event.button != 0 or event.ctrl { return }
 
   // A second finger makes a pinch, which shouldn't leave the first one's island moved.
-  if @pointers.count() > 0 { let_go() }
+  if @pointers.count() > 0 { give_up_drag() }
   @pointers.press(event)
   if @pointers.count() > 1 { return }
 
@@ -78,19 +78,19 @@ pub fn lift(event: PointerEvent) {
 
 pub fn cancel(event: PointerEvent) {
   @pointers.cancel(event)
-  if @hold?.pointer == event.id { let_go() }
+  if @hold?.pointer == event.id { give_up_drag() }
 }
 
 // A button that's released in another window may never be reported.
-task let_go_on_leaving {
+task give_up_on_leaving {
   loop {
     await Window.wait_for(["blur", "visibilitychange"])
     @pointers = gestures.Pointers.new()
-    let_go()
+    give_up_drag()
   }
 }
 
-fn let_go() {
+fn give_up_drag() {
   @hold = none
   game.put_back()
 }

@@ -4,7 +4,7 @@ import ../rules/pose { pace }
 import ./deeds
 import ./game
 
-pub type Deed = spin(Int) | next_way | pin | let_go | hint | undo | redo
+pub type Deed = spin(Int) | next_way | pin | back_out | hint | undo | redo
 
 pub const commands: List<Command<Deed>> = [
   Command { id: :spin(-3), label: "Spin left", keys: "q" },
@@ -13,7 +13,7 @@ pub const commands: List<Command<Deed>> = [
   Command { id: :spin(15), label: "Spin right further", keys: "shift+e" },
   Command { id: :next_way, label: "Next way to move", keys: "g" },
   Command { id: :pin, label: "Pin or unpin", keys: "p" },
-  Command { id: :let_go, label: "Let go, or give up a drag", keys: "escape" },
+  Command { id: :back_out, label: "Let go, or give up a drag", keys: "escape" },
   Command { id: :hint, label: "Hint", keys: "h" },
   Command { id: :undo, label: "Undo", keys: "mod+z" },
   Command { id: :redo, label: "Redo", keys: "mod+shift+z" },
@@ -64,7 +64,7 @@ fn perform(deed: Deed) {
     :spin(degrees) => deeds.nudge_by_key(degrees: degrees)
     :next_way => game.choose(game.way.next())
     :pin => deeds.pin_by_key()
-    :let_go => if game.held is none { game.select(none) } else { game.put_back() }
+    :back_out => if game.held is none { game.select(none) } else { game.put_back() }
     :hint => deeds.take_hint()
     :undo => deeds.undo()
     :redo => deeds.redo()

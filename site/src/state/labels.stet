@@ -32,8 +32,10 @@ live wanted = {
     if bridge_tag(bridge, game.found.spans[i]) is some(tag) { labels[:tag(i)] = tag.label() }
   }
 
-  for group in game.swinging {
-    if sway_tag(group, game.found) is some(tag) { labels[:sway(group.islands[0])] = tag.label() }
+  for cluster in game.swinging {
+    if sway_tag(cluster, game.found) is some(tag) {
+      labels[:sway(cluster.islands[0])] = tag.label()
+    }
   }
 
   labels

@@ -9,14 +9,14 @@ pub proof fn towing_spares_others(play: Play, bridge: Size) {
   spec village = play.puzzle.village
   spec latest = if play.drag is none { play.run } else { play.drag?.move }
   claim if latest is some(move)
-      and not village.bridges[bridge].touches(move.party.leader)
+      and not village.bridges[bridge].touches(move.group.leader)
       and survey(village, move.before.poses) returns began
       and survey(village, play.layout.poses) returns now {
     now.spans[bridge].tension == :taut or not began.spans[bridge].is_usable()
   }
 
   prove if latest is some(move) {
-    spares_ties(move.tow, move.party.leader, move.before.poses, play.layout.poses)
+    spares_ties(move.tow, move.group.leader, move.before.poses, play.layout.poses)
   }
 
   prove if latest is some(move)
