@@ -3,6 +3,7 @@
 // in every browser.
 import random { Rng }
 import ./geometry { Point, distance, distance_squared }
+import ./links { usable_links }
 import ./pose { Pose, pace }
 import ./puzzle { Puzzle }
 import ./rigging
@@ -49,7 +50,7 @@ fn attempt(recipe: Recipe, edit rng: Rng) -> Puzzle? {
 
 // Once a village is moored, no part of it should be left swinging.
 fn is_firm(puzzle: Puzzle) -> Bool {
-  links = swing.usable_links(puzzle.village, survey(puzzle.village, puzzle.solution))
+  links = usable_links(puzzle.village, survey(puzzle.village, puzzle.solution))
   swing.swinging_clusters(links, List.filled(puzzle.solution.size, false)).is_empty()
 }
 

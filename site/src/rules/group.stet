@@ -1,10 +1,11 @@
 // Moves a group of islands as one. `members` says of each island whether it's in the group.
 import ./geometry { Point }
 import ./harm { culprits, stays_whole }
+import ./links { Link, reached, usable_links }
+import ./marks { only }
 import ./pose { Coordinate, Pose, sky_edge }
 import ./seating { seat }
 import ./survey { Survey, survey }
-import ./swing { Link, only, reached, usable_links }
 import ./vector { Vector }
 import ./village { Village }
 

@@ -1,11 +1,10 @@
 // Finds the clusters of islands that can still swing freely. A cluster can if it has no pin, and
 // one usable bridge at most ties it to the rest, since it could then go right round on that bridge.
 // The brief calls this a group, but the code keeps that word for the islands that move as one.
+import ./links { Link, reached }
+import ./marks { marked, only }
 import ./survey { Survey }
 import ./village { Village }
-
-// A usable bridge, and the islands at its ends.
-pub data Link { bridge: Int, from: Int, to: Int }
 
 // `tether` is the one bridge that the cluster hangs by. Without one, the cluster is adrift.
 pub data Cluster { islands: List<Int>, tether: Int? }
@@ -16,24 +15,6 @@ pub fn do_most_fit(found: Survey) -> Bool {
     == (found.spans.count(it => it.is_usable()) > found.spans.count(it => not it.is_usable()))
 
   2 * found.usable_count() > found.spans.size
-}
-
-pub fn usable_links(village: Village, found: Survey) -> List<Link> {
-  claim every link: Link {
-    result.has(link) == any i, bridge in village.bridges {
-      found.spans[i].is_usable()
-        and link == Link { bridge: i, from: bridge.from.island, to: bridge.to.island }
-    }
-  }
-
-  var links = List<Link>()
-  for i, bridge in village.bridges {
-    if found.spans[i].is_usable() {
-      links.push(Link { bridge: i, from: bridge.from.island, to: bridge.to.island })
-    }
-  }
-
-  links
 }
 
 // The islands whose bridges have all snapped.
@@ -79,26 +60,4 @@ fn held_by(links: [Link], anchors: [Bool]) -> List<Bool> {
   }
 
   held
-}
-
-// The islands that one can walk to from any of `starts`.
-pub fn reached(links: [Link], starts: [Bool]) -> List<Bool> {
-  claim result.size == starts.size and every i, is_start in starts { result[i] or not is_start }
-  claim every link in links { result[link.from] == result[link.to] }
-
-  var found: List<Bool> = starts
-  while links.first_where(link => found[link.from] != found[link.to]) is some(link) {
-    found[link.from] = true
-    found[link.to] = true
-  }
-
-  found
-}
-
-pub fn only(island: Int, island_count: Size) -> List<Bool> {
-  List.filled_by(island_count, other => other == island)
-}
-
-pub fn marked(marks: [Bool]) -> List<Int> {
-  List.filled_by(marks.size, i => Int(i)).filter(i => marks[i])
 }

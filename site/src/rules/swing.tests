@@ -1,3 +1,4 @@
+import ./links { usable_links }
 import ./pose { Pose }
 import ./samples { squares }
 import ./survey { survey }

@@ -2,13 +2,15 @@
 // are in rules/play.stet.
 import widgets/toasts
 import ../rules/chapters { Chapter, Voyage }
+import ../rules/links { usable_links }
+import ../rules/marks { marked }
 import ../rules/move { Way }
 import ../rules/play { Play }
 import ../rules/pose { Pose }
 import ../rules/reading { lost_bridges }
 import ../rules/storm { Shape }
 import ../rules/survey { survey }
-import ../rules/swing { Cluster, marked, untied }
+import ../rules/swing { Cluster, untied }
 import ./address
 import ./flight
 import ./saves
@@ -39,7 +41,7 @@ pub live is_nearly_moored = swing.do_most_fit(@found) and not @found.is_won()
 pub live is_coached = saves.logbook.honors.is_empty() and @found.usable_count() == 0
 
 pub live swinging: List<Cluster> = if @is_nearly_moored {
-  swing.swinging_clusters(swing.usable_links(@village, @found), @layout.pins)
+  swing.swinging_clusters(usable_links(@village, @found), @layout.pins)
 } else {
   []
 }
