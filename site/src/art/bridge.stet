@@ -1,6 +1,6 @@
 // The rope bridges and their posts.
 import ../rules/geometry { Point, distance }
-import ../rules/pose { Pose, pace }
+import ../rules/pose { Pose }
 import ../rules/reading { condition, letter }
 import ../rules/spacing { Label }
 import ../rules/survey { Span }
@@ -20,11 +20,10 @@ pub fn hue(bridge: Int) -> Int { (25 + bridge * 137) % 360 }
 // rules judge, and one that droops starts well below it, so that the two can't be confused.
 pub fn deck(bridge: Bridge, span: Span) -> Curve {
   gap = distance(span.from, span.to)
-  spare = bridge.length * pace - gap
   sag = match span.tension {
     :straining | :snapped => 0
-    :taut => spare / (4 * bridge.slack)
-    :drooping => 90 + (spare - bridge.slack * pace) / 2
+    :taut => (bridge.greatest_gap() - gap) / (4 * bridge.slack)
+    :drooping => 90 + (bridge.least_gap() - gap) / 2
   }
 
   // A sag wouldn't show on a bridge that runs north and south, so that one is blown aside.

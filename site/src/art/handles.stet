@@ -1,6 +1,6 @@
 // What's drawn around the selected island, to work it by.
 import ../rules/geometry { Point, distance }
-import ../rules/pose { Pose, pace }
+import ../rules/pose { Pose }
 import ../rules/rock { Rock }
 import ../rules/village { Bridge }
 import ./bridge { hue }
@@ -44,8 +44,8 @@ pub view Band(index: Int, bridge: Bridge, center: Point) {
     class="band"
     cx={center.x}
     cy={center.y}
-    r={bridge.length * pace - bridge.slack * pace / 2}
-    stroke-width={bridge.slack * pace}
+    r={(bridge.least_gap() + bridge.greatest_gap()) / 2}
+    stroke-width={bridge.greatest_gap() - bridge.least_gap()}
     style.--hue={hue(index)}
   />
 }

@@ -5,7 +5,7 @@
 import ./geometry { Point }
 import ./layout { with_one_moved }
 import ./outline { Outline }
-import ./pose { Pose, pace, sky_edge }
+import ./pose { Pose, sky_edge }
 import ./rock { Rock }
 import ./survey { Survey, survey }
 import ./vector { Vector }
@@ -87,7 +87,7 @@ fn Patch.halves(self, arm: F64) -> List<Patch>? {
 }
 
 // One of the island's bridges, from the `tip` of its own post to a post that stays where it is.
-type OwnBridge { tip: Point, anchor: Vector, shortest: F64, longest: F64 }
+type OwnBridge { tip: Point, anchor: Vector, least: F64, greatest: F64 }
 
 // What the island has to fit among. All of it is within `arm` of its middle, even its posts.
 type Berth {
@@ -108,11 +108,11 @@ fn Berth.new(village: Village, found: Survey, island: Int) -> Berth {
 
   for i, bridge in village.bridges {
     (from, to) = (Vector.from(found.spans[i].from), Vector.from(found.spans[i].to))
-    (shortest, longest) = (F64((bridge.length - bridge.slack) * pace), F64(bridge.length * pace))
+    (least, greatest) = (F64(bridge.least_gap()), F64(bridge.greatest_gap()))
     if bridge.from.island == island {
-      berth.own_bridges.push(OwnBridge { tip: bridge.from.tip, anchor: to, shortest, longest })
+      berth.own_bridges.push(OwnBridge { tip: bridge.from.tip, anchor: to, least, greatest })
     } else if bridge.to.island == island {
-      berth.own_bridges.push(OwnBridge { tip: bridge.to.tip, anchor: from, shortest, longest })
+      berth.own_bridges.push(OwnBridge { tip: bridge.to.tip, anchor: from, least, greatest })
     } else {
       berth.other_bridges.push((from, to))
     }
@@ -125,7 +125,7 @@ fn Berth.new(village: Village, found: Survey, island: Int) -> Berth {
 fn Berth.misfit(self, pose: Pose) -> F64 {
   misses = @own_bridges.map(bridge => {
     gap = (Vector.from(pose.place(bridge.tip)) - bridge.anchor).length()
-    max(bridge.shortest - gap, gap - bridge.longest)
+    max(bridge.least - gap, gap - bridge.greatest)
   })
 
   misses.max() else 0.0

@@ -73,8 +73,8 @@ pub fn gauge_percent(bridge: Bridge, span: Span) -> Int {
   claim (3 * result < 100) == (span.tension == :drooping)
   claim (100 < 3 * result < 200) == (span.tension == :taut)
 
-  width = bridge.slack * pace
-  start = bridge.length * pace - 2 * width
+  width = bridge.greatest_gap() - bridge.least_gap()
+  start = bridge.least_gap() - width
   percent = 100 * (distance(span.from, span.to) - start) / (3 * width)
 
   // Rounding mustn't take the needle over either end of the range.

@@ -151,9 +151,9 @@ fn tension(bridge: Bridge, from: Point, to: Point) -> Tension {
   claim is_right_tension(bridge, from, to, result)
 
   gap_squared = distance_squared(from, to)
-  if gap_squared < squared((bridge.length - bridge.slack) * pace) { return :drooping }
-  if gap_squared <= squared(bridge.length * pace) { return :taut }
-  if gap_squared <= squared(bridge.length * pace + stretch) { :straining } else { :snapped }
+  if gap_squared < squared(bridge.least_gap()) { return :drooping }
+  if gap_squared <= squared(bridge.greatest_gap()) { return :taut }
+  if gap_squared <= squared(bridge.greatest_gap() + stretch) { :straining } else { :snapped }
 }
 
 fn squared(distance: Int) -> Int { distance * distance }

@@ -6,7 +6,7 @@
 // range.
 import math { pi, tau }
 import ./layout { Layout, holds_pinned, with_one_moved }
-import ./pose { Pose, pace }
+import ./pose { Pose }
 import ./survey { Survey, is_in_range, is_taut, stretch }
 import ./vector { Vector }
 import ./village { Bridge, Post, Village }
@@ -137,9 +137,9 @@ fn tighten(edit bodies: [Body], tie: Bridge, can_snap: Bool) {
   (from_arm, to_arm) = (from.arm_to(tie.from), to.arm_to(tie.to))
   between = (to.middle + to_arm) - (from.middle + from_arm)
   gap = between.length()
-  shortest = F64((tie.length - tie.slack) * pace) + rounding_margin
-  longest = F64(tie.length * pace) - rounding_margin
-  excess = gap - gap.clamp(shortest, longest)
+  least = F64(tie.least_gap()) + rounding_margin
+  greatest = F64(tie.greatest_gap()) - rounding_margin
+  excess = gap - gap.clamp(least, greatest)
   if excess.abs() < 0.01 or (can_snap and excess.abs() > F64(stretch)) { return }
 
   direction = between / gap

@@ -1,7 +1,7 @@
 // What the storm left: the islands' shapes, and the bridges that belong between them. Nothing here
 // changes during a game. Where the islands are is kept apart, as a list with a Pose for each.
 import ./geometry { Point, distance }
-import ./pose { is_broad }
+import ./pose { is_broad, pace }
 
 // Each island is known by what stands on it.
 pub table Landmark | title: Str {
@@ -35,6 +35,11 @@ pub data Bridge { from: Post, to: Post, length: Int, slack: Int }
 
 pub data Village { islands: List<Island>, bridges: List<Bridge> }
   where bridges.all(bridge => bridge.from.island < islands.size and bridge.to.island < islands.size)
+
+// The two ends of a bridge's range, in hundredths of a pace. The specs and the second judge work
+// them out for themselves, so that a slip here can't change those too.
+pub fn Bridge.least_gap(self) -> Int { (@length - @slack) * pace }
+pub fn Bridge.greatest_gap(self) -> Int { @length * pace }
 
 pub fn Bridge.touches(self, island: Int) -> Bool { @from.island == island or @to.island == island }
 
