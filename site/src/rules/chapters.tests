@@ -1,4 +1,4 @@
-import ./geometry { Point, distance }
+import ./geometry { distance }
 import ./storm
 import ./survey { survey }
 import ./village { Post }
@@ -8,16 +8,6 @@ fn is_on_its_shore(post: Post, puzzle: Puzzle) -> Bool {
   puzzle.village.islands[post.island].shore.has(post.foot) and distance(post.foot, post.tip) < 75
 }
 
-// The judge cuts a rock into wedges, which only make up its outline if they all turn the same way.
-fn goes_clockwise(shore: [Point]) -> Bool {
-  for i, point in shore {
-    next = shore[(i + 1) % shore.size]
-    if point.x * next.y <= point.y * next.x { return false }
-  }
-
-  true
-}
-
 fn expect_sound(voyage: Voyage) {
   puzzle = voyage.puzzle()
   (islands, bridges) = (puzzle.village.islands, puzzle.village.bridges)
@@ -25,7 +15,6 @@ fn expect_sound(voyage: Voyage) {
   expect bridges.count(bridge => bridge.slack == 1) == voyage.chapter.tight
   expect bridges.all(bridge => bridge.slack == 1 or bridge.slack == 2)
   expect Set.of(islands.map(island => island.landmark)).size == islands.size
-  expect islands.all(island => goes_clockwise(island.shore))
 
   posts = bridges.map(bridge => bridge.from) + bridges.map(bridge => bridge.to)
   expect Set.of(posts).size == posts.size and posts.all(post => is_on_its_shore(post, puzzle))

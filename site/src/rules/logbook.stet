@@ -9,6 +9,11 @@ import ./survey { survey }
 // Only this many games are kept, so that the logbook stays small.
 const most_games = 40
 
+// The README promises 40 games, which is the one that's being played and 39 others. Only the claims
+// use these, so that a slip in `most_games` can't change them too.
+const promised_games = 40
+const promised_others = promised_games - 1
+
 // `is_aided` is true once a hint has been asked for, even if it was then undone.
 pub data SavedGame { voyage: Voyage, layout: Layout, is_aided: Bool = false }
 pub SavedGame is Json
@@ -113,8 +118,8 @@ pub fn Logbook.record(edit self, play: Play, verdicts: Verdicts = Verdicts()) {
     @game_for(play.voyage) is some(game)
       and game.layout == play.layout
       and game.is_aided == play.is_aided
-      and @games.size == min(others.size + 1, 40)
-      and @games[..@games.size - 1] == thinned(others, others.size - 39)
+      and @games.size == min(others.size + 1, promised_games)
+      and @games[..@games.size - 1] == thinned(others, others.size - promised_others)
   }
 
   // An unfinished game is never dropped while another village's finished game could go instead.
@@ -125,7 +130,7 @@ pub fn Logbook.record(edit self, play: Play, verdicts: Verdicts = Verdicts()) {
   }
 
   // Looking at a village, which leaves it as the storm did, never costs the player another game.
-  claim if is_only_seen and old @games.size <= 40 {
+  claim if is_only_seen and old @games.size <= promised_games {
     every game in others { @games.has(game) }
   }
 
@@ -139,9 +144,9 @@ pub fn Logbook.record(edit self, play: Play, verdicts: Verdicts = Verdicts()) {
 
 fn Logbook.keep(edit self, game: SavedGame, verdicts: Verdicts = Verdicts()) {
   spec others = old @games.filter(other => other.voyage != game.voyage)
-  claim @games == thinned(others, others.size - 39) + [game]
-  claim @games.size == min(others.size + 1, 40)
-  claim others.size >= 40 or @games == others + [game]
+  claim @games == thinned(others, others.size - promised_others) + [game]
+  claim @games.size == min(others.size + 1, promised_games)
+  claim others.size >= promised_games or @games == others + [game]
   claim every other in others {
     if not has_winning_layout(other) and not @games.has(other) {
       every kept in @games { kept == game or not has_winning_layout(kept) }
@@ -150,9 +155,10 @@ fn Logbook.keep(edit self, game: SavedGame, verdicts: Verdicts = Verdicts()) {
 
   @games.retain(other => other.voyage != game.voyage)
   while @games.size >= most_games {
-    invariant min(others.size, 39) <= @games.size <= others.size
-    invariant thinned(@games, @games.size - 39) == thinned(others, others.size - 39)
-    invariant others.size >= 40 or @games == others
+    invariant min(others.size, promised_others) <= @games.size <= others.size
+    invariant thinned(@games, @games.size - promised_others)
+      == thinned(others, others.size - promised_others)
+    invariant others.size >= promised_games or @games == others
     invariant every other in others {
       has_winning_layout(other) or @games.has(other) or not @games.any(has_winning_layout)
     }

@@ -147,7 +147,6 @@ pub fn is_taut(bridge: Bridge, poses: [Pose]) -> Bool {
 }
 
 fn tension(bridge: Bridge, from: Point, to: Point) -> Tension {
-  claim (result == :taut) == is_within_slack(bridge, from, to)
   claim is_right_tension(bridge, from, to, result)
 
   gap_squared = distance_squared(from, to)

@@ -53,24 +53,6 @@ fn can_swing(island: Int, links: [Link], pins: [Bool]) -> Bool {
   false
 }
 
-test "the clusters have just the islands that can swing, each with its only tie" (
-  pairs: List<(Sixth, Sixth)>,
-  pinned: (Sixth, Sixth),
-) {
-  links = links_of(pairs.filter(((from, to)) => from != to).map(((a, b)) => (Int(a), Int(b))))
-  pins = List.filled_by(6, i => i == pinned.0 or i == pinned.1)
-  clusters = swinging_clusters(links, pins)
-  for island in 0..6 {
-    expected = if can_swing(island, links, pins) { 1 } else { 0 }
-    expect clusters.count(cluster => cluster.islands.has(island)) == expected
-  }
-
-  for cluster in clusters {
-    ties = links.filter(link => cluster.islands.has(link.from) != cluster.islands.has(link.to))
-    expect ties.size <= 1 and ties.first()?.bridge == cluster.tether
-  }
-}
-
 fn size_of(set: Int) -> Int { List.filled_by(6, i => Int(i)).count(i => is_in(set, i)) }
 
 // Whether at least two of a set's own bridges cross every way of splitting it in two.
@@ -145,12 +127,14 @@ test "with no pins, the clusters are right for every way of bridging five island
   }
 }
 
-test "the clusters are right for six islands, with no pins and then with any" (
+test "the clusters are right for six islands, with no pins, with one or two, and with any" (
   pairs: List<(Sixth, Sixth)>,
+  pinned: (Sixth, Sixth),
   pins: [Bool; 6],
 ) {
   links = links_of(pairs.filter(((from, to)) => from != to).map(((a, b)) => (Int(a), Int(b))))
   expect_right_clusters(links, no_pins)
+  expect_right_clusters(links, List.filled_by(6, i => i == pinned.0 or i == pinned.1))
   expect_right_clusters(links, pins)
 }
 
