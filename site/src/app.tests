@@ -1,7 +1,7 @@
 // The page as a whole.
 import test_tabs { css, open_tab }
 import ./helpers/looking { islands }
-import ./helpers/opening { phone, sideways_phone, tab_on }
+import ./helpers/opening { desktop, mouse_screen, phone, sideways_phone, tab_on }
 import ./helpers/player { tap }
 
 with test_tabs
@@ -43,4 +43,22 @@ test "clicking, typing and reloading at random breaks nothing" {
   tab.set_frame_rate(5)
   tab.run_random_steps(60)
   expect tab.count(css(".island")) >= 3
+}
+
+test "the README's example moors First Light" {
+  set_time_limit(120s)
+  tab = tab_on(each(desktop, mouse_screen(900, 600)))
+  tab.visit("/")
+  expect tab.is_visible("0 of 3 bridges fit")
+  tap(tab, :keep)
+  for _ in 0..3 { tab.press("shift+e") }
+  tap(tab, :pines)
+  for (key, count) in [("shift+q", 9), ("shift+right", 2), ("shift+down", 5)] {
+    for _ in 0..count { tab.press(key) }
+  }
+
+  expect tab.is_visible("1 of 3 bridges fit")
+  tap(tab, :pond)
+  for _ in 0..21 { tab.press("shift+left") }
+  expect tab.is_visible("First Light is moored!")
 }
