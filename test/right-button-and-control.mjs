@@ -43,7 +43,7 @@ let sessionId;
 chromium.stdio[4].on("data", (chunk) => {
   const messages = (unread + chunk).split("\0");
   unread = messages.pop();
-  for (const message of messages.map((text) => JSON.parse(text))) replies.get(message.id)?.(message);
+  for (const reply of messages.map((text) => JSON.parse(text))) replies.get(reply.id)?.(reply);
 });
 
 async function send(method, params = {}) {
@@ -75,7 +75,8 @@ try {
   ({ sessionId } = await send("Target.attachToTarget", { targetId, flatten: true }));
   const screen = { width: 1366, height: 800, deviceScaleFactor: 1, mobile: false };
   await send("Emulation.setDeviceMetricsOverride", screen);
-  await send("Page.navigate", { url: `http://127.0.0.1:${server.address().port}/?village=larkrise` });
+  const url = `http://127.0.0.1:${server.address().port}/?village=larkrise`;
+  await send("Page.navigate", { url });
   while ((await look()) === undefined);
 
   const opened = await look();
